@@ -1,0 +1,35 @@
+import ./sites { lagoon }
+
+test "the seabed passes through its points, slopes between them and is level past the ends" {
+  expect lagoon.floor_at(each(3.0, 5.0, 7.0)) == 4.0
+  expect lagoon.floor_at(9.0).is_near(5.3, 1e-9)
+  expect lagoon.floor_at(-50.0) == 2.9
+  expect lagoon.floor_at(50.0).is_near(8.2, 1e-9)
+}
+
+test "each layer has its own current, and they blend where they meet" {
+  expect lagoon.current_at(1.0) == 0.25
+  expect lagoon.current_at(3.0).is_near(0.05, 1e-9)
+  expect lagoon.current_at(5.0).is_near(-0.15, 1e-9)
+}
+
+test "the darkest canopy overhead sets the light" {
+  canopies: List<Canopy> = [
+    Canopy { cover: :jetty, from: 4.0, to: 8.0 },
+    Canopy { cover: :weed, from: 2.0, to: 6.0 },
+  ]
+  place = Site { ..lagoon, canopies }
+  expect [1.0, 3.0, 5.0, 7.0].map(x => place.light_at(x)) == [:sun, :dappled, :shade, :shade]
+}
+
+test "a slot's depth and light come from where its frame stands" {
+  empty = lagoon.empty_nursery()
+  expect empty.slots.map(slot => (slot.diver, slot.spot.x, slot.spot.depth, slot.light)) == [
+    (0, 440, 320, :sun),
+    (0, 560, 320, :sun),
+    (1, 1240, 580, :sun),
+    (1, 1360, 580, :sun),
+    (1, 1480, 580, :dappled),
+  ]
+  expect empty.stations.map(station => station.reach) == [170, 230]
+}
