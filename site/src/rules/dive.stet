@@ -1,0 +1,86 @@
+// One visit to a site, which moves forward a tick at a time.
+import ./diver { Diver, Job }
+import ./flight { Aim, Pose, path_of }
+import ./nursery { Nursery, Spot }
+import ./site { Site, position_of, spot_at }
+import ./vector { Vector }
+
+// `age` is the ticks since the toss, and goes on counting after the tile has landed.
+pub data Flight { tile: Int, aim: Aim, path: List<Pose>, splash_age: Int, age: Int = 0 }
+
+pub fn Flight.landing_age(self) -> Int { @path.size - 1 }
+pub fn Flight.pose(self) -> Pose { @path[min(@age, @landing_age())] }
+
+pub type Event = splashed | landed(tile: Int) | tied(tile: Int, slot: Int)
+
+pub type Dive {
+  pub readonly site: Site,
+  pub readonly nursery: Nursery,
+  pub readonly divers: List<Diver>,
+  pub readonly flights: List<Flight> = [],
+}
+
+pub fn Dive.new(take site: Site) -> Dive {
+  nursery = site.empty_nursery()
+  divers = nursery.stations.map(station => Diver(position_of(station.foot)))
+  Dive { site, nursery, divers }
+}
+
+// Returns false if the tile has already left the boat.
+pub fn Dive.toss(edit self, tile: Int, aim: Aim) -> Bool {
+  if not @nursery.toss(tile) { return false }
+  path = path_of(@site, @site.crate[tile].shape, aim)
+  splash_age = path.count(pose => pose.position.y < 0.0)
+  @flights.push(Flight { tile, aim, path, splash_age })
+  true
+}
+
+pub fn Dive.tick(edit self) -> List<Event> {
+  var events = List<Event>()
+  for edit flight in @flights {
+    flight.age += 1
+    if flight.age == flight.splash_age { events.push(:splashed) }
+    if flight.age == flight.landing_age() {
+      @nursery.land(flight.tile, spot_at(flight.pose().position))
+      events.push(:landed(flight.tile))
+    }
+  }
+
+  for number, edit diver in @divers {
+    if diver.work(@nursery) is some(job) {
+      @nursery.tie(job.tile)
+      events.push(:tied(job.tile, job.errand.slot))
+    }
+
+    if @nursery.send(number, spot_at(diver.hands)) is some(tile)
+        and @nursery.tiles[tile] is :fetching(errand) {
+      diver.chore = :collecting(Job { tile, errand })
+    }
+  }
+
+  events
+}
+
+// Whether nothing more will happen until another tile is tossed.
+pub fn Dive.is_settled(self) -> Bool {
+  not @nursery.tiles.any(tile => tile is :sinking | :fetching(_))
+}
+
+pub fn Dive.tiles_aboard(self) -> Int { @nursery.tiles.count(tile => tile is :aboard) }
+pub fn Dive.tiles_tied(self) -> Int { @nursery.tiles.count(tile => tile is :tied(_)) }
+
+// Whether there's no tile left to toss, or no slot left to fill.
+pub fn Dive.is_over(self) -> Bool {
+  @is_settled() and (@tiles_aboard() == 0 or @tiles_tied() == @nursery.slots.size)
+}
+
+// The first tile aboard that comes after `tile` in the crate, going round to the start.
+pub fn Dive.next_aboard(self, tile: Int) -> Int? {
+  count = @nursery.tiles.size
+  for step in 1..=count {
+    next = (tile + step) % count
+    if @nursery.tiles[next] is :aboard { return next }
+  }
+
+  none
+}

@@ -1,0 +1,88 @@
+import ./flight { Angle, Spin }
+import ./site { Frame }
+import ./sites { lagoon }
+
+const slab = 1
+const other_slab = 5
+
+fn drop_at(boat_x: F64) -> Aim { Aim { boat_x, angle: 0, spin: 0 } }
+
+fn settle(edit dive: Dive) -> List<Event> {
+  var events = List<Event>()
+  for _ in 0..60 * 60 {
+    if dive.is_settled() { return events }
+    events.append(dive.tick())
+  }
+
+  panic("the dive hasn't settled after a minute")
+}
+
+test "a tile that's dropped by a frame splashes, lands and is tied to the nearest slot" {
+  var dive = Dive(lagoon)
+  expect dive.toss(slab, drop_at(5.4))
+  expect settle(edit dive) == [:splashed, :landed(slab), :tied(slab, 1)]
+  expect dive.tiles_aboard() == 6 and dive.tiles_tied() == 1 and not dive.is_over()
+}
+
+test "a tile that lands out of reach stays where it is" {
+  var dive = Dive(lagoon)
+  expect dive.toss(slab, drop_at(9.0))
+  expect settle(edit dive) == [:splashed, :landed(slab)]
+  expect dive.nursery.tiles[slab] is :resting(_)
+}
+
+test "two tiles that land together on one spot fill two slots" {
+  var dive = Dive(lagoon)
+  expect dive.toss(slab, drop_at(5.4)) and dive.toss(other_slab, drop_at(5.4))
+  _ = settle(edit dive)
+  expect dive.nursery.tile_in(1) == slab and dive.nursery.tile_in(0) == other_slab
+}
+
+test "a diver picks a tile up where it lies, and takes it to the slot" {
+  var dive = Dive(lagoon)
+  _ = dive.toss(slab, drop_at(5.9))
+  while dive.divers[0].held_tile() is none { _ = dive.tick() }
+  expect (dive.divers[0].hands - dive.flights[0].pose().position).length() < 0.01
+  _ = settle(edit dive)
+  expect dive.divers[0].hands == Vector { x: 5.6, y: 3.2 }
+}
+
+test "the dive is over once every slot is filled, even with tiles to spare" {
+  var dive = Dive(Site { ..lagoon, frames: [Frame { x: 5.0, slots: 1 }] })
+  _ = dive.toss(slab, drop_at(5.0))
+  expect not dive.is_over()
+  _ = settle(edit dive)
+  expect dive.is_over()
+}
+
+test "the next tile skips those that have gone, and goes round to the start" {
+  var dive = Dive(lagoon)
+  for tile in [0, 1, 6] { _ = dive.toss(tile, drop_at(9.0)) }
+  expect dive.next_aboard(5) == 2
+  for tile in 2..6 { _ = dive.toss(tile, drop_at(9.0)) }
+  expect dive.next_aboard(5) is none
+}
+
+type CrateTile = Int where 0 <= it < 7
+type Decimeters = Int where 20 <= it <= 100
+data Toss { tile: CrateTile, boat: Decimeters, angle: Angle, spin: Spin, ticks_after: u8 }
+
+// The frames are so close that the divers compete for the same tiles.
+test "however tiles rain down, no diver rests while one could be tied" (tosses: List<Toss>) {
+  frames: List<Frame> = [Frame { x: 4.0, slots: 2 }, Frame { x: 6.2, slots: 2 }]
+  var dive = Dive(Site { ..lagoon, frames })
+  for toss in tosses {
+    aim = Aim { boat_x: F64(toss.boat) / 10.0, angle: toss.angle, spin: toss.spin }
+    if not dive.toss(toss.tile, aim) { continue }
+    for _ in 0..toss.ticks_after { _ = dive.tick() }
+  }
+
+  _ = settle(edit dive)
+  for tile in dive.nursery.tiles {
+    :resting(spot) = tile else continue
+    for number, slot in dive.nursery.slots {
+      is_in_reach = dive.nursery.stations[slot.diver].reaches(spot)
+      expect not is_in_reach or dive.nursery.tile_in(number) is not none
+    }
+  }
+}
