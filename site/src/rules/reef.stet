@@ -1,0 +1,64 @@
+// What grows on the frames after the dive. All growth is in centimeters.
+import ./coral { Coral, Summer, best_growth, summers }
+import ./nursery { Nursery, Slot }
+import ./tile { Tile }
+
+// A slot, and the cutting that's tied to it.
+pub data Plot { slot: Slot, cutting: Coral? }
+
+// One plot for each slot, in the same order.
+pub fn plots_of(nursery: Nursery, crate: [Tile]) -> List<Plot> {
+  require crate.size == nursery.tiles.size
+  claim result.size == nursery.slots.size
+  claim every number, plot in result { plot.slot == nursery.slots[number] }
+
+  // Every tile that was tied grows in its own slot, and nothing else grows.
+  claim every tile, whereabouts in nursery.tiles {
+    if whereabouts is :tied(errand) { result[errand.slot].cutting == crate[tile].coral }
+  }
+
+  claim every number, plot in result {
+    plot.cutting is none
+      or nursery.tiles.any(tile => tile is :tied(errand) and errand.slot == number)
+  }
+
+  var plots = List<Plot>()
+  for number, slot in nursery.slots {
+    plots.push(Plot { slot, cutting: nursery.tile_in(number).map(tile => crate[tile].coral) })
+  }
+
+  plots
+}
+
+// The figure that's shown over a slot before a toss.
+pub fn forecast(coral: Coral, slot: Slot) -> Int {
+  claim result == (Plot { slot, cutting: coral }).growth_after(5)
+
+  summers * coral.growth(slot.spot.depth, slot.light)
+}
+
+pub fn Plot.growth_after(self, summer: Summer) -> Int {
+  claim 0 <= result <= 10 * summer
+  claim if @cutting is some(coral) {
+    result == summer * coral.growth(@slot.spot.depth, @slot.light)
+  } else {
+    result == 0
+  }
+
+  coral = @cutting else return 0
+  summer * coral.growth(@slot.spot.depth, @slot.light)
+}
+
+pub fn total_after(plots: [Plot], summer: Summer) -> Int {
+  plots.sum(plot => plot.growth_after(summer))
+}
+
+// The growth of a reef that has a perfectly suited coral in every slot.
+pub fn best_total(slots: Size) -> Int { slots * summers * best_growth }
+
+// The percentage of the best total that earns each star.
+pub const star_percents = [40, 70, 95]
+
+pub fn stars_for(total: Int, slots: Size) -> Int {
+  star_percents.count(percent => total * 100 >= percent * best_total(slots))
+}
