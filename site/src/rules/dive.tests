@@ -44,7 +44,7 @@ test "a diver picks a tile up where it lies, and takes it to the slot" {
   while dive.divers[0].held_tile() is none { _ = dive.tick() }
   expect (dive.divers[0].hands - dive.flights[0].pose().position).length() < 0.01
   _ = settle(edit dive)
-  expect dive.divers[0].hands == Vector { x: 5.6, y: 3.2 }
+  expect dive.divers[0].hands == Vector { x: 5.6, y: 3.9 }
 }
 
 test "the dive is over once every slot is filled, even with tiles to spare" {

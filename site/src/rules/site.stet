@@ -61,6 +61,12 @@ pub fn Site.current_at(self, depth: F64) -> F64 {
   speed
 }
 
+// The last layer counts as 2.5 m thick.
+pub fn Site.middle_of_layer(self, number: Int) -> F64 {
+  top = @currents[number].top
+  (top + (@currents.get(number + 1)?.top else (top + 2.5))) / 2.0
+}
+
 pub fn Site.light_at(self, x: F64) -> Light {
   above = @canopies.filter(canopy => canopy.from <= x <= canopy.to)
   above.map(canopy => canopy.cover.light).max_by(light => light.darkness) else Light.sun

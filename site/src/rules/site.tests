@@ -1,10 +1,10 @@
 import ./sites { lagoon }
 
 test "the seabed passes through its points, slopes between them and is level past the ends" {
-  expect lagoon.floor_at(each(3.0, 5.0, 7.0)) == 4.0
-  expect lagoon.floor_at(9.0).is_near(5.3, 1e-9)
-  expect lagoon.floor_at(-50.0) == 2.9
-  expect lagoon.floor_at(50.0).is_near(8.2, 1e-9)
+  expect lagoon.floor_at(each(3.0, 5.0, 7.0)) == 4.7
+  expect lagoon.floor_at(9.0).is_near(6.15, 1e-9)
+  expect lagoon.floor_at(-50.0) == 3.6
+  expect lagoon.floor_at(50.0).is_near(9.4, 1e-9)
 }
 
 test "each layer has its own current, and they blend where they meet" {
@@ -25,11 +25,11 @@ test "the darkest canopy overhead sets the light" {
 test "a slot's depth and light come from where its frame stands" {
   empty = lagoon.empty_nursery()
   expect empty.slots.map(slot => (slot.diver, slot.spot.x, slot.spot.depth, slot.light)) == [
-    (0, 440, 320, :sun),
-    (0, 560, 320, :sun),
-    (1, 1240, 580, :sun),
-    (1, 1360, 580, :sun),
-    (1, 1480, 580, :dappled),
+    (0, 440, 390, :sun),
+    (0, 560, 390, :sun),
+    (1, 1240, 680, :sun),
+    (1, 1360, 680, :sun),
+    (1, 1480, 680, :dappled),
   ]
   expect empty.stations.map(station => station.reach) == [170, 230]
 }

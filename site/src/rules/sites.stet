@@ -9,7 +9,7 @@ pub const all: List<Site> = [lagoon]
 pub const lagoon = Site {
   name: "Sandy Lagoon",
   briefing: "The water is so clear that you can foresee a tile's whole path.",
-  seabed: outline([(-1.0, 2.9), (3.0, 4.0), (7.0, 4.0), (11.0, 6.6), (16.2, 6.6), (21.0, 8.2)]),
+  seabed: outline([(-1.0, 3.6), (3.0, 4.7), (7.0, 4.7), (11.0, 7.6), (16.2, 7.6), (21.0, 9.4)]),
   currents: [Current { top: 0.0, speed: 0.25 }, Current { top: 3.0, speed: -0.15 }],
   canopies: [Canopy { cover: :weed, from: 14.2, to: 17.6 }],
   frames: [Frame { x: 5.0, slots: 2 }, Frame { x: 13.6, slots: 3 }],
@@ -17,8 +17,8 @@ pub const lagoon = Site {
   lane_to: 18.0,
   sight: 10.0,
   crate: pack([
-    (:tabletop, :disc), (:staghorn, :slab), (:brain, :disc), (:staghorn, :slat),
-    (:tabletop, :wing), (:brain, :slab), (:tabletop, :slat),
+    (:tabletop, :disc), (:staghorn, :slab), (:fan, :disc), (:staghorn, :slat),
+    (:tabletop, :wing), (:fan, :slab), (:tabletop, :slat),
   ]),
 }
 

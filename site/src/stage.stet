@@ -1,0 +1,24 @@
+// The canvas that shows the sea.
+import browser
+import ./game
+import ./picture/camera
+import ./picture/scene
+
+fn animate(canvas: HTMLCanvasElement) {
+  pen = canvas.get_context("2d") else return
+  loop {
+    now = await Window.next_frame()
+    camera.match_screen(canvas)
+    scene.draw(pen, game.dive, now / 1000.0)
+  }
+}
+
+pub view Stage() {
+  <div class="stage">
+    <canvas
+      role="img"
+      aria-label="{game.dive.site.name}, seen from the side"
+      on.mount={await animate(element)}
+    ></canvas>
+  </div>
+}
