@@ -1,3 +1,4 @@
+import ./crate { Crate, Preferences }
 import ./game
 import ./stage { Stage }
 
@@ -9,6 +10,8 @@ view Page() {
     <Stage/>
     <aside class="panel">
       <h2>{game.dive.site.name}</h2>
+      <Crate/>
+      if game.tile_in_hand is some(tile) { <Preferences tile={tile}/> }
     </aside>
   </main>
 }

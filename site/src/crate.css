@@ -1,0 +1,47 @@
+.crate {
+  display: grid;
+  grid-template-columns: repeat(5, 1fr);
+  gap: 0.375rem;
+}
+
+.crate button {
+  display: grid;
+  justify-items: center;
+  gap: 0;
+  min-width: 0;
+  padding: 0 0 0.2rem;
+  border: 2px solid transparent;
+  border-radius: var(--radius);
+  background: var(--card);
+  color: var(--muted-foreground);
+  line-height: 1;
+}
+
+.crate button:hover:enabled { background: var(--accent) }
+
+.crate button[aria-pressed="true"] {
+  border-color: var(--sunlight);
+  background: var(--accent);
+  color: var(--foreground);
+}
+
+.crate :global(.portrait) { width: 2.75rem }
+
+.preferences {
+  display: grid;
+  grid-template-columns: 4.25rem 1fr;
+  align-items: center;
+  gap: 0.25rem 0.75rem;
+  padding: 0.5rem 0.75rem 0.75rem;
+  border-radius: var(--radius);
+  background: var(--card);
+}
+
+.preferences :global(.portrait) { width: 100% }
+.preferences h3 { font-size: 1.25rem }
+.preferences p { margin: 0; color: var(--muted-foreground) }
+.likes strong { color: var(--sunlight); white-space: nowrap }
+
+/* Two lines are kept for this, so that the controls below don't jump. */
+.motion { grid-column: 1 / -1; min-height: 2lh; font-size: 0.85rem }
+.motion strong { color: var(--foreground) }

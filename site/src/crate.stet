@@ -1,0 +1,38 @@
+// The tiles on the boat, and what the chosen one prefers.
+import ./game
+import ./portraits { CoralPortrait, TilePortrait }
+import ./rules/tile { Tile }
+
+pub view Crate() {
+  <div class="crate" role="group" aria-label="Crate">
+    for number, tile in game.dive.site.crate key number {
+      <button
+        class="plain"
+        aria-label="Tile {number + 1}: {tile.coral.label} on a {tile.shape.name}"
+        aria-pressed={game.chosen == number}
+        on.click={game.choose(number)}
+      >
+        <TilePortrait tile={tile}/>
+        <small>{tile.shape.label}</small>
+      </button>
+    }
+  </div>
+}
+
+pub view Preferences(tile: Tile) {
+  coral = tile.coral
+
+  <section class="preferences" aria-label="The tile in hand">
+    <CoralPortrait coral={coral}/>
+    <div>
+      <h3>{coral.label}</h3>
+      <p class="likes">
+        "Likes " <strong>"{coral.from_meters}–{coral.to_meters} m deep"</strong>
+        " in " <strong>{coral.light.label}</strong>
+      </p>
+    </div>
+    <p class="motion">
+      <strong>"{tile.shape.label}, {tile.shape.grams} g. "</strong> {tile.shape.motion}
+    </p>
+  </section>
+}

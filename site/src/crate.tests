@@ -1,0 +1,17 @@
+import test_tabs { css }
+import ./screen { open_game }
+
+with test_tabs
+
+test "the chosen tile's preferences and motion are shown before it's tossed" {
+  tab = open_game()
+  expect tab.count(css(".crate button")) == 7
+  expect tab.texts(css(".preferences h3")) == ["Table coral"]
+  expect tab.texts(css(".likes")) == ["Likes 4–7 m deep in full sun"]
+
+  tab.click("Tile 6: Sea fan on a slab")
+  expect tab.texts(css(".preferences h3")) == ["Sea fan"]
+  expect tab.texts(css(".likes")) == ["Likes 6–10 m deep in dappled light"]
+  expect tab.has_text(css(".motion"), "Slab, 560 g. Heavy.")
+  expect tab.texts(css(".crate [aria-pressed=true]")) == ["Slab"]
+}
