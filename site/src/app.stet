@@ -1,3 +1,4 @@
+import ./controls { Controls }
 import ./crate { Crate, Preferences }
 import ./game
 import ./stage { Stage }
@@ -9,9 +10,12 @@ view Page() {
     </header>
     <Stage/>
     <aside class="panel">
-      <h2>{game.dive.site.name}</h2>
+      <h2>{game.place.name}</h2>
       <Crate/>
-      if game.tile_in_hand is some(tile) { <Preferences tile={tile}/> }
+      if game.tile_in_hand is some(tile) {
+        <Preferences tile={tile}/>
+        <Controls/>
+      }
     </aside>
   </main>
 }

@@ -40,7 +40,8 @@
 .preferences :global(.portrait) { width: 100% }
 .preferences h3 { font-size: 1.25rem }
 .preferences p { margin: 0; color: var(--muted-foreground) }
-.likes strong { color: var(--sunlight); white-space: nowrap }
+.likes span { display: block }
+.likes strong { color: var(--sunlight) }
 
 /* Two lines are kept for this, so that the controls below don't jump. */
 .motion { grid-column: 1 / -1; min-height: 2lh; font-size: 0.85rem }

@@ -5,11 +5,12 @@ import ./rules/tile { Tile }
 
 pub view Crate() {
   <div class="crate" role="group" aria-label="Crate">
-    for number, tile in game.dive.site.crate key number {
+    for number, tile in game.place.crate key number {
       <button
         class="plain"
         aria-label="Tile {number + 1}: {tile.coral.label} on a {tile.shape.name}"
         aria-pressed={game.chosen == number}
+        disabled={game.dive.nursery.tiles[number] is not :aboard}
         on.click={game.choose(number)}
       >
         <TilePortrait tile={tile}/>
@@ -27,8 +28,8 @@ pub view Preferences(tile: Tile) {
     <div>
       <h3>{coral.label}</h3>
       <p class="likes">
-        "Likes " <strong>"{coral.from_meters}–{coral.to_meters} m deep"</strong>
-        " in " <strong>{coral.light.label}</strong>
+        <span>"Likes " <strong>"{coral.from_meters}–{coral.to_meters} m deep"</strong> " "</span>
+        <span>"in " <strong>{coral.light.label}</strong></span>
       </p>
     </div>
     <p class="motion">

@@ -1,13 +1,48 @@
 // The state of the game, and all that the player can do to it.
 import ./rules/dive { Dive }
+import ./rules/flight { Aim, fastest_spin, tick_seconds, widest_angle }
 import ./rules/sites
 
-pub var dive = Dive(sites.lagoon)
+// A hidden tab gets no frames, so a longer gap than this counts as this long.
+const longest_frame_seconds = 0.3
+
+pub var place = sites.lagoon
+pub var dive = Dive(@place)
+pub var aim = Aim { boat_x: 9.0, angle: 35, spin: 0 }
 
 // The place in the crate of the tile that will be tossed next.
 pub var chosen: Int? = 0
-pub live tile_in_hand = @chosen.map(number => @dive.site.crate[number])
+pub live tile_in_hand = @chosen.map(number => @place.crate[number])
 
 pub fn choose(number: Int) {
   if @dive.nursery.tiles.get(number) is some(:aboard) { @chosen = number }
+}
+
+pub fn move_boat(x: F64) {
+  @aim.boat_x = x.round_to(1).clamp(@place.lane_from, @place.lane_to)
+}
+
+pub fn set_angle(degrees: Int) { @aim.angle = degrees.clamp(-widest_angle, widest_angle) }
+pub fn set_spin(spin: Int) { @aim.spin = spin.clamp(-fastest_spin, fastest_spin) }
+
+pub fn toss() {
+  tile = @chosen else return
+
+  // Waiting for the swing to end keeps a double click from throwing away a second tile.
+  if @dive.is_mid_swing() or not @dive.toss(tile, @aim) { return }
+  @chosen = @dive.next_aboard(tile)
+}
+
+// The dive moves in whole ticks, so that it goes the same way at any frame rate.
+task keep_time {
+  var last_frame = await Window.next_frame(), owed = 0.0
+  loop {
+    now = await Window.next_frame()
+    owed += min((now - last_frame) / 1000.0, longest_frame_seconds)
+    last_frame = now
+    while owed >= tick_seconds {
+      owed -= tick_seconds
+      _ = @dive.tick()
+    }
+  }
 }

@@ -18,3 +18,12 @@ pub fn color_at(tab: BrowserTab, x: F64, depth: F64) -> TestColor {
   down = box.height / 2.0 + (depth - 4.0) * scale
   tab.color_at(css(".stage canvas"), across, down)
 }
+
+pub fn toss(tab: BrowserTab, tile: Str, boat: Str, angle: Str = "0", spin: Str = "0") {
+  tab.click(css(".crate button[aria-label^='Tile {tile}:']"))
+  tab.type("Boat", boat)
+  tab.type("Angle", angle)
+  tab.type("Spin", spin)
+  tab.click("Toss")
+  wait(1s)
+}

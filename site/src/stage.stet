@@ -9,7 +9,7 @@ fn animate(canvas: HTMLCanvasElement) {
   loop {
     now = await Window.next_frame()
     camera.match_screen(canvas)
-    scene.draw(pen, game.dive, now / 1000.0)
+    scene.draw(pen, game.dive, game.aim, game.tile_in_hand, now / 1000.0)
   }
 }
 
@@ -17,7 +17,7 @@ pub view Stage() {
   <div class="stage">
     <canvas
       role="img"
-      aria-label="{game.dive.site.name}, seen from the side"
+      aria-label="{game.place.name}, seen from the side"
       on.mount={await animate(element)}
     ></canvas>
   </div>

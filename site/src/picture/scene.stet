@@ -1,5 +1,10 @@
 // Puts the whole picture together, from the back to the front.
-import /site/src/rules/dive { Dive }
+import math { pi }
+import /site/src/rules/dive { Dive, swing_ticks }
+import /site/src/rules/flight { Aim }
+import /site/src/rules/tile { Tile }
+import ./boat
+import ./flights
 import ./brush { Pen }
 import ./camera
 import ./canopies
@@ -7,7 +12,7 @@ import ./seabed
 import ./sky
 import ./water
 
-pub fn draw(pen: Pen, dive: Dive, seconds: F64) {
+pub fn draw(pen: Pen, dive: Dive, aim: Aim, tile: Tile?, seconds: F64) {
   bounds = camera.frame_site(pen)
   sky.draw(pen, bounds, seconds)
   water.draw(pen, bounds, seconds)
@@ -16,6 +21,13 @@ pub fn draw(pen: Pen, dive: Dive, seconds: F64) {
   water.draw_layers(pen, bounds, dive.site, seconds)
   seabed.draw(pen, bounds, dive.site, seconds)
   canopies.draw_shadows(pen, bounds, dive.site, seconds)
+  boat.draw(pen, aim, tile, swing_of(dive), seconds)
   water.draw_surface(pen, bounds, seconds)
   canopies.draw(pen, dive.site, seconds)
+  flights.draw(pen, dive)
+}
+
+fn swing_of(dive: Dive) -> F64 {
+  age = dive.flights.last()?.age else return 0.0
+  if age < swing_ticks { (pi * F64(age + 1) / F64(swing_ticks + 1)).sin() } else { 0.0 }
 }

@@ -5,6 +5,9 @@ import ./nursery { Nursery, Spot }
 import ./site { Site, position_of, spot_at }
 import ./vector { Vector }
 
+// How long the planter takes to follow through, and to pick up the next tile.
+pub const swing_ticks = 30
+
 // `age` is the ticks since the toss, and goes on counting after the tile has landed.
 pub data Flight { tile: Int, aim: Aim, path: List<Pose>, splash_age: Int, age: Int = 0 }
 
@@ -60,6 +63,8 @@ pub fn Dive.tick(edit self) -> List<Event> {
 
   events
 }
+
+pub fn Dive.is_mid_swing(self) -> Bool { @flights.any(flight => flight.age < swing_ticks) }
 
 // Whether nothing more will happen until another tile is tossed.
 pub fn Dive.is_settled(self) -> Bool {
