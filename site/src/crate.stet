@@ -2,6 +2,7 @@
 import ./game
 import ./portraits { CoralPortrait, TilePortrait }
 import ./rules/tile { Tile }
+import ./wording
 
 pub view Crate() {
   <div class="crate" role="group" aria-label="Crate">
@@ -14,7 +15,7 @@ pub view Crate() {
         on.click={game.choose(number)}
       >
         <TilePortrait tile={tile}/>
-        <small>{tile.shape.label}</small>
+        <small>{wording.tile_status(game.dive, number)}</small>
       </button>
     }
   </div>

@@ -1,7 +1,8 @@
 // The state of the game, and all that the player can do to it.
-import ./rules/dive { Dive }
+import ./rules/dive { Dive, Event }
 import ./rules/flight { Aim, fastest_spin, tick_seconds, widest_angle }
 import ./rules/sites
+import ./wording
 
 // A hidden tab gets no frames, so a longer gap than this counts as this long.
 const longest_frame_seconds = 0.3
@@ -9,6 +10,7 @@ const longest_frame_seconds = 0.3
 pub var place = sites.lagoon
 pub var dive = Dive(@place)
 pub var aim = Aim { boat_x: 9.0, angle: 35, spin: 0 }
+pub var news = @place.briefing
 
 // The place in the crate of the tile that will be tossed next.
 pub var chosen: Int? = 0
@@ -33,6 +35,10 @@ pub fn toss() {
   @chosen = @dive.next_aboard(tile)
 }
 
+fn report(event: Event) {
+  if wording.news_of(event, @dive) is some(sentence) { @news = sentence }
+}
+
 // The dive moves in whole ticks, so that it goes the same way at any frame rate.
 task keep_time {
   var last_frame = await Window.next_frame(), owed = 0.0
@@ -42,7 +48,7 @@ task keep_time {
     last_frame = now
     while owed >= tick_seconds {
       owed -= tick_seconds
-      _ = @dive.tick()
+      for event in @dive.tick() { report(event) }
     }
   }
 }

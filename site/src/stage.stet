@@ -20,5 +20,6 @@ pub view Stage() {
       aria-label="{game.place.name}, seen from the side"
       on.mount={await animate(element)}
     ></canvas>
+    <p class="news" role="status">{game.news}</p>
   </div>
 }

@@ -5,6 +5,9 @@ import /site/src/rules/flight { Aim }
 import /site/src/rules/tile { Tile }
 import ./boat
 import ./flights
+import ./frames
+import ./divers
+import ./colonies
 import ./brush { Pen }
 import ./camera
 import ./canopies
@@ -19,11 +22,15 @@ pub fn draw(pen: Pen, dive: Dive, aim: Aim, tile: Tile?, seconds: F64) {
   seabed.draw_distance(pen, bounds, dive.site)
   water.draw_specks(pen, bounds, dive.site, seconds)
   water.draw_layers(pen, bounds, dive.site, seconds)
+  frames.draw_reach(pen, dive.nursery)
   seabed.draw(pen, bounds, dive.site, seconds)
+  frames.draw(pen, dive.site)
   canopies.draw_shadows(pen, bounds, dive.site, seconds)
   boat.draw(pen, aim, tile, swing_of(dive), seconds)
   water.draw_surface(pen, bounds, seconds)
   canopies.draw(pen, dive.site, seconds)
+  colonies.draw(pen, dive)
+  divers.draw(pen, dive, seconds)
   flights.draw(pen, dive)
 }
 

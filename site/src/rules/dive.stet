@@ -1,9 +1,8 @@
 // One visit to a site, which moves forward a tick at a time.
 import ./diver { Diver, Job }
 import ./flight { Aim, Pose, path_of }
-import ./nursery { Nursery, Spot }
+import ./nursery { Nursery }
 import ./site { Site, position_of, spot_at }
-import ./vector { Vector }
 
 // How long the planter takes to follow through, and to pick up the next tile.
 pub const swing_ticks = 30
@@ -15,6 +14,8 @@ pub fn Flight.landing_age(self) -> Int { @path.size - 1 }
 pub fn Flight.pose(self) -> Pose { @path[min(@age, @landing_age())] }
 
 pub type Event = splashed | landed(tile: Int) | tied(tile: Int, slot: Int)
+
+pub type Mishap = out_of_reach | frame_full
 
 pub type Dive {
   pub readonly site: Site,
@@ -69,6 +70,19 @@ pub fn Dive.is_mid_swing(self) -> Bool { @flights.any(flight => flight.age < swi
 // Whether nothing more will happen until another tile is tossed.
 pub fn Dive.is_settled(self) -> Bool {
   not @nursery.tiles.any(tile => tile is :sinking | :fetching(_))
+}
+
+// Why a tile that's lying on the sand will never be tied, if that's already certain.
+pub fn Dive.mishap_of(self, tile: Int) -> Mishap? {
+  :resting(spot) = @nursery.tiles[tile] else return none
+  var mishap = Mishap.out_of_reach
+  for diver, station in @nursery.stations {
+    if not station.reaches(spot) { continue }
+    if @nursery.nearest_open_slot(diver, spot) is not none { return none }
+    mishap = :frame_full
+  }
+
+  mishap
 }
 
 pub fn Dive.tiles_aboard(self) -> Int { @nursery.tiles.count(tile => tile is :aboard) }

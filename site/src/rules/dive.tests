@@ -1,6 +1,7 @@
 import ./flight { Angle, Spin }
 import ./site { Frame }
 import ./sites { lagoon }
+import ./vector { Vector }
 
 const slab = 1
 const other_slab = 5
@@ -28,7 +29,7 @@ test "a tile that lands out of reach stays where it is" {
   var dive = Dive(lagoon)
   expect dive.toss(slab, drop_at(9.0))
   expect settle(edit dive) == [:splashed, :landed(slab)]
-  expect dive.nursery.tiles[slab] is :resting(_)
+  expect dive.nursery.tiles[slab] is :resting(_) and dive.mishap_of(slab) == :out_of_reach
 }
 
 test "two tiles that land together on one spot fill two slots" {
@@ -36,6 +37,13 @@ test "two tiles that land together on one spot fill two slots" {
   expect dive.toss(slab, drop_at(5.4)) and dive.toss(other_slab, drop_at(5.4))
   _ = settle(edit dive)
   expect dive.nursery.tile_in(1) == slab and dive.nursery.tile_in(0) == other_slab
+}
+
+test "a tile that's waiting for a busy diver isn't given up for lost" {
+  var dive = Dive(lagoon)
+  expect dive.toss(slab, drop_at(5.4)) and dive.toss(other_slab, drop_at(5.4))
+  while dive.nursery.tiles[other_slab] is :sinking { _ = dive.tick() }
+  expect dive.nursery.tiles[other_slab] is :resting(_) and dive.mishap_of(other_slab) is none
 }
 
 test "a diver picks a tile up where it lies, and takes it to the slot" {

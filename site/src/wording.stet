@@ -1,0 +1,45 @@
+// The sentences that tell the player what has happened.
+import ./rules/coral { Coral }
+import ./rules/dive { Dive, Event }
+import ./rules/nursery { Slot }
+import ./rules/reef { forecast }
+
+pub fn depth_text(slot: Slot) -> Text { "{(F64(slot.spot.depth) / 100.0).to_fixed(1)} m" }
+
+// How the slot differs from what the coral prefers.
+pub fn fit_text(coral: Coral, slot: Slot) -> Text {
+  var faults = List<Text>()
+  if slot.spot.depth < coral.from_meters * 100 { faults.push("too shallow") }
+  if slot.spot.depth > coral.to_meters * 100 { faults.push("too deep") }
+  if slot.light.darkness < coral.light.darkness { faults.push("too bright") }
+  if slot.light.darkness > coral.light.darkness { faults.push("too dark") }
+  if faults.is_empty() { "just right" } else { faults.join(" and ") }
+}
+
+pub fn news_of(event: Event, dive: Dive) -> Text? {
+  match event {
+    :splashed => none
+    :landed(tile) => {
+      name = dive.site.crate[tile].coral.label
+      match try dive.mishap_of(tile) {
+        :out_of_reach => "{name} landed out of the divers’ reach."
+        :frame_full => "{name} landed by a frame with no slot to spare."
+      }
+    }
+    :tied(tile, number) => {
+      (coral, slot) = (dive.site.crate[tile].coral, dive.nursery.slots[number])
+      "{coral.label} tied on at {depth_text(slot)} in {slot.light.label}: {fit_text(coral, slot)}."
+        + " It will grow {forecast(coral, slot)} cm."
+    }
+  }
+}
+
+// The word under a tile in the crate.
+pub fn tile_status(dive: Dive, tile: Int) -> Str {
+  match dive.nursery.tiles[tile] {
+    :aboard => dive.site.crate[tile].shape.label
+    :sinking => "Sinking"
+    :tied(_) => "Tied"
+    else => if dive.mishap_of(tile) is none { "Landed" } else { "Lost" }
+  }
+}
