@@ -1,3 +1,4 @@
+import widgets/tooltips
 import ./controls { Controls }
 import ./crate { Crate, Preferences }
 import ./game
@@ -17,5 +18,6 @@ view Page() {
         <Controls/>
       }
     </aside>
+    <tooltips.Tooltips/>
   </main>
 }

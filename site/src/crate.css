@@ -41,6 +41,7 @@
 .preferences h3 { font-size: 1.25rem }
 .preferences p { margin: 0; color: var(--muted-foreground) }
 .likes span { display: block }
+.likes :global(svg) { display: inline; margin-left: 0.3em; vertical-align: -0.15em }
 .likes strong { color: var(--sunlight) }
 
 /* Two lines are kept for this, so that the controls below don't jump. */

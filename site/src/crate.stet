@@ -1,4 +1,5 @@
 // The tiles on the boat, and what the chosen one prefers.
+import ./chart { LightIcon }
 import ./game
 import ./portraits { CoralPortrait, TilePortrait }
 import ./rules/tile { Tile }
@@ -30,7 +31,7 @@ pub view Preferences(tile: Tile) {
       <h3>{coral.label}</h3>
       <p class="likes">
         <span>"Likes " <strong>"{coral.from_meters}–{coral.to_meters} m deep"</strong> " "</span>
-        <span>"in " <strong>{coral.light.label}</strong></span>
+        <span>"in " <strong>{coral.light.label} <LightIcon light={coral.light}/></strong></span>
       </p>
     </div>
     <p class="motion">

@@ -1,6 +1,6 @@
 // The state of the game, and all that the player can do to it.
 import ./rules/dive { Dive, Event }
-import ./rules/flight { Aim, fastest_spin, tick_seconds, widest_angle }
+import ./rules/flight { Aim, Pose, fastest_spin, tick_seconds, widest_angle }
 import ./rules/sites
 import ./wording
 
@@ -15,6 +15,12 @@ pub var news = @place.briefing
 // The place in the crate of the tile that will be tossed next.
 pub var chosen: Int? = 0
 pub live tile_in_hand = @chosen.map(number => @place.crate[number])
+
+pub live foreseen: List<Pose> = if @tile_in_hand is some(tile) {
+  flight.foresee(@place, tile.shape, @aim)
+} else {
+  []
+}
 
 pub fn choose(number: Int) {
   if @dive.nursery.tiles.get(number) is some(:aboard) { @chosen = number }
@@ -31,7 +37,7 @@ pub fn toss() {
   tile = @chosen else return
 
   // Waiting for the swing to end keeps a double click from throwing away a second tile.
-  if @dive.is_mid_swing() or not @dive.toss(tile, @aim) { return }
+  if @dive.swing_left() > 0.0 or not @dive.toss(tile, @aim) { return }
   @chosen = @dive.next_aboard(tile)
 }
 

@@ -12,6 +12,18 @@ canvas {
   height: 100%;
 }
 
+/* This covers the 20 m by 13.8 m that camera.stet centers on the canvas. */
+.chart {
+  --meter: min(100cqw / 20, 100cqh / 13.8);
+  position: absolute;
+  inset: 0;
+  width: calc(20 * var(--meter));
+  height: calc(13.8 * var(--meter));
+  margin: auto;
+  font-size: max(0.6rem, 0.26 * var(--meter));
+  user-select: none;
+}
+
 .news {
   position: absolute;
   inset: auto 1rem 0.6rem;

@@ -1,5 +1,6 @@
 // The canvas that shows the sea.
 import browser
+import ./chart { Chart }
 import ./game
 import ./picture/camera
 import ./picture/scene
@@ -9,7 +10,7 @@ fn animate(canvas: HTMLCanvasElement) {
   loop {
     now = await Window.next_frame()
     camera.match_screen(canvas)
-    scene.draw(pen, game.dive, game.aim, game.tile_in_hand, now / 1000.0)
+    scene.draw_dive(pen, game.dive, game.aim, game.tile_in_hand, game.foreseen, now / 1000.0)
   }
 }
 
@@ -20,6 +21,7 @@ pub view Stage() {
       aria-label="{game.place.name}, seen from the side"
       on.mount={await animate(element)}
     ></canvas>
+    <div class="chart"><Chart/></div>
     <p class="news" role="status">{game.news}</p>
   </div>
 }

@@ -1,5 +1,6 @@
 // The boat, and the planter who stands in it.
 import browser
+import math { pi }
 import /site/src/rules/flight { Aim, Pose, hand_height }
 import /site/src/rules/tile { Tile }
 import /site/src/rules/vector { Vector }
@@ -9,17 +10,16 @@ import ./water { surface_at }
 
 const skin = "#b9774e"
 
-// `swing` rises to 1 and falls back to 0 as the planter follows through on a toss.
-pub fn draw(pen: Pen, aim: Aim, tile: Tile?, swing: F64, seconds: F64) {
+pub fn draw(pen: Pen, aim: Aim, tile: Tile?, swing_left: F64, seconds: F64) {
   slope = surface_at(aim.boat_x + 1.0, seconds) - surface_at(aim.boat_x - 1.0, seconds)
   placed(pen, Vector { x: aim.boat_x, y: 0.5 * surface_at(aim.boat_x, seconds) }, () => {
     pen.rotate(0.25 * slope)
     pen.scale(aim.side(), 1)
-    draw_planter(pen, swing)
+    draw_planter(pen, (pi * swing_left).sin())
     draw_hull(pen)
   })
 
-  if tile is some(held) and swing == 0.0 {
+  if tile is some(held) and swing_left == 0.0 {
     tiles.draw(pen, held, Pose { position: aim.hand(), tilt: aim.tilt() }, side: aim.side())
   }
 }

@@ -1,40 +1,52 @@
 // Puts the whole picture together, from the back to the front.
-import math { pi }
-import /site/src/rules/dive { Dive, swing_ticks }
-import /site/src/rules/flight { Aim }
+import /site/src/rules/dive { Dive }
+import /site/src/rules/flight { Aim, Pose }
+import /site/src/rules/site { Site }
 import /site/src/rules/tile { Tile }
 import ./boat
+import ./brush { Pen }
+import ./camera { Bounds }
+import ./canopies
+import ./colonies
+import ./divers
 import ./flights
 import ./frames
-import ./divers
-import ./colonies
-import ./brush { Pen }
-import ./camera
-import ./canopies
+import ./guides
 import ./seabed
 import ./sky
 import ./water
 
-pub fn draw(pen: Pen, dive: Dive, aim: Aim, tile: Tile?, seconds: F64) {
+pub fn draw_dive(pen: Pen, dive: Dive, aim: Aim, tile: Tile?, foreseen: [Pose], seconds: F64) {
   bounds = camera.frame_site(pen)
-  sky.draw(pen, bounds, seconds)
-  water.draw(pen, bounds, seconds)
-  seabed.draw_distance(pen, bounds, dive.site)
-  water.draw_specks(pen, bounds, dive.site, seconds)
+  draw_backdrop(pen, bounds, dive.site, seconds)
   water.draw_layers(pen, bounds, dive.site, seconds)
+  if tile is some(held) { guides.draw_preferred_depths(pen, bounds, held.coral) }
   frames.draw_reach(pen, dive.nursery)
-  seabed.draw(pen, bounds, dive.site, seconds)
-  frames.draw(pen, dive.site)
-  canopies.draw_shadows(pen, bounds, dive.site, seconds)
-  boat.draw(pen, aim, tile, swing_of(dive), seconds)
-  water.draw_surface(pen, bounds, seconds)
-  canopies.draw(pen, dive.site, seconds)
+  draw_ground(pen, bounds, dive.site, seconds)
+
+  guides.draw_lane(pen, dive.site, seconds)
+  boat.draw(pen, aim, tile, dive.swing_left(), seconds)
+  draw_surface(pen, bounds, dive.site, seconds)
   colonies.draw(pen, dive)
   divers.draw(pen, dive, seconds)
+  guides.draw_foreseen(pen, dive.site, foreseen)
   flights.draw(pen, dive)
 }
 
-fn swing_of(dive: Dive) -> F64 {
-  age = dive.flights.last()?.age else return 0.0
-  if age < swing_ticks { (pi * F64(age + 1) / F64(swing_ticks + 1)).sin() } else { 0.0 }
+fn draw_backdrop(pen: Pen, bounds: Bounds, place: Site, seconds: F64) {
+  sky.draw(pen, bounds, seconds)
+  water.draw(pen, bounds, seconds)
+  seabed.draw_distance(pen, bounds, place)
+  water.draw_specks(pen, bounds, place, seconds)
+}
+
+fn draw_ground(pen: Pen, bounds: Bounds, place: Site, seconds: F64) {
+  seabed.draw(pen, bounds, place, seconds)
+  frames.draw(pen, place)
+  canopies.draw_shadows(pen, bounds, place, seconds)
+}
+
+fn draw_surface(pen: Pen, bounds: Bounds, place: Site, seconds: F64) {
+  water.draw_surface(pen, bounds, seconds)
+  canopies.draw(pen, place, seconds)
 }

@@ -5,7 +5,7 @@ import ./nursery { Nursery }
 import ./site { Site, position_of, spot_at }
 
 // How long the planter takes to follow through, and to pick up the next tile.
-pub const swing_ticks = 30
+const swing_ticks = 30
 
 // `age` is the ticks since the toss, and goes on counting after the tile has landed.
 pub data Flight { tile: Int, aim: Aim, path: List<Pose>, splash_age: Int, age: Int = 0 }
@@ -65,7 +65,11 @@ pub fn Dive.tick(edit self) -> List<Event> {
   events
 }
 
-pub fn Dive.is_mid_swing(self) -> Bool { @flights.any(flight => flight.age < swing_ticks) }
+// How much of the planter's swing is left, from 1 at a toss down to 0.
+pub fn Dive.swing_left(self) -> F64 {
+  age = @flights.last()?.age else return 0.0
+  F64(max(0, swing_ticks - age)) / F64(swing_ticks)
+}
 
 // Whether nothing more will happen until another tile is tossed.
 pub fn Dive.is_settled(self) -> Bool {

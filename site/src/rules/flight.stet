@@ -131,6 +131,13 @@ pub fn path_of(site: Site, shape: Shape, aim: Aim) -> List<Pose> {
   path
 }
 
+// As much of the path as can be seen from the boat.
+pub fn foresee(site: Site, shape: Shape, aim: Aim) -> List<Pose> {
+  var path = path_of(site, shape, aim)
+  if path.find_where(pose => pose.position.y > site.sight) is some(hidden) { path.truncate(hidden) }
+  path
+}
+
 fn Body.pose(self) -> Pose { Pose { position: @position, tilt: @tilt } }
 
 fn Body.move(edit self, current: F64) {

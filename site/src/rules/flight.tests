@@ -88,3 +88,12 @@ test "every toss ends on the seabed within 20 seconds, and never goes through it
     expect end_of(path).position.y == place.floor_at(end_of(path).position.x)
   }
 }
+
+test "the foreseen path is the true one, down to where the water is too murky" {
+  aim = Aim { boat_x: 0.0, angle: 30, spin: 1 }
+  path = path_of(pool(), :disc, aim)
+  seen = foresee(Site { ..pool(), sight: 4.0 }, :disc, aim)
+  expect seen[..] == path[..seen.size]
+  expect end_of(seen).position.y <= 4.0 < path[seen.size].position.y
+  expect foresee(pool(), :disc, aim) == path
+}

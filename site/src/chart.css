@@ -1,0 +1,64 @@
+/* --meter comes from the stage, and is the length of one meter in the picture. */
+ul { margin: 0; padding: 0; list-style: none }
+
+.ruler span, .currents li, .slots li, .conditions, .forecast {
+  position: absolute;
+  margin: 0;
+  line-height: 1.1;
+  white-space: nowrap;
+}
+
+.ruler span, .currents li {
+  translate: 0 -50%;
+  padding: 0.2em 0.5em;
+  border-radius: 1em;
+  background: rgb(8 34 54 / 0.5);
+}
+
+.ruler span { left: 0.3em }
+.ruler .liked { color: var(--sunlight) }
+
+.currents li {
+  right: 0.3em;
+  display: flex;
+  align-items: center;
+  gap: 0.1em;
+}
+
+.slots li { top: 0; height: 100% }
+
+.conditions {
+  display: grid;
+  justify-items: center;
+  gap: 0.15em;
+  translate: -50% 0;
+  padding: 0.3em 0.35em;
+  border-radius: 0.6em;
+  background: rgb(8 34 54 / 0.65);
+}
+
+.conditions :global(svg) { width: 1.25em; height: 1.25em }
+.light-sun :global(svg) { color: var(--sunlight) }
+.light-dappled :global(svg) { color: #b9e8a4 }
+.light-shade :global(svg) { color: #b7c4ff }
+
+.forecast {
+  display: grid;
+  place-items: center;
+  width: max(1.2rem, 0.66 * var(--meter));
+  aspect-ratio: 1;
+  translate: -50% -50%;
+  border: 1.5px dashed rgb(255 255 255 / 0.75);
+  border-radius: 50%;
+  background: rgb(8 34 54 / 0.45);
+  font-weight: 700;
+  font-size: 1.1em;
+  cursor: help;
+}
+
+.forecast.ideal {
+  border: 1.5px solid white;
+  background: var(--sunlight);
+  box-shadow: 0 0 1em rgb(255 217 122 / 0.7);
+  color: #3b2a00;
+}

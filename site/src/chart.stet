@@ -1,0 +1,89 @@
+// The labels that lie over the canvas. They're markup, so that they stay sharp and can be read out.
+import icons { Icon }
+import ./game
+import ./picture/camera
+import ./rules/coral { Coral, Light }
+import ./rules/nursery { Slot }
+import ./rules/reef { forecast }
+import ./rules/site { frame_height, position_of }
+import ./wording { depth_text, fit_text }
+
+fn percent_across(x: F64) -> F64 { 100.0 * x / site.width }
+fn percent_down(depth: F64) -> F64 { 100.0 * (depth - camera.top) / camera.height }
+
+pub view Chart() {
+  <Ruler/>
+  <Currents/>
+  <ul class="slots" aria-label="Slots">
+    for number, slot in game.dive.nursery.slots key number {
+      <li style.left="{percent_across(position_of(slot.spot).x)}%">
+        <SlotLabel slot={slot}/>
+        if game.dive.nursery.is_open(number, slot.diver) {
+          <Forecast slot={slot} coral={game.tile_in_hand?.coral}/>
+        }
+      </li>
+    }
+  </ul>
+}
+
+view Ruler() {
+  <div class="ruler" aria-hidden="true">
+    for meters in 2..=10 by 2 {
+      is_liked =
+        game.tile_in_hand is some(tile) and tile.coral.from_meters <= meters <= tile.coral.to_meters
+      <span class.liked={is_liked} style.top="{percent_down(F64(meters))}%">"{meters} m"</span>
+    }
+  </div>
+}
+
+view Currents() {
+  <ul class="currents" aria-label="Currents, from the top down">
+    for number, layer in game.place.currents key number {
+      is_leftward = layer.speed < 0.0
+      <li style.top="{percent_down(game.place.middle_of_layer(number))}%">
+        <Icon name={if is_leftward { icons.chevrons_left } else { icons.chevrons_right }}/>
+        "{(layer.speed.abs() * 100.0).to_fixed(0)} cm/s"
+        <span class="sr-only">
+          if is_leftward { " to the left" } else { " to the right" }
+        </span>
+      </li>
+    }
+  </ul>
+}
+
+view SlotLabel(slot: Slot) {
+  below_sand = position_of(slot.spot).y + frame_height + 0.15
+
+  <span class="conditions light-{slot.light.name}" style.top="{percent_down(below_sand)}%">
+    <LightIcon light={slot.light}/>
+    <span class="depth">{depth_text(slot)}</span>
+    <span class="sr-only">", {slot.light.label}"</span>
+  </span>
+}
+
+// An empty slot shows how much the coral in hand would grow there.
+view Forecast(slot: Slot, coral: Coral?) {
+  top = percent_down(position_of(slot.spot).y - 0.3)
+
+  if coral is some(held) {
+    growth = forecast(held, slot)
+    <span
+      class="forecast"
+      class.ideal={growth == reef.best_total(1)}
+      style.top="{top}%"
+      data-tip="{held.label} would grow {growth} cm here: {fit_text(held, slot)}."
+    >
+      {growth}
+    </span>
+  } else {
+    <span class="forecast" style.top="{top}%"></span>
+  }
+}
+
+pub view LightIcon(light: Light) {
+  match light {
+    :sun => <Icon name={icons.sun}/>
+    :dappled => <Icon name={icons.cloud_sun}/>
+    :shade => <Icon name={icons.moon}/>
+  }
+}

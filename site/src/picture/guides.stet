@@ -1,0 +1,49 @@
+// The marks that help the player to aim.
+import browser
+import /site/src/rules/coral { Coral }
+import /site/src/rules/flight { Pose }
+import /site/src/rules/site { Site }
+import /site/src/rules/vector { ease }
+import ./brush { Pen, dot, line, polygon, stroke }
+import ./camera { Bounds }
+import ./water { surface_at }
+
+const dot_spacing = 0.22
+
+// A band of light across the depths that the coral prefers.
+pub fn draw_preferred_depths(pen: Pen, bounds: Bounds, coral: Coral) {
+  (from, to) = (F64(coral.from_meters), F64(coral.to_meters))
+  pen.fill_style = "rgb(255 240 170 / 0.09)"
+  pen.fill_rect(bounds.left, from, bounds.width(), to - from)
+  for depth in [from, to] {
+    line(pen, [(bounds.left, depth), (bounds.right, depth)], 0.025, "rgb(255 225 140 / 0.55)")
+  }
+}
+
+// The dots fade out where the water gets too murky. A path that's seen to its end gets a ring.
+pub fn draw_foreseen(pen: Pen, place: Site, path: [Pose]) {
+  end = path.last()?.position else return
+  var last_dot = path[0].position
+  for pose in path {
+    if (pose.position - last_dot).length() < dot_spacing { continue }
+    last_dot = pose.position
+    pen.global_alpha = 1.0 - 0.8 * ease(last_dot.y, place.sight - 1.2, place.sight)
+    dot(pen, last_dot.x, last_dot.y, 0.05, if last_dot.y < 0.0 { "#d9533c" } else { "#fffbe8" })
+  }
+
+  pen.global_alpha = 1
+  if end.y >= place.floor_at(end.x) {
+    dot(pen, end.x, end.y, 0.13, "#ee6048")
+    stroke(pen, 0.05, "#fffbe8")
+  }
+}
+
+// Two buoys mark how far the boat can go.
+pub fn draw_lane(pen: Pen, place: Site, seconds: F64) {
+  for x in [place.lane_from - 1.65, place.lane_to + 1.65] {
+    y = surface_at(x, seconds)
+    line(pen, [(x, y), (x, y - 0.75)], 0.035, "#33424f")
+    polygon(pen, [(x, y - 0.77), (x + 0.32, y - 0.64), (x, y - 0.5)], "#ee6048")
+    dot(pen, x, y - 0.02, 0.15, "#ffd23f")
+  }
+}
