@@ -2,10 +2,11 @@ import widgets/tooltips
 import ./controls { Controls }
 import ./crate { Crate, Preferences }
 import ./game
+import ./keys
 import ./stage { Stage }
 
 view Page() {
-  <main class="game dark">
+  <main class="game dark" on.keydown={keys.press(event)}>
     <header class="top">
       <h1>"Flutter Down to the Reef"</h1>
     </header>

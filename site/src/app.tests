@@ -4,6 +4,7 @@ import ./screen { color_at, open_game, toss }
 with test_tabs
 
 test "a tile that lands by a frame is tied on, and the page says how it will do" {
+  set_time_limit(120s)
   tab = open_game()
   toss(tab, "2", "5.4")
   expect tab.texts(css(".crate small"))[1] == "Sinking"

@@ -62,3 +62,17 @@ ul { margin: 0; padding: 0; list-style: none }
   box-shadow: 0 0 1em rgb(255 217 122 / 0.7);
   color: #3b2a00;
 }
+
+.knob {
+  position: absolute;
+  display: grid;
+  place-items: center;
+  width: 1.9em;
+  aspect-ratio: 1;
+  translate: -50% -50%;
+  border: 2px solid white;
+  border-radius: 50%;
+  background: #17405d;
+  cursor: grab;
+  touch-action: none;
+}

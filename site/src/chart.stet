@@ -2,6 +2,7 @@
 import icons { Icon }
 import ./game
 import ./picture/camera
+import ./picture/guides { knob_of }
 import ./rules/coral { Coral, Light }
 import ./rules/nursery { Slot }
 import ./rules/reef { forecast }
@@ -14,6 +15,7 @@ fn percent_down(depth: F64) -> F64 { 100.0 * (depth - camera.top) / camera.heigh
 pub view Chart() {
   <Ruler/>
   <Currents/>
+  if game.tile_in_hand is not none { <Knob/> }
   <ul class="slots" aria-label="Slots">
     for number, slot in game.dive.nursery.slots key number {
       <li style.left="{percent_across(position_of(slot.spot).x)}%">
@@ -24,6 +26,18 @@ pub view Chart() {
       </li>
     }
   </ul>
+}
+
+view Knob() {
+  position = knob_of(game.aim)
+
+  <span
+    class="knob"
+    style.left="{percent_across(position.x)}%"
+    style.top="{percent_down(position.y)}%"
+  >
+    <Icon name={icons.move_horizontal}/>
+  </span>
 }
 
 view Ruler() {

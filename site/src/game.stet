@@ -26,6 +26,10 @@ pub fn choose(number: Int) {
   if @dive.nursery.tiles.get(number) is some(:aboard) { @chosen = number }
 }
 
+pub fn choose_next() {
+  if @chosen is some(number) { @chosen = @dive.next_aboard(number) }
+}
+
 pub fn move_boat(x: F64) {
   @aim.boat_x = x.round_to(1).clamp(@place.lane_from, @place.lane_to)
 }
@@ -38,7 +42,7 @@ pub fn toss() {
 
   // Waiting for the swing to end keeps a double click from throwing away a second tile.
   if @dive.swing_left() > 0.0 or not @dive.toss(tile, @aim) { return }
-  @chosen = @dive.next_aboard(tile)
+  choose_next()
 }
 
 fn report(event: Event) {

@@ -2,8 +2,9 @@
 import test_tabs { BrowserTab, TestColor, css, open_blank_tab, wait }
 
 // Few frames keep a long dive quick to test.
-pub fn open_game() -> BrowserTab {
+pub fn open_game(has_touch: Bool = false) -> BrowserTab {
   tab = open_blank_tab()
+  if has_touch { tab.add_touch_screen() }
   tab.set_frame_rate(4)
   tab.visit("/")
   wait(500ms)

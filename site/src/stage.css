@@ -22,6 +22,8 @@ canvas {
   margin: auto;
   font-size: max(0.6rem, 0.26 * var(--meter));
   user-select: none;
+  touch-action: pan-y;
+  cursor: ew-resize;
 }
 
 .news {

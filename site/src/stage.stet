@@ -1,6 +1,7 @@
 // The canvas that shows the sea.
 import browser
 import ./chart { Chart }
+import ./dragging
 import ./game
 import ./picture/camera
 import ./picture/scene
@@ -21,7 +22,15 @@ pub view Stage() {
       aria-label="{game.place.name}, seen from the side"
       on.mount={await animate(element)}
     ></canvas>
-    <div class="chart"><Chart/></div>
+    <div
+      class="chart"
+      on.pointerdown={dragging.begin(event)}
+      on.pointermove={dragging.follow(event)}
+      on.pointerup={dragging.end(event)}
+      on.pointercancel={dragging.end(event)}
+    >
+      <Chart/>
+    </div>
     <p class="news" role="status">{game.news}</p>
   </div>
 }

@@ -1,9 +1,9 @@
 // The marks that help the player to aim.
 import browser
 import /site/src/rules/coral { Coral }
-import /site/src/rules/flight { Pose }
+import /site/src/rules/flight { Aim, Pose }
 import /site/src/rules/site { Site }
-import /site/src/rules/vector { ease }
+import /site/src/rules/vector { Vector, ease }
 import ./brush { Pen, dot, line, polygon, stroke }
 import ./camera { Bounds }
 import ./water { surface_at }
@@ -36,6 +36,14 @@ pub fn draw_foreseen(pen: Pen, place: Site, path: [Pose]) {
     dot(pen, end.x, end.y, 0.13, "#ee6048")
     stroke(pen, 0.05, "#fffbe8")
   }
+}
+
+// The place of the knob that's dragged to set the angle.
+pub fn knob_of(aim: Aim) -> Vector { aim.hand() + aim.direction() * 1.4 }
+
+pub fn draw_knob_stem(pen: Pen, aim: Aim) {
+  (from, to) = (aim.hand() + aim.direction() * 0.6, knob_of(aim))
+  line(pen, [(from.x, from.y), (to.x, to.y)], 0.05, "#17405d")
 }
 
 // Two buoys mark how far the boat can go.

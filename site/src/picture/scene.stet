@@ -25,6 +25,7 @@ pub fn draw_dive(pen: Pen, dive: Dive, aim: Aim, tile: Tile?, foreseen: [Pose], 
   draw_ground(pen, bounds, dive.site, seconds)
 
   guides.draw_lane(pen, dive.site, seconds)
+  if tile is not none { guides.draw_knob_stem(pen, aim) }
   boat.draw(pen, aim, tile, dive.swing_left(), seconds)
   draw_surface(pen, bounds, dive.site, seconds)
   colonies.draw(pen, dive)

@@ -1,0 +1,57 @@
+import test_tabs { BrowserTab, css }
+import ./screen { open_game }
+
+with test_tabs
+
+const chart = css(".chart")
+
+// The chart's pixels for a place that's given in meters.
+fn pixels(tab: BrowserTab, x: F64, depth: F64) -> (F64, F64) {
+  scale = tab.bounding_box(chart).width / 20.0
+  (x * scale, (depth + 2.9) * scale)
+}
+
+fn point(tab: BrowserTab, x: F64, depth: F64) {
+  (across, down) = pixels(tab, x, depth)
+  tab.point_at(chart, across, down)
+}
+
+fn readings(tab: BrowserTab) -> List<Text> { tab.texts(css(".reading"))[..2] }
+
+test "a drag moves the boat as far as the pointer goes, within its lane, until it's let go" {
+  tab = open_game()
+  point(tab, 12.0, 2.0)
+  tab.pointer_down()
+  point(tab, 9.5, 3.0)
+  expect readings(tab) == ["6.5 m", "35° right"]
+  point(tab, 0.5, 3.0)
+  expect readings(tab)[0] == "2.0 m"
+  tab.pointer_up()
+  point(tab, 15.0, 3.0)
+  expect readings(tab)[0] == "2.0 m"
+}
+
+test "dragging the knob points the toss at the pointer" {
+  tab = open_game()
+  tab.hover(css(".knob"))
+  tab.pointer_down()
+  point(tab, 7.0, -2.355)
+  expect readings(tab) == ["9.0 m", "60° left"]
+  point(tab, 14.0, 3.0)
+  expect readings(tab) == ["9.0 m", "70° right"]
+}
+
+test "a second finger doesn't take over a drag, and a canceled drag doesn't block the next" {
+  tab = open_game(has_touch: true)
+  (meter, y) = pixels(tab, 1.0, 2.0)
+  tab.finger_down(chart, 10.0 * meter, y)
+  tab.finger_down(chart, 3.0 * meter, y, finger: 2)
+  tab.finger_move(chart, 6.0 * meter, y, finger: 2)
+  tab.finger_move(chart, 11.0 * meter, y)
+  expect readings(tab)[0] == "10.0 m"
+
+  tab.cancel_touch()
+  tab.finger_down(chart, 5.0 * meter, y)
+  tab.finger_move(chart, 7.0 * meter, y)
+  expect readings(tab)[0] == "12.0 m"
+}
