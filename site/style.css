@@ -42,10 +42,4 @@
   font-weight: 500;
 }
 
-.panel {
-  display: flex;
-  flex-direction: column;
-  gap: 0.75rem;
-  padding: 0.25rem 1rem 1rem;
-  overflow-y: auto;
-}
+button.large { flex: none; min-height: 2.75rem; font-size: 1.1rem }

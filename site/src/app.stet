@@ -1,24 +1,16 @@
 import widgets/tooltips
-import ./controls { Controls }
-import ./crate { Crate, Preferences }
-import ./game
+import ./closing
 import ./keys
+import ./panel { Panel }
 import ./stage { Stage }
 
 view Page() {
-  <main class="game dark" on.keydown={keys.press(event)}>
+  <main class="game dark" on.keydown={if not closing.is_showing { keys.press(event) }}>
     <header class="top">
       <h1>"Flutter Down to the Reef"</h1>
     </header>
     <Stage/>
-    <aside class="panel">
-      <h2>{game.place.name}</h2>
-      <Crate/>
-      if game.tile_in_hand is some(tile) {
-        <Preferences tile={tile}/>
-        <Controls/>
-      }
-    </aside>
+    <Panel/>
     <tooltips.Tooltips/>
   </main>
 }

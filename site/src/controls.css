@@ -10,4 +10,3 @@
 
 .slider input { width: 100%; margin: 0 }
 .reading { text-align: right; color: var(--muted-foreground); font-variant-numeric: tabular-nums }
-.toss { min-height: 2.75rem; font-size: 1.1rem }

@@ -25,6 +25,8 @@
   color: var(--foreground);
 }
 
+.crate button:disabled { opacity: 1; background: none; border-color: var(--card) }
+.crate button:disabled :global(.portrait) { opacity: 0.35 }
 .crate :global(.portrait) { width: 2.75rem }
 
 .preferences {

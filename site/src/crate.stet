@@ -11,8 +11,8 @@ pub view Crate() {
       <button
         class="plain"
         aria-label="Tile {number + 1}: {tile.coral.label} on a {tile.shape.name}"
-        aria-pressed={game.chosen == number}
-        disabled={game.dive.nursery.tiles[number] is not :aboard}
+        aria-pressed={game.chosen == number and not game.dive.is_over()}
+        disabled={game.dive.nursery.tiles[number] is not :aboard or game.dive.is_over()}
         on.click={game.choose(number)}
       >
         <TilePortrait tile={tile}/>

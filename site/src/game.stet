@@ -1,20 +1,24 @@
 // The state of the game, and all that the player can do to it.
 import ./rules/dive { Dive, Event }
 import ./rules/flight { Aim, Pose, fastest_spin, tick_seconds, widest_angle }
+import ./rules/reef
 import ./rules/sites
 import ./wording
-
-// A hidden tab gets no frames, so a longer gap than this counts as this long.
-const longest_frame_seconds = 0.3
 
 pub var place = sites.lagoon
 pub var dive = Dive(@place)
 pub var aim = Aim { boat_x: 9.0, angle: 35, spin: 0 }
 pub var news = @place.briefing
+pub live plots = reef.plots_of(@dive.nursery, @place.crate)
 
 // The place in the crate of the tile that will be tossed next.
 pub var chosen: Int? = 0
-pub live tile_in_hand = @chosen.map(number => @place.crate[number])
+
+pub live tile_in_hand = if @dive.is_over() {
+  none
+} else {
+  @chosen.map(number => @place.crate[number])
+}
 
 pub live foreseen: List<Pose> = if @tile_in_hand is some(tile) {
   flight.foresee(@place, tile.shape, @aim)
@@ -39,6 +43,7 @@ pub fn set_spin(spin: Int) { @aim.spin = spin.clamp(-fastest_spin, fastest_spin)
 
 pub fn toss() {
   tile = @chosen else return
+  if @dive.is_over() { return }
 
   // Waiting for the swing to end keeps a double click from throwing away a second tile.
   if @dive.swing_left() > 0.0 or not @dive.toss(tile, @aim) { return }
@@ -49,12 +54,17 @@ fn report(event: Event) {
   if wording.news_of(event, @dive) is some(sentence) { @news = sentence }
 }
 
+// A hidden tab gets no frames, so a long gap between two counts as a short one.
+pub fn seconds_between(frame: F64, next_frame: F64) -> F64 {
+  min((next_frame - frame) / 1000.0, 0.3)
+}
+
 // The dive moves in whole ticks, so that it goes the same way at any frame rate.
 task keep_time {
   var last_frame = await Window.next_frame(), owed = 0.0
   loop {
     now = await Window.next_frame()
-    owed += min((now - last_frame) / 1000.0, longest_frame_seconds)
+    owed += seconds_between(last_frame, now)
     last_frame = now
     while owed >= tick_seconds {
       owed -= tick_seconds

@@ -37,3 +37,13 @@ canvas {
   text-align: center;
   pointer-events: none;
 }
+
+.season {
+  position: absolute;
+  inset: auto 0 0;
+  margin: 0;
+  padding: 5cqh 1rem 2.5cqh;
+  background: linear-gradient(transparent, rgb(8 34 54 / 0.6));
+  font: italic clamp(1.2rem, 4cqw, 2.6rem) / 1 var(--font-heading);
+  text-align: center;
+}

@@ -1,17 +1,23 @@
-// The canvas that shows the sea.
+// The canvas that shows the sea, and what lies over it.
 import browser
 import ./chart { Chart }
+import ./closing
 import ./dragging
 import ./game
 import ./picture/camera
 import ./picture/scene
+import ./wording
 
 fn animate(canvas: HTMLCanvasElement) {
   pen = canvas.get_context("2d") else return
   loop {
-    now = await Window.next_frame()
+    seconds = await Window.next_frame() / 1000.0
     camera.match_screen(canvas)
-    scene.draw_dive(pen, game.dive, game.aim, game.tile_in_hand, game.foreseen, now / 1000.0)
+    if closing.years is some(years) {
+      scene.draw_reef(pen, game.dive, years, seconds)
+    } else {
+      scene.draw_dive(pen, game.dive, game.aim, game.tile_in_hand, game.foreseen, seconds)
+    }
   }
 }
 
@@ -22,15 +28,19 @@ pub view Stage() {
       aria-label="{game.place.name}, seen from the side"
       on.mount={await animate(element)}
     ></canvas>
-    <div
-      class="chart"
-      on.pointerdown={dragging.begin(event)}
-      on.pointermove={dragging.follow(event)}
-      on.pointerup={dragging.end(event)}
-      on.pointercancel={dragging.end(event)}
-    >
-      <Chart/>
-    </div>
-    <p class="news" role="status">{game.news}</p>
+    if closing.is_showing {
+      <p class="season" role="status">{wording.summer_title(closing.summers_done)}</p>
+    } else {
+      <div
+        class="chart"
+        on.pointerdown={dragging.begin(event)}
+        on.pointermove={dragging.follow(event)}
+        on.pointerup={dragging.end(event)}
+        on.pointercancel={dragging.end(event)}
+      >
+        <Chart/>
+      </div>
+      <p class="news" role="status">{game.news}</p>
+    }
   </div>
 }

@@ -1,5 +1,5 @@
 // The sentences that tell the player what has happened.
-import ./rules/coral { Coral }
+import ./rules/coral { Coral, Summer }
 import ./rules/dive { Dive, Event }
 import ./rules/nursery { Slot }
 import ./rules/reef { forecast }
@@ -41,5 +41,15 @@ pub fn tile_status(dive: Dive, tile: Int) -> Str {
     :sinking => "Sinking"
     :tied(_) => "Tied"
     else => if dive.mishap_of(tile) is none { "Landed" } else { "Lost" }
+  }
+}
+
+const ordinals = ["first", "second", "third", "fourth", "fifth"]
+
+pub fn summer_title(summers_done: Summer) -> Text {
+  if ordinals.get(summers_done) is some(ordinal) {
+    "The {ordinal} summer"
+  } else {
+    "Five summers later"
   }
 }

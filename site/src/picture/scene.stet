@@ -1,6 +1,7 @@
 // Puts the whole picture together, from the back to the front.
 import /site/src/rules/dive { Dive }
 import /site/src/rules/flight { Aim, Pose }
+import /site/src/rules/reef { plots_of }
 import /site/src/rules/site { Site }
 import /site/src/rules/tile { Tile }
 import ./boat
@@ -28,10 +29,19 @@ pub fn draw_dive(pen: Pen, dive: Dive, aim: Aim, tile: Tile?, foreseen: [Pose], 
   if tile is not none { guides.draw_knob_stem(pen, aim) }
   boat.draw(pen, aim, tile, dive.swing_left(), seconds)
   draw_surface(pen, bounds, dive.site, seconds)
-  colonies.draw(pen, dive)
+  colonies.draw(pen, dive, plots_of(dive.nursery, dive.site.crate), 0.0, seconds)
   divers.draw(pen, dive, seconds)
   guides.draw_foreseen(pen, dive.site, foreseen)
   flights.draw(pen, dive)
+}
+
+pub fn draw_reef(pen: Pen, dive: Dive, years: F64, seconds: F64) {
+  plots = plots_of(dive.nursery, dive.site.crate)
+  bounds = camera.frame_site(pen)
+  draw_backdrop(pen, bounds, dive.site, seconds)
+  draw_ground(pen, bounds, dive.site, seconds)
+  draw_surface(pen, bounds, dive.site, seconds)
+  colonies.draw(pen, dive, plots, years, seconds)
 }
 
 fn draw_backdrop(pen: Pen, bounds: Bounds, place: Site, seconds: F64) {

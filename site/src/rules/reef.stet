@@ -57,7 +57,7 @@ pub fn total_after(plots: [Plot], summer: Summer) -> Int {
 pub fn best_total(slots: Size) -> Int { slots * summers * best_growth }
 
 // The percentage of the best total that earns each star.
-pub const star_percents = [40, 70, 95]
+pub const star_percents = [40, 70, 90]
 
 pub fn stars_for(total: Int, slots: Size) -> Int {
   star_percents.count(percent => total * 100 >= percent * best_total(slots))

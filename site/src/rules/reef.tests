@@ -14,8 +14,8 @@ test "the reef's growth is the sum over its filled slots, summer by summer" {
   expect total_after(plots, 5) == 65
 }
 
-test "stars come at 40, 70 and 95 percent of the best total" {
+test "stars come at 40, 70 and 90 percent of the best total" {
   expect best_total(4) == 200
-  totals = [0, 79, 80, 139, 140, 189, 190, 200]
+  totals = [0, 79, 80, 139, 140, 179, 180, 200]
   expect totals.map(total => stars_for(total, 4)) == [0, 0, 1, 1, 2, 2, 3, 3]
 }

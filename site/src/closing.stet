@@ -1,0 +1,42 @@
+// The state of the closing scene, in which five summers pass.
+import ./game
+import ./rules/coral { Summer, summers }
+
+const seconds_per_summer = 3.6
+
+// The time since the dive, which is none until the scene begins.
+pub var years: F64? = none
+var is_playing = false
+
+pub live is_showing = @years is not none
+pub live summers_done: Summer = (@years else 0.0).floor().to_int_clamped(0, summers)
+
+pub fn begin() {
+  if not game.dive.is_settled() { return }
+  @years = 0.0
+  @is_playing = true
+}
+
+pub fn stop_at(summer: Summer) {
+  @years = F64(summer)
+  @is_playing = false
+}
+
+pub fn leave() {
+  @years = none
+  @is_playing = false
+}
+
+task pass_time {
+  run while @is_playing
+
+  var last_frame = await Window.next_frame()
+  while @years is some(before) and before < F64(summers) {
+    now = await Window.next_frame()
+    passed = game.seconds_between(last_frame, now) / seconds_per_summer
+    @years = @years.map(years => min(years + passed, F64(summers)))
+    last_frame = now
+  }
+
+  @is_playing = false
+}

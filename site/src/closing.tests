@@ -1,0 +1,55 @@
+import test_tabs { BrowserTab, css, role, wait }
+import ./screen { color_at, open_game, toss }
+
+with test_tabs
+
+// A staghorn goes where it gains 10 cm a summer, and a sea fan into full sun, where it gains 7.
+fn plant_two() -> BrowserTab {
+  tab = open_game()
+  toss(tab, "2", "5.4")
+  toss(tab, "6", "12.2")
+  wait(9s)
+  tab
+}
+
+fn total(tab: BrowserTab) -> List<Text> { tab.texts(css(".total strong")) }
+
+test "the reef grows a summer at a time, by what was forecast, and stops after five" {
+  set_time_limit(120s)
+  tab = plant_two()
+  expect tab.texts(css(".tally")) == ["2 of 5 slots filled, for 85 cm"]
+  tab.click("Grow now")
+  expect total(tab) == ["0 cm"]
+  wait(8s)
+  expect total(tab) == ["34 cm"] and tab.is_visible("The third summer")
+  wait(15s)
+  expect total(tab) == ["85 cm"] and tab.is_visible("Five summers later")
+  expect tab.texts(css(".name"))
+    == ["Empty slot", "Staghorn", "Sea fan", "Empty slot", "Empty slot"]
+  expect tab.texts(css(".growth")) == ["0 cm", "50 cm", "35 cm", "0 cm", "0 cm"]
+  expect tab.texts(css("td small"))[2] == "6.8 m, full sun: too bright"
+  expect tab.is_visible("Stars at 100, 175, 225 cm") and tab.is_visible(role(:img, "0 of 3 stars"))
+}
+
+test "the slider stops time at any summer, and the picture follows it" {
+  set_time_limit(120s)
+  tab = plant_two()
+  tab.click("Grow now")
+  tab.type("Summer", "5")
+  wait(500ms)
+  expect color_at(tab, 5.6, 3.25).r > 200
+  tab.type("Summer", "0")
+  wait(4s)
+  expect color_at(tab, 5.6, 3.25).r < 100 and total(tab) == ["0 cm"]
+}
+
+test "the reef can't be grown with a tile on its way, and no tile is tossed while it grows" {
+  set_time_limit(120s)
+  tab = plant_two()
+  tab.click("Grow now")
+  tab.press("t")
+  tab.click("Back to the boat")
+  expect tab.count(css(".crate button:disabled")) == 2 and tab.is_enabled("Grow now")
+  tab.click("Toss")
+  expect tab.is_disabled("Grow now")
+}

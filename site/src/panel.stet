@@ -1,0 +1,64 @@
+// The panel beside the sea, which changes as the dive goes on.
+import ./closing
+import ./controls { Controls }
+import ./crate { Crate, Preferences }
+import ./game
+import ./report { Report }
+import ./rules/coral { summers }
+import ./rules/reef { total_after }
+
+pub view Panel() {
+  <aside class="panel">
+    <h2>{game.place.name}</h2>
+    if closing.is_showing {
+      <Report/>
+      <ClosingButtons/>
+    } else {
+      <Crate/>
+      <NextStep/>
+      <Tally/>
+    }
+  </aside>
+}
+
+view NextStep() {
+  if game.tile_in_hand is some(tile) {
+    <Preferences tile={tile}/>
+    <Controls/>
+  } else if game.dive.is_over() {
+    <p class="prompt">
+      if game.dive.tiles_tied() == game.plots.size {
+        "Every slot is filled. "
+      } else {
+        "The crate is empty. "
+      }
+      "Now it’s up to the sea."
+    </p>
+    <button class="primary large" autofocus on.click={closing.begin()}>"Grow the reef"</button>
+  } else {
+    <p class="prompt">"The crate is empty. Wait for the divers to finish."</p>
+  }
+}
+
+view Tally() {
+  tied = game.dive.tiles_tied()
+
+  <footer>
+    <p class="tally">
+      "{tied} of {game.plots.size} slots filled, for {total_after(game.plots, summers)} cm"
+    </p>
+    if tied > 0 and game.tile_in_hand is not none {
+      <button class="small" disabled={not game.dive.is_settled()} on.click={closing.begin()}>
+        "Grow now"
+      </button>
+    }
+  </footer>
+}
+
+view ClosingButtons() {
+  <footer>
+    if not game.dive.is_over() {
+      <button on.click={closing.leave()}>"Back to the boat"</button>
+    }
+  </footer>
+}

@@ -1,0 +1,28 @@
+.score {
+  display: grid;
+  grid-template-columns: 1fr auto;
+  align-items: center;
+  gap: 0.1rem 0.5rem;
+  padding: 0.75rem;
+  border-radius: var(--radius);
+  background: var(--card);
+  color: var(--muted-foreground);
+}
+
+.score p { margin: 0 }
+.total strong { display: block; color: var(--foreground); font: 2rem / 1.1 var(--font-heading) }
+.goals { grid-column: 1 / -1; font-size: 0.8rem }
+
+.stars { display: inline-flex; color: #4b7590 }
+.stars span { display: flex; transition: color 0.4s }
+.score .stars :global(svg) { width: 1.9rem; height: 1.9rem }
+.earned { color: var(--sunlight) }
+.earned :global(svg) { fill: currentColor }
+
+.summers { display: flex; align-items: center; gap: 0.75rem }
+.summers input { flex: 1; margin: 0 }
+
+.colonies { flex: 0 1 auto; min-height: 6rem; overflow-y: auto }
+.colonies :global(td) { padding-block: 0.3rem; line-height: 1.25; white-space: normal }
+.colonies small { display: block; white-space: nowrap; color: var(--muted-foreground); font-size: 0.78rem }
+.growth { white-space: nowrap }
