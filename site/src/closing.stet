@@ -6,7 +6,7 @@ const seconds_per_summer = 3.6
 
 // The time since the dive, which is none until the scene begins.
 pub var years: F64? = none
-var is_playing = false
+pub var is_playing = false
 
 pub live is_showing = @years is not none
 pub live summers_done: Summer = (@years else 0.0).floor().to_int_clamped(0, summers)

@@ -24,5 +24,5 @@
 
 .colonies { flex: 0 1 auto; min-height: 6rem; overflow-y: auto }
 .colonies :global(td) { padding-block: 0.3rem; line-height: 1.25; white-space: normal }
-.colonies small { display: block; white-space: nowrap; color: var(--muted-foreground); font-size: 0.78rem }
+.colonies small { display: block; color: var(--muted-foreground); font-size: 0.78rem }
 .growth { white-space: nowrap }

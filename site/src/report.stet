@@ -57,7 +57,7 @@ view Colonies() {
   live lines = lines_for(game.plots, closing.summers_done)
   live columns = [
     data_table.column("coral", "Left to right", sortable: false),
-    data_table.column("growth", "Growth", sortable: false, numeric: true),
+    data_table.column("growth", "Growth", sortable: false, width: 72, numeric: true),
   ]
   live table = data_table.table(@lines, line => "{line.slot}", @columns, is_paged: false)
 

@@ -11,10 +11,14 @@ import ./wording
 fn animate(canvas: HTMLCanvasElement) {
   pen = canvas.get_context("2d") else return
   loop {
-    seconds = await Window.next_frame() / 1000.0
+    now = await Window.next_frame()
+
+    // For someone who asks for less motion, the scenery and the camera hold still.
+    is_calm = Window.matches_media("(prefers-reduced-motion: reduce)")
+    seconds = if is_calm { 0.0 } else { now / 1000.0 }
     camera.match_screen(canvas)
     if closing.years is some(years) {
-      scene.draw_reef(pen, game.dive, years, seconds)
+      scene.draw_reef(pen, game.dive, years, seconds, closing.is_playing and not is_calm)
     } else {
       scene.draw_dive(pen, game.dive, game.aim, game.tile_in_hand, game.foreseen, seconds)
     }

@@ -16,6 +16,9 @@ import ./guides
 import ./seabed
 import ./sky
 import ./water
+import ./wildlife
+import ./tour
+import ./offspring
 
 pub fn draw_dive(pen: Pen, dive: Dive, aim: Aim, tile: Tile?, foreseen: [Pose], seconds: F64) {
   bounds = camera.frame_site(pen)
@@ -35,13 +38,18 @@ pub fn draw_dive(pen: Pen, dive: Dive, aim: Aim, tile: Tile?, foreseen: [Pose], 
   flights.draw(pen, dive)
 }
 
-pub fn draw_reef(pen: Pen, dive: Dive, years: F64, seconds: F64) {
+pub fn draw_reef(pen: Pen, dive: Dive, years: F64, seconds: F64, is_touring: Bool) {
   plots = plots_of(dive.nursery, dive.site.crate)
   bounds = camera.frame_site(pen)
+  if is_touring { tour.move_camera(pen, bounds, plots, years) }
   draw_backdrop(pen, bounds, dive.site, seconds)
+  offspring.draw(pen, dive.site, plots, :back, years, seconds)
   draw_ground(pen, bounds, dive.site, seconds)
   draw_surface(pen, bounds, dive.site, seconds)
   colonies.draw(pen, dive, plots, years, seconds)
+  offspring.draw(pen, dive.site, plots, :front, years, seconds)
+  wildlife.draw(pen, bounds, plots, years, seconds)
+  if is_touring { tour.dim_for_winter(pen, bounds, years) }
 }
 
 fn draw_backdrop(pen: Pen, bounds: Bounds, place: Site, seconds: F64) {
