@@ -33,7 +33,8 @@ pub data Site {
   currents: List<Current>,
   canopies: List<Canopy>,
   frames: List<Frame>,
-  // The boat stays between these two places.
+  // The boat starts at its mooring, and stays within its lane.
+  mooring: F64,
   lane_from: F64,
   lane_to: F64,
   // How far down the water is clear enough to foresee a tile's path.

@@ -1,0 +1,74 @@
+import ./dive { Dive }
+import ./flight { Aim, path_of }
+import ./nursery { squared_distance }
+import ./reef { best_total, forecast, plots_of, total_after }
+import ./site { spot_at }
+
+// Whether a tile that's tossed like this would be tied where it grows best.
+fn is_ideal(dive: Dive, tile: Tile, aim: Aim) -> Bool {
+  path = path_of(dive.site, tile.shape, aim)
+  spot = spot_at(path[path.size - 1].position)
+  diver = dive.nursery.stations.find_where(station => station.reaches(spot)) else return false
+  slot = dive.nursery.nearest_open_slot(diver, spot) else return false
+  forecast(tile.coral, dive.nursery.slots[slot]) == 50
+}
+
+// The search is coarse, so a toss that it finds doesn't need a perfectly steady hand.
+fn ideal_aim(dive: Dive, tile: Tile) -> Aim? {
+  for spin in [0, 2, -2] {
+    for angle in -60..=60 by 20 {
+      var boat_x = dive.site.lane_from
+      while boat_x <= dive.site.lane_to {
+        aim = Aim { boat_x, angle, spin }
+        if is_ideal(dive, tile, aim) { return aim }
+        boat_x += 0.5
+      }
+    }
+  }
+
+  none
+}
+
+test "every site can be planted perfectly, with two tiles to spare" {
+  set_time_limit(120s)
+  place = all[each(0..all.size)]
+  var dive = Dive(place)
+  for number, tile in place.crate {
+    aim = ideal_aim(dive, tile) else continue
+    _ = dive.toss(number, aim)
+    while not dive.is_settled() { _ = dive.tick() }
+  }
+
+  plots = plots_of(dive.nursery, place.crate)
+  expect total_after(plots, 5) == best_total(plots.size)
+  expect dive.tiles_aboard() == 2
+}
+
+test "every tile, even a spare, can get to a slot that suits it" {
+  set_time_limit(120s)
+  place = all[each(0..all.size)]
+  for tile in place.crate { expect ideal_aim(Dive(place), tile) is not none }
+}
+
+test "no toss lands on a jetty" {
+  place = all[each(0..all.size)]
+  for angle in -70..=70 {
+    boat_x = if angle < 0 { place.lane_from } else { place.lane_to }
+    path = path_of(place, :slab, Aim { boat_x, angle, spin: 0 })
+    expect path.all(pose => pose.position.y > 0.4 or place.light_at(pose.position.x) != :shade)
+  }
+}
+
+test "each frame stands on level sand, and out of the reach of the next one's diver" {
+  place = all[each(0..all.size)]
+  for frame in place.frames {
+    leg = frame.half_span() + 0.6
+    expect place.floor_at(frame.x - leg) == place.floor_at(frame.x + leg)
+  }
+
+  stations = place.empty_nursery().stations
+  for i in 1..stations.size {
+    (left, right) = (stations[i - 1], stations[i])
+    expect squared_distance(left.foot, right.foot) > (left.reach + right.reach).pow(2)
+  }
+}
