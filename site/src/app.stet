@@ -1,16 +1,36 @@
+import icons { Icon }
+import widgets/dialog
 import widgets/tooltips
 import ./closing
+import ./game
 import ./keys
 import ./panel { Panel }
 import ./stage { Stage }
+import ./voyage { SitePicker }
 
 view Page() {
+  var is_picking = false
+
   <main class="game dark" on.keydown={if not closing.is_showing { keys.press(event) }}>
     <header class="top">
       <h1>"Flutter Down to the Reef"</h1>
+      <Tool label="Sites" on.press={@is_picking = true}><Icon name={icons.map}/></Tool>
+      <Tool label="Start over" on.press={voyage.sail_to(game.site_number)}>
+        <Icon name={icons.rotate_ccw}/>
+      </Tool>
     </header>
     <Stage/>
     <Panel/>
+    if @is_picking { <SitePicker on.close={@is_picking = false}/> }
+    <dialog.ConfirmDialog/>
     <tooltips.Tooltips/>
   </main>
+}
+
+// On a phone, only the icon shows.
+view Tool(label: Str, children: view(), on.press) {
+  <button class="ghost" aria-label={label} on.click={on.press()}>
+    children()
+    <span class="wide-only">{label}</span>
+  </button>
 }

@@ -1,6 +1,8 @@
 // The state of the closing scene, in which five summers pass.
 import ./game
+import ./logbook
 import ./rules/coral { Summer, summers }
+import ./rules/reef { total_after }
 
 const seconds_per_summer = 3.6
 
@@ -13,6 +15,7 @@ pub live summers_done: Summer = (@years else 0.0).floor().to_int_clamped(0, summ
 
 pub fn begin() {
   if not game.dive.is_settled() { return }
+  logbook.record(game.place.name, total_after(game.plots, summers))
   @years = 0.0
   @is_playing = true
 }

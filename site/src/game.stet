@@ -2,12 +2,14 @@
 import ./rules/dive { Dive, Event }
 import ./rules/flight { Aim, Pose, fastest_spin, tick_seconds, widest_angle }
 import ./rules/reef
+import ./rules/site { Site }
 import ./rules/sites
 import ./wording
 
-pub var place = sites.lagoon
+pub var site_number = 0
+pub live place = sites.all[@site_number]
 pub var dive = Dive(@place)
-pub var aim = Aim { boat_x: 9.0, angle: 35, spin: 0 }
+pub var aim = first_aim(@place)
 pub var news = @place.briefing
 pub live plots = reef.plots_of(@dive.nursery, @place.crate)
 
@@ -24,6 +26,16 @@ pub live foreseen: List<Pose> = if @tile_in_hand is some(tile) {
   flight.foresee(@place, tile.shape, @aim)
 } else {
   []
+}
+
+fn first_aim(site: Site) -> Aim { Aim { boat_x: site.mooring, angle: 35, spin: 0 } }
+
+pub fn start(number: Int) {
+  @site_number = number
+  @dive = Dive(@place)
+  @aim = first_aim(@place)
+  @news = @place.briefing
+  @chosen = 0
 }
 
 pub fn choose(number: Int) {

@@ -21,3 +21,4 @@ footer {
 }
 
 .tally { margin-right: auto; color: var(--muted-foreground) }
+.choices button { flex: 1 }

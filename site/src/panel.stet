@@ -6,6 +6,8 @@ import ./game
 import ./report { Report }
 import ./rules/coral { summers }
 import ./rules/reef { total_after }
+import ./rules/sites
+import ./voyage
 
 pub view Panel() {
   <aside class="panel">
@@ -56,9 +58,17 @@ view Tally() {
 }
 
 view ClosingButtons() {
-  <footer>
+  <footer class="choices">
     if not game.dive.is_over() {
       <button on.click={closing.leave()}>"Back to the boat"</button>
+    }
+    if closing.is_playing {
+      <button on.click={closing.stop_at(summers)}>"Skip to the end"</button>
+    } else {
+      <button on.click={voyage.sail_to(game.site_number)}>"Dive again"</button>
+      if game.site_number + 1 < sites.all.size {
+        <button class="primary" on.click={voyage.sail_to(game.site_number + 1)}>"Next site"</button>
+      }
     }
   </footer>
 }

@@ -1,9 +1,11 @@
-// Small pictures of tiles and corals, for the panel.
+// Small pictures of tiles, corals and sites.
 import browser
 import ./picture/corals { Look }
+import ./picture/scene
 import ./picture/tiles
 import ./rules/coral { Coral }
 import ./rules/flight { Pose }
+import ./rules/site { Site }
 import ./rules/tile { Tile }
 import ./rules/vector { Vector }
 
@@ -49,5 +51,14 @@ pub view CoralPortrait(coral: Coral) {
     height={pixels}
     aria-hidden="true"
     on.mount={paint_coral(element, coral)}
+  ></canvas>
+}
+
+pub view SitePortrait(place: Site) {
+  <canvas
+    width="480"
+    height="300"
+    aria-hidden="true"
+    on.mount={if element.get_context("2d") is some(pen) { scene.draw_site(pen, place) }}
   ></canvas>
 }

@@ -52,6 +52,14 @@ pub fn draw_reef(pen: Pen, dive: Dive, years: F64, seconds: F64, is_touring: Boo
   if is_touring { tour.dim_for_winter(pen, bounds, years) }
 }
 
+// The site alone, before anyone has come.
+pub fn draw_site(pen: Pen, place: Site) {
+  bounds = camera.frame_site(pen)
+  draw_backdrop(pen, bounds, place, 0.0)
+  draw_ground(pen, bounds, place, 0.0)
+  draw_surface(pen, bounds, place, 0.0)
+}
+
 fn draw_backdrop(pen: Pen, bounds: Bounds, place: Site, seconds: F64) {
   sky.draw(pen, bounds, seconds)
   water.draw(pen, bounds, seconds)

@@ -1,0 +1,65 @@
+// Going from one site to another.
+import widgets/dialog
+import ./closing
+import ./game
+import ./logbook
+import ./portraits { SitePortrait }
+import ./report { Stars }
+import ./rules/reef { best_total, stars_for }
+import ./rules/sites
+
+// A reef that has been grown is in the logbook already, so there's nothing to lose.
+pub action sail_to(site_number: Int) {
+  skip if running
+
+  if not game.dive.flights.is_empty() and not closing.is_showing {
+    detail = "The tiles that you’ve tossed here won’t count."
+    if not await dialog.confirm(
+      "Leave this dive?",
+      detail: detail,
+      accept: "Leave",
+      decline: "Stay",
+    ) {
+      return
+    }
+  }
+
+  closing.leave()
+  game.start(site_number)
+}
+
+pub view SitePicker(on.close) {
+  <dialog.Dialog class="picker" aria-label="Sites" on.close={on.close()}>
+    <header>
+      <h2>"Where next?"</h2>
+      <button class="ghost" on.click={on.close()}>"Close"</button>
+    </header>
+    <div class="sites">
+      for number, place in sites.all key number {
+        is_here = number == game.site_number
+        slots = place.frames.sum(frame => frame.slots)
+        best = logbook.best_at(place)
+        <button
+          class="plain site"
+          aria-current={is_here}
+          autofocus={is_here}
+          on.click={
+            if not is_here { sail_to(number) }
+            on.close()
+          }
+        >
+          <SitePortrait place={place}/>
+          <strong>{place.name}</strong>
+          <Stars count={stars_for(best else 0, slots)}/>
+          <small>
+            if best is some(total) {
+              "Best: {total} of {best_total(slots)} cm"
+            } else {
+              "Not planted yet"
+            }
+          </small>
+        </button>
+      }
+    </div>
+  </dialog.Dialog>
+}
