@@ -15,11 +15,12 @@ ul { margin: 0; padding: 0; list-style: none }
   background: rgb(8 34 54 / 0.5);
 }
 
-.ruler span { left: 0.3em }
+/* The ruler and the currents keep to the edges of the stage, which may be wider than the chart. */
+.ruler span { left: calc(50% - 50cqw + 0.3em) }
 .ruler .liked { color: var(--sunlight) }
 
 .currents li {
-  right: 0.3em;
+  right: calc(50% - 50cqw + 0.3em);
   display: flex;
   align-items: center;
   gap: 0.1em;

@@ -61,8 +61,8 @@ pub fn draw_site(pen: Pen, place: Site) {
 }
 
 fn draw_backdrop(pen: Pen, bounds: Bounds, place: Site, seconds: F64) {
-  sky.draw(pen, bounds, seconds)
-  water.draw(pen, bounds, seconds)
+  sky.draw(pen, bounds, place.weather, seconds)
+  water.draw(pen, bounds, place.weather, seconds)
   seabed.draw_distance(pen, bounds, place)
   water.draw_specks(pen, bounds, place, seconds)
 }

@@ -1,10 +1,12 @@
 import browser
 import math
+import /site/src/rules/site { Weather }
+import ./weather { sky_colors }
 import ./brush { Pen, dot, fade, oval, scatter }
 import ./camera { Bounds }
 
-pub fn draw(pen: Pen, bounds: Bounds, seconds: F64) {
-  pen.fill_style = fade(pen, -4.5, 0.0, ["#62b6e4", "#a9def0", "#fdf1d6"])
+pub fn draw(pen: Pen, bounds: Bounds, weather: Weather, seconds: F64) {
+  pen.fill_style = fade(pen, -4.5, 0.0, sky_colors(weather))
   pen.fill_rect(bounds.left, bounds.top, bounds.width(), 0.5 - bounds.top)
   for ring in 0..4 {
     dot(pen, 8.0, -2.5, 0.5 + 0.28 * F64(ring), "rgb(255 250 220 / 0.22)")
@@ -31,7 +33,8 @@ fn draw_cloud(pen: Pen, bounds: Bounds, number: Int, seconds: F64) {
 }
 
 fn draw_islands(pen: Pen) {
-  oval(pen, 0.4, 0.2, 2.6, 0.75, "#a3cfd0")
-  oval(pen, 2.6, 0.2, 1.8, 0.5, "#94c6c4")
-  oval(pen, 18.6, 0.2, 2.2, 0.48, "#aed6d6")
+  haze = "rgb(60 130 150 / 0.3)"
+  oval(pen, 0.4, 0.2, 2.6, 0.75, haze)
+  oval(pen, 2.6, 0.2, 1.8, 0.5, haze)
+  oval(pen, 18.6, 0.2, 2.2, 0.48, haze)
 }

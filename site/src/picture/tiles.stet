@@ -3,7 +3,7 @@ import browser
 import /site/src/rules/flight { Pose }
 import /site/src/rules/tile { Shape, Tile }
 import /site/src/rules/vector { Vector }
-import ./brush { Pen, dot, line, oval, placed, polygon }
+import ./brush { Pen, dot, line, oval, placed, polygon, stroke }
 import ./corals { Look }
 
 pub const cutting_size = 0.5
@@ -22,7 +22,8 @@ pub fn draw_plate(pen: Pen, shape: Shape) {
   match shape {
     :disc => {
       oval(pen, 0.0, 0.025, 0.38, 0.075, "#c9b48c")
-      oval(pen, 0.0, -0.005, 0.38, 0.06, "#fff6de")
+      stroke(pen, 0.025, "#8d7548")
+      oval(pen, 0.0, -0.005, 0.37, 0.055, "#fff6de")
     }
     :slab => {
       polygon(pen, [(-0.3, -0.05), (0.3, -0.05), (0.33, 0.15), (-0.33, 0.15)], "#8d99a6")
@@ -38,6 +39,8 @@ pub fn draw_plate(pen: Pen, shape: Shape) {
         [(-0.5, -0.13), (-0.2, -0.04), (0.34, -0.06), (0.36, 0.08), (-0.22, 0.05)],
         "#d9fff4",
       )
+      pen.close_path()
+      stroke(pen, 0.025, "#2d9c88")
       dot(pen, 0.35, 0.01, 0.08, "#49c2a8")
     }
   }

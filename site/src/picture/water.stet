@@ -1,6 +1,7 @@
 // The sea itself, with the specks and arrows that show how each layer moves.
 import browser
-import /site/src/rules/site { Site }
+import /site/src/rules/site { Site, Weather }
+import ./weather { water_colors }
 import ./brush { Pen, fade, fill_below, line, scatter, stroke, trace_across }
 import ./camera { Bounds }
 
@@ -9,8 +10,8 @@ pub fn surface_at(x: F64, seconds: F64) -> F64 {
   0.05 * (x * 1.3 - seconds * 1.4).sin() + 0.03 * (x * 2.9 + seconds * 1.9).sin()
 }
 
-pub fn draw(pen: Pen, bounds: Bounds, seconds: F64) {
-  pen.fill_style = fade(pen, 0.0, 11.0, ["#3cc3cf", "#1a97b8", "#116b9e", "#0c4680"])
+pub fn draw(pen: Pen, bounds: Bounds, weather: Weather, seconds: F64) {
+  pen.fill_style = fade(pen, 0.0, 11.0, water_colors(weather))
   trace_across(pen, bounds, x => surface_at(x, seconds))
   fill_below(pen, bounds)
   draw_sunbeams(pen, bounds, seconds)
@@ -18,7 +19,7 @@ pub fn draw(pen: Pen, bounds: Bounds, seconds: F64) {
 
 // This goes in front of the boat, so that its hull sits in the water.
 pub fn draw_surface(pen: Pen, bounds: Bounds, seconds: F64) {
-  pen.fill_style = fade(pen, 0.0, 0.9, ["rgb(110 225 225 / 0.6)", "rgb(60 195 207 / 0)"])
+  pen.fill_style = fade(pen, 0.0, 0.9, ["rgb(130 225 225 / 0.5)", "rgb(60 195 207 / 0)"])
   trace_across(pen, bounds, x => surface_at(x, seconds))
   fill_below(pen, Bounds { ..bounds, bottom: 0.9 })
   trace_across(pen, bounds, x => surface_at(x, seconds))

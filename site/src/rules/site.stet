@@ -25,9 +25,13 @@ pub data Canopy { cover: Cover, from: F64, to: F64 }
 
 pub data Frame { x: F64, slots: Int }
 
+// The weather only colors the picture.
+pub type Weather = bright | golden | hazy | crisp | rosy
+
 pub data Site {
   name: Text,
   briefing: Text,
+  weather: Weather,
   // The seabed is level at each of these points, which run from left to right, and past the ends.
   seabed: List<Vector>,
   currents: List<Current>,

@@ -9,6 +9,7 @@ pub const all: List<Site> = [lagoon, jetty, drift, drop_off, channel]
 pub const lagoon = Site {
   name: "Sandy Lagoon",
   briefing: "Drag the boat until the dots end under a gold slot, then toss. Its number is the growth, in cm.",
+  weather: :bright,
   seabed: outline([(-1.0, 3.6), (3.0, 4.7), (7.0, 4.7), (11.0, 7.6), (16.2, 7.6), (21.0, 9.4)]),
   currents: layers([(0.0, 0.25), (3.0, -0.15)]),
   canopies: [Canopy { cover: :weed, from: 14.2, to: 17.6 }],
@@ -26,6 +27,7 @@ pub const lagoon = Site {
 const jetty = Site {
   name: "Old Jetty",
   briefing: "The boat can’t pass under the jetty, but a wing or a spinning slat can.",
+  weather: :golden,
   seabed: outline([
     (-1.0, 3.4), (2.0, 4.6), (5.4, 4.6), (8.1, 8.4), (11.2, 8.4), (13.8, 6.6), (18.4, 6.6),
     (22.0, 4.5),
@@ -49,6 +51,7 @@ const jetty = Site {
 const drift = Site {
   name: "Sargassum Drift",
   briefing: "Rafts of weed shade one slot and not the next. Below the dots, trust the arrows.",
+  weather: :hazy,
   seabed: outline([
     (-2.0, 7.2), (1.6, 8.4), (6.0, 8.4), (8.8, 4.4), (11.6, 4.4), (14.0, 6.2), (18.4, 6.2),
     (22.0, 8.8),
@@ -73,6 +76,7 @@ const drift = Site {
 const drop_off = Site {
   name: "The Drop-off",
   briefing: "The boat has to stay over the shallows, so the deep frame is a long glide away.",
+  weather: :crisp,
   seabed: outline([
     (-2.0, 2.8), (1.8, 3.8), (5.2, 3.8), (8.0, 6.6), (11.2, 6.6), (13.6, 9.0), (18.0, 9.0),
     (22.0, 12.0),
@@ -96,6 +100,7 @@ const drop_off = Site {
 const channel = Site {
   name: "Harbor Channel",
   briefing: "You’re at anchor in murky crosscurrents. It’s all angle and spin from here.",
+  weather: :rosy,
   seabed: outline([
     (-2.0, 4.6), (1.7, 6.4), (5.9, 6.4), (8.5, 9.0), (11.3, 9.0), (14.0, 4.6), (18.2, 4.6),
     (22.0, 3.2),
