@@ -43,3 +43,7 @@
 }
 
 button.large { flex: none; min-height: 2.75rem; font-size: 1.1rem }
+
+.wide-dialog { width: min(50rem, 100vw - 2rem); max-width: none }
+.wide-dialog > header { display: flex; align-items: center; justify-content: space-between }
+.wide-dialog h2 { margin: 0; font: 500 1.4rem var(--font-heading) }

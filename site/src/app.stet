@@ -3,25 +3,30 @@ import widgets/dialog
 import widgets/tooltips
 import ./closing
 import ./game
+import ./help { Help }
 import ./keys
 import ./panel { Panel }
 import ./stage { Stage }
 import ./voyage { SitePicker }
 
+type Overlay = sites | help
+
 view Page() {
-  var is_picking = false
+  var overlay: Overlay? = none
 
   <main class="game dark" on.keydown={if not closing.is_showing { keys.press(event) }}>
     <header class="top">
       <h1>"Flutter Down to the Reef"</h1>
-      <Tool label="Sites" on.press={@is_picking = true}><Icon name={icons.map}/></Tool>
+      <Tool label="Sites" on.press={@overlay = :sites}><Icon name={icons.map}/></Tool>
       <Tool label="Start over" on.press={voyage.sail_to(game.site_number)}>
         <Icon name={icons.rotate_ccw}/>
       </Tool>
+      <Tool label="How to play" on.press={@overlay = :help}><Icon name={icons.book_open}/></Tool>
     </header>
     <Stage/>
     <Panel/>
-    if @is_picking { <SitePicker on.close={@is_picking = false}/> }
+    if @overlay == :sites { <SitePicker on.close={@overlay = none}/> }
+    if @overlay == :help { <Help on.close={@overlay = none}/> }
     <dialog.ConfirmDialog/>
     <tooltips.Tooltips/>
   </main>

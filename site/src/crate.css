@@ -40,8 +40,8 @@
 }
 
 .preferences :global(.portrait) { width: 100% }
-.preferences h3 { font-size: 1.25rem }
-.preferences p { margin: 0; color: var(--muted-foreground) }
+.preferences h3 { margin: 0; font-size: 1.25rem }
+.likes, .motion { margin: 0; color: var(--muted-foreground) }
 .likes span { display: block }
 .likes :global(svg) { display: inline; margin-left: 0.3em; vertical-align: -0.15em }
 .likes strong { color: var(--sunlight) }

@@ -2,6 +2,7 @@
 import ./chart { LightIcon }
 import ./game
 import ./portraits { CoralPortrait, TilePortrait }
+import ./rules/coral { Coral }
 import ./rules/tile { Tile }
 import ./wording
 
@@ -29,13 +30,17 @@ pub view Preferences(tile: Tile) {
     <CoralPortrait coral={coral}/>
     <div>
       <h3>{coral.label}</h3>
-      <p class="likes">
-        <span>"Likes " <strong>"{coral.from_meters}–{coral.to_meters} m deep"</strong> " "</span>
-        <span>"in " <strong>{coral.light.label} <LightIcon light={coral.light}/></strong></span>
-      </p>
+      <Likes coral={coral}/>
     </div>
     <p class="motion">
       <strong>"{tile.shape.label}, {tile.shape.grams} g. "</strong> {tile.shape.motion}
     </p>
   </section>
+}
+
+pub view Likes(coral: Coral) {
+  <p class="likes">
+    <span>"Likes " <strong>"{coral.from_meters}–{coral.to_meters} m deep"</strong> " "</span>
+    <span>"in " <strong>{coral.light.label} <LightIcon light={coral.light}/></strong></span>
+  </p>
 }

@@ -5,7 +5,7 @@ import ./crate { Crate, Preferences }
 import ./game
 import ./report { Report }
 import ./rules/coral { summers }
-import ./rules/reef { total_after }
+import ./rules/reef { best_total, total_after }
 import ./rules/sites
 import ./voyage
 
@@ -27,6 +27,7 @@ view NextStep() {
   if game.tile_in_hand is some(tile) {
     <Preferences tile={tile}/>
     <Controls/>
+    <Legend/>
   } else if game.dive.is_over() {
     <p class="prompt">
       if game.dive.tiles_tied() == game.plots.size {
@@ -40,6 +41,16 @@ view NextStep() {
   } else {
     <p class="prompt">"The crate is empty. Wait for the divers to finish."</p>
   }
+}
+
+view Legend() {
+  <ul class="legend">
+    <li>
+      <span class="gold" aria-hidden="true">{best_total(1)}</span>
+      "Centimeters that this coral would grow in a slot. Gold is the best."
+    </li>
+    <li><span class="dome"></span> "A diver fetches whatever lands in here."</li>
+  </ul>
 }
 
 view Tally() {

@@ -1,7 +1,3 @@
-.picker { width: min(50rem, 100vw - 2rem); max-width: none }
-header { display: flex; align-items: center; justify-content: space-between }
-h2 { margin: 0; font: 500 1.4rem var(--font-heading) }
-
 .sites {
   display: grid;
   grid-template-columns: repeat(auto-fill, minmax(13.5rem, 1fr));

@@ -29,7 +29,7 @@ pub action sail_to(site_number: Int) {
 }
 
 pub view SitePicker(on.close) {
-  <dialog.Dialog class="picker" aria-label="Sites" on.close={on.close()}>
+  <dialog.Dialog class="wide-dialog" aria-label="Sites" on.close={on.close()}>
     <header>
       <h2>"Where next?"</h2>
       <button class="ghost" on.click={on.close()}>"Close"</button>

@@ -15,7 +15,7 @@ pub type Summer = Int where 0 <= it <= summers
 pub table Light | label: Str      | darkness: Int {
   sun           | "full sun"      | 0
   dappled       | "dappled light" | 1
-  shade         | "deep shade"    | 2
+  shade         | "full shade"    | 2
 }
 
 // The page shows these same columns before a toss, so what it promises is what counts later.

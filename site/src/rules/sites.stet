@@ -8,7 +8,7 @@ pub const all: List<Site> = [lagoon, jetty, drift, drop_off, channel]
 
 pub const lagoon = Site {
   name: "Sandy Lagoon",
-  briefing: "Drag the boat until the dots end under a gold slot, then toss. Its number is the growth, in cm.",
+  briefing: "Drag the boat until the dots end under a gold slot, and then toss.",
   weather: :bright,
   seabed: outline([(-1.0, 3.6), (3.0, 4.7), (7.0, 4.7), (11.0, 7.6), (16.2, 7.6), (21.0, 9.4)]),
   currents: layers([(0.0, 0.25), (3.0, -0.15)]),
