@@ -6,6 +6,7 @@ import ./game
 import ./help { Help }
 import ./keys
 import ./panel { Panel }
+import ./sound
 import ./stage { Stage }
 import ./voyage { SitePicker }
 
@@ -22,6 +23,9 @@ view Page() {
         <Icon name={icons.rotate_ccw}/>
       </Tool>
       <Tool label="How to play" on.press={@overlay = :help}><Icon name={icons.book_open}/></Tool>
+      <Tool label={if sound.is_muted { "Unmute" } else { "Mute" }} on.press={sound.toggle()}>
+        <Icon name={if sound.is_muted { icons.volume_x } else { icons.volume_2 }}/>
+      </Tool>
     </header>
     <Stage/>
     <Panel/>

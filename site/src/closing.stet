@@ -3,6 +3,7 @@ import ./game
 import ./logbook
 import ./rules/coral { Summer, summers }
 import ./rules/reef { total_after }
+import ./sound
 
 const seconds_per_summer = 3.6
 
@@ -37,7 +38,9 @@ task pass_time {
   while @years is some(before) and before < F64(summers) {
     now = await Window.next_frame()
     passed = game.seconds_between(last_frame, now) / seconds_per_summer
+    summers_before = @summers_done
     @years = @years.map(years => min(years + passed, F64(summers)))
+    if @summers_done > summers_before { sound.chime(@summers_done + 3) }
     last_frame = now
   }
 

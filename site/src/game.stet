@@ -4,6 +4,7 @@ import ./rules/flight { Aim, Pose, fastest_spin, tick_seconds, widest_angle }
 import ./rules/reef
 import ./rules/site { Site }
 import ./rules/sites
+import ./sound
 import ./wording
 
 pub var site_number = 0
@@ -59,11 +60,17 @@ pub fn toss() {
 
   // Waiting for the swing to end keeps a double click from throwing away a second tile.
   if @dive.swing_left() > 0.0 or not @dive.toss(tile, @aim) { return }
+  sound.toss()
   choose_next()
 }
 
 fn report(event: Event) {
   if wording.news_of(event, @dive) is some(sentence) { @news = sentence }
+  match event {
+    :splashed => sound.splash()
+    :landed(_) => sound.thud()
+    :tied(_, slot) => sound.chime(@plots[slot].growth_after(1) / 2)
+  }
 }
 
 // A hidden tab gets no frames, so a long gap between two counts as a short one.
