@@ -8,7 +8,7 @@
 }
 
 /* The page is always under water, so it has no light mode. */
-:root, .dark {
+.dark {
   --background: #082236;
   --foreground: #eaf6f8;
   --muted-foreground: #a3c2d1;
@@ -42,8 +42,20 @@
   font-weight: 500;
 }
 
-button.large { flex: none; min-height: 2.75rem; font-size: 1.1rem }
+/* The main button stays in view when the panel has to scroll. */
+button.large { position: sticky; bottom: 0; flex: none; min-height: 2.75rem; font-size: 1.1rem }
 
 .wide-dialog { width: min(50rem, 100vw - 2rem); max-width: none }
 .wide-dialog > header { display: flex; align-items: center; justify-content: space-between }
 .wide-dialog h2 { margin: 0; font: 500 1.4rem var(--font-heading) }
+
+@media (orientation: portrait) {
+  .game { grid-template: auto auto minmax(0, 1fr) / minmax(0, 1fr) }
+  .top { gap: 0; padding: 0.15rem 0.25rem 0.15rem 1rem }
+  .top h1 { font-size: clamp(0.95rem, 4.6vw, 1.4rem) }
+  .top button { padding-inline: 0.6rem }
+}
+
+@media (max-height: 30rem) {
+  .top { padding-block: 0 }
+}

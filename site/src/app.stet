@@ -15,7 +15,7 @@ type Overlay = sites | help
 view Page() {
   var overlay: Overlay? = none
 
-  <main class="game dark" on.keydown={if not closing.is_showing { keys.press(event) }}>
+  <main class="game" on.keydown={if not closing.is_showing { keys.press(event) }}>
     <header class="top">
       <h1>"Flutter Down to the Reef"</h1>
       <Tool label="Sites" on.press={@overlay = :sites}><Icon name={icons.map}/></Tool>

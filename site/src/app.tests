@@ -35,3 +35,13 @@ test "a tile that lands between the frames is lost" {
   expect tab.texts(css(".news")) == ["Staghorn landed out of the divers’ reach."]
   expect tab.texts(css(".crate small"))[1] == "Lost"
 }
+
+test "on a phone, the sea and the Toss button are both in view" {
+  tab = open_game()
+  (width, height) = each((360, 640), (844, 390))
+  tab.resize(width, height)
+  expect not tab.overflows_horizontally(css("html"))
+  (sea, button) = (tab.bounding_box(css(".stage")), tab.bounding_box("Toss"))
+  expect sea.height > 240.0 and not sea.overlaps(button)
+  expect button.y + button.height <= F64(height)
+}

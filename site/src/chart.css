@@ -23,7 +23,7 @@ ul { margin: 0; padding: 0; list-style: none }
   right: calc(50% - 50cqw + 0.3em);
   display: flex;
   align-items: center;
-  gap: 0.1em;
+  gap: 0.25em;
 }
 
 .slots li { top: 0; height: 100% }
@@ -76,4 +76,11 @@ ul { margin: 0; padding: 0; list-style: none }
   background: #17405d;
   cursor: grab;
   touch-action: none;
+}
+
+/* On a phone, the slots are too close together for each to spell out its depth, and
+   a current's unit would cover them. */
+@container (max-width: 34rem) or (max-height: 23rem) {
+  .depth, .unit { position: absolute; opacity: 0 }
+  .conditions { padding: 0.2em }
 }

@@ -56,7 +56,7 @@ view Currents() {
       is_leftward = layer.speed < 0.0
       <li style.top="{percent_down(game.place.middle_of_layer(number))}%">
         <Icon name={if is_leftward { icons.chevrons_left } else { icons.chevrons_right }}/>
-        "{(layer.speed.abs() * 100.0).to_fixed(0)} cm/s"
+        "{(layer.speed.abs() * 100.0).to_fixed(0)} " <span class="unit">"cm/s"</span>
         <span class="sr-only">
           if is_leftward { " to the left" } else { " to the right" }
         </span>
@@ -85,7 +85,7 @@ view Forecast(slot: Slot, coral: Coral?) {
       class="forecast"
       class.ideal={growth == reef.best_total(1)}
       style.top="{top}%"
-      data-tip="{held.label} would grow {growth} cm here: {fit_text(held, slot)}."
+      data-tip="{held.label} would grow {growth} cm here, at {depth_text(slot)}: {fit_text(held, slot)}."
     >
       {growth}
     </span>

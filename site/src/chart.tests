@@ -22,7 +22,7 @@ test "each empty slot forecasts the growth of the coral in hand" {
   tab.click("Tile 3: Sea fan on a disc")
   expect tab.texts(css(".forecast")) == ["5", "5", "35", "35", "50"]
   expect tab.attribute(css(".forecast.ideal"), "data-tip")
-    == "Sea fan would grow 50 cm here: just right."
+    == "Sea fan would grow 50 cm here, at 6.8 m: just right."
 }
 
 test "a filled slot has no forecast" {

@@ -49,3 +49,13 @@
 /* Two lines are kept for this, so that the controls below don't jump. */
 .motion { grid-column: 1 / -1; min-height: 2lh; font-size: 0.85rem }
 .motion strong { color: var(--foreground) }
+
+@media (orientation: portrait), (max-height: 30rem) {
+  .crate { grid-auto-flow: column; grid-template-columns: none; grid-auto-columns: minmax(0, 1fr); gap: 2px }
+  .crate button { border-width: 1px; border-radius: 6px }
+  .crate small { font-size: 0.6rem }
+  .crate :global(.portrait) { width: min(100%, 2.75rem) }
+  .preferences { grid-template-columns: 2.75rem 1fr; gap: 0 0.5rem; padding-block: 0.3rem }
+  .preferences h3 { font-size: 1rem }
+  .preferences .likes span { display: inline }
+}

@@ -27,3 +27,13 @@ footer {
 .legend li { display: grid; grid-template-columns: 1.9rem 1fr; align-items: center; gap: 0.6rem; margin: 0 }
 .gold { border-radius: 50%; background: var(--sunlight); color: #3b2a00; font-weight: 700; line-height: 1.9rem; text-align: center }
 .dome { height: 1rem; border: 1.5px dashed #c8fff5; border-bottom: 0; border-radius: 1rem 1rem 0 0 }
+
+@media (orientation: portrait) {
+  .panel { gap: 0.5rem; padding-block: 0.5rem }
+  h2 { font-size: 1.1rem }
+}
+
+@media (max-height: 30rem) {
+  .panel { gap: 0.35rem; padding-bottom: 0.35rem }
+  h2 { font-size: 1rem }
+}

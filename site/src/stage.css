@@ -1,3 +1,5 @@
+.sea { position: relative; display: grid }
+
 .stage {
   position: relative;
   container-type: size;
@@ -42,8 +44,31 @@ canvas {
   position: absolute;
   inset: auto 0 0;
   margin: 0;
-  padding: 5cqh 1rem 2.5cqh;
+  padding: 4vh 1rem 2.5vh;
   background: linear-gradient(transparent, rgb(8 34 54 / 0.6));
-  font: italic clamp(1.2rem, 4cqw, 2.6rem) / 1 var(--font-heading);
+  font: italic clamp(1.2rem, 3vw, 2.6rem) / 1 var(--font-heading);
   text-align: center;
+}
+
+/* On a small picture, the words go underneath. */
+@media (orientation: portrait), (max-height: 30rem) {
+  .sea { grid-template-rows: minmax(0, 1fr) auto }
+
+  .news, .season {
+    position: static;
+    display: grid;
+    place-items: center;
+    width: auto;
+    min-height: 2.6rem;
+    margin: 0;
+    padding: 0.2rem 1rem;
+    border-radius: 0;
+    background: var(--card);
+  }
+
+  .news { font-size: 0.85rem; line-height: 1.25 }
+}
+
+@media (orientation: portrait) {
+  .stage { height: min(69vw, 50dvh) }
 }

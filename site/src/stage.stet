@@ -26,24 +26,28 @@ fn animate(canvas: HTMLCanvasElement) {
 }
 
 pub view Stage() {
-  <div class="stage">
-    <canvas
-      role="img"
-      aria-label="{game.place.name}, seen from the side"
-      on.mount={await animate(element)}
-    ></canvas>
+  <div class="sea">
+    <div class="stage">
+      <canvas
+        role="img"
+        aria-label="{game.place.name}, seen from the side"
+        on.mount={await animate(element)}
+      ></canvas>
+      if not closing.is_showing {
+        <div
+          class="chart"
+          on.pointerdown={dragging.begin(event)}
+          on.pointermove={dragging.follow(event)}
+          on.pointerup={dragging.end(event)}
+          on.pointercancel={dragging.end(event)}
+        >
+          <Chart/>
+        </div>
+      }
+    </div>
     if closing.is_showing {
       <p class="season" role="status">{wording.summer_title(closing.summers_done)}</p>
     } else {
-      <div
-        class="chart"
-        on.pointerdown={dragging.begin(event)}
-        on.pointermove={dragging.follow(event)}
-        on.pointerup={dragging.end(event)}
-        on.pointercancel={dragging.end(event)}
-      >
-        <Chart/>
-      </div>
       <p class="news" role="status">{game.news}</p>
     }
   </div>
