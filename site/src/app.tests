@@ -1,4 +1,4 @@
-import test_tabs { css, wait }
+import test_tabs { css, role, wait }
 import ./screen { color_at, open_game, toss }
 
 with test_tabs
@@ -44,4 +44,45 @@ test "on a phone, the sea and the Toss button are both in view" {
   (sea, button) = (tab.bounding_box(css(".stage")), tab.bounding_box("Toss"))
   expect sea.height > 240.0 and not sea.overlaps(button)
   expect button.y + button.height <= F64(height)
+}
+
+test "a perfect dive ends with tiles to spare, and earns three stars" {
+  set_time_limit(180s)
+  tab = open_game()
+  tab.click("Toss")
+  wait(1s)
+  toss(tab, "2", "5.4")
+  toss(tab, "6", "14.8")
+  toss(tab, "4", "3.5", spin: "1")
+  wait(9s)
+  toss(tab, "7", "9.5", spin: "1")
+  wait(12s)
+  expect tab.is_visible("Every slot is filled. Now it’s up to the sea.")
+
+  // The spare tiles stay in the boat.
+  tab.press("t")
+  expect tab.texts(css(".crate small")) == ["Tied", "Tied", "Disc", "Tied", "Wing", "Tied", "Tied"]
+
+  tab.click("Grow the reef")
+  tab.click("Skip to the end")
+  expect tab.texts(css(".total")) == ["250 cm of a possible 250"]
+  expect tab.is_visible(role(:img, "3 of 3 stars")) and not tab.is_visible("Back to the boat")
+}
+
+test "a dive in which every tile is lost still comes to an end" {
+  set_time_limit(180s)
+  tab = open_game()
+  for tile in 1..=7 { toss(tab, "{tile}", "18", angle: "50", spin: "1") }
+  expect tab.is_visible("The crate is empty. Wait for the divers to finish.")
+  wait(12s)
+  expect tab.texts(css(".crate small")).all(status => status == "Lost")
+  tab.click("Grow the reef")
+  wait(1s)
+  tab.click("Skip to the end")
+  expect tab.texts(css(".total")) == ["0 cm of a possible 250"]
+}
+
+test "the page stands up to random use" {
+  set_time_limit(180s)
+  open_game().run_random_steps(60)
 }

@@ -49,3 +49,6 @@ pub fn follow(event: PointerEvent) {
 pub fn end(event: PointerEvent) {
   if @drag?.pointer == event.id { @drag = none }
 }
+
+// If the chart goes away during a drag, it never hears the pointer being let go.
+pub fn forget() { @drag = none }

@@ -1,5 +1,5 @@
-import test_tabs { BrowserTab, css }
-import ./screen { open_game }
+import test_tabs { BrowserTab, css, wait }
+import ./screen { open_game, toss }
 
 with test_tabs
 
@@ -54,4 +54,18 @@ test "a second finger doesn't take over a drag, and a canceled drag doesn't bloc
   tab.finger_down(chart, 5.0 * meter, y)
   tab.finger_move(chart, 7.0 * meter, y)
   expect readings(tab)[0] == "12.0 m"
+}
+
+test "a drag that the closing scene interrupts doesn't go on afterward" {
+  set_time_limit(120s)
+  tab = open_game()
+  toss(tab, "2", "5.4")
+  wait(7s)
+  point(tab, 12.0, 2.0)
+  tab.pointer_down()
+  tab.press_in("Grow now", "enter")
+  tab.pointer_up()
+  tab.click("Back to the boat")
+  point(tab, 15.0, 2.0)
+  expect readings(tab)[0] == "5.4 m"
 }

@@ -36,6 +36,7 @@ pub view Stage() {
       if not closing.is_showing {
         <div
           class="chart"
+          on.mount={dragging.forget()}
           on.pointerdown={dragging.begin(event)}
           on.pointermove={dragging.follow(event)}
           on.pointerup={dragging.end(event)}

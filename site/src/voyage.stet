@@ -13,7 +13,7 @@ pub action sail_to(site_number: Int) {
   skip if running
 
   if not game.dive.flights.is_empty() and not closing.is_showing {
-    detail = "The tiles that you’ve tossed here won’t count."
+    detail = "The tiles that you’ve tossed here will be cleared away."
     if not await dialog.confirm(
       "Leave this dive?",
       detail: detail,

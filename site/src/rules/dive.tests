@@ -46,6 +46,17 @@ test "a tile that's waiting for a busy diver isn't given up for lost" {
   expect dive.nursery.tiles[other_slab] is :resting(_) and dive.mishap_of(other_slab) is none
 }
 
+test "a diver goes on to the tile that's nearest to the last slot, not the first to land" {
+  var dive = Dive(Site { ..lagoon, crate: List.filled(3, lagoon.crate[slab]) })
+  for tile, boat_x in [14.8, 13.4, 15.4] {
+    _ = dive.toss(tile, drop_at(boat_x))
+    for _ in 0..30 { _ = dive.tick() }
+  }
+
+  ties = settle(edit dive).filter(event => event is :tied(_, _))
+  expect ties == [:tied(0, 4), :tied(2, 3), :tied(1, 2)]
+}
+
 test "a diver picks a tile up where it lies, and takes it to the slot" {
   var dive = Dive(lagoon)
   _ = dive.toss(slab, drop_at(5.9))
