@@ -8,14 +8,18 @@ pub type Centimeters = Int where -100_000 <= it <= 100_000
 pub data Spot { x: Centimeters, depth: Depth }
 
 pub fn squared_distance(a: Spot, b: Spot) -> Int {
+  spec across = (b.x - a.x).abs()
+  spec down = (b.depth - a.depth).abs()
+  claim result == across * across + down * down
+
   (a.x - b.x) * (a.x - b.x) + (a.depth - b.depth) * (a.depth - b.depth)
 }
 
-// A diver works on one frame, and goes no further from its foot than `reach`.
+// A diver works on one frame, and takes only tiles that lie within `reach` of its foot.
 pub data Station { foot: Spot, reach: Depth }
 
 pub fn Station.reaches(self, spot: Spot) -> Bool {
-  claim result == ((spot.x - @foot.x).pow(2) + (spot.depth - @foot.depth).pow(2) <= @reach.pow(2))
+  claim result == (squared_distance(spot, @foot) <= @reach * @reach)
 
   squared_distance(@foot, spot) <= @reach * @reach
 }
@@ -39,6 +43,8 @@ pub fn Whereabouts.holds_slot(self, slot: Int) -> Bool {
 }
 
 pub fn Whereabouts.is_with(self, diver: Int) -> Bool {
+  claim result == (self is :fetching(_) and @errand()?.diver == diver)
+
   self is :fetching(errand) and errand.diver == diver
 }
 
@@ -105,6 +111,12 @@ pub fn Nursery.land(edit self, tile: Int, spot: Spot) {
 
 // Whether the slot is on this diver's frame, and neither filled nor promised to a tile.
 pub fn Nursery.is_open(self, slot: Int, diver: Int) -> Bool {
+  spec is_taken = any tile in @tiles {
+    tile is :fetching(errand) | :tied(errand) and errand.slot == slot
+  }
+
+  claim result == (0 <= slot < @slots.size and @slots[slot].diver == diver and not is_taken)
+
   0 <= slot < @slots.size
     and @slots[slot].diver == diver
     and not @tiles.any(tile => tile.holds_slot(slot))
