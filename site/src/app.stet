@@ -1,5 +1,6 @@
 import icons { Icon }
 import widgets/dialog
+import widgets/floating
 import widgets/tooltips
 import ./closing
 import ./game
@@ -32,7 +33,7 @@ view Page() {
     if @overlay == :sites { <SitePicker on.close={@overlay = none}/> }
     if @overlay == :help { <Help on.close={@overlay = none}/> }
     <dialog.ConfirmDialog/>
-    <tooltips.Tooltips/>
+    <tooltips.Tooltips placement={floating.Placement { side: :top, align: :center }}/>
   </main>
 }
 

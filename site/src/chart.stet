@@ -7,7 +7,7 @@ import ./rules/coral { Coral, Light }
 import ./rules/nursery { Slot }
 import ./rules/reef { forecast }
 import ./rules/site { frame_height, position_of }
-import ./wording { depth_text, fit_text }
+import ./wording { depth_text }
 
 fn percent_across(x: F64) -> F64 { 100.0 * x / site.width }
 fn percent_down(depth: F64) -> F64 { 100.0 * (depth - camera.top) / camera.height }
@@ -85,7 +85,7 @@ view Forecast(slot: Slot, coral: Coral?) {
       class="forecast"
       class.ideal={growth == reef.best_total(1)}
       style.top="{top}%"
-      data-tip="{held.label} would grow {growth} cm here, at {depth_text(slot)}: {fit_text(held, slot)}."
+      data-tip={wording.forecast_text(held, slot)}
     >
       {growth}
     </span>

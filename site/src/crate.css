@@ -51,7 +51,12 @@
 .motion strong { color: var(--foreground) }
 
 @media (orientation: portrait), (max-height: 30rem) {
-  .crate { grid-auto-flow: column; grid-template-columns: none; grid-auto-columns: minmax(0, 1fr); gap: 2px }
+  .crate {
+    grid-auto-flow: column;
+    grid-template-columns: none;
+    grid-auto-columns: minmax(0, 1fr);
+    gap: 2px;
+  }
   .crate button { border-width: 1px; border-radius: 6px }
   .crate small { font-size: 0.6rem }
   .crate :global(.portrait) { width: min(100%, 2.75rem) }

@@ -1,4 +1,10 @@
-ol { display: grid; gap: 0.4rem; margin: 0 0 1rem; padding-left: 1.25rem; color: var(--muted-foreground) }
+ol {
+  display: grid;
+  gap: 0.4rem;
+  margin: 0 0 1rem;
+  padding-left: 1.25rem;
+  color: var(--muted-foreground);
+}
 ol strong { color: var(--foreground) }
 
 .corals {

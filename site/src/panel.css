@@ -23,9 +23,29 @@ footer {
 .tally { margin-right: auto; color: var(--muted-foreground) }
 .choices button { flex: 1 }
 
-.legend { display: grid; gap: 0.5rem; margin: 0.25rem 0 0; padding: 0; color: var(--muted-foreground); font-size: 0.85rem }
-.legend li { display: grid; grid-template-columns: 1.9rem 1fr; align-items: center; gap: 0.6rem; margin: 0 }
-.gold { border-radius: 50%; background: var(--sunlight); color: #3b2a00; font-weight: 700; line-height: 1.9rem; text-align: center }
+.legend {
+  display: grid;
+  gap: 0.5rem;
+  margin: 0.25rem 0 0;
+  padding: 0;
+  color: var(--muted-foreground);
+  font-size: 0.85rem;
+}
+.legend li {
+  display: grid;
+  grid-template-columns: 1.9rem 1fr;
+  align-items: center;
+  gap: 0.6rem;
+  margin: 0;
+}
+.gold {
+  border-radius: 50%;
+  background: var(--sunlight);
+  color: #3b2a00;
+  font-weight: 700;
+  line-height: 1.9rem;
+  text-align: center;
+}
 .dome { height: 1rem; border: 1.5px dashed #c8fff5; border-bottom: 0; border-radius: 1rem 1rem 0 0 }
 
 @media (orientation: portrait) {

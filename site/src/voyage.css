@@ -17,5 +17,10 @@
 
 .site:hover { background: var(--accent) }
 .site[aria-current="true"] { border-color: var(--sunlight) }
-.site :global(canvas) { grid-column: 1 / -1; width: 100%; margin-bottom: 0.3rem; border-radius: 6px }
+.site :global(canvas) {
+  grid-column: 1 / -1;
+  width: 100%;
+  margin-bottom: 0.3rem;
+  border-radius: 6px;
+}
 .site small { grid-column: 1 / -1; color: var(--muted-foreground) }

@@ -16,6 +16,11 @@ pub fn fit_text(coral: Coral, slot: Slot) -> Text {
   if faults.is_empty() { "just right" } else { faults.join(" and ") }
 }
 
+pub fn forecast_text(coral: Coral, slot: Slot) -> Text {
+  "{coral.label} would grow {forecast(coral, slot)} cm here, at {depth_text(slot)}: "
+    + "{fit_text(coral, slot)}."
+}
+
 pub fn news_of(event: Event, dive: Dive) -> Text? {
   match event {
     :splashed => none

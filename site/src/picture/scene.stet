@@ -41,7 +41,7 @@ pub fn draw_dive(pen: Pen, dive: Dive, aim: Aim, tile: Tile?, foreseen: [Pose], 
 pub fn draw_reef(pen: Pen, dive: Dive, years: F64, seconds: F64, is_touring: Bool) {
   plots = plots_of(dive.nursery, dive.site.crate)
   bounds = camera.frame_site(pen)
-  if is_touring { tour.move_camera(pen, bounds, plots, years) }
+  if is_touring { tour.move_camera(pen, bounds, dive.site, plots, years) }
   draw_backdrop(pen, bounds, dive.site, seconds)
   offspring.draw(pen, dive.site, plots, :back, years, seconds)
   draw_ground(pen, bounds, dive.site, seconds)

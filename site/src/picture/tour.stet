@@ -2,7 +2,7 @@
 import browser
 import math { tau }
 import /site/src/rules/reef { Plot }
-import /site/src/rules/site { position_of }
+import /site/src/rules/site { Site, position_of }
 import /site/src/rules/vector { Vector, ease, mix }
 import ./brush { Pen }
 import ./camera { Bounds }
@@ -10,11 +10,15 @@ import ./camera { Bounds }
 const closest_zoom = 1.9
 
 // Moves in on the first cutting, pans to the last, and pulls back for the final summer.
-pub fn move_camera(pen: Pen, bounds: Bounds, plots: [Plot], years: F64) {
+pub fn move_camera(pen: Pen, bounds: Bounds, place: Site, plots: [Plot], years: F64) {
   planted = plots.filter(plot => plot.cutting is not none)
   first = position_of(planted.first()?.slot.spot else return)
   last = position_of(planted[planted.size - 1].slot.spot)
-  target = first + (last - first) * ease(years, 1.0, 3.6) - Vector { y: 1.0 }
+  x = mix(first.x, last.x, ease(years, 1.0, 3.6))
+
+  // The camera follows the seabed, averaged so that a steep slope doesn't jolt it.
+  floor = (place.floor_at(x - 2.0) + place.floor_at(x) + place.floor_at(x + 2.0)) / 3.0
+  target = Vector { x, y: floor - 1.3 }
   zoom = mix(1.0, closest_zoom, ease(years, 0.0, 0.8) - ease(years, 3.7, 4.8))
 
   // The view stays inside what's drawn.
