@@ -1,5 +1,7 @@
-import test_tabs { BrowserTab, TestColor, wait }
-import ./screen { color_at, open_game }
+import test_tabs { BrowserTab, TestColor, css, wait }
+import ./screen { color_at, open_game, toss }
+import ./rules/flight { Aim, path_of }
+import ./rules/sites
 
 with test_tabs
 
@@ -28,4 +30,77 @@ test "the scenery moves, unless less motion is asked for" {
   still = waterline(tab)
   wait(500ms)
   expect waterline(tab) == still
+}
+
+// With the scenery held still, a pixel changes only for a reason.
+fn open_still_game() -> BrowserTab {
+  tab = open_game()
+  tab.set_reduced_motion(true)
+  wait(500ms)
+  tab
+}
+
+fn is_lighter(color: TestColor, other: TestColor) -> Bool { color.r > other.r + 10 }
+
+test "the circle round a frame is as wide as its diver's reach, which is 2.3 m for three slots" {
+  tab = open_still_game()
+  expect is_lighter(color_at(tab, 12.2, 5.9), color_at(tab, 12.05, 5.75))
+}
+
+test "the band of light covers just the depths that the coral in hand prefers" {
+  tab = open_still_game()
+  depths = [1.8, 2.2, 3.8, 4.2, 6.8, 7.2]
+  tabletop = depths.map(depth => color_at(tab, 19.0, depth))
+  tab.click("Tile 2: Staghorn on a slab")
+  wait(500ms)
+  staghorn = depths.map(depth => color_at(tab, 19.0, depth))
+  expect staghorn[0] == tabletop[0] and staghorn[5] == tabletop[5]
+  expect [1, 2].all(i => is_lighter(staghorn[i], tabletop[i]))
+  expect [3, 4].all(i => is_lighter(tabletop[i], staghorn[i]))
+}
+
+test "the arrowheads point the way that each layer flows" {
+  tab = open_still_game()
+
+  // There are tips at x = 10 in both layers, and the arms trail behind them.
+  expect is_lighter(color_at(tab, 9.9, 1.4), color_at(tab, 10.1, 1.4))
+  expect is_lighter(color_at(tab, 10.1, 4.15), color_at(tab, 9.9, 4.15))
+}
+
+test "murky water hides where a tile will land, but it's seen there afterward" {
+  set_time_limit(120s)
+  tab = open_still_game()
+  tab.click("Sites")
+  tab.click(css(".site strong", text: "Old Jetty"))
+  path = path_of(sites.all[1], :slab, Aim { boat_x: 7.0, angle: 0, spin: 0 })
+  end = path[path.size - 1].position
+  wait(500ms)
+  bare_sand = color_at(tab, end.x, end.y)
+
+  tab.click("Tile 2: Scroll coral on a slab")
+  tab.type("Boat", "7")
+  tab.type("Angle", "0")
+  wait(500ms)
+  expect (color_at(tab, end.x, end.y).r - bare_sand.r).abs() < 25
+  tab.click("Toss")
+  wait(9s)
+
+  // This is the gray of a slab's side, just below its middle.
+  expect tab.texts(css(".crate small"))[1] == "Lost"
+  expect color_at(tab, end.x - 0.06, end.y + 0.04) == TestColor { r: 141, g: 153, b: 166, a: 255 }
+}
+
+test "a colony is drawn large only if it has grown well" {
+  set_time_limit(120s)
+  tab = open_still_game()
+  toss(tab, "6", "5.4")
+  toss(tab, "3", "14.2")
+  wait(14s)
+  tab.click("Grow now")
+  wait(500ms)
+  (over_poor, over_good) = (color_at(tab, 5.6, 2.7), color_at(tab, 14.8, 5.6))
+  tab.click("Skip to the end")
+  wait(500ms)
+  expect tab.texts(css(".growth")) == ["0 cm", "5 cm", "0 cm", "0 cm", "50 cm"]
+  expect color_at(tab, 5.6, 2.7) == over_poor and is_lighter(color_at(tab, 14.8, 5.6), over_good)
 }
