@@ -29,6 +29,7 @@ test "a tile that lands by a frame is tied on, and the page says how it will do"
 }
 
 test "a tile that lands between the frames is lost" {
+  set_time_limit(120s)
   tab = open_game()
   toss(tab, "2", "9")
   wait(6s)

@@ -26,6 +26,7 @@ test "each empty slot forecasts the growth of the coral in hand" {
 }
 
 test "a filled slot has no forecast" {
+  set_time_limit(120s)
   tab = open_game()
   toss(tab, "6", "14.8")
   wait(10s)

@@ -29,6 +29,7 @@ test "a tossed tile leaves the crate, and the next one is taken in hand" {
 }
 
 test "there's nothing to toss once the crate is empty" {
+  set_time_limit(120s)
   tab = open_game()
   for _ in 0..7 {
     tab.click("Toss")

@@ -75,6 +75,7 @@ pub type Nursery {
   }
 
 pub fn Nursery.new(take stations: List<Station>, take slots: List<Slot>, tiles: Size) -> Nursery {
+  claim result.stations == stations and result.slots == slots
   claim result.tiles.size == tiles and result.tiles.all(tile => tile is :aboard)
 
   Nursery { stations, slots, tiles: List.filled(tiles, Whereabouts.aboard) }
