@@ -73,8 +73,23 @@ pub type Nursery {
         and @slots[errand.slot].diver == errand.diver
     }
   }
+  // So the first of two slots is the one on the left.
+  claim run_left_to_right(@slots)
+
+fn run_left_to_right(slots: [Slot]) -> Bool {
+  claim result == every right in 0..slots.size {
+    every left in 0..right { slots[left].spot.x < slots[right].spot.x }
+  }
+
+  for right in 1..slots.size {
+    if slots[right - 1].spot.x >= slots[right].spot.x { return false }
+  }
+
+  true
+}
 
 pub fn Nursery.new(take stations: List<Station>, take slots: List<Slot>, tiles: Size) -> Nursery {
+  require run_left_to_right(slots)
   claim result.stations == stations and result.slots == slots
   claim result.tiles.size == tiles and result.tiles.all(tile => tile is :aboard)
 
@@ -129,10 +144,11 @@ fn Nursery.nearest_tile(self, station: Station, position: Spot) -> (Int, Spot)? 
     0 <= tile < @tiles.size and @tiles[tile] == :resting(spot) and station.reaches(spot)
   }
 
-  claim every other in @tiles {
-    if other is :resting(there) and station.reaches(there) {
-      result is some((_, spot))
+  claim every other, whereabouts in @tiles {
+    if whereabouts is :resting(there) and station.reaches(there) {
+      result is some((tile, spot))
         and squared_distance(position, spot) <= squared_distance(position, there)
+        and (tile <= other or squared_distance(position, spot) < squared_distance(position, there))
     }
   }
 
@@ -151,13 +167,12 @@ fn Nursery.nearest_tile(self, station: Station, position: Spot) -> (Int, Spot)? 
   nearest
 }
 
-// The slot that this diver would choose for a tile that lies at `spot`. A tie goes to the first.
+// The slot that this diver would choose for a tile that lies at `spot`. A tie goes to the left.
 pub fn Nursery.nearest_open_slot(self, diver: Int, spot: Spot) -> Int? {
   claim if result is some(slot) { @is_open(slot, diver) }
   claim every other in 0..@slots.size {
     if @is_open(other, diver) {
-      result is some(slot)
-        and squared_distance(spot, @slots[slot].spot) <= squared_distance(spot, @slots[other].spot)
+      result is some(slot) and is_nearer_or_left(spot, @slots[slot].spot, @slots[other].spot)
     }
   }
 
@@ -170,6 +185,12 @@ pub fn Nursery.nearest_open_slot(self, diver: Int, spot: Spot) -> Int? {
   }
 
   nearest
+}
+
+// `chosen` is nearer than `other` is, or it's just as near and no farther to the right.
+spec fn is_nearer_or_left(from: Spot, chosen: Spot, other: Spot) -> Bool {
+  squared_distance(from, chosen) < squared_distance(from, other)
+    or (squared_distance(from, chosen) == squared_distance(from, other) and chosen.x <= other.x)
 }
 
 // Sends a diver, who is at `position`, for the nearest tile in reach, and returns that tile.
@@ -189,7 +210,7 @@ pub fn Nursery.send(edit self, diver: Int, position: Spot) -> Int? {
       and @tiles[tile] is :fetching(errand)
       and errand.diver == diver
       and before.tiles[tile] == :resting(errand.found_at)
-      and is_nearest_tile(before, errand, position)
+      and is_nearest_tile(before, tile, errand, position)
       and is_nearest_slot(before, errand)
   } else {
     identical(self, before)
@@ -202,10 +223,13 @@ pub fn Nursery.send(edit self, diver: Int, position: Spot) -> Int? {
   tile
 }
 
-spec fn is_nearest_tile(nursery: Nursery, errand: Errand, position: Spot) -> Bool {
-  every other in nursery.tiles {
-    if other is :resting(spot) and nursery.stations[errand.diver].reaches(spot) {
-      squared_distance(position, errand.found_at) <= squared_distance(position, spot)
+// Any other tile in reach is farther, or is just as far and comes later in the crate.
+spec fn is_nearest_tile(nursery: Nursery, tile: Int, errand: Errand, position: Spot) -> Bool {
+  every other, whereabouts in nursery.tiles {
+    if whereabouts is :resting(spot) and nursery.stations[errand.diver].reaches(spot) {
+      (distance, rival) =
+        (squared_distance(position, errand.found_at), squared_distance(position, spot))
+      distance < rival or (distance == rival and tile <= other)
     }
   }
 }
@@ -213,8 +237,7 @@ spec fn is_nearest_tile(nursery: Nursery, errand: Errand, position: Spot) -> Boo
 spec fn is_nearest_slot(nursery: Nursery, errand: Errand) -> Bool {
   nursery.is_open(errand.slot, errand.diver) and every other in 0..nursery.slots.size {
     if nursery.is_open(other, errand.diver) {
-      squared_distance(errand.found_at, nursery.slots[errand.slot].spot)
-        <= squared_distance(errand.found_at, nursery.slots[other].spot)
+      is_nearer_or_left(errand.found_at, nursery.slots[errand.slot].spot, nursery.slots[other].spot)
     }
   }
 }

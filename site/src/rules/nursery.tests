@@ -47,6 +47,19 @@ test "a tile goes to the nearest empty slot, and a full frame takes no more" {
   expect nursery.tiles[2] == :resting(at(580))
 }
 
+test "between two slots that are equally near, the one on the left is chosen" {
+  (x, slot) = each((499, 0), (500, 0), (501, 1))
+  var nursery = with_tiles_at([x])
+  expect nursery.send(0, at(each(400, 600))) == 0
+  nursery.tie(0)
+  expect nursery.tile_in(slot) == 0
+}
+
+test "between two tiles that are equally near, the earlier one in the crate is taken" {
+  var nursery = with_tiles_at(each([690, 450, 550], [690, 550, 450], [690, 450, 450]))
+  expect nursery.send(0, at(500)) == 1
+}
+
 test "a diver finishes one tile before going for the next" {
   var nursery = with_tiles_at([500, 510])
   expect nursery.send(0, at(500)) == 0
