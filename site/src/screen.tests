@@ -11,6 +11,19 @@ pub fn open_game(has_touch: Bool = false) -> BrowserTab {
   tab
 }
 
+// With the scenery held still, a pixel changes only for a reason.
+pub fn open_still_game() -> BrowserTab {
+  tab = open_game()
+  tab.set_reduced_motion(true)
+  wait(500ms)
+  tab
+}
+
+pub fn pick(tab: BrowserTab, site_name: Str) {
+  tab.click("Sites")
+  tab.click(css(".site strong", text: site_name))
+}
+
 // The canvas's color at a place that's given in meters.
 pub fn color_at(tab: BrowserTab, x: F64, depth: F64) -> TestColor {
   box = tab.bounding_box(css(".stage canvas"))
@@ -20,11 +33,15 @@ pub fn color_at(tab: BrowserTab, x: F64, depth: F64) -> TestColor {
   tab.color_at(css(".stage canvas"), across, down)
 }
 
-pub fn toss(tab: BrowserTab, tile: Str, boat: Str, angle: Str = "0", spin: Str = "0") {
+pub fn take_aim(tab: BrowserTab, tile: Str, boat: Str, angle: Str = "0", spin: Str = "0") {
   tab.click(css(".crate button[aria-label^='Tile {tile}:']"))
   tab.type("Boat", boat)
   tab.type("Angle", angle)
   tab.type("Spin", spin)
+}
+
+pub fn toss(tab: BrowserTab, tile: Str, boat: Str, angle: Str = "0", spin: Str = "0") {
+  take_aim(tab, tile, boat, angle: angle, spin: spin)
   tab.click("Toss")
   wait(1s)
 }

@@ -1,5 +1,5 @@
 import test_tabs { BrowserTab, TestColor, css, wait }
-import ./screen { color_at, open_game, toss }
+import ./screen { color_at, open_game, open_still_game, pick, toss }
 import ./rules/flight { Aim, path_of }
 import ./rules/sites
 
@@ -32,14 +32,6 @@ test "the scenery moves, unless less motion is asked for" {
   expect waterline(tab) == still
 }
 
-// With the scenery held still, a pixel changes only for a reason.
-fn open_still_game() -> BrowserTab {
-  tab = open_game()
-  tab.set_reduced_motion(true)
-  wait(500ms)
-  tab
-}
-
 fn is_lighter(color: TestColor, other: TestColor) -> Bool { color.r > other.r + 10 }
 
 test "the circle round a frame is as wide as its diver's reach, which is 2.3 m for three slots" {
@@ -70,8 +62,7 @@ test "the arrowheads point the way that each layer flows" {
 test "murky water hides where a tile will land, but it's seen there afterward" {
   set_time_limit(120s)
   tab = open_still_game()
-  tab.click("Sites")
-  tab.click(css(".site strong", text: "Old Jetty"))
+  pick(tab, "Old Jetty")
   path = path_of(sites.all[1], :slab, Aim { boat_x: 7.0, angle: 0, spin: 0 })
   end = path[path.size - 1].position
   wait(500ms)

@@ -1,14 +1,9 @@
 import test_tabs { BrowserTab, css, role, wait }
-import ./screen { open_game, toss }
+import ./screen { open_game, pick, toss }
 
 with test_tabs
 
 fn site_name(tab: BrowserTab) -> List<Text> { tab.texts(css(".panel h2")) }
-
-fn pick(tab: BrowserTab, name: Str) {
-  tab.click("Sites")
-  tab.click(css(".site strong", text: name))
-}
 
 test "another site has its own crate, slots and lane" {
   tab = open_game()

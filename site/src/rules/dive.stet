@@ -1,7 +1,7 @@
 // One visit to a site, which moves forward a tick at a time.
 import ./diver { Diver, Job }
 import ./flight { Aim, Pose, path_of }
-import ./nursery { Nursery }
+import ./nursery { Nursery, only_moved }
 import ./site { Site, position_of, spot_at }
 
 // How long the planter takes to follow through, and to pick up the next tile.
@@ -23,6 +23,7 @@ pub type Dive {
   pub readonly divers: List<Diver>,
   pub readonly flights: List<Flight> = [],
 }
+  claim @nursery.tiles.size == @site.crate.size
 
 pub fn Dive.new(take site: Site) -> Dive {
   nursery = site.empty_nursery()
@@ -32,6 +33,22 @@ pub fn Dive.new(take site: Site) -> Dive {
 
 // Returns false if the tile has already left the boat.
 pub fn Dive.toss(edit self, tile: Int, aim: Aim) -> Bool {
+  require 0 <= tile < @nursery.tiles.size
+  claim result == (old @nursery.tiles[tile] is :aboard)
+  claim identical(@site, old @site) and only_moved(old @nursery, @nursery, tile)
+
+  // The tile sets off along the path of its own shape, and no other flight is disturbed.
+  claim if result {
+    @nursery.tiles[tile] is :sinking
+      and @flights.last() is some(flight)
+      and identical(@flights, old @flights + [flight])
+      and flight.tile == tile
+      and flight.age == 0
+      and identical(flight.path, path_of(@site, @site.crate[tile].shape, aim))
+  } else {
+    identical(self, old self)
+  }
+
   if not @nursery.toss(tile) { return false }
   path = path_of(@site, @site.crate[tile].shape, aim)
   splash_age = path.count(pose => pose.position.y < 0.0)

@@ -25,6 +25,19 @@ test "a tile that's dropped by a frame splashes, lands and is tied to the neares
   expect dive.tiles_aboard() == 6 and dive.tiles_tied() == 1 and not dive.is_over()
 }
 
+test "each tile of every crate flies along the path that was foreseen for its shape" {
+  place = sites.all[each(0..sites.all.size)]
+  aim = Aim { boat_x: place.mooring, angle: -25, spin: 2 }
+  for number, tile in place.crate {
+    var dive = Dive(place)
+    expect dive.toss(number, aim)
+    for pose in flight.foresee(place, tile.shape, aim) {
+      expect dive.flights[0].pose() == pose
+      _ = dive.tick()
+    }
+  }
+}
+
 test "a tile that lands out of reach stays where it is" {
   var dive = Dive(lagoon)
   expect dive.toss(slab, drop_at(9.0))

@@ -133,6 +133,13 @@ pub fn path_of(site: Site, shape: Shape, aim: Aim) -> List<Pose> {
 
 // As much of the path as can be seen from the boat.
 pub fn foresee(site: Site, shape: Shape, aim: Aim) -> List<Pose> {
+  spec truth = path_of(site, shape, aim)
+  claim result.size <= truth.size and identical(result[..], truth[..result.size])
+
+  // It stops just before the tile first sinks out of sight.
+  claim not result.any(pose => pose.position.y > site.sight)
+  claim result.size == truth.size or truth[result.size].position.y > site.sight
+
   var path = path_of(site, shape, aim)
   if path.find_where(pose => pose.position.y > site.sight) is some(hidden) { path.truncate(hidden) }
   path

@@ -97,7 +97,7 @@ pub fn Nursery.new(take stations: List<Station>, take slots: List<Slot>, tiles: 
 }
 
 // Only `tile` differs between the two nurseries.
-spec fn only_moved(before: Nursery, after: Nursery, tile: Int) -> Bool {
+pub spec fn only_moved(before: Nursery, after: Nursery, tile: Int) -> Bool {
   after.stations == before.stations
     and after.slots == before.slots
     and after.tiles.size == before.tiles.size

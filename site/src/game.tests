@@ -1,0 +1,71 @@
+import test_tabs { BrowserTab, TestColor, css, wait }
+import ./rules/flight { path_of }
+import ./rules/tile { Shape }
+import ./screen { color_at, open_still_game, pick, take_aim }
+
+with test_tabs
+
+fn has_ring_at_end(tab: BrowserTab, path: [Pose]) -> Bool {
+  end = path[path.size - 1].position
+  color_at(tab, end.x, end.y).r == 238
+}
+
+// Whether there's a dot on the 30 cm of the path that begin where it passes `depth`.
+fn has_dot_below(tab: BrowserTab, path: [Pose], depth: F64) -> Bool {
+  first = path.find_where(pose => pose.position.y > depth) else panic("the path ends above that")
+  path[first..]
+    .filter(pose => (pose.position - path[first].position).length() < 0.3)
+    .any(pose => color_at(tab, pose.position.x, pose.position.y).r > 200)
+}
+
+test "the dots and the ring follow the shape of the tile in hand, and no other" {
+  set_time_limit(120s)
+  tab = open_still_game()
+  throw = Aim { boat_x: 8.0, angle: 20, spin: 2 }
+  for (tile, in_hand) in [("2", Shape.slab), ("4", :slat), ("5", :wing), ("1", :disc)] {
+    take_aim(tab, tile, "8", angle: "20", spin: "2")
+    wait(500ms)
+    for shape in Shape.all {
+      path = path_of(sites.lagoon, shape, throw)
+      expect has_dot_below(tab, path, 5.0) == (shape == in_hand)
+      expect has_ring_at_end(tab, path) == (shape == in_hand)
+    }
+  }
+}
+
+test "after a toss, the dots are those of the next tile" {
+  tab = open_still_game()
+  throw = Aim { boat_x: 9.0, angle: 35, spin: 0 }
+  tab.click("Toss")
+  wait(1s)
+  expect has_ring_at_end(tab, path_of(sites.lagoon, :slab, throw))
+  expect not has_ring_at_end(tab, path_of(sites.lagoon, :disc, throw))
+}
+
+test "at another site the dots drift in its currents, and stop where its water is too murky" {
+  tab = open_still_game()
+  pick(tab, "Harbor Channel")
+  take_aim(tab, "3", "9", angle: "-10")
+  wait(500ms)
+  throw = Aim { boat_x: 9.0, angle: -10, spin: 0 }
+  path = path_of(sites.all[4], :disc, throw)
+  expect has_dot_below(tab, path, 2.0) and not has_dot_below(tab, path, 3.5)
+  expect not has_dot_below(tab, path_of(sites.lagoon, :disc, throw), 2.0)
+  expect not has_ring_at_end(tab, path)
+}
+
+test "a tile comes to rest on the ring that was shown for it" {
+  set_time_limit(120s)
+  tab = open_still_game()
+  take_aim(tab, "5", "2", angle: "10", spin: "-1")
+  wait(500ms)
+  path = path_of(sites.lagoon, :wing, Aim { boat_x: 2.0, angle: 10, spin: -1 })
+  expect has_ring_at_end(tab, path)
+  tab.click("Toss")
+  wait(12s)
+
+  // It has landed between the frames, and a wing is a pale green.
+  end = path[path.size - 1].position
+  expect tab.texts(css(".crate small"))[4] == "Lost"
+  expect color_at(tab, end.x, end.y) == TestColor { r: 217, g: 255, b: 244, a: 255 }
+}
