@@ -45,3 +45,11 @@ pub fn toss(tab: BrowserTab, tile: Str, boat: Str, angle: Str = "0", spin: Str =
   tab.click("Toss")
   wait(1s)
 }
+
+// Drops one slab, and grows the reef once it has been tied.
+pub fn grow_one(tab: BrowserTab, tile: Str, boat: Str) {
+  toss(tab, tile, boat)
+  wait(9s)
+  tab.click("Grow now")
+  tab.click("Skip to the end")
+}

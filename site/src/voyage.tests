@@ -1,5 +1,5 @@
 import test_tabs { BrowserTab, css, role, wait }
-import ./screen { open_game, pick, toss }
+import ./screen { grow_one, open_game, pick, toss }
 
 with test_tabs
 
@@ -31,19 +31,12 @@ test "starting over asks first, and then no tile from the old dive comes down" {
   expect tab.texts(css(".tally")) == ["0 of 5 slots filled, for 0 cm"]
 }
 
-fn grow_one(tab: BrowserTab, tile: Str) {
-  toss(tab, tile, "5.4")
-  wait(7s)
-  tab.click("Grow now")
-  tab.click("Skip to the end")
-}
-
 test "the best reef at each site is remembered, and a worse one doesn't replace it" {
   set_time_limit(120s)
   tab = open_game()
-  grow_one(tab, "2")
+  grow_one(tab, "2", "5.4")
   tab.click("Dive again")
-  grow_one(tab, "6")
+  grow_one(tab, "6", "5.4")
   tab.click("Next site")
   expect site_name(tab) == ["Old Jetty"] and tab.is_visible("Toss")
 

@@ -1,0 +1,60 @@
+import test_tabs { BrowserTab, css, wait }
+import ./screen { grow_one, open_game, pick, toss }
+
+with test_tabs
+
+const unplanted = "Not planted yet"
+
+fn scores(tab: BrowserTab) -> List<Text> {
+  tab.click("Sites")
+  shown = tab.texts(css(".site small"))
+  tab.click("Close")
+  shown
+}
+
+test "a score belongs to the site where it was grown, and to no other" {
+  set_time_limit(120s)
+  (number, name, tile, boat, score) = each(
+    (0, "Sandy Lagoon", "6", "12.2", "Best: 35 of 250 cm"),
+    (1, "Old Jetty", "2", "9", "Best: 50 of 350 cm"),
+    (2, "Sargassum Drift", "7", "3.8", "Best: 30 of 400 cm"),
+    (3, "The Drop-off", "5", "3", "Best: 40 of 350 cm"),
+    (4, "Harbor Channel", "1", "9", "Best: 5 of 400 cm"),
+  )
+  tab = open_game()
+  pick(tab, name)
+  grow_one(tab, tile, boat)
+  expected = List<Text>.filled_by(5, other => if other == number { score } else { unplanted })
+  expect scores(tab) == expected
+  tab.reload()
+  expect scores(tab) == expected
+}
+
+test "a reef counts in full as soon as it starts to grow, and a better one replaces it" {
+  set_time_limit(120s)
+  tab = open_game()
+  toss(tab, "6", "12.2")
+  wait(9s)
+  expect scores(tab)[0] == unplanted
+  tab.click("Grow now")
+  expect scores(tab)[0] == "Best: 35 of 250 cm"
+
+  tab.click("Back to the boat")
+  grow_one(tab, "2", "5.4")
+  expect scores(tab)[0] == "Best: 85 of 250 cm"
+}
+
+test "dives in three tabs at once keep the best score at each site" {
+  set_time_limit(180s)
+  tabs = [open_game(), open_game(), open_game()]
+  pick(tabs[1], "Old Jetty")
+  toss(tabs[0], "2", "5.4")
+  toss(tabs[1], "7", "9")
+  toss(tabs[2], "6", "12.2")
+  wait(9s)
+  for tab in tabs { tab.click("Grow now") }
+  wait(500ms)
+  for tab in tabs {
+    expect scores(tab)[..3] == ["Best: 50 of 250 cm", "Best: 15 of 350 cm", unplanted]
+  }
+}
