@@ -16,7 +16,7 @@ pub live summers_done: Summer = (@years else 0.0).floor().to_int_clamped(0, summ
 
 pub fn begin() {
   if not game.dive.is_settled() { return }
-  logbook.record(game.place.name, total_after(game.plots, summers))
+  logbook.record(game.place, total_after(game.plots, summers))
   @years = 0.0
   @is_playing = true
 }

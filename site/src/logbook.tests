@@ -5,7 +5,7 @@ with test_tabs
 
 const unplanted = "Not planted yet"
 
-fn scores(tab: BrowserTab) -> List<Text> {
+fn listed(tab: BrowserTab) -> List<Text> {
   tab.click("Sites")
   shown = tab.texts(css(".site small"))
   tab.click("Close")
@@ -25,9 +25,9 @@ test "a score belongs to the site where it was grown, and to no other" {
   pick(tab, name)
   grow_one(tab, tile, boat)
   expected = List<Text>.filled_by(5, other => if other == number { score } else { unplanted })
-  expect scores(tab) == expected
+  expect listed(tab) == expected
   tab.reload()
-  expect scores(tab) == expected
+  expect listed(tab) == expected
 }
 
 test "a reef counts in full as soon as it starts to grow, and a better one replaces it" {
@@ -35,13 +35,13 @@ test "a reef counts in full as soon as it starts to grow, and a better one repla
   tab = open_game()
   toss(tab, "6", "12.2")
   wait(9s)
-  expect scores(tab)[0] == unplanted
+  expect listed(tab)[0] == unplanted
   tab.click("Grow now")
-  expect scores(tab)[0] == "Best: 35 of 250 cm"
+  expect listed(tab)[0] == "Best: 35 of 250 cm"
 
   tab.click("Back to the boat")
   grow_one(tab, "2", "5.4")
-  expect scores(tab)[0] == "Best: 85 of 250 cm"
+  expect listed(tab)[0] == "Best: 85 of 250 cm"
 }
 
 test "dives in three tabs at once keep the best score at each site" {
@@ -55,6 +55,17 @@ test "dives in three tabs at once keep the best score at each site" {
   for tab in tabs { tab.click("Grow now") }
   wait(500ms)
   for tab in tabs {
-    expect scores(tab)[..3] == ["Best: 50 of 250 cm", "Best: 15 of 350 cm", unplanted]
+    expect listed(tab)[..3] == ["Best: 50 of 250 cm", "Best: 15 of 350 cm", unplanted]
   }
+}
+
+test "a saved score that no reef could reach is ignored, and the next reef replaces it" {
+  set_time_limit(120s)
+  tab = open_game()
+  impossible = each("251", "-5", "9223372036854775807")
+  tab.store(:local, "logbook", `{"best":{"Old Jetty":350,"Sandy Lagoon":` + impossible + "}}")
+  tab.reload()
+  expect listed(tab)[..2] == [unplanted, "Best: 350 of 350 cm"]
+  grow_one(tab, "2", "5.4")
+  expect listed(tab)[..2] == ["Best: 50 of 250 cm", "Best: 350 of 350 cm"]
 }

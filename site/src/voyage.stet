@@ -37,7 +37,7 @@ pub view SitePicker(on.close) {
     <div class="sites">
       for number, place in sites.all key number {
         is_here = number == game.site_number
-        slots = place.frames.sum(frame => frame.slots)
+        slots = place.slot_count()
         best = logbook.best_at(place)
         <button
           class="plain site"

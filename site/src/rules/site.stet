@@ -92,6 +92,8 @@ fn centimeters(meters: F64) -> Int {
 // The distance from the middle of the frame to its last slot.
 pub fn Frame.half_span(self) -> F64 { F64(@slots - 1) * slot_spacing / 2.0 }
 
+pub fn Site.slot_count(self) -> Int { @frames.sum(frame => frame.slots) }
+
 // The nursery before the first toss. Each frame has a diver, and its slots run from left to right.
 pub fn Site.empty_nursery(self) -> Nursery {
   var stations = List<Station>(), slots = List<Slot>()

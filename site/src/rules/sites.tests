@@ -72,3 +72,11 @@ test "each frame stands on level sand, and out of the reach of the next one's di
     expect squared_distance(left.foot, right.foot) > (left.reach + right.reach).pow(2)
   }
 }
+
+// Scores are saved under these names, so a repeated one would share a score, and a changed one
+// would lose it.
+test "the five sites keep their names, and each is murkier than the last" {
+  expect all.map(place => place.name)
+    == ["Sandy Lagoon", "Old Jetty", "Sargassum Drift", "The Drop-off", "Harbor Channel"]
+  for i in 1..all.size { expect all[i].sight < all[i - 1].sight }
+}
