@@ -1,0 +1,61 @@
+import test_tabs { BrowserTab, wait }
+import /site/src/looks { tile_at }
+import /site/src/rules/coral { Coral }
+import /site/src/rules/nursery { Slot, Spot }
+import /site/src/rules/tile { Shape }
+import /site/src/screen { open_still_game, pick, toss }
+
+// What should be tied to the slot at `x` and `depth`.
+data Planted { x: F64, depth: F64, coral: Coral?, shape: Shape? }
+
+fn expect_colonies(tab: BrowserTab, slots: [Planted]) {
+  for slot in slots {
+    expect tile_at(tab, slot.x, slot.depth) == (slot.coral, slot.shape)
+  }
+
+  tab.click("Grow now")
+  tab.click("Skip to the end")
+  wait(500ms)
+  for slot in slots {
+    expect tile_at(tab, slot.x, slot.depth, size: 2.0) == (slot.coral, slot.shape)
+  }
+}
+
+test "at the lagoon, each colony is drawn as the coral that was tied there, on its own tile"
+    with test_tabs {
+  set_time_limit(180s)
+  tab = open_still_game()
+  toss(tab, "1", "9", angle: "35")
+  toss(tab, "6", "14.8")
+  toss(tab, "4", "3.5", spin: "1")
+  wait(16s)
+  expect_colonies(tab, [
+    Planted { x: 4.4, depth: 3.9, coral: none, shape: none },
+    Planted { x: 5.6, depth: 3.9, coral: :staghorn, shape: :slat },
+    Planted { x: 12.4, depth: 6.8, coral: :tabletop, shape: :disc },
+    Planted { x: 14.8, depth: 6.8, coral: :fan, shape: :slab },
+  ])
+}
+
+test "at the jetty, the other three corals are drawn as themselves too" with test_tabs {
+  set_time_limit(180s)
+  tab = open_still_game()
+  pick(tab, "Old Jetty")
+  toss(tab, "1", "10")
+  toss(tab, "2", "9")
+  toss(tab, "7", "3.5")
+  wait(12s)
+  expect_colonies(tab, [
+    Planted { x: 3.2, depth: 3.8, coral: :brain, shape: :slab },
+    Planted { x: 9.1, depth: 7.6, coral: :scroll, shape: :slab },
+    Planted { x: 16.0, depth: 5.8, coral: :cup, shape: :wing },
+  ])
+}
+
+test "a colony's size follows its growth, summer by summer" {
+  // A sea fan gains 7 cm a summer in full sun, and the best colony ends at 50 cm.
+  slot = Slot { diver: 0, spot: Spot { x: 0, depth: 680 }, light: :sun }
+  summer = each(0..=5)
+  expect progress_of(Plot { slot, cutting: :fan }, F64(summer)).is_near(0.14 * F64(summer), 1e-9)
+  expect progress_of(Plot { slot, cutting: none }, F64(summer)) == 0.0
+}
