@@ -1,7 +1,11 @@
 import test_tabs { BrowserTab, TestColor, css, wait }
-import ./screen { color_at, open_game, open_still_game, pick, toss }
+import ./looks { tile_at }
+import ./screen { color_at, open_game, open_still_game, pick, take_aim, toss }
+import ./rules/coral { Coral }
 import ./rules/flight { Aim, path_of }
 import ./rules/sites
+import ./rules/tile { Shape }
+import ./rules/vector { Vector }
 
 with test_tabs
 
@@ -94,4 +98,51 @@ test "a colony is drawn large only if it has grown well" {
   wait(500ms)
   expect tab.texts(css(".growth")) == ["0 cm", "5 cm", "0 cm", "0 cm", "50 cm"]
   expect color_at(tab, 5.6, 2.7) == over_poor and is_lighter(color_at(tab, 14.8, 5.6), over_good)
+}
+
+test "the planter holds the tile that's chosen" {
+  tab = open_still_game()
+  (tile, held) = each(
+    ("3", (some(Coral.fan), some(Shape.disc))),
+    ("2", (some(Coral.staghorn), some(Shape.slab))),
+  )
+  take_aim(tab, tile, "6")
+  wait(500ms)
+  expect tile_at(tab, 6.0, -1.2, tilt: 0.15) == held
+}
+
+// Where a slab that's dropped at the lagoon comes to rest.
+fn slab_landing(boat_x: F64) -> Vector {
+  path = path_of(sites.lagoon, :slab, Aim { boat_x, angle: 0, spin: 0 })
+  path[path.size - 1].position
+}
+
+test "a tile looks like itself on the sand and in a diver's hands, and leaves no copy behind" {
+  set_time_limit(120s)
+  tab = open_still_game()
+  (lost, fetched) = (slab_landing(2.8), slab_landing(6.3))
+  toss(tab, "2", "2.8")
+  toss(tab, "6", "6.3")
+
+  // The diver holds the second one over its slot from 6 to 7 s after the toss.
+  wait(5.5s)
+  expect tile_at(tab, 5.6, 3.9) == (some(Coral.fan), some(Shape.slab))
+  expect tab.texts(css(".crate small"))[5] == "Landed"
+  expect tile_at(tab, fetched.x, fetched.y).1 is none
+  wait(3s)
+  expect tab.texts(css(".crate small"))[5] == "Tied"
+  expect tile_at(tab, fetched.x, fetched.y).1 is none
+  expect tile_at(tab, lost.x, lost.y) == (some(Coral.staghorn), some(Shape.slab))
+}
+
+test "the circle round a frame goes once that frame has no slot to spare" {
+  set_time_limit(120s)
+  tab = open_still_game()
+  toss(tab, "2", "5.4")
+  wait(7s)
+  expect is_lighter(color_at(tab, 3.9, 3.55), color_at(tab, 3.7, 3.4))
+  toss(tab, "6", "4.4")
+  wait(7s)
+  expect not is_lighter(color_at(tab, 3.9, 3.55), color_at(tab, 3.7, 3.4))
+  expect is_lighter(color_at(tab, 12.2, 5.9), color_at(tab, 12.05, 5.75))
 }

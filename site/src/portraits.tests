@@ -1,0 +1,67 @@
+import test_tabs { BrowserTab, TestColor, css, wait }
+import ./looks { coral_seen, shape_seen }
+import ./rules/sites
+import ./rules/tile { Shape }
+import ./screen { open_game, pick }
+
+with test_tabs
+
+// The color of a portrait that's `meters` wide, measured from the middle of its foot.
+fn color_in(tab: BrowserTab, portrait: Str, meters: F64, right: F64, down: F64) -> TestColor {
+  width = tab.bounding_box(portrait).width
+  tab.color_at(portrait, width * (0.5 + right / meters), width * (0.86 + down / meters))
+}
+
+fn coral_in(tab: BrowserTab, portrait: Str) -> Coral? {
+  coral_seen(1.0, (right, down) => color_in(tab, portrait, 1.5, right, down))
+}
+
+fn tile_in(tab: BrowserTab, portrait: Str) -> (Coral?, Shape?) {
+  (
+    coral_seen(0.5, (right, down) => color_in(tab, portrait, 1.0, right, down - 0.18)),
+    shape_seen((right, down) => color_in(tab, portrait, 1.0, right, down - 0.14)),
+  )
+}
+
+test "the crate pictures each of its tiles, and is drawn afresh at another site" {
+  set_time_limit(120s)
+  tab = open_game()
+  for place in sites.all[..2] {
+    pick(tab, place.name)
+    wait(500ms)
+    for number, tile in place.crate {
+      portrait = css(".crate button:nth-child({number + 1}) canvas")
+      expect tile_in(tab, portrait) == (some(tile.coral), some(tile.shape))
+    }
+  }
+}
+
+test "the portrait beside the preferences is of the coral in hand" {
+  tab = open_game()
+  expect coral_in(tab, css(".preferences canvas")) == :tabletop
+  tab.click("Tile 6: Sea fan on a slab")
+  wait(500ms)
+  expect coral_in(tab, css(".preferences canvas")) == :fan
+}
+
+test "the guide pictures each coral in its own color, and with its own outline" {
+  tab = open_game()
+  tab.click("How to play")
+  wait(500ms)
+
+  // Whether there's coral beside the foot, a little above that, at the shoulder and at the crown.
+  places = [(0.3, -0.1), (-0.3, -0.2), (-0.2, -0.8), (0.1, -1.0)]
+  outlines = [
+    (Coral.staghorn, [false, false, false, false]),
+    (Coral.tabletop, [false, false, true, false]),
+    (Coral.scroll, [false, true, true, true]),
+    (Coral.brain, [true, true, false, false]),
+    (Coral.fan, [false, false, true, true]),
+    (Coral.cup, [true, true, true, false]),
+  ]
+  for number, (coral, outline) in outlines {
+    portrait = css(".corals li:nth-child({number + 1}) canvas")
+    expect tab.texts(css(".corals h3"))[number] == coral.label and coral_in(tab, portrait) == coral
+    expect places.map(((right, down)) => color_in(tab, portrait, 1.5, right, down).a > 0) == outline
+  }
+}
