@@ -52,7 +52,13 @@ pub fn shape_seen(color: fn(F64, F64) -> TestColor) -> Shape? {
 }
 
 // The coral and the plate that are drawn at a place in the sea. A cutting is half a meter high.
-pub fn tile_at(tab: BrowserTab, x: F64, y: F64, size: F64 = 0.5, tilt: F64 = 0.0) -> (Coral?, Shape?) {
+pub fn tile_at(
+  tab: BrowserTab,
+  x: F64,
+  y: F64,
+  size: F64 = 0.5,
+  tilt: F64 = 0.0,
+) -> (Coral?, Shape?) {
   along = heading(tilt)
   (
     coral_seen(size, (right, down) => color_near(tab, Vector { x, y }, along, right, down - 0.04)),

@@ -1,7 +1,7 @@
 // One visit to a site, which moves forward a tick at a time.
 import ./diver { Diver, Job }
 import ./flight { Aim, Pose, path_of }
-import ./nursery { Nursery, only_moved }
+import ./nursery { Nursery, is_nearest_tile, only_moved }
 import ./site { Site, position_of, spot_at }
 
 // How long the planter takes to follow through, and to pick up the next tile.
@@ -23,7 +23,19 @@ pub type Dive {
   pub readonly divers: List<Diver>,
   pub readonly flights: List<Flight> = [],
 }
-  claim @nursery.tiles.size == @site.crate.size
+  claim @nursery.tiles.size == @site.crate.size and @divers.size == @nursery.stations.size
+  // Each diver is swimming for just the tile and the slot that the nursery gave them.
+  claim every number, diver in @divers { agrees_with(@nursery, number, diver) }
+  // No diver is left idle while a tile could be tied.
+  claim every diver in 0..@divers.size { has_nothing_to_start(@nursery, diver) }
+
+spec fn agrees_with(nursery: Nursery, number: Int, diver: Diver) -> Bool {
+  if diver.job() is some(job) {
+    job.errand.diver == number and nursery.tiles.get(job.tile) == :fetching(job.errand)
+  } else {
+    not nursery.tiles.any(tile => tile.is_with(number))
+  }
+}
 
 pub fn Dive.new(take site: Site) -> Dive {
   nursery = site.empty_nursery()
@@ -57,6 +69,15 @@ pub fn Dive.toss(edit self, tile: Int, aim: Aim) -> Bool {
 }
 
 pub fn Dive.tick(edit self) -> List<Event> {
+  claim identical(@site, old @site) and follows(old @nursery, @nursery)
+
+  // A diver who sets out does so from where they really are, and passes over no nearer tile.
+  claim every tile, whereabouts in @nursery.tiles {
+    if whereabouts is :fetching(errand) and (old @nursery.tiles[tile]).errand() is none {
+      is_nearest_tile(@nursery, tile, errand, spot_at(@divers[errand.diver].hands))
+    }
+  }
+
   var events = List<Event>()
   for edit flight in @flights {
     flight.age += 1
@@ -68,18 +89,49 @@ pub fn Dive.tick(edit self) -> List<Event> {
   }
 
   for number, edit diver in @divers {
-    if diver.work(@nursery) is some(job) {
-      @nursery.tie(job.tile)
-      events.push(:tied(job.tile, job.errand.slot))
-    }
+    invariant every earlier in 0..number { has_nothing_to_start(@nursery, earlier) }
 
-    if @nursery.send(number, spot_at(diver.hands)) is some(tile)
-        and @nursery.tiles[tile] is :fetching(errand) {
-      diver.chore = :collecting(Job { tile, errand })
+    if take_turn(edit @nursery, number, edit diver) is some(job) {
+      events.push(:tied(job.tile, job.errand.slot))
     }
   }
 
   events
+}
+
+// One diver's part of a tick. It returns the job that was finished, if any.
+fn take_turn(edit nursery: Nursery, number: Int, edit diver: Diver) -> Job? {
+  proved require 0 <= number < nursery.stations.size and agrees_with(nursery, number, diver)
+  spec before = old nursery
+  claim agrees_with(nursery, number, diver) and has_nothing_to_start(nursery, number)
+  claim follows(before, nursery)
+  claim every tile, now in nursery.tiles {
+    now == before.tiles[tile]
+      or (before.tiles[tile] is :resting(_) and now.is_with(number))
+      or (before.tiles[tile].is_with(number) and now is :tied(_))
+  }
+
+  claim every other in 0..before.stations.size {
+    if other != number and has_nothing_to_start(before, other) {
+      has_nothing_to_start(nursery, other)
+    }
+  }
+
+  // A diver who sets out does so from where they really are, and passes over no nearer tile.
+  claim every tile, now in nursery.tiles {
+    if before.tiles[tile] is :resting(_) and now is :fetching(errand) {
+      is_nearest_tile(before, tile, errand, spot_at(diver.hands))
+    }
+  }
+
+  finished = diver.work(nursery)
+  if finished is some(job) { nursery.tie(job.tile) }
+  if nursery.send(number, spot_at(diver.hands)) is some(tile)
+      and nursery.tiles[tile] is :fetching(errand) {
+    diver.chore = :collecting(Job { tile, errand })
+  }
+
+  finished
 }
 
 // How much of the planter's swing is left, from 1 at a toss down to 0.
@@ -123,4 +175,28 @@ pub fn Dive.next_aboard(self, tile: Int) -> Int? {
   }
 
   none
+}
+
+// Whatever has landed stays where it is until it's fetched, and a slot keeps its cutting for good.
+spec fn follows(before: Nursery, after: Nursery) -> Bool {
+  after.stations == before.stations
+    and after.slots == before.slots
+    and after.tiles.size == before.tiles.size
+    and every tile, was in before.tiles {
+      now = after.tiles[tile]
+      match was {
+        :aboard | :tied(_) => now == was
+        :sinking => now is not :aboard
+        :resting(spot) => now == was or now.errand()?.found_at == spot
+        :fetching(errand) => now.errand() == errand
+      }
+    }
+}
+
+spec fn has_nothing_to_start(nursery: Nursery, diver: Int) -> Bool {
+  nursery.tiles.any(tile => tile.is_with(diver))
+    or not nursery.tiles.any(
+      tile => tile is :resting(spot) and nursery.stations[diver].reaches(spot)
+    )
+    or not any slot in 0..nursery.slots.size { nursery.is_open(slot, diver) }
 }

@@ -28,8 +28,35 @@ pub fn Diver.held_tile(self) -> Int? {
   }
 }
 
+pub spec fn Diver.job(self) -> Job? {
+  match @chore {
+    :waiting => none
+    :collecting(job) | :carrying(job) | :tying(job, _) => job
+  }
+}
+
 // Works for one tick, and returns the job if that finished it.
 pub fn Diver.work(edit self, nursery: Nursery) -> Job? {
+  // A diver never drops a job or changes it, and finishes it only by tying.
+  claim if result is some(job) {
+    old @chore is :tying(_, _) and old @job() == job and @job() is none
+  } else {
+    @job() == old @job()
+  }
+
+  // A tile is picked up where it lies, and tied with the diver's hands at its slot.
+  claim if old @chore is :collecting(job) and @held_tile() is not none {
+    @chore is :carrying(_) and @hands == position_of(job.errand.found_at)
+  }
+
+  claim if @chore is :tying(job, _) {
+    if old @chore is :tying(_, _) {
+      identical(@hands, old @hands)
+    } else {
+      @hands == position_of(nursery.slots[job.errand.slot].spot)
+    }
+  }
+
   match @chore {
     :waiting => _ = @swim_to(@home)
     :collecting(job) => if @swim_to(position_of(job.errand.found_at)) { @chore = :carrying(job) }

@@ -224,7 +224,7 @@ pub fn Nursery.send(edit self, diver: Int, position: Spot) -> Int? {
 }
 
 // Any other tile in reach is farther, or is just as far and comes later in the crate.
-spec fn is_nearest_tile(nursery: Nursery, tile: Int, errand: Errand, position: Spot) -> Bool {
+pub spec fn is_nearest_tile(nursery: Nursery, tile: Int, errand: Errand, position: Spot) -> Bool {
   every other, whereabouts in nursery.tiles {
     if whereabouts is :resting(spot) and nursery.stations[errand.diver].reaches(spot) {
       (distance, rival) =

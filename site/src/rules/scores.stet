@@ -22,7 +22,9 @@ pub fn record(edit scores: Map<Text, Int>, place: Site, total: Int) {
   }
 
   // A reef never changes the score of another site.
-  claim every name: Text { name == place.name or scores.get(name) == (old scores).get(name) }
+  claim every name: Text {
+    name == place.name or scores.get(name) == (old scores).get(name)
+  }
 
   scores[place.name] = max(total, best_at(scores, place) else 0)
 }
