@@ -1,7 +1,7 @@
 // One visit to a site, which moves forward a tick at a time.
 import ./diver { Diver, Job }
 import ./flight { Aim, Pose, path_of }
-import ./nursery { Nursery, is_nearest_tile, only_moved }
+import ./nursery { Nursery, Spot, is_nearest_tile, only_moved }
 import ./site { Site, position_of, spot_at }
 
 // How long the planter takes to follow through, and to pick up the next tile.
@@ -28,6 +28,29 @@ pub type Dive {
   claim every number, diver in @divers { agrees_with(@nursery, number, diver) }
   // No diver is left idle while a tile could be tied.
   claim every diver in 0..@divers.size { has_nothing_to_start(@nursery, diver) }
+  // Each tile that has left the boat has one flight, and lands just when and where that ends.
+  claim every i, flight in @flights {
+    is_in_step(@nursery, flight) and every j in 0..i { @flights[j].tile != flight.tile }
+  }
+  claim every tile, whereabouts in @nursery.tiles {
+    whereabouts is :aboard or @flights.any(flight => flight.tile == tile)
+  }
+
+spec fn is_in_step(nursery: Nursery, flight: Flight) -> Bool {
+  0 <= flight.tile < nursery.tiles.size
+    and 0 <= flight.age
+    and flight.path.size >= 2
+    and match nursery.tiles[flight.tile] {
+      :aboard => false
+      :sinking => flight.age < flight.path.size - 1
+      :resting(spot) => has_landed_at(flight, spot)
+      :fetching(errand) | :tied(errand) => has_landed_at(flight, errand.found_at)
+    }
+}
+
+spec fn has_landed_at(flight: Flight, spot: Spot) -> Bool {
+  flight.age >= flight.path.size - 1 and spot == spot_at(flight.path[flight.path.size - 1].position)
+}
 
 spec fn agrees_with(nursery: Nursery, number: Int, diver: Diver) -> Bool {
   if diver.job() is some(job) {
@@ -48,6 +71,7 @@ pub fn Dive.toss(edit self, tile: Int, aim: Aim) -> Bool {
   require 0 <= tile < @nursery.tiles.size
   claim result == (old @nursery.tiles[tile] is :aboard)
   claim identical(@site, old @site) and only_moved(old @nursery, @nursery, tile)
+  claim follows(old @nursery, @nursery)
 
   // The tile sets off along the path of its own shape, and no other flight is disturbed.
   claim if result {
@@ -70,6 +94,9 @@ pub fn Dive.toss(edit self, tile: Int, aim: Aim) -> Bool {
 
 pub fn Dive.tick(edit self) -> List<Event> {
   claim identical(@site, old @site) and follows(old @nursery, @nursery)
+  claim every tile, was in old @nursery.tiles {
+    if was is :aboard { @nursery.tiles[tile] == was }
+  }
 
   // A diver who sets out does so from where they really are, and passes over no nearer tile.
   claim every tile, whereabouts in @nursery.tiles {
@@ -142,11 +169,22 @@ pub fn Dive.swing_left(self) -> F64 {
 
 // Whether nothing more will happen until another tile is tossed.
 pub fn Dive.is_settled(self) -> Bool {
+  // The reef can't be grown too soon, while a tile that has been tossed could still be tied.
+  claim result == every tile in @nursery.tiles {
+    tile is :aboard | :tied(_) or (tile is :resting(spot) and not can_be_tied(@nursery, spot))
+  }
+
   not @nursery.tiles.any(tile => tile is :sinking | :fetching(_))
 }
 
 // Why a tile that's lying on the sand will never be tied, if that's already certain.
 pub fn Dive.mishap_of(self, tile: Int) -> Mishap? {
+  spec lies_unused = @nursery.tiles[tile] is :resting(spot) and not can_be_tied(@nursery, spot)
+  claim (result is not none) == lies_unused
+  claim if result is some(mishap) and @nursery.tiles[tile] is :resting(spot) {
+    (mishap == :frame_full) == @nursery.stations.any(station => station.reaches(spot))
+  }
+
   :resting(spot) = @nursery.tiles[tile] else return none
   var mishap = Mishap.out_of_reach
   for diver, station in @nursery.stations {
@@ -156,6 +194,13 @@ pub fn Dive.mishap_of(self, tile: Int) -> Mishap? {
   }
 
   mishap
+}
+
+// Whether some diver can reach the spot, and has a slot to spare.
+spec fn can_be_tied(nursery: Nursery, spot: Spot) -> Bool {
+  any diver, station in nursery.stations {
+    station.reaches(spot) and any slot in 0..nursery.slots.size { nursery.is_open(slot, diver) }
+  }
 }
 
 pub fn Dive.tiles_aboard(self) -> Int { @nursery.tiles.count(tile => tile is :aboard) }
@@ -168,8 +213,19 @@ pub fn Dive.is_over(self) -> Bool {
 
 // The first tile aboard that comes after `tile` in the crate, going round to the start.
 pub fn Dive.next_aboard(self, tile: Int) -> Int? {
+  require 0 <= tile < @nursery.tiles.size
+  claim if result is some(next) {
+    @nursery.tiles.get(next) == :aboard
+  } else {
+    @tiles_aboard() == 0
+  }
+
   count = @nursery.tiles.size
-  for step in 1..=count {
+  for step in 1..count + 1 {
+    invariant every other, whereabouts in @nursery.tiles {
+      if tile < other < tile + step or other + count < tile + step { whereabouts is not :aboard }
+    }
+
     next = (tile + step) % count
     if @nursery.tiles[next] is :aboard { return next }
   }
@@ -185,10 +241,11 @@ spec fn follows(before: Nursery, after: Nursery) -> Bool {
     and every tile, was in before.tiles {
       now = after.tiles[tile]
       match was {
-        :aboard | :tied(_) => now == was
+        :aboard => now is :aboard | :sinking
         :sinking => now is not :aboard
         :resting(spot) => now == was or now.errand()?.found_at == spot
         :fetching(errand) => now.errand() == errand
+        :tied(_) => now == was
       }
     }
 }
@@ -199,4 +256,17 @@ spec fn has_nothing_to_start(nursery: Nursery, diver: Int) -> Bool {
       tile => tile is :resting(spot) and nursery.stations[diver].reaches(spot)
     )
     or not any slot in 0..nursery.slots.size { nursery.is_open(slot, diver) }
+}
+
+// A tile that has been called lost stays lost, after any toss or tick.
+pub proof fn lost_stays_lost(before: Nursery, after: Nursery, tile: Int, spot: Spot) {
+  require follows(before, after)
+  require before.tiles.get(tile) == :resting(spot) and not can_be_tied(before, spot)
+  claim after.tiles.get(tile) == :resting(spot) and not can_be_tied(after, spot)
+
+  // Any slot that it could be given is held by another tile, which still holds it.
+  if after.tiles[tile].errand() is some(errand) {
+    prove not before.is_open(errand.slot, errand.diver)
+    prove any other, was in before.tiles { other != tile and was.holds_slot(errand.slot) }
+  }
 }

@@ -103,6 +103,8 @@ pub fn Aim.tilt(self) -> F64 { 0.2 * F64(@angle).to_radians() + 0.15 * @side() }
 
 // The tile's pose at each tick, from the hand to the seabed.
 pub fn path_of(site: Site, shape: Shape, aim: Aim) -> List<Pose> {
+  claim result.size >= 2
+
   handling = handling_of(shape)
   weight = 10.0 * F64(shape.grams) / handling.area
   var body = Body {
