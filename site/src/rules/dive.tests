@@ -1,4 +1,5 @@
 import ./flight { Angle, Spin }
+import ./reef { plots_of }
 import ./site { Frame }
 import ./sites { lagoon }
 import ./vector { Vector }
@@ -117,4 +118,59 @@ test "however tiles rain down, no diver rests while one could be tied" (tosses: 
       expect not is_in_reach or dive.nursery.tile_in(number) is not none
     }
   }
+}
+
+type SiteNumber = Int where 0 <= it < 5
+type Percent = Int where 0 <= it <= 100
+data Throw { along_lane: Percent, angle: Angle, spin: Spin, ticks_after: u8 }
+
+// Takes one tick, and checks it against what a player would see. `cuttings` has each slot's tile.
+fn watch_tick(edit dive: Dive, edit cuttings: List<Int?>) {
+  before = copy dive.divers
+  for event in dive.tick() {
+    :tied(tile, slot) = event else continue
+    expect cuttings[slot] is none and not cuttings.has(tile)
+    cuttings[slot] = tile
+    place = dive.nursery.slots[slot]
+    expect before[place.diver].held_tile() == tile
+    expect before[place.diver].hands == position_of(place.spot)
+  }
+
+  // Nobody swims faster than 1.4 m a second.
+  for number, diver in dive.divers {
+    expect (diver.hands - before[number].hands).length() < 1.401 / 60.0
+  }
+}
+
+test "at any site, the ties that are announced are those that grow, and a dive ends on time" (
+  site_number: SiteNumber,
+  throws: List<Throw>,
+) {
+  place = sites.all[site_number]
+  var dive = Dive(place), cuttings = List<Int?>.filled(place.slot_count(), none)
+  for tile, throw in throws[..min(throws.size, place.crate.size)] {
+    boat_x = place.lane_from + (place.lane_to - place.lane_from) * F64(throw.along_lane) / 100.0
+    expect dive.toss(tile, Aim { boat_x, angle: throw.angle, spin: throw.spin })
+    expect not dive.is_over()
+    for _ in 0..throw.ticks_after { watch_tick(edit dive, edit cuttings) }
+  }
+
+  for _ in 0..60 * 60 {
+    if dive.is_settled() { break }
+    watch_tick(edit dive, edit cuttings)
+  }
+
+  expect dive.is_settled()
+  expect plots_of(dive.nursery, place.crate).map(plot => plot.cutting)
+    == cuttings.map(cutting => cutting.map(tile => place.crate[tile].coral))
+  expect dive.tiles_tied() == cuttings.count(cutting => cutting is not none)
+  expect dive.is_over() == (throws.size >= place.crate.size or not cuttings.has(none))
+}
+
+test "a dive isn't over while there's a tile to toss and a slot to fill" {
+  var dive = Dive(Site { ..lagoon, frames: [Frame { x: 5.0, slots: 2 }] })
+  _ = dive.toss(slab, drop_at(5.4))
+  for tile in [0, 2, 3, 4, 6] { _ = dive.toss(tile, drop_at(18.0)) }
+  _ = settle(edit dive)
+  expect dive.tiles_aboard() == 1 and dive.tiles_tied() == 1 and not dive.is_over()
 }

@@ -50,15 +50,34 @@ pub fn Plot.growth_after(self, summer: Summer) -> Int {
 }
 
 pub fn total_after(plots: [Plot], summer: Summer) -> Int {
+  claim result == summer * plots.sum(gain_per_summer)
+
+  // No reef beats the total that the page calls possible.
+  claim 0 <= result <= 50 * plots.size
+
   plots.sum(plot => plot.growth_after(summer))
 }
 
+spec fn gain_per_summer(plot: Plot) -> Int {
+  if plot.cutting is some(coral) { coral.growth(plot.slot.spot.depth, plot.slot.light) } else { 0 }
+}
+
 // The growth of a reef that has a perfectly suited coral in every slot.
-pub fn best_total(slots: Size) -> Int { slots * summers * best_growth }
+pub fn best_total(slots: Size) -> Int {
+  claim result == 50 * slots
+
+  slots * summers * best_growth
+}
 
 // The percentage of the best total that earns each star.
 pub const star_percents = [40, 70, 90]
 
 pub fn stars_for(total: Int, slots: Size) -> Int {
+  // 40, 70 and 90 percent of a slot's best 50 cm.
+  claim 0 <= result <= 3
+  claim (result >= 1) == (total >= 20 * slots)
+  claim (result >= 2) == (total >= 35 * slots)
+  claim (result == 3) == (total >= 45 * slots)
+
   star_percents.count(percent => total * 100 >= percent * best_total(slots))
 }

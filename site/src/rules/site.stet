@@ -73,6 +73,10 @@ pub fn Site.middle_of_layer(self, number: Int) -> F64 {
 }
 
 pub fn Site.light_at(self, x: F64) -> Light {
+  spec overhead = @canopies.filter(canopy => canopy.from <= x <= canopy.to)
+  claim (result == :sun) == overhead.is_empty()
+  claim (result == :shade) == overhead.any(canopy => canopy.cover == :jetty)
+
   above = @canopies.filter(canopy => canopy.from <= x <= canopy.to)
   above.map(canopy => canopy.cover.light).max_by(light => light.darkness) else Light.sun
 }
@@ -96,6 +100,9 @@ pub fn Site.slot_count(self) -> Int { @frames.sum(frame => frame.slots) }
 
 // The nursery before the first toss. Each frame has a diver, and its slots run from left to right.
 pub fn Site.empty_nursery(self) -> Nursery {
+  claim result.stations.size == @frames.size
+  claim result.tiles.size == @crate.size and result.tiles.all(tile => tile is :aboard)
+
   var stations = List<Station>(), slots = List<Slot>()
   for diver, frame in @frames {
     floor = @floor_at(frame.x)

@@ -33,3 +33,10 @@ test "a slot's depth and light come from where its frame stands" {
   ]
   expect empty.stations.map(station => station.reach) == [170, 230]
 }
+
+test "a position is rounded to the nearest centimeter, and comes back the same" {
+  expect spot_at(Vector { x: 4.996, y: 4.704 }) == Spot { x: 500, depth: 470 }
+  expect spot_at(Vector { x: -0.996, y: 4.706 }) == Spot { x: -100, depth: 471 }
+  spot = Spot { x: each(-501, 0, 113, 2007), depth: each(0, 29, 1199) }
+  expect spot_at(position_of(spot)) == spot
+}

@@ -1,6 +1,6 @@
 import ./dive { Dive }
 import ./flight { Aim, path_of }
-import ./nursery { squared_distance }
+import ./nursery { Spot, squared_distance }
 import ./reef { best_total, forecast, plots_of, total_after }
 import ./site { spot_at }
 
@@ -79,4 +79,40 @@ test "the five sites keep their names, and each is murkier than the last" {
   expect all.map(place => place.name)
     == ["Sandy Lagoon", "Old Jetty", "Sargassum Drift", "The Drop-off", "Harbor Channel"]
   for i in 1..all.size { expect all[i].sight < all[i - 1].sight }
+}
+
+// Each slot is 80 cm above the sand, and they're 120 cm apart. The lagoon's are in site.tests.
+test "every slot has the place, depth and light that its site's frames and canopies give it" {
+  slots = all[1..].map(place => {
+    place.empty_nursery().slots.map(slot => (slot.diver, slot.spot.x, slot.spot.depth, slot.light))
+  })
+
+  expect slots[0] == [
+    (0, 320, 380, :dappled), (0, 440, 380, :dappled), (1, 910, 760, :sun), (1, 1030, 760, :sun),
+    (2, 1480, 580, :sun), (2, 1600, 580, :shade), (2, 1720, 580, :shade),
+  ]
+  expect slots[1] == [
+    (0, 260, 760, :sun), (0, 380, 760, :dappled), (0, 500, 760, :dappled), (1, 960, 360, :sun),
+    (1, 1080, 360, :dappled), (2, 1500, 540, :sun), (2, 1620, 540, :dappled), (2, 1740, 540, :sun),
+  ]
+  expect slots[2] == [
+    (0, 300, 300, :sun), (0, 420, 300, :sun), (1, 900, 580, :sun), (1, 1020, 580, :dappled),
+    (2, 1460, 820, :sun), (2, 1580, 820, :sun), (2, 1700, 820, :dappled),
+  ]
+  expect slots[3] == [
+    (0, 270, 560, :shade), (0, 390, 560, :shade), (0, 510, 560, :sun), (1, 940, 820, :sun),
+    (1, 1060, 820, :dappled), (2, 1490, 380, :sun), (2, 1610, 380, :shade), (2, 1730, 380, :shade),
+  ]
+}
+
+test "each diver's reach is centered on the foot of the frame, and all of its slots are counted" {
+  place = all[each(0..all.size)]
+  nursery = place.empty_nursery()
+  expect place.slot_count() == nursery.slots.size
+  for diver, station in nursery.stations {
+    own = nursery.slots.filter(slot => slot.diver == diver)
+    (left, right) = (own[0].spot, own[own.size - 1].spot)
+    expect station.foot == Spot { x: (left.x + right.x) / 2, depth: left.depth + 80 }
+    expect station.reach == right.x - station.foot.x + 110
+  }
 }
