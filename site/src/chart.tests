@@ -33,6 +33,16 @@ test "a filled slot has no forecast" {
   expect tab.texts(css(".forecast")) == ["40", "40", "50", "50"]
 }
 
+test "a slot loses its forecast as soon as it's kept for a tile" {
+  set_time_limit(120s)
+  tab = open_game()
+  toss(tab, "2", "5.4")
+  expect tab.texts(css(".forecast")) == ["5", "5", "35", "35", "50"]
+  wait(3s)
+  expect tab.texts(css(".crate small"))[1] == "Landed"
+  expect tab.texts(css(".forecast")) == ["5", "35", "35", "50"]
+}
+
 test "a slot's label lies over that slot in the picture" {
   tab = open_game()
   (canvas, label) =

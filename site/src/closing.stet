@@ -14,6 +14,9 @@ pub var is_playing = false
 pub live is_showing = @years is not none
 pub live summers_done: Summer = (@years else 0.0).floor().to_int_clamped(0, summers)
 
+// The reef never grows while a tile is still on its way.
+tested claim not @is_showing or game.dive.is_settled()
+
 pub fn begin() {
   if not game.dive.is_settled() { return }
   logbook.record(game.place, total_after(game.plots, summers))

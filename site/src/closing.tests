@@ -1,5 +1,5 @@
 import test_tabs { BrowserTab, css, role, wait }
-import ./screen { color_at, open_game, toss }
+import ./screen { color_at, open_game, pick, toss }
 
 with test_tabs
 
@@ -52,4 +52,34 @@ test "the reef can't be grown with a tile on its way, and no tile is tossed whil
   expect tab.count(css(".crate button:disabled")) == 2 and tab.is_enabled("Grow now")
   tab.click("Toss")
   expect tab.is_disabled("Grow now")
+}
+
+test "the report at a larger site has its own goals, and earns each star as the summers pass" {
+  set_time_limit(180s)
+  tab = open_game()
+  pick(tab, "Old Jetty")
+  toss(tab, "1", "10")
+  toss(tab, "2", "9")
+  toss(tab, "7", "3.5")
+  wait(12s)
+  tab.click("Grow now")
+  expect tab.is_visible("Stars at 140, 245, 315 cm")
+  titles = [
+    "The first summer", "The second summer", "The third summer", "The fourth summer",
+    "The fifth summer", "Five summers later",
+  ]
+  for summer in reverse 0..=5 {
+    tab.type("Summer", "{summer}")
+    grown = "{10 * summer} cm"
+    expect tab.texts(css(".season")) == [titles[summer]]
+    expect tab.texts(css(".growth")) == [grown, "0 cm", grown, "0 cm", "0 cm", grown, "0 cm"]
+    expect tab.texts(css(".total")) == ["{30 * summer} cm of a possible 350"]
+    expect tab.is_visible(role(:img, if summer == 5 { "1 of 3 stars" } else { "0 of 3 stars" }))
+    expect tab.count(css(".stars .earned")) == if summer == 5 { 1 } else { 0 }
+  }
+
+  expect tab.texts(css(".name")).filter(name => name != "Empty slot")
+    == ["Brain coral", "Scroll coral", "Cup coral"]
+  expect tab.texts(css("td small"))[4..]
+    == ["5.8 m, full sun", "5.8 m, full shade: just right", "5.8 m, full shade"]
 }

@@ -29,6 +29,17 @@ pub live foreseen: List<Pose> = if @tile_in_hand is some(tile) {
   []
 }
 
+// Whatever the player does, the dive is at the site that's shown, the boat is in its lane, and a
+// tile that's aboard is in hand for as long as there is one.
+tested claim @dive.site == @place
+tested claim @place.lane_from <= @aim.boat_x <= @place.lane_to
+
+tested claim if @chosen is some(tile) {
+  @dive.nursery.tiles[tile] is :aboard
+} else {
+  @dive.tiles_aboard() == 0
+}
+
 fn first_aim(site: Site) -> Aim { Aim { boat_x: site.mooring, angle: 35, spin: 0 } }
 
 pub fn start(number: Int) {

@@ -69,3 +69,26 @@ test "a tile comes to rest on the ring that was shown for it" {
   expect tab.texts(css(".crate small"))[4] == "Lost"
   expect color_at(tab, end.x, end.y) == TestColor { r: 217, g: 255, b: 244, a: 255 }
 }
+
+test "a dive keeps the same time at any frame rate" {
+  set_time_limit(120s)
+  tab = open_still_game()
+  tab.set_frame_rate(each(4, 15))
+  take_aim(tab, "2", "9")
+  tab.click("Toss")
+  ticks = path_of(sites.lagoon, :slab, Aim { boat_x: 9.0, angle: 0, spin: 0 }).size
+  wait(1s * ticks / 60 - 400ms)
+  expect tab.texts(css(".crate small"))[1] == "Sinking"
+  wait(800ms)
+  expect tab.texts(css(".crate small"))[1] == "Lost"
+}
+
+test "a dive waits while its tab is hidden" {
+  tab = open_still_game()
+  tab.click("Toss")
+  tab.hide()
+  wait(1m)
+  tab.show()
+  wait(500ms)
+  expect tab.texts(css(".crate small"))[0] == "Sinking"
+}

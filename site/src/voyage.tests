@@ -56,3 +56,58 @@ test "the stars in the list of sites come from the logbook, and a broken one is 
   tab.click("Sites")
   expect tab.count(role(:img, "0 of 3 stars")) == 5
 }
+
+test "a new dive starts with the first tile, the first aim and the site's own briefing" {
+  set_time_limit(120s)
+  tab = open_game()
+  toss(tab, "3", "17", angle: "-10", spin: "2")
+  pick(tab, "The Drop-off")
+  tab.click("Leave")
+  expect site_name(tab) == ["The Drop-off"]
+  expect tab.texts(css(".reading")) == ["4.0 m", "35° right", "none"]
+  expect tab.texts(css(".crate [aria-pressed=true]")) == ["Wing"]
+  expect tab.texts(css(".preferences h3")) == ["Scroll coral"]
+  expect tab.has_text(css(".news"), "The boat has to stay over the shallows")
+  expect tab.texts(css(".currents li"))
+    == ["30 cm/s to the right", "20 cm/s to the left", "35 cm/s to the right"]
+}
+
+test "the list of sites leaves a dive alone, unless the player agrees to go elsewhere" {
+  set_time_limit(120s)
+  tab = open_game()
+  toss(tab, "2", "5.4")
+  pick(tab, "Sandy Lagoon")
+  expect not tab.is_visible("Leave") and tab.is_disabled("Tile 2: Staghorn on a slab")
+  pick(tab, "Old Jetty")
+  tab.click("Stay")
+  expect site_name(tab) == ["Sandy Lagoon"] and tab.is_disabled("Tile 2: Staghorn on a slab")
+}
+
+test "starting over and diving again stay at the site, and the last site has no next one" {
+  set_time_limit(180s)
+  tab = open_game()
+  pick(tab, "The Drop-off")
+  tab.click("Start over")
+  expect site_name(tab) == ["The Drop-off"]
+  grow_one(tab, "5", "3")
+  tab.click("Next site")
+  expect site_name(tab) == ["Harbor Channel"]
+
+  grow_one(tab, "1", "9")
+  expect not tab.is_visible("Next site")
+  tab.click("Dive again")
+  expect site_name(tab) == ["Harbor Channel"]
+  expect tab.texts(css(".tally")) == ["0 of 8 slots filled, for 0 cm"]
+}
+
+test "a reload forgets a dive that's under way, and scores nothing for it" {
+  set_time_limit(120s)
+  tab = open_game()
+  toss(tab, "2", "5.4")
+  wait(7s)
+  expect tab.texts(css(".tally")) == ["1 of 5 slots filled, for 50 cm"]
+  tab.reload()
+  expect tab.texts(css(".tally")) == ["0 of 5 slots filled, for 0 cm"]
+  tab.click("Sites")
+  expect tab.texts(css(".site small"))[0] == "Not planted yet"
+}
