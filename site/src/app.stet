@@ -6,10 +6,19 @@ import ./closing
 import ./game
 import ./help { Help }
 import ./keys
+import ./logbook
 import ./panel { Panel }
+import ./rules/reef { total_after }
 import ./sound
 import ./stage { Stage }
 import ./voyage { SitePicker }
+
+// A score is written only when a reef is grown, and is that site's total after five summers.
+claim before logbook.record(place, total) {
+  identical(place, game.place) and total == total_after(game.plots, 5)
+}
+
+claim never uses logbook.record except [closing.begin]
 
 type Overlay = sites | help
 

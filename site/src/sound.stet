@@ -14,7 +14,12 @@ pub fn toggle() { @preference.set(not @is_muted) }
 data Tone { from: F64, to: F64, seconds: F64, volume: F64 = 0.12, delay: F64 = 0.0 }
 
 fn play(tone: Tone) {
-  if @is_muted { return }
+  claim before start_tone(_) { not @is_muted }
+
+  if not @is_muted { start_tone(tone) }
+}
+
+fn start_tone(tone: Tone) {
   if @audio is none and window.supports("AudioContext") { @audio = AudioContext() }
   context = @audio else return
   start = context.current_time + tone.delay
