@@ -35,6 +35,7 @@ test "a tile that lands between the frames is lost" {
   wait(6s)
   expect tab.texts(css(".news")) == ["Staghorn landed out of the divers’ reach."]
   expect tab.texts(css(".crate small"))[1] == "Lost"
+  expect not tab.is_visible("Grow now")
 }
 
 test "on a phone, the sea and the Toss button are both in view" {
@@ -77,6 +78,7 @@ test "a dive in which every tile is lost still comes to an end" {
   expect tab.is_visible("The crate is empty. Wait for the divers to finish.")
   wait(12s)
   expect tab.texts(css(".crate small")).all(status => status == "Lost")
+  expect tab.is_visible("The crate is empty. Now it’s up to the sea.")
   tab.click("Grow the reef")
   wait(1s)
   tab.click("Skip to the end")

@@ -1,7 +1,7 @@
-import test_tabs { css, wait }
+import test_tabs { BrowserTab, css, wait }
 import ./rules/flight
 import ./rules/sites
-import ./screen { color_at, open_game, toss }
+import ./screen { color_at, open_game, pick, toss }
 
 with test_tabs
 
@@ -23,6 +23,8 @@ test "each empty slot forecasts the growth of the coral in hand" {
   expect tab.texts(css(".forecast")) == ["5", "5", "35", "35", "50"]
   expect tab.attribute(css(".forecast.ideal"), "data-tip")
     == "Sea fan would grow 50 cm here, at 6.8 m: just right."
+  expect tab.attribute(css(".slots li:nth-child(1) .forecast"), "data-tip")
+    == "Sea fan would grow 5 cm here, at 3.9 m: too shallow and too bright."
 }
 
 test "a filled slot has no forecast" {
@@ -60,4 +62,49 @@ test "the ring on the sand marks where the tile will land" {
   path = flight.path_of(sites.lagoon, :disc, flight.Aim { boat_x: 10.0, angle: 35, spin: 2 })
   end = path[path.size - 1].position
   expect color_at(tab, end.x, end.y).r == 238
+}
+
+fn icon_in(tab: BrowserTab, selector: Str) -> Text? {
+  tab.attribute(css("{selector} svg path"), "d")
+}
+
+test "a slot's icon is the one that's shown for the corals that like its light" {
+  tab = open_game()
+  pick(tab, "Old Jetty")
+  likes = ["2", "3", "1"].map(tile => {
+    tab.click(css(".crate button:nth-child({tile})"))
+    icon_in(tab, ".likes")
+  })
+
+  (sun, dappled, shade) = (likes[0], likes[1], likes[2])
+  expect sun != dappled and dappled != shade and shade != sun
+  expect [1, 2, 3, 4, 5, 6, 7].map(slot => icon_in(tab, ".slots li:nth-child({slot})"))
+    == [dappled, dappled, sun, sun, sun, shade, shade]
+}
+
+test "each current's label points the way that it flows" {
+  tab = open_game()
+
+  // A chevron's first stroke goes toward its tip, so its sign gives the direction.
+  (upper, lower) =
+    (icon_in(tab, ".currents li:first-child"), icon_in(tab, ".currents li:last-child"))
+  expect [upper, lower].map(path => path?.cut('l').1?.starts_with("-")) == [false, true]
+}
+
+// The depth in the picture at which each of these labels is centered.
+fn depths_of(tab: BrowserTab, labels: Str) -> List<F64> {
+  canvas = tab.bounding_box(css(".stage canvas"))
+  scale = min(canvas.width / 20.0, canvas.height / 13.8)
+  tab.bounding_boxes(labels).map(label => {
+    4.0 + (label.y + label.height / 2.0 - canvas.y - canvas.height / 2.0) / scale
+  })
+}
+
+test "the ruler's marks lie at their depths, and each current's label in the middle of its layer" {
+  tab = open_game()
+  pick(tab, "Old Jetty")
+  expect tab.texts(css(".ruler span")) == ["2 m", "4 m", "6 m", "8 m", "10 m"]
+  (marks, currents) = (depths_of(tab, css(".ruler span")), depths_of(tab, css(".currents li")))
+  for i, depth in [2.0, 4.0, 6.0, 8.0, 10.0] { expect marks[i].is_near(depth, 0.05) }
+  for i, depth in [1.25, 4.0, 6.75] { expect currents[i].is_near(depth, 0.05) }
 }

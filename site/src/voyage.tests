@@ -111,3 +111,15 @@ test "a reload forgets a dive that's under way, and scores nothing for it" {
   tab.click("Sites")
   expect tab.texts(css(".site small"))[0] == "Not planted yet"
 }
+
+test "the stars in the list of sites go by the size of each site" {
+  tab = open_game()
+  tab.store(
+    :local,
+    "logbook",
+    `{"best":{"Sandy Lagoon":225,"Old Jetty":225,"Sargassum Drift":159,"Harbor Channel":280}}`,
+  )
+  tab.click("Sites")
+  expect [1, 2, 3, 4, 5].map(site => tab.count(css(".site:nth-child({site}) .earned")))
+    == [3, 1, 0, 0, 2]
+}

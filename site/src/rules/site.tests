@@ -20,6 +20,7 @@ test "the darkest canopy overhead sets the light" {
   ]
   place = Site { ..lagoon, canopies }
   expect [1.0, 3.0, 5.0, 7.0].map(x => place.light_at(x)) == [:sun, :dappled, :shade, :shade]
+  expect [1.99, 2.0, 8.0, 8.01].map(x => place.light_at(x)) == [:sun, :dappled, :shade, :sun]
 }
 
 test "a slot's depth and light come from where its frame stands" {
