@@ -146,3 +146,56 @@ test "the circle round a frame goes once that frame has no slot to spare" {
   expect not is_lighter(color_at(tab, 3.9, 3.55), color_at(tab, 3.7, 3.4))
   expect is_lighter(color_at(tab, 12.2, 5.9), color_at(tab, 12.05, 5.75))
 }
+
+test "a sinking tile is drawn on its path, and turns as it tumbles" {
+  set_time_limit(120s)
+  tab = open_still_game()
+  path = path_of(sites.lagoon, :slat, Aim { boat_x: 6.0, angle: 0, spin: 3 })
+  take_aim(tab, "4", "6", spin: "3")
+  tab.click("Toss")
+  tab.type("Boat", "18")
+  for second in 1..=4 {
+    wait(1s)
+
+    // The picture may be a frame old, and a frame is 15 ticks.
+    expect path[60 * second - 16..60 * second + 16].any(pose => {
+      tile_at(tab, pose.position.x, pose.position.y, tilt: pose.tilt)
+        == (some(Coral.staghorn), some(Shape.slat))
+    })
+  }
+}
+
+test "a diver is drawn at the slot while tying, and back home afterward" {
+  set_time_limit(120s)
+  tab = open_still_game()
+  wetsuit = TestColor { r: 20, g: 36, b: 60, a: 255 }
+
+  // This diver ends up facing left, so the wetsuit is to the right of the hands, and above them.
+  toss(tab, "6", "6.3")
+  wait(5.5s)
+  expect color_at(tab, 5.6 + 0.62, 3.9 - 0.48) == wetsuit
+  expect color_at(tab, 5.7 + 0.62, 2.4 - 0.48) != wetsuit
+  wait(4s)
+  expect color_at(tab, 5.6 + 0.62, 3.9 - 0.48) != wetsuit
+  expect color_at(tab, 5.7 + 0.62, 2.4 - 0.48) == wetsuit
+}
+
+test "a jetty's shadow starts under its edge, and is darker than the weed's" {
+  tab = open_still_game()
+  pick(tab, "Old Jetty")
+  wait(500ms)
+  deck = TestColor { r: 163, g: 116, b: 74, a: 255 }
+  expect color_at(tab, 15.5, -0.33) == deck and color_at(tab, 15.3, -0.33) != deck
+
+  under_jetty = F64(color_at(tab, 15.47, 6.8).g) / F64(color_at(tab, 15.33, 6.8).g)
+  under_weed = F64(color_at(tab, 2.25, 4.8).g) / F64(color_at(tab, 2.13, 4.8).g)
+  expect under_jetty < 0.7 < under_weed < 0.9
+}
+
+test "the buoys stand just over half a boat's length from each end of the lane" {
+  tab = open_still_game()
+  pick(tab, "Harbor Channel")
+  wait(500ms)
+  flag = TestColor { r: 238, g: 96, b: 72, a: 255 }
+  expect color_at(tab, each(9.0 - 1.65, 11.0 + 1.65) + 0.1, -0.64) == flag
+}

@@ -1,9 +1,9 @@
-import test_tabs { BrowserTab, wait }
+import test_tabs { BrowserTab, TestColor, wait }
 import /site/src/looks { tile_at }
 import /site/src/rules/coral { Coral }
 import /site/src/rules/nursery { Slot, Spot }
 import /site/src/rules/tile { Shape }
-import /site/src/screen { open_still_game, pick, toss }
+import /site/src/screen { color_at, open_still_game, pick, toss }
 
 // What should be tied to the slot at `x` and `depth`.
 data Planted { x: F64, depth: F64, coral: Coral?, shape: Shape? }
@@ -58,4 +58,34 @@ test "a colony's size follows its growth, summer by summer" {
   summer = each(0..=5)
   expect progress_of(Plot { slot, cutting: :fan }, F64(summer)).is_near(0.14 * F64(summer), 1e-9)
   expect progress_of(Plot { slot, cutting: none }, F64(summer)) == 0.0
+}
+
+// How far a color is from gray.
+fn strength_of(color: TestColor) -> Int {
+  max(color.r, max(color.g, color.b)) - min(color.r, min(color.g, color.b))
+}
+
+test "a colony rises with each summer, and one in the wrong place turns pale" with test_tabs {
+  set_time_limit(180s)
+  tab = open_still_game()
+  pick(tab, "Old Jetty")
+  toss(tab, "7", "3.5")
+  toss(tab, "2", "4.6")
+  wait(12s)
+  tab.click("Grow now")
+  tab.type("Summer", "0")
+  wait(500ms)
+  fresh = strength_of(color_at(tab, 4.4, 3.65))
+
+  // The brain coral is just right here, so it's drawn 30 cm larger each summer. It's 66% as tall.
+  for summer in 1..=5 {
+    tab.type("Summer", "{summer}")
+    wait(500ms)
+    crown = 3.8 - 0.04 - 0.66 * (0.5 + 0.3 * F64(summer))
+    (below, above) = (color_at(tab, 3.2, crown + 0.05), color_at(tab, 3.2, crown - 0.05))
+    expect below.r > below.b and above.r < above.b
+  }
+
+  // The scroll coral is far too shallow.
+  expect strength_of(color_at(tab, 4.4, 3.65)) < fresh / 2
 }
