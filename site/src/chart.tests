@@ -16,7 +16,7 @@ test "each slot shows its depth and light, and each layer its current" {
 test "each empty slot forecasts the growth of the coral in hand" {
   tab = open_game()
   expect tab.texts(css(".forecast")) == ["40", "40", "50", "50", "35"]
-  expect tab.count(css(".forecast.ideal")) == 2
+  expect tab.count(css(".forecast.ideal")) == 2 and tab.texts(css(".legend .gold")) == ["50"]
   expect tab.texts(css(".ruler .liked")) == ["4 m", "6 m"]
 
   tab.click("Tile 3: Sea fan on a disc")

@@ -15,3 +15,14 @@ test "the chosen tile's preferences and motion are shown before it's tossed" {
   expect tab.has_text(css(".motion"), "Slab, 560 g. Heavy.")
   expect tab.texts(css(".crate [aria-pressed=true]")) == ["Slab"]
 }
+
+test "each shape is described by its own weight and motion" {
+  tab = open_game()
+  (tile, words) = each(
+    ("Tile 3: Sea fan on a disc", "Disc, 150 g. Rocks"),
+    ("Tile 4: Staghorn on a slat", "Slat, 130 g. Tumbles"),
+    ("Tile 5: Table coral on a wing", "Wing, 200 g. Glides"),
+  )
+  tab.click(tile)
+  expect tab.has_text(css(".motion"), words)
+}

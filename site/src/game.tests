@@ -52,6 +52,7 @@ test "at another site the dots drift in its currents, and stop where its water i
   expect has_dot_below(tab, path, 2.0) and not has_dot_below(tab, path, 3.5)
   expect not has_dot_below(tab, path_of(sites.lagoon, :disc, throw), 2.0)
   expect not has_ring_at_end(tab, path)
+  expect not has_ring_at_end(tab, path.filter(pose => pose.position.y <= 3.4))
 }
 
 test "a tile comes to rest on the ring that was shown for it" {

@@ -9,6 +9,7 @@ test "the guide gives the rule for growth, and every coral's preferences" {
   expect tab.has_text(css(".growth-rule"), "gains 10 cm a summer")
   expect tab.has_text(css(".growth-rule"), "loses 2 for each meter")
   expect tab.has_text(css(".growth-rule"), "3 for each step")
+  expect tab.has_text(css(".growth-rule"), "always gains at least 1.")
   expect tab.texts(css(".corals .likes")) == [
     "Likes 2–4 m deep in full sun",
     "Likes 4–7 m deep in full sun",

@@ -25,3 +25,12 @@ test "holding T tosses only one tile" {
   tab.key_repeat("t")
   expect tab.count(css(".crate button:disabled")) == 1
 }
+
+test "the guide names each key by what it does" {
+  tab = open_game()
+  tab.click("How to play")
+  expect tab.texts(css(".keys")) == [
+    "Toss T Take the next tile N Boat to the left A Boat to the right D "
+      + "Angle to the left Q Angle to the right E Spin to the left Z Spin to the right C",
+  ]
+}

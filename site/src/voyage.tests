@@ -14,6 +14,9 @@ test "another site has its own crate, slots and lane" {
   tab.press("d")
   for _ in 0..12 { tab.press("a") }
   expect tab.texts(css(".reading"))[0] == "9.0 m"
+  for _ in 0..22 { tab.press("d") }
+  expect tab.texts(css(".reading"))[0] == "11.0 m"
+  expect tab.attribute("Boat", "min") == "9" and tab.attribute("Boat", "max") == "11"
 }
 
 test "starting over asks first, and then no tile from the old dive comes down" {

@@ -72,6 +72,9 @@ test "a colony rises with each summer, and one in the wrong place turns pale" wi
   toss(tab, "7", "3.5")
   toss(tab, "2", "4.6")
   wait(12s)
+
+  // Nothing has grown yet, so there's only water above the cutting.
+  expect color_at(tab, 3.2, 3.2).r < color_at(tab, 3.2, 3.2).b
   tab.click("Grow now")
   tab.type("Summer", "0")
   wait(500ms)

@@ -13,6 +13,13 @@ test "each layer has its own current, and they blend where they meet" {
   expect lagoon.current_at(5.0).is_near(-0.15, 1e-9)
 }
 
+test "in the middle of each layer at each site, the water moves as its label says" {
+  place = sites.all[each(0..sites.all.size)]
+  for number, layer in place.currents {
+    expect place.current_at(place.middle_of_layer(number)).is_near(layer.speed, 1e-9)
+  }
+}
+
 test "the darkest canopy overhead sets the light" {
   canopies: List<Canopy> = [
     Canopy { cover: :jetty, from: 4.0, to: 8.0 },
