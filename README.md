@@ -38,33 +38,73 @@ Where the brief was silent, these were chosen:
   frame that's nearest to the tile, and is kept for it from then on. A tie goes to the earlier tile
   in the crate, or to the slot on the left.
 - Tiles sink past frames and divers, and come to rest on the sand. One that no diver can use is lost.
+- A reef's score is its growth after five summers, and counts as soon as it starts to grow. A saved
+  score that no reef at that site could reach is ignored.
 - Shade falls straight down, from weed and jetties.
 - Colonies are drawn larger than life. The fish and the young corals on the sand are only for show.
 
 ## What's proved
 
-These hold for every input, in site/src/rules/nursery.stet, coral.stet and reef.stet.
+These hold for every input, in site/src/rules. They're about calls that return: nothing proves that
+the game never panics, or that working out a tile's path comes to an end.
 
 - No slot ever has two cuttings, and no diver has two tiles. A tile leaves the boat only once, and
-  tossing, landing, fetching or tying one tile changes no other.
+  tossing, landing, fetching or tying one tile changes no other. A slot keeps its cutting through
+  every later toss and tick.
+- A tossed tile is given the path for its own shape and that aim, and lands just where that ends.
+  The path that's foreseen for a shape and an aim is the start of that same path, up to where it
+  first sinks out of sight. What the path looks like is only tested.
 - Every tied tile had landed within its diver's reach, and is on that diver's frame.
-- A diver who's sent from a given position takes the nearest tile in reach, for the nearest empty
-  slot. The diver stays put only if busy, or if there's no such tile or slot.
+- A diver who sets out takes the tile in reach that's nearest to where they then are, for the nearest
+  empty slot. A tie goes to the earlier tile, or to the slot on the left. No diver is idle while
+  there's such a tile and such a slot.
+- A diver's job is always the tile and slot that the nursery gave them. They pick the tile up where
+  it lies, and start to tie it with their hands at the slot. That they get there is only tested.
+- A tile on the sand counts as lost exactly when no diver can use it, and then it stays lost. A dive
+  counts as settled exactly when every tossed tile is tied or lost.
+- A place is in full shade under a jetty, in dappled light under weed alone, and otherwise in sun.
 - Growth follows the rule above. It's at its best exactly when both preferences are met. Moving
   toward the preferred depth, or into the preferred light, never lowers it.
 - Each tied cutting grows in its own slot, and empty slots grow nothing. The forecast for a slot
   equals that coral's growth there after five summers.
+- The total is the sum over the slots, and is never more than 50 cm for each. Stars come at exactly
+  40, 70 and 90 percent of that.
+- Recording a score keeps the better of it and the site's old one, and changes no score that's saved
+  under another name. That the sites' names differ is only tested.
+
+Two claims are about the page itself, and rely on Stet's experimental model of one.
+
+- A score is recorded only by growing the reef. It goes under the site that's being played, and is
+  the five-summer total of the plots that the page holds.
+- `play`, in sound.stet, starts no tone while the page is muted. Nothing checks that a new sound
+  goes through it.
+
+## What's checked as it runs
+
+- A nursery's slots have to run from left to right, which the rule for ties relies on. That's
+  checked whenever a dive starts, and the tests start one at every site.
 
 ## What's only tested
 
-- How tiles fly and sink, and that the dots are the start of the true path. The motion is a simple
-  model that's tuned for play.
-- That divers are sent from where they really are, and swim to the tile and then to the slot.
-- Working out each slot's depth and light from its site, and adding up the total and the stars.
+- How tiles fly and sink, and how the currents blend. The motion is a simple model that's tuned for
+  play, so the tests hold each shape to its character and not to exact figures.
+- That tiles do come down, that divers arrive and swim no faster than they should, and when a dive
+  is over. Generated tosses try these at every site.
+- Where each site's slots stand, how deep they are, and how far each diver reaches. Every slot of
+  every site is compared with a table.
 - That every site can be planted perfectly, with two tiles to spare.
-- The page: its figures and sentences, dragging, keys, saved scores and fit on a phone. A few pixels
-  of the canvas are read back, and the rest of the drawing was checked by eye. No test listens to
-  the sounds.
+- After each event of every page test: the dive is at the site that's shown, the boat is in its lane,
+  the chosen tile is aboard, and the reef isn't growing with a tile still on its way.
+- The page: its figures, icons and sentences, dragging, keys, sailing between sites and fit on a
+  phone. Scores are saved and read back at every site, and from three tabs that take turns.
+- The picture, by reading pixels back. That covers the dots and ring for each shape in hand, which
+  coral and tile are drawn in the crate, in hand, sinking, carried and tied, each summer's colony
+  size, the divers, their reach, the shadows and the currents' arrows.
+
+Nothing tests the sky, the drifting specks, the wildlife, the young corals, the closing scene's
+camera or the sites' portraits, beyond drawing them without a panic. No test listens to the sounds.
+A browser has no lock on its storage, so if two tabs save within a few milliseconds, one score can
+be lost.
 
 ## The code
 

@@ -116,6 +116,7 @@ pub fn Dive.tick(edit self) -> List<Event> {
   }
 
   for number, edit diver in @divers {
+    // A later diver's turn frees no tile and no slot, so it can't make work for an earlier one.
     invariant every earlier in 0..number { has_nothing_to_start(@nursery, earlier) }
 
     if take_turn(edit @nursery, number, edit diver) is some(job) {
