@@ -51,13 +51,13 @@ the game never panics, or that working out a tile's path comes to an end.
 - No slot ever has two cuttings, and no diver has two tiles. A tile leaves the boat only once, and
   tossing, landing, fetching or tying one tile changes no other. A slot keeps its cutting through
   every later toss and tick.
-- A tossed tile is given the path for its own shape and that aim, and lands just where that ends.
-  The path that's foreseen for a shape and an aim is the start of that same path, up to where it
-  first sinks out of sight. What the path looks like is only tested.
+- A tossed tile is given the path for its own shape and that aim, takes one step along it each
+  tick, and lands just where it ends. The path that's foreseen for a shape and an aim is the start
+  of that same path, up to where it first sinks out of sight. The path's form is only tested.
 - Every tied tile had landed within its diver's reach, and is on that diver's frame.
-- A diver who sets out takes the tile in reach that's nearest to where they then are, for the nearest
-  empty slot. A tie goes to the earlier tile, or to the slot on the left. No diver is idle while
-  there's such a tile and such a slot.
+- A diver who sets out takes the tile in reach that's nearest to where they then are, for the
+  nearest empty slot. A tie goes to the earlier tile, or to the slot on the left. No diver is idle
+  while there's such a tile and such a slot.
 - A diver's job is always the tile and slot that the nursery gave them. They pick the tile up where
   it lies, and start to tie it with their hands at the slot. That they get there is only tested.
 - A tile on the sand counts as lost exactly when no diver can use it, and then it stays lost. A dive
@@ -88,13 +88,13 @@ Two claims are about the page itself, and rely on Stet's experimental model of o
 
 - How tiles fly and sink, and how the currents blend. The motion is a simple model that's tuned for
   play, so the tests hold each shape to its character and not to exact figures.
-- That tiles do come down, that divers arrive and swim no faster than they should, and when a dive
-  is over. Generated tosses try these at every site.
+- That every path ends on the sand, that divers arrive and swim no faster than they should, and
+  when a dive is over. Generated tosses try these at every site.
 - Where each site's slots stand, how deep they are, and how far each diver reaches. Every slot of
   every site is compared with a table.
 - That every site can be planted perfectly, with two tiles to spare.
-- After each event of every page test: the dive is at the site that's shown, the boat is in its lane,
-  the chosen tile is aboard, and the reef isn't growing with a tile still on its way.
+- After each event of every page test: the dive is at the site that's shown, the boat is in its
+  lane, the chosen tile is aboard, and the reef isn't growing with a tile still on its way.
 - The page: its figures, icons and sentences, dragging, keys, sailing between sites and fit on a
   phone. Scores are saved and read back at every site, and from three tabs that take turns.
 - The picture, by reading pixels back. That covers the dots and ring for each shape in hand, which

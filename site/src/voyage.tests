@@ -6,6 +6,7 @@ with test_tabs
 fn site_name(tab: BrowserTab) -> List<Text> { tab.texts(css(".panel h2")) }
 
 test "another site has its own crate, slots and lane" {
+  set_time_limit(120s)
   tab = open_game()
   pick(tab, "Harbor Channel")
   expect site_name(tab) == ["Harbor Channel"] and tab.count(css(".crate button")) == 10

@@ -98,6 +98,13 @@ pub fn Dive.tick(edit self) -> List<Event> {
     if was is :aboard { @nursery.tiles[tile] == was }
   }
 
+  // Every tile goes one step along its own path, so each of them does come down.
+  claim @flights.size == old @flights.size
+  claim every i, was in old @flights {
+    identical(@flights[i], Flight { ..was, age: @flights[i].age })
+      and @flights[i].age == was.age + 1
+  }
+
   // A diver who sets out does so from where they really are, and passes over no nearer tile.
   claim every tile, whereabouts in @nursery.tiles {
     if whereabouts is :fetching(errand) and (old @nursery.tiles[tile]).errand() is none {
