@@ -127,3 +127,12 @@ test "the stars in the list of sites go by the size of each site" {
   expect [1, 2, 3, 4, 5].map(site => tab.count(css(".site:nth-child({site}) .earned")))
     == [3, 1, 0, 0, 2]
 }
+
+test "the browser asks before a reload throws a dive away, but not before the first toss" {
+  tab = open_game()
+  tab.reload()
+  expect tab.browser_messages() == []
+  toss(tab, "2", "5.4")
+  tab.reload()
+  expect tab.browser_messages() == ["Leave site?"]
+}
