@@ -1,4 +1,5 @@
 // Going from one site to another.
+import router
 import widgets/dialog
 import ./closing
 import ./game
@@ -9,10 +10,18 @@ import ./rules/reef { best_total, stars_for }
 import ./rules/sites
 
 // A reef that has been grown is in the logbook already, so there's nothing to lose.
+live has_dive_to_lose = not game.dive.flights.is_empty() and not closing.is_showing
+
+task ask_before_unloading {
+  run while @has_dive_to_lose
+
+  await router.ask_before_leaving("Leave this dive?")
+}
+
 pub action sail_to(site_number: Int) {
   skip if running
 
-  if not game.dive.flights.is_empty() and not closing.is_showing {
+  if @has_dive_to_lose {
     detail = "The tiles that you’ve tossed here will be cleared away."
     if not await dialog.confirm(
       "Leave this dive?",
