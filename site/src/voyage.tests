@@ -136,3 +136,20 @@ test "the browser asks before a reload throws a dive away, but not before the fi
   tab.reload()
   expect tab.browser_messages() == ["Leave site?"]
 }
+
+test "a dive that can go on isn't thrown away unasked while its reef is being looked at" {
+  set_time_limit(120s)
+  tab = open_game()
+  grow_one(tab, "2", "5.4")
+  for button in ["Start over", "Dive again", "Next site"] {
+    tab.click(button)
+    expect tab.is_visible("Leave this dive?")
+    tab.click("Stay")
+  }
+
+  tab.click("Back to the boat")
+  expect tab.texts(css(".tally")) == ["1 of 5 slots filled, for 50 cm"]
+  tab.click("Grow now")
+  tab.reload()
+  expect tab.browser_messages() == ["Leave site?"]
+}
