@@ -20,6 +20,14 @@ claim before logbook.record(place, total) {
 
 claim never uses logbook.record except [closing.begin]
 
+// Tossed tiles are cleared away only if the player agrees, or the dive has been played to its end
+// and its reef is growing.
+claim before game.start(_) {
+  dialog.confirm returned true
+    or game.dive.flights.is_empty()
+    or (game.dive.is_over() and closing.is_showing)
+}
+
 type Overlay = sites | help
 
 view Page() {

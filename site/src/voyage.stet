@@ -33,8 +33,8 @@ pub action sail_to(site_number: Int) {
     }
   }
 
-  closing.leave()
   game.start(site_number)
+  closing.leave()
 }
 
 pub view SitePicker(on.close) {
