@@ -69,6 +69,10 @@ test "a perfect dive ends with tiles to spare, and earns three stars" {
   tab.click("Skip to the end")
   expect tab.texts(css(".total")) == ["250 cm of a possible 250"]
   expect tab.is_visible(role(:img, "3 of 3 stars")) and not tab.is_visible("Back to the boat")
+
+  // There's nothing left to lose, so nothing is asked.
+  tab.click("Next site")
+  expect tab.texts(css(".panel h2")) == ["Old Jetty"]
 }
 
 test "a dive in which every tile is lost still comes to an end" {
@@ -79,10 +83,14 @@ test "a dive in which every tile is lost still comes to an end" {
   wait(12s)
   expect tab.texts(css(".crate small")).all(status => status == "Lost")
   expect tab.is_visible("The crate is empty. Now it’s up to the sea.")
+  tab.click("Start over")
+  tab.click("Stay")
   tab.click("Grow the reef")
   wait(1s)
   tab.click("Skip to the end")
   expect tab.texts(css(".total")) == ["0 cm of a possible 250"]
+  tab.reload()
+  expect tab.browser_messages() == []
 }
 
 test "the page stands up to random use" {

@@ -9,8 +9,9 @@ import ./report { Stars }
 import ./rules/reef { best_total, stars_for }
 import ./rules/sites
 
-// A reef that has been grown is in the logbook already, so there's nothing to lose.
-live has_dive_to_lose = not game.dive.flights.is_empty() and not closing.is_showing
+// A reef that has been grown is in the logbook already, but its dive can go on until it's over.
+live is_finished = game.dive.is_over() and closing.is_showing
+live has_dive_to_lose = not game.dive.flights.is_empty() and not @is_finished
 
 task ask_before_unloading {
   run while @has_dive_to_lose

@@ -40,8 +40,10 @@ test "the best reef at each site is remembered, and a worse one doesn't replace 
   tab = open_game()
   grow_one(tab, "2", "5.4")
   tab.click("Dive again")
+  tab.click("Leave")
   grow_one(tab, "6", "5.4")
   tab.click("Next site")
+  tab.click("Leave")
   expect site_name(tab) == ["Old Jetty"] and tab.is_visible("Toss")
 
   tab.reload()
@@ -95,11 +97,13 @@ test "starting over and diving again stay at the site, and the last site has no 
   expect site_name(tab) == ["The Drop-off"]
   grow_one(tab, "5", "3")
   tab.click("Next site")
+  tab.click("Leave")
   expect site_name(tab) == ["Harbor Channel"]
 
   grow_one(tab, "1", "9")
   expect not tab.is_visible("Next site")
   tab.click("Dive again")
+  tab.click("Leave")
   expect site_name(tab) == ["Harbor Channel"]
   expect tab.texts(css(".tally")) == ["0 of 8 slots filled, for 0 cm"]
 }
