@@ -69,3 +69,12 @@ test "a saved score that no reef could reach is ignored, and the next reef repla
   grow_one(tab, "2", "5.4")
   expect listed(tab)[..2] == ["Best: 50 of 250 cm", "Best: 350 of 350 cm"]
 }
+
+test "a damaged score doesn't cost the player those of the other sites" {
+  set_time_limit(120s)
+  tab = open_game()
+  tab.store(:local, "logbook", `{"best":{"Old Jetty":350,"Sandy Lagoon":9223372036854775808}}`)
+  tab.reload()
+  grow_one(tab, "2", "5.4")
+  expect listed(tab)[..2] == ["Best: 50 of 250 cm", "Best: 350 of 350 cm"]
+}
