@@ -78,3 +78,23 @@ test "a damaged score doesn't cost the player those of the other sites" {
   grow_one(tab, "2", "5.4")
   expect listed(tab)[..2] == ["Best: 50 of 250 cm", "Best: 350 of 350 cm"]
 }
+
+test "whatever is saved for one site, each of the others keeps its score" {
+  set_time_limit(180s)
+  tab = open_game()
+  tab.click("Sites")
+  names = ["Sandy Lagoon", "Old Jetty", "Sargassum Drift", "The Drop-off", "Harbor Channel"]
+  intact = [250, 350, 400, 350, 400].map(possible => "Best: 100 of {possible} cm")
+
+  // These are every kind of JSON value, apart from a possible score.
+  for turn, damage in ["null", "true", "-1", "12.5", "1e30", `"50"`, "[50]", `{"cm":50}`] {
+    damaged = turn % names.size
+    entries = List<Text>.filled_by(names.size, number => {
+      "{json.quote(names[number])}:{if number == damaged { damage } else { "100" }}"
+    })
+
+    tab.store(:local, "logbook", `{"best":{` + entries.join(",") + "}}")
+    wait(250ms)
+    expect tab.texts(css(".site small")) == intact[..damaged] + [unplanted] + intact[damaged + 1..]
+  }
+}
