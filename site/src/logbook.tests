@@ -98,3 +98,22 @@ test "whatever is saved for one site, each of the others keeps its score" {
     expect tab.texts(css(".site small")) == intact[..damaged] + [unplanted] + intact[damaged + 1..]
   }
 }
+
+// A tab's view of storage can lag, so the other tab saves without having seen this one's score.
+test "a score outlasts another tab's save at the same moment" {
+  set_time_limit(120s)
+  tab = open_game()
+  grow_one(tab, "2", "5.4")
+  tab.store(:local, "logbook", `{"best":{"Old Jetty":15}}`)
+  tab.reload()
+  expect listed(tab)[..2] == ["Best: 50 of 250 cm", "Best: 15 of 350 cm"]
+}
+
+test "a score outlasts a browser that's killed, and loses its last minute of local storage" {
+  set_time_limit(120s)
+  tab = open_game()
+  grow_one(tab, "2", "5.4")
+  for key in tab.stored_keys(:local) { tab.store(:local, key, none, is_heard: false) }
+  tab.reload()
+  expect listed(tab)[0] == "Best: 50 of 250 cm"
+}
