@@ -117,3 +117,32 @@ test "a score outlasts a browser that's killed, and loses its last minute of loc
   tab.reload()
   expect listed(tab)[0] == "Best: 50 of 250 cm"
 }
+
+test "a site's best is the better of an earlier version's score and a new one" {
+  set_time_limit(120s)
+  tab = open_game()
+  grow_one(tab, "2", "5.4")
+  for (old_total, best) in [(45, 50), (55, 55)] {
+    tab.store(:local, "logbook", `{"best":{"Sandy Lagoon":` + "{old_total}" + "}}")
+    tab.reload()
+    expect listed(tab)[0] == "Best: {best} of 250 cm"
+  }
+}
+
+test "a record that's damaged is ignored, and the others are read" {
+  tab = open_game()
+  tab.store_file("scores/50 at Sandy Lagoon", `{"site_name":"Sandy Lagoon","total":50}`.bytes)
+  tab.store_file("scores/90 at Sandy Lagoon", "seaweed".bytes)
+  tab.store_file("scores/15 at Old Jetty", `{"site_name":"Old Jetty","total":351}`.bytes)
+  tab.reload()
+  expect listed(tab)[..2] == ["Best: 50 of 250 cm", unplanted]
+}
+
+test "if a score can't be saved, the player is told, and it's still listed" {
+  set_time_limit(120s)
+  tab = open_game()
+  tab.set_storage_full(true)
+  grow_one(tab, "2", "5.4")
+  expect tab.is_visible("Your changes couldn't be saved on this device.")
+  expect listed(tab)[0] == "Best: 50 of 250 cm"
+}
