@@ -1,4 +1,4 @@
-import test_tabs { BrowserTab, css, wait }
+import test_tabs { BrowserTab, css, role, wait }
 import ./rules/flight
 import ./rules/sites
 import ./screen { color_at, open_game, pick, toss }
@@ -107,4 +107,12 @@ test "the ruler's marks lie at their depths, and each current's label in the mid
   (marks, currents) = (depths_of(tab, css(".ruler span")), depths_of(tab, css(".currents li")))
   for i, depth in [2.0, 4.0, 6.0, 8.0, 10.0] { expect marks[i].is_near(depth, 0.05) }
   for i, depth in [1.25, 4.0, 6.75] { expect currents[i].is_near(depth, 0.05) }
+}
+
+test "the keyboard can find out a slot's depth, and why a coral would do badly there" {
+  tab = open_game()
+  tab.resize(390, 800)
+  tab.press_in("Mute", "tab")
+  wait(1s)
+  expect tab.texts(role(:tooltip)) == ["Table coral would grow 40 cm here, at 3.9 m: too shallow."]
 }
