@@ -116,3 +116,19 @@ test "the keyboard can find out a slot's depth, and why a coral would do badly t
   wait(1s)
   expect tab.texts(role(:tooltip)) == ["Table coral would grow 40 cm here, at 3.9 m: too shallow."]
 }
+
+test "at every site, Tab comes to each thing that has a tooltip" {
+  set_time_limit(180s)
+  tab = open_game()
+  for place in sites.all {
+    pick(tab, place.name)
+    var tips_seen = 0
+    tab.focus("Sites")
+    while not tab.is_focused("Toss") {
+      tab.press("tab")
+      tips_seen += tab.count(css("[data-tip]:focus"))
+    }
+
+    expect tips_seen == tab.count(css("[data-tip]")) and tips_seen >= place.slot_count()
+  }
+}
