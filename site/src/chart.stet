@@ -85,6 +85,7 @@ view Forecast(slot: Slot, coral: Coral?) {
       class="forecast"
       class.ideal={growth == reef.best_total(1)}
       style.top="{top}%"
+      tabindex="0"
       data-tip={wording.forecast_text(held, slot)}
     >
       {growth}
