@@ -69,3 +69,18 @@ test "a drag that the closing scene interrupts doesn't go on afterward" {
   point(tab, 15.0, 2.0)
   expect readings(tab)[0] == "5.4 m"
 }
+
+// Drags the sea sideways, from a point that's given in pixels from the stage's top left corner.
+fn drag_sea(tab: BrowserTab, x: F64, y: F64, meters: F64) {
+  tab.point_at(css(".stage"), x, y)
+  tab.pointer_down()
+  tab.point_at(css(".stage"), x + pixels(tab, meters, 0.0).0, y)
+  tab.pointer_up()
+}
+
+test "in a wide window, the sea beside the site can be dragged too" {
+  tab = open_game()
+  tab.resize(1920, 700)
+  drag_sea(tab, 200.0, 300.0, 2.0)
+  expect readings(tab) == ["11.0 m", "35° right"]
+}
