@@ -84,3 +84,18 @@ test "in a wide window, the sea beside the site can be dragged too" {
   drag_sea(tab, 200.0, 300.0, 2.0)
   expect readings(tab) == ["11.0 m", "35° right"]
 }
+
+test "in a window of any shape, a drag from any corner of the picture moves the boat" {
+  set_time_limit(120s)
+  tab = open_game()
+  for (width, height) in [(1920, 700), (1000, 900), (844, 390), (390, 800)] {
+    tab.resize(width, height)
+    stage = tab.bounding_box(css(".stage"))
+    for y in [4.0, stage.height - 4.0] {
+      drag_sea(tab, 4.0, y, 3.0)
+      expect readings(tab)[0] == "12.0 m"
+      drag_sea(tab, stage.width - 4.0, y, -3.0)
+      expect readings(tab)[0] == "9.0 m"
+    }
+  }
+}
