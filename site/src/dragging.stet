@@ -14,7 +14,7 @@ data Drag { pointer: Int, grip: Grip }
 
 var drag: Drag? = none
 
-// The event comes from the chart, which covers just the part of the picture that always shows.
+// The event is measured from the chart, which is the part of the picture that always shows.
 fn position_of(event: PointerEvent) -> Vector {
   Vector { x: event.x, y: event.y } * (site.width / event.width) + Vector { y: camera.top }
 }

@@ -28,6 +28,13 @@ canvas {
   cursor: ew-resize;
 }
 
+/* The picture fills the stage, so a drag can start anywhere on that. */
+.chart::before {
+  content: "";
+  position: absolute;
+  inset: calc(50% - 50cqh) calc(50% - 50cqw);
+}
+
 .news {
   position: absolute;
   inset: auto 1rem 0.6rem;
