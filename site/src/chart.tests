@@ -132,3 +132,15 @@ test "at every site, Tab comes to each thing that has a tooltip" {
     expect tips_seen == tab.count(css("[data-tip]")) and tips_seen >= place.slot_count()
   }
 }
+
+fn is_a_label_under_the_news(tab: BrowserTab) -> Bool {
+  news = tab.bounding_box(css(".news"))
+  tab.bounding_boxes(css(".conditions, .forecast")).any(label => label.overlaps(news))
+}
+
+test "in a short window, the news doesn't hide how deep the deepest slots are" {
+  tab = open_game()
+  pick(tab, "Harbor Channel")
+  tab.resize(1024, 500)
+  expect not is_a_label_under_the_news(tab)
+}
