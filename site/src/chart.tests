@@ -144,3 +144,15 @@ test "in a short window, the news doesn't hide how deep the deepest slots are" {
   tab.resize(1024, 500)
   expect not is_a_label_under_the_news(tab)
 }
+
+test "at every site and any height of window, the news leaves the slots' labels clear" {
+  set_time_limit(180s)
+  tab = open_game()
+  for place in sites.all {
+    pick(tab, place.name)
+    for height in 385..=865 by 40 {
+      tab.resize(1400, height)
+      expect not is_a_label_under_the_news(tab)
+    }
+  }
+}
