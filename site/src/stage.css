@@ -57,8 +57,8 @@ canvas {
   text-align: center;
 }
 
-/* On a small picture, the words go underneath. */
-@media (orientation: portrait), (max-height: 30rem) {
+/* On a small picture, the words go underneath, where they cover no slot. */
+@media (orientation: portrait), (max-height: 44rem) {
   .sea { grid-template-rows: minmax(0, 1fr) auto }
 
   .news, .season {
