@@ -28,6 +28,9 @@ claim before game.start(_) {
     or (game.dive.is_over() and closing.is_showing)
 }
 
+// No tone starts while the page is muted.
+claim before sound.start_tone(_) { not sound.is_muted }
+
 type Overlay = sites | help
 
 view Page() {

@@ -14,8 +14,6 @@ pub fn toggle() { @preference.set(not @is_muted) }
 data Tone { from: F64, to: F64, seconds: F64, volume: F64 = 0.12, delay: F64 = 0.0 }
 
 fn play(tone: Tone) {
-  claim before start_tone(_) { not @is_muted }
-
   if not @is_muted { start_tone(tone) }
 }
 
