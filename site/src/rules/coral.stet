@@ -42,13 +42,16 @@ pub fn Coral.meters_astray(self, depth: Depth) -> Int {
 }
 
 pub fn Coral.light_steps_astray(self, light: Light) -> Int {
+  // Dappled light is one step from each of the others.
+  claim result
+    == if light == @light { 0 } else if light == :dappled or @light == :dappled { 1 } else { 2 }
+
   (light.darkness - @light.darkness).abs()
 }
 
 // The centimeters that a cutting gains each summer, in a slot with this depth and light.
 pub fn Coral.growth(self, depth: Depth, light: Light) -> Int {
-  claim result
-    == max(1, 10 - 2 * @meters_astray(depth) - 3 * (light.darkness - @light.darkness).abs())
+  claim result == max(1, 10 - 2 * @meters_astray(depth) - 3 * @light_steps_astray(light))
 
   // A player who follows the preferences gets the best growth, and nobody else does.
   claim 1 <= result <= 10
