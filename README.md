@@ -14,14 +14,14 @@ It's written in Stet, whose pages are experimental. It has been tried only in Ch
 ## How to play
 
 1. Pick a tile from the crate. Each empty slot shows how many centimeters that coral would grow
-   there, and the best are gold.
+   there, and the best are gold. Point at that figure, or tab to it, to see why.
 2. Drag the sea to move the boat, drag the knob to set the angle, and add some spin. The sliders do
    the same, and "How to play" lists the keys. The dots are the tile's true path, as far down as
    the water is clear.
 3. Toss. A disc rocks, a slab drops, a slat tumbles toward its spin, and a wing glides.
 4. When the slots are full or the crate is empty, grow the reef. It earns stars at 40, 70 and 90
    percent of the best possible growth. The browser keeps your best at each site, but not a dive
-   that's under way.
+   that's under way, so you're asked before you leave one that could still go on.
 
 ## The rules
 
@@ -39,14 +39,28 @@ Where the brief was silent, these were chosen:
   in the crate, or to the slot on the left.
 - Tiles sink past frames and divers, and come to rest on the sand. One that no diver can use is lost.
 - A reef's score is its growth after five summers, and counts as soon as it starts to grow. A saved
-  score that no reef at that site could reach is ignored.
+  score that isn't a whole number from 0 to the site's best is ignored, and the others still count.
 - Shade falls straight down, from weed and jetties.
 - Colonies are drawn larger than life. The fish and the young corals on the sand are only for show.
+
+## Questions for the owner
+
+- Should a dive survive a reload? The browser asks first, but a phone may drop a tab without asking.
+  Keeping it would mean saving each toss.
+- Should a diver turn for a nearer tile that lands while they're on their way? They don't.
+- Should tiles of one shape differ in weight? Each shape has just one.
+- Should every tile be announced? The news is one line, so one tile's can replace another's at once,
+  and a tile that's lost while it waits for a busy diver gets none. The crate marks it "Lost".
+- Should Mute cut off a chime that has begun? It rings on for up to two seconds.
+- Should a phone show each slot's depth? It has only the ruler and the forecasts, since a tap opens
+  no tooltip. In a landscape window under about 700 pixels wide the labels can overlap, and at 320
+  the game can't be played.
 
 ## What's proved
 
 These hold for every input, in site/src/rules. They're about calls that return: nothing proves that
-the game never panics, or that working out a tile's path comes to an end.
+the game never panics, or that working out a tile's path comes to an end. They take places in whole
+centimeters, and rounding a position to those is only tested.
 
 - No slot ever has two cuttings, and no diver has two tiles. A tile leaves the boat only once, and
   tossing, landing, fetching or tying one tile changes no other. A slot keeps its cutting through
@@ -69,15 +83,17 @@ the game never panics, or that working out a tile's path comes to an end.
   equals that coral's growth there after five summers.
 - The total is the sum over the slots, and is never more than 50 cm for each. Stars come at exactly
   40, 70 and 90 percent of that.
-- Recording a score keeps the better of it and the site's old one, and changes no score that's saved
-  under another name. That the sites' names differ is only tested.
+- A site's best is the highest score in its range that's been saved under its name. Saving and
+  reading scores are only tested, as is that the sites' names differ.
 
-Two claims are about the page itself, and rely on Stet's experimental model of one.
+Three rules are about the page itself, and rely on Stet's experimental model of one.
 
-- A score is recorded only by growing the reef. It goes under the site that's being played, and is
-  the five-summer total of the plots that the page holds.
-- `play`, in sound.stet, starts no tone while the page is muted. Nothing checks that a new sound
-  goes through it.
+- The logbook is asked to record a score only when the reef is grown. It's given the site that's
+  being played, and the five-summer total of the plots that the page holds.
+- A new dive replaces tossed tiles only if the player has agreed, or if the old dive is over and its
+  reef is showing. When a dive is over, and the browser's question at a reload, are only tested.
+- `start_tone`, in sound.stet, is never called while the page is muted. No other file may use the
+  browser's audio, but nothing stops that one from making a sound in another way.
 
 ## What's checked as it runs
 
@@ -96,20 +112,23 @@ Two claims are about the page itself, and rely on Stet's experimental model of o
 - After each event of every page test: the dive is at the site that's shown, the boat is in its
   lane, the chosen tile is aboard, and the reef isn't growing with a tile still on its way.
 - The page: its figures, icons and sentences, dragging, keys, sailing between sites and fit on a
-  phone. Scores are saved and read back at every site, and from three tabs that take turns.
+  phone. Tab comes to every tooltip, and the news covers no slot's label.
+- Scores are saved and read back at every site, and from three tabs. They outlast a damaged score,
+  and the loss of local storage that a crash or another tab's save can cause.
 - The picture, by reading pixels back. That covers the dots and ring for each shape in hand, which
   coral and tile are drawn in the crate, in hand, sinking, carried and tied, each summer's colony
   size, the divers, their reach, the shadows and the currents' arrows.
 
 Nothing tests the sky, the drifting specks, the wildlife, the young corals, the closing scene's
 camera or the sites' portraits, beyond drawing them without a panic. No test listens to the sounds.
-A browser has no lock on its storage, so if two tabs save within a few milliseconds, one score can
-be lost.
 
 ## The code
 
 In site/src, rules/ has the game with no page in it, and picture/ draws it. game.stet and
 closing.stet hold the state of the dive and of the closing scene, and most of the rest are views.
+
+Each score is saved as a record of its own, so that no save replaces another. Scores that earlier
+versions kept in local storage still count, but those versions can't see the records.
 
 The page uses Stet's look, icons, dialog, tooltips, shortcuts and data_table. It leaves out toasts,
 because news of each tile stays on one line until the next replaces it, where a stack of toasts
