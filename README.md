@@ -26,10 +26,16 @@ It's written in Stet, whose pages are experimental. It has been tried only in Ch
 ## The rules
 
 - A diver takes the nearest tile that's lying within reach, and ties it to one empty slot.
+- A diver keeps to the tile that they set out for, even if a nearer one lands on the way.
 - A slot holds one cutting, and keeps it.
+- Each shape has one weight.
 - A cutting gains 10 cm a summer at the depth and in the light that it prefers. It loses 2 cm for
   each meter, or part of one, outside its range, and 3 cm for each step between full sun, dappled
   light and full shade. It always gains at least 1 cm.
+- A dive that's under way needn't survive a reload, since the browser asks first.
+- Leaving a half-planted site asks first, even after "Grow now".
+- A chime that has begun may ring out after Mute.
+- Earlier versions of the game needn't see new scores.
 
 Where the brief was silent, these were chosen:
 
@@ -42,19 +48,6 @@ Where the brief was silent, these were chosen:
   score that isn't a whole number from 0 to the site's best is ignored, and the others still count.
 - Shade falls straight down, from weed and jetties.
 - Colonies are drawn larger than life. The fish and the young corals on the sand are only for show.
-
-## Questions for the owner
-
-- Should a dive survive a reload? The browser asks first, but a phone may drop a tab without asking.
-  Keeping it would mean saving each toss.
-- Should a diver turn for a nearer tile that lands while they're on their way? They don't.
-- Should tiles of one shape differ in weight? Each shape has just one.
-- Should every tile be announced? The news is one line, so one tile's can replace another's at once,
-  and a tile that's lost while it waits for a busy diver gets none. The crate marks it "Lost".
-- Should Mute cut off a chime that has begun? It rings on for up to two seconds.
-- Should a phone show each slot's depth? It has only the ruler and the forecasts, since a tap opens
-  no tooltip. In a landscape window under about 700 pixels wide the labels can overlap, and at 320
-  the game can't be played.
 
 ## What's proved
 
