@@ -1,6 +1,11 @@
 // The line of news, as a player would read it.
 import test_tabs { BrowserTab, css, wait }
-import ./screen { open_game, toss }
+import ./rules/dive { Dive }
+import ./rules/flight { Aim }
+import ./rules/reef { forecast }
+import ./rules/sites
+import ./screen { open_game, pick, take_aim, toss }
+import ./wording { depth_text, fit_text, tile_status }
 
 with test_tabs
 
@@ -69,4 +74,74 @@ test "the news of a miss can be read before the next piece, which then stays" {
   expect readings.map(reading => reading.sentence)
     == ["Sea fan landed out of the divers’ reach.", staghorn_tied]
   expect readings[0].time >= 2s and readings[1].time >= 10s
+}
+
+// The plain model: what's owed for one tick, going by the words that change in the crate.
+fn news_between(before: Dive, after: Dive) -> List<Text> {
+  var sentences = List<Text>()
+  for status in ["Tied", "Lost"] {
+    for tile in 0..after.site.crate.size {
+      if tile_status(after, tile) != status or tile_status(before, tile) == status { continue }
+      coral = after.site.crate[tile].coral
+      story = match after.nursery.tiles[tile] {
+        :tied(errand) => {
+          slot = after.nursery.slots[errand.slot]
+          "tied on at {depth_text(slot)} in {slot.light.label}: {fit_text(coral, slot)}."
+            + " It will grow {forecast(coral, slot)} cm."
+        }
+        :resting(spot) if not after.nursery.stations.any(station => station.reaches(spot)) =>
+          "landed out of the divers’ reach."
+        else => if tile_status(before, tile) == "Sinking" {
+          "landed by a frame with no slot to spare."
+        } else {
+          "is lost, as its frame had no slot to spare."
+        }
+      }
+
+      sentences.push("{coral.label} {story}")
+    }
+  }
+
+  sentences
+}
+
+fn tick_model(edit dive: Dive) -> List<Text> {
+  before = copy dive
+  _ = dive.tick()
+  news_between(before, dive)
+}
+
+// Sentences that repeat can't be told apart by their words, so they're owed their times together.
+fn least_readings(sentences: [Text]) -> List<Reading> {
+  var readings = List<Reading>()
+  for sentence in sentences {
+    if readings.last()?.sentence != sentence { readings.push(Reading { sentence }) }
+    readings[readings.size - 1].time += 2s
+  }
+
+  readings
+}
+
+test "at any site, a whole crate that's tossed at once is told of tile by tile, in order" {
+  set_time_limit(180s)
+  place = sites.all[each(0..sites.all.size)]
+  tab = open_small_game()
+  pick(tab, place.name)
+  boat_x = place.frames[1].x.clamp(place.lane_from, place.lane_to)
+  var dive = Dive(place), owed = List<Text>()
+  var readings: List<Reading> = [Reading { sentence: place.briefing }]
+  for tile in 0..place.crate.size {
+    take_aim(tab, "{tile + 1}", boat_x.to_fixed(1))
+    tab.click("Toss")
+    read_news(tab, edit readings, 750ms)
+    expect dive.toss(tile, Aim { boat_x, angle: 0, spin: 0 })
+    for _ in 0..45 { owed.append(tick_model(edit dive)) }
+  }
+
+  while not dive.is_settled() { owed.append(tick_model(edit dive)) }
+  read_news(tab, edit readings, 26s)
+  least = least_readings(owed)
+  expect owed.size == place.crate.size
+  expect readings[1..].map(reading => reading.sentence) == least.map(reading => reading.sentence)
+  for i, reading in least { expect readings[i + 1].time >= reading.time }
 }
