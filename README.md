@@ -32,6 +32,11 @@ It's written in Stet, whose pages are experimental. It has been tried only in Ch
 - A cutting gains 10 cm a summer at the depth and in the light that it prefers. It loses 2 cm for
   each meter, or part of one, outside its range, and 3 cm for each step between full sun, dappled
   light and full shade. It always gains at least 1 cm.
+- Each tossed tile gets one piece of news, when it's tied or lost. News comes in the order that
+  things happened. Within one instant, tied tiles come before lost ones, and then it goes by the
+  crate's order.
+- Each piece stays for at least two seconds, and the latest stays until there's another. Play never
+  waits for it. Growing the reef or starting a new dive drops any that hasn't been shown.
 - A dive that's under way needn't survive a reload, since the browser asks first.
 - Leaving a half-planted site asks first, even after "Grow now".
 - A chime that has begun may ring out after Mute.
@@ -46,6 +51,8 @@ Where the brief was silent, these were chosen:
 - Tiles sink past frames and divers, and come to rest on the sand. One that no diver can use is lost.
 - A reef's score is its growth after five summers, and counts as soon as it starts to grow. A saved
   score that isn't a whole number from 0 to the site's best is ignored, and the others still count.
+- The news holds still while a dialog is open or the tab is hidden. The piece that was showing then
+  gets its two seconds afresh.
 - Shade falls straight down, from weed and jetties.
 - Colonies are drawn larger than life. The fish and the young corals on the sand are only for show.
 
@@ -69,6 +76,10 @@ centimeters, and rounding a position to those is only tested.
   it lies, and start to tie it with their hands at the slot. That they get there is only tested.
 - A tile on the sand counts as lost exactly when no diver can use it, and then it stays lost. A dive
   counts as settled exactly when every tossed tile is tied or lost.
+- Gathering the news leaves out no tile that's tied or lost, and no tile is in it twice. A piece
+  gives the slot that its tile was tied to, or says truly whether it was out of reach or had no slot.
+  Pieces that are gathered together are in the order above, and are shown in that order with none
+  skipped. Whether a lost tile had waited, and gathering after every tick, are only tested.
 - A place is in full shade under a jetty, in dappled light under weed alone, and otherwise in sun.
 - Growth follows the rule above. It's at its best exactly when both preferences are met. Moving
   toward the preferred depth, or into the preferred light, never lowers it.
@@ -103,7 +114,11 @@ Three rules are about the page itself, and rely on Stet's experimental model of 
   every site is compared with a table.
 - That every site can be planted perfectly, with two tiles to spare.
 - After each event of every page test: the dive is at the site that's shown, the boat is in its
-  lane, the chosen tile is aboard, and the reef isn't growing with a tile still on its way.
+  lane, the chosen tile is aboard, the news has just the tiles that are tied or lost, and the reef
+  isn't growing with a tile still on its way.
+- The news's sentences and their order, against a plain model. That each shows for two seconds, is
+  held behind a dialog or in a hidden tab, and is dropped when the reef grows or a dive starts. It's
+  read from the element that screen readers announce, but no test uses a screen reader.
 - The page: its figures, icons and sentences, dragging, keys, sailing between sites and fit on a
   phone. Tab comes to every tooltip, and the news covers no slot's label.
 - Scores are saved and read back at every site, and from three tabs. They outlast a damaged score,

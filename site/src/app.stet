@@ -48,7 +48,7 @@ view Page() {
         <Icon name={if sound.is_muted { icons.volume_x } else { icons.volume_2 }}/>
       </Tool>
     </header>
-    <Stage/>
+    <Stage is_covered={@overlay is not none or voyage.sail_to.running}/>
     <Panel/>
     if @overlay == :sites { <SitePicker on.close={@overlay = none}/> }
     if @overlay == :help { <Help on.close={@overlay = none}/> }

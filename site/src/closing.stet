@@ -20,6 +20,7 @@ tested claim not @is_showing or game.dive.is_settled()
 pub fn begin() {
   if not game.dive.is_settled() { return }
   logbook.record(game.place, total_after(game.plots, summers))
+  game.drop_waiting_news()
   @years = 0.0
   @is_playing = true
 }

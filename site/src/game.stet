@@ -1,17 +1,17 @@
 // The state of the game, and all that the player can do to it.
 import ./rules/dive { Dive, Event }
 import ./rules/flight { Aim, Pose, fastest_spin, tick_seconds, widest_angle }
+import ./rules/news { News }
 import ./rules/reef
 import ./rules/site { Site }
 import ./rules/sites
 import ./sound
-import ./wording
 
 pub var site_number = 0
 pub live place = sites.all[@site_number]
 pub var dive = Dive(@place)
 pub var aim = first_aim(@place)
-pub var news = @place.briefing
+pub var news = News()
 pub live plots = reef.plots_of(@dive.nursery, @place.crate)
 
 // The place in the crate of the tile that will be tossed next.
@@ -40,13 +40,18 @@ tested claim if @chosen is some(tile) {
   @dive.tiles_aboard() == 0
 }
 
+// The news has just the tiles that the crate marks as tied or lost.
+tested claim every tile, whereabouts in @dive.nursery.tiles {
+  @news.tells_of(tile) == (whereabouts is :tied(_) or @dive.mishap_of(tile) is not none)
+}
+
 fn first_aim(site: Site) -> Aim { Aim { boat_x: site.mooring, angle: 35, spin: 0 } }
 
 pub fn start(number: Int) {
   @site_number = number
   @dive = Dive(@place)
   @aim = first_aim(@place)
-  @news = @place.briefing
+  @news = News()
   @chosen = 0
 }
 
@@ -75,8 +80,10 @@ pub fn toss() {
   choose_next()
 }
 
-fn report(event: Event) {
-  if wording.news_of(event, @dive) is some(sentence) { @news = sentence }
+pub fn show_next_news() { @news.show_next() }
+pub fn drop_waiting_news() { @news.drop_waiting() }
+
+fn play_sound(event: Event) {
   match event {
     :splashed => sound.splash()
     :landed(_) => sound.thud()
@@ -98,7 +105,8 @@ task keep_time {
     last_frame = now
     while owed >= tick_seconds {
       owed -= tick_seconds
-      for event in @dive.tick() { report(event) }
+      for event in @dive.tick() { play_sound(event) }
+      @news.gather(@dive)
     }
   }
 }

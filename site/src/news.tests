@@ -1,11 +1,12 @@
 // The line of news, as a player would read it.
-import test_tabs { BrowserTab, css, wait }
+import test_tabs { BrowserTab, becomes_true, css, wait }
 import ./rules/dive { Dive }
 import ./rules/flight { Aim }
+import ./rules/news { News }
 import ./rules/reef { forecast }
 import ./rules/sites
 import ./screen { open_game, pick, take_aim, toss }
-import ./wording { depth_text, fit_text, tile_status }
+import ./wording { depth_text, fit_text, news_of, tile_status }
 
 with test_tabs
 
@@ -144,4 +145,89 @@ test "at any site, a whole crate that's tossed at once is told of tile by tile, 
   expect owed.size == place.crate.size
   expect readings[1..].map(reading => reading.sentence) == least.map(reading => reading.sentence)
   for i, reading in least { expect readings[i + 1].time >= reading.time }
+}
+
+type SiteNumber = Int where 0 <= it < 5
+type Offset = Int where -20 <= it <= 20
+type Pause = Int where 0 <= it <= 2
+data Drop { tile: u8, frame: u8, decimeters_off: Offset, seconds_after: Pause }
+
+// Tiles that are dropped together often land, and are lost or tied, in the same tick.
+test "however tiles are dropped, the news that's gathered is the model's" (
+  site_number: SiteNumber,
+  drops: List<Drop>,
+) {
+  place = sites.all[site_number]
+  var dive = Dive(place), news = News(), owed = List<Text>()
+  for drop in drops {
+    boat_x = place.frames[Int(drop.frame) % 2].x + F64(drop.decimeters_off) / 10.0
+    aim = Aim { boat_x, angle: 0, spin: 0 }
+    if not dive.toss(Int(drop.tile) % place.crate.size, aim) { continue }
+    for _ in 0..60 * drop.seconds_after {
+      owed.append(tick_model(edit dive))
+      news.gather(dive)
+    }
+  }
+
+  while not dive.is_settled() {
+    owed.append(tick_model(edit dive))
+    news.gather(dive)
+  }
+
+  expect news.pieces.map(piece => news_of(piece, dive)) == owed
+  expect owed.size == dive.flights.size
+}
+
+// The staghorn's news has just come up, and the sea fan's is waiting.
+fn lose_the_fan() -> BrowserTab {
+  tab = crowd_a_frame()
+  expect becomes_true(10s, () => tab.texts(css(".crate small"))[2] == "Lost")
+  expect sentence_on(tab) == staghorn_tied
+  tab
+}
+
+test "a new dive drops the news that hasn't been shown" {
+  set_time_limit(120s)
+  tab = lose_the_fan()
+  tab.click("Start over")
+  tab.click("Leave")
+  expect sentence_on(tab) == sites.lagoon.briefing and coming_news(tab, 10s) == []
+}
+
+test "the reef can be grown while news is waiting, which drops it, and later tiles are told of" {
+  set_time_limit(120s)
+  tab = open_small_game()
+  toss(tab, "2", "5.4")
+  wait(1s)
+  toss(tab, "6", "9")
+  expect becomes_true(10s, () => tab.is_visible("Grow now") and tab.is_enabled("Grow now"))
+  tab.click("Grow now")
+  tab.click("Back to the boat")
+  expect sentence_on(tab) == "Sea fan landed out of the divers’ reach."
+  toss(tab, "1", "9")
+  expect coming_news(tab, 12s).map(reading => reading.sentence)
+    == ["Table coral landed out of the divers’ reach."]
+}
+
+test "news isn't used up behind a dialog, or in a hidden tab" {
+  set_time_limit(180s)
+  tab = lose_the_fan()
+  match each("How to play", "Sites", "Start over", "") {
+    "" => {
+      tab.hide()
+      wait(6s)
+      tab.show()
+    }
+    opener => {
+      tab.click(opener)
+      wait(6s)
+      tab.press("escape")
+    }
+  }
+
+  var readings: List<Reading> = [Reading { sentence: staghorn_tied }]
+  read_news(tab, edit readings, 7s)
+  expect readings.map(reading => reading.sentence)
+    == [staghorn_tied, fan_crowded_out, tabletop_tied]
+  expect readings.all(reading => reading.time >= 2s)
 }

@@ -47,6 +47,10 @@ canvas {
   pointer-events: none;
 }
 
+/* A piece comes in gold, which sets it apart from the last even if their words are the same. */
+.news span { animation: arrive 1s ease-in }
+@keyframes arrive { from { color: var(--sunlight) } }
+
 .season {
   position: absolute;
   inset: auto 0 0;

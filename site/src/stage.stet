@@ -1,5 +1,6 @@
 // The canvas that shows the sea, and what lies over it.
 import browser
+import tab
 import ./chart { Chart }
 import ./closing
 import ./dragging
@@ -7,6 +8,9 @@ import ./game
 import ./picture/camera
 import ./picture/scene
 import ./wording
+
+// A piece of news gets two seconds, and a little more for the frame that draws it.
+const reading_time = 2.25s
 
 fn animate(canvas: HTMLCanvasElement) {
   pen = canvas.get_context("2d") else return
@@ -25,7 +29,8 @@ fn animate(canvas: HTMLCanvasElement) {
   }
 }
 
-pub view Stage() {
+// `is_covered` says that a dialog is open over the stage.
+pub view Stage(is_covered: Bool) {
   <div class="sea">
     <div class="stage">
       <canvas
@@ -49,7 +54,29 @@ pub view Stage() {
     if closing.is_showing {
       <p class="season" role="status">{wording.summer_title(closing.summers_done)}</p>
     } else {
-      <p class="news" role="status">{game.news}</p>
+      <NewsLine is_covered={is_covered}/>
     }
   </div>
+}
+
+view NewsLine(is_covered: Bool) {
+  // Nobody can read the news in a hidden tab, and a dialog keeps it from a screen reader too.
+  task move_on {
+    run while tab.visible and not is_covered
+
+    loop {
+      await sleep(reading_time)
+      await until game.news.has_waiting()
+      game.show_next_news()
+    }
+  }
+
+  <p class="news" role="status">
+    if game.news.showing is some(piece) {
+      // Each piece is a new element, so that it's announced even if its words repeat the last's.
+      <span key={piece.tile}>{wording.news_of(piece, game.dive)}</span>
+    } else {
+      {game.place.briefing}
+    }
+  </p>
 }

@@ -1,6 +1,7 @@
 // The sentences that tell the player what has happened.
 import ./rules/coral { Coral, Summer }
-import ./rules/dive { Dive, Event }
+import ./rules/dive { Dive }
+import ./rules/news { Piece }
 import ./rules/nursery { Slot }
 import ./rules/reef { forecast }
 
@@ -21,18 +22,14 @@ pub fn forecast_text(coral: Coral, slot: Slot) -> Text {
     + "{fit_text(coral, slot)}."
 }
 
-pub fn news_of(event: Event, dive: Dive) -> Text? {
-  match event {
-    :splashed => none
-    :landed(tile) => {
-      name = dive.site.crate[tile].coral.label
-      match try dive.mishap_of(tile) {
-        :out_of_reach => "{name} landed out of the divers’ reach."
-        :frame_full => "{name} landed by a frame with no slot to spare."
-      }
-    }
-    :tied(tile, number) => {
-      (coral, slot) = (dive.site.crate[tile].coral, dive.nursery.slots[number])
+pub fn news_of(piece: Piece, dive: Dive) -> Text {
+  coral = dive.site.crate[piece.tile].coral
+  match piece.fate {
+    :landed_lost(:out_of_reach) => "{coral.label} landed out of the divers’ reach."
+    :landed_lost(:frame_full) => "{coral.label} landed by a frame with no slot to spare."
+    :crowded_out => "{coral.label} is lost, as its frame had no slot to spare."
+    :tied(number) => {
+      slot = dive.nursery.slots[number]
       "{coral.label} tied on at {depth_text(slot)} in {slot.light.label}: {fit_text(coral, slot)}."
         + " It will grow {forecast(coral, slot)} cm."
     }

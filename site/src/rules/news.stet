@@ -1,0 +1,100 @@
+// What the player is told about the tiles, one piece at a time.
+import ./dive { Dive, Mishap }
+
+// A tile is `crowded_out` if it lay waiting while its frame's last slot went to another.
+pub type Fate = tied(slot: Int) | landed_lost(Mishap) | crowded_out
+
+pub data Piece { tile: Int, fate: Fate }
+
+// `pieces` has all of a dive's news, in the order that things happened. The first `passed` of
+// them have been shown or dropped, and the rest are waiting.
+pub type News {
+  pub readonly pieces: List<Piece> = [],
+  pub readonly passed: Int = 0,
+  pub readonly showing: Piece? = none,
+}
+  // No tile is told of twice.
+  claim every later, piece in @pieces {
+    every earlier in 0..later { @pieces[earlier].tile != piece.tile }
+  }
+  claim 0 <= @passed <= @pieces.size
+
+pub fn News.new() -> News {
+  claim result.pieces.is_empty() and result.showing is none
+
+  News {}
+}
+
+pub fn News.tells_of(self, tile: Int) -> Bool { @pieces.any(piece => piece.tile == tile) }
+pub fn News.has_waiting(self) -> Bool { @passed < @pieces.size }
+
+// Adds the tiles whose fate the last tick sealed.
+pub fn News.gather(edit self, dive: Dive) {
+  spec known = old @pieces.size
+  claim @pieces.size >= known and @pieces[..known] == old @pieces
+  claim @passed == old @passed and @showing == old @showing
+
+  // No tile that's tied or lost is left out, and all that's added is true.
+  claim every tile, whereabouts in dive.nursery.tiles {
+    if whereabouts is :tied(_) or dive.mishap_of(tile) is not none { @tells_of(tile) }
+  }
+
+  claim every i in known..@pieces.size { is_true(@pieces[i], dive) }
+  claim every i in known + 1..@pieces.size { goes_before(@pieces[i - 1], @pieces[i]) }
+
+  for tile, whereabouts in dive.nursery.tiles {
+    :tied(errand) = whereabouts else continue
+    if not @tells_of(tile) { @pieces.push(Piece { tile, fate: :tied(errand.slot) }) }
+  }
+
+  for tile in 0..dive.nursery.tiles.size {
+    if @tells_of(tile) { continue }
+    mishap = dive.mishap_of(tile) else continue
+    has_waited =
+      dive.flights.any(flight => flight.tile == tile and flight.age > flight.landing_age())
+    fate: Fate = if mishap == :frame_full and has_waited {
+      :crowded_out
+    } else {
+      :landed_lost(mishap)
+    }
+
+    @pieces.push(Piece { tile, fate })
+  }
+}
+
+spec fn is_true(piece: Piece, dive: Dive) -> Bool {
+  0 <= piece.tile < dive.nursery.tiles.size and match piece.fate {
+    :tied(slot) => dive.nursery.tile_in(slot) == piece.tile
+    :landed_lost(mishap) => dive.mishap_of(piece.tile) == mishap
+    :crowded_out => dive.mishap_of(piece.tile) == :frame_full
+  }
+}
+
+// Within one tick, tied tiles come before lost ones, and then it goes by the crate's order.
+spec fn goes_before(first: Piece, second: Piece) -> Bool {
+  if (first.fate is :tied(_)) == (second.fate is :tied(_)) {
+    first.tile < second.tile
+  } else {
+    first.fate is :tied(_)
+  }
+}
+
+// Shows the piece that has waited longest. The latest stays until there's another.
+pub fn News.show_next(edit self) {
+  claim @pieces == old @pieces
+  claim if old @passed < @pieces.size {
+    @showing == @pieces[old @passed] and @passed == old @passed + 1
+  } else {
+    identical(self, old self)
+  }
+
+  if not @has_waiting() { return }
+  @showing = @pieces[@passed]
+  @passed += 1
+}
+
+pub fn News.drop_waiting(edit self) {
+  claim @pieces == old @pieces and @passed == @pieces.size and @showing == old @showing
+
+  @passed = @pieces.size
+}
