@@ -1,6 +1,7 @@
 // What can be seen and read in each window that the game supports.
-import test_tabs { BoundingBox, BrowserTab, css }
-import ./screen { open_game, pick }
+import test_tabs { BoundingBox, BrowserTab, css, wait }
+import ./rules/sites
+import ./screen { open_game, pick, toss }
 
 with test_tabs
 
@@ -15,4 +16,82 @@ test "on a phone held sideways, the forecasts are apart and clear of the current
   expect tab.texts(css(".forecast")) == ["5", "5", "30", "5", "5", "50", "20", "20"]
   expect tab.texts(css(".currents li"))[1] == "45 cm/s to the left"
   expect overlapping(tab.bounding_boxes(css(".forecast, .currents svg"))) == []
+}
+
+// The smallest windows and some common ones, and then a spread of every shape between them.
+fn windows() -> List<(Int, Int)> {
+  var sizes: List<(Int, Int)> = [(320, 568), (390, 844), (568, 320), (667, 375), (1280, 760)]
+  for width in [320, 350, 545, 568, 600, 720, 840, 890, 930, 1100, 1920] {
+    for height in [320, 360, 445, 481, 568, 705, 1080] {
+      if width >= 568 or height >= 568 { sizes.push((width, height)) }
+    }
+  }
+
+  sizes
+}
+
+// The browser rounds an edge to a 64th of a pixel.
+fn is_inside(inner: BoundingBox, outer: BoundingBox) -> Bool {
+  inner.x > outer.x - 0.02
+    and inner.y > outer.y - 0.02
+    and inner.x + inner.width < outer.x + outer.width + 0.02
+    and inner.y + inner.height < outer.y + outer.height + 0.02
+}
+
+// Names what a player couldn't see or read in a window of this size.
+fn faults_at(tab: BrowserTab, width: Int, height: Int) -> List<Text> {
+  tab.resize(width, height)
+  window = BoundingBox { x: 0.0, y: 0.0, width: F64(width), height: F64(height) }
+  (stage, news) = (tab.bounding_box(css(".stage")), tab.bounding_box(css(".news")))
+  (panel, button) = (tab.bounding_box(css(".panel")), tab.bounding_box("Toss"))
+  labels = tab.bounding_boxes(css(".forecast, .conditions, .ruler span, .currents li"))
+  checks = [
+    ("labels overlap", overlapping(labels).is_empty()),
+    ("a label is cut off", labels.all(label => is_inside(label, stage))),
+    ("the lettering has shrunk", labels.all(label => label.height > 10.5)),
+    ("the news covers a label", not labels.any(label => label.overlaps(news))),
+    ("the sea or its news is out of view", is_inside(stage, window) and is_inside(news, window)),
+    ("Toss is out of view", is_inside(button, panel) and is_inside(panel, window)),
+    ("the panel covers the sea", not panel.overlaps(stage)),
+    ("the panel is too narrow", not tab.overflows_horizontally(css(".panel"))),
+  ]
+
+  checks.filter(check => not check.1).map(check => "{width} by {height}: {check.0}")
+}
+
+fn faults_in_any_window(tab: BrowserTab) -> List<Text> {
+  windows().flat_map(((width, height)) => faults_at(tab, width, height))
+}
+
+test "at every site and in any supported window, each label is clear, and Toss is in view" {
+  set_time_limit(180s)
+  tab = open_game()
+  pick(tab, sites.all[each(0..sites.all.size)].name)
+  expect faults_in_any_window(tab) == []
+}
+
+test "the longest news leaves room for the labels, in any supported window" {
+  set_time_limit(180s)
+  tab = open_game()
+  pick(tab, "Sargassum Drift")
+  toss(tab, "5", "11")
+  wait(7s)
+  expect tab.texts(css(".news")) == [
+    "Scroll coral tied on at 3.6 m in dappled light: too shallow and too dark. It will grow 5 cm.",
+  ]
+  expect faults_in_any_window(tab) == []
+}
+
+test "the sea and Toss stay in view when the panel is scrolled to its end" {
+  set_time_limit(120s)
+  tab = open_game()
+  toss(tab, "2", "5.4")
+  wait(7s)
+  for (width, height) in [(320, 568), (568, 320), (568, 568)] {
+    tab.resize(width, height)
+    tab.scroll_by(css(".panel"), 0.0, 2000.0)
+    wait(500ms)
+    expect is_inside(tab.bounding_box("Grow now"), tab.bounding_box(css(".panel")))
+    expect faults_at(tab, width, height) == []
+  }
 }
