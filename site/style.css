@@ -21,9 +21,10 @@
   --sunlight: #ffd97a;
 }
 
+/* The sea's labels need 320 pixels, so the panel gives way in a narrow window. */
 .game {
   display: grid;
-  grid-template: auto minmax(0, 1fr) / minmax(0, 1fr) 21.5rem;
+  grid-template: auto minmax(0, 1fr) / minmax(0, 1fr) min(21.5rem, 41vw);
   height: 100dvh;
 }
 

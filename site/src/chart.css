@@ -46,7 +46,8 @@ ul { margin: 0; padding: 0; list-style: none }
 .forecast {
   display: grid;
   place-items: center;
-  width: max(1.2rem, 0.66 * var(--meter));
+  /* Slots are 1.2 m apart, so this always leaves a gap. */
+  width: clamp(0.66 * var(--meter), 1.2rem, 1.15 * var(--meter));
   aspect-ratio: 1;
   translate: -50% -50%;
   border: 1.5px dashed rgb(255 255 255 / 0.75);
@@ -80,7 +81,8 @@ ul { margin: 0; padding: 0; list-style: none }
 
 /* On a phone, the slots are too close together for each to spell out its depth, and
    a current's unit would cover them. */
-@container (max-width: 34rem) or (max-height: 23rem) {
+@container (max-width: 37rem) or (max-height: 23rem) {
   .depth, .unit { position: absolute; opacity: 0 }
   .conditions { padding: 0.2em }
+  .currents li { right: calc(50% - 50cqw + 0.1em); gap: 0; padding-inline: 0.1em 0.3em }
 }

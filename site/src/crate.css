@@ -64,3 +64,9 @@
   .preferences h3 { font-size: 1rem }
   .preferences .likes span { display: inline }
 }
+
+/* Beside the sea on a small phone, the panel is too narrow for the tiles to go in one row. */
+@media (orientation: landscape) and (max-width: 48rem) {
+  .crate { grid-auto-flow: row; grid-template-columns: repeat(5, minmax(0, 1fr)); gap: 2px }
+  .crate :global(.portrait) { width: 1.75rem }
+}

@@ -1,7 +1,7 @@
 // What can be seen and read in each window that the game supports.
 import test_tabs { BoundingBox, BrowserTab, css, wait }
 import ./rules/sites
-import ./screen { open_game, pick, toss }
+import ./screen { grow_one, open_game, pick, toss }
 
 with test_tabs
 
@@ -93,5 +93,15 @@ test "the sea and Toss stay in view when the panel is scrolled to its end" {
     wait(500ms)
     expect is_inside(tab.bounding_box("Grow now"), tab.bounding_box(css(".panel")))
     expect faults_at(tab, width, height) == []
+  }
+}
+
+test "the report fits across the narrowest panels" {
+  set_time_limit(120s)
+  tab = open_game()
+  grow_one(tab, "2", "5.4")
+  for (width, height) in [(320, 568), (568, 320)] {
+    tab.resize(width, height)
+    expect not tab.overflows_horizontally(css(".panel"))
   }
 }

@@ -53,6 +53,10 @@ footer {
   h2 { font-size: 1.1rem }
 }
 
+@media (orientation: landscape) and (max-width: 48rem) {
+  .panel { padding-inline: 0.75rem }
+}
+
 @media (max-height: 30rem) {
   .panel { gap: 0.35rem; padding-bottom: 0.35rem }
   h2 { font-size: 1rem }

@@ -26,3 +26,7 @@
 .colonies :global(td) { padding-block: 0.3rem; line-height: 1.25; white-space: normal }
 .colonies small { display: block; color: var(--muted-foreground); font-size: 0.78rem }
 .growth { white-space: nowrap }
+
+@media (orientation: landscape) and (max-width: 48rem) {
+  .score .stars :global(svg) { width: 1.25rem; height: 1.25rem }
+}
