@@ -18,6 +18,33 @@ test "on a phone held sideways, the forecasts are apart and clear of the current
   expect overlapping(tab.bounding_boxes(css(".forecast, .currents svg"))) == []
 }
 
+// The slots' depths that are drawn, leaving out any that are only there for a screen reader.
+fn depths_in_view(tab: BrowserTab) -> List<(Text, BoundingBox)> {
+  (texts, boxes) = (tab.texts(css(".depth")), tab.bounding_boxes(css(".depth")))
+  icons = tab.bounding_boxes(css(".conditions svg"))
+  List
+    .filled_by(texts.size, i => (texts[i], boxes[i]))
+    .filter(((_, box)) => box.height > 10.5 and not icons.any(icon => icon.overlaps(box)))
+}
+
+fn depths_from_the_left(tab: BrowserTab) -> List<Text> {
+  depths_in_view(tab).sorted_by(depth => depth.1.x).map(depth => depth.0)
+}
+
+test "a phone shows each frame's depth without a tap, even once its slots are filled" {
+  set_time_limit(120s)
+  tab = open_game(has_touch: true)
+  tab.resize(390, 844)
+  expect depths_from_the_left(tab) == ["3.9 m", "6.8 m"]
+  toss(tab, "2", "5.4")
+  toss(tab, "6", "4.4")
+  wait(10s)
+  expect tab.count(css(".forecast")) == 3 and depths_from_the_left(tab) == ["3.9 m", "6.8 m"]
+  pick(tab, "Harbor Channel")
+  tab.click("Leave")
+  expect depths_from_the_left(tab) == ["5.6 m", "8.2 m", "3.8 m"]
+}
+
 // The smallest windows and some common ones, and then a spread of every shape between them.
 fn windows() -> List<(Int, Int)> {
   var sizes: List<(Int, Int)> = [(320, 568), (390, 844), (568, 320), (667, 375), (1280, 760)]
