@@ -1,5 +1,6 @@
 // What can be seen and read in each window that the game supports.
 import test_tabs { BoundingBox, BrowserTab, css, wait }
+import ./rules/site { Site }
 import ./rules/sites
 import ./screen { grow_one, open_game, pick, toss }
 
@@ -65,14 +66,36 @@ fn is_inside(inner: BoundingBox, outer: BoundingBox) -> Bool {
     and inner.y + inner.height < outer.y + outer.height + 0.02
 }
 
+fn gap_between(a: BoundingBox, b: BoundingBox) -> F64 {
+  across = (a.x + a.width / 2.0) - (b.x + b.width / 2.0)
+  across.hypot((a.y + a.height / 2.0) - (b.y + b.height / 2.0))
+}
+
+// The depth that a player would take for each slot's, which is the one that's next to its icon.
+fn depths_by_slot(tab: BrowserTab, depths: [(Text, BoundingBox)]) -> List<Text> {
+  tab.bounding_boxes(css(".conditions svg")).map(icon => {
+    beside = depths.filter(((_, box)) => gap_between(box, icon) < 4.0 * icon.width)
+    beside.min_by(((_, box)) => gap_between(box, icon))?.0 else "none"
+  })
+}
+
 // Names what a player couldn't see or read in a window of this size.
-fn faults_at(tab: BrowserTab, width: Int, height: Int) -> List<Text> {
+fn faults_at(tab: BrowserTab, place: Site, width: Int, height: Int) -> List<Text> {
   tab.resize(width, height)
   window = BoundingBox { x: 0.0, y: 0.0, width: F64(width), height: F64(height) }
   (stage, news) = (tab.bounding_box(css(".stage")), tab.bounding_box(css(".news")))
   (panel, button) = (tab.bounding_box(css(".panel")), tab.bounding_box("Toss"))
-  labels = tab.bounding_boxes(css(".forecast, .conditions, .ruler span, .currents li"))
+  depths = depths_in_view(tab)
+  true_depths = place.empty_nursery().slots
+    .map(slot => { "{slot.spot.depth / 100}.{slot.spot.depth % 100 / 10} m" })
+
+  // A depth is a label of its own unless it's a part of one slot's.
+  conditions = tab.bounding_boxes(css(".conditions"))
+  labels = conditions
+    + depths.map(depth => depth.1).filter(box => not conditions.any(own => is_inside(box, own)))
+    + tab.bounding_boxes(css(".forecast, .ruler span, .currents li"))
   checks = [
+    ("a slot's depth can't be read", depths_by_slot(tab, depths) == true_depths),
     ("labels overlap", overlapping(labels).is_empty()),
     ("a label is cut off", labels.all(label => is_inside(label, stage))),
     ("the lettering has shrunk", labels.all(label => label.height > 10.5)),
@@ -86,15 +109,16 @@ fn faults_at(tab: BrowserTab, width: Int, height: Int) -> List<Text> {
   checks.filter(check => not check.1).map(check => "{width} by {height}: {check.0}")
 }
 
-fn faults_in_any_window(tab: BrowserTab) -> List<Text> {
-  windows().flat_map(((width, height)) => faults_at(tab, width, height))
+fn faults_in_any_window(tab: BrowserTab, place: Site) -> List<Text> {
+  windows().flat_map(((width, height)) => faults_at(tab, place, width, height))
 }
 
 test "at every site and in any supported window, each label is clear, and Toss is in view" {
   set_time_limit(180s)
   tab = open_game()
-  pick(tab, sites.all[each(0..sites.all.size)].name)
-  expect faults_in_any_window(tab) == []
+  place = sites.all[each(0..sites.all.size)]
+  pick(tab, place.name)
+  expect faults_in_any_window(tab, place) == []
 }
 
 test "the longest news leaves room for the labels, in any supported window" {
@@ -106,7 +130,7 @@ test "the longest news leaves room for the labels, in any supported window" {
   expect tab.texts(css(".news")) == [
     "Scroll coral tied on at 3.6 m in dappled light: too shallow and too dark. It will grow 5 cm.",
   ]
-  expect faults_in_any_window(tab) == []
+  expect faults_in_any_window(tab, sites.all[2]) == []
 }
 
 test "the sea and Toss stay in view when the panel is scrolled to its end" {
@@ -119,7 +143,7 @@ test "the sea and Toss stay in view when the panel is scrolled to its end" {
     tab.scroll_by(css(".panel"), 0.0, 2000.0)
     wait(500ms)
     expect is_inside(tab.bounding_box("Grow now"), tab.bounding_box(css(".panel")))
-    expect faults_at(tab, width, height) == []
+    expect faults_at(tab, sites.lagoon, width, height) == []
   }
 }
 
