@@ -38,6 +38,7 @@ window of at least 320 by 568 pixels upright, or 568 by 320 sideways.
   crate's order.
 - Each piece stays for at least two seconds, and the latest stays until there's another. Play never
   waits for it. Growing the reef or starting a new dive drops any that hasn't been shown.
+- Every slot's depth is always in view. On a small picture, the slots of a frame share one figure.
 - In a supported window, no forecast, slot label, ruler mark or current's label covers another or is
   cut off. The panel may scroll, but the sea and Toss stay in view.
 - A dive that's under way needn't survive a reload, since the browser asks first.
@@ -124,9 +125,9 @@ Three rules are about the page itself, and rely on Stet's experimental model of 
   read from the element that screen readers announce, but no test uses a screen reader.
 - The page: its figures, icons and sentences, dragging, keys, sailing between sites and fit on a
   phone. Tab comes to every tooltip, and the news covers no slot's label.
-- The layout, at every site, in some 70 windows from the smallest up to 1920 by 1080. The labels
-  are apart, whole and clear of the news, and the sea and Toss are in view. That's with the test
-  machine's fonts.
+- The layout, at every site, in some 70 windows from the smallest up to 1920 by 1080. Each slot's
+  depth is next to it, the labels are apart, whole and clear of the news, and the sea and Toss are in
+  view. That's with the test machine's fonts.
 - Scores are saved and read back at every site, and from three tabs. They outlast a damaged score,
   and the loss of local storage that a crash or another tab's save can cause.
 - The picture, by reading pixels back. That covers the dots and ring for each shape in hand, which

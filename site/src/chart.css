@@ -1,7 +1,7 @@
 /* --meter comes from the stage, and is the length of one meter in the picture. */
 ul { margin: 0; padding: 0; list-style: none }
 
-.ruler span, .currents li, .slots li, .conditions, .forecast {
+.ruler span, .currents li, .slots li, .conditions, .shared, .forecast {
   position: absolute;
   margin: 0;
   line-height: 1.1;
@@ -43,6 +43,15 @@ ul { margin: 0; padding: 0; list-style: none }
 .light-dappled :global(svg) { color: #b9e8a4 }
 .light-shade :global(svg) { color: #b7c4ff }
 
+/* This goes just under the frame's row of icons. */
+.shared {
+  display: none;
+  translate: -50% 1.6em;
+  padding: 0.05em 0.4em;
+  border-radius: 0.6em;
+  background: rgb(8 34 54 / 0.65);
+}
+
 .forecast {
   display: grid;
   place-items: center;
@@ -80,9 +89,10 @@ ul { margin: 0; padding: 0; list-style: none }
 }
 
 /* On a phone, the slots are too close together for each to spell out its depth, and
-   a current's unit would cover them. */
+   a current's unit would cover them. A screen reader still gets both. */
 @container (max-width: 37rem) or (max-height: 23rem) {
-  .depth, .unit { position: absolute; opacity: 0 }
-  .conditions { padding: 0.2em }
+  .conditions .depth, .unit { position: absolute; width: 1px; height: 1px; clip-path: inset(50%) }
+  .conditions { padding: 0.15em 0.2em }
+  .shared { display: block }
   .currents li { right: calc(50% - 50cqw + 0.1em); gap: 0; padding-inline: 0.1em 0.3em }
 }

@@ -26,6 +26,7 @@ pub view Chart() {
       </li>
     }
   </ul>
+  <FrameDepths/>
 }
 
 view Knob() {
@@ -65,14 +66,29 @@ view Currents() {
   </ul>
 }
 
-view SlotLabel(slot: Slot) {
-  below_sand = position_of(slot.spot).y + frame_height + 0.15
+fn below_sand(slot: Slot) -> F64 { position_of(slot.spot).y + frame_height + 0.15 }
 
-  <span class="conditions light-{slot.light.name}" style.top="{percent_down(below_sand)}%">
+view SlotLabel(slot: Slot) {
+  <span class="conditions light-{slot.light.name}" style.top="{percent_down(below_sand(slot))}%">
     <LightIcon light={slot.light}/>
     <span class="depth">{depth_text(slot)}</span>
     <span class="sr-only">", {slot.light.label}"</span>
   </span>
+}
+
+// A frame is level, so on a small picture its slots share one figure for their depth.
+view FrameDepths() {
+  for diver, frame in game.place.frames key diver {
+    slot = game.dive.nursery.slots.first_where(slot => slot.diver == diver) else continue
+    <span
+      class="depth shared"
+      aria-hidden="true"
+      style.left="{percent_across(frame.x)}%"
+      style.top="{percent_down(below_sand(slot))}%"
+    >
+      {depth_text(slot)}
+    </span>
+  }
 }
 
 // An empty slot shows how much the coral in hand would grow there.
