@@ -15,7 +15,7 @@ window of at least 320 by 568 pixels upright, or 568 by 320 sideways.
 ## How to play
 
 1. Pick a tile from the crate. Each empty slot shows how many centimeters that coral would grow
-   there, and the best are gold. Point at that figure, or tab to it, to see why.
+   there, and the best are gold. Tap that figure, point at it or tab to it, to see why.
 2. Drag the sea to move the boat, drag the knob to set the angle, and add some spin. The sliders do
    the same, and "How to play" lists the keys. The dots are the tile's true path, as far down as
    the water is clear.
@@ -39,6 +39,8 @@ window of at least 320 by 568 pixels upright, or 568 by 320 sideways.
 - Each piece stays for at least two seconds, and the latest stays until there's another. Play never
   waits for it. Growing the reef or starting a new dive drops any that hasn't been shown.
 - Every slot's depth is always in view. On a small picture, the slots of a frame share one figure.
+- Tapping a forecast shows its sentence, and leaves the aim alone. The sentence is always about the
+  coral in hand, and goes at the next tap or key. A finger that slides over 10 pixels is dragging.
 - In a supported window, no forecast, slot label, ruler mark or current's label covers another or is
   cut off. The panel may scroll, but the sea and Toss stay in view.
 - A dive that's under way needn't survive a reload, since the browser asks first.
@@ -124,7 +126,7 @@ Three rules are about the page itself, and rely on Stet's experimental model of 
   held behind a dialog or in a hidden tab, and is dropped when the reef grows or a dive starts. It's
   read from the element that screen readers announce, but no test uses a screen reader.
 - The page: its figures, icons and sentences, dragging, keys, sailing between sites and fit on a
-  phone. Tab comes to every tooltip, and the news covers no slot's label.
+  phone. Tab comes to every tooltip, and an unsteady finger can open each one.
 - The layout, at every site, in some 70 windows from the smallest up to 1920 by 1080. Each slot's
   depth is next to it, the labels are apart, whole and clear of the news, and the sea and Toss are in
   view. That's with the test machine's fonts.
@@ -145,6 +147,7 @@ closing.stet hold the state of the dive and of the closing scene, and most of th
 Each score is saved as a record of its own, so that no save replaces another. Scores that earlier
 versions kept in local storage still count, but those versions can't see the records.
 
-The page uses Stet's look, icons, dialog, tooltips, shortcuts and data_table. It leaves out toasts,
+The page uses Stet's look, icons, dialog, tooltips, shortcuts and data_table. A tap opens none of
+those tooltips, so a tapped forecast's sentence is in a floating panel. It leaves out toasts,
 because news of each tile stays on one line until the next replaces it, where a stack of toasts
 would cover the seabed.

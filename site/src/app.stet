@@ -1,7 +1,7 @@
 import icons { Icon }
 import widgets/dialog
-import widgets/floating
 import widgets/tooltips
+import ./chart { tip_placement }
 import ./closing
 import ./game
 import ./help { Help }
@@ -53,7 +53,8 @@ view Page() {
     if @overlay == :sites { <SitePicker on.close={@overlay = none}/> }
     if @overlay == :help { <Help on.close={@overlay = none}/> }
     <dialog.ConfirmDialog/>
-    <tooltips.Tooltips placement={floating.Placement { side: :top, align: :center }}/>
+    // An open tooltip keeps its words, so it has to start over for another coral.
+    <tooltips.Tooltips key={game.tile_in_hand?.coral} placement={tip_placement}/>
   </main>
 }
 

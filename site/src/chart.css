@@ -74,6 +74,9 @@ ul { margin: 0; padding: 0; list-style: none }
   color: #3b2a00;
 }
 
+/* A tap or a drag goes through a tapped forecast's sentence, to whatever is under it. */
+.slots :global(.floating-panel) { line-height: 1.4; white-space: normal; pointer-events: none }
+
 .knob {
   position: absolute;
   display: grid;

@@ -1,5 +1,6 @@
 // The labels that lie over the canvas. They're markup, so that they stay sharp and can be read out.
 import icons { Icon }
+import widgets/floating
 import ./game
 import ./picture/camera
 import ./picture/guides { knob_of }
@@ -7,7 +8,10 @@ import ./rules/coral { Coral, Light }
 import ./rules/nursery { Slot }
 import ./rules/reef { forecast }
 import ./rules/site { frame_height, position_of }
+import ./tapping
 import ./wording { depth_text }
+
+pub const tip_placement = floating.Placement { side: :top, align: :center }
 
 fn percent_across(x: F64) -> F64 { 100.0 * x / site.width }
 fn percent_down(depth: F64) -> F64 { 100.0 * (depth - camera.top) / camera.height }
@@ -21,7 +25,7 @@ pub view Chart() {
       <li style.left="{percent_across(position_of(slot.spot).x)}%">
         <SlotLabel slot={slot}/>
         if game.dive.nursery.is_open(number, slot.diver) {
-          <Forecast slot={slot} coral={game.tile_in_hand?.coral}/>
+          <Forecast number={number} slot={slot} coral={game.tile_in_hand?.coral}/>
         }
       </li>
     }
@@ -92,20 +96,27 @@ view FrameDepths() {
 }
 
 // An empty slot shows how much the coral in hand would grow there.
-view Forecast(slot: Slot, coral: Coral?) {
+view Forecast(number: Int, slot: Slot, coral: Coral?) {
   top = percent_down(position_of(slot.spot).y - 0.3)
 
   if coral is some(held) {
     growth = forecast(held, slot)
+    sentence = wording.forecast_text(held, slot)
     <span
       class="forecast"
       class.ideal={growth == reef.best_total(1)}
       style.top="{top}%"
       tabindex="0"
-      data-tip={wording.forecast_text(held, slot)}
+      data-tip={sentence}
+      on.pointerdown={tapping.begin(event, number)}
     >
       {growth}
     </span>
+    if tapping.tapped_slot == number {
+      <floating.Panel id="tapped" anchor={floating.element_before("tapped")} placement={tip_placement}>
+        <div role="tooltip">{sentence}</div>
+      </floating.Panel>
+    }
   } else {
     <span class="forecast" style.top="{top}%"></span>
   }

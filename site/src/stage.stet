@@ -7,6 +7,7 @@ import ./dragging
 import ./game
 import ./picture/camera
 import ./picture/scene
+import ./tapping
 import ./wording
 
 // A piece of news gets two seconds, and a little more for the frame that draws it.
@@ -43,9 +44,15 @@ pub view Stage(is_covered: Bool) {
           class="chart"
           on.mount={dragging.forget()}
           on.pointerdown={dragging.begin(event)}
-          on.pointermove={dragging.follow(event)}
-          on.pointerup={dragging.end(event)}
-          on.pointercancel={dragging.end(event)}
+          on.pointermove={if not tapping.follow(event) { dragging.follow(event) }}
+          on.pointerup={
+            tapping.end(event)
+            dragging.end(event)
+          }
+          on.pointercancel={
+            tapping.cancel(event)
+            dragging.end(event)
+          }
         >
           <Chart/>
         </div>

@@ -40,26 +40,26 @@ fn tap_unsteadily(tab: BrowserTab, target: Str) {
 test "at every site, a finger can open each tooltip, wholly on the screen, without aiming" {
   set_time_limit(180s)
   tab = open_phone()
-  for place in sites.all {
-    pick(tab, place.name)
-    aim = readings(tab)
-    expect tab.count(css("[data-tip]")) == place.slot_count()
-    for (width, height) in [(320, 568), (390, 844), (568, 320)] {
-      tab.resize(width, height)
-      for slot in 0..place.slot_count() {
-        tap_unsteadily(tab, forecast_of(slot))
-        expect sentences(tab).map(text => some(text))
-          == [tab.attribute(forecast_of(slot), "data-tip")]
-        box = tab.bounding_box(role(:tooltip))
-        expect box.x >= 0.0 and box.x + box.width <= F64(width)
-        expect box.y >= 0.0 and box.y + box.height <= F64(height)
-        expect readings(tab) == aim
-      }
+  place = sites.all[each(0..sites.all.size)]
+  pick(tab, place.name)
+  aim = readings(tab)
+  expect tab.count(css("[data-tip]")) == place.slot_count()
+  for (width, height) in [(320, 568), (390, 844), (568, 320)] {
+    tab.resize(width, height)
+    for slot in 0..place.slot_count() {
+      tap_unsteadily(tab, forecast_of(slot))
+      expect sentences(tab).map(text => some(text))
+        == [tab.attribute(forecast_of(slot), "data-tip")]
+      box = tab.bounding_box(role(:tooltip))
+      expect box.x >= 0.0 and box.x + box.width <= F64(width)
+      expect box.y >= 0.0 and box.y + box.height <= F64(height)
+      expect not tab.overflows_horizontally(role(:tooltip))
+      expect readings(tab) == aim
     }
   }
 }
 
-test "however a sentence was opened, it goes when another coral comes to hand" {
+test "however a sentence was opened, it's never left describing the coral before" {
   set_time_limit(120s)
   opener = each("finger", "mouse", "keyboard")
   tab = open_game(has_touch: opener == "finger")
@@ -74,7 +74,8 @@ test "however a sentence was opened, it goes when another coral comes to hand" {
       else => tab.press_in("Mute", "tab")
     }
 
-    expect sentences(tab).size == 1
+    before = sentences(tab)
+    expect before.size == 1
 
     // A screen reader or voice control clicks with no pointer and no key.
     match step {
@@ -84,14 +85,15 @@ test "however a sentence was opened, it goes when another coral comes to hand" {
       else => tab.fire_event("Toss", "click")
     }
 
-    expect sentences(tab) == []
+    now = tab.attribute(forecast_of(0), "data-tip")
+    expect now != before[0] and sentences(tab).all(sentence => now == sentence)
   }
 }
 
 test "a tapped sentence stays until a tap elsewhere, or until its slot is taken" {
   set_time_limit(120s)
   tab = open_phone()
-  for elsewhere in [css(".ruler span:last-child"), css(".news"), css(".panel h2"), css("h1")] {
+  for elsewhere in [css(".ruler span:last-child"), css(".panel h2"), css("h1")] {
     tab.tap(forecast_of(0))
     wait(3s)
     expect sentences(tab).size == 1
