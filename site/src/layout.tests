@@ -11,7 +11,7 @@ fn overlapping(boxes: [BoundingBox]) -> List<BoundingBox> {
 }
 
 test "on a phone held sideways, the forecasts are apart and clear of the current's arrow" {
-  tab = open_game()
+  tab = open_game(has_touch: each(true, false))
   pick(tab, "Harbor Channel")
   tab.resize(568, 320)
   expect tab.texts(css(".forecast")) == ["5", "5", "30", "5", "5", "50", "20", "20"]
@@ -115,7 +115,7 @@ fn faults_in_any_window(tab: BrowserTab, place: Site) -> List<Text> {
 
 test "at every site and in any supported window, each label is clear, and Toss is in view" {
   set_time_limit(180s)
-  tab = open_game()
+  tab = open_game(has_touch: each(true, false))
   place = sites.all[each(0..sites.all.size)]
   pick(tab, place.name)
   expect faults_in_any_window(tab, place) == []
@@ -123,7 +123,7 @@ test "at every site and in any supported window, each label is clear, and Toss i
 
 test "the longest news leaves room for the labels, in any supported window" {
   set_time_limit(180s)
-  tab = open_game()
+  tab = open_game(has_touch: each(true, false))
   pick(tab, "Sargassum Drift")
   toss(tab, "5", "11")
   wait(7s)
@@ -135,7 +135,7 @@ test "the longest news leaves room for the labels, in any supported window" {
 
 test "the sea and Toss stay in view when the panel is scrolled to its end" {
   set_time_limit(120s)
-  tab = open_game()
+  tab = open_game(has_touch: each(true, false))
   toss(tab, "2", "5.4")
   wait(7s)
   for (width, height) in [(320, 568), (568, 320), (568, 568)] {
@@ -149,7 +149,7 @@ test "the sea and Toss stay in view when the panel is scrolled to its end" {
 
 test "the report fits across the narrowest panels" {
   set_time_limit(120s)
-  tab = open_game()
+  tab = open_game(has_touch: each(true, false))
   grow_one(tab, "2", "5.4")
   for (width, height) in [(320, 568), (568, 320)] {
     tab.resize(width, height)
