@@ -37,7 +37,7 @@ canvas {
 
 .news {
   position: absolute;
-  inset: auto 1rem 0.6rem;
+  inset: auto 1rem 0.25rem;
   width: fit-content;
   margin: 0 auto;
   padding: 0.4rem 1rem;
