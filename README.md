@@ -134,10 +134,10 @@ Three rules are about the page itself, and rely on Stet's experimental model of 
   and the loss of local storage that a crash or another tab's save can cause.
 - The picture, by reading pixels back. That covers the dots and ring for each shape in hand, which
   coral and tile are drawn in the crate, in hand, sinking, carried and tied, each summer's colony
-  size, the divers, their reach, the shadows and the currents' arrows.
+  size, the divers, their reach, the shadows, the currents' arrows and the specks' drift.
 
-Nothing tests the sky, the drifting specks, the wildlife, the young corals, the closing scene's
-camera or the sites' portraits, beyond drawing them without a panic. No test listens to the sounds.
+Nothing tests the sky, the wildlife, the young corals, the closing scene's camera or the sites'
+portraits, beyond drawing them without a panic. No test listens to the sounds.
 
 ## The code
 
