@@ -84,8 +84,9 @@ centimeters, and rounding a position to those is only tested.
   counts as settled exactly when every tossed tile is tied or lost.
 - Gathering the news leaves out no tile that's tied or lost, and no tile is in it twice. A piece
   gives the slot that its tile was tied to, or says truly whether it was out of reach or had no slot.
-  Pieces that are gathered together are in the order above, and are shown in that order with none
-  skipped. Whether a lost tile had waited, and gathering after every tick, are only tested.
+  Pieces that are gathered together are in the order above, and the next to be shown is always
+  the one that has waited longest. Whether a lost tile had waited, and when the page gathers, shows
+  or drops the news, are only tested.
 - A place is in full shade under a jetty, in dappled light under weed alone, and otherwise in sun.
 - Growth follows the rule above. It's at its best exactly when both preferences are met. Moving
   toward the preferred depth, or into the preferred light, never lowers it.
@@ -127,9 +128,9 @@ Three rules are about the page itself, and rely on Stet's experimental model of 
   read from the element that screen readers announce, but no test uses a screen reader.
 - The page: its figures, icons and sentences, dragging, keys, sailing between sites and fit on a
   phone. Tab comes to every tooltip, and an unsteady finger can open each one.
-- The layout, at every site, in some 70 windows from the smallest up to 1920 by 1080. Each slot's
-  depth is next to it, the labels are apart, whole and clear of the news, and the sea and Toss are in
-  view. That's with the test machine's fonts.
+- The layout, at every site, in some 70 windows from the smallest up to 1920 by 1080, with a mouse
+  and with a touch screen. Each slot's depth is next to it, the labels are apart, whole and clear of
+  the news, and the sea and Toss are in view. That's with the test machine's fonts.
 - Scores are saved and read back at every site, and from three tabs. They outlast a damaged score,
   and the loss of local storage that a crash or another tab's save can cause.
 - The picture, by reading pixels back. That covers the dots and ring for each shape in hand, which

@@ -113,7 +113,11 @@ view Forecast(number: Int, slot: Slot, coral: Coral?) {
       {growth}
     </span>
     if tapping.tapped_slot == number {
-      <floating.Panel id="tapped" anchor={floating.element_before("tapped")} placement={tip_placement}>
+      <floating.Panel
+        id="tapped"
+        anchor={floating.element_before("tapped")}
+        placement={tip_placement}
+      >
         <div role="tooltip">{sentence}</div>
       </floating.Panel>
     }

@@ -36,7 +36,9 @@ pub fn News.gather(edit self, dive: Dive) {
 
   // No tile that's tied or lost is left out, and all that's added is true.
   claim every tile, whereabouts in dive.nursery.tiles {
-    if whereabouts is :tied(_) or dive.mishap_of(tile) is not none { @tells_of(tile) }
+    if whereabouts is :tied(_) or dive.mishap_of(tile) is not none {
+      @pieces.any(piece => piece.tile == tile)
+    }
   }
 
   claim every i in known..@pieces.size { is_true(@pieces[i], dive) }
