@@ -28,7 +28,8 @@ window of at least 320 by 568 pixels upright, or 568 by 320 sideways.
 
 - A diver takes the nearest tile that's lying within reach, and ties it to one empty slot.
 - A diver keeps to the tile that they set out for, even if a nearer one lands on the way.
-- A slot holds one cutting, and keeps it.
+- A slot holds one coral, whether it's new or stayed, and keeps it for the whole visit. It grows by
+  just what its forecast said.
 - Each shape has one weight.
 - A cutting gains 10 cm a summer at the depth and in the light that it prefers. It loses 2 cm for
   each meter, or part of one, outside its range, and 3 cm for each step between full sun, dappled
@@ -47,6 +48,28 @@ window of at least 320 by 568 pixels upright, or 568 by 320 sideways.
 - Leaving a half-planted site asks first, even after "Grow now".
 - A chime that has begun may ring out after Mute.
 - Earlier versions of the game needn't see new scores.
+- The picture shows where the water turns murky, and the preferred depths as a band. Nothing peeps
+  out beneath Toss.
+
+Keeping a reef, and returning to it:
+
+- A first dive, on bare frames, is visit 1. A cutting starts at 0 cm, and a reef's size is the
+  sum of its colonies' sizes, on the frames and on the sand.
+- Each site keeps one reef. Of all those grown there, in any tab, it's the one with the highest
+  visit number, then the largest size, then the earliest. A reef counts as soon as it starts to grow.
+- "Return" starts the kept reef's next visit with a full crate, and asks first wherever leaving does.
+  Choosing the site itself starts visit 1. "Start over" and "Dive again" replay the same visit.
+- On a return, each colony of 50 cm or more is planted out on the sand, where it keeps its size and
+  is in nobody's way. The sand shows the latest 30. A smaller one stays, fills its slot and grows on.
+- Visit 2 is at flood, which adds 20 cm/s toward the right to every layer, and visit 3 is at ebb,
+  which adds 20 toward the left. Visit 4 has the usual currents, and that cycle repeats. On every
+  tide, every site's bare frames can be planted perfectly.
+- A visit's score is the growth on the frames in its five summers, including colonies that stayed.
+  Only visit 1 sets a site's best. A saved score gives no reef.
+- A damaged saved reef is ignored, and spoils no other reef or score.
+- From one visit to the next, no colony is lost, doubled or shrunk, and each visit adds its five
+  summers exactly once.
+- A kept reef gives way only to a later visit's, or to a larger one of the same visit.
 
 Where the brief was silent, these were chosen:
 
