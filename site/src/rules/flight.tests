@@ -1,6 +1,7 @@
 import math { pi }
 import ./site { Current }
 import ./sites
+import ./tide { Tide }
 
 // Water that's 9 m deep everywhere, with these currents.
 fn pool(currents: [Current] = [Current { top: 0.0, speed: 0.0 }]) -> Site {
@@ -80,7 +81,7 @@ test "every toss ends on the seabed within 20 seconds, and never goes through it
   angle: Angle,
   spin: Spin,
 ) {
-  for place in sites.all {
+  for place in Tide.all.flat_map(tide => sites.all.map(usual => usual.at_tide(tide))) {
     boat_x = place.lane_from + (place.lane_to - place.lane_from) * F64(along_lane) / 100.0
     path = path_of(place, shape, Aim { boat_x, angle, spin })
     expect path.size < 20 * 60

@@ -1,6 +1,7 @@
 // A place to plant: its seabed, currents and shade, and the frames that the divers have set out.
 import ./coral { Light }
 import ./nursery { Nursery, Slot, Spot, Station }
+import ./tide { Tide }
 import ./tile { Tile }
 import ./vector { Vector, ease, mix }
 
@@ -44,6 +45,12 @@ pub data Site {
   // How far down the water is clear enough to foresee a tile's path.
   sight: F64,
   crate: List<Tile>,
+}
+
+// The site as it is on this tide.
+pub fn Site.at_tide(self, tide: Tide) -> Site {
+  push = F64(tide.push) / 100.0
+  Site { ..self, currents: @currents.map(layer => Current { ..layer, speed: layer.speed + push }) }
 }
 
 pub fn Site.floor_at(self, x: F64) -> F64 {

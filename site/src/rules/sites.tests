@@ -3,6 +3,7 @@ import ./flight { Aim, path_of }
 import ./nursery { Spot, squared_distance }
 import ./reef { best_total, forecast, plots_of, total_after }
 import ./site { spot_at }
+import ./tide { Tide }
 
 // Whether a tile that's tossed like this would be tied where it grows best.
 fn is_ideal(dive: Dive, tile: Tile, aim: Aim) -> Bool {
@@ -31,7 +32,7 @@ fn ideal_aim(dive: Dive, tile: Tile) -> Aim? {
 
 test "every site can be planted perfectly, with two tiles to spare" {
   set_time_limit(120s)
-  place = all[each(0..all.size)]
+  place = all[each(0..all.size)].at_tide(each(Tide.all))
   var dive = Dive(place)
   for number, tile in place.crate {
     aim = ideal_aim(dive, tile) else continue
