@@ -17,8 +17,8 @@ fn lines_for(plots: [Plot], summer: Summer) -> List<Line> {
     conditions = "{depth_text(plot.slot)}, {plot.slot.light.label}"
     Line {
       slot: number + 1,
-      coral: plot.cutting?.label else "Empty slot",
-      remark: plot.cutting.map(coral => "{conditions}: {fit_text(coral, plot.slot)}")
+      coral: plot.coral()?.label else "Empty slot",
+      remark: plot.coral().map(coral => "{conditions}: {fit_text(coral, plot.slot)}")
         else conditions,
       growth: plot.growth_after(summer),
     }

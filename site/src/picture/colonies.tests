@@ -1,8 +1,9 @@
 import test_tabs { BrowserTab, TestColor, wait }
 import /site/src/looks { tile_at }
+import /site/src/rules/colony { Colony }
 import /site/src/rules/coral { Coral }
 import /site/src/rules/nursery { Slot, Spot }
-import /site/src/rules/tile { Shape }
+import /site/src/rules/tile { Shape, Tile }
 import /site/src/screen { color_at, open_still_game, pick, toss }
 
 // What should be tied to the slot at `x` and `depth`.
@@ -55,9 +56,10 @@ test "at the jetty, the other three corals are drawn as themselves too" with tes
 test "a colony's size follows its growth, summer by summer" {
   // A sea fan gains 7 cm a summer in full sun, and the best colony ends at 50 cm.
   slot = Slot { diver: 0, spot: Spot { x: 0, depth: 680 }, light: :sun }
+  colony = Colony { tile: Tile { coral: :fan, shape: :slab } }
   summer = each(0..=5)
-  expect progress_of(Plot { slot, cutting: :fan }, F64(summer)).is_near(0.14 * F64(summer), 1e-9)
-  expect progress_of(Plot { slot, cutting: none }, F64(summer)) == 0.0
+  expect progress_of(Plot { slot, colony }, F64(summer)).is_near(0.14 * F64(summer), 1e-9)
+  expect progress_of(Plot { slot, colony: none }, F64(summer)) == 0.0
 }
 
 // How far a color is from gray.

@@ -17,7 +17,7 @@ const per_row = 4
 
 pub fn draw(pen: Pen, place: Site, plots: [Plot], row: Row, years: F64, seconds: F64) {
   for number, plot in plots {
-    parent = plot.cutting else continue
+    parent = plot.coral() else continue
     progress = progress_of(plot, years)
     for child in 0..per_row {
       seed = number * per_row + child

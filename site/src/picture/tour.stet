@@ -11,7 +11,7 @@ const closest_zoom = 1.9
 
 // Moves in on the first cutting, pans to the last, and pulls back for the final summer.
 pub fn move_camera(pen: Pen, bounds: Bounds, place: Site, plots: [Plot], years: F64) {
-  planted = plots.filter(plot => plot.cutting is not none)
+  planted = plots.filter(plot => plot.colony is not none)
   first = position_of(planted.first()?.slot.spot else return)
   last = position_of(planted[planted.size - 1].slot.spot)
   x = mix(first.x, last.x, ease(years, 1.0, 3.6))

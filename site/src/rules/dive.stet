@@ -1,4 +1,5 @@
 // One visit to a site, which moves forward a tick at a time.
+import ./colony { Colony }
 import ./diver { Diver, Job }
 import ./flight { Aim, Pose, path_of }
 import ./nursery { Nursery, Spot, is_nearest_tile, only_moved }
@@ -60,8 +61,16 @@ spec fn agrees_with(nursery: Nursery, number: Int, diver: Diver) -> Bool {
   }
 }
 
-pub fn Dive.new(take site: Site) -> Dive {
-  nursery = site.empty_nursery()
+// `stayed` has the colony that's already in each slot, and is empty for bare frames.
+pub fn Dive.new(take site: Site, stayed: [Colony?] = []) -> Dive {
+  claim identical(result.site, site) and result.nursery.tiles.all(tile => tile is :aboard)
+  claim stayed.size <= result.nursery.slots.size
+  claim every number, slot in result.nursery.slots {
+    slot.stayed == if number < stayed.size { stayed[number] } else { none }
+  }
+
+  var nursery = site.empty_nursery()
+  nursery.leave_in_slots(stayed)
   divers = nursery.stations.map(station => Diver(position_of(station.foot)))
   Dive { site, nursery, divers }
 }
@@ -214,9 +223,13 @@ spec fn can_be_tied(nursery: Nursery, spot: Spot) -> Bool {
 pub fn Dive.tiles_aboard(self) -> Int { @nursery.tiles.count(tile => tile is :aboard) }
 pub fn Dive.tiles_tied(self) -> Int { @nursery.tiles.count(tile => tile is :tied(_)) }
 
+pub fn Dive.slots_filled(self) -> Int {
+  @tiles_tied() + @nursery.slots.count(slot => slot.stayed is not none)
+}
+
 // Whether there's no tile left to toss, or no slot left to fill.
 pub fn Dive.is_over(self) -> Bool {
-  @is_settled() and (@tiles_aboard() == 0 or @tiles_tied() == @nursery.slots.size)
+  @is_settled() and (@tiles_aboard() == 0 or @slots_filled() == @nursery.slots.size)
 }
 
 // The first tile aboard that comes after `tile` in the crate, going round to the start.

@@ -161,7 +161,7 @@ test "at any site, the ties that are announced are those that grow, and a dive e
   }
 
   expect dive.is_settled()
-  expect plots_of(dive.nursery, place.crate).map(plot => plot.cutting)
+  expect plots_of(dive.nursery, place.crate).map(plot => plot.coral())
     == cuttings.map(cutting => cutting.map(tile => place.crate[tile].coral))
   expect dive.tiles_tied() == cuttings.count(cutting => cutting is not none)
   expect dive.is_over() == (throws.size >= place.crate.size or not cuttings.has(none))
@@ -173,4 +173,25 @@ test "a dive isn't over while there's a tile to toss and a slot to fill" {
   for tile in [0, 2, 3, 4, 6] { _ = dive.toss(tile, drop_at(18.0)) }
   _ = settle(edit dive)
   expect dive.tiles_aboard() == 1 and dive.tiles_tied() == 1 and not dive.is_over()
+}
+
+const tabletop = Colony { tile: lagoon.crate[0], size: 40 }
+
+test "a tile that lands nearest to a colony that stayed is tied in the next slot" {
+  var dive = Dive(lagoon, stayed: [tabletop, none, none, none, none])
+  expect dive.slots_filled() == 1 and dive.toss(slab, drop_at(4.4))
+  expect settle(edit dive).last() == :tied(slab, 1)
+  expect dive.toss(other_slab, drop_at(4.4))
+  _ = settle(edit dive)
+  expect dive.mishap_of(other_slab) == :frame_full and dive.slots_filled() == 2
+  expect plots_of(dive.nursery, lagoon.crate).map(plot => plot.colony)
+    == [tabletop, Colony { tile: lagoon.crate[slab], size: 0 }, none, none, none]
+}
+
+test "colonies that stayed count toward the end of a dive, which may be over at once" {
+  expect Dive(lagoon, stayed: List<Colony?>.filled(5, tabletop)).is_over()
+  var dive = Dive(lagoon, stayed: [tabletop, none, tabletop, tabletop, tabletop])
+  expect not dive.is_over() and dive.toss(slab, drop_at(5.4))
+  _ = settle(edit dive)
+  expect dive.is_over() and dive.tiles_aboard() == 6
 }

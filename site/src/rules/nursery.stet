@@ -1,5 +1,6 @@
 // Where every tile is, and which diver ties it to which slot. Tiles, divers and slots are known by
 // their positions in the nursery's lists.
+import ./colony { Colony }
 import ./coral { Depth, Light }
 
 pub type Centimeters = Int where -100_000 <= it <= 100_000
@@ -24,7 +25,8 @@ pub fn Station.reaches(self, spot: Spot) -> Bool {
   squared_distance(@foot, spot) <= @reach * @reach
 }
 
-pub data Slot { diver: Int, spot: Spot, light: Light }
+// `stayed` is the colony that was left in the slot from the last visit.
+pub data Slot { diver: Int, spot: Spot, light: Light, stayed: Colony? = none }
 
 // A diver chooses the slot on setting out, and it's kept for that tile from then on.
 pub data Errand { diver: Int, found_at: Spot, slot: Int }
@@ -73,6 +75,10 @@ pub type Nursery {
         and @slots[errand.slot].diver == errand.diver
     }
   }
+  // No tile is ever given a slot where a colony stayed.
+  claim every tile in @tiles {
+    if tile.errand() is some(errand) { @slots[errand.slot].stayed is none }
+  }
   // So the first of two slots is the one on the left.
   claim run_left_to_right(@slots)
 
@@ -94,6 +100,18 @@ pub fn Nursery.new(take stations: List<Station>, take slots: List<Slot>, tiles: 
   claim result.tiles.size == tiles and result.tiles.all(tile => tile is :aboard)
 
   Nursery { stations, slots, tiles: List.filled(tiles, Whereabouts.aboard) }
+}
+
+// Before the first toss, leaves each of these colonies in the slot that has its position.
+pub fn Nursery.leave_in_slots(edit self, colonies: [Colony?]) {
+  require colonies.size <= @slots.size, @tiles.all(tile => tile is :aboard)
+  claim @stations == old @stations and @tiles == old @tiles and @slots.size == old @slots.size
+  claim every number, was in old @slots {
+    @slots[number]
+      == if number < colonies.size { Slot { ..was, stayed: colonies[number] } } else { was }
+  }
+
+  for number, colony in colonies { @slots[number].stayed = colony }
 }
 
 // Only `tile` differs between the two nurseries.
@@ -131,10 +149,15 @@ pub fn Nursery.is_open(self, slot: Int, diver: Int) -> Bool {
     tile is :fetching(errand) | :tied(errand) and errand.slot == slot
   }
 
-  claim result == (0 <= slot < @slots.size and @slots[slot].diver == diver and not is_taken)
+  claim result
+    == (0 <= slot < @slots.size
+      and @slots[slot].diver == diver
+      and @slots[slot].stayed is none
+      and not is_taken)
 
   0 <= slot < @slots.size
     and @slots[slot].diver == diver
+    and @slots[slot].stayed is none
     and not @tiles.any(tile => tile.holds_slot(slot))
 }
 

@@ -1,10 +1,13 @@
 // What grows on the frames after the dive. All growth is in centimeters.
+import ./colony { Colony }
 import ./coral { Coral, Summer, best_growth, summers }
 import ./nursery { Nursery, Slot }
 import ./tile { Tile }
 
-// A slot, and the cutting that's tied to it.
-pub data Plot { slot: Slot, cutting: Coral? }
+// A slot, and the colony that's in it as the summers begin.
+pub data Plot { slot: Slot, colony: Colony? }
+
+pub fn Plot.coral(self) -> Coral? { @colony?.tile.coral }
 
 // One plot for each slot, in the same order.
 pub fn plots_of(nursery: Nursery, crate: [Tile]) -> List<Plot> {
@@ -12,19 +15,32 @@ pub fn plots_of(nursery: Nursery, crate: [Tile]) -> List<Plot> {
   claim result.size == nursery.slots.size
   claim every number, plot in result { plot.slot == nursery.slots[number] }
 
-  // Every tile that was tied grows in its own slot, and nothing else grows.
+  // Every tile that was tied grows in its own slot from nothing, every colony that stayed grows on
+  // in its own, and nothing else grows.
   claim every tile, whereabouts in nursery.tiles {
-    if whereabouts is :tied(errand) { result[errand.slot].cutting == crate[tile].coral }
+    if whereabouts is :tied(errand) {
+      result[errand.slot].colony == Colony { tile: crate[tile], size: 0 }
+    }
+  }
+
+  claim every plot in result {
+    if plot.slot.stayed is not none { plot.colony == plot.slot.stayed }
   }
 
   claim every number, plot in result {
-    plot.cutting is none
+    plot.colony == plot.slot.stayed
       or nursery.tiles.any(tile => tile is :tied(errand) and errand.slot == number)
   }
 
   var plots = List<Plot>()
   for number, slot in nursery.slots {
-    plots.push(Plot { slot, cutting: nursery.tile_in(number).map(tile => crate[tile].coral) })
+    colony = if nursery.tile_in(number) is some(tile) {
+      some(Colony { tile: crate[tile] })
+    } else {
+      slot.stayed
+    }
+
+    plots.push(Plot { slot, colony })
   }
 
   plots
@@ -32,20 +48,22 @@ pub fn plots_of(nursery: Nursery, crate: [Tile]) -> List<Plot> {
 
 // The figure that's shown over a slot before a toss.
 pub fn forecast(coral: Coral, slot: Slot) -> Int {
-  claim result == (Plot { slot, cutting: coral }).growth_after(5)
+  claim every colony: Colony {
+    if colony.tile.coral == coral { result == (Plot { slot, colony }).growth_after(5) }
+  }
 
   summers * coral.growth(slot.spot.depth, slot.light)
 }
 
 pub fn Plot.growth_after(self, summer: Summer) -> Int {
   claim 0 <= result <= 10 * summer
-  claim if @cutting is some(coral) {
-    result == summer * coral.growth(@slot.spot.depth, @slot.light)
+  claim if @colony is some(colony) {
+    result == summer * colony.tile.coral.growth(@slot.spot.depth, @slot.light)
   } else {
     result == 0
   }
 
-  coral = @cutting else return 0
+  coral = @coral() else return 0
   summer * coral.growth(@slot.spot.depth, @slot.light)
 }
 
@@ -59,7 +77,8 @@ pub fn total_after(plots: [Plot], summer: Summer) -> Int {
 }
 
 spec fn gain_per_summer(plot: Plot) -> Int {
-  if plot.cutting is some(coral) { coral.growth(plot.slot.spot.depth, plot.slot.light) } else { 0 }
+  colony = plot.colony else return 0
+  colony.tile.coral.growth(plot.slot.spot.depth, plot.slot.light)
 }
 
 // The growth of a reef that has a perfectly suited coral in every slot.

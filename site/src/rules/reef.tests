@@ -2,7 +2,8 @@ import ./coral { Depth, Light }
 import ./nursery { Spot }
 
 fn plot(depth: Depth, light: Light, cutting: Coral?) -> Plot {
-  Plot { slot: Slot { diver: 0, spot: Spot { x: 0, depth }, light }, cutting }
+  colony = cutting.map(coral => Colony { tile: Tile { coral, shape: :slab } })
+  Plot { slot: Slot { diver: 0, spot: Spot { x: 0, depth }, light }, colony }
 }
 
 test "the reef's growth is the sum over its filled slots, summer by summer" {

@@ -109,6 +109,7 @@ pub fn Site.slot_count(self) -> Int { @frames.sum(frame => frame.slots) }
 pub fn Site.empty_nursery(self) -> Nursery {
   claim result.stations.size == @frames.size
   claim result.tiles.size == @crate.size and result.tiles.all(tile => tile is :aboard)
+  claim result.slots.all(slot => slot.stayed is none)
 
   var stations = List<Station>(), slots = List<Slot>()
   for diver, frame in @frames {
