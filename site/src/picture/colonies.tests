@@ -56,7 +56,7 @@ test "at the jetty, the other three corals are drawn as themselves too" with tes
 test "a colony's size follows its growth, summer by summer" {
   // A sea fan gains 7 cm a summer in full sun, and the best colony ends at 50 cm.
   slot = Slot { diver: 0, spot: Spot { x: 0, depth: 680 }, light: :sun }
-  colony = Colony { tile: Tile { coral: :fan, shape: :slab } }
+  colony = Colony { tile: Tile { coral: :fan, shape: :slab }, size: 0 }
   summer = each(0..=5)
   expect progress_of(Plot { slot, colony }, F64(summer)).is_near(0.14 * F64(summer), 1e-9)
   expect progress_of(Plot { slot, colony: none }, F64(summer)) == 0.0

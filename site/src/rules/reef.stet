@@ -35,7 +35,7 @@ pub fn plots_of(nursery: Nursery, crate: [Tile]) -> List<Plot> {
   var plots = List<Plot>()
   for number, slot in nursery.slots {
     colony = if nursery.tile_in(number) is some(tile) {
-      some(Colony { tile: crate[tile] })
+      some(Colony { tile: crate[tile], size: 0 })
     } else {
       slot.stayed
     }
@@ -65,6 +65,11 @@ pub fn Plot.growth_after(self, summer: Summer) -> Int {
 
   coral = @coral() else return 0
   summer * coral.growth(@slot.spot.depth, @slot.light)
+}
+
+pub fn Plot.colony_after(self, summer: Summer) -> Colony? {
+  colony = try @colony
+  Colony { ..colony, size: colony.size + @growth_after(summer) }
 }
 
 pub fn total_after(plots: [Plot], summer: Summer) -> Int {

@@ -2,7 +2,7 @@ import ./coral { Depth, Light }
 import ./nursery { Spot }
 
 fn plot(depth: Depth, light: Light, cutting: Coral?) -> Plot {
-  colony = cutting.map(coral => Colony { tile: Tile { coral, shape: :slab } })
+  colony = cutting.map(coral => Colony { tile: Tile { coral, shape: :slab }, size: 0 })
   Plot { slot: Slot { diver: 0, spot: Spot { x: 0, depth }, light }, colony }
 }
 

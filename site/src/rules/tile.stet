@@ -1,3 +1,4 @@
+import json { Json }
 import ./coral { Coral }
 
 // `motion` is what the page tells the player to expect.
@@ -9,3 +10,4 @@ pub table Shape | label: Str | grams: Int | motion: Str {
 }
 
 pub data Tile { coral: Coral, shape: Shape }
+pub Tile is Json
