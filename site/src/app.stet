@@ -20,6 +20,13 @@ claim before logbook.record(place, total) {
 
 claim never uses logbook.record except [closing.begin]
 
+// The same goes for a reef, which is the visit's own with its five summers added once.
+claim before logbook.offer(place, grown) {
+  identical(place, game.place) and grown == game.visit.grow(game.plots, 5)
+}
+
+claim never uses logbook.offer except [closing.begin]
+
 // Tossed tiles are cleared away only if the player agrees, or the dive has been played to its end
 // and its reef is growing.
 claim before game.start(_) {

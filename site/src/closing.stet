@@ -14,12 +14,16 @@ pub var is_playing = false
 pub live is_showing = @years is not none
 pub live summers_done: Summer = (@years else 0.0).floor().to_int_clamped(0, summers)
 
+// The reef as it will be after all five summers.
+pub live grown_reef = game.visit.grow(game.plots, summers)
+
 // The reef never grows while a tile is still on its way.
 tested claim not @is_showing or game.dive.is_settled()
 
 pub fn begin() {
   if not game.dive.is_settled() { return }
   logbook.record(game.place, total_after(game.plots, summers))
+  logbook.offer(game.place, @grown_reef)
   game.drop_waiting_news()
   @years = 0.0
   @is_playing = true

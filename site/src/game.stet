@@ -5,9 +5,11 @@ import ./rules/news { News }
 import ./rules/reef
 import ./rules/site { Site }
 import ./rules/sites
+import ./rules/visit { Visit }
 import ./sound
 
 pub var site_number = 0
+pub var visit = Visit {}
 pub live place = sites.all[@site_number]
 pub var dive = Dive(@place)
 pub var aim = first_aim(@place)

@@ -1,11 +1,16 @@
-// The player's best reef at each site, which is kept in the browser.
+// The player's best score and kept reef at each site, which are stored in the browser.
 import json { Json }
 import storage
+import ./rules/keeping { SavedReef }
 import ./rules/scores { Score }
 import ./rules/site { Site }
+import ./rules/visit { Reef }
 
 // Each score is a record of its own, which outlasts a crash and which no other tab writes over.
 live records = storage.records<Score>("scores")
+
+// So is each reef, which is removed only along with the save of one that's ahead of it.
+live reefs = storage.records<SavedReef>("reefs")
 
 // Earlier versions of the game kept the best totals here, by the site's name. It's only read.
 data Logbook { best: Map<Text, Int> = Map() }
@@ -34,4 +39,14 @@ pub fn best_at(place: Site) -> Int? {
 pub fn record(place: Site, total: Int) {
   score = Score { site_name: place.name, total }
   @records.set(score.storage_key(), score)
+}
+
+pub fn kept_at(place: Site) -> Reef? { keeping.kept_at(@reefs.all, place)?.reef }
+
+// Keeps a reef that has just been grown, unless the site has one that's at least as good.
+pub fn offer(place: Site, reef: Reef) {
+  replaced = keeping.replaced_by(@reefs.all, place, reef) else return
+  saved = SavedReef { site_name: place.name, grown_at: Clock.now().ms(), reef }
+  @reefs.set(saved.storage_key(), saved)
+  for key in replaced { @reefs.remove(key) }
 }

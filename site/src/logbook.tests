@@ -1,4 +1,9 @@
 import test_tabs { BrowserTab, css, wait }
+import ./reefs {
+  colony_of, file_of, first_reef, grow, in_sites, plant, plant_first_reef, store_reef,
+}
+import ./rules/colony { Colony }
+import ./rules/sites
 import ./screen { grow_one, open_game, pick, toss }
 
 with test_tabs
@@ -145,4 +150,75 @@ test "if a score can't be saved, the player is told, and it's still listed" {
   grow_one(tab, "2", "5.4")
   expect tab.is_visible("Your changes couldn't be saved on this device.")
   expect listed(tab)[0] == "Best: 50 of 250 cm"
+}
+
+test "a reef is kept as soon as it starts to grow, and outlasts a reload" {
+  set_time_limit(120s)
+  tab = open_game()
+  plant_first_reef(tab)
+  expect in_sites(tab)[0] == unplanted
+  tab.click("Grow now")
+  expect tab.texts(css(".reef")) == ["The whole reef is 0 cm. It’s the kept one."]
+  tab.reload()
+  expect in_sites(tab)[..2] == ["Best: 140 of 250 cm | Visit 1, 140 cm", unplanted]
+}
+
+test "of two reefs of one size the earlier is kept, until a larger one takes its place" {
+  set_time_limit(120s)
+  tab = open_game()
+  earlier = Reef { visit: 1, frames: [none, none, none, none, colony_of(6, 50)], sand: [] }
+  store_reef(tab, earlier)
+  grow_one(tab, "2", "5.4")
+  expect tab.texts(css(".keeping")) == ["It isn’t kept. The kept one is from visit 1, at 50 cm."]
+  expect tab.stored_file(file_of(earlier).0) is not none
+
+  tab.click("Back to the boat")
+  plant(tab, 1, "4")
+  grow(tab)
+  expect tab.texts(css(".reef")) == ["The whole reef is 90 cm. It’s the kept one."]
+  wait(250ms)
+  expect tab.stored_file(file_of(earlier).0) is none
+}
+
+test "when three tabs grow reefs at once, each is told which one is kept" {
+  set_time_limit(180s)
+  tabs = [open_game(), open_game(), open_game()]
+  toss(tabs[0], "6", "12.2")
+  toss(tabs[1], "2", "5.4")
+  toss(tabs[2], "6", "14.8")
+  wait(9s)
+  for tab in tabs { tab.click("Grow now") }
+  wait(500ms)
+  beaten = "It isn’t kept. The kept one is from visit 1, at 50 cm."
+  expect tabs.flat_map(tab => tab.texts(css(".keeping"))) == [beaten, "It’s the kept one.", beaten]
+}
+
+test "a damaged reef is ignored, spoils no other reef or score, and makes way for a new one" {
+  set_time_limit(120s)
+  tab = open_game()
+  tab.store(:local, "logbook", `{"best":{"Sandy Lagoon":140}}`)
+  bare = Reef { visit: 4, frames: List<Colony?>.filled(7, none), sand: [] }
+  store_reef(tab, bare, place: sites.all[1])
+  (name, text) = file_of(first_reef)
+  for damaged in ["seaweed", text[..text.size - 9], text.replace("40", "41"), "null"] {
+    tab.store_file(name, damaged.bytes)
+    tab.reload()
+    expect in_sites(tab)[..2] == ["Best: 140 of 250 cm", "No best yet | Visit 4, 0 cm"]
+  }
+
+  grow_one(tab, "2", "5.4")
+  expect in_sites(tab)[..2]
+    == ["Best: 140 of 250 cm | Visit 1, 50 cm", "No best yet | Visit 4, 0 cm"]
+}
+
+test "a reef that can't be saved doesn't cost the player the one that was" {
+  set_time_limit(120s)
+  tab = open_game()
+  store_reef(tab, Reef { visit: 1, frames: [none, none, none, none, colony_of(1, 35)], sand: [] })
+  tab.set_storage_full(true)
+  grow_one(tab, "2", "5.4")
+  wait(1s)
+  expect tab.is_visible("Your changes couldn't be saved on this device.")
+  tab.reload()
+  expect in_sites(tab)[0] == "No best yet | Visit 1, 35 cm"
 }

@@ -13,6 +13,15 @@
 .total strong { display: block; color: var(--foreground); font: 2rem / 1.1 var(--font-heading) }
 .goals { grid-column: 1 / -1; font-size: 0.8rem }
 
+.score .reef {
+  grid-column: 1 / -1;
+  margin-top: 0.4rem;
+  padding-top: 0.5rem;
+  border-top: 1px solid var(--border);
+}
+
+.reef strong { color: var(--foreground) }
+
 .stars { display: inline-flex; color: #4b7590 }
 .stars span { display: flex; transition: color 0.4s }
 .score .stars :global(svg) { width: 1.9rem; height: 1.9rem }

@@ -4,6 +4,7 @@ import icons { Icon }
 import extra/data_table
 import ./closing
 import ./game
+import ./logbook
 import ./rules/coral { Summer, summers }
 import ./rules/reef { Plot, best_total, star_percents, stars_for, total_after }
 import ./wording { depth_text, fit_text }
@@ -27,6 +28,8 @@ fn lines_for(plots: [Plot], summer: Summer) -> List<Line> {
 
 pub view Report() {
   live total = total_after(game.plots, closing.summers_done)
+  live reef_size = game.visit.grow(game.plots, closing.summers_done).size()
+  live kept = logbook.kept_at(game.place)
 
   <section class="score" aria-label="Growth">
     <p class="total">
@@ -34,6 +37,12 @@ pub view Report() {
     </p>
     <Stars count={stars_for(@total, game.plots.size)}/>
     <p class="goals">"Stars at {star_goals(game.plots.size)} cm"</p>
+    <p class="reef">
+      <span class="reef-size">"The whole reef is " <strong>"{@reef_size} cm"</strong> ". "</span>
+      if @kept is some(reef) {
+        <span class="keeping" role="status">{wording.keeping_text(closing.grown_reef, reef)}</span>
+      }
+    </p>
   </section>
   <label class="summers">
     "Summer"

@@ -45,31 +45,45 @@ pub view SitePicker(on.close) {
       <button class="ghost" on.click={on.close()}>"Close"</button>
     </header>
     <div class="sites">
-      for number, place in sites.all key number {
-        is_here = number == game.site_number
-        slots = place.slot_count()
-        best = logbook.best_at(place)
-        <button
-          class="plain site"
-          aria-current={is_here}
-          autofocus={is_here}
-          on.click={
-            if not is_here { sail_to(number) }
-            on.close()
-          }
-        >
-          <SitePortrait place={place}/>
-          <strong>{place.name}</strong>
-          <Stars count={stars_for(best else 0, slots)}/>
-          <small>
-            if best is some(total) {
-              "Best: {total} of {best_total(slots)} cm"
-            } else {
-              "Not planted yet"
-            }
-          </small>
-        </button>
+      for number in 0..sites.all.size {
+        <SiteCard number={number} on.leave={on.close()}/>
       }
     </div>
   </dialog.Dialog>
+}
+
+view SiteCard(number: Int, on.leave) {
+  live place = sites.all[number]
+  live kept = logbook.kept_at(@place)
+  is_here = number == game.site_number
+  slots = @place.slot_count()
+  best = logbook.best_at(@place)
+
+  <div class="site" class.here={is_here}>
+    <button
+      class="plain first-visit"
+      aria-current={is_here}
+      autofocus={is_here}
+      on.click={
+        if not is_here { sail_to(number) }
+        on.leave()
+      }
+    >
+      <SitePortrait place={@place}/>
+      <strong>{@place.name}</strong>
+      <Stars count={stars_for(best else 0, slots)}/>
+      <small>
+        if best is some(total) {
+          "Best: {total} of {best_total(slots)} cm"
+        } else if @kept is none {
+          "Not planted yet"
+        } else {
+          "No best yet"
+        }
+      </small>
+    </button>
+    if @kept is some(reef) {
+      <div class="kept"><p>"Visit {reef.visit}, {reef.size()} cm"</p></div>
+    }
+  </div>
 }

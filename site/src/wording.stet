@@ -4,6 +4,7 @@ import ./rules/dive { Dive }
 import ./rules/news { Piece }
 import ./rules/nursery { Slot }
 import ./rules/reef { forecast }
+import ./rules/visit { Reef }
 
 pub fn depth_text(slot: Slot) -> Text { "{(F64(slot.spot.depth) / 100.0).to_fixed(1)} m" }
 
@@ -54,4 +55,9 @@ pub fn summer_title(summers_done: Summer) -> Text {
   } else {
     "Five summers later"
   }
+}
+
+pub fn keeping_text(grown: Reef, kept: Reef) -> Text {
+  if grown == kept { return "It’s the kept one." }
+  "It isn’t kept. The kept one is from visit {kept.visit}, at {kept.size()} cm."
 }

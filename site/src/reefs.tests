@@ -1,0 +1,59 @@
+// Helpers for the page tests of kept reefs.
+import json
+import test_tabs { BrowserTab, becomes_true, css, wait }
+import ./rules/colony { Colony }
+import ./rules/keeping { SavedReef }
+import ./rules/site { Site }
+import ./rules/sites { lagoon }
+import ./rules/visit { Reef }
+import ./screen { toss }
+
+// Tosses a tile straight up, and waits until it's tied or lost.
+pub fn plant(tab: BrowserTab, tile: Int, boat: Str, spin: Str = "0") {
+  toss(tab, "{tile}", boat, spin: spin)
+  expect becomes_true(30s, () => tab.texts(css(".crate small"))[tile - 1] is "Tied" | "Lost")
+}
+
+pub fn grow(tab: BrowserTab, button: Str = "Grow now") {
+  tab.click(button)
+  tab.click("Skip to the end")
+}
+
+// The colony that's grown from a tile, which is numbered as it is on the page.
+pub fn colony_of(tile: Int, size: Int, place: Site = lagoon) -> Colony {
+  Colony { tile: place.crate[tile - 1], size }
+}
+
+// What `plant_first_reef` grows into.
+pub const first_reef =
+  Reef { visit: 1, frames: [colony_of(1, 40), colony_of(2, 50), none, none, colony_of(6, 50)], sand: [] }
+
+pub fn plant_first_reef(tab: BrowserTab) {
+  plant(tab, 2, "5.4")
+  plant(tab, 1, "4")
+  plant(tab, 6, "14.8")
+}
+
+pub fn file_of(reef: Reef, place: Site = lagoon) -> (Text, Text) {
+  saved = SavedReef { site_name: place.name, grown_at: 1_000, reef }
+  ("reefs/{saved.storage_key()}", json.encode(saved))
+}
+
+// Saves a reef as another tab would.
+pub fn store_reef(tab: BrowserTab, reef: Reef, place: Site = lagoon) {
+  (name, text) = file_of(reef, place: place)
+  tab.store_file(name, text.bytes)
+  wait(250ms)
+}
+
+// What Sites says of each site: its best, and then its kept reef if it has one.
+pub fn in_sites(tab: BrowserTab) -> List<Text> {
+  tab.click("Sites")
+  wait(250ms)
+  shown = [1, 2, 3, 4, 5].map(site => {
+    tab.texts(css(".site:nth-child({site}) small, .site:nth-child({site}) .kept p")).join(" | ")
+  })
+
+  tab.click("Close")
+  shown
+}
