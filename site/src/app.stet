@@ -13,9 +13,9 @@ import ./sound
 import ./stage { Stage }
 import ./voyage { SitePicker }
 
-// A score is written only when a reef is grown, and is that site's total after five summers.
+// A score is written only when visit 1's reef is grown, and is its total after five summers.
 claim before logbook.record(place, total) {
-  identical(place, game.place) and total == total_after(game.plots, 5)
+  identical(place, game.place) and game.visit.number == 1 and total == total_after(game.plots, 5)
 }
 
 claim never uses logbook.record except [closing.begin]
@@ -29,7 +29,7 @@ claim never uses logbook.offer except [closing.begin]
 
 // Tossed tiles are cleared away only if the player agrees, or the dive has been played to its end
 // and its reef is growing.
-claim before game.start(_) {
+claim before game.start(_, _) {
   dialog.confirm returned true
     or game.dive.flights.is_empty()
     or (game.dive.is_over() and closing.is_showing)
@@ -47,7 +47,7 @@ view Page() {
     <header class="top">
       <h1>"Flutter Down to the Reef"</h1>
       <Tool label="Sites" on.press={@overlay = :sites}><Icon name={icons.map}/></Tool>
-      <Tool label="Start over" on.press={voyage.sail_to(game.site_number)}>
+      <Tool label="Start over" on.press={voyage.dive_again()}>
         <Icon name={icons.rotate_ccw}/>
       </Tool>
       <Tool label="How to play" on.press={@overlay = :help}><Icon name={icons.book_open}/></Tool>

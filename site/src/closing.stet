@@ -22,7 +22,7 @@ tested claim not @is_showing or game.dive.is_settled()
 
 pub fn begin() {
   if not game.dive.is_settled() { return }
-  logbook.record(game.place, total_after(game.plots, summers))
+  if game.visit.number == 1 { logbook.record(game.place, total_after(game.plots, summers)) }
   logbook.offer(game.place, @grown_reef)
   game.drop_waiting_news()
   @years = 0.0

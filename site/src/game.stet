@@ -5,12 +5,13 @@ import ./rules/news { News }
 import ./rules/reef
 import ./rules/site { Site }
 import ./rules/sites
+import ./rules/tide { tide_of }
 import ./rules/visit { Visit }
 import ./sound
 
 pub var site_number = 0
 pub var visit = Visit {}
-pub live place = sites.all[@site_number]
+pub live place = sites.all[@site_number].at_tide(tide_of(@visit.number))
 pub var dive = Dive(@place)
 pub var aim = first_aim(@place)
 pub var news = News()
@@ -42,6 +43,11 @@ tested claim if @chosen is some(tile) {
   @dive.tiles_aboard() == 0
 }
 
+// The frames hold just the colonies that stayed for this visit.
+tested claim every number, slot in @dive.nursery.slots {
+  slot.stayed == if @visit.number == 1 { none } else { @visit.stayed[number] }
+}
+
 // The news has just the tiles that the crate marks as tied or lost.
 tested claim every tile, whereabouts in @dive.nursery.tiles {
   @news.tells_of(tile) == (whereabouts is :tied(_) or @dive.mishap_of(tile) is not none)
@@ -49,9 +55,10 @@ tested claim every tile, whereabouts in @dive.nursery.tiles {
 
 fn first_aim(site: Site) -> Aim { Aim { boat_x: site.mooring, angle: 35, spin: 0 } }
 
-pub fn start(number: Int) {
+pub fn start(number: Int, take beginning: Visit) {
   @site_number = number
-  @dive = Dive(@place)
+  @visit = beginning
+  @dive = Dive(@place, stayed: @visit.stayed)
   @aim = first_aim(@place)
   @news = News()
   @chosen = 0

@@ -8,6 +8,16 @@
 
 h2 { margin: 0; font: 500 1.4rem / 1.2 var(--font-heading) }
 p { margin: 0 }
+
+hgroup {
+  display: flex;
+  flex-wrap: wrap;
+  align-items: baseline;
+  justify-content: space-between;
+  gap: 0 0.5rem;
+}
+
+.visit { color: var(--muted-foreground); font-size: 0.85rem; line-height: 1.2 }
 .prompt { padding: 1rem 0; font: 1.15rem / 1.4 var(--font-heading) }
 
 footer {

@@ -3,15 +3,21 @@ import ./closing
 import ./controls { Controls }
 import ./crate { Crate, Preferences }
 import ./game
+import ./logbook
 import ./report { Report }
 import ./rules/coral { summers }
 import ./rules/reef { best_total, total_after }
 import ./rules/sites
+import ./rules/tide { tide_of }
+import ./rules/visit { Visit }
 import ./voyage
 
 pub view Panel() {
   <aside class="panel">
-    <h2>{game.place.name}</h2>
+    <hgroup>
+      <h2>{game.place.name}</h2>
+      <p class="visit">"Visit {game.visit.number}, {tide_of(game.visit.number).label}"</p>
+    </hgroup>
     if closing.is_showing {
       <Report/>
       <ClosingButtons/>
@@ -30,7 +36,7 @@ view NextStep() {
     <Legend/>
   } else if game.dive.is_over() {
     <p class="prompt">
-      if game.dive.tiles_tied() == game.plots.size {
+      if game.dive.slots_filled() == game.plots.size {
         "Every slot is filled. "
       } else {
         "The crate is empty. "
@@ -54,13 +60,13 @@ view Legend() {
 }
 
 view Tally() {
-  tied = game.dive.tiles_tied()
+  filled = game.dive.slots_filled()
 
   <footer>
     <p class="tally">
-      "{tied} of {game.plots.size} slots filled, for {total_after(game.plots, summers)} cm"
+      "{filled} of {game.plots.size} slots filled, for {total_after(game.plots, summers)} cm"
     </p>
-    if tied > 0 and game.tile_in_hand is not none {
+    if filled > 0 and game.tile_in_hand is not none {
       <button class="small" disabled={not game.dive.is_settled()} on.click={closing.begin()}>
         "Grow now"
       </button>
@@ -76,9 +82,12 @@ view ClosingButtons() {
     if closing.is_playing {
       <button on.click={closing.stop_at(summers)}>"Skip to the end"</button>
     } else {
-      <button on.click={voyage.sail_to(game.site_number)}>"Dive again"</button>
+      <button on.click={voyage.dive_again()}>"Dive again"</button>
+      if logbook.kept_at(game.place) is some(kept) {
+        <button on.click={voyage.sail_to(game.site_number, kept.next_visit())}>"Return"</button>
+      }
       if game.site_number + 1 < sites.all.size {
-        <button class="primary" on.click={voyage.sail_to(game.site_number + 1)}>"Next site"</button>
+        <button class="primary" on.click={voyage.sail_to(game.site_number + 1, Visit {})}>"Next site"</button>
       }
     }
   </footer>

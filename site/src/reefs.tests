@@ -57,3 +57,15 @@ pub fn in_sites(tab: BrowserTab) -> List<Text> {
   tab.click("Close")
   shown
 }
+
+pub fn return_from_sites(tab: BrowserTab, place: Site = lagoon) {
+  tab.click("Sites")
+  tab.click("Return to {place.name}")
+  wait(500ms)
+}
+
+// Starts the visit that follows this reef's.
+pub fn return_to(tab: BrowserTab, reef: Reef, place: Site = lagoon) {
+  store_reef(tab, reef, place: place)
+  return_from_sites(tab, place: place)
+}

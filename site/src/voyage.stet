@@ -8,6 +8,7 @@ import ./portraits { SitePortrait }
 import ./report { Stars }
 import ./rules/reef { best_total, stars_for }
 import ./rules/sites
+import ./rules/visit { Visit }
 
 // A reef that has been grown is in the logbook already, but its dive can go on until it's over.
 live is_finished = game.dive.is_over() and closing.is_showing
@@ -19,7 +20,7 @@ task ask_before_unloading {
   await router.ask_before_leaving("Leave this dive?")
 }
 
-pub action sail_to(site_number: Int) {
+pub action sail_to(site_number: Int, visit: Visit) {
   skip if running
 
   if @has_dive_to_lose {
@@ -34,9 +35,11 @@ pub action sail_to(site_number: Int) {
     }
   }
 
-  game.start(site_number)
+  game.start(site_number, visit)
   closing.leave()
 }
+
+pub fn dive_again() { sail_to(game.site_number, game.visit) }
 
 pub view SitePicker(on.close) {
   <dialog.Dialog class="wide-dialog" aria-label="Sites" on.close={on.close()}>
@@ -65,7 +68,7 @@ view SiteCard(number: Int, on.leave) {
       aria-current={is_here}
       autofocus={is_here}
       on.click={
-        if not is_here { sail_to(number) }
+        if not is_here or game.visit.number > 1 { sail_to(number, Visit {}) }
         on.leave()
       }
     >
@@ -83,7 +86,18 @@ view SiteCard(number: Int, on.leave) {
       </small>
     </button>
     if @kept is some(reef) {
-      <div class="kept"><p>"Visit {reef.visit}, {reef.size()} cm"</p></div>
+      <div class="kept">
+        <p>"Visit {reef.visit}, {reef.size()} cm"</p>
+        <button
+          aria-label="Return to {@place.name}"
+          on.click={
+            sail_to(number, reef.next_visit())
+            on.leave()
+          }
+        >
+          "Return"
+        </button>
+      </div>
     }
   </div>
 }

@@ -4,7 +4,7 @@ import ./rules/dive { Dive }
 import ./rules/news { Piece }
 import ./rules/nursery { Slot }
 import ./rules/reef { forecast }
-import ./rules/visit { Reef }
+import ./rules/visit { Reef, Visit }
 
 pub fn depth_text(slot: Slot) -> Text { "{(F64(slot.spot.depth) / 100.0).to_fixed(1)} m" }
 
@@ -61,3 +61,23 @@ pub fn keeping_text(grown: Reef, kept: Reef) -> Text {
   if grown == kept { return "It’s the kept one." }
   "It isn’t kept. The kept one is from visit {kept.visit}, at {kept.size()} cm."
 }
+
+const numbers = ["none", "one", "two", "three", "four", "five", "six", "seven", "eight", "nine"]
+
+fn in_words(count: Int) -> Text { numbers.get(count) else "{count}" }
+
+// What the divers did before a return.
+pub fn opening_text(visit: Visit) -> Text {
+  moved = match visit.planted_out {
+    0 => "No colonies were"
+    1 => "One colony was"
+    else => "{capitalized(in_words(visit.planted_out))} colonies were"
+  }
+
+  stayed = visit.stayed.count(colony => colony is not none)
+  opening = "{moved} planted out and {in_words(stayed)} stayed."
+  if visit.sand.size == visit.planted_out { return opening }
+  "{opening} The sand has {in_words(visit.sand.size)} in all."
+}
+
+fn capitalized(word: Str) -> Text { word[..1].upper_ascii() + word[1..] }
