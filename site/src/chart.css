@@ -1,7 +1,7 @@
 /* --meter comes from the stage, and is the length of one meter in the picture. */
 ul { margin: 0; padding: 0; list-style: none }
 
-.ruler span, .currents li, .slots li, .conditions, .shared, .forecast {
+.ruler span, .currents li, .slots li, .conditions, .shared, .forecast, .size-tag {
   position: absolute;
   margin: 0;
   line-height: 1.1;
@@ -74,6 +74,16 @@ ul { margin: 0; padding: 0; list-style: none }
   color: #3b2a00;
 }
 
+/* It's square, white and has a unit, where a forecast is round, dark or gold, and has none. */
+.size-tag {
+  top: var(--on-frame);
+  translate: -50% -50%;
+  padding: 0.15em 0.25em;
+  border-radius: 2px;
+  background: white;
+  color: #082236;
+}
+
 /* A tap or a drag goes through a tapped forecast's sentence, to whatever is under it. */
 .slots :global(.floating-panel) { line-height: 1.4; white-space: normal; pointer-events: none }
 
@@ -97,5 +107,14 @@ ul { margin: 0; padding: 0; list-style: none }
   .conditions .depth, .unit { position: absolute; width: 1px; height: 1px; clip-path: inset(50%) }
   .conditions { padding: 0.15em 0.2em }
   .shared { display: block }
+  /* Here a tag needs two lines, and would hide the frame that it hung on. */
+  .size-tag {
+    top: var(--over-colony);
+    display: grid;
+    justify-items: center;
+    translate: -50% -100%;
+    padding: 0.15em 0.1em;
+    line-height: 0.85;
+  }
   .currents li { right: calc(50% - 50cqw + 0.1em); gap: 0; padding-inline: 0.1em 0.3em }
 }

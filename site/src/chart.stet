@@ -3,10 +3,12 @@ import icons { Icon }
 import widgets/floating
 import ./game
 import ./picture/camera
+import ./picture/colonies { drawn_size, progress_of }
 import ./picture/guides { knob_of }
+import ./rules/colony { Colony }
 import ./rules/coral { Coral, Light }
 import ./rules/nursery { Slot }
-import ./rules/reef { forecast }
+import ./rules/reef { Plot, forecast }
 import ./rules/site { frame_height, position_of }
 import ./tapping
 import ./wording { depth_text }
@@ -24,7 +26,9 @@ pub view Chart() {
     for number, slot in game.dive.nursery.slots key number {
       <li style.left="{percent_across(position_of(slot.spot).x)}%">
         <SlotLabel slot={slot}/>
-        if game.dive.nursery.is_open(number, slot.diver) {
+        if slot.stayed is some(colony) {
+          <SizeTag slot={slot} colony={colony}/>
+        } else if game.dive.nursery.is_open(number, slot.diver) {
           <Forecast number={number} slot={slot} coral={game.tile_in_hand?.coral}/>
         }
       </li>
@@ -93,6 +97,21 @@ view FrameDepths() {
       {depth_text(slot)}
     </span>
   }
+}
+
+// A colony that stayed has a tag with its size. chart.css chooses which height it goes at.
+view SizeTag(slot: Slot, colony: Colony) {
+  depth = position_of(slot.spot).y
+  crown = depth - 0.85 * drawn_size(progress_of(Plot { slot, colony }, 0.0))
+
+  <span
+    class="size-tag"
+    style.--on-frame="{percent_down(depth + 0.5)}%"
+    style.--over-colony="{percent_down(crown)}%"
+  >
+    <span class="sr-only">"{colony.tile.coral.label} stayed, and is "</span>
+    <b>{colony.size}</b> " " <span>"cm"</span>
+  </span>
 }
 
 // An empty slot shows how much the coral in hand would grow there.

@@ -1,5 +1,6 @@
 // What can be seen and read in each window that the game supports.
 import test_tabs { BoundingBox, BrowserTab, css, wait }
+import ./reefs { busy_reef, return_to }
 import ./rules/site { Site }
 import ./rules/sites
 import ./screen { grow_one, open_game, pick, toss }
@@ -93,7 +94,7 @@ fn faults_at(tab: BrowserTab, place: Site, width: Int, height: Int) -> List<Text
   conditions = tab.bounding_boxes(css(".conditions"))
   labels = conditions
     + depths.map(depth => depth.1).filter(box => not conditions.any(own => is_inside(box, own)))
-    + tab.bounding_boxes(css(".forecast, .ruler span, .currents li"))
+    + tab.bounding_boxes(css(".forecast, .size-tag, .ruler span, .currents li"))
   checks = [
     ("a slot's depth can't be read", depths_by_slot(tab, depths) == true_depths),
     ("labels overlap", overlapping(labels).is_empty()),
@@ -119,6 +120,32 @@ test "at every site and in any supported window, each label is clear, and Toss i
   place = sites.all[each(0..sites.all.size)]
   pick(tab, place.name)
   expect faults_in_any_window(tab, place) == []
+}
+
+test "on a return to any site, the sizes of the colonies that stayed are clear too" {
+  set_time_limit(180s)
+  tab = open_game(has_touch: each(true, false))
+  place = sites.all[each(0..sites.all.size)]
+
+  // Slot 2 is left empty, so that there's a tile to toss.
+  var reef = busy_reef(place, [45, 5, 20], 30)
+  reef.frames[1] = none
+  return_to(tab, reef, place: place)
+  expect tab.count(css(".size-tag")) == place.slot_count() - 1
+  expect faults_in_any_window(tab, place) == []
+}
+
+test "on a small picture, a tag is clear of the other labels however tall its colony is" {
+  set_time_limit(180s)
+  tab = open_game(has_touch: true)
+  place = sites.all[each(0..sites.all.size)]
+  for size in 5..50 by 10 {
+    var reef = busy_reef(place, [size], 0)
+    reef.frames[1] = none
+    return_to(tab, reef, place: place)
+    expect tab.texts(css(".size-tag b"))[0] == "{size}"
+    expect faults_at(tab, place, 320, 568) + faults_at(tab, place, 568, 320) == []
+  }
 }
 
 test "the longest news leaves room for the labels, in any supported window" {

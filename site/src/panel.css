@@ -56,6 +56,7 @@ footer {
   line-height: 1.9rem;
   text-align: center;
 }
+.tag { border-radius: 2px; background: white; color: #082236; text-align: center }
 .dome { height: 1rem; border: 1.5px dashed #c8fff5; border-bottom: 0; border-radius: 1rem 1rem 0 0 }
 
 @media (orientation: portrait) {

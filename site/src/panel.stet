@@ -55,6 +55,9 @@ view Legend() {
       <span class="gold" aria-hidden="true">{best_total(1)}</span>
       "Centimeters that this coral would grow in a slot. Gold is the best."
     </li>
+    if game.visit.stayed.any(colony => colony is not none) {
+      <li><span class="tag" aria-hidden="true">"cm"</span> "The size of a colony that stayed."</li>
+    }
     <li><span class="dome"></span> "A diver fetches whatever lands in here."</li>
   </ul>
 }
@@ -87,7 +90,9 @@ view ClosingButtons() {
         <button on.click={voyage.sail_to(game.site_number, kept.next_visit())}>"Return"</button>
       }
       if game.site_number + 1 < sites.all.size {
-        <button class="primary" on.click={voyage.sail_to(game.site_number + 1, Visit {})}>"Next site"</button>
+        <button class="primary" on.click={voyage.sail_to(game.site_number + 1, Visit {})}>
+          "Next site"
+        </button>
       }
     }
   </footer>

@@ -25,8 +25,11 @@ pub fn colony_of(tile: Int, size: Int, place: Site = lagoon) -> Colony {
 }
 
 // What `plant_first_reef` grows into.
-pub const first_reef =
-  Reef { visit: 1, frames: [colony_of(1, 40), colony_of(2, 50), none, none, colony_of(6, 50)], sand: [] }
+pub const first_reef = Reef {
+  visit: 1,
+  frames: [colony_of(1, 40), colony_of(2, 50), none, none, colony_of(6, 50)],
+  sand: [],
+}
 
 pub fn plant_first_reef(tab: BrowserTab) {
   plant(tab, 2, "5.4")
@@ -68,4 +71,16 @@ pub fn return_from_sites(tab: BrowserTab, place: Site = lagoon) {
 pub fn return_to(tab: BrowserTab, reef: Reef, place: Site = lagoon) {
   store_reef(tab, reef, place: place)
   return_from_sites(tab, place: place)
+}
+
+// A reef with a colony of each of these sizes in turn on its frames, and `on_sand` on the sand.
+pub fn busy_reef(place: Site, sizes: [Int?], on_sand: Size) -> Reef {
+  tiles = place.crate.size
+  Reef {
+    visit: 10,
+    frames: List.filled_by(place.slot_count(), slot => {
+      sizes[slot % sizes.size].map(size => colony_of(1 + slot % tiles, size, place: place))
+    }),
+    sand: List.filled_by(on_sand, i => colony_of(1 + i % tiles, 50 + 5 * (i % 4), place: place)),
+  }
 }

@@ -33,8 +33,8 @@
 
 .colonies { flex: 0 1 auto; min-height: 6rem; overflow-y: auto }
 .colonies :global(td) { padding-block: 0.3rem; line-height: 1.25; white-space: normal }
-.colonies small { display: block; color: var(--muted-foreground); font-size: 0.78rem }
-.growth { white-space: nowrap }
+.colonies small, .size { display: block; color: var(--muted-foreground); font-size: 0.78rem }
+.colonies .growth, .size { white-space: nowrap }
 
 @media (orientation: landscape) and (max-width: 48rem) {
   .score .stars :global(svg) { width: 1.25rem; height: 1.25rem }

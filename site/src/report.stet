@@ -9,7 +9,7 @@ import ./rules/coral { Summer, summers }
 import ./rules/reef { Plot, best_total, star_percents, stars_for, total_after }
 import ./wording { depth_text, fit_text }
 
-data Line { slot: Int, coral: Text, remark: Text, growth: Int }
+data Line { slot: Int, coral: Text, remark: Text, growth: Int, size: Int? }
 Line is fields.Fields
 
 fn lines_for(plots: [Plot], summer: Summer) -> List<Line> {
@@ -22,6 +22,7 @@ fn lines_for(plots: [Plot], summer: Summer) -> List<Line> {
       remark: plot.coral().map(coral => "{conditions}: {fit_text(coral, plot.slot)}")
         else conditions,
       growth: plot.growth_after(summer),
+      size: plot.colony_after(summer)?.size,
     }
   })
 }
@@ -66,7 +67,7 @@ view Colonies() {
   live lines = lines_for(game.plots, closing.summers_done)
   live columns = [
     data_table.column("coral", "Left to right", sortable: false),
-    data_table.column("growth", "Growth", sortable: false, width: 72, numeric: true),
+    data_table.column("growth", "Growth", sortable: false, width: 80, numeric: true),
   ]
   live table = data_table.table(@lines, line => "{line.slot}", @columns, is_paged: false)
 
@@ -77,7 +78,10 @@ view Colonies() {
           <span class="name">{line.coral}</span>
           <small>{line.remark}</small>
         }
-        else => <span class="growth">"{line.growth} cm"</span>
+        else => {
+          <span class="growth">"{line.growth} cm"</span>
+          if line.size is some(size) { <span class="size">"now {size} cm"</span> }
+        }
       }
     }
   </data_table.Table>

@@ -31,6 +31,8 @@ fn expect_second_visit_begins(tab: BrowserTab) {
   expect tab.count(css(".crate button:enabled")) == 7
   expect text_of(tab, ".forecast") == "40 | 50 | 50 | 35"
   expect tab.count(css(".slots li:first-child .forecast")) == 0
+  expect text_of(tab, ".slots li:first-child .size-tag") == "Table coral stayed, and is 40 cm"
+  expect tab.count(css(".size-tag")) == 1
   expect text_of(tab, ".tally") == "1 of 5 slots filled, for 40 cm"
 }
 
@@ -42,12 +44,15 @@ fn play_second_visit(tab: BrowserTab) {
   grow(tab)
   expect outcome(tab) == ("90 cm", 0, "The whole reef is 230 cm. It’s the kept one.")
   expect tab.texts(css(".name"))[..3] == ["Table coral", "Staghorn", "Empty slot"]
+  expect tab.texts(css(".growth"))[..2] == ["40 cm", "50 cm"]
+  expect text_of(tab, ".size") == "now 80 cm | now 50 cm"
 
   tab.click("Back to the boat")
   plant(tab, 1, "10")
   plant(tab, 7, "8", spin: "1")
   grow(tab)
   expect outcome(tab) == ("190 cm", 2, "The whole reef is 330 cm. It’s the kept one.")
+  expect text_of(tab, ".size") == "now 80 cm | now 50 cm | now 50 cm | now 50 cm"
 }
 
 test "a reef is kept, tended on visit 2, outlasts lesser ones and is planted out on visit 3" {
@@ -117,11 +122,13 @@ test "if every colony stays, the dive is over at once, and they grow on" {
   expect not tab.texts(css(".crate small")).has("Sinking") and tab.is_focused("Grow the reef")
   grow(tab, button: "Grow the reef")
   expect outcome(tab) == ("135 cm", 1, "The whole reef is 270 cm. It’s the kept one.")
+  expect text_of(tab, ".size") == "now 80 cm | now 10 cm | now 40 cm | now 70 cm | now 70 cm"
 
   tab.click("Return")
   expect text_of(tab, ".news") == "Three colonies were planted out and two stayed."
   expect [1, 2, 3, 4, 5].map(slot => tab.count(css(".slots li:nth-child({slot}) .forecast")))
     == [1, 0, 0, 1, 1]
+  expect text_of(tab, ".size-tag b") == "10 | 40"
 }
 
 test "a tab that's still on the same visit can't replace another's larger reef" {
@@ -191,6 +198,7 @@ test "a return from a summer part way through still finds all five summers' grow
   tab.click("Grow now")
   tab.type("Summer", "1")
   expect text_of(tab, ".reef-size") == "The whole reef is 148 cm."
+  expect text_of(tab, ".size") == "now 48 cm"
   tab.click("Return")
   expect text_of(tab, ".news")
     == "One colony was planted out and none stayed. The sand has three in all."

@@ -1,9 +1,12 @@
 import test_tabs { BrowserTab, TestColor, wait }
 import /site/src/looks { tile_at }
+import /site/src/reefs { colony_of, return_to }
 import /site/src/rules/colony { Colony }
 import /site/src/rules/coral { Coral }
 import /site/src/rules/nursery { Slot, Spot }
+import /site/src/rules/sites
 import /site/src/rules/tile { Shape, Tile }
+import /site/src/rules/visit { Reef }
 import /site/src/screen { color_at, open_still_game, pick, toss }
 
 // What should be tied to the slot at `x` and `depth`.
@@ -93,4 +96,34 @@ test "a colony rises with each summer, and one in the wrong place turns pale" wi
 
   // The scroll coral is far too shallow.
   expect strength_of(color_at(tab, 4.4, 3.65)) < fresh / 2
+}
+
+test "a colony that stayed is drawn at its size from the start, and grows on from there"
+    with test_tabs {
+  set_time_limit(120s)
+  tab = open_still_game()
+  jetty = sites.all[1]
+  brain = colony_of(7, 25, place: jetty)
+  return_to(
+    tab,
+    Reef { visit: 1, frames: [brain, none, none, none, none, none, none], sand: [] },
+    place: jetty,
+  )
+  expect tile_at(tab, 3.2, 3.8, size: 1.25) == (some(Coral.brain), some(Shape.slab))
+  expect has_crown_at(tab, 1.25)
+
+  // It gains 10 cm a summer, which is drawn as 30 cm at first, and as 14 once it's past 50 cm.
+  tab.click("Grow now")
+  for (summer, size) in [(0, 1.25), (2, 1.85), (5, 2.35)] {
+    tab.type("Summer", "{summer}")
+    wait(500ms)
+    expect has_crown_at(tab, size)
+  }
+}
+
+// Whether the brain coral in the jetty's first slot is drawn this large.
+fn has_crown_at(tab: BrowserTab, size: F64) -> Bool {
+  crown = 3.8 - 0.04 - 0.66 * size
+  (below, above) = (color_at(tab, 3.2, crown + 0.05), color_at(tab, 3.2, crown - 0.05))
+  below.r > below.b and above.r < above.b
 }

@@ -32,7 +32,7 @@ pub fn draw_dive(pen: Pen, dive: Dive, aim: Aim, tile: Tile?, foreseen: [Pose], 
   if tile is not none { guides.draw_knob_stem(pen, aim) }
   boat.draw(pen, aim, tile, dive.swing_left(), seconds)
   draw_surface(pen, bounds, dive.site, seconds)
-  colonies.draw(pen, dive, plots_of(dive.nursery, dive.site.crate), 0.0, seconds)
+  colonies.draw(pen, plots_of(dive.nursery, dive.site.crate), 0.0, seconds)
   divers.draw(pen, dive, seconds)
   guides.draw_foreseen(pen, dive.site, foreseen)
   flights.draw(pen, dive)
@@ -46,7 +46,7 @@ pub fn draw_reef(pen: Pen, dive: Dive, years: F64, seconds: F64, is_touring: Boo
   offspring.draw(pen, dive.site, plots, :back, years, seconds)
   draw_ground(pen, bounds, dive.site, seconds)
   draw_surface(pen, bounds, dive.site, seconds)
-  colonies.draw(pen, dive, plots, years, seconds)
+  colonies.draw(pen, plots, years, seconds)
   offspring.draw(pen, dive.site, plots, :front, years, seconds)
   wildlife.draw(pen, bounds, plots, years, seconds)
   if is_touring { tour.dim_for_winter(pen, bounds, years) }
