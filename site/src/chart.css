@@ -117,4 +117,5 @@ ul { margin: 0; padding: 0; list-style: none }
     line-height: 0.85;
   }
   .currents li { right: calc(50% - 50cqw + 0.1em); gap: 0; padding-inline: 0.1em 0.3em }
+  .currents .still { padding-inline: 0.5em }
 }

@@ -62,12 +62,20 @@ view Ruler() {
 view Currents() {
   <ul class="currents" aria-label="Currents, from the top down">
     for number, layer in game.place.currents key number {
-      is_leftward = layer.speed < 0.0
-      <li style.top="{percent_down(game.place.middle_of_layer(number))}%">
-        <Icon name={if is_leftward { icons.chevrons_left } else { icons.chevrons_right }}/>
+      (is_leftward, is_still) = (layer.speed < 0.0, layer.speed == 0.0)
+      <li class.still={is_still} style.top="{percent_down(game.place.middle_of_layer(number))}%">
+        if not is_still {
+          <Icon name={if is_leftward { icons.chevrons_left } else { icons.chevrons_right }}/>
+        }
         "{(layer.speed.abs() * 100.0).to_fixed(0)} " <span class="unit">"cm/s"</span>
         <span class="sr-only">
-          if is_leftward { " to the left" } else { " to the right" }
+          if is_still {
+            " and still"
+          } else if is_leftward {
+            " to the left"
+          } else {
+            " to the right"
+          }
         </span>
       </li>
     }

@@ -1,4 +1,5 @@
 import test_tabs { BrowserTab, css, role, wait }
+import ./reefs { begin_visit }
 import ./rules/flight
 import ./rules/sites
 import ./screen { color_at, open_game, pick, toss }
@@ -89,6 +90,20 @@ test "each current's label points the way that it flows" {
   (upper, lower) =
     (icon_in(tab, ".currents li:first-child"), icon_in(tab, ".currents li:last-child"))
   expect [upper, lower].map(path => path?.cut('l').1?.starts_with("-")) == [false, true]
+}
+
+test "at the jetty's ebb the top layer shows 0 with no arrow, and visit 4 is as usual" {
+  tab = open_game()
+  begin_visit(tab, 3, place: sites.all[1])
+  expect tab.texts(css(".currents li"))
+    == ["0 cm/s and still", "50 cm/s to the left", "5 cm/s to the left"]
+  expect [1, 2, 3].map(layer => tab.count(css(".currents li:nth-child({layer}) svg"))) == [0, 1, 1]
+  expect icon_in(tab, ".currents li:last-child")?.cut('l').1?.starts_with("-") == true
+
+  begin_visit(tab, 4, place: sites.all[1])
+  expect tab.texts(css(".currents li"))
+    == ["20 cm/s to the right", "30 cm/s to the left", "15 cm/s to the right"]
+  expect tab.texts(css(".visit")) == ["Visit 4, usual currents"]
 }
 
 // The depth in the picture at which each of these labels is centered.

@@ -1,4 +1,5 @@
 import test_tabs { BrowserTab, TestColor, css, wait }
+import ./reefs { begin_visit }
 import ./rules/flight { path_of }
 import ./rules/tile { Shape }
 import ./screen { color_at, open_still_game, pick, take_aim }
@@ -68,6 +69,23 @@ test "a tile comes to rest on the ring that was shown for it" {
   // It has landed between the frames, and a wing is a pale green.
   end = path[path.size - 1].position
   expect tab.texts(css(".crate small"))[4] == "Lost"
+  expect color_at(tab, end.x, end.y) == TestColor { r: 217, g: 255, b: 244, a: 255 }
+}
+
+test "the dots, the ring and the tile itself all drift with the tide" {
+  set_time_limit(120s)
+  tab = open_still_game()
+  begin_visit(tab, 2)
+  take_aim(tab, "5", "2", angle: "10", spin: "-1")
+  wait(500ms)
+  throw = Aim { boat_x: 2.0, angle: 10, spin: -1 }
+  (path, usual) =
+    (path_of(sites.lagoon.at_tide(:flood), :wing, throw), path_of(sites.lagoon, :wing, throw))
+  expect has_dot_below(tab, path, 3.0) and has_ring_at_end(tab, path)
+  expect not has_dot_below(tab, usual, 3.0) and not has_ring_at_end(tab, usual)
+  tab.click("Toss")
+  wait(12s)
+  end = path[path.size - 1].position
   expect color_at(tab, end.x, end.y) == TestColor { r: 217, g: 255, b: 244, a: 255 }
 }
 

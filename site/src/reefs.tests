@@ -84,3 +84,8 @@ pub fn busy_reef(place: Site, sizes: [Int?], on_sand: Size) -> Reef {
     sand: List.filled_by(on_sand, i => colony_of(1 + i % tiles, 50 + 5 * (i % 4), place: place)),
   }
 }
+
+// Starts this visit on bare frames.
+pub fn begin_visit(tab: BrowserTab, number: Int, place: Site = lagoon) {
+  return_to(tab, Reef { ..busy_reef(place, [none], 0), visit: number - 1 }, place: place)
+}

@@ -1,5 +1,6 @@
 import test_tabs { BrowserTab, TestColor, css, wait }
 import ./looks { tile_at }
+import ./reefs { begin_visit }
 import ./screen { color_at, open_game, open_still_game, pick, take_aim, toss }
 import ./rules/coral { Coral }
 import ./rules/flight { Aim, path_of }
@@ -61,6 +62,20 @@ test "the arrowheads point the way that each layer flows" {
   // There are tips at x = 10 in both layers, and the arms trail behind them.
   expect is_lighter(color_at(tab, 9.9, 1.4), color_at(tab, 10.1, 1.4))
   expect is_lighter(color_at(tab, 10.1, 4.15), color_at(tab, 9.9, 4.15))
+}
+
+test "the arrowheads follow the tide, and a still layer has none" {
+  tab = open_still_game()
+  begin_visit(tab, 2)
+  expect is_lighter(color_at(tab, 9.9, 4.15), color_at(tab, 10.1, 4.15))
+
+  // At the jetty, the top layer's arrowheads would be 1.25 m deep.
+  for (visit, has_arrow) in [(3, false), (4, true)] {
+    begin_visit(tab, visit, place: sites.all[1])
+    water = color_at(tab, 12.5, 1.0)
+    marks = [(12.4, 1.15), (12.5, 1.25), (12.6, 1.15)].map(((x, depth)) => color_at(tab, x, depth))
+    expect marks.any(mark => is_lighter(mark, water)) == has_arrow
+  }
 }
 
 test "murky water hides where a tile will land, but it's seen there afterward" {

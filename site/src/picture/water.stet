@@ -60,7 +60,7 @@ pub fn draw_specks(pen: Pen, bounds: Bounds, place: Site, seconds: F64) {
   stroke(pen, 0.035, "rgb(230 255 255 / 0.3)")
 }
 
-// A faint line divides the layers, and arrowheads drift along the middle of each.
+// A faint line divides the layers, and arrowheads drift along each one that moves.
 pub fn draw_layers(pen: Pen, bounds: Bounds, place: Site, seconds: F64) {
   for number, layer in place.currents {
     if number > 0 {
@@ -68,6 +68,7 @@ pub fn draw_layers(pen: Pen, bounds: Bounds, place: Site, seconds: F64) {
       stroke(pen, 0.025, "rgb(230 255 255 / 0.2)")
     }
 
+    if layer.speed == 0.0 { continue }
     y = place.middle_of_layer(number)
     back = -0.14 * layer.speed.sign()
     var x = bounds.left - 2.5 + (layer.speed * seconds).floor_mod(2.5)

@@ -1,4 +1,5 @@
 import test_tabs { BrowserTab, wait }
+import /site/src/reefs { begin_visit }
 import /site/src/rules/sites
 import /site/src/screen { color_at, open_game }
 
@@ -36,5 +37,22 @@ test "the specks drift with the water: right from 1 to 2 m deep, and left from 4
       expect seen_at(tab, starts, speed * seconds) == starts.size
       expect seen_at(tab, starts, -speed * seconds) < starts.size / 2
     }
+  }
+}
+
+test "at ebb, the lagoon's specks drift 5 cm/s to the right near the top, and 35 to the left below" {
+  set_time_limit(120s)
+  tab = open_game()
+  begin_visit(tab, 3)
+
+  // From its mooring, the dots would cross one of the specks.
+  tab.type("Boat", "18")
+  wait(750ms)
+
+  // The page has been open for two seconds.
+  (upper, lower) = (starts_between(sites.lagoon, 1.0, 2.0), starts_between(sites.lagoon, 4.0, 6.0))
+  for (starts, speed, usual_speed) in [(upper, 0.05, 0.25), (lower, -0.35, -0.15)] {
+    expect seen_at(tab, starts, speed * 2.0) == starts.size
+    expect seen_at(tab, starts, usual_speed * 2.0) < starts.size
   }
 }
