@@ -57,6 +57,7 @@ footer {
   text-align: center;
 }
 .tag { border-radius: 2px; background: white; color: #082236; text-align: center }
+.plinth { height: 0.6rem; border-radius: 50%; background: #fffaf0; box-shadow: 0 3px #9fb4b8 }
 .dome { height: 1rem; border: 1.5px dashed #c8fff5; border-bottom: 0; border-radius: 1rem 1rem 0 0 }
 
 @media (orientation: portrait) {

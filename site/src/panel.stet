@@ -58,6 +58,9 @@ view Legend() {
     if game.visit.stayed.any(colony => colony is not none) {
       <li><span class="tag" aria-hidden="true">"cm"</span> "The size of a colony that stayed."</li>
     }
+    if not game.visit.sand.is_empty() {
+      <li><span class="plinth"></span> "A colony that was planted out stands on this."</li>
+    }
     <li><span class="dome"></span> "A diver fetches whatever lands in here."</li>
   </ul>
 }

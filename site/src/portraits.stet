@@ -1,5 +1,6 @@
 // Small pictures of tiles, corals and sites.
 import browser
+import json
 import ./picture/corals { Look }
 import ./picture/scene
 import ./picture/tiles
@@ -8,6 +9,7 @@ import ./rules/flight { Pose }
 import ./rules/site { Site }
 import ./rules/tile { Tile }
 import ./rules/vector { Vector }
+import ./rules/visit { Reef }
 
 const pixels = 160
 
@@ -54,11 +56,12 @@ pub view CoralPortrait(coral: Coral) {
   ></canvas>
 }
 
-pub view SitePortrait(place: Site) {
+pub view SitePortrait(place: Site, reef: Reef?) {
   <canvas
+    key={reef.map(kept => json.encode(kept)) else ""}
     width="480"
     height="300"
     aria-hidden="true"
-    on.mount={if element.get_context("2d") is some(pen) { scene.draw_site(pen, place) }}
+    on.mount={if element.get_context("2d") is some(pen) { scene.draw_site(pen, place, reef) }}
   ></canvas>
 }

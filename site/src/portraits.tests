@@ -1,5 +1,7 @@
 import test_tabs { BrowserTab, TestColor, css, wait }
 import ./looks { coral_seen, shape_seen }
+import ./reefs { first_reef, store_reef }
+import ./rules/site { position_of }
 import ./rules/sites
 import ./rules/tile { Shape }
 import ./screen { open_game, pick }
@@ -64,4 +66,28 @@ test "the guide pictures each coral in its own color, and with its own outline" 
     expect tab.texts(css(".corals h3"))[number] == coral.label and coral_in(tab, portrait) == coral
     expect places.map(((right, down)) => color_in(tab, portrait, 1.5, right, down).a > 0) == outline
   }
+}
+
+// The color of the lagoon's picture in Sites, which is 22.08 m wide, at a place in the sea.
+fn color_in_lagoon(tab: BrowserTab, x: F64, depth: F64) -> TestColor {
+  portrait = css(".site:first-child canvas")
+  scale = tab.bounding_box(portrait).width / 22.08
+  tab.color_at(portrait, (x + 1.04) * scale, (depth + 2.9) * scale)
+}
+
+fn corals_in_lagoon(tab: BrowserTab) -> List<Coral?> {
+  sites.lagoon.empty_nursery().slots.map(slot => {
+    foot = position_of(slot.spot)
+    coral_seen(1.7, (right, down) => color_in_lagoon(tab, foot.x + right, foot.y + down))
+  })
+}
+
+test "Sites pictures the kept reef, and follows it when another tab's takes its place" {
+  tab = open_game()
+  tab.click("Sites")
+  expect corals_in_lagoon(tab) == [none, none, none, none, none]
+  store_reef(tab, first_reef)
+  expect corals_in_lagoon(tab) == [:tabletop, :staghorn, none, none, :fan]
+  store_reef(tab, Reef { ..first_reef, visit: 2, frames: first_reef.frames.reversed() })
+  expect corals_in_lagoon(tab) == [:fan, none, none, :staghorn, :tabletop]
 }

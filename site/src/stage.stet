@@ -23,9 +23,18 @@ fn animate(canvas: HTMLCanvasElement) {
     seconds = if is_calm { 0.0 } else { now / 1000.0 }
     camera.match_screen(canvas)
     if closing.years is some(years) {
-      scene.draw_reef(pen, game.dive, years, seconds, closing.is_playing and not is_calm)
+      scene.draw_reef(
+        pen,
+        game.dive,
+        game.visit.sand,
+        years,
+        seconds,
+        closing.is_playing and not is_calm,
+      )
     } else {
-      scene.draw_dive(pen, game.dive, game.aim, game.tile_in_hand, game.foreseen, seconds)
+      scene.draw_dive(
+        pen, game.dive, game.visit.sand, game.aim, game.tile_in_hand, game.foreseen, seconds,
+      )
     }
   }
 }

@@ -72,7 +72,7 @@ view SiteCard(number: Int, on.leave) {
         on.leave()
       }
     >
-      <SitePortrait place={@place}/>
+      <SitePortrait place={@place} reef={@kept}/>
       <strong>{@place.name}</strong>
       <Stars count={stars_for(best else 0, slots)}/>
       <small>

@@ -1,9 +1,11 @@
 // Puts the whole picture together, from the back to the front.
+import /site/src/rules/colony { Colony }
 import /site/src/rules/dive { Dive }
 import /site/src/rules/flight { Aim, Pose }
-import /site/src/rules/reef { plots_of }
+import /site/src/rules/reef { Plot, plots_of }
 import /site/src/rules/site { Site }
 import /site/src/rules/tile { Tile }
+import /site/src/rules/visit { Reef }
 import ./boat
 import ./brush { Pen }
 import ./camera { Bounds }
@@ -13,6 +15,7 @@ import ./divers
 import ./flights
 import ./frames
 import ./guides
+import ./outplants
 import ./seabed
 import ./sky
 import ./water
@@ -20,13 +23,21 @@ import ./wildlife
 import ./tour
 import ./offspring
 
-pub fn draw_dive(pen: Pen, dive: Dive, aim: Aim, tile: Tile?, foreseen: [Pose], seconds: F64) {
+pub fn draw_dive(
+  pen: Pen,
+  dive: Dive,
+  sand: [Colony],
+  aim: Aim,
+  tile: Tile?,
+  foreseen: [Pose],
+  seconds: F64,
+) {
   bounds = camera.frame_site(pen)
   draw_backdrop(pen, bounds, dive.site, seconds)
   water.draw_layers(pen, bounds, dive.site, seconds)
   if tile is some(held) { guides.draw_preferred_depths(pen, bounds, held.coral) }
   frames.draw_reach(pen, dive.nursery)
-  draw_ground(pen, bounds, dive.site, seconds)
+  draw_ground(pen, bounds, dive.site, sand, seconds)
 
   guides.draw_lane(pen, dive.site, seconds)
   if tile is not none { guides.draw_knob_stem(pen, aim) }
@@ -38,13 +49,13 @@ pub fn draw_dive(pen: Pen, dive: Dive, aim: Aim, tile: Tile?, foreseen: [Pose], 
   flights.draw(pen, dive)
 }
 
-pub fn draw_reef(pen: Pen, dive: Dive, years: F64, seconds: F64, is_touring: Bool) {
+pub fn draw_reef(pen: Pen, dive: Dive, sand: [Colony], years: F64, seconds: F64, is_touring: Bool) {
   plots = plots_of(dive.nursery, dive.site.crate)
   bounds = camera.frame_site(pen)
   if is_touring { tour.move_camera(pen, bounds, dive.site, plots, years) }
   draw_backdrop(pen, bounds, dive.site, seconds)
   offspring.draw(pen, dive.site, plots, :back, years, seconds)
-  draw_ground(pen, bounds, dive.site, seconds)
+  draw_ground(pen, bounds, dive.site, sand, seconds)
   draw_surface(pen, bounds, dive.site, seconds)
   colonies.draw(pen, plots, years, seconds)
   offspring.draw(pen, dive.site, plots, :front, years, seconds)
@@ -52,12 +63,16 @@ pub fn draw_reef(pen: Pen, dive: Dive, years: F64, seconds: F64, is_touring: Boo
   if is_touring { tour.dim_for_winter(pen, bounds, years) }
 }
 
-// The site alone, before anyone has come.
-pub fn draw_site(pen: Pen, place: Site) {
+// The site with nobody there, and its reef if it has one.
+pub fn draw_site(pen: Pen, place: Site, reef: Reef?) {
   bounds = camera.frame_site(pen)
   draw_backdrop(pen, bounds, place, 0.0)
-  draw_ground(pen, bounds, place, 0.0)
+  draw_ground(pen, bounds, place, reef?.sand else [], 0.0)
   draw_surface(pen, bounds, place, 0.0)
+  kept = reef else return
+  slots = place.empty_nursery().slots
+  plots = List.filled_by(slots.size, i => Plot { slot: slots[i], colony: kept.frames[i] })
+  colonies.draw(pen, plots, 0.0, 0.0)
 }
 
 fn draw_backdrop(pen: Pen, bounds: Bounds, place: Site, seconds: F64) {
@@ -67,10 +82,11 @@ fn draw_backdrop(pen: Pen, bounds: Bounds, place: Site, seconds: F64) {
   water.draw_specks(pen, bounds, place, seconds)
 }
 
-fn draw_ground(pen: Pen, bounds: Bounds, place: Site, seconds: F64) {
+fn draw_ground(pen: Pen, bounds: Bounds, place: Site, sand: [Colony], seconds: F64) {
   seabed.draw(pen, bounds, place, seconds)
   frames.draw(pen, place)
   canopies.draw_shadows(pen, bounds, place, seconds)
+  outplants.draw(pen, place, sand, seconds)
 }
 
 fn draw_surface(pen: Pen, bounds: Bounds, place: Site, seconds: F64) {
