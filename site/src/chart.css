@@ -12,7 +12,7 @@ ul { margin: 0; padding: 0; list-style: none }
   translate: 0 -50%;
   padding: 0.2em 0.5em;
   border-radius: 1em;
-  background: rgb(8 34 54 / 0.5);
+  background: rgb(8 34 54 / 0.65);
 }
 
 /* The ruler and the currents keep to the edges of the stage, which may be wider than the chart. */
@@ -61,7 +61,7 @@ ul { margin: 0; padding: 0; list-style: none }
   translate: -50% -50%;
   border: 1.5px dashed rgb(255 255 255 / 0.75);
   border-radius: 50%;
-  background: rgb(8 34 54 / 0.45);
+  background: rgb(8 34 54 / 0.65);
   font-weight: 700;
   font-size: 1.1em;
   cursor: help;

@@ -56,6 +56,9 @@ footer {
   line-height: 1.9rem;
   text-align: center;
 }
+.band, .murk { height: 1.4rem; border-radius: 3px }
+.band { background: linear-gradient(#1a97b8 22%, #58cbd2 22% 78%, #1a97b8 78%) }
+.murk { background: linear-gradient(#1a97b8 30%, #42684d 30%) }
 .tag { border-radius: 2px; background: white; color: #082236; text-align: center }
 .plinth { height: 0.6rem; border-radius: 50%; background: #fffaf0; box-shadow: 0 3px #9fb4b8 }
 .dome { height: 1rem; border: 1.5px dashed #c8fff5; border-bottom: 0; border-radius: 1rem 1rem 0 0 }

@@ -55,6 +55,13 @@ view Legend() {
       <span class="gold" aria-hidden="true">{best_total(1)}</span>
       "Centimeters that this coral would grow in a slot. Gold is the best."
     </li>
+    <li><span class="band"></span> "The bright band marks the depths it likes."</li>
+    if game.place.is_murky() {
+      <li>
+        <span class="murk"></span>
+        "The dots stop at the murk, {game.place.sight.to_fixed(1)} m down."
+      </li>
+    }
     if game.visit.stayed.any(colony => colony is not none) {
       <li><span class="tag" aria-hidden="true">"cm"</span> "The size of a colony that stayed."</li>
     }

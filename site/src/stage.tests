@@ -56,6 +56,42 @@ test "the band of light covers just the depths that the coral in hand prefers" {
   expect [3, 4].all(i => is_lighter(tabletop[i], staghorn[i]))
 }
 
+test "at the channel, a staghorn's band is plain from 2 to 4 m, even where it's in the murk" {
+  tab = open_still_game()
+  pick(tab, "Harbor Channel")
+  wait(500ms)
+  depths = [1.9, 2.1, 3.0, 3.9, 4.1]
+  staghorn = depths.map(depth => color_at(tab, 8.3, depth))
+  tab.click("Tile 7: Scroll coral on a slab")
+  wait(500ms)
+  gains = List.filled_by(5, i => staghorn[i].r - color_at(tab, 8.3, depths[i]).r)
+  expect gains[0] == 0 and gains[1..4].all(gain => gain > 40) and gains[4] == 0
+  expect tab.has_text(css(".legend"), "The bright band marks the depths it likes.")
+}
+
+// Clear water is blue, and murk is green.
+fn is_murk(color: TestColor) -> Bool { color.b < color.g and color.r < 160 }
+
+test "at each site the water turns murky where the dots stop, and the frames show through it" {
+  tab = open_still_game()
+  (number, sight, x) = each((1, 6.0, 7.9), (2, 4.8, 1.5), (3, 4.2, 12.5), (4, 3.4, 8.3))
+  place = sites.all[number]
+  pick(tab, place.name)
+  wait(500ms)
+  expect color_at(tab, x, sight - 0.1).b > color_at(tab, x, sight + 0.25).b + 60
+  expect [0.3, 0.8, 1.3].all(below => is_murk(color_at(tab, x, sight + below)))
+  expect tab.has_text(css(".legend"), "The dots stop at the murk, {sight.to_fixed(1)} m down.")
+  for frame in place.frames {
+    bar = place.floor_at(frame.x) - 0.68
+    expect color_at(tab, frame.x + 0.3, bar).r > color_at(tab, frame.x + 0.3, bar - 0.2).r + 30
+  }
+}
+
+test "the lagoon is clear to the bottom" {
+  tab = open_still_game()
+  expect is_water(color_at(tab, 19.5, 8.6)) and not tab.has_text(css(".legend"), "murk")
+}
+
 test "the arrowheads point the way that each layer flows" {
   tab = open_still_game()
 

@@ -21,7 +21,8 @@ pub fn draw(pen: Pen, place: Site) {
 
     stroke(pen, 0.045, shadowed_steel)
     legs = [(left - 0.12, floor + 0.05), (left, top), (right, top), (right + 0.12, floor + 0.05)]
-    line(pen, legs, 0.075, steel)
+    line(pen, legs, 0.13, "rgb(8 34 54 / 0.4)")
+    stroke(pen, 0.075, steel)
   }
 }
 
@@ -32,10 +33,10 @@ pub fn draw_reach(pen: Pen, nursery: Nursery) {
     foot = position_of(station.foot)
     pen.begin_path()
     pen.arc(foot.x, foot.y, F64(station.reach) / 100.0, 0, tau)
-    pen.fill_style = "rgb(200 255 245 / 0.09)"
+    pen.fill_style = "rgb(200 255 245 / 0.14)"
     pen.fill()
     pen.set_line_dash([0.14, 0.14])
-    stroke(pen, 0.03, "rgb(200 255 245 / 0.55)")
+    stroke(pen, 0.035, "rgb(225 255 250 / 0.8)")
     pen.set_line_dash([])
   }
 }

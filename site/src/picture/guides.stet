@@ -13,21 +13,25 @@ const dot_spacing = 0.22
 // A band of light across the depths that the coral prefers.
 pub fn draw_preferred_depths(pen: Pen, bounds: Bounds, coral: Coral) {
   (from, to) = (F64(coral.from_meters), F64(coral.to_meters))
-  pen.fill_style = "rgb(255 240 170 / 0.09)"
+
+  // Yellow paint over blue would look like murk, so the band's light is added to the water's.
+  pen.global_composite_operation = :lighter
+  pen.fill_style = "rgb(62 52 26)"
   pen.fill_rect(bounds.left, from, bounds.width(), to - from)
-  for depth in [from, to] {
-    line(pen, [(bounds.left, depth), (bounds.right, depth)], 0.025, "rgb(255 225 140 / 0.55)")
-  }
+  pen.global_composite_operation = :source_over
 }
 
-// The dots fade out where the water gets too murky. A path that's seen to its end gets a ring.
+// The dots dim as they near the murk. A path that's seen to its end gets a ring.
 pub fn draw_foreseen(pen: Pen, place: Site, path: [Pose]) {
   end = path.last()?.position else return
   var last_dot = path[0].position
   for pose in path {
     if (pose.position - last_dot).length() < dot_spacing { continue }
     last_dot = pose.position
-    pen.global_alpha = 1.0 - 0.8 * ease(last_dot.y, place.sight - 1.2, place.sight)
+    pen.global_alpha = 1.0 - 0.4 * ease(last_dot.y, place.sight - 1.2, place.sight)
+
+    // A dark rim shows each dot against the band.
+    if last_dot.y >= 0.0 { dot(pen, last_dot.x, last_dot.y, 0.08, "rgb(8 34 54 / 0.5)") }
     dot(pen, last_dot.x, last_dot.y, 0.05, if last_dot.y < 0.0 { "#d9533c" } else { "#fffbe8" })
   }
 

@@ -79,6 +79,7 @@ fn draw_backdrop(pen: Pen, bounds: Bounds, place: Site, seconds: F64) {
   sky.draw(pen, bounds, place.weather, seconds)
   water.draw(pen, bounds, place.weather, seconds)
   seabed.draw_distance(pen, bounds, place)
+  if place.is_murky() { water.draw_murk(pen, bounds, place, seconds) }
   water.draw_specks(pen, bounds, place, seconds)
 }
 

@@ -2,7 +2,7 @@
 import browser
 import /site/src/rules/site { Site, Weather }
 import ./weather { water_colors }
-import ./brush { Pen, fade, fill_below, line, scatter, stroke, trace_across }
+import ./brush { Pen, fade, fill_below, line, oval, scatter, stroke, trace_across }
 import ./camera { Bounds }
 
 // The height of the waves, which are only for show.
@@ -42,6 +42,29 @@ fn draw_sunbeams(pen: Pen, bounds: Bounds, seconds: F64) {
   }
 
   pen.global_alpha = 1
+}
+
+// Silt fills the water from where sight ends, with a billowing top and clouds that drift in it.
+pub fn draw_murk(pen: Pen, bounds: Bounds, place: Site, seconds: F64) {
+  top = place.sight
+  pen.fill_style = fade(pen, top, top + 5.0, ["rgb(74 96 58 / 0.6)", "rgb(44 72 56 / 0.6)"])
+  for billow in 0..2 {
+    below = F64(billow)
+    trace_across(pen, bounds, x => {
+      top + 0.16 * below + 0.05 * (x * (2.2 + below) - seconds * 0.3).sin()
+    })
+
+    fill_below(pen, bounds)
+  }
+
+  for cloud in 0..40 {
+    depth = top + 0.5 + 5.0 * scatter(cloud, 81)
+    span = bounds.width() + 4.0
+    travelled = scatter(cloud, 82) * span + place.current_at(depth) * seconds
+    x = bounds.left - 2.0 + travelled.floor_mod(span)
+    size = 0.5 + 0.5 * scatter(cloud, 83)
+    oval(pen, x, depth, 1.6 * size, 0.35 * size, "rgb(180 190 130 / 0.08)")
+  }
 }
 
 // Each speck moves at the true speed of the water around it.

@@ -63,6 +63,9 @@ pub fn Site.floor_at(self, x: F64) -> F64 {
   depth
 }
 
+// Whether sight ends before the seabed does, anywhere.
+pub fn Site.is_murky(self) -> Bool { @seabed.any(point => point.y > @sight) }
+
 pub fn Site.current_at(self, depth: F64) -> F64 {
   var speed = @currents[0].speed
   for layer in @currents[1..] {
