@@ -43,8 +43,17 @@
   font-weight: 500;
 }
 
-/* The main button stays in view when the panel has to scroll. */
-button.large { position: sticky; bottom: 0; flex: none; min-height: 2.75rem; font-size: 1.1rem }
+/* The main button stays in view when the panel has to scroll. Its shadow masks its corners. */
+button.large {
+  position: sticky;
+  bottom: 0;
+  flex: none;
+  min-height: 2.75rem;
+  box-shadow: 0 0 0 0.3rem var(--background);
+  font-size: 1.1rem;
+}
+
+button.large:focus-visible { outline: 2px solid var(--background); outline-offset: -5px }
 
 .wide-dialog { width: min(50rem, 100vw - 2rem); max-width: none }
 .wide-dialog > header { display: flex; align-items: center; justify-content: space-between }

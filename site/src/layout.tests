@@ -80,12 +80,19 @@ fn depths_by_slot(tab: BrowserTab, depths: [(Text, BoundingBox)]) -> List<Text> 
   })
 }
 
+fn shows_beneath(button: BoundingBox, sliders: [BoundingBox], panel: BoundingBox) -> Bool {
+  y = button.y + button.height
+  strip = BoundingBox { ..panel, y, height: panel.y + panel.height - y }
+  strip.height > 0.02 and sliders.any(slider => slider.overlaps(strip))
+}
+
 // Names what a player couldn't see or read in a window of this size.
 fn faults_at(tab: BrowserTab, place: Site, width: Int, height: Int) -> List<Text> {
   tab.resize(width, height)
   window = BoundingBox { x: 0.0, y: 0.0, width: F64(width), height: F64(height) }
   (stage, news) = (tab.bounding_box(css(".stage")), tab.bounding_box(css(".news")))
   (panel, button) = (tab.bounding_box(css(".panel")), tab.bounding_box("Toss"))
+  sliders = tab.bounding_boxes(css(".slider"))
   depths = depths_in_view(tab)
   true_depths = place.empty_nursery().slots
     .map(slot => { "{slot.spot.depth / 100}.{slot.spot.depth % 100 / 10} m" })
@@ -103,6 +110,7 @@ fn faults_at(tab: BrowserTab, place: Site, width: Int, height: Int) -> List<Text
     ("the news covers a label", not labels.any(label => label.overlaps(news))),
     ("the sea or its news is out of view", is_inside(stage, window) and is_inside(news, window)),
     ("Toss is out of view", is_inside(button, panel) and is_inside(panel, window)),
+    ("a slider shows beneath Toss", not shows_beneath(button, sliders, panel)),
     ("the panel covers the sea", not panel.overlaps(stage)),
     ("the panel is too narrow", not tab.overflows_horizontally(css(".panel"))),
   ]
@@ -171,6 +179,29 @@ test "the sea and Toss stay in view when the panel is scrolled to its end" {
     wait(500ms)
     expect is_inside(tab.bounding_box("Grow now"), tab.bounding_box(css(".panel")))
     expect faults_at(tab, sites.lagoon, width, height) == []
+  }
+}
+
+test "no slider shows beneath Toss as the panel scrolls, or hides behind it when it has the focus" {
+  set_time_limit(120s)
+  tab = open_game(has_touch: each(true, false))
+  channel = sites.all[4]
+  return_to(tab, busy_reef(channel, [45, none, 20], 30), place: channel)
+  for (width, height) in [(320, 568), (568, 320)] {
+    for _ in 0..8 {
+      expect faults_at(tab, channel, width, height) == []
+      tab.scroll_by(css(".panel"), 0.0, 17.0)
+      wait(250ms)
+    }
+
+    tab.focus("Tile 10: Sea fan on a slat")
+    for slider in ["Boat", "Angle", "Spin"] {
+      tab.press("tab")
+      expect tab.is_focused(slider)
+        and not tab.bounding_box(slider).overlaps(tab.bounding_box("Toss"))
+    }
+
+    tab.focus("Tile 1: Staghorn on a slab")
   }
 }
 

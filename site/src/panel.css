@@ -1,8 +1,11 @@
+/* The room below is a margin, since whatever scrolls behind Toss would show in any padding. */
 .panel {
   display: flex;
   flex-direction: column;
   gap: 0.75rem;
-  padding: 0 1rem 1rem;
+  margin-bottom: 0.75rem;
+  padding: 0 1rem;
+  scroll-padding-bottom: 3.5rem;
   overflow-y: auto;
 }
 
@@ -28,6 +31,7 @@ footer {
   min-height: 2rem;
   flex: none;
   margin-top: auto;
+  padding-bottom: 0.25rem;
 }
 
 .tally { margin-right: auto; color: var(--muted-foreground) }
@@ -64,7 +68,7 @@ footer {
 .dome { height: 1rem; border: 1.5px dashed #c8fff5; border-bottom: 0; border-radius: 1rem 1rem 0 0 }
 
 @media (orientation: portrait) {
-  .panel { gap: 0.5rem; padding-block: 0.5rem }
+  .panel { gap: 0.5rem; margin-bottom: 0.5rem; padding-top: 0.5rem }
   h2 { font-size: 1.1rem }
 }
 
@@ -73,6 +77,6 @@ footer {
 }
 
 @media (max-height: 30rem) {
-  .panel { gap: 0.35rem; padding-bottom: 0.35rem }
+  .panel { gap: 0.35rem; margin-bottom: 0.35rem }
   h2 { font-size: 1rem }
 }
