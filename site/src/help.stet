@@ -4,7 +4,9 @@ import widgets/shortcuts
 import ./crate { Likes }
 import ./keys
 import ./portraits { CoralPortrait }
+import ./rules/colony { planting_out_size }
 import ./rules/coral { Coral, best_growth, least_growth, loss_per_light_step, loss_per_meter }
+import ./rules/tide { Tide }
 
 pub view Help(on.close) {
   <dialog.Dialog class="wide-dialog" aria-label="How to play" on.close={on.close()}>
@@ -16,12 +18,13 @@ pub view Help(on.close) {
       <li>
         <strong>"Aim. "</strong>
         "Pick a tile from the crate. Drag the sea to move the boat, drag the knob to set the "
-        "angle, and add some spin. The dots show the tile’s true path, as far down as you can see."
+        "angle, and add some spin. The dots show the tile’s true path, down to where the water "
+        "turns murky. The bright band marks the depths that the coral likes."
       </li>
       <li>
         <strong>"Toss. "</strong>
         "Each diver takes the nearest tile that has landed inside the dashed circle, and ties "
-        "it to the empty slot that’s closest to where it lay. A slot holds one cutting, for good."
+        "it to the empty slot that’s closest to where it lay. A slot holds just one coral."
       </li>
       <li class="growth-rule">
         <strong>"Grow. "</strong>
@@ -29,6 +32,25 @@ pub view Help(on.close) {
         "{loss_per_meter} for each meter, or part of one, outside its range, and "
         "{loss_per_light_step} for each step between sun, dapple and shade. It always gains "
         "at least {least_growth}."
+      </li>
+      <li class="keeping-rule">
+        <strong>"Keep. "</strong>
+        "Each site keeps one reef in this browser: the one from the highest visit, then the "
+        "largest, then the earliest. A reef’s size is the sum of its colonies’ sizes."
+      </li>
+      <li class="return-rule">
+        <strong>"Return. "</strong>
+        "Choose Return, in Sites or after the summers, to visit the kept reef with a full crate. "
+        "Colonies of {planting_out_size} cm or more are planted out on white plinths on the sand, "
+        "and keep their size. Smaller ones stay in their slots, with a white tag, and grow on. "
+        "A visit’s score is the growth on the frames. Choosing a site itself starts visit 1, "
+        "and only that sets its best. Start over and Dive again replay the same visit."
+      </li>
+      <li class="tide-rule">
+        <strong>"Mind the tide. "</strong>
+        "Visit 2 is at flood, which adds {Tide.flood.push} cm/s toward the right to every current. "
+        "Visit 3 is at ebb, which adds {-Tide.ebb.push} toward the left. Visit 4 has the usual "
+        "currents, and so on round."
       </li>
     </ol>
     <ul class="corals" aria-label="Corals">
