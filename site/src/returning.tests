@@ -225,4 +225,7 @@ test "Return works by keyboard and by touch in the smallest windows" {
   }
 
   expect text_of(tab, ".visit") == "Visit 3, ebb tide"
+  expect tab.bounding_box(css("hgroup")).y >= tab.bounding_box(css(".panel")).y
+  tab.press("t")
+  expect tab.texts(css(".crate small"))[0] == "Sinking"
 }
