@@ -51,7 +51,10 @@ pub fn Reef.next_visit(self) -> Visit {
   claim result.sand.sum(colony => colony.size) + result.stayed.sum(size_of) == @size()
 
   var next = Visit { number: @visit + 1, sand: @sand }
-  for slot in @frames {
+  for done, slot in @frames {
+    invariant next.sand.sum(colony => colony.size) + next.stayed.sum(size_of)
+      == @sand.sum(colony => colony.size) + @frames[..done].sum(size_of)
+
     if slot is some(colony) and colony.size >= planting_out_size {
       next.sand.push(colony)
       next.stayed.push(none)
@@ -77,6 +80,9 @@ pub fn Visit.grow(self, plots: [Plot], summer: Summer) -> Reef {
       and size_of(result.frames[slot]) == size_of(plot.colony) + plot.growth_after(summer)
   }
 
+  claim result.frames.sum(size_of)
+    == plots.sum(plot => size_of(plot.colony)) + total_after(plots, summer)
+
   Reef { visit: @number, frames: plots.map(plot => plot.colony_after(summer)), sand: @sand }
 }
 
@@ -86,5 +92,16 @@ pub proof fn a_return_adds_its_score(reef: Reef, nursery: Nursery, crate: [Tile]
   require nursery.slots.map(slot => slot.stayed) == reef.next_visit().stayed
 
   spec plots = plots_of(nursery, crate)
-  claim reef.next_visit().grow(plots, 5).size() == reef.size() + total_after(plots, 5)
+  claim if reef.next_visit().grow(plots, 5) returns grown and grown.size() returns size {
+    size == reef.size() + total_after(plots, 5)
+  }
+
+  // No colony grows so large that its reef would be taken for a damaged one.
+  claim every plot in plots {
+    0 <= size_of(plot.colony) + plot.growth_after(5) < size_limit
+  }
+
+  spec next = reef.next_visit()
+  prove every slot, plot in plots { size_of(plot.colony) == size_of(next.stayed[slot]) }
+  prove plots.map(plot => size_of(plot.colony)) == next.stayed.map(size_of)
 }
