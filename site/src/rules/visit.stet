@@ -102,6 +102,5 @@ pub proof fn a_return_adds_its_score(reef: Reef, nursery: Nursery, crate: [Tile]
   }
 
   spec next = reef.next_visit()
-  prove every slot, plot in plots { size_of(plot.colony) == size_of(next.stayed[slot]) }
   prove plots.map(plot => size_of(plot.colony)) == next.stayed.map(size_of)
 }
