@@ -46,6 +46,7 @@
 /* The main button stays in view when the panel has to scroll. Its shadow masks its corners. */
 button.large {
   position: sticky;
+  top: 0;
   bottom: 0;
   flex: none;
   min-height: 2.75rem;

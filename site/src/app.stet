@@ -56,8 +56,8 @@ view Page() {
       </Tool>
     </header>
     <Stage is_covered={@overlay is not none or voyage.sail_to.running}/>
-    // Another visit's panel starts at its top, where the visit and the tide are named.
-    <Panel key={"{game.site_number} {game.visit.number}"}/>
+    // The panel starts at its top for another visit, and for the report.
+    <Panel key={"{game.site_number} {game.visit.number} {closing.is_showing}"}/>
     if @overlay == :sites { <SitePicker on.close={@overlay = none}/> }
     if @overlay == :help { <Help on.close={@overlay = none}/> }
     <dialog.ConfirmDialog/>

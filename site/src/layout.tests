@@ -182,6 +182,29 @@ test "the sea and Toss stay in view when the panel is scrolled to its end" {
   }
 }
 
+test "a return's long legend pushes neither Toss off a phone, nor Grow now off a laptop" {
+  set_time_limit(120s)
+  has_touch = each(true, false)
+  tab = open_game(has_touch: has_touch)
+  channel = sites.all[4]
+  tab.resize(1280, if has_touch { 800 } else { 760 })
+  return_to(tab, busy_reef(channel, [45, none, 20], 30), place: channel)
+  expect is_inside(tab.bounding_box("Grow now"), tab.bounding_box(css(".panel")))
+  for (width, height) in [(320, 568), (568, 320)] {
+    tab.resize(width, height)
+    tab.scroll_by(css(".panel"), 0.0, 2000.0)
+    wait(500ms)
+    expect faults_at(tab, channel, width, height) == []
+    expect is_inside(tab.bounding_box("Grow now"), tab.bounding_box(css(".panel")))
+  }
+
+  // The report starts at its top, however far the panel was scrolled.
+  tab.click("Grow now")
+  wait(500ms)
+  panel = tab.bounding_box(css(".panel"))
+  expect tab.bounding_boxes(css(".total, .reef")).all(box => is_inside(box, panel))
+}
+
 test "no slider shows beneath Toss as the panel scrolls, or hides behind it when it has the focus" {
   set_time_limit(120s)
   tab = open_game(has_touch: each(true, false))

@@ -5,9 +5,11 @@
   gap: 0.75rem;
   margin-bottom: 0.75rem;
   padding: 0 1rem;
-  scroll-padding-bottom: 3.5rem;
   overflow-y: auto;
 }
+
+/* A slider that gets the focus is scrolled clear of Toss. */
+.panel:has(:global(.sliders)) { scroll-padding-bottom: 3.5rem }
 
 h2 { margin: 0; font: 500 1.4rem / 1.2 var(--font-heading) }
 p { margin: 0 }
@@ -39,7 +41,7 @@ footer {
 
 .legend {
   display: grid;
-  gap: 0.5rem;
+  gap: 0.35rem;
   margin: 0.25rem 0 0;
   padding: 0;
   color: var(--muted-foreground);
@@ -63,7 +65,6 @@ footer {
 .band, .murk { height: 1.4rem; border-radius: 3px }
 .band { background: linear-gradient(#1a97b8 22%, #58cbd2 22% 78%, #1a97b8 78%) }
 .murk { background: linear-gradient(#1a97b8 30%, #42684d 30%) }
-.tag { border-radius: 2px; background: white; color: #082236; text-align: center }
 .plinth { height: 0.6rem; border-radius: 50%; background: #fffaf0; box-shadow: 0 3px #9fb4b8 }
 .dome { height: 1rem; border: 1.5px dashed #c8fff5; border-bottom: 0; border-radius: 1rem 1rem 0 0 }
 

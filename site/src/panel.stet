@@ -62,9 +62,6 @@ view Legend() {
         "The dots stop at the murk, {game.place.sight.to_fixed(1)} m down."
       </li>
     }
-    if game.visit.stayed.any(colony => colony is not none) {
-      <li><span class="tag" aria-hidden="true">"cm"</span> "The size of a colony that stayed."</li>
-    }
     if not game.visit.sand.is_empty() {
       <li><span class="plinth"></span> "A colony that was planted out stands on this."</li>
     }

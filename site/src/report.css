@@ -18,9 +18,10 @@
   margin-top: 0.4rem;
   padding-top: 0.5rem;
   border-top: 1px solid var(--border);
+  font-size: 0.875rem;
 }
 
-.reef strong { color: var(--foreground) }
+.reef strong { color: var(--foreground); white-space: nowrap }
 
 .stars { display: inline-flex; color: #4b7590 }
 .stars span { display: flex; transition: color 0.4s }
