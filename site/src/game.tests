@@ -1,5 +1,5 @@
 import test_tabs { BrowserTab, TestColor, css, wait }
-import ./reefs { begin_visit }
+import ./reefs { begin_visit, busy_reef, return_to }
 import ./rules/flight { path_of }
 import ./rules/tile { Shape }
 import ./screen { color_at, open_still_game, pick, take_aim }
@@ -87,6 +87,25 @@ test "the dots, the ring and the tile itself all drift with the tide" {
   wait(12s)
   end = path[path.size - 1].position
   expect color_at(tab, end.x, end.y) == TestColor { r: 217, g: 255, b: 244, a: 255 }
+}
+
+test "on a crowded return to the channel, the dots and the frames still show in any window" {
+  set_time_limit(120s)
+  tab = open_still_game()
+  channel = sites.all[4]
+  return_to(tab, busy_reef(channel, [45, none, 20], 30), place: channel)
+  path = path_of(channel.at_tide(:flood), :slab, Aim { boat_x: 10.0, angle: 35, spin: 0 })
+  for (width, height) in [(320, 568), (568, 320), (1280, 760)] {
+    tab.resize(width, height, pixel_ratio: 2.0)
+    wait(500ms)
+    expect [0.5, 1.5, 2.3].all(depth => has_dot_below(tab, path, depth))
+
+    // This is half way up each frame's left leg, and then the water beside it.
+    for frame in channel.frames {
+      (x, depth) = (frame.x - frame.half_span() - 0.56, channel.floor_at(frame.x) - 0.32)
+      expect color_at(tab, x, depth).r > color_at(tab, x - 0.2, depth).r + 25
+    }
+  }
 }
 
 test "a dive keeps the same time at any frame rate" {
