@@ -2,7 +2,8 @@
 
 A game on a 2D canvas. You toss coral cuttings from a boat, each on a flat tile that rocks, tumbles
 or glides down through the currents. Divers tie on whatever lands within reach, and then you watch
-the reef grow through five summers. There are five sites, in murkier and murkier water.
+the reef grow through five summers. There are five sites, in murkier and murkier water. Each keeps
+its reef, and you can return to tend it.
 
 It's written in Stet, whose pages are experimental. It has been tried only in Chromium. It needs a
 window of at least 320 by 568 pixels upright, or 568 by 320 sideways.
@@ -17,12 +18,14 @@ window of at least 320 by 568 pixels upright, or 568 by 320 sideways.
 1. Pick a tile from the crate. Each empty slot shows how many centimeters that coral would grow
    there, and the best are gold. Tap that figure, point at it or tab to it, to see why.
 2. Drag the sea to move the boat, drag the knob to set the angle, and add some spin. The sliders do
-   the same, and "How to play" lists the keys. The dots are the tile's true path, as far down as
-   the water is clear.
+   the same, and "How to play" lists the keys. The dots are the tile's true path, down to where
+   the water turns murky. The bright band marks the depths that the coral likes.
 3. Toss. A disc rocks, a slab drops, a slat tumbles toward its spin, and a wing glides.
 4. When the slots are full or the crate is empty, grow the reef. It earns stars at 40, 70 and 90
    percent of the best possible growth. The browser keeps your best at each site, but not a dive
    that's under way, so you're asked before you leave one that could still go on.
+5. Choose Return, in Sites or after the summers, to visit the kept reef on the next tide. Grown
+   colonies move to white plinths on the sand. The rest stay, with their sizes on white tags.
 
 ## The rules
 
@@ -56,11 +59,14 @@ Keeping a reef, and returning to it:
 - A first dive, on bare frames, is visit 1. A cutting starts at 0 cm, and a reef's size is the
   sum of its colonies' sizes, on the frames and on the sand.
 - Each site keeps one reef. Of all those grown there, in any tab, it's the one with the highest
-  visit number, then the largest size, then the earliest. A reef counts as soon as it starts to grow.
-- "Return" starts the kept reef's next visit with a full crate, and asks first wherever leaving does.
-  Choosing the site itself starts visit 1. "Start over" and "Dive again" replay the same visit.
+  visit number, then the largest size, then the earliest. A reef counts as soon as it starts to
+  grow.
+- "Return" starts the kept reef's next visit with a full crate, and asks first wherever leaving
+  does. Choosing the site itself starts visit 1. "Start over" and "Dive again" replay the same
+  visit.
 - On a return, each colony of 50 cm or more is planted out on the sand, where it keeps its size and
-  is in nobody's way. The sand shows the latest 30. A smaller one stays, fills its slot and grows on.
+  is in nobody's way. The sand shows the latest 30. A smaller one stays, fills its slot and grows
+  on.
 - Visit 2 is at flood, which adds 20 cm/s toward the right to every layer, and visit 3 is at ebb,
   which adds 20 toward the left. Visit 4 has the usual currents, and that cycle repeats. On every
   tide, every site's bare frames can be planted perfectly.
@@ -83,7 +89,16 @@ Where the brief was silent, these were chosen:
 - The news holds still while a dialog is open or the tab is hidden. The piece that was showing then
   gets its two seconds afresh.
 - Shade falls straight down, from weed and jetties.
-- Colonies are drawn larger than life. The fish and the young corals on the sand are only for show.
+- Colonies are drawn larger than life, and those on plinths to a smaller scale, so that 30 fit. The
+  fish and the young corals along the seabed's edge are only for show.
+- Return always goes to the kept reef, even from the closing scene of one that wasn't kept. It's
+  offered whenever "Dive again" is, and finds all five summers' growth wherever the slider stands.
+- Choosing the site where visit 1 is already open leaves that dive alone.
+- A reef with no colonies can be kept. One that's the same as the kept reef in every colony counts
+  as that reef. If two tabs grow equal reefs in the same millisecond, either may be kept.
+- A saved reef is damaged if it can't be read, doesn't fit its site, has a colony of an impossible
+  size, or no longer has the visit, size and time that it was saved under. The reef that it replaced
+  doesn't come back.
 
 ## What's proved
 
@@ -91,9 +106,9 @@ These hold for every input, in site/src/rules. They're about calls that return: 
 the game never panics, or that working out a tile's path comes to an end. They take places in whole
 centimeters, and rounding a position to those is only tested.
 
-- No slot ever has two cuttings, and no diver has two tiles. A tile leaves the boat only once, and
-  tossing, landing, fetching or tying one tile changes no other. A slot keeps its cutting through
-  every later toss and tick.
+- No slot ever has two cuttings, or a cutting beside a colony that stayed, and no diver has two
+  tiles. A tile leaves the boat only once, and tossing, landing, fetching or tying one tile changes
+  no other. A slot keeps its cutting or its colony through every later toss and tick.
 - A tossed tile is given the path for its own shape and that aim, takes one step along it each
   tick, and lands just where it ends. The path that's foreseen for a shape and an aim is the start
   of that same path, up to where it first sinks out of sight. The path's form is only tested.
@@ -113,17 +128,29 @@ centimeters, and rounding a position to those is only tested.
 - A place is in full shade under a jetty, in dappled light under weed alone, and otherwise in sun.
 - Growth follows the rule above. It's at its best exactly when both preferences are met. Moving
   toward the preferred depth, or into the preferred light, never lowers it.
-- Each tied cutting grows in its own slot, and empty slots grow nothing. The forecast for a slot
-  equals that coral's growth there after five summers.
+- Each tied cutting grows in its own slot from 0 cm, each colony that stayed grows on in its own,
+  and empty slots grow nothing. The forecast for a slot equals that coral's growth there after five
+  summers, whatever size it starts at.
 - The total is the sum over the slots, and is never more than 50 cm for each. Stars come at exactly
   40, 70 and 90 percent of that.
 - A site's best is the highest score in its range that's been saved under its name. Saving and
   reading scores are only tested, as is that the sites' names differ.
+- On a return, the visit number goes up by one. Each colony under 50 cm stays in its slot unchanged,
+  and each other one is added to the sand once, after those that were there. Growing leaves the sand
+  as it is, and adds to each colony on a frame just its own growth. So if a dive starts with the
+  colonies that stayed, the reef ends up larger by exactly that visit's score, whatever is tossed.
+- Each visit number has the tide that's given above. Adding that to the currents is only tested.
+- Of a site's undamaged saved reefs, the kept one has the highest visit, then the largest size, then
+  the earliest time. A new reef is to be saved exactly when it's ahead of them all by visit or size,
+  and only reefs of that site that it's ahead of are named for removal. Saving, removing and reading
+  them are only tested, as is noticing damage.
 
-Three rules are about the page itself, and rely on Stet's experimental model of one.
+Four rules are about the page itself, and rely on Stet's experimental model of one.
 
-- The logbook is asked to record a score only when the reef is grown. It's given the site that's
-  being played, and the five-summer total of the plots that the page holds.
+- The logbook is asked to record a score only when the reef is grown on visit 1. It's given the site
+  that's being played, and the five-summer total of the plots that the page holds.
+- It's offered a reef only when that's grown, and the reef is the page's visit and plots after five
+  summers. That Return and the other buttons start the right visit is only tested.
 - A new dive replaces tossed tiles only if the player has agreed, or if the old dive is over and its
   reef is showing. When a dive is over, and the browser's question at a reload, are only tested.
 - `start_tone`, in sound.stet, is never called while the page is muted. No other file may use the
@@ -133,6 +160,8 @@ Three rules are about the page itself, and rely on Stet's experimental model of 
 
 - A nursery's slots have to run from left to right, which the rule for ties relies on. That's
   checked whenever a dive starts, and the tests start one at every site.
+- A reef's colonies are under 100 cm, and those on the sand at least 50. That's checked whenever a
+  reef is grown or read.
 
 ## What's only tested
 
@@ -142,10 +171,11 @@ Three rules are about the page itself, and rely on Stet's experimental model of 
   when a dive is over. Generated tosses try these at every site.
 - Where each site's slots stand, how deep they are, and how far each diver reaches. Every slot of
   every site is compared with a table.
-- That every site can be planted perfectly, with two tiles to spare.
+- That every site can be planted perfectly on every tide, with two tiles to spare.
+- Runs of visits against a plain model of the colonies, and the kept reef among tabs that lag.
 - After each event of every page test: the dive is at the site that's shown, the boat is in its
-  lane, the chosen tile is aboard, the news has just the tiles that are tied or lost, and the reef
-  isn't growing with a tile still on its way.
+  lane, the chosen tile is aboard, the frames have just the colonies that stayed, the news has just
+  the tiles that are tied or lost, and the reef isn't growing with a tile still on its way.
 - The news's sentences and their order, against a plain model. That each shows for two seconds, is
   held behind a dialog or in a hidden tab, and is dropped when the reef grows or a dive starts. It's
   read from the element that screen readers announce, but no test uses a screen reader.
@@ -153,15 +183,20 @@ Three rules are about the page itself, and rely on Stet's experimental model of 
   phone. Tab comes to every tooltip, and an unsteady finger can open each one.
 - The layout, at every site, in some 70 windows from the smallest up to 1920 by 1080, with a mouse
   and with a touch screen. Each slot's depth is next to it, the labels are apart, whole and clear of
-  the news, and the sea and Toss are in view. That's with the test machine's fonts.
+  the news, the sea and Toss are in view, and no slider shows beneath Toss. That's on a first visit
+  and on a return, with the test machine's fonts.
 - Scores are saved and read back at every site, and from three tabs. They outlast a damaged score,
   and the loss of local storage that a crash or another tab's save can cause.
+- Reefs are saved, returned to and replaced, from up to three tabs. They outlast another's damage,
+  and a save that fails. Return works by keyboard and by touch in the smallest windows.
 - The picture, by reading pixels back. That covers the dots and ring for each shape in hand, which
   coral and tile are drawn in the crate, in hand, sinking, carried and tied, each summer's colony
-  size, the divers, their reach, the shadows, the currents' arrows and the specks' drift.
+  size, the divers, their reach, the shadows, the currents' arrows and the specks' drift. It
+  also covers the tides, the murk, the band, the colonies that stayed or are on the sand, and the
+  kept reef in Sites.
 
-Nothing tests the sky, the wildlife, the young corals, the closing scene's camera or the sites'
-portraits, beyond drawing them without a panic. No test listens to the sounds.
+Nothing tests the sky, the wildlife, the young corals, the closing scene's camera or the scenery in
+the sites' portraits, beyond drawing them without a panic. No test listens to the sounds.
 
 ## The code
 
@@ -169,7 +204,9 @@ In site/src, rules/ has the game with no page in it, and picture/ draws it. game
 closing.stet hold the state of the dive and of the closing scene, and most of the rest are views.
 
 Each score is saved as a record of its own, so that no save replaces another. Scores that earlier
-versions kept in local storage still count, but those versions can't see the records.
+versions kept in local storage still count, but those versions can't see the records. Each reef is
+a record too, under a key that gives its rank. One is removed only in the save of a better one, so
+tabs that save at the same moment can't lose the best.
 
 The page uses Stet's look, icons, dialog, tooltips, shortcuts and data_table. A tap opens none of
 those tooltips, so a tapped forecast's sentence is in a floating panel. It leaves out toasts,
