@@ -26,13 +26,14 @@ window of at least 320 by 568 pixels upright, or 568 by 320 sideways.
    that's under way, so you're asked before you leave one that could still go on.
 5. Choose Return, in Sites or after the summers, to visit the kept reef on the next tide. Grown
    colonies move to white plinths on the sand. The rest stay, with their sizes on white tags.
+   Once a visit, you can move one of those to a better slot, with the button at the top of the panel.
 
 ## The rules
 
 - A diver takes the nearest tile that's lying within reach, and ties it to one empty slot.
 - A diver keeps to the tile that they set out for, even if a nearer one lands on the way.
-- A slot holds one coral, whether it's new or stayed, and keeps it for the whole visit. It grows by
-  just what its forecast said.
+- A slot holds one coral, whether it's new or stayed, and keeps it for the whole visit unless it's
+  moved. It grows by just what its forecast said.
 - Each shape has one weight.
 - A cutting gains 10 cm a summer at the depth and in the light that it prefers. It loses 2 cm for
   each meter, or part of one, outside its range, and 3 cm for each step between full sun, dappled
@@ -53,6 +54,7 @@ window of at least 320 by 568 pixels upright, or 568 by 320 sideways.
 - Earlier versions of the game needn't see new scores.
 - The picture shows where the water turns murky, and the preferred depths as a band. Nothing peeps
   out beneath Toss.
+- At 320 by 568, the closing scene shows its buttons without a scroll.
 
 Keeping a reef, and returning to it:
 
@@ -77,6 +79,19 @@ Keeping a reef, and returning to it:
   summers exactly once.
 - A kept reef gives way only to a later visit's, or to a larger one of the same visit.
 
+Moving a colony:
+
+- Once in each return visit, a colony that stayed can be moved to an empty slot on any frame.
+  Cuttings that were tied on this visit, and colonies on the sand, can't be.
+- One button offers the move that adds the most growth. A tie goes to the leftmost colony, and then
+  to the leftmost slot. It names the coral and what it would grow in each slot, and the picture marks
+  both. There's no offer if no move adds growth, or once the visit's move is made.
+- The offer is there whenever you're in the boat, and keeps up with the dive. The move happens at
+  once, with no diver and no tile, and the news tells of it. The old slot is then empty.
+- A move loses, doubles and resizes no colony, and adds just the growth that its offer said.
+- "Start over" and "Dive again" put the colony back, and give the move again. "Back to the boat"
+  does neither. A move alone doesn't make leaving ask first.
+
 Where the brief was silent, these were chosen:
 
 - Each frame has one diver, whose reach is the dashed circle round its foot.
@@ -84,6 +99,11 @@ Where the brief was silent, these were chosen:
   frame that's nearest to the tile, and is kept for it from then on. A tie goes to the earlier tile
   in the crate, or to the slot on the left.
 - Tiles sink past frames and divers, and come to rest on the sand. One that no diver can use is lost.
+- A lost tile stays lost, even if a move then empties a slot on the frame that it lies by. Its one
+  piece of news has to stay true, so it fades, and the diver leaves it.
+- A colony can't be moved to a slot that a diver is keeping for a tile. It can take a frame's last
+  slot from a tile that's still sinking or waiting, which is then lost.
+- The news of a move waits its turn, and comes before that of any tile that it crowds out.
 - A reef's score is its growth after five summers, and counts as soon as it starts to grow. A saved
   score that isn't a whole number from 0 to the site's best is ignored, and the others still count.
 - The news holds still while a dialog is open or the tab is hidden. The piece that was showing then
