@@ -2,7 +2,8 @@
 import ./colony { Colony }
 import ./diver { Diver, Job }
 import ./flight { Aim, Pose, path_of }
-import ./nursery { Nursery, Spot, is_nearest_tile, only_moved }
+import ./moving { Move, best_move }
+import ./nursery { Nursery, Spot, Whereabouts, is_nearest_tile, only_moved }
 import ./site { Site, position_of, spot_at }
 
 // How long the planter takes to follow through, and to pick up the next tile.
@@ -23,6 +24,7 @@ pub type Dive {
   pub readonly nursery: Nursery,
   pub readonly divers: List<Diver>,
   pub readonly flights: List<Flight> = [],
+  pub readonly move_made: Move? = none,
 }
   claim @nursery.tiles.size == @site.crate.size and @divers.size == @nursery.stations.size
   // Each diver is swimming for just the tile and the slot that the nursery gave them.
@@ -44,7 +46,7 @@ spec fn is_in_step(nursery: Nursery, flight: Flight) -> Bool {
     and match nursery.tiles[flight.tile] {
       :aboard => false
       :sinking => flight.age < flight.path.size - 1
-      :resting(spot) => has_landed_at(flight, spot)
+      :resting(spot) | :abandoned(spot) => has_landed_at(flight, spot)
       :fetching(errand) | :tied(errand) => has_landed_at(flight, errand.found_at)
     }
 }
@@ -170,12 +172,33 @@ fn take_turn(edit nursery: Nursery, number: Int, edit diver: Diver) -> Job? {
 
   finished = diver.work(nursery)
   if finished is some(job) { nursery.tie(job.tile) }
+  set_out(edit nursery, number, edit diver)
+  finished
+}
+
+// Sends a diver for a tile, if they're free and there's one to take.
+fn set_out(edit nursery: Nursery, number: Int, edit diver: Diver) {
   if nursery.send(number, spot_at(diver.hands)) is some(tile)
       and nursery.tiles[tile] is :fetching(errand) {
     diver.chore = :collecting(Job { tile, errand })
   }
+}
 
-  finished
+// The move that the player may make now.
+pub fn Dive.offer(self) -> Move? {
+  if @move_made is none { best_move(@nursery) } else { none }
+}
+
+// Returns false if that isn't the move on offer.
+pub fn Dive.make_move(edit self, move: Move) -> Bool {
+  if @offer() != move { return false }
+  @nursery.move_colony(move.from, move.to)
+  @move_made = move
+
+  // A tile that's waiting for another diver may be in this one's reach too.
+  number = @nursery.slots[move.from].diver
+  set_out(edit @nursery, number, edit @divers[number])
+  true
 }
 
 // How much of the planter's swing is left, from 1 at a toss down to 0.
@@ -187,21 +210,20 @@ pub fn Dive.swing_left(self) -> F64 {
 // Whether nothing more will happen until another tile is tossed.
 pub fn Dive.is_settled(self) -> Bool {
   // The reef can't be grown too soon, while a tile that has been tossed could still be tied.
-  claim result == every tile in @nursery.tiles {
-    tile is :aboard | :tied(_) or (tile is :resting(spot) and not can_be_tied(@nursery, spot))
-  }
+  claim result
+    == every tile in @nursery.tiles { tile is :aboard | :tied(_) or is_lost(@nursery, tile) }
 
   not @nursery.tiles.any(tile => tile is :sinking | :fetching(_))
 }
 
 // Why a tile that's lying on the sand will never be tied, if that's already certain.
 pub fn Dive.mishap_of(self, tile: Int) -> Mishap? {
-  spec lies_unused = @nursery.tiles[tile] is :resting(spot) and not can_be_tied(@nursery, spot)
-  claim (result is not none) == lies_unused
-  claim if result is some(mishap) and @nursery.tiles[tile] is :resting(spot) {
+  claim (result is not none) == is_lost(@nursery, @nursery.tiles[tile])
+  claim if result is some(mishap) and @nursery.tiles[tile] is :resting(spot) | :abandoned(spot) {
     (mishap == :frame_full) == @nursery.stations.any(station => station.reaches(spot))
   }
 
+  if @nursery.tiles[tile] is :abandoned(_) { return :frame_full }
   :resting(spot) = @nursery.tiles[tile] else return none
   var mishap = Mishap.out_of_reach
   for diver, station in @nursery.stations {
@@ -211,6 +233,10 @@ pub fn Dive.mishap_of(self, tile: Int) -> Mishap? {
   }
 
   mishap
+}
+
+spec fn is_lost(nursery: Nursery, tile: Whereabouts) -> Bool {
+  tile is :abandoned(_) or (tile is :resting(spot) and not can_be_tied(nursery, spot))
 }
 
 // Whether some diver can reach the spot, and has a slot to spare.
@@ -266,7 +292,7 @@ spec fn follows(before: Nursery, after: Nursery) -> Bool {
         :sinking => now is not :aboard
         :resting(spot) => now == was or now.errand()?.found_at == spot
         :fetching(errand) => now.errand() == errand
-        :tied(_) => now == was
+        :abandoned(_) | :tied(_) => now == was
       }
     }
 }

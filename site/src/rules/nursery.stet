@@ -25,13 +25,20 @@ pub fn Station.reaches(self, spot: Spot) -> Bool {
   squared_distance(@foot, spot) <= @reach * @reach
 }
 
-// `stayed` is the colony that was left in the slot from the last visit.
+// `stayed` is the colony from the last visit that was left in the slot, or has been moved to it.
 pub data Slot { diver: Int, spot: Spot, light: Light, stayed: Colony? = none }
 
 // A diver chooses the slot on setting out, and it's kept for that tile from then on.
 pub data Errand { diver: Int, found_at: Spot, slot: Int }
 
-pub type Whereabouts = aboard | sinking | resting(Spot) | fetching(Errand) | tied(Errand)
+// A tile is `abandoned` if it was already lost when a move emptied a slot that it could have had.
+pub type Whereabouts =
+  | aboard
+  | sinking
+  | resting(Spot)
+  | abandoned(Spot)
+  | fetching(Errand)
+  | tied(Errand)
 
 pub fn Whereabouts.errand(self) -> Errand? {
   match self {
@@ -272,6 +279,32 @@ pub fn Nursery.tie(edit self, tile: Int) {
   claim only_moved(old self, self, tile)
 
   if @tiles[tile] is :fetching(errand) { @tiles[tile] = :tied(errand) }
+}
+
+// Whether some diver can reach the spot, and has a slot to spare.
+fn Nursery.has_room_for(self, spot: Spot) -> Bool {
+  for diver, station in @stations {
+    if station.reaches(spot) and @nearest_open_slot(diver, spot) is not none { return true }
+  }
+
+  false
+}
+
+// Moves a colony that stayed to an open slot.
+pub fn Nursery.move_colony(edit self, from: Int, to: Int) {
+  require @slots[from].stayed is not none, @is_open(to, @slots[to].diver)
+
+  // The player has been told that these tiles are lost, so they mustn't get the emptied slot.
+  station = @stations[@slots[from].diver]
+  @tiles = @tiles.map(tile => {
+    if tile is :resting(spot) and station.reaches(spot) and not @has_room_for(spot) {
+      Whereabouts.abandoned(spot)
+    } else {
+      tile
+    }
+  })
+
+  @slots[to].stayed = @slots[from].stayed.take()
 }
 
 // The tile that's tied to this slot.

@@ -1,5 +1,7 @@
 import ./dive { Dive }
 import ./flight { Aim, Spin }
+import ./moving { Move }
+import ./nursery { Slot }
 import ./reef { forecast }
 import ./sites { lagoon }
 import ./tide { tide_of }
@@ -29,7 +31,24 @@ data Entry { colony: Colony, slot: Int? }
 
 type SiteNumber = Int where 0 <= it < 5
 type Percent = Int where 0 <= it <= 100
-data Throw { tile: u8, along_lane: Percent, spin: Spin, ends_visit: Bool }
+data Throw { tile: u8, along_lane: Percent, spin: Spin, tries_move: Bool, ends_visit: Bool }
+
+// Lists every move that adds growth, and takes the best. Only a colony that stayed has any size.
+fn model_offer(model: [Entry], slots: [Slot]) -> Move? {
+  var moves = List<Move>()
+  for entry in model.filter(entry => entry.colony.size > 0) {
+    from = entry.slot else continue
+    coral = entry.colony.tile.coral
+    for to, slot in slots {
+      (growth_here, growth_there) = (forecast(coral, slots[from]), forecast(coral, slot))
+      if growth_there > growth_here and not model.any(other => other.slot == to) {
+        moves.push(Move { coral, from, to, growth_here, growth_there })
+      }
+    }
+  }
+
+  moves.sorted_by(move => (move.growth_here - move.growth_there, move.from, move.to)).first()
+}
 
 test "over any run of visits, the reef has just the colonies of a plain model" (
   site_number: SiteNumber,
@@ -37,10 +56,20 @@ test "over any run of visits, the reef has just the colonies of a plain model" (
 ) {
   place = sites.all[site_number]
   slots = place.empty_nursery().slots
-  var visit = Visit {}, dive = Dive(place), model = List<Entry>()
+  var visit = Visit {}, dive = Dive(place), model = List<Entry>(), has_moved = false
   for throw in throws {
     boat_x = place.lane_from + (place.lane_to - place.lane_from) * F64(throw.along_lane) / 100.0
     _ = dive.toss(Int(throw.tile) % place.crate.size, Aim { boat_x, angle: 0, spin: throw.spin })
+    offer = if has_moved { none } else { model_offer(model, slots) }
+    expect dive.offer() == offer
+    if throw.tries_move and offer is some(move) {
+      expect dive.make_move(move)
+      has_moved = true
+      for edit entry in model {
+        if entry.slot == move.from { entry.slot = move.to }
+      }
+    }
+
     while not dive.is_settled() {
       for event in dive.tick() {
         :tied(tile, slot) = event else continue
@@ -67,6 +96,7 @@ test "over any run of visits, the reef has just the colonies of a plain model" (
     }
 
     visit = reef.next_visit()
+    has_moved = false
     dive = Dive(place.at_tide(tide_of(visit.number)), stayed: visit.stayed)
   }
 }
