@@ -1,5 +1,6 @@
 // The line of news, as a player would read it.
 import test_tabs { BrowserTab, becomes_true, css, wait }
+import ./reefs { colony_of }
 import ./rules/dive { Dive }
 import ./rules/flight { Aim }
 import ./rules/news { News }
@@ -145,6 +146,30 @@ test "at any site, a whole crate that's tossed at once is told of tile by tile, 
   expect owed.size == place.crate.size
   expect readings[1..].map(reading => reading.sentence) == least.map(reading => reading.sentence)
   for i, reading in least { expect readings[i + 1].time >= reading.time }
+}
+
+// Two slabs land together by a frame that has room for just those two.
+test "a move's news comes before that of the waiting tile whose slot it takes" {
+  stayed = [some(colony_of(1, 40)), none, none, none, some(colony_of(6, 40))]
+  var dive = Dive(sites.lagoon, stayed: stayed), news = News()
+  for tile in [1, 5] {
+    expect dive.toss(tile, Aim { boat_x: 12.4, angle: 0, spin: 0 })
+  }
+
+  while dive.nursery.tiles[5] is :sinking { _ = dive.tick() }
+  for _ in 0..each(0, 1) { _ = dive.tick() }
+  expect dive.make_move(dive.offer() else panic("there's no offer"))
+  loop {
+    news.gather(dive)
+    if dive.is_settled() { break }
+    _ = dive.tick()
+  }
+
+  expect news.pieces.map(piece => news_of(piece, dive)) == [
+    "Table coral moved to 6.8 m in full sun: just right. It will grow 50 cm.",
+    fan_crowded_out,
+    "Staghorn tied on at 6.8 m in full sun: too deep. It will grow 20 cm.",
+  ]
 }
 
 type SiteNumber = Int where 0 <= it < 5

@@ -90,7 +90,7 @@ view NewsLine(is_covered: Bool) {
   <p class="news" role="status">
     if game.news.showing is some(piece) {
       // Each piece is a new element, so that it's announced even if its words repeat the last's.
-      <span key={piece.tile}>{wording.news_of(piece, game.dive)}</span>
+      <span key={piece.tile()}>{wording.news_of(piece, game.dive)}</span>
     } else if game.visit.number > 1 {
       {wording.opening_text(game.visit)}
     } else {

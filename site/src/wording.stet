@@ -1,7 +1,7 @@
 // The sentences that tell the player what has happened.
 import ./rules/coral { Coral, Summer }
 import ./rules/dive { Dive }
-import ./rules/news { Piece }
+import ./rules/news { Fate, Piece }
 import ./rules/nursery { Slot }
 import ./rules/reef { forecast }
 import ./rules/visit { Reef, Visit }
@@ -24,17 +24,25 @@ pub fn forecast_text(coral: Coral, slot: Slot) -> Text {
 }
 
 pub fn news_of(piece: Piece, dive: Dive) -> Text {
-  coral = dive.site.crate[piece.tile].coral
-  match piece.fate {
+  match piece {
+    :of_tile(tile, fate) => fate_text(dive.site.crate[tile].coral, fate, dive)
+    :of_move(move) =>
+      "{move.coral.label} moved to {outlook_text(move.coral, dive.nursery.slots[move.to])}"
+  }
+}
+
+fn fate_text(coral: Coral, fate: Fate, dive: Dive) -> Text {
+  match fate {
     :landed_lost(:out_of_reach) => "{coral.label} landed out of the divers’ reach."
     :landed_lost(:frame_full) => "{coral.label} landed by a frame with no slot to spare."
     :crowded_out => "{coral.label} is lost, as its frame had no slot to spare."
-    :tied(number) => {
-      slot = dive.nursery.slots[number]
-      "{coral.label} tied on at {depth_text(slot)} in {slot.light.label}: {fit_text(coral, slot)}."
-        + " It will grow {forecast(coral, slot)} cm."
-    }
+    :tied(slot) => "{coral.label} tied on at {outlook_text(coral, dive.nursery.slots[slot])}"
   }
+}
+
+fn outlook_text(coral: Coral, slot: Slot) -> Text {
+  "{depth_text(slot)} in {slot.light.label}: {fit_text(coral, slot)}."
+    + " It will grow {forecast(coral, slot)} cm."
 }
 
 // The word under a tile in the crate.

@@ -1,10 +1,15 @@
-// What the player is told about the tiles, one piece at a time.
+// What the player is told about the tiles and the move, one piece at a time.
 import ./dive { Dive, Mishap }
+import ./moving { Move }
 
-// A tile is `crowded_out` if it lay waiting while its frame's last slot went to another.
+// A tile is `crowded_out` if it lay waiting while its frame's last slot went to another coral.
 pub type Fate = tied(slot: Int) | landed_lost(Mishap) | crowded_out
 
-pub data Piece { tile: Int, fate: Fate }
+pub type Piece = of_tile(tile: Int, fate: Fate) | of_move(Move)
+
+pub fn Piece.tile(self) -> Int? {
+  if self is :of_tile(tile, _) { tile } else { none }
+}
 
 // `pieces` has all of a dive's news, in the order that things happened. The first `passed` of
 // them have been shown or dropped, and the rest are waiting.
@@ -13,9 +18,9 @@ pub type News {
   pub readonly passed: Int = 0,
   pub readonly showing: Piece? = none,
 }
-  // No tile is told of twice.
+  // No tile is told of twice, and nor is the move.
   claim every later, piece in @pieces {
-    every earlier in 0..later { @pieces[earlier].tile != piece.tile }
+    every earlier in 0..later { @pieces[earlier].tile() != piece.tile() }
   }
   claim 0 <= @passed <= @pieces.size
 
@@ -25,10 +30,11 @@ pub fn News.new() -> News {
   News {}
 }
 
-pub fn News.tells_of(self, tile: Int) -> Bool { @pieces.any(piece => piece.tile == tile) }
+pub fn News.tells_of(self, tile: Int) -> Bool { @pieces.any(piece => piece.tile() == tile) }
+pub fn News.tells_of_move(self) -> Bool { @pieces.any(piece => piece is :of_move(_)) }
 pub fn News.has_waiting(self) -> Bool { @passed < @pieces.size }
 
-// Adds the tiles whose fate the last tick sealed.
+// Adds the move if it has just been made, and the tiles whose fate that or the last tick sealed.
 pub fn News.gather(edit self, dive: Dive) {
   spec known = old @pieces.size
   claim @pieces.size >= known and @pieces[..known] == old @pieces
@@ -37,47 +43,57 @@ pub fn News.gather(edit self, dive: Dive) {
   // No tile that's tied or lost is left out, and all that's added is true.
   claim every tile, whereabouts in dive.nursery.tiles {
     if whereabouts is :tied(_) or dive.mishap_of(tile) is not none {
-      @pieces.any(piece => piece.tile == tile)
+      @pieces.any(piece => piece.tile() == tile)
     }
   }
 
+  claim if dive.move_made is not none { @pieces.any(piece => piece is :of_move(_)) }
   claim every i in known..@pieces.size { is_true(@pieces[i], dive) }
   claim every i in known + 1..@pieces.size { goes_before(@pieces[i - 1], @pieces[i]) }
 
+  new_move = if @tells_of_move() { none } else { dive.move_made }
+  if new_move is some(move) { @pieces.push(:of_move(move)) }
+
   for tile, whereabouts in dive.nursery.tiles {
     :tied(errand) = whereabouts else continue
-    if not @tells_of(tile) { @pieces.push(Piece { tile, fate: :tied(errand.slot) }) }
+    if not @tells_of(tile) { @pieces.push(:of_tile(tile, :tied(errand.slot))) }
   }
 
   for tile in 0..dive.nursery.tiles.size {
     if @tells_of(tile) { continue }
     mishap = dive.mishap_of(tile) else continue
-    has_waited =
-      dive.flights.any(flight => flight.tile == tile and flight.age > flight.landing_age())
+    has_waited = new_move is not none
+      or dive.flights.any(flight => flight.tile == tile and flight.age > flight.landing_age())
     fate: Fate = if mishap == :frame_full and has_waited {
       :crowded_out
     } else {
       :landed_lost(mishap)
     }
 
-    @pieces.push(Piece { tile, fate })
+    @pieces.push(:of_tile(tile, fate))
   }
 }
 
 spec fn is_true(piece: Piece, dive: Dive) -> Bool {
-  0 <= piece.tile < dive.nursery.tiles.size and match piece.fate {
-    :tied(slot) => dive.nursery.tile_in(slot) == piece.tile
-    :landed_lost(mishap) => dive.mishap_of(piece.tile) == mishap
-    :crowded_out => dive.mishap_of(piece.tile) == :frame_full
+  match piece {
+    :of_move(move) => dive.move_made == move
+    :of_tile(tile, fate) => 0 <= tile < dive.nursery.tiles.size and match fate {
+      :tied(slot) => dive.nursery.tile_in(slot) == tile
+      :landed_lost(mishap) => dive.mishap_of(tile) == mishap
+      :crowded_out => dive.mishap_of(tile) == :frame_full
+    }
   }
 }
 
-// Within one tick, tied tiles come before lost ones, and then it goes by the crate's order.
+// Within one instant, the move is first, tied tiles come before lost ones, and then it goes by the
+// crate's order.
 spec fn goes_before(first: Piece, second: Piece) -> Bool {
-  if (first.fate is :tied(_)) == (second.fate is :tied(_)) {
-    first.tile < second.tile
+  :of_tile(second_tile, second_fate) = second else return false
+  :of_tile(first_tile, first_fate) = first else return true
+  if (first_fate is :tied(_)) == (second_fate is :tied(_)) {
+    first_tile < second_tile
   } else {
-    first.fate is :tied(_)
+    first_fate is :tied(_)
   }
 }
 
