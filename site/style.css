@@ -19,6 +19,7 @@
   --accent: #1b4968;
   --border: #22506e;
   --sunlight: #ffd97a;
+  --move: #a6ff7a;
 }
 
 /* The sea's labels need 320 pixels, so the panel gives way in a narrow window. */

@@ -1,6 +1,7 @@
 // The state of the game, and all that the player can do to it.
 import ./rules/dive { Dive, Event }
 import ./rules/flight { Aim, Pose, fastest_spin, tick_seconds, widest_angle }
+import ./rules/moving { Move }
 import ./rules/news { News }
 import ./rules/reef
 import ./rules/site { Site }
@@ -16,6 +17,7 @@ pub var dive = Dive(@place)
 pub var aim = first_aim(@place)
 pub var news = News()
 pub live plots = reef.plots_of(@dive.nursery, @place.crate)
+pub live offer = @dive.offer()
 
 // The place in the crate of the tile that will be tossed next.
 pub var chosen: Int? = 0
@@ -43,15 +45,24 @@ tested claim if @chosen is some(tile) {
   @dive.tiles_aboard() == 0
 }
 
-// The frames hold just the colonies that stayed for this visit.
+// The frames hold just the colonies that stayed for this visit, each in its slot unless it's moved.
 tested claim every number, slot in @dive.nursery.slots {
-  slot.stayed == if @visit.number == 1 { none } else { @visit.stayed[number] }
+  slot.stayed
+    == if @visit.number == 1 or @dive.move_made?.from == number {
+      none
+    } else if @dive.move_made is some(move) and move.to == number {
+      @visit.stayed[move.from]
+    } else {
+      @visit.stayed[number]
+    }
 }
 
 // The news has just the tiles that the crate marks as tied or lost.
 tested claim every tile, whereabouts in @dive.nursery.tiles {
   @news.tells_of(tile) == (whereabouts is :tied(_) or @dive.mishap_of(tile) is not none)
 }
+
+tested claim @news.tells_of_move() == (@dive.move_made is not none)
 
 fn first_aim(site: Site) -> Aim { Aim { boat_x: site.mooring, angle: 35, spin: 0 } }
 
@@ -87,6 +98,10 @@ pub fn toss() {
   if @dive.swing_left() > 0.0 or not @dive.toss(tile, @aim) { return }
   sound.toss()
   choose_next()
+}
+
+pub fn make_move(move: Move) {
+  if @dive.make_move(move) { @news.gather(@dive) }
 }
 
 pub fn show_next_news() { @news.show_next() }

@@ -110,6 +110,7 @@ fn faults_at(tab: BrowserTab, place: Site, width: Int, height: Int) -> List<Text
     ("the news covers a label", not labels.any(label => label.overlaps(news))),
     ("the sea or its news is out of view", is_inside(stage, window) and is_inside(news, window)),
     ("Toss is out of view", is_inside(button, panel) and is_inside(panel, window)),
+    ("the tally covers Toss", not tab.bounding_box(css(".progress")).overlaps(button)),
     ("a slider shows beneath Toss", not shows_beneath(button, sliders, panel)),
     ("the panel covers the sea", not panel.overlaps(stage)),
     ("the panel is too narrow", not tab.overflows_horizontally(css(".panel"))),

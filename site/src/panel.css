@@ -6,6 +6,7 @@
   margin-bottom: 0.75rem;
   padding: 0 1rem;
   overflow-y: auto;
+  outline: none;
 }
 
 /* A slider that gets the focus is scrolled clear of Toss. */
@@ -24,6 +25,19 @@ hgroup {
 
 .visit { color: var(--muted-foreground); font-size: 0.85rem; line-height: 1.2 }
 .prompt { padding: 1rem 0; font: 1.15rem / 1.4 var(--font-heading) }
+
+.offer {
+  display: block;
+  flex: none;
+  height: auto;
+  padding: 0.25rem 0.4rem;
+  border: 1.5px solid var(--move);
+  font-size: 0.85rem;
+  font-weight: 400;
+  line-height: 1.25;
+  white-space: normal;
+}
+.offer b { display: block; color: var(--move) }
 
 footer {
   display: flex;
@@ -67,6 +81,11 @@ footer {
 .murk { background: linear-gradient(#1a97b8 30%, #42684d 30%) }
 .plinth { height: 0.6rem; border-radius: 50%; background: #fffaf0; box-shadow: 0 3px #9fb4b8 }
 .dome { height: 1rem; border: 1.5px dashed #c8fff5; border-bottom: 0; border-radius: 1rem 1rem 0 0 }
+
+/* With room for it beneath Toss, Grow now stays in view when an offer pushes the legend down. */
+@media (orientation: landscape) and (min-width: 53rem) and (min-height: 46rem) {
+  .progress { position: sticky; bottom: 0; background: var(--background) }
+}
 
 @media (orientation: portrait) {
   .panel { gap: 0.5rem; margin-bottom: 0.5rem; padding-top: 0.5rem }

@@ -6,6 +6,7 @@ import ./game
 import ./logbook
 import ./report { Report }
 import ./rules/coral { summers }
+import ./rules/moving { Move }
 import ./rules/reef { best_total, total_after }
 import ./rules/sites
 import ./rules/tide { tide_of }
@@ -13,7 +14,8 @@ import ./rules/visit { Visit }
 import ./voyage
 
 pub view Panel() {
-  <aside class="panel">
+  // The panel takes the focus if the offer goes while it has that.
+  <aside class="panel" tabindex="-1">
     <hgroup>
       <h2>{game.place.name}</h2>
       <p class="visit">"Visit {game.visit.number}, {tide_of(game.visit.number).label}"</p>
@@ -22,11 +24,19 @@ pub view Panel() {
       <Report/>
       <ClosingButtons/>
     } else {
+      if game.offer is some(move) { <Offer move={move}/> }
       <Crate/>
       <NextStep/>
       <Tally/>
     }
   </aside>
+}
+
+view Offer(move: Move) {
+  <button class="offer" on.click={game.make_move(move)}>
+    <b>"Move {move.coral.label.lower_ascii()} to slot {move.to + 1}. "</b>
+    "It would grow {move.growth_there} cm, not {move.growth_here}."
+  </button>
 }
 
 view NextStep() {
@@ -72,7 +82,7 @@ view Legend() {
 view Tally() {
   filled = game.dive.slots_filled()
 
-  <footer>
+  <footer class="progress">
     <p class="tally">
       "{filled} of {game.plots.size} slots filled, for {total_after(game.plots, summers)} cm"
     </p>

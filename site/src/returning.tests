@@ -6,23 +6,9 @@ import ./reefs {
 }
 import ./rules/sites
 import ./rules/visit { Reef }
-import ./screen { open_game, pick, toss }
+import ./screen { open_game, open_phone, outcome, pick, text_of, toss }
 
 with test_tabs
-
-// A small picture is quicker to draw.
-fn open_phone() -> BrowserTab {
-  tab = open_game()
-  tab.resize(390, 844)
-  tab
-}
-
-fn text_of(tab: BrowserTab, selector: Str) -> Text { tab.texts(css(selector)).join(" | ") }
-
-// The score, its stars and what's said of the whole reef.
-fn outcome(tab: BrowserTab) -> (Text, Int, Text) {
-  (text_of(tab, ".total strong"), tab.count(css(".score .earned")), text_of(tab, ".reef"))
-}
 
 fn expect_second_visit_begins(tab: BrowserTab) {
   expect text_of(tab, ".visit") == "Visit 2, flood tide"

@@ -53,3 +53,17 @@ pub fn grow_one(tab: BrowserTab, tile: Str, boat: Str) {
   tab.click("Grow now")
   tab.click("Skip to the end")
 }
+
+// A small picture is quicker to draw.
+pub fn open_phone() -> BrowserTab {
+  tab = open_game()
+  tab.resize(390, 844)
+  tab
+}
+
+pub fn text_of(tab: BrowserTab, selector: Str) -> Text { tab.texts(css(selector)).join(" | ") }
+
+// The score, its stars and what's said of the whole reef.
+pub fn outcome(tab: BrowserTab) -> (Text, Int, Text) {
+  (text_of(tab, ".total strong"), tab.count(css(".score .earned")), text_of(tab, ".reef"))
+}

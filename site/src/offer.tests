@@ -1,0 +1,141 @@
+// Moving a colony that stayed to a better slot.
+import test_tabs { BrowserTab, becomes_true, css, wait }
+import ./reefs {
+  colony_of, first_reef, grow, plant, plant_first_reef, return_from_sites, return_to,
+}
+import ./rules/visit { Reef }
+import ./screen { open_phone, outcome, text_of, toss }
+
+with test_tabs
+
+const offer = css(".offer")
+const first_offer = "Move table coral to slot 3. It would grow 50 cm, not 40."
+const first_news = "Table coral moved to 6.8 m in full sun: just right. It will grow 50 cm."
+
+fn open_second_visit() -> BrowserTab {
+  tab = open_phone()
+  return_to(tab, first_reef)
+  tab
+}
+
+// Each slot's forecast, or the size of the colony that stayed there.
+fn slots_of(tab: BrowserTab) -> List<Text> {
+  [1, 2, 3, 4, 5].map(slot => text_of(tab, ".slots li:nth-child({slot}) :is(.forecast, .size-tag)"))
+}
+
+const tabletop = "Table coral stayed, and is 40 cm"
+
+fn kept(score: Int, stars: Int, size: Int) -> (Text, Int, Text) {
+  ("{score} cm", stars, "The whole reef is {size} cm. It’s the kept one.")
+}
+
+test "visit 1 offers no move, and visit 2 moves the table coral at once" {
+  set_time_limit(180s)
+  tab = open_phone()
+  plant_first_reef(tab)
+  expect tab.texts(offer) == []
+  grow(tab)
+  tab.click("Return")
+  tab.click("Leave")
+  wait(3s)
+  expect tab.texts(offer) == [first_offer]
+  tab.click(offer)
+  expect text_of(tab, ".news") == first_news
+  expect slots_of(tab) == ["40", "40", tabletop, "50", "35"]
+  expect tab.count(css(".crate button:enabled")) == 7
+  expect text_of(tab, ".tally") == "1 of 5 slots filled, for 50 cm" and tab.texts(offer) == []
+}
+
+test "a tile that's still sinking can be tied in the emptied slot, and the moved colony is kept" {
+  set_time_limit(180s)
+  tab = open_second_visit()
+  toss(tab, "2", "3.6")
+  expect tab.texts(css(".crate small"))[1] == "Sinking"
+  tab.click(offer)
+  expect becomes_true(30s, () => tab.is_enabled("Grow now"))
+  grow(tab)
+  expect outcome(tab) == kept(100, 1, 240)
+  expect text_of(tab, ".name") == "Staghorn | Empty slot | Table coral | Empty slot | Empty slot"
+  expect text_of(tab, ".size") == "now 50 cm | now 90 cm"
+  tab.reload()
+  return_from_sites(tab)
+  expect text_of(tab, ".news")
+    == "Two colonies were planted out and none stayed. The sand has four in all."
+}
+
+test "starting over gives the move again, and going back to the boat doesn't" {
+  set_time_limit(120s)
+  tab = open_second_visit()
+  tab.click(offer)
+  tab.click("Start over")
+  expect slots_of(tab) == [tabletop, "40", "50", "50", "35"] and tab.texts(offer) == [first_offer]
+  grow(tab)
+  expect outcome(tab) == kept(40, 0, 180) and tab.texts(offer) == []
+  tab.click("Back to the boat")
+  tab.click(offer)
+  grow(tab)
+  expect outcome(tab) == kept(50, 0, 190)
+  tab.click("Back to the boat")
+  expect slots_of(tab) == ["40", "40", tabletop, "50", "35"] and tab.texts(offer) == []
+}
+
+test "the offer keeps up as the slots are filled" {
+  set_time_limit(180s)
+  tab = open_second_visit()
+  plant(tab, 1, "10")
+  expect tab.texts(offer) == ["Move table coral to slot 4. It would grow 50 cm, not 40."]
+  plant(tab, 7, "8", spin: "1")
+  expect tab.texts(offer) == []
+}
+
+test "a visit has one move, which is the best, or the leftmost colony's of two that are equal" {
+  set_time_limit(300s)
+  tab = open_phone()
+  for (tile, boat) in [(1, "4"), (3, "5"), (2, "12.4"), (6, "13.6")] { plant(tab, tile, boat) }
+  plant(tab, 7, "11", spin: "1")
+  grow(tab, button: "Grow the reef")
+  tab.click("Return")
+  expect tab.count(css(".size-tag")) == 5 and tab.texts(offer) == []
+  grow(tab, button: "Grow the reef")
+  tab.click("Return")
+  expect slots_of(tab)[1..3] == ["Sea fan stayed, and is 10 cm", "Staghorn stayed, and is 40 cm"]
+  expect tab.texts(offer) == ["Move sea fan to slot 5. It would grow 50 cm, not 5."]
+  tab.click(offer)
+  expect tab.texts(offer) == []
+  grow(tab)
+  expect outcome(tab) == kept(70, 0, 340) and text_of(tab, ".size") == "now 60 cm | now 60 cm"
+
+  tab.click("Dive again")
+  plant(tab, 6, "15")
+  expect tab.texts(offer) == ["Move sea fan to slot 4. It would grow 35 cm, not 5."]
+  tab.click(offer)
+  grow(tab)
+  expect outcome(tab) == kept(105, 1, 375)
+}
+
+test "the move is still offered once the crate is empty" {
+  set_time_limit(180s)
+  tab = open_second_visit()
+  for tile in 1..=7 { toss(tab, "{tile}", "18") }
+  expect tab.is_visible("The crate is empty. Wait for the divers to finish.")
+  expect tab.texts(offer) == [first_offer]
+  expect becomes_true(30s, () => tab.is_visible("Grow the reef"))
+  expect tab.texts(offer) == [first_offer]
+  tab.click(offer)
+  grow(tab, button: "Grow the reef")
+  expect outcome(tab) == kept(50, 0, 190)
+}
+
+test "a tile that was lost to a full frame stays lost after a move, whose news waits its turn" {
+  set_time_limit(180s)
+  tab = open_second_visit()
+  plant(tab, 2, "3.6")
+  wait(3s)
+  plant(tab, 6, "4")
+  tab.click(offer)
+  expect text_of(tab, ".news") == "Sea fan landed by a frame with no slot to spare."
+  expect tab.is_enabled("Grow now")
+  wait(10s)
+  expect text_of(tab, ".news") == first_news and tab.texts(css(".crate small"))[5] == "Lost"
+  expect text_of(tab, ".tally") == "2 of 5 slots filled, for 100 cm"
+}
