@@ -43,6 +43,10 @@ ul { margin: 0; padding: 0; list-style: none }
 .light-dappled :global(svg) { color: #b9e8a4 }
 .light-shade :global(svg) { color: #b7c4ff }
 
+/* A move's two slots are marked on their own labels, so that no other is covered. */
+.marked { background: var(--move); color: #082236 }
+.marked :global(svg) { color: inherit }
+
 /* This goes just under the frame's row of icons. */
 .shared {
   display: none;

@@ -25,7 +25,7 @@ pub view Chart() {
   <ul class="slots" aria-label="Slots">
     for number, slot in game.dive.nursery.slots key number {
       <li style.left="{percent_across(position_of(slot.spot).x)}%">
-        <SlotLabel slot={slot}/>
+        <SlotLabel number={number} slot={slot}/>
         if slot.stayed is some(colony) {
           <SizeTag slot={slot} colony={colony}/>
         } else if game.dive.nursery.is_open(number, slot.diver) {
@@ -84,11 +84,19 @@ view Currents() {
 
 fn below_sand(slot: Slot) -> F64 { position_of(slot.spot).y + frame_height + 0.15 }
 
-view SlotLabel(slot: Slot) {
-  <span class="conditions light-{slot.light.name}" style.top="{percent_down(below_sand(slot))}%">
+view SlotLabel(number: Int, slot: Slot) {
+  (is_source, is_target) = (game.offer?.from == number, game.offer?.to == number)
+
+  <span
+    class="conditions light-{slot.light.name}"
+    class.marked={is_source or is_target}
+    style.top="{percent_down(below_sand(slot))}%"
+  >
     <LightIcon light={slot.light}/>
     <span class="depth">{depth_text(slot)}</span>
     <span class="sr-only">", {slot.light.label}"</span>
+    if is_source { <span class="sr-only">", where the move starts"</span> }
+    if is_target { <span class="sr-only">", where the move ends"</span> }
   </span>
 }
 

@@ -1,6 +1,6 @@
 // What can be seen and read in each window that the game supports.
 import test_tabs { BoundingBox, BrowserTab, css, wait }
-import ./reefs { busy_reef, return_to }
+import ./reefs { busy_reef, first_reef, return_to }
 import ./rules/site { Site }
 import ./rules/sites
 import ./screen { grow_one, open_game, pick, toss }
@@ -236,5 +236,39 @@ test "the report fits across the narrowest panels" {
   for (width, height) in [(320, 568), (568, 320)] {
     tab.resize(width, height)
     expect not tab.overflows_horizontally(css(".panel"))
+  }
+}
+
+// Works a control by a tap, or else by the keyboard alone.
+fn choose(tab: BrowserTab, label: Str, by_touch: Bool) {
+  if by_touch {
+    tab.tap(label)
+  } else {
+    while not tab.is_focused(label) { tab.press("tab") }
+    tab.press("enter")
+  }
+
+  wait(3s)
+}
+
+const first_offer = "Move table coral to slot 3. It would grow 50 cm, not 40."
+
+test "a move is offered in plain view, and can be made by keyboard or by touch" {
+  set_time_limit(120s)
+  by_touch = each(true, false)
+  (width, height) = each((320, 568), (568, 320), (1280, 760))
+  tab = open_game(has_touch: by_touch)
+  tab.resize(width, height)
+  return_to(tab, first_reef)
+  button = tab.bounding_box(first_offer)
+  expect is_inside(button, tab.bounding_box(css(".panel")))
+  expect not button.overlaps(tab.bounding_box("Toss")) and tab.count(css(".marked")) == 2
+  expect faults_at(tab, sites.lagoon, width, height) == []
+  choose(tab, first_offer, by_touch)
+  expect tab.texts(css(".tally")) == ["1 of 5 slots filled, for 50 cm"]
+  expect faults_at(tab, sites.lagoon, width, height) == []
+  if not by_touch {
+    tab.press("tab")
+    expect tab.is_focused("Tile 1: Table coral on a disc")
   }
 }

@@ -1,10 +1,12 @@
 // Moving a colony that stayed to a better slot.
-import test_tabs { BrowserTab, becomes_true, css, wait }
-import ./reefs {
-  colony_of, first_reef, grow, plant, plant_first_reef, return_from_sites, return_to,
-}
-import ./rules/visit { Reef }
-import ./screen { open_phone, outcome, text_of, toss }
+import test_tabs { BrowserTab, TestColor, becomes_true, css, wait }
+import ./looks { tile_at }
+import ./reefs { first_reef, grow, plant, plant_first_reef, return_from_sites, return_to }
+import ./rules/coral { Coral }
+import ./rules/flight { Aim, path_of }
+import ./rules/sites { lagoon }
+import ./rules/tile { Shape }
+import ./screen { color_at, open_phone, open_still_game, outcome, text_of, toss }
 
 with test_tabs
 
@@ -23,6 +25,10 @@ fn slots_of(tab: BrowserTab) -> List<Text> {
   [1, 2, 3, 4, 5].map(slot => text_of(tab, ".slots li:nth-child({slot}) :is(.forecast, .size-tag)"))
 }
 
+fn marked_slots(tab: BrowserTab) -> List<Int> {
+  [1, 2, 3, 4, 5].filter(slot => tab.count(css(".slots li:nth-child({slot}) .marked")) == 1)
+}
+
 const tabletop = "Table coral stayed, and is 40 cm"
 
 fn kept(score: Int, stars: Int, size: Int) -> (Text, Int, Text) {
@@ -38,12 +44,14 @@ test "visit 1 offers no move, and visit 2 moves the table coral at once" {
   tab.click("Return")
   tab.click("Leave")
   wait(3s)
-  expect tab.texts(offer) == [first_offer]
+  expect tab.texts(offer) == [first_offer] and marked_slots(tab) == [1, 3]
+  expect text_of(tab, ".marked > :last-child") == ", where the move starts | , where the move ends"
   tab.click(offer)
   expect text_of(tab, ".news") == first_news
   expect slots_of(tab) == ["40", "40", tabletop, "50", "35"]
   expect tab.count(css(".crate button:enabled")) == 7
-  expect text_of(tab, ".tally") == "1 of 5 slots filled, for 50 cm" and tab.texts(offer) == []
+  expect text_of(tab, ".tally") == "1 of 5 slots filled, for 50 cm"
+  expect tab.texts(offer) == [] and marked_slots(tab) == []
 }
 
 test "a tile that's still sinking can be tied in the emptied slot, and the moved colony is kept" {
@@ -84,8 +92,9 @@ test "the offer keeps up as the slots are filled" {
   tab = open_second_visit()
   plant(tab, 1, "10")
   expect tab.texts(offer) == ["Move table coral to slot 4. It would grow 50 cm, not 40."]
+  expect marked_slots(tab) == [1, 4]
   plant(tab, 7, "8", spin: "1")
-  expect tab.texts(offer) == []
+  expect tab.texts(offer) == [] and marked_slots(tab) == []
 }
 
 test "a visit has one move, which is the best, or the leftmost colony's of two that are equal" {
@@ -138,4 +147,40 @@ test "a tile that was lost to a full frame stays lost after a move, whose news w
   wait(10s)
   expect text_of(tab, ".news") == first_news and tab.texts(css(".crate small"))[5] == "Lost"
   expect text_of(tab, ".tally") == "2 of 5 slots filled, for 100 cm"
+}
+
+// The deep slots that have the arrow's point just above them.
+fn slots_pointed_at(tab: BrowserTab) -> List<Int> {
+  green = TestColor { r: 166, g: 255, b: 122, a: 255 }
+  [3, 4, 5].filter(slot => color_at(tab, 12.4 + 1.2 * F64(slot - 3), 5.8) == green)
+}
+
+test "the arrow points at the slot on offer, and after the move the colony is drawn there" {
+  set_time_limit(180s)
+  tab = open_still_game()
+  return_to(tab, first_reef)
+  colony = (some(Coral.tabletop), some(Shape.disc))
+  expect slots_pointed_at(tab) == [3] and tile_at(tab, 4.4, 3.9, size: 1.7) == colony
+  plant(tab, 2, "11.6")
+  wait(3s)
+  expect slots_pointed_at(tab) == [4]
+  tab.click(offer)
+  wait(500ms)
+  expect slots_pointed_at(tab) == [] and tile_at(tab, 13.6, 6.8, size: 1.7) == colony
+  expect tile_at(tab, 4.4, 3.9, size: 1.7) == (none, none)
+}
+
+test "a lost tile fades when a move empties a slot beside it" {
+  set_time_limit(180s)
+  tab = open_still_game()
+  return_to(tab, first_reef)
+  plant(tab, 2, "3.6")
+  plant(tab, 6, "3")
+  wait(2s)
+  path = path_of(lagoon.at_tide(:flood), :slab, Aim { boat_x: 3.0, angle: 0, spin: 0 })
+  end = path[path.size - 1].position
+  expect tile_at(tab, end.x, end.y).1 == :slab
+  tab.click(offer)
+  wait(500ms)
+  expect tile_at(tab, end.x, end.y).1 is none and tile_at(tab, 5.6, 3.9).1 == :slab
 }

@@ -37,6 +37,7 @@ hgroup {
   line-height: 1.25;
   white-space: normal;
 }
+.offer ~ .prompt { padding: 0 }
 .offer b { display: block; color: var(--move) }
 
 footer {
@@ -84,7 +85,12 @@ footer {
 
 /* With room for it beneath Toss, Grow now stays in view when an offer pushes the legend down. */
 @media (orientation: landscape) and (min-width: 53rem) and (min-height: 46rem) {
-  .progress { position: sticky; bottom: 0; background: var(--background) }
+  .progress {
+    position: sticky;
+    bottom: 0;
+    background: var(--background);
+    box-shadow: 0 -0.4rem 0.35rem var(--background);
+  }
 }
 
 @media (orientation: portrait) {

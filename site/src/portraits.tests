@@ -1,10 +1,10 @@
 import test_tabs { BrowserTab, TestColor, css, wait }
 import ./looks { coral_seen, shape_seen }
-import ./reefs { first_reef, store_reef }
+import ./reefs { first_reef, return_to, store_reef }
 import ./rules/site { position_of }
 import ./rules/sites
 import ./rules/tile { Shape }
-import ./screen { open_game, pick }
+import ./screen { open_game, pick, toss }
 
 with test_tabs
 
@@ -80,6 +80,21 @@ fn corals_in_lagoon(tab: BrowserTab) -> List<Coral?> {
     foot = position_of(slot.spot)
     coral_seen(1.7, (right, down) => color_in_lagoon(tab, foot.x + right, foot.y + down))
   })
+}
+
+test "after a reload, Sites pictures a colony in the slot that it was moved to" {
+  set_time_limit(120s)
+  tab = open_game()
+  return_to(tab, first_reef)
+  toss(tab, "2", "3.6")
+  tab.click(css(".offer"))
+  wait(9s)
+  tab.click("Grow now")
+  wait(500ms)
+  tab.reload()
+  tab.click("Sites")
+  wait(500ms)
+  expect corals_in_lagoon(tab) == [:staghorn, none, :tabletop, none, none]
 }
 
 test "Sites pictures the kept reef, and follows it when another tab's takes its place" {

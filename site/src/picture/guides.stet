@@ -1,4 +1,4 @@
-// The marks that help the player to aim.
+// The marks that help the player to aim, and to see the move on offer.
 import browser
 import /site/src/rules/coral { Coral }
 import /site/src/rules/flight { Aim, Pose }
@@ -39,6 +39,20 @@ pub fn draw_foreseen(pen: Pen, place: Site, path: [Pose]) {
   if end.y >= place.floor_at(end.x) {
     dot(pen, end.x, end.y, 0.13, "#ee6048")
     stroke(pen, 0.05, "#fffbe8")
+  }
+}
+
+// An arrow that arches from one slot to another, and stops short of the forecast there.
+pub fn draw_move(pen: Pen, from: Vector, to: Vector) {
+  (top, tip) = (min(from.y, to.y) - 3.2, to.y - 0.9)
+  head = [(to.x - 0.26, tip - 0.4), (to.x, tip), (to.x + 0.26, tip - 0.4)]
+  for (width, color) in [(0.2, "rgb(8 34 54 / 0.6)"), (0.11, "#a6ff7a")] {
+    pen.begin_path()
+    pen.move_to(from.x, from.y - 0.5)
+    pen.bezier_curve_to(from.x, top, to.x, top, to.x, tip - 0.45)
+    pen.line_to(to.x, tip)
+    stroke(pen, width, color)
+    line(pen, head, width, color)
   }
 }
 

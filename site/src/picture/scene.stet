@@ -3,7 +3,7 @@ import /site/src/rules/colony { Colony }
 import /site/src/rules/dive { Dive }
 import /site/src/rules/flight { Aim, Pose }
 import /site/src/rules/reef { Plot, plots_of }
-import /site/src/rules/site { Site }
+import /site/src/rules/site { Site, position_of }
 import /site/src/rules/tile { Tile }
 import /site/src/rules/visit { Reef }
 import ./boat
@@ -43,6 +43,11 @@ pub fn draw_dive(
   if tile is not none { guides.draw_knob_stem(pen, aim) }
   boat.draw(pen, aim, tile, dive.swing_left(), seconds)
   draw_surface(pen, bounds, dive.site, seconds)
+  if dive.offer() is some(move) {
+    slots = dive.nursery.slots
+    guides.draw_move(pen, position_of(slots[move.from].spot), position_of(slots[move.to].spot))
+  }
+
   colonies.draw(pen, plots_of(dive.nursery, dive.site.crate), 0.0, seconds)
   divers.draw(pen, dive, seconds)
   guides.draw_foreseen(pen, dive.site, foreseen)
