@@ -46,6 +46,13 @@ pub view Help(on.close) {
         "A visit’s score is the growth on the frames. Choosing a site itself starts visit 1, "
         "and only that sets its best. Start over and Dive again replay the same visit."
       </li>
+      <li class="move-rule">
+        <strong>"Move. "</strong>
+        "Once in each return visit, you can move a colony that stayed to an empty slot. The green "
+        "button offers the move that adds the most growth, if any does, and the picture marks both "
+        "slots. It needs no diver and no tile, and the colony keeps its size. A tile that was lost "
+        "stays lost. Start over and Dive again put the colony back, and give you the move again."
+      </li>
       <li class="tide-rule">
         <strong>"Mind the tide. "</strong>
         "Visit 2 is at flood, which adds {Tide.flood.push} cm/s toward the right to every current. "

@@ -20,11 +20,12 @@ test "the guide gives the rule for growth, and every coral's preferences" {
   ]
 }
 
-test "the guide explains keeping a reef, returning to it and the tides" {
+test "the guide explains keeping a reef, returning to it, moving a colony and the tides" {
   tab = open_game()
   tab.click("How to play")
   expect tab.has_text(css(".keeping-rule"), "highest visit, then the largest, then the earliest")
   expect tab.has_text(css(".return-rule"), "Colonies of 50 cm or more are planted out")
+  expect tab.has_text(css(".move-rule"), "Once in each return visit, you can move a colony")
   expect tab.has_text(css(".tide-rule"), "Visit 2 is at flood, which adds 20 cm/s toward the right")
   expect tab.has_text(css(".tide-rule"), "Visit 3 is at ebb, which adds 20 toward the left")
 }

@@ -272,3 +272,32 @@ test "a move is offered in plain view, and can be made by keyboard or by touch" 
     expect tab.is_focused("Tile 1: Table coral on a disc")
   }
 }
+
+// The closing scene's buttons, so long as they're whole and leave the score and slider in view.
+fn closing_buttons_in_view(tab: BrowserTab) -> List<Text> {
+  (panel, buttons) = (tab.bounding_box(css(".panel")), tab.bounding_boxes(css(".choices button")))
+  boxes = buttons + tab.bounding_boxes(css(".score, .summers"))
+  expect boxes.all(box => is_inside(box, panel)) and overlapping(boxes) == []
+  tab.texts(css(".choices button"))
+}
+
+test "on the smallest upright phone, the closing scene shows its buttons without a scroll" {
+  set_time_limit(180s)
+  by_touch = each(true, false)
+  tab = open_game(has_touch: by_touch)
+  tab.resize(320, 568)
+  return_to(tab, first_reef)
+
+  // The second reef isn't kept, which takes another line to say.
+  for steps in [[first_offer, "Grow now"], ["Dive again", "Grow now"]] {
+    for label in steps { choose(tab, label, by_touch) }
+    expect closing_buttons_in_view(tab) == ["Back to the boat", "Skip to the end"]
+    choose(tab, "Skip to the end", by_touch)
+    expect closing_buttons_in_view(tab) == ["Back to the boat", "Dive again", "Return", "Next site"]
+  }
+
+  // The buttons hide none of the table once the panel is scrolled.
+  tab.scroll_by(css(".panel"), 0.0, 2000.0)
+  wait(500ms)
+  expect overlapping(tab.bounding_boxes(css(".colonies, .choices"))) == []
+}

@@ -96,6 +96,26 @@ footer {
 @media (orientation: portrait) {
   .panel { gap: 0.5rem; margin-bottom: 0.5rem; padding-top: 0.5rem }
   h2 { font-size: 1.1rem }
+
+  /* The report is taller than a phone's panel, so its buttons keep to one row that stays in view. */
+  .choices {
+    position: sticky;
+    bottom: 0;
+    z-index: 2;
+    flex-wrap: nowrap;
+    align-items: stretch;
+    gap: 0.35rem;
+    padding: 0;
+    background: var(--background);
+    box-shadow: 0 -0.15rem 0.2rem 0.15rem var(--background);
+  }
+  .choices button {
+    min-height: 2.75rem;
+    padding: 0 0.25rem;
+    font-size: 0.85rem;
+    line-height: 1.1;
+    white-space: normal;
+  }
 }
 
 @media (orientation: landscape) and (max-width: 48rem) {

@@ -40,3 +40,11 @@
 @media (orientation: landscape) and (max-width: 48rem) {
   .score .stars :global(svg) { width: 1.25rem; height: 1.25rem }
 }
+
+/* This leaves room for the slider above the buttons. */
+@media (orientation: portrait) and (max-height: 50rem) {
+  .score { gap: 0 0.5rem; padding: 0.3rem 0.5rem; font-size: 0.8rem; line-height: 1.25 }
+  .total strong { display: inline; font-size: 1.4rem }
+  .score .stars :global(svg) { width: 1.25rem; height: 1.25rem }
+  .score .reef { margin-top: 0.2rem; padding-top: 0.2rem; font-size: 0.8rem }
+}
