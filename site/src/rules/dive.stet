@@ -2,8 +2,11 @@
 import ./colony { Colony }
 import ./diver { Diver, Job }
 import ./flight { Aim, Pose, path_of }
-import ./moving { Move, best_move }
-import ./nursery { Nursery, Spot, Whereabouts, is_nearest_tile, only_moved }
+import ./moving { Move, adds_growth, best_move, is_preferred }
+import ./nursery {
+  Nursery, Spot, Whereabouts, can_be_tied, is_nearest_tile, only_carried, only_moved,
+}
+import ./reef { a_move_adds_its_gain, plots_of, total_after }
 import ./site { Site, position_of, spot_at }
 
 // How long the planter takes to follow through, and to pick up the next tile.
@@ -66,7 +69,7 @@ spec fn agrees_with(nursery: Nursery, number: Int, diver: Diver) -> Bool {
 // `stayed` has the colony that's already in each slot, and is empty for bare frames.
 pub fn Dive.new(take site: Site, stayed: [Colony?] = []) -> Dive {
   claim identical(result.site, site) and result.nursery.tiles.all(tile => tile is :aboard)
-  claim stayed.size <= result.nursery.slots.size
+  claim stayed.size <= result.nursery.slots.size and result.move_made is none
   claim every number, slot in result.nursery.slots {
     slot.stayed == if number < stayed.size { stayed[number] } else { none }
   }
@@ -82,7 +85,7 @@ pub fn Dive.toss(edit self, tile: Int, aim: Aim) -> Bool {
   require 0 <= tile < @nursery.tiles.size
   claim result == (old @nursery.tiles[tile] is :aboard)
   claim identical(@site, old @site) and only_moved(old @nursery, @nursery, tile)
-  claim follows(old @nursery, @nursery)
+  claim follows(old @nursery, @nursery) and @move_made == old @move_made
 
   // The tile sets off along the path of its own shape, and no other flight is disturbed.
   claim if result {
@@ -105,6 +108,7 @@ pub fn Dive.toss(edit self, tile: Int, aim: Aim) -> Bool {
 
 pub fn Dive.tick(edit self) -> List<Event> {
   claim identical(@site, old @site) and follows(old @nursery, @nursery)
+  claim @move_made == old @move_made
   claim every tile, was in old @nursery.tiles {
     if was is :aboard { @nursery.tiles[tile] == was }
   }
@@ -186,18 +190,71 @@ fn set_out(edit nursery: Nursery, number: Int, edit diver: Diver) {
 
 // The move that the player may make now.
 pub fn Dive.offer(self) -> Move? {
+  claim if result is some(move) { @move_made is none and adds_growth(@nursery, move) }
+  claim every other: Move {
+    if @move_made is none and adds_growth(@nursery, other) {
+      result is some(move) and is_preferred(move, other)
+    }
+  }
+
   if @move_made is none { best_move(@nursery) } else { none }
 }
 
 // Returns false if that isn't the move on offer.
 pub fn Dive.make_move(edit self, move: Move) -> Bool {
+  spec before = old @nursery
+  claim result == (old @offer() == move)
+  claim identical(@site, old @site) and identical(@flights, old @flights)
+
+  // A dive has one move, which takes just that colony to its new slot.
+  claim if result {
+    old @move_made is none
+      and @move_made == move
+      and only_carried(before, @nursery, move.from, move.to)
+  } else {
+    identical(self, old self)
+  }
+
+  // No colony is lost, doubled or resized, and the score rises by just what the offer said.
+  claim is_permutation(
+    @nursery.slots.map(slot => slot.stayed),
+    before.slots.map(slot => slot.stayed),
+  )
+  claim if result {
+    total_after(plots_of(@nursery, @site.crate), 5)
+      == total_after(plots_of(before, @site.crate), 5) + move.growth_there - move.growth_here
+  }
+
+  // A tile that was lost stays lost, and only one that's lying on the sand can be affected at all.
+  claim @nursery.tiles.size == before.tiles.size and every tile, was in before.tiles {
+    now = @nursery.tiles[tile]
+    (now == was or was is :resting(_)) and if is_lost(before, was) { is_lost(@nursery, now) }
+  }
+
   if @offer() != move { return false }
   @nursery.move_colony(move.from, move.to)
   @move_made = move
 
   // A tile that's waiting for another diver may be in this one's reach too.
   number = @nursery.slots[move.from].diver
+  spec moved = @nursery
+  prove every tile, was in before.tiles {
+    if is_lost(before, was) { is_lost(moved, moved.tiles[tile]) }
+  }
+
   set_out(edit @nursery, number, edit @divers[number])
+  prove follows(moved, @nursery)
+  prove every tile, was in moved.tiles {
+    if was is :resting(spot) and not can_be_tied(moved, spot) {
+      is_lost(@nursery, @nursery.tiles[tile])
+    }
+  } by {
+    if was is :resting(spot) and not can_be_tied(moved, spot) {
+      lost_stays_lost(moved, @nursery, tile, spot)
+    }
+  }
+
+  proof a_move_adds_its_gain(before, @nursery, @site.crate, move.from, move.to, move.coral)
   true
 }
 
@@ -237,13 +294,6 @@ pub fn Dive.mishap_of(self, tile: Int) -> Mishap? {
 
 spec fn is_lost(nursery: Nursery, tile: Whereabouts) -> Bool {
   tile is :abandoned(_) or (tile is :resting(spot) and not can_be_tied(nursery, spot))
-}
-
-// Whether some diver can reach the spot, and has a slot to spare.
-spec fn can_be_tied(nursery: Nursery, spot: Spot) -> Bool {
-  any diver, station in nursery.stations {
-    station.reaches(spot) and any slot in 0..nursery.slots.size { nursery.is_open(slot, diver) }
-  }
 }
 
 pub fn Dive.tiles_aboard(self) -> Int { @nursery.tiles.count(tile => tile is :aboard) }

@@ -86,6 +86,10 @@ pub type Nursery {
   claim every tile in @tiles {
     if tile.errand() is some(errand) { @slots[errand.slot].stayed is none }
   }
+  // Only a tile that a diver could reach is ever abandoned.
+  claim every tile in @tiles {
+    if tile is :abandoned(spot) { @stations.any(station => station.reaches(spot)) }
+  }
   // So the first of two slots is the one on the left.
   claim run_left_to_right(@slots)
 
@@ -282,7 +286,15 @@ pub fn Nursery.tie(edit self, tile: Int) {
 }
 
 // Whether some diver can reach the spot, and has a slot to spare.
+pub spec fn can_be_tied(nursery: Nursery, spot: Spot) -> Bool {
+  any diver, station in nursery.stations {
+    station.reaches(spot) and any slot in 0..nursery.slots.size { nursery.is_open(slot, diver) }
+  }
+}
+
 fn Nursery.has_room_for(self, spot: Spot) -> Bool {
+  claim result == can_be_tied(self, spot)
+
   for diver, station in @stations {
     if station.reaches(spot) and @nearest_open_slot(diver, spot) is not none { return true }
   }
@@ -290,9 +302,36 @@ fn Nursery.has_room_for(self, spot: Spot) -> Bool {
   false
 }
 
+// The colony in `from` is in `to` instead, just as it was, and the frames are otherwise the same.
+pub spec fn only_carried(before: Nursery, after: Nursery, from: Int, to: Int) -> Bool {
+  after.stations == before.stations
+    and after.slots.size == before.slots.size
+    and every number, was in before.slots {
+      after.slots[number]
+        == if number == from {
+          Slot { ..was, stayed: none }
+        } else if number == to {
+          Slot { ..was, stayed: before.slots[from].stayed }
+        } else {
+          was
+        }
+    }
+}
+
 // Moves a colony that stayed to an open slot.
 pub fn Nursery.move_colony(edit self, from: Int, to: Int) {
   require @slots[from].stayed is not none, @is_open(to, @slots[to].diver)
+  spec before = old self
+  claim only_carried(before, self, from, to)
+  claim @tiles.size == before.tiles.size and every tile, was in before.tiles {
+    if was is :resting(spot)
+        and @stations[@slots[from].diver].reaches(spot)
+        and not can_be_tied(before, spot) {
+      @tiles[tile] == :abandoned(spot)
+    } else {
+      @tiles[tile] == was
+    }
+  }
 
   // The player has been told that these tiles are lost, so they mustn't get the emptied slot.
   station = @stations[@slots[from].diver]

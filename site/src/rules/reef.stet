@@ -1,7 +1,7 @@
 // What grows on the frames after the dive. All growth is in centimeters.
 import ./colony { Colony }
 import ./coral { Coral, Summer, best_growth, summers }
-import ./nursery { Nursery, Slot }
+import ./nursery { Nursery, Slot, only_carried }
 import ./tile { Tile }
 
 // A slot, and the colony that's in it as the summers begin.
@@ -84,6 +84,34 @@ pub fn total_after(plots: [Plot], summer: Summer) -> Int {
 spec fn gain_per_summer(plot: Plot) -> Int {
   colony = plot.colony else return 0
   colony.tile.coral.growth(plot.slot.spot.depth, plot.slot.light)
+}
+
+// Carrying a colony to an open slot changes the total by just the difference in its forecasts.
+pub proof fn a_move_adds_its_gain(
+  before: Nursery,
+  after: Nursery,
+  crate: [Tile],
+  from: Int,
+  to: Int,
+  coral: Coral,
+) {
+  require crate.size == before.tiles.size and crate.size == after.tiles.size
+  require 0 <= from < before.slots.size and before.slots[from].stayed?.tile.coral == coral
+  require 0 <= to < before.slots.size and before.is_open(to, before.slots[to].diver)
+  require only_carried(before, after, from, to)
+  require every tile, was in before.tiles {
+    if was is :tied(_) or after.tiles[tile] is :tied(_) { after.tiles[tile] == was }
+  }
+
+  spec was = plots_of(before, crate)
+  spec now = plots_of(after, crate)
+  claim total_after(now, 5)
+    == total_after(was, 5) + forecast(coral, before.slots[to]) - forecast(coral, before.slots[from])
+
+  prove every number in 0..was.size { number == from or number == to or now[number] == was[number] }
+  prove now[from].colony is none and was[to].colony is none
+  prove now[to].colony == was[from].colony
+  prove now == was.with_item_at(from, now[from]).with_item_at(to, now[to])
 }
 
 // The growth of a reef that has a perfectly suited coral in every slot.

@@ -86,10 +86,10 @@ pub fn Visit.grow(self, plots: [Plot], summer: Summer) -> Reef {
   Reef { visit: @number, frames: plots.map(plot => plot.colony_after(summer)), sand: @sand }
 }
 
-// Whatever is tossed on a return, the reef ends up larger by just that visit's score.
+// Whatever is tossed or moved on a return, the reef ends up larger by just that visit's score.
 pub proof fn a_return_adds_its_score(reef: Reef, nursery: Nursery, crate: [Tile]) {
   require crate.size == nursery.tiles.size
-  require nursery.slots.map(slot => slot.stayed) == reef.next_visit().stayed
+  require is_permutation(nursery.slots.map(slot => slot.stayed), reef.next_visit().stayed)
 
   spec plots = plots_of(nursery, crate)
   claim if reef.next_visit().grow(plots, 5) returns grown and grown.size() returns size {
@@ -101,6 +101,7 @@ pub proof fn a_return_adds_its_score(reef: Reef, nursery: Nursery, crate: [Tile]
     0 <= size_of(plot.colony) + plot.growth_after(5) < size_limit
   }
 
-  spec next = reef.next_visit()
-  prove plots.map(plot => size_of(plot.colony)) == next.stayed.map(size_of)
+  spec stayed = nursery.slots.map(slot => slot.stayed)
+  prove plots.map(plot => size_of(plot.colony)) == stayed.map(size_of)
+  proof permutation_sum(stayed, reef.next_visit().stayed, size_of)
 }
