@@ -51,8 +51,6 @@ pub fn best_move(nursery: Nursery) -> Move? {
 
   var best: Move? = none
   for from in 0..nursery.slots.size {
-    invariant is_best_before(nursery, best, from, 0)
-
     for to in 0..nursery.slots.size {
       invariant is_best_before(nursery, best, from, to)
 

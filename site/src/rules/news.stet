@@ -55,7 +55,6 @@ pub fn News.gather(edit self, dive: Dive) {
   if new_move is some(move) { @pieces.push(:of_move(move)) }
 
   for tile, whereabouts in dive.nursery.tiles {
-    invariant @pieces.size >= known
     invariant every earlier in 0..tile {
       if dive.nursery.tiles[earlier] is :tied(_) { @pieces.any(piece => piece.tile() == earlier) }
     }
@@ -63,8 +62,6 @@ pub fn News.gather(edit self, dive: Dive) {
     invariant every i in known..@pieces.size {
       if @pieces[i] is :of_tile(earlier, fate) { earlier < tile and fate is :tied(_) }
     }
-
-    invariant every i in known + 1..@pieces.size { goes_before(@pieces[i - 1], @pieces[i]) }
 
     :tied(errand) = whereabouts else continue
     if not @tells_of(tile) { @pieces.push(:of_tile(tile, :tied(errand.slot))) }
@@ -80,8 +77,6 @@ pub fn News.gather(edit self, dive: Dive) {
     invariant every i in known..@pieces.size {
       if @pieces[i] is :of_tile(earlier, fate) { earlier < tile or fate is :tied(_) }
     }
-
-    invariant every i in known + 1..@pieces.size { goes_before(@pieces[i - 1], @pieces[i]) }
 
     if @tells_of(tile) { continue }
     mishap = dive.mishap_of(tile) else continue

@@ -111,7 +111,6 @@ pub proof fn a_move_adds_its_gain(
   prove every number in 0..was.size { number == from or number == to or now[number] == was[number] }
   prove now[from].colony is none and was[to].colony is none
   prove now[to].colony == was[from].colony
-  prove now == was.with_item_at(from, now[from]).with_item_at(to, now[to])
 }
 
 // The growth of a reef that has a perfectly suited coral in every slot.
