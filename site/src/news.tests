@@ -1,6 +1,6 @@
 // The line of news, as a player would read it.
 import test_tabs { BrowserTab, becomes_true, css, wait }
-import ./reefs { colony_of }
+import ./reefs { busy_reef, colony_of }
 import ./rules/dive { Dive }
 import ./rules/flight { Aim }
 import ./rules/news { News }
@@ -113,6 +113,16 @@ fn tick_model(edit dive: Dive) -> List<Text> {
   news_between(before, dive)
 }
 
+// The move is told of, and then any tile whose slot it took.
+fn move_model(edit dive: Dive) -> List<Text> {
+  move = dive.offer() else return []
+  (before, slot) = (copy dive, copy dive.nursery.slots[move.to])
+  expect dive.make_move(move)
+  sentence = "{move.coral.label} moved to {depth_text(slot)} in {slot.light.label}: "
+    + "{fit_text(move.coral, slot)}. It will grow {move.growth_there} cm."
+  [sentence] + news_between(before, dive)
+}
+
 // Sentences that repeat can't be told apart by their words, so they're owed their times together.
 fn least_readings(sentences: [Text]) -> List<Reading> {
   var readings = List<Reading>()
@@ -175,21 +185,28 @@ test "a move's news comes before that of the waiting tile whose slot it takes" {
 type SiteNumber = Int where 0 <= it < 5
 type Offset = Int where -20 <= it <= 20
 type Pause = Int where 0 <= it <= 2
-data Drop { tile: u8, frame: u8, decimeters_off: Offset, seconds_after: Pause }
+data Drop { tile: u8, frame: u8, decimeters_off: Offset, seconds_after: Pause, then_moves: Bool }
 
 // Tiles that are dropped together often land, and are lost or tied, in the same tick.
 test "however tiles are dropped, the news that's gathered is the model's" (
   site_number: SiteNumber,
+  is_return: Bool,
   drops: List<Drop>,
 ) {
   place = sites.all[site_number]
-  var dive = Dive(place), news = News(), owed = List<Text>()
+  stayed = busy_reef(place, if is_return { [20, none, 5] } else { [none] }, 0).frames
+  var dive = Dive(place, stayed: stayed), news = News(), owed = List<Text>()
   for drop in drops {
     boat_x = place.frames[Int(drop.frame) % 2].x + F64(drop.decimeters_off) / 10.0
     aim = Aim { boat_x, angle: 0, spin: 0 }
     if not dive.toss(Int(drop.tile) % place.crate.size, aim) { continue }
     for _ in 0..60 * drop.seconds_after {
       owed.append(tick_model(edit dive))
+      news.gather(dive)
+    }
+
+    if drop.then_moves {
+      owed.append(move_model(edit dive))
       news.gather(dive)
     }
   }
@@ -200,7 +217,7 @@ test "however tiles are dropped, the news that's gathered is the model's" (
   }
 
   expect news.pieces.map(piece => news_of(piece, dive)) == owed
-  expect owed.size == dive.flights.size
+  expect owed.size == dive.flights.size + if dive.move_made is none { 0 } else { 1 }
 }
 
 // The staghorn's news has just come up, and the sea fan's is waiting.
