@@ -26,11 +26,12 @@ window of at least 320 by 568 pixels upright, or 568 by 320 sideways.
    that's under way, so you're asked before you leave one that could still go on.
 5. Choose Return, in Sites or after the summers, to visit the kept reef on the next tide. Grown
    colonies move to white plinths on the sand. The rest stay, with their sizes on white tags.
-   Once a visit, you can move one of those to a better slot, with the button at the top of the panel.
+   Once a visit, the green button in the panel can move one of those to a better slot.
 
 ## The rules
 
-- A diver takes the nearest tile that's lying within reach, and ties it to one empty slot.
+- A diver takes the nearest tile that's lying within reach, unless it's already lost, and ties it to
+  one empty slot.
 - A diver keeps to the tile that they set out for, even if a nearer one lands on the way.
 - A slot holds one coral, whether it's new or stayed, and keeps it for the whole visit unless it's
   moved. It grows by just what its forecast said.
@@ -84,8 +85,8 @@ Moving a colony:
 - Once in each return visit, a colony that stayed can be moved to an empty slot on any frame.
   Cuttings that were tied on this visit, and colonies on the sand, can't be.
 - One button offers the move that adds the most growth. A tie goes to the leftmost colony, and then
-  to the leftmost slot. It names the coral and what it would grow in each slot, and the picture marks
-  both. There's no offer if no move adds growth, or once the visit's move is made.
+  to the leftmost slot. It names the coral and what it would grow in each slot, and the picture
+  marks both. There's no offer if no move adds growth, or once the visit's move is made.
 - The offer is there whenever you're in the boat, and keeps up with the dive. The move happens at
   once, with no diver and no tile, and the news tells of it. The old slot is then empty.
 - A move loses, doubles and resizes no colony, and adds just the growth that its offer said.
@@ -104,6 +105,9 @@ Where the brief was silent, these were chosen:
 - A colony can't be moved to a slot that a diver is keeping for a tile. It can take a frame's last
   slot from a tile that's still sinking or waiting, which is then lost.
 - The news of a move waits its turn, and comes before that of any tile that it crowds out.
+- The offer numbers the slots from the left. Its marks are a green arrow, and the two slots' labels
+  turned green.
+- A dive that's over has no "Back to the boat", so its move has to be made before "Grow the reef".
 - A reef's score is its growth after five summers, and counts as soon as it starts to grow. A saved
   score that isn't a whole number from 0 to the site's best is ignored, and the others still count.
 - The news holds still while a dialog is open or the tab is hidden. The piece that was showing then
@@ -135,16 +139,17 @@ centimeters, and rounding a position to those is only tested.
 - Every tied tile had landed within its diver's reach, and is on that diver's frame.
 - A diver who sets out takes the tile in reach that's nearest to where they then are, for the
   nearest empty slot. A tie goes to the earlier tile, or to the slot on the left. No diver is idle
-  while there's such a tile and such a slot.
+  while there's such a tile and such a slot. A tile that was lost before a move doesn't count.
 - A diver's job is always the tile and slot that the nursery gave them. They pick the tile up where
   it lies, and start to tie it with their hands at the slot. That they get there is only tested.
-- A tile on the sand counts as lost exactly when no diver can use it, and then it stays lost. A dive
-  counts as settled exactly when every tossed tile is tied or lost.
-- Gathering the news leaves out no tile that's tied or lost, and no tile is in it twice. A piece
-  gives the slot that its tile was tied to, or says truly whether it was out of reach or had no slot.
-  Pieces that are gathered together are in the order above, and the next to be shown is always
-  the one that has waited longest. Whether a lost tile had waited, and when the page gathers, shows
-  or drops the news, are only tested.
+- A tile on the sand counts as lost exactly when no diver can use it, or none could before the move.
+  It then stays lost through any toss, tick or move. A dive counts as settled exactly when every
+  tossed tile is tied or lost.
+- Gathering the news leaves out neither the move nor any tile that's tied or lost, and none is in it
+  twice. A piece gives the move that was made or the slot that its tile was tied to, or says truly
+  whether the tile was out of reach or had no slot. Pieces that are gathered together are in the
+  order above, and the next to be shown is always the one that has waited longest. Whether a lost
+  tile had waited, and when the page gathers, shows or drops the news, are only tested.
 - A place is in full shade under a jetty, in dappled light under weed alone, and otherwise in sun.
 - Growth follows the rule above. It's at its best exactly when both preferences are met. Moving
   toward the preferred depth, or into the preferred light, never lowers it.
@@ -158,7 +163,15 @@ centimeters, and rounding a position to those is only tested.
 - On a return, the visit number goes up by one. Each colony under 50 cm stays in its slot unchanged,
   and each other one is added to the sand once, after those that were there. Growing leaves the sand
   as it is, and adds to each colony on a frame just its own growth. So if a dive starts with the
-  colonies that stayed, the reef ends up larger by exactly that visit's score, whatever is tossed.
+  colonies that stayed, the reef ends up larger by exactly that visit's score, whatever is tossed or
+  moved.
+- Until a dive's move is made, there's an offer exactly when a colony that stayed would grow more in
+  a slot that's neither filled nor kept for a tile. It's the move that adds the most, with ties as
+  above, and its two figures are that coral's forecasts for the two slots. Its words and marks are
+  only tested.
+- Only the move on offer can be made, and a dive has at most one. It takes that colony to the new
+  slot unchanged, empties the old one and changes no other. The score rises by just the difference
+  of the offer's figures. Which buttons start a new dive, and so give the move again, is only tested.
 - Each visit number has the tide that's given above. Adding that to the currents is only tested.
 - Of a site's undamaged saved reefs, the kept one has the highest visit, then the largest size, then
   the earliest time. A new reef is to be saved exactly when it's ahead of them all by visit or size,
@@ -192,10 +205,11 @@ Four rules are about the page itself, and rely on Stet's experimental model of o
 - Where each site's slots stand, how deep they are, and how far each diver reaches. Every slot of
   every site is compared with a table.
 - That every site can be planted perfectly on every tide, with two tiles to spare.
-- Runs of visits against a plain model of the colonies, and the kept reef among tabs that lag.
+- Runs of visits against a plain model of the colonies and their moves, and the kept reef among tabs
+  that lag.
 - After each event of every page test: the dive is at the site that's shown, the boat is in its
   lane, the chosen tile is aboard, the frames have just the colonies that stayed, the news has just
-  the tiles that are tied or lost, and the reef isn't growing with a tile still on its way.
+  the move and the tiles that are tied or lost, and the reef isn't growing with a tile on its way.
 - The news's sentences and their order, against a plain model. That each shows for two seconds, is
   held behind a dialog or in a hidden tab, and is dropped when the reef grows or a dive starts. It's
   read from the element that screen readers announce, but no test uses a screen reader.
@@ -208,12 +222,13 @@ Four rules are about the page itself, and rely on Stet's experimental model of o
 - Scores are saved and read back at every site, and from three tabs. They outlast a damaged score,
   and the loss of local storage that a crash or another tab's save can cause.
 - Reefs are saved, returned to and replaced, from up to three tabs. They outlast another's damage,
-  and a save that fails. Return works by keyboard and by touch in the smallest windows.
+  and a save that fails. Return and the move work by keyboard and by touch in the smallest windows,
+  and at 320 by 568 the closing scene's buttons, score and slider are all in view.
 - The picture, by reading pixels back. That covers the dots and ring for each shape in hand, which
   coral and tile are drawn in the crate, in hand, sinking, carried and tied, each summer's colony
   size, the divers, their reach, the shadows, the currents' arrows and the specks' drift. It
-  also covers the tides, the murk, the band, the colonies that stayed or are on the sand, and the
-  kept reef in Sites.
+  also covers the tides, the murk, the band, the colonies that stayed or are on the sand, the
+  offer's arrow, a lost tile that fades, and the kept reef in Sites.
 
 Nothing tests the sky, the wildlife, the young corals, the closing scene's camera or the scenery in
 the sites' portraits, beyond drawing them without a panic. No test listens to the sounds.

@@ -234,14 +234,13 @@ pub fn Dive.make_move(edit self, move: Move) -> Bool {
   if @offer() != move { return false }
   @nursery.move_colony(move.from, move.to)
   @move_made = move
-
-  // A tile that's waiting for another diver may be in this one's reach too.
-  number = @nursery.slots[move.from].diver
   spec moved = @nursery
   prove every tile, was in before.tiles {
     if is_lost(before, was) { is_lost(moved, moved.tiles[tile]) }
   }
 
+  // A tile that's waiting for another diver may be in reach of the one whose slot was emptied.
+  number = @nursery.slots[move.from].diver
   set_out(edit @nursery, number, edit @divers[number])
   prove follows(moved, @nursery)
   prove every tile, was in moved.tiles {
