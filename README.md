@@ -126,68 +126,95 @@ Where the brief was silent, these were chosen:
 
 ## What's proved
 
-These hold for every input, in site/src/rules. They're about calls that return: nothing proves that
-the game never panics, or that working out a tile's path comes to an end. They take places in whole
-centimeters, and rounding a position to those is only tested.
+These hold for every input to the rules, in site/src/rules. They share three gaps:
 
-- No slot ever has two cuttings, or a cutting beside a colony that stayed, and no diver has two
-  tiles. A tile leaves the boat only once, and tossing, landing, fetching or tying one tile changes
-  no other. A slot keeps its cutting or its colony through every later toss and tick.
-- A tossed tile is given the path for its own shape and that aim, takes one step along it each
-  tick, and lands just where it ends. The path that's foreseen for a shape and an aim is the start
-  of that same path, up to where it first sinks out of sight. The path's form is only tested.
+- The proofs stop at the rules. What the page hands to them, and the words, figures and pictures
+  that it makes of their answers, are only tested. So is saving, reading and removing scores and
+  reefs.
+- They take each site's slots and divers as given. That a slot gets the right place, depth and
+  light, and a diver the right reach, is only tested. So is rounding a position to whole
+  centimeters.
+- Nothing proves that the game never panics, or that working out a tile's path comes to an end.
+
+Tiles and divers:
+
+- A slot never holds two corals, and a diver never has two tiles. No toss, and no passing of time,
+  takes a coral out of its slot.
+- A tile leaves the boat only once. Tossing, landing, fetching or tying it changes no other tile.
+- A tossed tile follows the path for its shape and aim, a step at a time, and lands where that ends.
+  The path that's foreseen is the same one, up to where it first sinks out of sight. The path's form
+  is only tested.
 - Every tied tile had landed within its diver's reach, and is on that diver's frame.
-- A diver who sets out takes the tile in reach that's nearest to where they then are, for the
-  nearest empty slot. A tie goes to the earlier tile, or to the slot on the left. No diver is idle
-  while there's such a tile and such a slot. A tile that was lost before a move doesn't count.
-- A diver's job is always the tile and slot that the nursery gave them. They pick the tile up where
-  it lies, and start to tie it with their hands at the slot. That they get there is only tested.
-- A tile on the sand counts as lost exactly when no diver can use it, or none could before the move.
-  It then stays lost through any toss, tick or move. A dive counts as settled exactly when every
-  tossed tile is tied or lost.
-- Gathering the news leaves out neither the move nor any tile that's tied or lost, and none is in it
-  twice. A piece gives the move that was made or the slot that its tile was tied to, or says truly
-  whether the tile was out of reach or had no slot. Pieces that are gathered together are in the
-  order above, and the next to be shown is always the one that has waited longest. Whether a lost
-  tile had waited, and when the page gathers, shows or drops the news, are only tested.
+- A diver who sets out takes the nearest tile in reach, unless it was lost before a move. It's given
+  the empty slot on their frame that's nearest to the tile. A tie goes to the earlier tile in the
+  crate, or to the slot on the left. No diver is idle while there's such a tile and such a slot.
+- A diver keeps to that tile and slot, picks the tile up where it lies, and starts to tie it at the
+  slot. That they get there is only tested.
+- A tile on the sand is lost exactly when no diver can use it, or none could before the move. Once
+  lost, it stays lost.
+- A dive is ready to grow exactly when every tossed tile is tied or lost. That the buttons wait for
+  this is only tested.
+
+The news:
+
+- Whenever the news is brought up to date, it has the move and every tied or lost tile, once each.
+- Each piece is true when it's added. It gives the move, the tile's slot, or whether the tile was
+  out of reach or had no slot. Whether a lost tile had been waiting is only tested.
+- Pieces from one instant are in the order above, and the one that has waited longest is shown next.
+  When the page adds, shows and drops them is only tested.
+
+Growth and scores:
+
 - A place is in full shade under a jetty, in dappled light under weed alone, and otherwise in sun.
-- Growth follows the rule above. It's at its best exactly when both preferences are met. Moving
-  toward the preferred depth, or into the preferred light, never lowers it.
-- Each tied cutting grows in its own slot from 0 cm, each colony that stayed grows on in its own,
-  and empty slots grow nothing. The forecast for a slot equals that coral's growth there after five
-  summers, whatever size it starts at.
-- The total is the sum over the slots, and is never more than 50 cm for each. Stars come at exactly
-  40, 70 and 90 percent of that.
-- A site's best is the highest score in its range that's been saved under its name. Saving and
-  reading scores are only tested, as is that the sites' names differ.
-- On a return, the visit number goes up by one. Each colony under 50 cm stays in its slot unchanged,
-  and each other one is added to the sand once, after those that were there. Growing leaves the sand
-  as it is, and adds to each colony on a frame just its own growth. So if a dive starts with the
-  colonies that stayed, the reef ends up larger by exactly that visit's score, whatever is tossed or
-  moved.
-- Until a dive's move is made, there's an offer exactly when a colony that stayed would grow more in
-  a slot that's neither filled nor kept for a tile. It's the move that adds the most, with ties as
-  above, and its two figures are that coral's forecasts for the two slots. Its words and marks are
-  only tested.
-- Only the move on offer can be made, and a dive has at most one. It takes that colony to the new
-  slot unchanged, empties the old one and changes no other. The score rises by just the difference
-  of the offer's figures. Which buttons start a new dive, and so give the move again, is only tested.
-- Each visit number has the tide that's given above. Adding that to the currents is only tested.
+- Growth follows the rule above, and is at its best exactly when both preferences are met. Being
+  nearer to the preferred depth, or in the preferred light, never lowers it.
+- A tied cutting grows in its slot from 0 cm, a colony that stayed grows on in its own, and an empty
+  slot grows nothing. A slot's forecast is just what that coral grows there in five summers,
+  whatever size it starts at.
+- A score is the sum of the slots' growth, and the most that's possible is 50 cm a slot. Stars come
+  at exactly 40, 70 and 90 percent of the most that's possible.
+- A site's best is the highest score that's saved under its name, leaving out any that's impossible
+  there. That the sites' names differ is only tested.
+
+Keeping a reef, and returning to it:
+
 - Of a site's undamaged saved reefs, the kept one has the highest visit, then the largest size, then
-  the earliest time. A new reef is to be saved exactly when it's ahead of them all by visit or size,
-  and only reefs of that site that it's ahead of are named for removal. Saving, removing and reading
-  them are only tested, as is noticing damage.
+  the earliest time. Noticing damage is only tested.
+- A new reef is chosen for saving exactly when it beats them all, by a later visit or by a larger
+  size on the same visit. Only that site's reefs, and only those that it beats, are chosen for
+  removal.
+- On a return, the visit number goes up by one. Each colony under 50 cm stays in its slot unchanged,
+  and each other one is added to the sand once. That Return starts from the kept reef, with those
+  colonies in their slots, is only tested.
+- Growing leaves the sand as it is, and adds to each colony on a frame just its own growth. So a
+  return makes the reef that it started from larger by exactly its score, whatever is tossed or
+  moved.
+- Each visit has the tide that's given above. Adding that to the currents is only tested.
 
-Four rules are about the page itself, and rely on Stet's experimental model of one.
+Moving a colony:
 
-- The logbook is asked to record a score only when the reef is grown on visit 1. It's given the site
-  that's being played, and the five-summer total of the plots that the page holds.
-- It's offered a reef only when that's grown, and the reef is the page's visit and plots after five
-  summers. That Return and the other buttons start the right visit is only tested.
-- A new dive replaces tossed tiles only if the player has agreed, or if the old dive is over and its
-  reef is showing. When a dive is over, and the browser's question at a reload, are only tested.
-- `start_tone`, in sound.stet, is never called while the page is muted. No other file may use the
-  browser's audio, but nothing stops that one from making a sound in another way.
+- Until the dive's move is made, there's an offer exactly when a colony that stayed would grow more
+  in a slot that's neither filled nor kept for a tile. It's the move that adds the most to a
+  colony's growth, with ties as above. Its two figures are that coral's forecasts for the two slots.
+- Only the move on offer can be made, and a dive has at most one. Which buttons start a new dive,
+  and so give the move again, is only tested.
+- A move takes the colony to its new slot unchanged, empties the old one and changes no other.
+- The score so far rises by just the difference between the offer's figures. The final score can
+  still be lower than without the move, if that takes the slot that a sinking or waiting tile
+  needed.
+
+Four rules are about the page itself, and rely on Stet's experimental model of one. Each says when
+something may happen. That it does happen is only tested.
+
+- A score is sent to be saved only when visit 1's reef is grown. It's the five-summer total of
+  what's on the frames, at the site that's being played.
+- A reef is put forward for keeping only when it's grown, and it's this visit's reef after five
+  summers.
+- Starting a new dive clears away tossed tiles only if the player has agreed, or if the old dive is
+  over and its reef is showing. When a dive is over, and the browser's question at a reload, are
+  only tested.
+- No tone starts while the page is muted. Only sound.stet may use the browser's audio, but the proof
+  covers just its `start_tone`, and not any other way that it might make a sound.
 
 ## What's checked as it runs
 
@@ -202,8 +229,8 @@ Four rules are about the page itself, and rely on Stet's experimental model of o
   play, so the tests hold each shape to its character and not to exact figures.
 - That every path ends on the sand, that divers arrive and swim no faster than they should, and
   when a dive is over. Generated tosses try these at every site.
-- Where each site's slots stand, how deep they are, and how far each diver reaches. Every slot of
-  every site is compared with a table.
+- Where each site's slots stand, their depth and light, and how far each diver reaches. Every slot
+  of every site is compared with a table.
 - That every site can be planted perfectly on every tide, with two tiles to spare.
 - Runs of visits against a plain model of the colonies and their moves, and the kept reef among tabs
   that lag.
