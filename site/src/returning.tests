@@ -133,6 +133,25 @@ test "a tab that's still on the same visit can't replace another's larger reef" 
   }
 }
 
+test "Return goes to a reef that another tab kept while the question was open" {
+  set_time_limit(240s)
+  (tab, other) = (open_phone(), open_phone())
+  plant(tab, 2, "5.4")
+  grow(tab)
+  if each(true, false) { tab.click("Return") } else { return_from_sites(tab) }
+  expect tab.is_visible("Leave this dive?")
+  tab.hide()
+  plant_first_reef(other)
+  grow(other)
+  other.hide()
+  tab.show()
+  tab.click("Leave")
+  expect_second_visit_begins(tab)
+  plant(tab, 2, "3.6")
+  grow(tab)
+  expect in_sites(tab)[0] == "Best: 140 of 250 cm | Visit 2, 230 cm"
+}
+
 test "a score from before reefs were kept still counts, and offers no return" {
   tab = open_game()
   tab.store_file("scores/250 at Sandy Lagoon", `{"site_name":"Sandy Lagoon","total":250}`.bytes)
