@@ -9,6 +9,8 @@ import ./keys
 import ./logbook
 import ./panel { Panel }
 import ./rules/reef { total_after }
+import ./rules/sites
+import ./rules/visit { Visit }
 import ./sound
 import ./stage { Stage }
 import ./voyage { SitePicker }
@@ -33,6 +35,13 @@ claim before game.start(_, _) {
   dialog.confirm returned true
     or game.dive.flights.is_empty()
     or (game.dive.is_over() and closing.is_showing)
+}
+
+// A visit is a first one, the same one again, or follows the reef that's kept at that very moment.
+claim before game.start(number, visit) {
+  visit == Visit {}
+    or (number == game.site_number and visit == game.visit)
+    or if sites.all.get(number) is some(place) { logbook.kept_at(place)?.next_visit() == visit }
 }
 
 // No tone starts while the page is muted.
