@@ -65,8 +65,8 @@ Keeping a reef, and returning to it:
   visit number, then the largest size, then the earliest. A reef counts as soon as it starts to
   grow.
 - "Return" starts the kept reef's next visit with a full crate, and asks first wherever leaving
-  does. Choosing the site itself starts visit 1. "Start over" and "Dive again" replay the same
-  visit.
+  does. It always goes to the reef that's kept at the moment when the visit starts. Choosing the
+  site itself starts visit 1. "Start over" and "Dive again" replay the same visit.
 - On a return, each colony of 50 cm or more is planted out on the sand, where it keeps its size and
   is in nobody's way. The sand shows the latest 30. A smaller one stays, fills its slot and grows
   on.
@@ -117,6 +117,7 @@ Where the brief was silent, these were chosen:
   fish and the young corals along the seabed's edge are only for show.
 - Return always goes to the kept reef, even from the closing scene of one that wasn't kept. It's
   offered whenever "Dive again" is, and finds all five summers' growth wherever the slider stands.
+  If the site's data is cleared while it asks, there's no reef to go to, and the dive stays.
 - Choosing the site where visit 1 is already open leaves that dive alone.
 - A reef with no colonies can be kept. One that's the same as the kept reef in every colony counts
   as that reef. If two tabs grow equal reefs in the same millisecond, either may be kept.
@@ -184,8 +185,8 @@ Keeping a reef, and returning to it:
   size on the same visit. Only that site's reefs, and only those that it beats, are chosen for
   removal.
 - On a return, the visit number goes up by one. Each colony under 50 cm stays in its slot unchanged,
-  and each other one is added to the sand once. That Return starts from the kept reef, with those
-  colonies in their slots, is only tested.
+  and each other one is added to the sand once. That the dive begins with those colonies in their
+  slots is only tested.
 - Growing leaves the sand as it is, and adds to each colony on a frame just its own growth. So a
   return makes the reef that it started from larger by exactly its score, whatever is tossed or
   moved.
@@ -203,7 +204,7 @@ Moving a colony:
   still be lower than without the move, if that takes the slot that a sinking or waiting tile
   needed.
 
-Four rules are about the page itself, and rely on Stet's experimental model of one. Each says when
+Five rules are about the page itself, and rely on Stet's experimental model of one. Each says when
 something may happen. That it does happen is only tested.
 
 - A score is sent to be saved only when visit 1's reef is grown. It's the five-summer total of
@@ -213,6 +214,9 @@ something may happen. That it does happen is only tested.
 - Starting a new dive clears away tossed tiles only if the player has agreed, or if the old dive is
   over and its reef is showing. When a dive is over, and the browser's question at a reload, are
   only tested.
+- A visit that starts is a first one, the same one again, or the one after the reef that the site
+  keeps at that moment. Which button starts which, and hearing of another tab's reef, are only
+  tested.
 - No tone starts while the page is muted. Only sound.stet may use the browser's audio, but the proof
   covers just its `start_tone`, and not any other way that it might make a sound.
 

@@ -10,7 +10,6 @@ import ./rules/moving { Move }
 import ./rules/reef { best_total, total_after }
 import ./rules/sites
 import ./rules/tide { tide_of }
-import ./rules/visit { Visit }
 import ./voyage
 
 pub view Panel() {
@@ -103,11 +102,11 @@ view ClosingButtons() {
       <button on.click={closing.stop_at(summers)}>"Skip to the end"</button>
     } else {
       <button on.click={voyage.dive_again()}>"Dive again"</button>
-      if logbook.kept_at(game.place) is some(kept) {
-        <button on.click={voyage.sail_to(game.site_number, kept.next_visit())}>"Return"</button>
+      if logbook.kept_at(game.place) is not none {
+        <button on.click={voyage.sail_to(:kept_reef(game.site_number))}>"Return"</button>
       }
       if game.site_number + 1 < sites.all.size {
-        <button class="primary" on.click={voyage.sail_to(game.site_number + 1, Visit {})}>
+        <button class="primary" on.click={voyage.sail_to(:first_visit(game.site_number + 1))}>
           "Next site"
         </button>
       }

@@ -20,7 +20,10 @@ task ask_before_unloading {
   await router.ask_before_leaving("Leave this dive?")
 }
 
-pub action sail_to(site_number: Int, visit: Visit) {
+// Another tab can replace the kept reef while the player is asked, so that's looked up afterward.
+pub type Destination = first_visit(site: Int) | same_visit | kept_reef(site: Int)
+
+pub action sail_to(destination: Destination) {
   skip if running
 
   if @has_dive_to_lose {
@@ -35,11 +38,20 @@ pub action sail_to(site_number: Int, visit: Visit) {
     }
   }
 
-  game.start(site_number, visit)
+  match destination {
+    :first_visit(number) => game.start(number, Visit {})
+    :same_visit => game.start(game.site_number, game.visit)
+    :kept_reef(number) => {
+      // It's gone only if the site's data has been cleared.
+      kept = logbook.kept_at(sites.all[number]) else return
+      game.start(number, kept.next_visit())
+    }
+  }
+
   closing.leave()
 }
 
-pub fn dive_again() { sail_to(game.site_number, game.visit) }
+pub fn dive_again() { sail_to(:same_visit) }
 
 pub view SitePicker(on.close) {
   <dialog.Dialog class="wide-dialog" aria-label="Sites" on.close={on.close()}>
@@ -68,7 +80,7 @@ view SiteCard(number: Int, on.leave) {
       aria-current={is_here}
       autofocus={is_here}
       on.click={
-        if not is_here or game.visit.number > 1 { sail_to(number, Visit {}) }
+        if not is_here or game.visit.number > 1 { sail_to(:first_visit(number)) }
         on.leave()
       }
     >
@@ -91,7 +103,7 @@ view SiteCard(number: Int, on.leave) {
         <button
           aria-label="Return to {@place.name}"
           on.click={
-            sail_to(number, reef.next_visit())
+            sail_to(:kept_reef(number))
             on.leave()
           }
         >
