@@ -149,6 +149,72 @@ test "a tile that was lost to a full frame stays lost after a move, whose news w
   expect text_of(tab, ".tally") == "2 of 5 slots filled, for 100 cm"
 }
 
+const fan_lost = "Sea fan landed by a frame with no slot to spare."
+
+const fan_tied =
+  "Sea fan tied on at 3.9 m in full sun: too shallow and too bright. It will grow 5 cm."
+
+// A staghorn fills the shallow frame, and a sea fan is then lost beside it.
+fn lose_a_fan() -> BrowserTab {
+  tab = open_second_visit()
+  plant(tab, 2, "3.6")
+  wait(3s)
+  plant(tab, 6, "4")
+  expect text_of(tab, ".news") == fan_lost
+  tab
+}
+
+// Each piece of news that's up in the next 20 seconds.
+fn news_from_now(tab: BrowserTab) -> List<Text> {
+  var pieces: List<Text> = [text_of(tab, ".news")]
+  for _ in 0..20 {
+    wait(1s)
+    piece = text_of(tab, ".news")
+    if pieces.last() != piece { pieces.push(piece) }
+  }
+
+  pieces
+}
+
+test "a lost tile is tied in the slot that a move empties, and each piece of news waits its turn" {
+  set_time_limit(180s)
+  tab = lose_a_fan()
+  tab.click(offer)
+  expect tab.is_disabled("Grow now") and tab.texts(css(".crate small"))[5] == "Landed"
+  expect news_from_now(tab) == [fan_lost, first_news, fan_tied]
+  expect tab.texts(css(".crate small"))[5] == "Tied"
+  expect text_of(tab, ".tally") == "3 of 5 slots filled, for 105 cm"
+  grow(tab)
+  expect outcome(tab) == kept(105, 1, 245)
+}
+
+test "of two lost tiles the nearer gets the emptied slot, and the other gets no more news" {
+  set_time_limit(180s)
+  tab = lose_a_fan()
+  plant(tab, 3, "2")
+  wait(3s)
+  expect text_of(tab, ".news") == fan_lost
+  tab.click(offer)
+  expect news_from_now(tab) == [first_news, fan_tied]
+  expect text_of(tab, ".crate small") == "Disc | Tied | Lost | Slat | Wing | Tied | Slat"
+  expect text_of(tab, ".tally") == "3 of 5 slots filled, for 105 cm"
+  grow(tab)
+  expect text_of(tab, ".name") == "Sea fan | Staghorn | Table coral | Empty slot | Empty slot"
+}
+
+test "a dive that was over goes on until the tile that's found again has been tied" {
+  set_time_limit(180s)
+  tab = lose_a_fan()
+  for tile in [1, 3, 4, 5, 7] { toss(tab, "{tile}", "18") }
+  expect becomes_true(30s, () => tab.is_visible("Grow the reef"))
+  tab.click(offer)
+  expect tab.is_visible("The crate is empty. Wait for the divers to finish.")
+  expect becomes_true(30s, () => tab.is_visible("Grow the reef"))
+  expect text_of(tab, ".crate small") == "Lost | Tied | Lost | Lost | Lost | Tied | Lost"
+  grow(tab, button: "Grow the reef")
+  expect outcome(tab) == kept(105, 1, 245)
+}
+
 // The deep slots that have the arrow's point just above them.
 fn slots_pointed_at(tab: BrowserTab) -> List<Int> {
   green = TestColor { r: 166, g: 255, b: 122, a: 255 }
