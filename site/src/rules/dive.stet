@@ -354,6 +354,18 @@ spec fn has_nothing_to_start(nursery: Nursery, diver: Int) -> Bool {
     or not any slot in 0..nursery.slots.size { nursery.is_open(slot, diver) }
 }
 
+// No diver is idle while a tile lies within their reach and their frame has an empty slot. This
+// goes by where each tile came down, so the nursery can't make an exception of one by what it calls
+// it.
+pub proof fn no_diver_idles(dive: Dive, diver: Int, flight: Flight, slot: Int) {
+  require 0 <= diver < dive.divers.size and dive.divers[diver].chore is :waiting
+  require dive.flights.any(it => identical(it, flight)) and flight.age >= flight.path.size - 1
+  require dive.nursery.tiles[flight.tile].errand() is none
+  require dive.nursery.stations[diver].reaches(spot_at(flight.path[flight.path.size - 1].position))
+  require 0 <= slot < dive.nursery.slots.size and dive.nursery.slots[slot].diver == diver
+  claim dive.nursery.slots[slot].stayed is not none or dive.nursery.tile_in(slot) is not none
+}
+
 // A tile that has been called lost stays lost, after any toss or tick.
 pub proof fn lost_stays_lost(before: Nursery, after: Nursery, tile: Int, spot: Spot) {
   require follows(before, after)
