@@ -30,8 +30,8 @@ window of at least 320 by 568 pixels upright, or 568 by 320 sideways.
 
 ## The rules
 
-- A diver takes the nearest tile that's lying within reach, unless it's already lost, and ties it to
-  one empty slot.
+- A diver takes the nearest tile that's lying within reach, and ties it to one empty slot. No diver
+  is idle while a tile lies within their reach and their frame has an empty slot.
 - A diver keeps to the tile that they set out for, even if a nearer one lands on the way.
 - A slot holds one coral, whether it's new or stayed, and keeps it for the whole visit unless it's
   moved. It grows by just what its forecast said.
@@ -39,9 +39,9 @@ window of at least 320 by 568 pixels upright, or 568 by 320 sideways.
 - A cutting gains 10 cm a summer at the depth and in the light that it prefers. It loses 2 cm for
   each meter, or part of one, outside its range, and 3 cm for each step between full sun, dappled
   light and full shade. It always gains at least 1 cm.
-- Each tossed tile gets one piece of news, when it's tied or lost. News comes in the order that
-  things happened. Within one instant, tied tiles come before lost ones, and then it goes by the
-  crate's order.
+- Each tossed tile gets one piece of news, when it's tied or lost, and one more if it's found again
+  and tied. None is told as lost twice. News comes in the order that things happened. Within one
+  instant, tied tiles come before lost ones, and then it goes by the crate's order.
 - Each piece stays for at least two seconds, and the latest stays until there's another. Play never
   waits for it. Growing the reef or starting a new dive drops any that hasn't been shown.
 - Every slot's depth is always in view. On a small picture, the slots of a frame share one figure.
@@ -89,6 +89,8 @@ Moving a colony:
   marks both. There's no offer if no move adds growth, or once the visit's move is made.
 - The offer is there whenever you're in the boat, and keeps up with the dive. The move happens at
   once, with no diver and no tile, and the news tells of it. The old slot is then empty.
+- A lost tile is found again if a move empties a slot for a diver who can reach it, and in no other
+  way. Its news comes after the move's. Growing waits for it, even if the dive was over.
 - A move loses, doubles and resizes no colony, and adds just the growth that its offer said.
 - "Start over" and "Dive again" put the colony back, and give the move again. "Back to the boat"
   does neither. A move alone doesn't make leaving ask first.
@@ -100,8 +102,8 @@ Where the brief was silent, these were chosen:
   frame that's nearest to the tile, and is kept for it from then on. A tie goes to the earlier tile
   in the crate, or to the slot on the left.
 - Tiles sink past frames and divers, and come to rest on the sand. One that no diver can use is lost.
-- A lost tile stays lost, even if a move then empties a slot on the frame that it lies by. Its one
-  piece of news has to stay true, so it fades, and the diver leaves it.
+- If the diver is busy when a move empties a slot, the lost tiles in reach show as "Landed" again
+  until one is chosen.
 - A colony can't be moved to a slot that a diver is keeping for a tile. It can take a frame's last
   slot from a tile that's still sinking or waiting, which is then lost.
 - The news of a move waits its turn, and comes before that of any tile that it crowds out.
@@ -146,19 +148,20 @@ Tiles and divers:
   The path that's foreseen is the same one, up to where it first sinks out of sight. The path's form
   is only tested.
 - Every tied tile had landed within its diver's reach, and is on that diver's frame.
-- A diver who sets out takes the nearest tile in reach, unless it was lost before a move. It's given
-  the empty slot on their frame that's nearest to the tile. A tie goes to the earlier tile in the
-  crate, or to the slot on the left. No diver is idle while there's such a tile and such a slot.
+- A diver who sets out takes the nearest tile in reach. It's given the empty slot on their frame
+  that's nearest to the tile. A tie goes to the earlier tile in the crate, or to the slot on the
+  left. No diver is idle while a tile lies within their reach and their frame has an empty slot.
 - A diver keeps to that tile and slot, picks the tile up where it lies, and starts to tie it at the
   slot. That they get there is only tested.
-- A tile on the sand is lost exactly when no diver can use it, or none could before the move. Once
-  lost, it stays lost.
+- A tile on the sand is lost exactly when no diver can use it. It stays lost, unless a move empties
+  a slot for a diver who can reach it.
 - A dive is ready to grow exactly when every tossed tile is tied or lost. That the buttons wait for
   this is only tested.
 
 The news:
 
-- Whenever the news is brought up to date, it has the move and every tied or lost tile, once each.
+- Whenever the news is brought up to date, it has the move and every tied or lost tile. Only a tile
+  that was told as lost is told of again, once, and as tied.
 - Each piece is true when it's added. It gives the move, the tile's slot, or whether the tile was
   out of reach or had no slot. Whether a lost tile had been waiting is only tested.
 - Pieces from one instant are in the order above, and the one that has waited longest is shown next.
@@ -240,7 +243,8 @@ something may happen. That it does happen is only tested.
   that lag.
 - After each event of every page test: the dive is at the site that's shown, the boat is in its
   lane, the chosen tile is aboard, the frames have just the colonies that stayed, the news has just
-  the move and the tiles that are tied or lost, and the reef isn't growing with a tile on its way.
+  the move and the tiles that are tied, lost or found again, and the reef isn't growing with a tile
+  on its way.
 - The news's sentences and their order, against a plain model. That each shows for two seconds, is
   held behind a dialog or in a hidden tab, and is dropped when the reef grows or a dive starts. It's
   read from the element that screen readers announce, but no test uses a screen reader.
@@ -259,7 +263,7 @@ something may happen. That it does happen is only tested.
   coral and tile are drawn in the crate, in hand, sinking, carried and tied, each summer's colony
   size, the divers, their reach, the shadows, the currents' arrows and the specks' drift. It
   also covers the tides, the murk, the band, the colonies that stayed or are on the sand, the
-  offer's arrow, a lost tile that fades, and the kept reef in Sites.
+  offer's arrow, a lost tile that's fetched, and the kept reef in Sites.
 
 Nothing tests the sky, the wildlife, the young corals, the closing scene's camera or the scenery in
 the sites' portraits, beyond drawing them without a panic. No test listens to the sounds.

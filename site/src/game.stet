@@ -57,9 +57,16 @@ tested claim every number, slot in @dive.nursery.slots {
     }
 }
 
-// The news has just the tiles that the crate marks as tied or lost.
+// The news has just the tiles that the crate marks as tied or lost, and any that a move found
+// again.
 tested claim every tile, whereabouts in @dive.nursery.tiles {
-  @news.tells_of(tile) == (whereabouts is :tied(_) or @dive.mishap_of(tile) is not none)
+  @news.tells_of_tying(tile) == (whereabouts is :tied(_))
+    and if whereabouts is :tied(_) or @dive.mishap_of(tile) is not none {
+      @news.tells_of(tile)
+    } else {
+      not @news.tells_of(tile)
+        or (@dive.move_made is not none and whereabouts is :resting(_) | :fetching(_))
+    }
 }
 
 tested claim @news.tells_of_move() == (@dive.move_made is not none)

@@ -50,8 +50,9 @@ pub view Help(on.close) {
         <strong>"Move. "</strong>
         "Once in each return visit, you can move a colony that stayed to an empty slot. The green "
         "button offers the move that adds the most growth, if any does, and the picture marks both "
-        "slots. It needs no diver and no tile, and the colony keeps its size. A tile that was lost "
-        "stays lost. Start over and Dive again put the colony back, and give you the move again."
+        "slots. It needs no diver and no tile, and the colony keeps its size. If it empties a slot "
+        "within reach of a lost tile, the diver fetches that tile after all. Start over and Dive "
+        "again put the colony back, and give you the move again."
       </li>
       <li class="tide-rule">
         <strong>"Mind the tide. "</strong>

@@ -26,6 +26,7 @@ test "the guide explains keeping a reef, returning to it, moving a colony and th
   expect tab.has_text(css(".keeping-rule"), "highest visit, then the largest, then the earliest")
   expect tab.has_text(css(".return-rule"), "Colonies of 50 cm or more are planted out")
   expect tab.has_text(css(".move-rule"), "Once in each return visit, you can move a colony")
+  expect tab.has_text(css(".move-rule"), "a lost tile, the diver fetches that tile after all.")
   expect tab.has_text(css(".tide-rule"), "Visit 2 is at flood, which adds 20 cm/s toward the right")
   expect tab.has_text(css(".tide-rule"), "Visit 3 is at ebb, which adds 20 toward the left")
 }

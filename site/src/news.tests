@@ -5,6 +5,7 @@ import ./rules/dive { Dive }
 import ./rules/flight { Aim }
 import ./rules/news { News }
 import ./rules/reef { forecast }
+import ./rules/site { Site }
 import ./rules/sites
 import ./screen { open_game, pick, take_aim, toss }
 import ./wording { depth_text, fit_text, news_of, tile_status }
@@ -78,12 +79,18 @@ test "the news of a miss can be read before the next piece, which then stays" {
   expect readings[0].time >= 2s and readings[1].time >= 10s
 }
 
-// The plain model: what's owed for one tick, going by the words that change in the crate.
-fn news_between(before: Dive, after: Dive) -> List<Text> {
+// The plain model: what's owed for one tick, going by the words that change in the crate. `lost`
+// has the tiles that have been told as lost, since none is told so twice.
+fn news_between(before: Dive, after: Dive, edit lost: List<Int>) -> List<Text> {
   var sentences = List<Text>()
   for status in ["Tied", "Lost"] {
     for tile in 0..after.site.crate.size {
       if tile_status(after, tile) != status or tile_status(before, tile) == status { continue }
+      if status == "Lost" {
+        if lost.has(tile) { continue }
+        lost.push(tile)
+      }
+
       coral = after.site.crate[tile].coral
       story = match after.nursery.tiles[tile] {
         :tied(errand) => {
@@ -107,20 +114,20 @@ fn news_between(before: Dive, after: Dive) -> List<Text> {
   sentences
 }
 
-fn tick_model(edit dive: Dive) -> List<Text> {
+fn tick_model(edit dive: Dive, edit lost: List<Int>) -> List<Text> {
   before = copy dive
   _ = dive.tick()
-  news_between(before, dive)
+  news_between(before, dive, edit lost)
 }
 
 // The move is told of, and then any tile whose slot it took.
-fn move_model(edit dive: Dive) -> List<Text> {
+fn move_model(edit dive: Dive, edit lost: List<Int>) -> List<Text> {
   move = dive.offer() else return []
   (before, slot) = (copy dive, copy dive.nursery.slots[move.to])
   expect dive.make_move(move)
   sentence = "{move.coral.label} moved to {depth_text(slot)} in {slot.light.label}: "
     + "{fit_text(move.coral, slot)}. It will grow {move.growth_there} cm."
-  [sentence] + news_between(before, dive)
+  [sentence] + news_between(before, dive, edit lost)
 }
 
 // Sentences that repeat can't be told apart by their words, so they're owed their times together.
@@ -140,17 +147,17 @@ test "at any site, a whole crate that's tossed at once is told of tile by tile, 
   tab = open_small_game()
   pick(tab, place.name)
   boat_x = place.frames[1].x.clamp(place.lane_from, place.lane_to)
-  var dive = Dive(place), owed = List<Text>()
+  var dive = Dive(place), owed = List<Text>(), lost = List<Int>()
   var readings: List<Reading> = [Reading { sentence: place.briefing }]
   for tile in 0..place.crate.size {
     take_aim(tab, "{tile + 1}", boat_x.to_fixed(1))
     tab.click("Toss")
     read_news(tab, edit readings, 750ms)
     expect dive.toss(tile, Aim { boat_x, angle: 0, spin: 0 })
-    for _ in 0..45 { owed.append(tick_model(edit dive)) }
+    for _ in 0..45 { owed.append(tick_model(edit dive, edit lost)) }
   }
 
-  while not dive.is_settled() { owed.append(tick_model(edit dive)) }
+  while not dive.is_settled() { owed.append(tick_model(edit dive, edit lost)) }
   read_news(tab, edit readings, 26s)
   least = least_readings(owed)
   expect owed.size == place.crate.size
@@ -182,6 +189,26 @@ test "a move's news comes before that of the waiting tile whose slot it takes" {
   ]
 }
 
+// The diver is busy with the staghorn when the move is made, so both of the others wait again.
+test "a tile that's found again and then crowded out isn't told as lost twice" {
+  place = Site { ..sites.lagoon, crate: [1, 5, 5].map(tile => sites.lagoon.crate[tile]) }
+  var dive = Dive(place, stayed: [colony_of(1, 40)]), news = News()
+  for tile, boat_x in [5.4, 4.4, 4.0] { expect dive.toss(tile, Aim { boat_x, angle: 0, spin: 0 }) }
+
+  while dive.mishap_of(1) is none or dive.mishap_of(2) is none { _ = dive.tick() }
+  news.gather(dive)
+  expect dive.make_move(dive.offer() else panic("there's no offer"))
+  expect [1, 2].all(tile => tile_status(dive, tile) == "Landed")
+  loop {
+    news.gather(dive)
+    if dive.is_settled() { break }
+    _ = dive.tick()
+  }
+
+  expect news.pieces.map(piece => piece.tile()) == [1, 2, none, 0, 1]
+  expect [1, 2].map(tile => tile_status(dive, tile)) == ["Tied", "Lost"]
+}
+
 type SiteNumber = Int where 0 <= it < 5
 type Offset = Int where -20 <= it <= 20
 type Pause = Int where 0 <= it <= 2
@@ -195,29 +222,31 @@ test "however tiles are dropped, the news that's gathered is the model's" (
 ) {
   place = sites.all[site_number]
   stayed = busy_reef(place, if is_return { [20, none, 5] } else { [none] }, 0).frames
-  var dive = Dive(place, stayed: stayed), news = News(), owed = List<Text>()
+  var dive = Dive(place, stayed: stayed), news = News(), owed = List<Text>(), lost = List<Int>()
   for drop in drops {
     boat_x = place.frames[Int(drop.frame) % 2].x + F64(drop.decimeters_off) / 10.0
     aim = Aim { boat_x, angle: 0, spin: 0 }
     if not dive.toss(Int(drop.tile) % place.crate.size, aim) { continue }
     for _ in 0..60 * drop.seconds_after {
-      owed.append(tick_model(edit dive))
+      owed.append(tick_model(edit dive, edit lost))
       news.gather(dive)
     }
 
     if drop.then_moves {
-      owed.append(move_model(edit dive))
+      owed.append(move_model(edit dive, edit lost))
       news.gather(dive)
     }
   }
 
   while not dive.is_settled() {
-    owed.append(tick_model(edit dive))
+    owed.append(tick_model(edit dive, edit lost))
     news.gather(dive)
   }
 
   expect news.pieces.map(piece => news_of(piece, dive)) == owed
-  expect owed.size == dive.flights.size + if dive.move_made is none { 0 } else { 1 }
+  found_again = lost.count(tile => dive.nursery.tiles[tile] is :tied(_))
+  expect found_again <= if dive.move_made is none { 0 } else { 1 }
+  expect owed.size == dive.flights.size + found_again + if dive.move_made is none { 0 } else { 1 }
 }
 
 // The staghorn's news has just come up, and the sea fan's is waiting.

@@ -135,20 +135,6 @@ test "the move is still offered once the crate is empty" {
   expect outcome(tab) == kept(50, 0, 190)
 }
 
-test "a tile that was lost to a full frame stays lost after a move, whose news waits its turn" {
-  set_time_limit(180s)
-  tab = open_second_visit()
-  plant(tab, 2, "3.6")
-  wait(3s)
-  plant(tab, 6, "4")
-  tab.click(offer)
-  expect text_of(tab, ".news") == "Sea fan landed by a frame with no slot to spare."
-  expect tab.is_enabled("Grow now")
-  wait(10s)
-  expect text_of(tab, ".news") == first_news and tab.texts(css(".crate small"))[5] == "Lost"
-  expect text_of(tab, ".tally") == "2 of 5 slots filled, for 100 cm"
-}
-
 const fan_lost = "Sea fan landed by a frame with no slot to spare."
 
 const fan_tied =
@@ -236,7 +222,7 @@ test "the arrow points at the slot on offer, and after the move the colony is dr
   expect tile_at(tab, 4.4, 3.9, size: 1.7) == (none, none)
 }
 
-test "a lost tile fades when a move empties a slot beside it" {
+test "a lost tile is drawn in full until it's fetched, and then in the slot that a move emptied" {
   set_time_limit(180s)
   tab = open_still_game()
   return_to(tab, first_reef)
@@ -248,5 +234,8 @@ test "a lost tile fades when a move empties a slot beside it" {
   expect tile_at(tab, end.x, end.y).1 == :slab
   tab.click(offer)
   wait(500ms)
+  expect tile_at(tab, end.x, end.y).1 == :slab
+  wait(8s)
   expect tile_at(tab, end.x, end.y).1 is none and tile_at(tab, 5.6, 3.9).1 == :slab
+  expect tile_at(tab, 4.4, 3.9) == (some(Coral.fan), some(Shape.slab))
 }

@@ -15,11 +15,7 @@ pub fn draw(pen: Pen, dive: Dive) {
     is_held = dive.divers.any(diver => diver.held_tile() == flight.tile)
     if not is_held and dive.nursery.tiles[flight.tile] is not :tied(_) {
       tile = dive.site.crate[flight.tile]
-
-      // It fades so as not to look ready for the slot that a move has emptied.
-      if dive.nursery.tiles[flight.tile] is :abandoned(_) { pen.global_alpha = 0.35 }
       tiles.draw(pen, tile, settled_pose(dive.site, flight), side: flight.aim.side())
-      pen.global_alpha = 1
     }
 
     draw_sand_cloud(pen, flight)

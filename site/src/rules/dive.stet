@@ -49,7 +49,7 @@ spec fn is_in_step(nursery: Nursery, flight: Flight) -> Bool {
     and match nursery.tiles[flight.tile] {
       :aboard => false
       :sinking => flight.age < flight.path.size - 1
-      :resting(spot) | :abandoned(spot) => has_landed_at(flight, spot)
+      :resting(spot) => has_landed_at(flight, spot)
       :fetching(errand) | :tied(errand) => has_landed_at(flight, errand.found_at)
     }
 }
@@ -225,34 +225,31 @@ pub fn Dive.make_move(edit self, move: Move) -> Bool {
       == total_after(plots_of(before, @site.crate), 5) + move.growth_there - move.growth_here
   }
 
-  // A tile that was lost stays lost, and only one that's lying on the sand can be affected at all.
+  // Only a tile that's lying on the sand can be affected, and a diver passes over no nearer one.
   claim @nursery.tiles.size == before.tiles.size and every tile, was in before.tiles {
     now = @nursery.tiles[tile]
-    (now == was or was is :resting(_)) and if is_lost(before, was) { is_lost(@nursery, now) }
+    now == was
+      or (was is :resting(_)
+        and now is :fetching(errand)
+        and is_nearest_tile(before, tile, errand, spot_at(@divers[errand.diver].hands)))
+  }
+
+  // A lost tile is found again only if it's in reach of the diver whose slot was emptied.
+  claim every tile, was in before.tiles {
+    if was is :resting(spot)
+        and is_lost(before, was)
+        and not is_lost(@nursery, @nursery.tiles[tile]) {
+      before.stations[before.slots[move.from].diver].reaches(spot)
+    }
   }
 
   if @offer() != move { return false }
   @nursery.move_colony(move.from, move.to)
   @move_made = move
-  spec moved = @nursery
-  prove every tile, was in before.tiles {
-    if is_lost(before, was) { is_lost(moved, moved.tiles[tile]) }
-  }
 
-  // A tile that's waiting for another diver may be in reach of the one whose slot was emptied.
+  // The diver whose slot was emptied may have a tile in reach, even one that was lost.
   number = @nursery.slots[move.from].diver
   set_out(edit @nursery, number, edit @divers[number])
-  prove follows(moved, @nursery)
-  prove every tile, was in moved.tiles {
-    if was is :resting(spot) and not can_be_tied(moved, spot) {
-      is_lost(@nursery, @nursery.tiles[tile])
-    }
-  } by {
-    if was is :resting(spot) and not can_be_tied(moved, spot) {
-      lost_stays_lost(moved, @nursery, tile, spot)
-    }
-  }
-
   proof a_move_adds_its_gain(before, @nursery, @site.crate, move.from, move.to, move.coral)
   true
 }
@@ -272,14 +269,13 @@ pub fn Dive.is_settled(self) -> Bool {
   not @nursery.tiles.any(tile => tile is :sinking | :fetching(_))
 }
 
-// Why a tile that's lying on the sand will never be tied, if that's already certain.
+// Why a tile that's lying on the sand can't be tied, unless a move empties a slot for it.
 pub fn Dive.mishap_of(self, tile: Int) -> Mishap? {
   claim (result is not none) == is_lost(@nursery, @nursery.tiles[tile])
-  claim if result is some(mishap) and @nursery.tiles[tile] is :resting(spot) | :abandoned(spot) {
+  claim if result is some(mishap) and @nursery.tiles[tile] is :resting(spot) {
     (mishap == :frame_full) == @nursery.stations.any(station => station.reaches(spot))
   }
 
-  if @nursery.tiles[tile] is :abandoned(_) { return :frame_full }
   :resting(spot) = @nursery.tiles[tile] else return none
   var mishap = Mishap.out_of_reach
   for diver, station in @nursery.stations {
@@ -292,7 +288,7 @@ pub fn Dive.mishap_of(self, tile: Int) -> Mishap? {
 }
 
 spec fn is_lost(nursery: Nursery, tile: Whereabouts) -> Bool {
-  tile is :abandoned(_) or (tile is :resting(spot) and not can_be_tied(nursery, spot))
+  tile is :resting(spot) and not can_be_tied(nursery, spot)
 }
 
 pub fn Dive.tiles_aboard(self) -> Int { @nursery.tiles.count(tile => tile is :aboard) }
@@ -341,7 +337,7 @@ spec fn follows(before: Nursery, after: Nursery) -> Bool {
         :sinking => now is not :aboard
         :resting(spot) => now == was or now.errand()?.found_at == spot
         :fetching(errand) => now.errand() == errand
-        :abandoned(_) | :tied(_) => now == was
+        :tied(_) => now == was
       }
     }
 }

@@ -67,15 +67,17 @@ test "a move takes the colony as it is to the other slot, and can be made only o
   expect not dive.make_move(best_move(dive.nursery) else panic("the staghorn could do better"))
 }
 
-test "a tile that was lost by a full frame stays lost, and a later one gets the emptied slot" {
+test "the lost tile that's nearest to the diver gets the emptied slot, and the other stays lost" {
+  (near, far) = each((slab, other_slab), (other_slab, slab))
   var dive = Dive(lagoon, stayed: [tabletop, staghorn])
-  drop(edit dive, slab, 4.4)
+  drop(edit dive, far, 4.4)
+  drop(edit dive, near, 5.9)
   settle(edit dive)
+  expect dive.mishap_of(near) == :frame_full
   take_offer(edit dive)
-  expect dive.is_settled() and dive.mishap_of(slab) == :frame_full
-  drop(edit dive, other_slab, 5.9)
+  expect not dive.is_settled() and dive.mishap_of(near) is none
   settle(edit dive)
-  expect dive.nursery.tile_in(0) == other_slab and dive.mishap_of(slab) == :frame_full
+  expect dive.nursery.tile_in(0) == near and dive.mishap_of(far) == :frame_full
 }
 
 test "a tile that's waiting for one diver is taken at once by another whose slot a move empties" {

@@ -11,6 +11,8 @@ pub fn Piece.tile(self) -> Int? {
   if self is :of_tile(tile, _) { tile } else { none }
 }
 
+pub fn Piece.is_tying(self) -> Bool { self is :of_tile(_, :tied(_)) }
+
 // `pieces` has all of a dive's news, in the order that things happened. The first `passed` of
 // them have been shown or dropped, and the rest are waiting.
 pub type News {
@@ -18,9 +20,12 @@ pub type News {
   pub readonly passed: Int = 0,
   pub readonly showing: Piece? = none,
 }
-  // No tile is told of twice, and nor is the move.
+  // Neither the move nor a tile is told of twice, unless the tile was lost and has now been tied.
   claim every later, piece in @pieces {
-    every earlier in 0..later { @pieces[earlier].tile() != piece.tile() }
+    every earlier in 0..later {
+      @pieces[earlier].tile() != piece.tile()
+        or (piece.is_tying() and not @pieces[earlier].is_tying())
+    }
   }
   claim 0 <= @passed <= @pieces.size
 
@@ -31,6 +36,11 @@ pub fn News.new() -> News {
 }
 
 pub fn News.tells_of(self, tile: Int) -> Bool { @pieces.any(piece => piece.tile() == tile) }
+
+pub fn News.tells_of_tying(self, tile: Int) -> Bool {
+  @pieces.any(piece => piece.tile() == tile and piece.is_tying())
+}
+
 pub fn News.tells_of_move(self) -> Bool { @pieces.any(piece => piece is :of_move(_)) }
 pub fn News.has_waiting(self) -> Bool { @passed < @pieces.size }
 
@@ -42,9 +52,13 @@ pub fn News.gather(edit self, dive: Dive) {
 
   // No tile that's tied or lost is left out, and all that's added is true.
   claim every tile, whereabouts in dive.nursery.tiles {
-    if whereabouts is :tied(_) or dive.mishap_of(tile) is not none {
-      @pieces.any(piece => piece.tile() == tile)
+    if whereabouts is :tied(_) {
+      @pieces.any(piece => piece.tile() == tile and piece.is_tying())
     }
+  }
+
+  claim every tile in 0..dive.nursery.tiles.size {
+    if dive.mishap_of(tile) is not none { @pieces.any(piece => piece.tile() == tile) }
   }
 
   claim if dive.move_made is not none { @pieces.any(piece => piece is :of_move(_)) }
@@ -56,7 +70,9 @@ pub fn News.gather(edit self, dive: Dive) {
 
   for tile, whereabouts in dive.nursery.tiles {
     invariant every earlier in 0..tile {
-      if dive.nursery.tiles[earlier] is :tied(_) { @pieces.any(piece => piece.tile() == earlier) }
+      if dive.nursery.tiles[earlier] is :tied(_) {
+        @pieces.any(piece => piece.tile() == earlier and piece.is_tying())
+      }
     }
 
     invariant every i in known..@pieces.size {
@@ -64,14 +80,18 @@ pub fn News.gather(edit self, dive: Dive) {
     }
 
     :tied(errand) = whereabouts else continue
-    if not @tells_of(tile) { @pieces.push(:of_tile(tile, :tied(errand.slot))) }
+    if not @tells_of_tying(tile) { @pieces.push(:of_tile(tile, :tied(errand.slot))) }
   }
 
   for tile in 0..dive.nursery.tiles.size {
-    invariant every earlier, whereabouts in dive.nursery.tiles {
-      if whereabouts is :tied(_) or (earlier < tile and dive.mishap_of(earlier) is not none) {
-        @pieces.any(piece => piece.tile() == earlier)
+    invariant every other, whereabouts in dive.nursery.tiles {
+      if whereabouts is :tied(_) {
+        @pieces.any(piece => piece.tile() == other and piece.is_tying())
       }
+    }
+
+    invariant every earlier in 0..tile {
+      if dive.mishap_of(earlier) is not none { @pieces.any(piece => piece.tile() == earlier) }
     }
 
     invariant every i in known..@pieces.size {

@@ -31,14 +31,7 @@ pub data Slot { diver: Int, spot: Spot, light: Light, stayed: Colony? = none }
 // A diver chooses the slot on setting out, and it's kept for that tile from then on.
 pub data Errand { diver: Int, found_at: Spot, slot: Int }
 
-// A tile is `abandoned` if it was already lost when a move emptied a slot that it could have had.
-pub type Whereabouts =
-  | aboard
-  | sinking
-  | resting(Spot)
-  | abandoned(Spot)
-  | fetching(Errand)
-  | tied(Errand)
+pub type Whereabouts = aboard | sinking | resting(Spot) | fetching(Errand) | tied(Errand)
 
 pub fn Whereabouts.errand(self) -> Errand? {
   match self {
@@ -85,10 +78,6 @@ pub type Nursery {
   // No tile is ever given a slot where a colony stayed.
   claim every tile in @tiles {
     if tile.errand() is some(errand) { @slots[errand.slot].stayed is none }
-  }
-  // Only a tile that a diver could reach is ever abandoned.
-  claim every tile in @tiles {
-    if tile is :abandoned(spot) { @stations.any(station => station.reaches(spot)) }
   }
   // So the first of two slots is the one on the left.
   claim run_left_to_right(@slots)
@@ -292,16 +281,6 @@ pub spec fn can_be_tied(nursery: Nursery, spot: Spot) -> Bool {
   }
 }
 
-fn Nursery.has_room_for(self, spot: Spot) -> Bool {
-  claim result == can_be_tied(self, spot)
-
-  for diver, station in @stations {
-    if station.reaches(spot) and @nearest_open_slot(diver, spot) is not none { return true }
-  }
-
-  false
-}
-
 // The colony in `from` is in `to` instead, just as it was, and the frames are otherwise the same.
 pub spec fn only_carried(before: Nursery, after: Nursery, from: Int, to: Int) -> Bool {
   after.stations == before.stations
@@ -321,27 +300,7 @@ pub spec fn only_carried(before: Nursery, after: Nursery, from: Int, to: Int) ->
 // Moves a colony that stayed to an open slot.
 pub fn Nursery.move_colony(edit self, from: Int, to: Int) {
   require @slots[from].stayed is not none, @is_open(to, @slots[to].diver)
-  spec before = old self
-  claim only_carried(before, self, from, to)
-  claim @tiles.size == before.tiles.size and every tile, was in before.tiles {
-    if was is :resting(spot)
-        and @stations[@slots[from].diver].reaches(spot)
-        and not can_be_tied(before, spot) {
-      @tiles[tile] == :abandoned(spot)
-    } else {
-      @tiles[tile] == was
-    }
-  }
-
-  // The player has been told that these tiles are lost, so they mustn't get the emptied slot.
-  station = @stations[@slots[from].diver]
-  @tiles = @tiles.map(tile => {
-    if tile is :resting(spot) and station.reaches(spot) and not @has_room_for(spot) {
-      Whereabouts.abandoned(spot)
-    } else {
-      tile
-    }
-  })
+  claim only_carried(old self, self, from, to) and @tiles == old @tiles
 
   @slots[to].stayed = @slots[from].stayed.take()
 }
