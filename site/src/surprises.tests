@@ -1,6 +1,7 @@
 // Nothing that happens by itself turns a click or a key into a toss, a grown reef or a new visit.
 import test_tabs { BoundingBox, BrowserTab, becomes_true, css, wait }
-import ./reefs { first_reef, plant, return_to }
+import ./reefs { colony_of, first_reef, plant, return_to }
+import ./rules/visit { Reef }
 import ./screen { open_game, take_aim, text_of, toss }
 
 with test_tabs
@@ -52,4 +53,95 @@ test "a click that's meant for Skip to the end leaves the report, just after the
   press_at(tab, skip)
   expect text_of(tab, ".visit") == "Visit 1, usual currents"
   expect text_of(tab, ".total strong") == "135 cm" and tab.value("Summer") == "5"
+}
+
+const windows = [(320, 568), (568, 320), (390, 844), (1280, 760)]
+
+fn holds(box: BoundingBox, point: (F64, F64)) -> Bool {
+  box.x <= point.0 <= box.x + box.width and box.y <= point.1 <= box.y + box.height
+}
+
+// Places all over these controls, as far as they're in view.
+fn points_on(tab: BrowserTab, selector: Str) -> List<(F64, F64)> {
+  var points = List<(F64, F64)>()
+  for box in tab.bounding_boxes(css(selector)) {
+    for (across, down) in [(0.1, 0.1), (0.9, 0.1), (0.5, 0.5), (0.1, 0.9), (0.9, 0.9)] {
+      points.push((box.x + across * box.width, box.y + down * box.height))
+    }
+  }
+
+  panel = tab.bounding_box(css(".panel"))
+  points.filter(point => holds(panel, point))
+}
+
+const controls = ".crate, .slider input, .sliders + button"
+
+// Three tiles are on their way to the last three slots, for which the sea fan has an offer.
+fn open_dive_that_will_end() -> BrowserTab {
+  (width, height) = each(windows)
+  tab = open_window(width, height, has_touch: height != 760)
+  frames = [some(colony_of(1, 40)), some(colony_of(6, 10)), none, none, none]
+  return_to(tab, Reef { visit: 1, frames, sand: [] })
+  for (tile, boat) in [("6", "14.8"), ("2", "11.6"), ("1", "10")] { toss(tab, tile, boat) }
+  tab.scroll_by(css(".panel"), 0.0, each(-2000.0, 2000.0))
+  wait(250ms)
+  tab
+}
+
+test "in any window, the controls stay put while tiles land, news comes and the offer changes" {
+  set_time_limit(240s)
+  tab = open_dive_that_will_end()
+  boxes = tab.bounding_boxes(css(controls))
+  var offers = Set<Text>()
+  while tab.is_visible("Toss") {
+    expect tab.bounding_boxes(css(controls)) == boxes
+    _ = offers.add(text_of(tab, ".offer b"))
+    wait(500ms)
+  }
+
+  expect offers.size == 4 and offers.has("")
+}
+
+test "in any window, no click that's meant for a control grows the reef as the dive ends" {
+  set_time_limit(240s)
+  tab = open_dive_that_will_end()
+  expect becomes_true(30s, () => tab.count(css(".offer")) == 0)
+  points = points_on(tab, controls)
+  expect becomes_true(30s, () => not tab.is_visible("Toss"))
+  wait(400ms)
+  for point in points {
+    press_at(tab, point)
+    expect not tab.is_visible("Skip to the end")
+  }
+
+  wait(500ms)
+  tab.click("Grow the reef")
+  expect tab.is_visible("Skip to the end")
+}
+
+test "in any window, no click or key that's meant for the summers starts a visit as they end" {
+  set_time_limit(240s)
+  (width, height) = each(windows)
+  tab = open_window(width, height, has_touch: height != 760)
+
+  // With every slot filled, there's no "Back to the boat".
+  frames = List.filled(5, some(colony_of(1, 10)))
+  is_over = each(true, false)
+  return_to(tab, if is_over { Reef { visit: 1, frames, sand: [] } } else { first_reef })
+  tab.click(if is_over { "Grow the reef" } else { "Grow now" })
+  tab.focus("Skip to the end")
+  wait(17s)
+  points = points_on(tab, ".choices button")
+  expect becomes_true(5s, () => not tab.is_visible("Skip to the end"))
+  wait(400ms)
+  tab.press("enter")
+  for point in points {
+    if not is_over and holds(tab.bounding_box("Back to the boat"), point) { continue }
+    press_at(tab, point)
+    expect tab.is_visible("Five summers later")
+  }
+
+  wait(500ms)
+  tab.click("Return")
+  expect text_of(tab, ".visit") == "Visit 3, ebb tide"
 }
