@@ -89,6 +89,7 @@ Moving a colony:
   marks both. There's no offer if no move adds growth, or once the visit's move is made.
 - The offer is there whenever you're in the boat, and keeps up with the dive. The move happens at
   once, with no diver and no tile, and the news tells of it. The old slot is then empty.
+- The crate, the sliders and Toss stay put when the offer comes, changes or goes.
 - A lost tile is found again if a move empties a slot for a diver who can reach it, and in no other
   way. Its news comes after the move's. Growing waits for it, even if the dive was over.
 - A move loses, doubles and resizes no colony, and adds just the growth that its offer said.
@@ -109,6 +110,7 @@ Where the brief was silent, these were chosen:
 - The news of a move waits its turn, and comes before that of any tile that it crowds out.
 - The offer numbers the slots from the left. Its marks are a green arrow, and the two slots' labels
   turned green.
+- On a visit where a colony stayed, a note keeps the offer's place while there's no offer.
 - A dive that's over has no "Back to the boat", so its move has to be made before "Grow the reef".
 - A reef's score is its growth after five summers, and counts as soon as it starts to grow. A saved
   score that isn't a whole number from 0 to the site's best is ignored, and the others still count.

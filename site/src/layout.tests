@@ -112,8 +112,9 @@ fn faults_at(tab: BrowserTab, place: Site, width: Int, height: Int) -> List<Text
     ("Toss is out of view", is_inside(button, panel) and is_inside(panel, window)),
     ("the tally covers Toss", not tab.bounding_box(css(".progress")).overlaps(button)),
     ("a slider shows beneath Toss", not shows_beneath(button, sliders, panel)),
+    ("the news pushes the controls down", width > height or news.height < 42.0),
     ("the panel covers the sea", not panel.overlaps(stage)),
-    ("the panel is too narrow", not tab.overflows_horizontally(css(".panel"))),
+    ("the panel is too narrow", not tab.overflows_horizontally(css(".panel, .offer, .no-offer"))),
   ]
 
   checks.filter(check => not check.1).map(check => "{width} by {height}: {check.0}")
@@ -271,6 +272,15 @@ test "a move is offered in plain view, and can be made by keyboard or by touch" 
     tab.press("tab")
     expect tab.is_focused("Tile 1: Table coral on a disc")
   }
+}
+
+test "the longest offer fits across the narrowest panels" {
+  set_time_limit(120s)
+  tab = open_game(has_touch: each(true, false))
+  jetty = sites.all[1]
+  return_to(tab, busy_reef(jetty, [none, 5, none, none, none, none, none], 0), place: jetty)
+  expect tab.texts(css(".offer")) == ["Move scroll coral to slot 3. It would grow 50 cm, not 5."]
+  expect faults_at(tab, jetty, 320, 568) + faults_at(tab, jetty, 568, 320) == []
 }
 
 // The closing scene's buttons, so long as they're whole and leave the score and slider in view.

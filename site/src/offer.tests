@@ -39,7 +39,7 @@ test "visit 1 offers no move, and visit 2 moves the table coral at once" {
   set_time_limit(180s)
   tab = open_phone()
   plant_first_reef(tab)
-  expect tab.texts(offer) == []
+  expect tab.texts(offer) == [] and text_of(tab, ".no-offer") == ""
   grow(tab)
   tab.click("Return")
   tab.click("Leave")
@@ -52,6 +52,7 @@ test "visit 1 offers no move, and visit 2 moves the table coral at once" {
   expect tab.count(css(".crate button:enabled")) == 7
   expect text_of(tab, ".tally") == "1 of 5 slots filled, for 50 cm"
   expect tab.texts(offer) == [] and marked_slots(tab) == []
+  expect text_of(tab, ".no-offer") == "You’ve made your move."
 }
 
 test "a tile that's still sinking can be tied in the emptied slot, and the moved colony is kept" {
@@ -95,6 +96,7 @@ test "the offer keeps up as the slots are filled" {
   expect marked_slots(tab) == [1, 4]
   plant(tab, 7, "8", spin: "1")
   expect tab.texts(offer) == [] and marked_slots(tab) == []
+  expect text_of(tab, ".no-offer") == "No move would add growth."
 }
 
 test "a visit has one move, which is the best, or the leftmost colony's of two that are equal" {

@@ -23,7 +23,11 @@ pub view Panel() {
       <Report/>
       <ClosingButtons/>
     } else {
-      if game.offer is some(move) { <Offer move={move}/> }
+      if game.offer is some(move) {
+        <Offer move={move}/>
+      } else if game.visit.stayed.any(colony => colony is not none) {
+        <NoOffer/>
+      }
       <Crate/>
       <NextStep/>
       <Tally/>
@@ -36,6 +40,13 @@ view Offer(move: Move) {
     <b>"Move {move.coral.label.lower_ascii()} to slot {move.to + 1}. "</b>
     "It would grow {move.growth_there} cm, not {move.growth_here}."
   </button>
+}
+
+// This keeps the offer's place, so that the controls below don't jump when that goes.
+view NoOffer() {
+  <p class="no-offer">
+    if game.dive.move_made is none { "No move would add growth." } else { "You’ve made your move." }
+  </p>
 }
 
 view NextStep() {
