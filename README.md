@@ -56,6 +56,9 @@ window of at least 320 by 568 pixels upright, or 568 by 320 sideways.
 - The picture shows where the water turns murky, and the preferred depths as a band. Nothing peeps
   out beneath Toss.
 - At 320 by 568, the closing scene shows its buttons without a scroll.
+- Nothing that happens by itself turns a click or a key into a toss, a grown reef or a new visit.
+- When the summers end by themselves, "Dive again", Return and "Next site" are disabled for just
+  over half a second.
 
 Keeping a reef, and returning to it:
 

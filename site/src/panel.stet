@@ -112,12 +112,19 @@ view ClosingButtons() {
     if closing.is_playing {
       <button on.click={closing.stop_at(summers)}>"Skip to the end"</button>
     } else {
-      <button on.click={voyage.dive_again()}>"Dive again"</button>
+      is_held = closing.hold_buttons.running
+      <button disabled={is_held} on.click={voyage.dive_again()}>"Dive again"</button>
       if logbook.kept_at(game.place) is not none {
-        <button on.click={voyage.sail_to(:kept_reef(game.site_number))}>"Return"</button>
+        <button disabled={is_held} on.click={voyage.sail_to(:kept_reef(game.site_number))}>
+          "Return"
+        </button>
       }
       if game.site_number + 1 < sites.all.size {
-        <button class="primary" on.click={voyage.sail_to(:first_visit(game.site_number + 1))}>
+        <button
+          class="primary"
+          disabled={is_held}
+          on.click={voyage.sail_to(:first_visit(game.site_number + 1))}
+        >
           "Next site"
         </button>
       }
