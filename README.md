@@ -58,7 +58,8 @@ window of at least 320 by 568 pixels upright, or 568 by 320 sideways.
 - At 320 by 568, the closing scene shows its buttons without a scroll.
 - Nothing that happens by itself turns a click or a key into a toss, a grown reef or a new visit.
 - When the summers end by themselves, "Dive again", Return and "Next site" are disabled for just
-  over half a second.
+  over half a second. For as long after a dive ends, "Grow the reef" ignores a click where the
+  sliders or Toss were.
 
 Keeping a reef, and returning to it:
 

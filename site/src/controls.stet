@@ -42,7 +42,7 @@ pub view Controls() {
       on.slide={game.set_spin(value.round().to_int_clamped())}
     />
   </div>
-  <button class="primary large" on.click={game.toss()}>"Toss"</button>
+  <button class="toss primary large" on.click={game.toss()}>"Toss"</button>
 }
 
 view Slider(

@@ -2,6 +2,7 @@
 import ./closing
 import ./controls { Controls }
 import ./crate { Crate, Preferences }
+import ./ending { GrowButton }
 import ./game
 import ./logbook
 import ./report { Report }
@@ -63,7 +64,7 @@ view NextStep() {
       }
       "Now it’s up to the sea."
     </p>
-    <button class="primary large" autofocus on.click={closing.begin()}>"Grow the reef"</button>
+    <GrowButton/>
   } else {
     <p class="prompt">"The crate is empty. Wait for the divers to finish."</p>
   }
