@@ -1,8 +1,8 @@
 // Nothing that happens by itself turns a click or a key into a toss, a grown reef or a new visit.
 import test_tabs { BoundingBox, BrowserTab, becomes_true, css, wait }
-import ./reefs { colony_of, first_reef, plant, return_to }
+import ./reefs { colony_of, first_reef, grow, plant, return_to }
 import ./rules/visit { Reef }
-import ./screen { open_game, take_aim, text_of, toss }
+import ./screen { open_game, outcome, text_of, toss }
 
 with test_tabs
 
@@ -144,4 +144,29 @@ test "in any window, no click or key that's meant for the summers starts a visit
   wait(500ms)
   tab.click("Return")
   expect text_of(tab, ".visit") == "Visit 3, ebb tide"
+}
+
+const offer = css(".offer")
+
+// The crate is empty, and its last tiles are sinking out of reach.
+fn open_emptied_crate() -> BrowserTab {
+  tab = open_window(390, 844)
+  return_to(tab, first_reef)
+  for tile in 1..=7 { toss(tab, "{tile}", "18") }
+  tab
+}
+
+test "Enter makes the move if the offer had the focus when the last tile landed" {
+  set_time_limit(180s)
+  tab = open_emptied_crate()
+  while not tab.is_focused(offer) { tab.press("tab") }
+  expect not tab.is_visible("Grow the reef")
+  expect becomes_true(30s, () => tab.is_visible("Grow the reef"))
+  tab.press("enter")
+  expect not tab.is_visible("Skip to the end")
+  expect text_of(tab, ".slots li:nth-child(3) .size-tag") == "Table coral stayed, and is 40 cm"
+  tab.press("tab")
+  expect tab.is_focused("Grow the reef")
+  grow(tab, button: "Grow the reef")
+  expect outcome(tab) == ("50 cm", 0, "The whole reef is 190 cm. It’s the kept one.")
 }
