@@ -77,12 +77,17 @@ fn points_on(tab: BrowserTab, selector: Str) -> List<(F64, F64)> {
 const controls = ".crate, .slider input, .sliders + button"
 
 // Three tiles are on their way to the last three slots, for which the sea fan has an offer.
-fn open_dive_that_will_end() -> BrowserTab {
-  (width, height) = each(windows)
+fn open_filling_frames(width: Int, height: Int) -> BrowserTab {
   tab = open_window(width, height, has_touch: height != 760)
   frames = [some(colony_of(1, 40)), some(colony_of(6, 10)), none, none, none]
   return_to(tab, Reef { visit: 1, frames, sand: [] })
   for (tile, boat) in [("6", "14.8"), ("2", "11.6"), ("1", "10")] { toss(tab, tile, boat) }
+  tab
+}
+
+fn open_dive_that_will_end() -> BrowserTab {
+  (width, height) = each(windows)
+  tab = open_filling_frames(width, height)
   tab.scroll_by(css(".panel"), 0.0, each(-2000.0, 2000.0))
   wait(250ms)
   tab
@@ -169,4 +174,52 @@ test "Enter makes the move if the offer had the focus when the last tile landed"
   expect tab.is_focused("Grow the reef")
   grow(tab, button: "Grow the reef")
   expect outcome(tab) == ("50 cm", 0, "The whole reef is 190 cm. It’s the kept one.")
+}
+
+test "whichever control has the focus as the dive ends, a key that's meant for it grows no reef" {
+  set_time_limit(300s)
+  (control, is_crate_empty) = each(
+    ("Toss", false),
+    ("Spin", false),
+    ("Tile 3: Sea fan on a disc", false),
+    ("Mute", false),
+    ("Start over", true),
+    (offer, true),
+  )
+  tab = if is_crate_empty { open_emptied_crate() } else { open_filling_frames(390, 844) }
+  tab.focus(control)
+  expect becomes_true(30s, () => tab.is_visible("Grow the reef"))
+  wait(400ms)
+  expect tab.is_focused(if control == offer { offer } else { "Grow the reef" })
+  for key in ["enter", "space"] {
+    tab.press(key)
+    expect not tab.is_visible("Skip to the end")
+  }
+
+  wait(500ms)
+  tab.press_in("Grow the reef", "enter")
+  expect tab.is_visible("Skip to the end")
+}
+
+test "with the focus on no control, Enter grows the reef as soon as the last tile lands" {
+  set_time_limit(180s)
+  tab = open_emptied_crate()
+  expect becomes_true(30s, () => tab.is_visible("Grow the reef"))
+  tab.press("enter")
+  expect tab.is_visible("Skip to the end")
+}
+
+test "the offer keeps the focus through each change, for as long as it's there" {
+  set_time_limit(180s)
+  tab = open_filling_frames(390, 844)
+  tab.focus(offer)
+  var offers = Set<Text>()
+  while tab.count(offer) == 1 {
+    expect tab.is_focused(offer)
+    _ = offers.add(text_of(tab, ".offer b"))
+    wait(250ms)
+  }
+
+  tab.press("enter")
+  expect offers.size == 3 and tab.count(css(".crate button:disabled")) == 3
 }
