@@ -59,7 +59,7 @@ window of at least 320 by 568 pixels upright, or 568 by 320 sideways.
 - Nothing that happens by itself turns a click or a key into a toss, a grown reef or a new visit.
 - When the summers end by themselves, "Dive again", Return and "Next site" are disabled for just
   over half a second. For as long after a dive ends, "Grow the reef" ignores a click where the
-  sliders or Toss were.
+  sliders or Toss were, and a key if another control had the focus.
 
 Keeping a reef, and returning to it:
 
@@ -94,6 +94,8 @@ Moving a colony:
 - The offer is there whenever you're in the boat, and keeps up with the dive. The move happens at
   once, with no diver and no tile, and the news tells of it. The old slot is then empty.
 - The crate, the sliders and Toss stay put when the offer comes, changes or goes.
+- The offer keeps the focus for as long as it's there. If it hasn't the focus when the dive ends,
+  "Grow the reef" takes that.
 - A lost tile is found again if a move empties a slot for a diver who can reach it, and in no other
   way. Its news comes after the move's. Growing waits for it, even if the dive was over.
 - A move loses, doubles and resizes no colony, and adds just the growth that its offer said.
