@@ -4,7 +4,7 @@ import ./reefs {
 }
 import ./rules/colony { Colony }
 import ./rules/sites
-import ./screen { grow_one, open_game, pick, toss }
+import ./screen { grow_one, open_game, open_phone, pick, text_of, toss }
 
 with test_tabs
 
@@ -221,4 +221,24 @@ test "a reef that can't be saved doesn't cost the player the one that was" {
   expect tab.is_visible("Your changes couldn't be saved on this device.")
   tab.reload()
   expect in_sites(tab)[0] == "No best yet | Visit 1, 35 cm"
+}
+
+const not_saved = "It couldn’t be saved, and will be gone when the page closes."
+
+test "each reef that can't be saved says so, and can be returned to until the page closes" {
+  set_time_limit(180s)
+  tab = open_phone()
+  tab.set_storage_full(true)
+  grow_one(tab, "2", "5.4")
+  expect text_of(tab, ".reef") == "The whole reef is 50 cm. {not_saved}"
+  tab.click("Dismiss")
+  tab.click("Back to the boat")
+  grow_one(tab, "6", "14.8")
+  expect text_of(tab, ".reef") == "The whole reef is 100 cm. {not_saved}"
+  tab.click("Return")
+  tab.click("Leave")
+  expect text_of(tab, ".visit") == "Visit 2, flood tide"
+  expect text_of(tab, ".news") == "Two colonies were planted out and none stayed."
+  tab.reload()
+  expect in_sites(tab)[0] == unplanted
 }
