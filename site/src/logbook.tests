@@ -242,3 +242,29 @@ test "each reef that can't be saved says so, and can be returned to until the pa
   tab.reload()
   expect in_sites(tab)[0] == unplanted
 }
+
+// The last two reefs are a lesser one and the first one again, so neither is sent to be saved.
+test "whichever saves fail, a report speaks of the kept one exactly when a new tab would find it" {
+  set_time_limit(400s)
+  (tab, fresh) = (open_phone(), open_phone())
+  fresh.hide()
+  for turn, (site, tile, boat) in [
+    (0, "2", "5.4"), (1, "2", "9"), (0, "6", "12.2"), (0, "2", "5.4"),
+  ] {
+    if turn < 2 { tab.set_storage_full(each(true, false)) }
+    if turn > 0 {
+      if turn == 3 { tab.click("Dive again") } else { pick(tab, sites.all[site].name) }
+      tab.click("Leave")
+    }
+
+    grow_one(tab, tile, boat)
+    fresh.show()
+    fresh.reload()
+    is_on_disk = in_sites(fresh)[site].ends_with("Visit 1, 50 cm")
+    fresh.hide()
+    report = text_of(tab, ".keeping")
+    expect report.contains("kept one") == is_on_disk
+    expect report.contains("couldn’t be saved") == not is_on_disk
+    if tab.is_visible("Dismiss") { tab.click("Dismiss") }
+  }
+}
