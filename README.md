@@ -79,6 +79,8 @@ Keeping a reef, and returning to it:
   tide, every site's bare frames can be planted perfectly.
 - A visit's score is the growth on the frames in its five summers, including colonies that stayed.
   Only visit 1 sets a site's best. A saved score gives no reef.
+- Each time that a reef's save fails, its report says that it couldn't be saved, and will be gone
+  when the page closes. Until then, Return still goes to it.
 - A damaged saved reef is ignored, and spoils no other reef or score.
 - From one visit to the next, no colony is lost, doubled or shrunk, and each visit adds its five
   summers exactly once.
@@ -131,6 +133,8 @@ Where the brief was silent, these were chosen:
 - Choosing the site where visit 1 is already open leaves that dive alone.
 - A reef with no colonies can be kept. One that's the same as the kept reef in every colony counts
   as that reef. If two tabs grow equal reefs in the same millisecond, either may be kept.
+- No report speaks of "the kept one" until that's on disk. A lesser reef's report says so if the one
+  that beats it couldn't be saved. If a later reef's save works, the earlier ones are saved with it.
 - A saved reef is damaged if it can't be read, doesn't fit its site, has a colony of an impossible
   size, or no longer has the visit, size and time that it was saved under. The reef that it replaced
   doesn't come back.

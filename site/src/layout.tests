@@ -297,10 +297,12 @@ test "on the smallest upright phone, the closing scene shows its buttons without
   tab = open_game(has_touch: by_touch)
   tab.resize(320, 568)
   return_to(tab, first_reef)
+  tab.set_storage_full(each(false, true))
 
   // The second reef isn't kept, which takes another line to say.
   for steps in [[first_offer, "Grow now"], ["Dive again", "Grow now"]] {
     for label in steps { choose(tab, label, by_touch) }
+    if tab.is_visible("Dismiss") { choose(tab, "Dismiss", by_touch) }
     expect closing_buttons_in_view(tab) == ["Back to the boat", "Skip to the end"]
     choose(tab, "Skip to the end", by_touch)
     expect closing_buttons_in_view(tab) == ["Back to the boat", "Dive again", "Return", "Next site"]

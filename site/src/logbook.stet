@@ -1,7 +1,7 @@
 // The player's best score and kept reef at each site, which are stored in the browser.
 import json { Json }
 import storage
-import ./rules/keeping { SavedReef }
+import ./rules/keeping { SavedReef, Saving }
 import ./rules/scores { Score }
 import ./rules/site { Site }
 import ./rules/visit { Reef }
@@ -11,6 +11,9 @@ live records = storage.records<Score>("scores")
 
 // So is each reef, which is removed only along with the save of one that's ahead of it.
 live reefs = storage.records<SavedReef>("reefs")
+
+// The reefs that this tab has sent to be saved, since it last found every one of them on disk.
+var sent_keys = Set<Text>()
 
 // Earlier versions of the game kept the best totals here, by the site's name. It's only read.
 data Logbook { best: Map<Text, Int> = Map() }
@@ -43,10 +46,24 @@ pub fn record(place: Site, total: Int) {
 
 pub fn kept_at(place: Site) -> Reef? { keeping.kept_at(@reefs.all, place)?.reef }
 
+// A site keeps a reef whose save has failed, but only until the page closes.
+pub fn saving_at(place: Site) -> Saving {
+  is_sent = keeping.kept_at(@reefs.all, place) is some(kept) and @sent_keys.has(kept.storage_key())
+  if @reefs.is_saved or not is_sent {
+    :done
+  } else if @reefs.has_failed {
+    :failed
+  } else {
+    :under_way
+  }
+}
+
 // Keeps a reef that has just been grown, unless the site has one that's at least as good.
 pub fn offer(place: Site, reef: Reef) {
   replaced = keeping.replaced_by(@reefs.all, place, reef) else return
   saved = SavedReef { site_name: place.name, grown_at: Clock.now().ms(), reef }
+  if @reefs.is_saved { @sent_keys = Set() }
+  _ = @sent_keys.add(saved.storage_key())
   @reefs.set(saved.storage_key(), saved)
   for key in replaced { @reefs.remove(key) }
 }

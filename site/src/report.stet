@@ -41,7 +41,9 @@ pub view Report() {
     <p class="reef">
       <span class="reef-size">"The whole reef is " <strong>"{@reef_size} cm"</strong> ". "</span>
       if @kept is some(reef) {
-        <span class="keeping" role="status">{wording.keeping_text(closing.grown_reef, reef)}</span>
+        <span class="keeping" role="status">
+          {wording.keeping_text(closing.grown_reef, reef, logbook.saving_at(game.place))}
+        </span>
       }
     </p>
   </section>

@@ -1,6 +1,7 @@
 // The sentences that tell the player what has happened.
 import ./rules/coral { Coral, Summer }
 import ./rules/dive { Dive }
+import ./rules/keeping { Saving }
 import ./rules/news { Fate, Piece }
 import ./rules/nursery { Slot }
 import ./rules/reef { forecast }
@@ -65,9 +66,15 @@ pub fn summer_title(summers_done: Summer) -> Text {
   }
 }
 
-pub fn keeping_text(grown: Reef, kept: Reef) -> Text {
-  if grown == kept { return "It’s the kept one." }
-  "It isn’t kept. The kept one is from visit {kept.visit}, at {kept.size()} cm."
+pub fn keeping_text(grown: Reef, kept: Reef, saving: Saving) -> Text {
+  rank = "from visit {kept.visit}, at {kept.size()} cm"
+  match saving {
+    :under_way => ""
+    :done if grown == kept => "It’s the kept one."
+    :done => "It isn’t kept. The kept one is {rank}."
+    :failed if grown == kept => "It couldn’t be saved, and will be gone when the page closes."
+    :failed => "It isn’t kept, and the one {rank}, couldn’t be saved."
+  }
 }
 
 const numbers = ["none", "one", "two", "three", "four", "five", "six", "seven", "eight", "nine"]

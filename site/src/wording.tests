@@ -31,3 +31,12 @@ test "a return's opening message counts what was planted out and what stayed" {
   expect opening(8, 0, 31)
     == "Eight colonies were planted out and none stayed. The sand has 31 in all."
 }
+
+test "a reef isn't called the kept one until it has been saved" {
+  colony = Colony { tile: lagoon.crate[0], size: 40 }
+  (best, lesser) =
+    (Reef { visit: 2, frames: [colony], sand: [] }, Reef { visit: 1, frames: [], sand: [] })
+  expect keeping_text(best, best, :under_way) == ""
+  expect keeping_text(lesser, best, :failed)
+    == "It isn’t kept, and the one from visit 2, at 40 cm, couldn’t be saved."
+}
