@@ -139,6 +139,15 @@ Where the brief was silent, these were chosen:
   size, or no longer has the visit, size and time that it was saved under. The reef that it replaced
   doesn't come back.
 
+## Limits
+
+- A later visit that's already under way can replace another tab's larger reef.
+- The offer doesn't allow for tiles that are still sinking.
+- The layout is promised only at the browser's usual font size. At 568 by 320 the closing scene may
+  need a scroll, and a failed save's notice may cover Toss until it's dismissed.
+- If the browser's graphics restart, the crate's pictures may be blank until a reload.
+- The letter keys need a Latin layout, and only a wide window lists them.
+
 ## What's proved
 
 These hold for every input to the rules, in site/src/rules. They share three gaps:
@@ -266,11 +275,16 @@ something may happen. That it does happen is only tested.
   and with a touch screen. Each slot's depth is next to it, the labels are apart, whole and clear of
   the news, the sea and Toss are in view, and no slider shows beneath Toss. That's on a first visit
   and on a return, with the test machine's fonts.
+- That nothing which happens by itself turns a press into a toss, a grown reef or a new visit. In
+  four windows, the controls are watched as the offer changes and goes, and their places are pressed
+  just after a dive ends and just after the summers do. So are keys, with the focus on each kind of
+  control.
 - Scores are saved and read back at every site, and from three tabs. They outlast a damaged score,
   and the loss of local storage that a crash or another tab's save can cause.
 - Reefs are saved, returned to and replaced, from up to three tabs. They outlast another's damage,
-  and a save that fails. Return and the move work by keyboard and by touch in the smallest windows,
-  and at 320 by 568 the closing scene's buttons, score and slider are all in view.
+  and a save that fails. What a report says of the kept one is compared with what a new tab finds.
+  Return and the move work by keyboard and by touch in the smallest windows, and at 320 by 568 the
+  closing scene's buttons, score and slider are all in view.
 - The picture, by reading pixels back. That covers the dots and ring for each shape in hand, which
   coral and tile are drawn in the crate, in hand, sinking, carried and tied, each summer's colony
   size, the divers, their reach, the shadows, the currents' arrows and the specks' drift. It
