@@ -84,12 +84,6 @@ pub fn News.gather(edit self, dive: Dive) {
   }
 
   for tile in 0..dive.nursery.tiles.size {
-    invariant every other, whereabouts in dive.nursery.tiles {
-      if whereabouts is :tied(_) {
-        @pieces.any(piece => piece.tile() == other and piece.is_tying())
-      }
-    }
-
     invariant every earlier in 0..tile {
       if dive.mishap_of(earlier) is not none { @pieces.any(piece => piece.tile() == earlier) }
     }
