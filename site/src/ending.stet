@@ -15,7 +15,7 @@ fn has_focus(selector: Str) -> Bool {
 
 // A file's tasks start before the page is drawn again, so the controls can still be measured.
 task note_ending {
-  run while game.dive.is_over() and not game.dive.flights.is_empty()
+  run while game.dive.is_over()
 
   // Toss is above the sliders while it's stuck to an edge of the panel.
   tops = [".sliders", ".toss"].filter_map(control => page.rect(control)?.y)
@@ -24,6 +24,8 @@ task note_ending {
 }
 
 fn is_meant_for_another(click: PointerEvent) -> Bool {
+  // A dive with no toss was over from its start, so the button didn't come by itself.
+  if game.dive.flights.is_empty() { return false }
   last = @ending else return false
   if Clock.monotonic() - last.at >= closing.reaction_time { return false }
   is_by_key = click.click_count == 0
