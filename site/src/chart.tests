@@ -1,8 +1,9 @@
 import test_tabs { BrowserTab, css, role, wait }
-import ./reefs { begin_visit }
 import ./rules/flight
 import ./rules/sites
-import ./screen { color_at, open_game, pick, toss }
+import ./testing/opening { open_game }
+import ./testing/pixels { color_at }
+import ./testing/playing { begin_visit, pick, toss }
 
 with test_tabs
 
@@ -125,8 +126,7 @@ test "the ruler's marks lie at their depths, and each current's label in the mid
 }
 
 test "the keyboard can find out a slot's depth, and why a coral would do badly there" {
-  tab = open_game()
-  tab.resize(390, 800)
+  tab = open_game(window: (390, 800))
   tab.press_in("Mute", "tab")
   wait(1s)
   expect tab.texts(role(:tooltip)) == ["Table coral would grow 40 cm here, at 3.9 m: too shallow."]

@@ -1,5 +1,7 @@
 import test_tabs { BrowserTab, css, role, wait }
-import ./screen { color_at, open_game, pick, toss }
+import ./testing/opening { open_game }
+import ./testing/pixels { color_at }
+import ./testing/playing { pick, toss }
 
 with test_tabs
 

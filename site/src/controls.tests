@@ -1,5 +1,7 @@
 import test_tabs { css, wait }
-import ./screen { color_at, open_game, toss }
+import ./testing/opening { open_game }
+import ./testing/pixels { color_at }
+import ./testing/playing { toss }
 
 with test_tabs
 

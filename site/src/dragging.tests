@@ -1,5 +1,6 @@
 import test_tabs { BrowserTab, css, wait }
-import ./screen { open_game, toss }
+import ./testing/opening { open_game }
+import ./testing/playing { toss }
 
 with test_tabs
 
@@ -79,8 +80,7 @@ fn drag_sea(tab: BrowserTab, x: F64, y: F64, meters: F64) {
 }
 
 test "in a wide window, the sea beside the site can be dragged too" {
-  tab = open_game()
-  tab.resize(1920, 700)
+  tab = open_game(window: (1920, 700))
   drag_sea(tab, 200.0, 300.0, 2.0)
   expect readings(tab) == ["11.0 m", "35° right"]
 }

@@ -1,8 +1,10 @@
 import test_tabs { BrowserTab, TestColor, css, wait }
-import ./reefs { begin_visit, busy_reef, return_to }
 import ./rules/flight { path_of }
 import ./rules/tile { Shape }
-import ./screen { color_at, open_still_game, pick, take_aim }
+import ./testing/opening { open_game }
+import ./testing/pixels { color_at }
+import ./testing/playing { begin_visit, pick, return_to, take_aim }
+import ./testing/reefs { busy_reef }
 
 with test_tabs
 
@@ -21,7 +23,7 @@ fn has_dot_below(tab: BrowserTab, path: [Pose], depth: F64) -> Bool {
 
 test "the dots and the ring follow the shape of the tile in hand, and no other" {
   set_time_limit(120s)
-  tab = open_still_game()
+  tab = open_game(is_still: true)
   throw = Aim { boat_x: 8.0, angle: 20, spin: 2 }
   for (tile, in_hand) in [("2", Shape.slab), ("4", :slat), ("5", :wing), ("1", :disc)] {
     take_aim(tab, tile, "8", angle: "20", spin: "2")
@@ -35,7 +37,7 @@ test "the dots and the ring follow the shape of the tile in hand, and no other" 
 }
 
 test "after a toss, the dots are those of the next tile" {
-  tab = open_still_game()
+  tab = open_game(is_still: true)
   throw = Aim { boat_x: 9.0, angle: 35, spin: 0 }
   tab.click("Toss")
   wait(1s)
@@ -44,7 +46,7 @@ test "after a toss, the dots are those of the next tile" {
 }
 
 test "at another site the dots drift in its currents, and stop where its water is too murky" {
-  tab = open_still_game()
+  tab = open_game(is_still: true)
   pick(tab, "Harbor Channel")
   take_aim(tab, "3", "9", angle: "-10")
   wait(500ms)
@@ -58,7 +60,7 @@ test "at another site the dots drift in its currents, and stop where its water i
 
 test "a tile comes to rest on the ring that was shown for it" {
   set_time_limit(120s)
-  tab = open_still_game()
+  tab = open_game(is_still: true)
   take_aim(tab, "5", "2", angle: "10", spin: "-1")
   wait(500ms)
   path = path_of(sites.lagoon, :wing, Aim { boat_x: 2.0, angle: 10, spin: -1 })
@@ -74,7 +76,7 @@ test "a tile comes to rest on the ring that was shown for it" {
 
 test "the dots, the ring and the tile itself all drift with the tide" {
   set_time_limit(120s)
-  tab = open_still_game()
+  tab = open_game(is_still: true)
   begin_visit(tab, 2)
   take_aim(tab, "5", "2", angle: "10", spin: "-1")
   wait(500ms)
@@ -91,7 +93,7 @@ test "the dots, the ring and the tile itself all drift with the tide" {
 
 test "on a crowded return to the channel, the dots and the frames still show in any window" {
   set_time_limit(120s)
-  tab = open_still_game()
+  tab = open_game(is_still: true)
   channel = sites.all[4]
   return_to(tab, busy_reef(channel, [45, none, 20], 30), place: channel)
   path = path_of(channel.at_tide(:flood), :slab, Aim { boat_x: 10.0, angle: 35, spin: 0 })
@@ -110,7 +112,7 @@ test "on a crowded return to the channel, the dots and the frames still show in 
 
 test "a dive keeps the same time at any frame rate" {
   set_time_limit(120s)
-  tab = open_still_game()
+  tab = open_game(is_still: true)
   tab.set_frame_rate(each(4, 15))
   take_aim(tab, "2", "9")
   tab.click("Toss")
@@ -122,7 +124,7 @@ test "a dive keeps the same time at any frame rate" {
 }
 
 test "a dive waits while its tab is hidden" {
-  tab = open_still_game()
+  tab = open_game(is_still: true)
   tab.click("Toss")
   tab.hide()
   wait(1m)

@@ -1,5 +1,5 @@
 import test_tabs { css }
-import ./screen { open_game }
+import ./testing/opening { open_game }
 
 with test_tabs
 

@@ -1,9 +1,10 @@
 // What can be seen and read in each window that the game supports.
 import test_tabs { BoundingBox, BrowserTab, css, wait }
-import ./reefs { busy_reef, first_reef, return_to }
 import ./rules/site { Site }
 import ./rules/sites
-import ./screen { grow_one, open_game, pick, toss }
+import ./testing/opening { open_game, phone }
+import ./testing/playing { grow_one, pick, return_to, toss }
+import ./testing/reefs { busy_reef, first_reef }
 
 with test_tabs
 
@@ -35,8 +36,7 @@ fn depths_from_the_left(tab: BrowserTab) -> List<Text> {
 
 test "a phone shows each frame's depth without a tap, even once its slots are filled" {
   set_time_limit(120s)
-  tab = open_game(has_touch: true)
-  tab.resize(390, 844)
+  tab = open_game(window: phone, has_touch: true)
   expect depths_from_the_left(tab) == ["3.9 m", "6.8 m"]
   toss(tab, "2", "5.4")
   toss(tab, "6", "4.4")
@@ -258,8 +258,7 @@ test "a move is offered in plain view, and can be made by keyboard or by touch" 
   set_time_limit(120s)
   by_touch = each(true, false)
   (width, height) = each((320, 568), (568, 320), (1280, 760))
-  tab = open_game(has_touch: by_touch)
-  tab.resize(width, height)
+  tab = open_game(window: (width, height), has_touch: by_touch)
   return_to(tab, first_reef)
   button = tab.bounding_box(first_offer)
   expect is_inside(button, tab.bounding_box(css(".panel")))
@@ -294,8 +293,7 @@ fn closing_buttons_in_view(tab: BrowserTab) -> List<Text> {
 test "on the smallest upright phone, the closing scene shows its buttons without a scroll" {
   set_time_limit(180s)
   by_touch = each(true, false)
-  tab = open_game(has_touch: by_touch)
-  tab.resize(320, 568)
+  tab = open_game(window: (320, 568), has_touch: by_touch)
   return_to(tab, first_reef)
   tab.set_storage_full(each(false, true))
 

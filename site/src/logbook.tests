@@ -1,10 +1,10 @@
 import test_tabs { BrowserTab, css, wait }
-import ./reefs {
-  colony_of, file_of, first_reef, grow, in_sites, plant, plant_first_reef, store_reef,
-}
 import ./rules/colony { Colony }
 import ./rules/sites
-import ./screen { grow_one, open_game, open_phone, pick, text_of, toss }
+import ./testing/opening { open_game, phone }
+import ./testing/playing { grow, grow_one, pick, plant, plant_first_reef, toss }
+import ./testing/reading { in_sites, text_of }
+import ./testing/reefs { colony_of, file_of, first_reef, store_reef }
 
 with test_tabs
 
@@ -227,7 +227,7 @@ const not_saved = "It couldn’t be saved, and will be gone when the page closes
 
 test "each reef that can't be saved says so, and can be returned to until the page closes" {
   set_time_limit(180s)
-  tab = open_phone()
+  tab = open_game(window: phone)
   tab.set_storage_full(true)
   grow_one(tab, "2", "5.4")
   expect text_of(tab, ".reef") == "The whole reef is 50 cm. {not_saved}"
@@ -246,7 +246,7 @@ test "each reef that can't be saved says so, and can be returned to until the pa
 // The last two reefs are a lesser one and the first one again, so neither is sent to be saved.
 test "whichever saves fail, a report speaks of the kept one exactly when a new tab would find it" {
   set_time_limit(400s)
-  (tab, fresh) = (open_phone(), open_phone())
+  (tab, fresh) = (open_game(window: phone), open_game(window: phone))
   fresh.hide()
   for turn, (site, tile, boat) in [
     (0, "2", "5.4"), (1, "2", "9"), (0, "6", "12.2"), (0, "2", "5.4"),

@@ -1,13 +1,14 @@
 // The line of news, as a player would read it.
 import test_tabs { BrowserTab, becomes_true, css, wait }
-import ./reefs { busy_reef, colony_of }
 import ./rules/dive { Dive }
 import ./rules/flight { Aim }
 import ./rules/news { News }
 import ./rules/reef { forecast }
 import ./rules/site { Site }
 import ./rules/sites
-import ./screen { open_game, pick, take_aim, toss }
+import ./testing/opening { open_game, phone }
+import ./testing/playing { pick, take_aim, toss }
+import ./testing/reefs { busy_reef, colony_of }
 import ./wording { depth_text, fit_text, news_of, tile_status }
 
 with test_tabs
@@ -15,13 +16,6 @@ with test_tabs
 const staghorn_tied = "Staghorn tied on at 3.9 m in full sun: just right. It will grow 50 cm."
 const fan_crowded_out = "Sea fan is lost, as its frame had no slot to spare."
 const tabletop_tied = "Table coral tied on at 3.9 m in full sun: too shallow. It will grow 40 cm."
-
-// A small picture is quicker to draw.
-fn open_small_game() -> BrowserTab {
-  tab = open_game()
-  tab.resize(390, 844)
-  tab
-}
 
 // A sentence, and the time from the first look at it to the last.
 data Reading { sentence: Text, time: Duration = 0s }
@@ -50,7 +44,7 @@ fn coming_news(tab: BrowserTab, time: Duration) -> List<Reading> {
 
 // The sea fan is still waiting when the diver takes the table coral for the frame's last slot.
 fn crowd_a_frame() -> BrowserTab {
-  tab = open_small_game()
+  tab = open_game(window: phone)
   toss(tab, "1", "5")
   toss(tab, "3", "5")
   toss(tab, "2", "5.4")
@@ -69,7 +63,7 @@ test "a tile that waited while the last slot went to another is told of in its t
 
 test "the news of a miss can be read before the next piece, which then stays" {
   set_time_limit(120s)
-  tab = open_small_game()
+  tab = open_game(window: phone)
   toss(tab, "2", "5.4")
   wait(1s)
   toss(tab, "6", "9")
@@ -144,7 +138,7 @@ fn least_readings(sentences: [Text]) -> List<Reading> {
 test "at any site, a whole crate that's tossed at once is told of tile by tile, in order" {
   set_time_limit(180s)
   place = sites.all[each(0..sites.all.size)]
-  tab = open_small_game()
+  tab = open_game(window: phone)
   pick(tab, place.name)
   boat_x = place.frames[1].x.clamp(place.lane_from, place.lane_to)
   var dive = Dive(place), owed = List<Text>(), lost = List<Int>()
@@ -267,7 +261,7 @@ test "a new dive drops the news that hasn't been shown" {
 
 test "the reef can be grown while news is waiting, which drops it, and later tiles are told of" {
   set_time_limit(120s)
-  tab = open_small_game()
+  tab = open_game(window: phone)
   toss(tab, "2", "5.4")
   wait(1s)
   toss(tab, "6", "9")

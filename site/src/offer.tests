@@ -1,12 +1,15 @@
 // Moving a colony that stayed to a better slot.
 import test_tabs { BrowserTab, TestColor, becomes_true, css, wait }
-import ./looks { tile_at }
-import ./reefs { first_reef, grow, plant, plant_first_reef, return_from_sites, return_to }
 import ./rules/coral { Coral }
 import ./rules/flight { Aim, path_of }
 import ./rules/sites { lagoon }
 import ./rules/tile { Shape }
-import ./screen { color_at, open_phone, open_still_game, outcome, text_of, toss }
+import ./testing/looks { tile_at }
+import ./testing/opening { open_game, phone }
+import ./testing/pixels { color_at }
+import ./testing/playing { grow, plant, plant_first_reef, return_from_sites, return_to, toss }
+import ./testing/reading { outcome, text_of }
+import ./testing/reefs { first_reef }
 
 with test_tabs
 
@@ -15,7 +18,7 @@ const first_offer = "Move table coral to slot 3. It would grow 50 cm, not 40."
 const first_news = "Table coral moved to 6.8 m in full sun: just right. It will grow 50 cm."
 
 fn open_second_visit() -> BrowserTab {
-  tab = open_phone()
+  tab = open_game(window: phone)
   return_to(tab, first_reef)
   tab
 }
@@ -37,7 +40,7 @@ fn kept(score: Int, stars: Int, size: Int) -> (Text, Int, Text) {
 
 test "visit 1 offers no move, and visit 2 moves the table coral at once" {
   set_time_limit(180s)
-  tab = open_phone()
+  tab = open_game(window: phone)
   plant_first_reef(tab)
   expect tab.texts(offer) == [] and text_of(tab, ".no-offer") == ""
   grow(tab)
@@ -101,7 +104,7 @@ test "the offer keeps up as the slots are filled" {
 
 test "a visit has one move, which is the best, or the leftmost colony's of two that are equal" {
   set_time_limit(300s)
-  tab = open_phone()
+  tab = open_game(window: phone)
   for (tile, boat) in [(1, "4"), (3, "5"), (2, "12.4"), (6, "13.6")] { plant(tab, tile, boat) }
   plant(tab, 7, "11", spin: "1")
   grow(tab, button: "Grow the reef")
@@ -211,7 +214,7 @@ fn slots_pointed_at(tab: BrowserTab) -> List<Int> {
 
 test "the arrow points at the slot on offer, and after the move the colony is drawn there" {
   set_time_limit(180s)
-  tab = open_still_game()
+  tab = open_game(is_still: true)
   return_to(tab, first_reef)
   colony = (some(Coral.tabletop), some(Shape.disc))
   expect slots_pointed_at(tab) == [3] and tile_at(tab, 4.4, 3.9, size: 1.7) == colony
@@ -226,7 +229,7 @@ test "the arrow points at the slot on offer, and after the move the colony is dr
 
 test "a lost tile is drawn in full until it's fetched, and then in the slot that a move emptied" {
   set_time_limit(180s)
-  tab = open_still_game()
+  tab = open_game(is_still: true)
   return_to(tab, first_reef)
   plant(tab, 2, "3.6")
   plant(tab, 6, "3")

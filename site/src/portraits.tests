@@ -1,10 +1,11 @@
 import test_tabs { BrowserTab, TestColor, css, wait }
-import ./looks { coral_seen, shape_seen }
-import ./reefs { first_reef, return_to, store_reef }
 import ./rules/site { position_of }
 import ./rules/sites
 import ./rules/tile { Shape }
-import ./screen { open_game, pick, toss }
+import ./testing/looks { coral_seen, shape_seen }
+import ./testing/opening { open_game }
+import ./testing/playing { pick, return_to, toss }
+import ./testing/reefs { first_reef, store_reef }
 
 with test_tabs
 

@@ -1,12 +1,11 @@
 // Coming back to a kept reef, visit after visit.
-import test_tabs { BrowserTab, css, role, wait }
-import ./reefs {
-  colony_of, first_reef, grow, in_sites, plant, plant_first_reef, return_from_sites, return_to,
-  store_reef,
-}
+import test_tabs { BrowserTab, css, wait }
 import ./rules/sites
 import ./rules/visit { Reef }
-import ./screen { open_game, open_phone, outcome, pick, text_of, toss }
+import ./testing/opening { open_game, phone }
+import ./testing/playing { grow, pick, plant, plant_first_reef, return_from_sites, return_to, toss }
+import ./testing/reading { in_sites, outcome, text_of }
+import ./testing/reefs { first_reef, store_reef }
 
 with test_tabs
 
@@ -43,7 +42,7 @@ fn play_second_visit(tab: BrowserTab) {
 
 test "a reef is kept, tended on visit 2, outlasts lesser ones and is planted out on visit 3" {
   set_time_limit(400s)
-  tab = open_phone()
+  tab = open_game(window: phone)
   tab.click("Sites")
   expect tab.count(css(".kept")) == 0
   tab.click("Close")
@@ -95,7 +94,7 @@ test "a reef is kept, tended on visit 2, outlasts lesser ones and is planted out
 
 test "if every colony stays, the dive is over at once, and they grow on" {
   set_time_limit(240s)
-  tab = open_phone()
+  tab = open_game(window: phone)
   for (tile, boat) in [(1, "4"), (3, "5"), (2, "12.4"), (6, "13.6")] { plant(tab, tile, boat) }
   plant(tab, 7, "11", spin: "1")
   grow(tab, button: "Grow the reef")
@@ -119,7 +118,7 @@ test "if every colony stays, the dive is over at once, and they grow on" {
 
 test "a tab that's still on the same visit can't replace another's larger reef" {
   set_time_limit(400s)
-  (tab, other) = (open_phone(), open_phone())
+  (tab, other) = (open_game(window: phone), open_game(window: phone))
   return_to(tab, first_reef)
   return_from_sites(other)
   other.hide()
@@ -135,7 +134,7 @@ test "a tab that's still on the same visit can't replace another's larger reef" 
 
 test "Return goes to a reef that another tab kept while the question was open" {
   set_time_limit(240s)
-  (tab, other) = (open_phone(), open_phone())
+  (tab, other) = (open_game(window: phone), open_game(window: phone))
   plant(tab, 2, "5.4")
   grow(tab)
   if each(true, false) { tab.click("Return") } else { return_from_sites(tab) }
@@ -164,7 +163,7 @@ test "a score from before reefs were kept still counts, and offers no return" {
 
 test "Return asks before it clears tossed tiles away, and waits for the summers to end" {
   set_time_limit(120s)
-  tab = open_phone()
+  tab = open_game(window: phone)
   store_reef(tab, first_reef)
   plant(tab, 2, "5.4")
   return_from_sites(tab)
@@ -182,7 +181,7 @@ test "Return asks before it clears tossed tiles away, and waits for the summers 
 
 test "starting over replays the visit even once its reef is kept, and the next site is on visit 1" {
   set_time_limit(120s)
-  tab = open_phone()
+  tab = open_game(window: phone)
   return_to(tab, first_reef)
   for again in ["Start over", "Dive again"] {
     grow(tab)
@@ -198,7 +197,7 @@ test "starting over replays the visit even once its reef is kept, and the next s
 }
 
 test "a return from a summer part way through still finds all five summers' growth" {
-  tab = open_phone()
+  tab = open_game(window: phone)
   return_to(tab, first_reef)
   tab.click("Grow now")
   tab.type("Summer", "1")
@@ -212,9 +211,7 @@ test "a return from a summer part way through still finds all five summers' grow
 test "Return works by keyboard and by touch in the smallest windows" {
   set_time_limit(120s)
   is_touch = each(true, false)
-  (width, height) = each((320, 568), (568, 320))
-  tab = open_game(has_touch: is_touch)
-  tab.resize(width, height)
+  tab = open_game(window: each((320, 568), (568, 320)), has_touch: is_touch)
   store_reef(tab, first_reef)
   for button in ["Sites", "Return to Sandy Lagoon", "Grow now", "Skip to the end", "Return"] {
     if is_touch {

@@ -1,12 +1,13 @@
 import test_tabs { BrowserTab, TestColor, css, wait }
-import ./looks { tile_at }
-import ./reefs { begin_visit }
-import ./screen { color_at, open_game, open_still_game, pick, take_aim, toss }
 import ./rules/coral { Coral }
 import ./rules/flight { Aim, path_of }
 import ./rules/sites
 import ./rules/tile { Shape }
 import ./rules/vector { Vector }
+import ./testing/looks { tile_at }
+import ./testing/opening { open_game }
+import ./testing/pixels { color_at }
+import ./testing/playing { begin_visit, pick, take_aim, toss }
 
 with test_tabs
 
@@ -40,12 +41,12 @@ test "the scenery moves, unless less motion is asked for" {
 fn is_lighter(color: TestColor, other: TestColor) -> Bool { color.r > other.r + 10 }
 
 test "the circle round a frame is as wide as its diver's reach, which is 2.3 m for three slots" {
-  tab = open_still_game()
+  tab = open_game(is_still: true)
   expect is_lighter(color_at(tab, 12.2, 5.9), color_at(tab, 12.05, 5.75))
 }
 
 test "the band of light covers just the depths that the coral in hand prefers" {
-  tab = open_still_game()
+  tab = open_game(is_still: true)
   depths = [1.8, 2.2, 3.8, 4.2, 6.8, 7.2]
   tabletop = depths.map(depth => color_at(tab, 19.0, depth))
   tab.click("Tile 2: Staghorn on a slab")
@@ -57,7 +58,7 @@ test "the band of light covers just the depths that the coral in hand prefers" {
 }
 
 test "at the channel, a staghorn's band is plain from 2 to 4 m, even where it's in the murk" {
-  tab = open_still_game()
+  tab = open_game(is_still: true)
   pick(tab, "Harbor Channel")
   wait(500ms)
   depths = [1.9, 2.1, 3.0, 3.9, 4.1]
@@ -73,7 +74,7 @@ test "at the channel, a staghorn's band is plain from 2 to 4 m, even where it's 
 fn is_murk(color: TestColor) -> Bool { color.b < color.g and color.r < 160 }
 
 test "at each site the water turns murky where the dots stop, and the frames show through it" {
-  tab = open_still_game()
+  tab = open_game(is_still: true)
   (number, sight, x) = each((1, 6.0, 7.9), (2, 4.8, 1.5), (3, 4.2, 12.5), (4, 3.4, 8.3))
   place = sites.all[number]
   pick(tab, place.name)
@@ -88,12 +89,12 @@ test "at each site the water turns murky where the dots stop, and the frames sho
 }
 
 test "the lagoon is clear to the bottom" {
-  tab = open_still_game()
+  tab = open_game(is_still: true)
   expect is_water(color_at(tab, 19.5, 8.6)) and not tab.has_text(css(".legend"), "murk")
 }
 
 test "the arrowheads point the way that each layer flows" {
-  tab = open_still_game()
+  tab = open_game(is_still: true)
 
   // There are tips at x = 10 in both layers, and the arms trail behind them.
   expect is_lighter(color_at(tab, 9.9, 1.4), color_at(tab, 10.1, 1.4))
@@ -101,7 +102,7 @@ test "the arrowheads point the way that each layer flows" {
 }
 
 test "the arrowheads follow the tide, and a still layer has none" {
-  tab = open_still_game()
+  tab = open_game(is_still: true)
   begin_visit(tab, 2)
   expect is_lighter(color_at(tab, 9.9, 4.15), color_at(tab, 10.1, 4.15))
 
@@ -116,7 +117,7 @@ test "the arrowheads follow the tide, and a still layer has none" {
 
 test "murky water hides where a tile will land, but it's seen there afterward" {
   set_time_limit(120s)
-  tab = open_still_game()
+  tab = open_game(is_still: true)
   pick(tab, "Old Jetty")
   path = path_of(sites.all[1], :slab, Aim { boat_x: 7.0, angle: 0, spin: 0 })
   end = path[path.size - 1].position
@@ -138,7 +139,7 @@ test "murky water hides where a tile will land, but it's seen there afterward" {
 
 test "a colony is drawn large only if it has grown well" {
   set_time_limit(120s)
-  tab = open_still_game()
+  tab = open_game(is_still: true)
   toss(tab, "6", "5.4")
   toss(tab, "3", "14.2")
   wait(14s)
@@ -152,7 +153,7 @@ test "a colony is drawn large only if it has grown well" {
 }
 
 test "the planter holds the tile that's chosen" {
-  tab = open_still_game()
+  tab = open_game(is_still: true)
   (tile, held) = each(
     ("3", (some(Coral.fan), some(Shape.disc))),
     ("2", (some(Coral.staghorn), some(Shape.slab))),
@@ -170,7 +171,7 @@ fn slab_landing(boat_x: F64) -> Vector {
 
 test "a tile looks like itself on the sand and in a diver's hands, and leaves no copy behind" {
   set_time_limit(120s)
-  tab = open_still_game()
+  tab = open_game(is_still: true)
   (lost, fetched) = (slab_landing(2.8), slab_landing(6.3))
   toss(tab, "2", "2.8")
   toss(tab, "6", "6.3")
@@ -188,7 +189,7 @@ test "a tile looks like itself on the sand and in a diver's hands, and leaves no
 
 test "the circle round a frame goes once that frame has no slot to spare" {
   set_time_limit(120s)
-  tab = open_still_game()
+  tab = open_game(is_still: true)
   toss(tab, "2", "5.4")
   wait(7s)
   expect is_lighter(color_at(tab, 3.9, 3.55), color_at(tab, 3.7, 3.4))
@@ -200,7 +201,7 @@ test "the circle round a frame goes once that frame has no slot to spare" {
 
 test "a sinking tile is drawn on its path, and turns as it tumbles" {
   set_time_limit(120s)
-  tab = open_still_game()
+  tab = open_game(is_still: true)
   path = path_of(sites.lagoon, :slat, Aim { boat_x: 6.0, angle: 0, spin: 3 })
   take_aim(tab, "4", "6", spin: "3")
   tab.click("Toss")
@@ -218,7 +219,7 @@ test "a sinking tile is drawn on its path, and turns as it tumbles" {
 
 test "a diver is drawn at the slot while tying, and back home afterward" {
   set_time_limit(120s)
-  tab = open_still_game()
+  tab = open_game(is_still: true)
   wetsuit = TestColor { r: 20, g: 36, b: 60, a: 255 }
 
   // This diver ends up facing left, so the wetsuit is to the right of the hands, and above them.
@@ -232,7 +233,7 @@ test "a diver is drawn at the slot while tying, and back home afterward" {
 }
 
 test "a jetty's shadow starts under its edge, and is darker than the weed's" {
-  tab = open_still_game()
+  tab = open_game(is_still: true)
   pick(tab, "Old Jetty")
   wait(500ms)
   deck = TestColor { r: 163, g: 116, b: 74, a: 255 }
@@ -244,7 +245,7 @@ test "a jetty's shadow starts under its edge, and is darker than the weed's" {
 }
 
 test "the buoys stand just over half a boat's length from each end of the lane" {
-  tab = open_still_game()
+  tab = open_game(is_still: true)
   pick(tab, "Harbor Channel")
   wait(500ms)
   flag = TestColor { r: 238, g: 96, b: 72, a: 255 }

@@ -1,16 +1,12 @@
 // Nothing that happens by itself turns a click or a key into a toss, a grown reef or a new visit.
 import test_tabs { BoundingBox, BrowserTab, becomes_true, css, wait }
-import ./reefs { colony_of, first_reef, grow, plant, return_to }
 import ./rules/visit { Reef }
-import ./screen { open_game, outcome, text_of, toss }
+import ./testing/opening { open_game, phone }
+import ./testing/playing { grow, plant, return_to, toss }
+import ./testing/reading { outcome, text_of }
+import ./testing/reefs { colony_of, first_reef }
 
 with test_tabs
-
-fn open_window(width: Int, height: Int, has_touch: Bool = false) -> BrowserTab {
-  tab = open_game(has_touch: has_touch)
-  tab.resize(width, height)
-  tab
-}
 
 fn middle_of(box: BoundingBox) -> (F64, F64) { (box.x + box.width / 2.0, box.y + box.height / 2.0) }
 
@@ -29,7 +25,7 @@ fn press_at(tab: BrowserTab, point: (F64, F64), by_touch: Bool = false) {
 test "a click that's meant for Spin sets the spin, even as a landing tile ends the offer" {
   set_time_limit(180s)
   (width, height, by_touch) = each((1280, 760, false), (390, 844, true))
-  tab = open_window(width, height, has_touch: by_touch)
+  tab = open_game(window: (width, height), has_touch: by_touch)
   return_to(tab, first_reef)
   plant(tab, 1, "10")
   toss(tab, "7", "8", spin: "1")
@@ -43,7 +39,7 @@ test "a click that's meant for Spin sets the spin, even as a landing tile ends t
 
 test "a click that's meant for Skip to the end leaves the report, just after the summers end" {
   set_time_limit(180s)
-  tab = open_window(1280, 760)
+  tab = open_game(window: (1280, 760))
   for (tile, boat) in [(1, "4"), (3, "5"), (2, "12.4"), (6, "13.6")] { plant(tab, tile, boat) }
   plant(tab, 7, "11", spin: "1")
   tab.click("Grow the reef")
@@ -78,7 +74,7 @@ const controls = ".crate, .slider input, .sliders + button"
 
 // Three tiles are on their way to the last three slots, for which the sea fan has an offer.
 fn open_filling_frames(width: Int, height: Int) -> BrowserTab {
-  tab = open_window(width, height, has_touch: height != 760)
+  tab = open_game(window: (width, height), has_touch: height != 760)
   frames = [some(colony_of(1, 40)), some(colony_of(6, 10)), none, none, none]
   return_to(tab, Reef { visit: 1, frames, sand: [] })
   for (tile, boat) in [("6", "14.8"), ("2", "11.6"), ("1", "10")] { toss(tab, tile, boat) }
@@ -127,7 +123,7 @@ test "in any window, no click that's meant for a control grows the reef as the d
 test "in any window, no click or key that's meant for the summers starts a visit as they end" {
   set_time_limit(240s)
   (width, height) = each(windows)
-  tab = open_window(width, height, has_touch: height != 760)
+  tab = open_game(window: (width, height), has_touch: height != 760)
 
   // With every slot filled, there's no "Back to the boat".
   frames = List.filled(5, some(colony_of(1, 10)))
@@ -155,7 +151,7 @@ const offer = css(".offer")
 
 // The crate is empty, and its last tiles are sinking out of reach.
 fn open_emptied_crate() -> BrowserTab {
-  tab = open_window(390, 844)
+  tab = open_game(window: phone)
   return_to(tab, first_reef)
   for tile in 1..=7 { toss(tab, "{tile}", "18") }
   tab

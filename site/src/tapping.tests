@@ -1,15 +1,10 @@
 // Reading a forecast's sentence with a finger.
 import test_tabs { BrowserTab, css, role, wait }
 import ./rules/sites
-import ./screen { open_game, pick, toss }
+import ./testing/opening { open_game, phone }
+import ./testing/playing { pick, toss }
 
 with test_tabs
-
-fn open_phone() -> BrowserTab {
-  tab = open_game(has_touch: true)
-  tab.resize(390, 844)
-  tab
-}
 
 fn forecast_of(slot: Int) -> Text { css(".slots li:nth-child({slot + 1}) .forecast") }
 fn readings(tab: BrowserTab) -> List<Text> { tab.texts(css(".reading"))[..2] }
@@ -20,7 +15,7 @@ fn sentences(tab: BrowserTab) -> List<Text> {
 }
 
 test "a tap on a forecast shows its sentence for the coral in hand, and leaves the aim alone" {
-  tab = open_phone()
+  tab = open_game(window: phone, has_touch: true)
   tab.tap(forecast_of(0))
   expect sentences(tab) == ["Table coral would grow 40 cm here, at 3.9 m: too shallow."]
   expect readings(tab) == ["9.0 m", "35° right"]
@@ -39,7 +34,7 @@ fn tap_unsteadily(tab: BrowserTab, target: Str) {
 
 test "at every site, a finger can open each tooltip, wholly on the screen, without aiming" {
   set_time_limit(180s)
-  tab = open_phone()
+  tab = open_game(window: phone, has_touch: true)
   place = sites.all[each(0..sites.all.size)]
   pick(tab, place.name)
   aim = readings(tab)
@@ -62,8 +57,7 @@ test "at every site, a finger can open each tooltip, wholly on the screen, witho
 test "however a sentence was opened, it's never left describing the coral before" {
   set_time_limit(120s)
   opener = each("finger", "mouse", "keyboard")
-  tab = open_game(has_touch: opener == "finger")
-  tab.resize(390, 844)
+  tab = open_game(window: phone, has_touch: opener == "finger")
   for step in 0..4 {
     match opener {
       "finger" => tab.tap(forecast_of(0))
@@ -92,7 +86,7 @@ test "however a sentence was opened, it's never left describing the coral before
 
 test "a tapped sentence stays until a tap elsewhere, or until its slot is taken" {
   set_time_limit(120s)
-  tab = open_phone()
+  tab = open_game(window: phone, has_touch: true)
   for elsewhere in [css(".ruler span:last-child"), css(".panel h2"), css("h1")] {
     tab.tap(forecast_of(0))
     wait(3s)
@@ -109,7 +103,7 @@ test "a tapped sentence stays until a tap elsewhere, or until its slot is taken"
 }
 
 test "a drag from a forecast moves the boat the whole way, and isn't a tap even if it comes back" {
-  tab = open_phone()
+  tab = open_game(window: phone, has_touch: true)
   meter = 19.5
   tab.finger_down(forecast_of(0), 9.0, 9.0)
   tab.finger_move(forecast_of(0), 9.0 + 2.0 * meter, 9.0)
@@ -124,8 +118,7 @@ test "a drag from a forecast moves the boat the whole way, and isn't a tap even 
 }
 
 test "a mouse can still nudge the boat from a forecast" {
-  tab = open_game()
-  tab.resize(390, 844)
+  tab = open_game(window: phone)
   tab.point_at(forecast_of(0), 9.0, 9.0)
   tab.pointer_down()
   tab.point_at(forecast_of(0), 13.0, 9.0)

@@ -1,5 +1,6 @@
 import test_tabs { BrowserTab, css, role, wait }
-import ./screen { grow_one, open_game, pick, toss }
+import ./testing/opening { open_game }
+import ./testing/playing { grow_one, pick, toss }
 
 with test_tabs
 

@@ -1,13 +1,15 @@
 import test_tabs { BrowserTab, TestColor, wait }
-import /site/src/looks { tile_at }
-import /site/src/reefs { colony_of, return_to }
 import /site/src/rules/colony { Colony }
 import /site/src/rules/coral { Coral }
 import /site/src/rules/nursery { Slot, Spot }
 import /site/src/rules/sites
 import /site/src/rules/tile { Shape, Tile }
 import /site/src/rules/visit { Reef }
-import /site/src/screen { color_at, open_still_game, pick, toss }
+import /site/src/testing/looks { tile_at }
+import /site/src/testing/opening { open_game }
+import /site/src/testing/pixels { color_at }
+import /site/src/testing/playing { pick, return_to, toss }
+import /site/src/testing/reefs { colony_of }
 
 // What should be tied to the slot at `x` and `depth`.
 data Planted { x: F64, depth: F64, coral: Coral?, shape: Shape? }
@@ -28,7 +30,7 @@ fn expect_colonies(tab: BrowserTab, slots: [Planted]) {
 test "at the lagoon, each colony is drawn as the coral that was tied there, on its own tile"
     with test_tabs {
   set_time_limit(180s)
-  tab = open_still_game()
+  tab = open_game(is_still: true)
   toss(tab, "1", "9", angle: "35")
   toss(tab, "6", "14.8")
   toss(tab, "4", "3.5", spin: "1")
@@ -43,7 +45,7 @@ test "at the lagoon, each colony is drawn as the coral that was tied there, on i
 
 test "at the jetty, the other three corals are drawn as themselves too" with test_tabs {
   set_time_limit(180s)
-  tab = open_still_game()
+  tab = open_game(is_still: true)
   pick(tab, "Old Jetty")
   toss(tab, "1", "10")
   toss(tab, "2", "9")
@@ -72,7 +74,7 @@ fn strength_of(color: TestColor) -> Int {
 
 test "a colony rises with each summer, and one in the wrong place turns pale" with test_tabs {
   set_time_limit(180s)
-  tab = open_still_game()
+  tab = open_game(is_still: true)
   pick(tab, "Old Jetty")
   toss(tab, "7", "3.5")
   toss(tab, "2", "4.6")
@@ -101,7 +103,7 @@ test "a colony rises with each summer, and one in the wrong place turns pale" wi
 test "a colony that stayed is drawn at its size from the start, and grows on from there"
     with test_tabs {
   set_time_limit(120s)
-  tab = open_still_game()
+  tab = open_game(is_still: true)
   jetty = sites.all[1]
   brain = colony_of(7, 25, place: jetty)
   return_to(

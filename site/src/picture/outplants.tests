@@ -1,9 +1,11 @@
 import test_tabs { BoundingBox, BrowserTab, css, wait }
-import /site/src/looks { coral_seen }
-import /site/src/reefs { busy_reef, first_reef, grow, return_to }
 import /site/src/rules/coral { Coral }
 import /site/src/rules/sites
-import /site/src/screen { color_at, open_still_game }
+import /site/src/testing/looks { coral_seen }
+import /site/src/testing/opening { open_game }
+import /site/src/testing/pixels { color_at }
+import /site/src/testing/playing { grow, return_to }
+import /site/src/testing/reefs { busy_reef, first_reef }
 
 with test_tabs
 
@@ -16,7 +18,7 @@ fn corals_on_sand(tab: BrowserTab, place: Site) -> List<Coral?> {
 
 test "the sand shows just the colonies that were planted out, in the dive and as the reef grows" {
   set_time_limit(120s)
-  tab = open_still_game()
+  tab = open_game(is_still: true)
   expect corals_on_sand(tab, sites.lagoon) == List<Coral?>.filled(30, none)
   return_to(tab, first_reef)
   expected = [some(Coral.staghorn), some(Coral.fan)] + List<Coral?>.filled(28, none)
@@ -28,7 +30,7 @@ test "the sand shows just the colonies that were planted out, in the dive and as
 
 test "every site shows the latest thirty on their plinths, with no label over any" {
   set_time_limit(120s)
-  tab = open_still_game()
+  tab = open_game(is_still: true)
   place = sites.all[each(0..sites.all.size)]
   reef = busy_reef(place, [none], 33)
   return_to(tab, reef, place: place)

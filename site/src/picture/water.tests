@@ -1,7 +1,8 @@
 import test_tabs { BrowserTab, wait }
-import /site/src/reefs { begin_visit }
 import /site/src/rules/sites
-import /site/src/screen { color_at, open_game }
+import /site/src/testing/opening { open_game }
+import /site/src/testing/pixels { color_at }
+import /site/src/testing/playing { begin_visit }
 
 with test_tabs
 

@@ -1,9 +1,9 @@
 // Helpers that tell from a few pixels which coral, or which shape of tile, has been drawn.
 import test_tabs { BrowserTab, TestColor }
-import ./rules/coral { Coral }
-import ./rules/tile { Shape }
-import ./rules/vector { Vector, heading }
-import ./screen { color_at }
+import /site/src/rules/coral { Coral }
+import /site/src/rules/tile { Shape }
+import /site/src/rules/vector { Vector, heading }
+import ./pixels { color_at }
 
 // The hue in degrees, or none for a color that's too gray or too faint to have one.
 fn hue_of(color: TestColor) -> F64? {
