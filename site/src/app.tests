@@ -1,14 +1,14 @@
 import test_tabs { css, role, wait }
 import ./testing/opening { open_game }
 import ./testing/pixels { color_at }
-import ./testing/playing { toss }
+import ./testing/playing { fill_lagoon_perfectly, grow, toss }
 
 with test_tabs
 
 test "a tile that lands by a frame is tied on, and the page says how it will do" {
   set_time_limit(120s)
   tab = open_game()
-  toss(tab, "2", "5.4")
+  toss(tab, 2, 5.4)
   expect tab.texts(css(".crate small"))[1] == "Sinking"
   wait(9s)
   expect tab.texts(css(".news"))
@@ -19,12 +19,12 @@ test "a tile that lands by a frame is tied on, and the page says how it will do"
   expect color_at(tab, 5.6, 3.97).r > 120 and color_at(tab, 4.4, 3.93).r < 90
 
   // A sea fan is 2.1 m too shallow there and a step too bright, so it gains 10 - 6 - 3 a summer.
-  toss(tab, "6", "5.4")
+  toss(tab, 6, 5.4)
   wait(9s)
   expect tab.texts(css(".news"))
     == ["Sea fan tied on at 3.9 m in full sun: too shallow and too bright. It will grow 5 cm."]
 
-  toss(tab, "1", "5")
+  toss(tab, 1, 5.0)
   wait(9s)
   expect tab.texts(css(".news")) == ["Table coral landed by a frame with no slot to spare."]
   expect tab.texts(css(".crate small"))[0] == "Lost"
@@ -33,7 +33,7 @@ test "a tile that lands by a frame is tied on, and the page says how it will do"
 test "a tile that lands between the frames is lost" {
   set_time_limit(120s)
   tab = open_game()
-  toss(tab, "2", "9")
+  toss(tab, 2, 9.0)
   wait(6s)
   expect tab.texts(css(".news")) == ["Staghorn landed out of the divers’ reach."]
   expect tab.texts(css(".crate small"))[1] == "Lost"
@@ -53,22 +53,14 @@ test "on a phone, the sea and the Toss button are both in view" {
 test "a perfect dive ends with tiles to spare, and earns three stars" {
   set_time_limit(180s)
   tab = open_game()
-  tab.click("Toss")
-  wait(1s)
-  toss(tab, "2", "5.4")
-  toss(tab, "6", "14.8")
-  toss(tab, "4", "3.5", spin: "1")
-  wait(9s)
-  toss(tab, "7", "9.5", spin: "1")
-  wait(12s)
+  fill_lagoon_perfectly(tab)
   expect tab.is_visible("Every slot is filled. Now it’s up to the sea.")
 
   // The spare tiles stay in the boat.
   tab.press("t")
   expect tab.texts(css(".crate small")) == ["Tied", "Tied", "Disc", "Tied", "Wing", "Tied", "Tied"]
 
-  tab.click("Grow the reef")
-  tab.click("Skip to the end")
+  grow(tab, button: "Grow the reef")
   expect tab.texts(css(".total")) == ["250 cm of a possible 250"]
   expect tab.is_visible(role(:img, "3 of 3 stars")) and not tab.is_visible("Back to the boat")
 
@@ -80,7 +72,7 @@ test "a perfect dive ends with tiles to spare, and earns three stars" {
 test "a dive in which every tile is lost still comes to an end" {
   set_time_limit(180s)
   tab = open_game()
-  for tile in 1..=7 { toss(tab, "{tile}", "18", angle: "50", spin: "1") }
+  for tile in 1..=7 { toss(tab, tile, 18.0, angle: 50, spin: 1) }
   expect tab.is_visible("The crate is empty. Wait for the divers to finish.")
   wait(12s)
   expect tab.texts(css(".crate small")).all(status => status == "Lost")

@@ -3,7 +3,7 @@ import ./rules/flight
 import ./rules/sites
 import ./testing/opening { open_game }
 import ./testing/pixels { color_at }
-import ./testing/playing { begin_visit, pick, toss }
+import ./testing/playing { begin_visit, pick, plant, toss }
 
 with test_tabs
 
@@ -32,15 +32,14 @@ test "each empty slot forecasts the growth of the coral in hand" {
 test "a filled slot has no forecast" {
   set_time_limit(120s)
   tab = open_game()
-  toss(tab, "6", "14.8")
-  wait(10s)
+  plant(tab, 6, 14.8)
   expect tab.texts(css(".forecast")) == ["40", "40", "50", "50"]
 }
 
 test "a slot loses its forecast as soon as it's kept for a tile" {
   set_time_limit(120s)
   tab = open_game()
-  toss(tab, "2", "5.4")
+  toss(tab, 2, 5.4)
   expect tab.texts(css(".forecast")) == ["5", "5", "35", "35", "50"]
   wait(3s)
   expect tab.texts(css(".crate small"))[1] == "Landed"

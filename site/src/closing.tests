@@ -1,16 +1,15 @@
 import test_tabs { BrowserTab, css, role, wait }
 import ./testing/opening { open_game }
 import ./testing/pixels { color_at }
-import ./testing/playing { pick, toss }
+import ./testing/playing { pick, plant, toss }
 
 with test_tabs
 
 // A staghorn goes where it gains 10 cm a summer, and a sea fan into full sun, where it gains 7.
 fn plant_two() -> BrowserTab {
   tab = open_game()
-  toss(tab, "2", "5.4")
-  toss(tab, "6", "12.2")
-  wait(9s)
+  toss(tab, 2, 5.4)
+  plant(tab, 6, 12.2)
   tab
 }
 
@@ -60,10 +59,9 @@ test "the report at a larger site has its own goals, and earns each star as the 
   set_time_limit(180s)
   tab = open_game()
   pick(tab, "Old Jetty")
-  toss(tab, "1", "10")
-  toss(tab, "2", "9")
-  toss(tab, "7", "3.5")
-  wait(12s)
+  toss(tab, 1, 10.0)
+  toss(tab, 2, 9.0)
+  plant(tab, 7, 3.5)
   tab.click("Grow now")
   expect tab.is_visible("Stars at 140, 245, 315 cm")
   titles = [

@@ -25,7 +25,7 @@ test "the boat is drawn where the slider puts it" {
 
 test "a tossed tile leaves the crate, and the next one is taken in hand" {
   tab = open_game()
-  toss(tab, "2", "9")
+  toss(tab, 2, 9.0)
   expect tab.is_disabled("Tile 2: Staghorn on a slab")
   expect tab.texts(css(".preferences h3")) == ["Sea fan"]
 }

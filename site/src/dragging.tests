@@ -1,6 +1,6 @@
-import test_tabs { BrowserTab, css, wait }
+import test_tabs { BrowserTab, css }
 import ./testing/opening { open_game }
-import ./testing/playing { toss }
+import ./testing/playing { plant }
 
 with test_tabs
 
@@ -60,8 +60,7 @@ test "a second finger doesn't take over a drag, and a canceled drag doesn't bloc
 test "a drag that the closing scene interrupts doesn't go on afterward" {
   set_time_limit(120s)
   tab = open_game()
-  toss(tab, "2", "5.4")
-  wait(7s)
+  plant(tab, 2, 5.4)
   point(tab, 12.0, 2.0)
   tab.pointer_down()
   tab.press_in("Grow now", "enter")

@@ -25,8 +25,8 @@ test "the dots and the ring follow the shape of the tile in hand, and no other" 
   set_time_limit(120s)
   tab = open_game(is_still: true)
   throw = Aim { boat_x: 8.0, angle: 20, spin: 2 }
-  for (tile, in_hand) in [("2", Shape.slab), ("4", :slat), ("5", :wing), ("1", :disc)] {
-    take_aim(tab, tile, "8", angle: "20", spin: "2")
+  for (tile, in_hand) in [(2, Shape.slab), (4, :slat), (5, :wing), (1, :disc)] {
+    take_aim(tab, tile, 8.0, angle: 20, spin: 2)
     wait(500ms)
     for shape in Shape.all {
       path = path_of(sites.lagoon, shape, throw)
@@ -48,7 +48,7 @@ test "after a toss, the dots are those of the next tile" {
 test "at another site the dots drift in its currents, and stop where its water is too murky" {
   tab = open_game(is_still: true)
   pick(tab, "Harbor Channel")
-  take_aim(tab, "3", "9", angle: "-10")
+  take_aim(tab, 3, 9.0, angle: -10)
   wait(500ms)
   throw = Aim { boat_x: 9.0, angle: -10, spin: 0 }
   path = path_of(sites.all[4], :disc, throw)
@@ -61,7 +61,7 @@ test "at another site the dots drift in its currents, and stop where its water i
 test "a tile comes to rest on the ring that was shown for it" {
   set_time_limit(120s)
   tab = open_game(is_still: true)
-  take_aim(tab, "5", "2", angle: "10", spin: "-1")
+  take_aim(tab, 5, 2.0, angle: 10, spin: -1)
   wait(500ms)
   path = path_of(sites.lagoon, :wing, Aim { boat_x: 2.0, angle: 10, spin: -1 })
   expect has_ring_at_end(tab, path)
@@ -78,7 +78,7 @@ test "the dots, the ring and the tile itself all drift with the tide" {
   set_time_limit(120s)
   tab = open_game(is_still: true)
   begin_visit(tab, 2)
-  take_aim(tab, "5", "2", angle: "10", spin: "-1")
+  take_aim(tab, 5, 2.0, angle: 10, spin: -1)
   wait(500ms)
   throw = Aim { boat_x: 2.0, angle: 10, spin: -1 }
   (path, usual) =
@@ -114,7 +114,7 @@ test "a dive keeps the same time at any frame rate" {
   set_time_limit(120s)
   tab = open_game(is_still: true)
   tab.set_frame_rate(each(4, 15))
-  take_aim(tab, "2", "9")
+  take_aim(tab, 2, 9.0)
   tab.click("Toss")
   ticks = path_of(sites.lagoon, :slab, Aim { boat_x: 9.0, angle: 0, spin: 0 }).size
   wait(1s * ticks / 60 - 400ms)

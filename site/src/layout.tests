@@ -3,8 +3,8 @@ import test_tabs { BoundingBox, BrowserTab, css, wait }
 import ./rules/site { Site }
 import ./rules/sites
 import ./testing/opening { open_game, phone }
-import ./testing/playing { grow_one, pick, return_to, toss }
-import ./testing/reefs { busy_reef, first_reef }
+import ./testing/playing { choose, grow, pick, plant, return_to, toss }
+import ./testing/reefs { busy_reef, first_offer, first_reef }
 
 with test_tabs
 
@@ -38,9 +38,8 @@ test "a phone shows each frame's depth without a tap, even once its slots are fi
   set_time_limit(120s)
   tab = open_game(window: phone, has_touch: true)
   expect depths_from_the_left(tab) == ["3.9 m", "6.8 m"]
-  toss(tab, "2", "5.4")
-  toss(tab, "6", "4.4")
-  wait(10s)
+  toss(tab, 2, 5.4)
+  plant(tab, 6, 4.4)
   expect tab.count(css(".forecast")) == 3 and depths_from_the_left(tab) == ["3.9 m", "6.8 m"]
   pick(tab, "Harbor Channel")
   tab.click("Leave")
@@ -162,8 +161,7 @@ test "the longest news leaves room for the labels, in any supported window" {
   set_time_limit(180s)
   tab = open_game(has_touch: each(true, false))
   pick(tab, "Sargassum Drift")
-  toss(tab, "5", "11")
-  wait(7s)
+  plant(tab, 5, 11.0)
   expect tab.texts(css(".news")) == [
     "Scroll coral tied on at 3.6 m in dappled light: too shallow and too dark. It will grow 5 cm.",
   ]
@@ -173,8 +171,7 @@ test "the longest news leaves room for the labels, in any supported window" {
 test "the sea and Toss stay in view when the panel is scrolled to its end" {
   set_time_limit(120s)
   tab = open_game(has_touch: each(true, false))
-  toss(tab, "2", "5.4")
-  wait(7s)
+  plant(tab, 2, 5.4)
   for (width, height) in [(320, 568), (568, 320), (568, 568)] {
     tab.resize(width, height)
     tab.scroll_by(css(".panel"), 0.0, 2000.0)
@@ -233,26 +230,13 @@ test "no slider shows beneath Toss as the panel scrolls, or hides behind it when
 test "the report fits across the narrowest panels" {
   set_time_limit(120s)
   tab = open_game(has_touch: each(true, false))
-  grow_one(tab, "2", "5.4")
+  plant(tab, 2, 5.4)
+  grow(tab)
   for (width, height) in [(320, 568), (568, 320)] {
     tab.resize(width, height)
     expect not tab.overflows_horizontally(css(".panel"))
   }
 }
-
-// Works a control by a tap, or else by the keyboard alone.
-fn choose(tab: BrowserTab, label: Str, by_touch: Bool) {
-  if by_touch {
-    tab.tap(label)
-  } else {
-    while not tab.is_focused(label) { tab.press("tab") }
-    tab.press("enter")
-  }
-
-  wait(3s)
-}
-
-const first_offer = "Move table coral to slot 3. It would grow 50 cm, not 40."
 
 test "a move is offered in plain view, and can be made by keyboard or by touch" {
   set_time_limit(120s)
@@ -265,6 +249,9 @@ test "a move is offered in plain view, and can be made by keyboard or by touch" 
   expect not button.overlaps(tab.bounding_box("Toss")) and tab.count(css(".marked")) == 2
   expect faults_at(tab, sites.lagoon, width, height) == []
   choose(tab, first_offer, by_touch)
+
+  // The move's news has come up by now.
+  wait(2s)
   expect tab.texts(css(".tally")) == ["1 of 5 slots filled, for 50 cm"]
   expect faults_at(tab, sites.lagoon, width, height) == []
   if not by_touch {

@@ -2,7 +2,7 @@ import test_tabs { BrowserTab, css, wait }
 import ./rules/colony { Colony }
 import ./rules/sites
 import ./testing/opening { open_game, phone }
-import ./testing/playing { grow, grow_one, pick, plant, plant_first_reef, toss }
+import ./testing/playing { grow, pick, plant, plant_first_reef, toss, wait_for_divers }
 import ./testing/reading { in_sites, text_of }
 import ./testing/reefs { colony_of, file_of, first_reef, store_reef }
 
@@ -20,15 +20,16 @@ fn listed(tab: BrowserTab) -> List<Text> {
 test "a score belongs to the site where it was grown, and to no other" {
   set_time_limit(120s)
   (number, name, tile, boat, score) = each(
-    (0, "Sandy Lagoon", "6", "12.2", "Best: 35 of 250 cm"),
-    (1, "Old Jetty", "2", "9", "Best: 50 of 350 cm"),
-    (2, "Sargassum Drift", "7", "3.8", "Best: 30 of 400 cm"),
-    (3, "The Drop-off", "5", "3", "Best: 40 of 350 cm"),
-    (4, "Harbor Channel", "1", "9", "Best: 5 of 400 cm"),
+    (0, "Sandy Lagoon", 6, 12.2, "Best: 35 of 250 cm"),
+    (1, "Old Jetty", 2, 9.0, "Best: 50 of 350 cm"),
+    (2, "Sargassum Drift", 7, 3.8, "Best: 30 of 400 cm"),
+    (3, "The Drop-off", 5, 3.0, "Best: 40 of 350 cm"),
+    (4, "Harbor Channel", 1, 9.0, "Best: 5 of 400 cm"),
   )
   tab = open_game()
   pick(tab, name)
-  grow_one(tab, tile, boat)
+  plant(tab, tile, boat)
+  grow(tab)
   expected = List<Text>.filled_by(5, other => if other == number { score } else { unplanted })
   expect listed(tab) == expected
   tab.reload()
@@ -38,14 +39,14 @@ test "a score belongs to the site where it was grown, and to no other" {
 test "a reef counts in full as soon as it starts to grow, and a better one replaces it" {
   set_time_limit(120s)
   tab = open_game()
-  toss(tab, "6", "12.2")
-  wait(9s)
+  plant(tab, 6, 12.2)
   expect listed(tab)[0] == unplanted
   tab.click("Grow now")
   expect listed(tab)[0] == "Best: 35 of 250 cm"
 
   tab.click("Back to the boat")
-  grow_one(tab, "2", "5.4")
+  plant(tab, 2, 5.4)
+  grow(tab)
   expect listed(tab)[0] == "Best: 85 of 250 cm"
 }
 
@@ -53,10 +54,10 @@ test "dives in three tabs at once keep the best score at each site" {
   set_time_limit(180s)
   tabs = [open_game(), open_game(), open_game()]
   pick(tabs[1], "Old Jetty")
-  toss(tabs[0], "2", "5.4")
-  toss(tabs[1], "7", "9")
-  toss(tabs[2], "6", "12.2")
-  wait(9s)
+  toss(tabs[0], 2, 5.4)
+  toss(tabs[1], 7, 9.0)
+  toss(tabs[2], 6, 12.2)
+  for tab in tabs { wait_for_divers(tab) }
   for tab in tabs { tab.click("Grow now") }
   wait(500ms)
   for tab in tabs {
@@ -71,7 +72,8 @@ test "a saved score that no reef could reach is ignored, and the next reef repla
   tab.store(:local, "logbook", `{"best":{"Old Jetty":350,"Sandy Lagoon":` + impossible + "}}")
   tab.reload()
   expect listed(tab)[..2] == [unplanted, "Best: 350 of 350 cm"]
-  grow_one(tab, "2", "5.4")
+  plant(tab, 2, 5.4)
+  grow(tab)
   expect listed(tab)[..2] == ["Best: 50 of 250 cm", "Best: 350 of 350 cm"]
 }
 
@@ -80,7 +82,8 @@ test "a damaged score doesn't cost the player those of the other sites" {
   tab = open_game()
   tab.store(:local, "logbook", `{"best":{"Old Jetty":350,"Sandy Lagoon":9223372036854775808}}`)
   tab.reload()
-  grow_one(tab, "2", "5.4")
+  plant(tab, 2, 5.4)
+  grow(tab)
   expect listed(tab)[..2] == ["Best: 50 of 250 cm", "Best: 350 of 350 cm"]
 }
 
@@ -108,7 +111,8 @@ test "whatever is saved for one site, each of the others keeps its score" {
 test "a score outlasts another tab's save at the same moment" {
   set_time_limit(120s)
   tab = open_game()
-  grow_one(tab, "2", "5.4")
+  plant(tab, 2, 5.4)
+  grow(tab)
   tab.store(:local, "logbook", `{"best":{"Old Jetty":15}}`)
   tab.reload()
   expect listed(tab)[..2] == ["Best: 50 of 250 cm", "Best: 15 of 350 cm"]
@@ -117,7 +121,8 @@ test "a score outlasts another tab's save at the same moment" {
 test "a score outlasts a browser that's killed, and loses its last minute of local storage" {
   set_time_limit(120s)
   tab = open_game()
-  grow_one(tab, "2", "5.4")
+  plant(tab, 2, 5.4)
+  grow(tab)
   for key in tab.stored_keys(:local) { tab.store(:local, key, none, is_heard: false) }
   tab.reload()
   expect listed(tab)[0] == "Best: 50 of 250 cm"
@@ -126,7 +131,8 @@ test "a score outlasts a browser that's killed, and loses its last minute of loc
 test "a site's best is the better of an earlier version's score and a new one" {
   set_time_limit(120s)
   tab = open_game()
-  grow_one(tab, "2", "5.4")
+  plant(tab, 2, 5.4)
+  grow(tab)
   for (old_total, best) in [(45, 50), (55, 55)] {
     tab.store(:local, "logbook", `{"best":{"Sandy Lagoon":` + "{old_total}" + "}}")
     tab.reload()
@@ -147,7 +153,8 @@ test "if a score can't be saved, the player is told, and it's still listed" {
   set_time_limit(120s)
   tab = open_game()
   tab.set_storage_full(true)
-  grow_one(tab, "2", "5.4")
+  plant(tab, 2, 5.4)
+  grow(tab)
   expect tab.is_visible("Your changes couldn't be saved on this device.")
   expect listed(tab)[0] == "Best: 50 of 250 cm"
 }
@@ -168,12 +175,13 @@ test "of two reefs of one size the earlier is kept, until a larger one takes its
   tab = open_game()
   earlier = Reef { visit: 1, frames: [none, none, none, none, colony_of(6, 50)], sand: [] }
   store_reef(tab, earlier)
-  grow_one(tab, "2", "5.4")
+  plant(tab, 2, 5.4)
+  grow(tab)
   expect tab.texts(css(".keeping")) == ["It isn’t kept. The kept one is from visit 1, at 50 cm."]
   expect tab.stored_file(file_of(earlier).0) is not none
 
   tab.click("Back to the boat")
-  plant(tab, 1, "4")
+  plant(tab, 1, 4.0)
   grow(tab)
   expect tab.texts(css(".reef")) == ["The whole reef is 90 cm. It’s the kept one."]
   wait(250ms)
@@ -183,10 +191,10 @@ test "of two reefs of one size the earlier is kept, until a larger one takes its
 test "when three tabs grow reefs at once, each is told which one is kept" {
   set_time_limit(180s)
   tabs = [open_game(), open_game(), open_game()]
-  toss(tabs[0], "6", "12.2")
-  toss(tabs[1], "2", "5.4")
-  toss(tabs[2], "6", "14.8")
-  wait(9s)
+  toss(tabs[0], 6, 12.2)
+  toss(tabs[1], 2, 5.4)
+  toss(tabs[2], 6, 14.8)
+  for tab in tabs { wait_for_divers(tab) }
   for tab in tabs { tab.click("Grow now") }
   wait(500ms)
   beaten = "It isn’t kept. The kept one is from visit 1, at 50 cm."
@@ -206,7 +214,8 @@ test "a damaged reef is ignored, spoils no other reef or score, and makes way fo
     expect in_sites(tab)[..2] == ["Best: 140 of 250 cm", "No best yet | Visit 4, 0 cm"]
   }
 
-  grow_one(tab, "2", "5.4")
+  plant(tab, 2, 5.4)
+  grow(tab)
   expect in_sites(tab)[..2]
     == ["Best: 140 of 250 cm | Visit 1, 50 cm", "No best yet | Visit 4, 0 cm"]
 }
@@ -216,7 +225,8 @@ test "a reef that can't be saved doesn't cost the player the one that was" {
   tab = open_game()
   store_reef(tab, Reef { visit: 1, frames: [none, none, none, none, colony_of(1, 35)], sand: [] })
   tab.set_storage_full(true)
-  grow_one(tab, "2", "5.4")
+  plant(tab, 2, 5.4)
+  grow(tab)
   wait(1s)
   expect tab.is_visible("Your changes couldn't be saved on this device.")
   tab.reload()
@@ -229,11 +239,13 @@ test "each reef that can't be saved says so, and can be returned to until the pa
   set_time_limit(180s)
   tab = open_game(window: phone)
   tab.set_storage_full(true)
-  grow_one(tab, "2", "5.4")
+  plant(tab, 2, 5.4)
+  grow(tab)
   expect text_of(tab, ".reef") == "The whole reef is 50 cm. {not_saved}"
   tab.click("Dismiss")
   tab.click("Back to the boat")
-  grow_one(tab, "6", "14.8")
+  plant(tab, 6, 14.8)
+  grow(tab)
   expect text_of(tab, ".reef") == "The whole reef is 100 cm. {not_saved}"
   tab.click("Return")
   tab.click("Leave")
@@ -248,16 +260,15 @@ test "whichever saves fail, a report speaks of the kept one exactly when a new t
   set_time_limit(400s)
   (tab, fresh) = (open_game(window: phone), open_game(window: phone))
   fresh.hide()
-  for turn, (site, tile, boat) in [
-    (0, "2", "5.4"), (1, "2", "9"), (0, "6", "12.2"), (0, "2", "5.4"),
-  ] {
+  for turn, (site, tile, boat) in [(0, 2, 5.4), (1, 2, 9.0), (0, 6, 12.2), (0, 2, 5.4)] {
     if turn < 2 { tab.set_storage_full(each(true, false)) }
     if turn > 0 {
       if turn == 3 { tab.click("Dive again") } else { pick(tab, sites.all[site].name) }
       tab.click("Leave")
     }
 
-    grow_one(tab, tile, boat)
+    plant(tab, tile, boat)
+    grow(tab)
     fresh.show()
     fresh.reload()
     is_on_disk = in_sites(fresh)[site].ends_with("Visit 1, 50 cm")

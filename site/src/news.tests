@@ -45,9 +45,9 @@ fn coming_news(tab: BrowserTab, time: Duration) -> List<Reading> {
 // The sea fan is still waiting when the diver takes the table coral for the frame's last slot.
 fn crowd_a_frame() -> BrowserTab {
   tab = open_game(window: phone)
-  toss(tab, "1", "5")
-  toss(tab, "3", "5")
-  toss(tab, "2", "5.4")
+  toss(tab, 1, 5.0)
+  toss(tab, 3, 5.0)
+  toss(tab, 2, 5.4)
   tab
 }
 
@@ -64,9 +64,9 @@ test "a tile that waited while the last slot went to another is told of in its t
 test "the news of a miss can be read before the next piece, which then stays" {
   set_time_limit(120s)
   tab = open_game(window: phone)
-  toss(tab, "2", "5.4")
+  toss(tab, 2, 5.4)
   wait(1s)
-  toss(tab, "6", "9")
+  toss(tab, 6, 9.0)
   readings = coming_news(tab, 17s)
   expect readings.map(reading => reading.sentence)
     == ["Sea fan landed out of the divers’ reach.", staghorn_tied]
@@ -144,7 +144,7 @@ test "at any site, a whole crate that's tossed at once is told of tile by tile, 
   var dive = Dive(place), owed = List<Text>(), lost = List<Int>()
   var readings: List<Reading> = [Reading { sentence: place.briefing }]
   for tile in 0..place.crate.size {
-    take_aim(tab, "{tile + 1}", boat_x.to_fixed(1))
+    take_aim(tab, tile + 1, boat_x)
     tab.click("Toss")
     read_news(tab, edit readings, 750ms)
     expect dive.toss(tile, Aim { boat_x, angle: 0, spin: 0 })
@@ -262,14 +262,14 @@ test "a new dive drops the news that hasn't been shown" {
 test "the reef can be grown while news is waiting, which drops it, and later tiles are told of" {
   set_time_limit(120s)
   tab = open_game(window: phone)
-  toss(tab, "2", "5.4")
+  toss(tab, 2, 5.4)
   wait(1s)
-  toss(tab, "6", "9")
+  toss(tab, 6, 9.0)
   expect becomes_true(10s, () => tab.is_visible("Grow now") and tab.is_enabled("Grow now"))
   tab.click("Grow now")
   tab.click("Back to the boat")
   expect sentence_on(tab) == "Sea fan landed out of the divers’ reach."
-  toss(tab, "1", "9")
+  toss(tab, 1, 9.0)
   expect coming_news(tab, 12s).map(reading => reading.sentence)
     == ["Table coral landed out of the divers’ reach."]
 }

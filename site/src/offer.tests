@@ -7,14 +7,16 @@ import ./rules/tile { Shape }
 import ./testing/looks { tile_at }
 import ./testing/opening { open_game, phone }
 import ./testing/pixels { color_at }
-import ./testing/playing { grow, plant, plant_first_reef, return_from_sites, return_to, toss }
+import ./testing/playing {
+  fill_lagoon_poorly, grow, plant, plant_first_reef, return_from_sites, return_to, toss,
+  wait_for_divers,
+}
 import ./testing/reading { outcome, text_of }
-import ./testing/reefs { first_reef }
+import ./testing/reefs { first_offer, first_reef }
 
 with test_tabs
 
 const offer = css(".offer")
-const first_offer = "Move table coral to slot 3. It would grow 50 cm, not 40."
 const first_news = "Table coral moved to 6.8 m in full sun: just right. It will grow 50 cm."
 
 fn open_second_visit() -> BrowserTab {
@@ -61,10 +63,10 @@ test "visit 1 offers no move, and visit 2 moves the table coral at once" {
 test "a tile that's still sinking can be tied in the emptied slot, and the moved colony is kept" {
   set_time_limit(180s)
   tab = open_second_visit()
-  toss(tab, "2", "3.6")
+  toss(tab, 2, 3.6)
   expect tab.texts(css(".crate small"))[1] == "Sinking"
   tab.click(offer)
-  expect becomes_true(30s, () => tab.is_enabled("Grow now"))
+  wait_for_divers(tab)
   grow(tab)
   expect outcome(tab) == kept(100, 1, 240)
   expect text_of(tab, ".name") == "Staghorn | Empty slot | Table coral | Empty slot | Empty slot"
@@ -94,10 +96,10 @@ test "starting over gives the move again, and going back to the boat doesn't" {
 test "the offer keeps up as the slots are filled" {
   set_time_limit(180s)
   tab = open_second_visit()
-  plant(tab, 1, "10")
+  plant(tab, 1, 10.0)
   expect tab.texts(offer) == ["Move table coral to slot 4. It would grow 50 cm, not 40."]
   expect marked_slots(tab) == [1, 4]
-  plant(tab, 7, "8", spin: "1")
+  plant(tab, 7, 8.0, spin: 1)
   expect tab.texts(offer) == [] and marked_slots(tab) == []
   expect text_of(tab, ".no-offer") == "No move would add growth."
 }
@@ -105,8 +107,7 @@ test "the offer keeps up as the slots are filled" {
 test "a visit has one move, which is the best, or the leftmost colony's of two that are equal" {
   set_time_limit(300s)
   tab = open_game(window: phone)
-  for (tile, boat) in [(1, "4"), (3, "5"), (2, "12.4"), (6, "13.6")] { plant(tab, tile, boat) }
-  plant(tab, 7, "11", spin: "1")
+  fill_lagoon_poorly(tab)
   grow(tab, button: "Grow the reef")
   tab.click("Return")
   expect tab.count(css(".size-tag")) == 5 and tab.texts(offer) == []
@@ -120,7 +121,7 @@ test "a visit has one move, which is the best, or the leftmost colony's of two t
   expect outcome(tab) == kept(70, 0, 340) and text_of(tab, ".size") == "now 60 cm | now 60 cm"
 
   tab.click("Dive again")
-  plant(tab, 6, "15")
+  plant(tab, 6, 15.0)
   expect tab.texts(offer) == ["Move sea fan to slot 4. It would grow 35 cm, not 5."]
   tab.click(offer)
   grow(tab)
@@ -130,7 +131,7 @@ test "a visit has one move, which is the best, or the leftmost colony's of two t
 test "the move is still offered once the crate is empty" {
   set_time_limit(180s)
   tab = open_second_visit()
-  for tile in 1..=7 { toss(tab, "{tile}", "18") }
+  for tile in 1..=7 { toss(tab, tile, 18.0) }
   expect tab.is_visible("The crate is empty. Wait for the divers to finish.")
   expect tab.texts(offer) == [first_offer]
   expect becomes_true(30s, () => tab.is_visible("Grow the reef"))
@@ -148,9 +149,9 @@ const fan_tied =
 // A staghorn fills the shallow frame, and a sea fan is then lost beside it.
 fn lose_a_fan() -> BrowserTab {
   tab = open_second_visit()
-  plant(tab, 2, "3.6")
+  plant(tab, 2, 3.6)
   wait(3s)
-  plant(tab, 6, "4")
+  plant(tab, 6, 4.0)
   expect text_of(tab, ".news") == fan_lost
   tab
 }
@@ -182,7 +183,7 @@ test "a lost tile is tied in the slot that a move empties, and each piece of new
 test "of two lost tiles the nearer gets the emptied slot, and the other gets no more news" {
   set_time_limit(180s)
   tab = lose_a_fan()
-  plant(tab, 3, "2")
+  plant(tab, 3, 2.0)
   wait(3s)
   expect text_of(tab, ".news") == fan_lost
   tab.click(offer)
@@ -196,7 +197,7 @@ test "of two lost tiles the nearer gets the emptied slot, and the other gets no 
 test "a dive that was over goes on until the tile that's found again has been tied" {
   set_time_limit(180s)
   tab = lose_a_fan()
-  for tile in [1, 3, 4, 5, 7] { toss(tab, "{tile}", "18") }
+  for tile in [1, 3, 4, 5, 7] { toss(tab, tile, 18.0) }
   expect becomes_true(30s, () => tab.is_visible("Grow the reef"))
   tab.click(offer)
   expect tab.is_visible("The crate is empty. Wait for the divers to finish.")
@@ -218,7 +219,7 @@ test "the arrow points at the slot on offer, and after the move the colony is dr
   return_to(tab, first_reef)
   colony = (some(Coral.tabletop), some(Shape.disc))
   expect slots_pointed_at(tab) == [3] and tile_at(tab, 4.4, 3.9, size: 1.7) == colony
-  plant(tab, 2, "11.6")
+  plant(tab, 2, 11.6)
   wait(3s)
   expect slots_pointed_at(tab) == [4]
   tab.click(offer)
@@ -231,8 +232,8 @@ test "a lost tile is drawn in full until it's fetched, and then in the slot that
   set_time_limit(180s)
   tab = open_game(is_still: true)
   return_to(tab, first_reef)
-  plant(tab, 2, "3.6")
-  plant(tab, 6, "3")
+  plant(tab, 2, 3.6)
+  plant(tab, 6, 3.0)
   wait(2s)
   path = path_of(lagoon.at_tide(:flood), :slab, Aim { boat_x: 3.0, angle: 0, spin: 0 })
   end = path[path.size - 1].position

@@ -4,7 +4,7 @@ import ./rules/sites
 import ./rules/tile { Shape }
 import ./testing/looks { coral_seen, shape_seen }
 import ./testing/opening { open_game }
-import ./testing/playing { pick, return_to, toss }
+import ./testing/playing { pick, return_to, toss, wait_for_divers }
 import ./testing/reefs { first_reef, store_reef }
 
 with test_tabs
@@ -87,9 +87,9 @@ test "after a reload, Sites pictures a colony in the slot that it was moved to" 
   set_time_limit(120s)
   tab = open_game()
   return_to(tab, first_reef)
-  toss(tab, "2", "3.6")
+  toss(tab, 2, 3.6)
   tab.click(css(".offer"))
-  wait(9s)
+  wait_for_divers(tab)
   tab.click("Grow now")
   wait(500ms)
   tab.reload()

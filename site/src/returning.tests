@@ -3,7 +3,10 @@ import test_tabs { BrowserTab, css, wait }
 import ./rules/sites
 import ./rules/visit { Reef }
 import ./testing/opening { open_game, phone }
-import ./testing/playing { grow, pick, plant, plant_first_reef, return_from_sites, return_to, toss }
+import ./testing/playing {
+  choose, fill_lagoon_perfectly, fill_lagoon_poorly, grow, pick, plant, plant_first_reef,
+  return_from_sites, return_to,
+}
 import ./testing/reading { in_sites, outcome, text_of }
 import ./testing/reefs { first_reef, store_reef }
 
@@ -22,8 +25,8 @@ fn expect_second_visit_begins(tab: BrowserTab) {
 }
 
 fn play_second_visit(tab: BrowserTab) {
-  plant(tab, 2, "3.6")
-  plant(tab, 6, "4")
+  plant(tab, 2, 3.6)
+  plant(tab, 6, 4.0)
   wait(3s)
   expect text_of(tab, ".news") == "Sea fan landed by a frame with no slot to spare."
   grow(tab)
@@ -33,8 +36,8 @@ fn play_second_visit(tab: BrowserTab) {
   expect text_of(tab, ".size") == "now 80 cm | now 50 cm"
 
   tab.click("Back to the boat")
-  plant(tab, 1, "10")
-  plant(tab, 7, "8", spin: "1")
+  plant(tab, 1, 10.0)
+  plant(tab, 7, 8.0, spin: 1)
   grow(tab)
   expect outcome(tab) == ("190 cm", 2, "The whole reef is 330 cm. It’s the kept one.")
   expect text_of(tab, ".size") == "now 80 cm | now 50 cm | now 50 cm | now 50 cm"
@@ -73,12 +76,7 @@ test "a reef is kept, tended on visit 2, outlasts lesser ones and is planted out
 
   pick(tab, "Sandy Lagoon")
   expect text_of(tab, ".visit") == "Visit 1, usual currents"
-  tab.click("Toss")
-  wait(1s)
-  toss(tab, "2", "5.4")
-  toss(tab, "6", "14.8")
-  plant(tab, 4, "3.5", spin: "1")
-  plant(tab, 7, "9.5", spin: "1")
+  fill_lagoon_perfectly(tab)
   grow(tab, button: "Grow the reef")
   expect outcome(tab) == ("250 cm", 3, "The whole reef is 250 cm. {beaten}")
   expect in_sites(tab)[0] == "Best: 250 of 250 cm | Visit 2, 330 cm"
@@ -95,8 +93,7 @@ test "a reef is kept, tended on visit 2, outlasts lesser ones and is planted out
 test "if every colony stays, the dive is over at once, and they grow on" {
   set_time_limit(240s)
   tab = open_game(window: phone)
-  for (tile, boat) in [(1, "4"), (3, "5"), (2, "12.4"), (6, "13.6")] { plant(tab, tile, boat) }
-  plant(tab, 7, "11", spin: "1")
+  fill_lagoon_poorly(tab)
   grow(tab, button: "Grow the reef")
   expect text_of(tab, ".growth") == "40 cm | 5 cm | 20 cm | 35 cm | 35 cm"
 
@@ -135,7 +132,7 @@ test "a tab that's still on the same visit can't replace another's larger reef" 
 test "Return goes to a reef that another tab kept while the question was open" {
   set_time_limit(240s)
   (tab, other) = (open_game(window: phone), open_game(window: phone))
-  plant(tab, 2, "5.4")
+  plant(tab, 2, 5.4)
   grow(tab)
   if each(true, false) { tab.click("Return") } else { return_from_sites(tab) }
   expect tab.is_visible("Leave this dive?")
@@ -146,7 +143,7 @@ test "Return goes to a reef that another tab kept while the question was open" {
   tab.show()
   tab.click("Leave")
   expect_second_visit_begins(tab)
-  plant(tab, 2, "3.6")
+  plant(tab, 2, 3.6)
   grow(tab)
   expect in_sites(tab)[0] == "Best: 140 of 250 cm | Visit 2, 230 cm"
 }
@@ -165,7 +162,7 @@ test "Return asks before it clears tossed tiles away, and waits for the summers 
   set_time_limit(120s)
   tab = open_game(window: phone)
   store_reef(tab, first_reef)
-  plant(tab, 2, "5.4")
+  plant(tab, 2, 5.4)
   return_from_sites(tab)
   tab.click("Stay")
   tab.click("Grow now")
@@ -210,19 +207,11 @@ test "a return from a summer part way through still finds all five summers' grow
 
 test "Return works by keyboard and by touch in the smallest windows" {
   set_time_limit(120s)
-  is_touch = each(true, false)
-  tab = open_game(window: each((320, 568), (568, 320)), has_touch: is_touch)
+  by_touch = each(true, false)
+  tab = open_game(window: each((320, 568), (568, 320)), has_touch: by_touch)
   store_reef(tab, first_reef)
   for button in ["Sites", "Return to Sandy Lagoon", "Grow now", "Skip to the end", "Return"] {
-    if is_touch {
-      tab.tap(button)
-    } else {
-      while not tab.is_focused(button) { tab.press("tab") }
-      tab.press("enter")
-    }
-
-    // Any sooner, and the next tap would be taken for the second half of a double tap.
-    wait(1s)
+    choose(tab, button, by_touch)
     expect not tab.overflows_horizontally(css(".panel, dialog"))
   }
 

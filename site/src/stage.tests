@@ -124,9 +124,7 @@ test "murky water hides where a tile will land, but it's seen there afterward" {
   wait(500ms)
   bare_sand = color_at(tab, end.x, end.y)
 
-  tab.click("Tile 2: Scroll coral on a slab")
-  tab.type("Boat", "7")
-  tab.type("Angle", "0")
+  take_aim(tab, 2, 7.0)
   wait(500ms)
   expect (color_at(tab, end.x, end.y).r - bare_sand.r).abs() < 25
   tab.click("Toss")
@@ -140,8 +138,8 @@ test "murky water hides where a tile will land, but it's seen there afterward" {
 test "a colony is drawn large only if it has grown well" {
   set_time_limit(120s)
   tab = open_game(is_still: true)
-  toss(tab, "6", "5.4")
-  toss(tab, "3", "14.2")
+  toss(tab, 6, 5.4)
+  toss(tab, 3, 14.2)
   wait(14s)
   tab.click("Grow now")
   wait(500ms)
@@ -154,11 +152,9 @@ test "a colony is drawn large only if it has grown well" {
 
 test "the planter holds the tile that's chosen" {
   tab = open_game(is_still: true)
-  (tile, held) = each(
-    ("3", (some(Coral.fan), some(Shape.disc))),
-    ("2", (some(Coral.staghorn), some(Shape.slab))),
-  )
-  take_aim(tab, tile, "6")
+  (tile, held) =
+    each((3, (some(Coral.fan), some(Shape.disc))), (2, (some(Coral.staghorn), some(Shape.slab))))
+  take_aim(tab, tile, 6.0)
   wait(500ms)
   expect tile_at(tab, 6.0, -1.2, tilt: 0.15) == held
 }
@@ -173,8 +169,8 @@ test "a tile looks like itself on the sand and in a diver's hands, and leaves no
   set_time_limit(120s)
   tab = open_game(is_still: true)
   (lost, fetched) = (slab_landing(2.8), slab_landing(6.3))
-  toss(tab, "2", "2.8")
-  toss(tab, "6", "6.3")
+  toss(tab, 2, 2.8)
+  toss(tab, 6, 6.3)
 
   // The diver holds the second one over its slot from 6 to 7 s after the toss.
   wait(5.5s)
@@ -190,10 +186,10 @@ test "a tile looks like itself on the sand and in a diver's hands, and leaves no
 test "the circle round a frame goes once that frame has no slot to spare" {
   set_time_limit(120s)
   tab = open_game(is_still: true)
-  toss(tab, "2", "5.4")
+  toss(tab, 2, 5.4)
   wait(7s)
   expect is_lighter(color_at(tab, 3.9, 3.55), color_at(tab, 3.7, 3.4))
-  toss(tab, "6", "4.4")
+  toss(tab, 6, 4.4)
   wait(7s)
   expect not is_lighter(color_at(tab, 3.9, 3.55), color_at(tab, 3.7, 3.4))
   expect is_lighter(color_at(tab, 12.2, 5.9), color_at(tab, 12.05, 5.75))
@@ -203,7 +199,7 @@ test "a sinking tile is drawn on its path, and turns as it tumbles" {
   set_time_limit(120s)
   tab = open_game(is_still: true)
   path = path_of(sites.lagoon, :slat, Aim { boat_x: 6.0, angle: 0, spin: 3 })
-  take_aim(tab, "4", "6", spin: "3")
+  take_aim(tab, 4, 6.0, spin: 3)
   tab.click("Toss")
   tab.type("Boat", "18")
   for second in 1..=4 {
@@ -223,7 +219,7 @@ test "a diver is drawn at the slot while tying, and back home afterward" {
   wetsuit = TestColor { r: 20, g: 36, b: 60, a: 255 }
 
   // This diver ends up facing left, so the wetsuit is to the right of the hands, and above them.
-  toss(tab, "6", "6.3")
+  toss(tab, 6, 6.3)
   wait(5.5s)
   expect color_at(tab, 5.6 + 0.62, 3.9 - 0.48) == wetsuit
   expect color_at(tab, 5.7 + 0.62, 2.4 - 0.48) != wetsuit

@@ -2,7 +2,7 @@
 import test_tabs { BoundingBox, BrowserTab, becomes_true, css, wait }
 import ./rules/visit { Reef }
 import ./testing/opening { open_game, phone }
-import ./testing/playing { grow, plant, return_to, toss }
+import ./testing/playing { fill_lagoon_poorly, grow, plant, return_to, toss }
 import ./testing/reading { outcome, text_of }
 import ./testing/reefs { colony_of, first_reef }
 
@@ -27,8 +27,8 @@ test "a click that's meant for Spin sets the spin, even as a landing tile ends t
   (width, height, by_touch) = each((1280, 760, false), (390, 844, true))
   tab = open_game(window: (width, height), has_touch: by_touch)
   return_to(tab, first_reef)
-  plant(tab, 1, "10")
-  toss(tab, "7", "8", spin: "1")
+  plant(tab, 1, 10.0)
+  toss(tab, 7, 8.0, spin: 1)
   tab.click("Tile 2: Staghorn on a slab")
   spin = middle_of(tab.bounding_box("Spin"))
   expect tab.count(css(".offer")) == 1 and tab.value("Spin") == "1"
@@ -40,8 +40,7 @@ test "a click that's meant for Spin sets the spin, even as a landing tile ends t
 test "a click that's meant for Skip to the end leaves the report, just after the summers end" {
   set_time_limit(180s)
   tab = open_game(window: (1280, 760))
-  for (tile, boat) in [(1, "4"), (3, "5"), (2, "12.4"), (6, "13.6")] { plant(tab, tile, boat) }
-  plant(tab, 7, "11", spin: "1")
+  fill_lagoon_poorly(tab)
   tab.click("Grow the reef")
   skip = middle_of(tab.bounding_box("Skip to the end"))
   expect becomes_true(30s, () => tab.is_visible("Five summers later"))
@@ -77,7 +76,7 @@ fn open_filling_frames(width: Int, height: Int) -> BrowserTab {
   tab = open_game(window: (width, height), has_touch: height != 760)
   frames = [some(colony_of(1, 40)), some(colony_of(6, 10)), none, none, none]
   return_to(tab, Reef { visit: 1, frames, sand: [] })
-  for (tile, boat) in [("6", "14.8"), ("2", "11.6"), ("1", "10")] { toss(tab, tile, boat) }
+  for (tile, boat) in [(6, 14.8), (2, 11.6), (1, 10.0)] { toss(tab, tile, boat) }
   tab
 }
 
@@ -153,7 +152,7 @@ const offer = css(".offer")
 fn open_emptied_crate() -> BrowserTab {
   tab = open_game(window: phone)
   return_to(tab, first_reef)
-  for tile in 1..=7 { toss(tab, "{tile}", "18") }
+  for tile in 1..=7 { toss(tab, tile, 18.0) }
   tab
 }
 

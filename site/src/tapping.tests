@@ -95,7 +95,7 @@ test "a tapped sentence stays until a tap elsewhere, or until its slot is taken"
     expect sentences(tab) == []
   }
 
-  toss(tab, "2", "5.4")
+  toss(tab, 2, 5.4)
   tab.tap(forecast_of(1))
   expect sentences(tab).size == 1
   wait(3s)

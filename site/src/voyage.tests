@@ -1,6 +1,6 @@
 import test_tabs { BrowserTab, css, role, wait }
 import ./testing/opening { open_game }
-import ./testing/playing { grow_one, pick, toss }
+import ./testing/playing { grow, pick, plant, toss }
 
 with test_tabs
 
@@ -24,7 +24,7 @@ test "another site has its own crate, slots and lane" {
 test "starting over asks first, and then no tile from the old dive comes down" {
   set_time_limit(120s)
   tab = open_game()
-  toss(tab, "2", "5.4")
+  toss(tab, 2, 5.4)
   tab.click("Start over")
   tab.click("Stay")
   expect tab.is_disabled("Tile 2: Staghorn on a slab")
@@ -39,10 +39,12 @@ test "starting over asks first, and then no tile from the old dive comes down" {
 test "the best reef at each site is remembered, and a worse one doesn't replace it" {
   set_time_limit(120s)
   tab = open_game()
-  grow_one(tab, "2", "5.4")
+  plant(tab, 2, 5.4)
+  grow(tab)
   tab.click("Dive again")
   tab.click("Leave")
-  grow_one(tab, "6", "5.4")
+  plant(tab, 6, 5.4)
+  grow(tab)
   tab.click("Next site")
   tab.click("Leave")
   expect site_name(tab) == ["Old Jetty"] and tab.is_visible("Toss")
@@ -67,7 +69,7 @@ test "the stars in the list of sites come from the logbook, and a broken one is 
 test "a new dive starts with the first tile, the first aim and the site's own briefing" {
   set_time_limit(120s)
   tab = open_game()
-  toss(tab, "3", "17", angle: "-10", spin: "2")
+  toss(tab, 3, 17.0, angle: -10, spin: 2)
   pick(tab, "The Drop-off")
   tab.click("Leave")
   expect site_name(tab) == ["The Drop-off"]
@@ -82,7 +84,7 @@ test "a new dive starts with the first tile, the first aim and the site's own br
 test "the list of sites leaves a dive alone, unless the player agrees to go elsewhere" {
   set_time_limit(120s)
   tab = open_game()
-  toss(tab, "2", "5.4")
+  toss(tab, 2, 5.4)
   pick(tab, "Sandy Lagoon")
   expect not tab.is_visible("Leave") and tab.is_disabled("Tile 2: Staghorn on a slab")
   pick(tab, "Old Jetty")
@@ -96,12 +98,14 @@ test "starting over and diving again stay at the site, and the last site has no 
   pick(tab, "The Drop-off")
   tab.click("Start over")
   expect site_name(tab) == ["The Drop-off"]
-  grow_one(tab, "5", "3")
+  plant(tab, 5, 3.0)
+  grow(tab)
   tab.click("Next site")
   tab.click("Leave")
   expect site_name(tab) == ["Harbor Channel"]
 
-  grow_one(tab, "1", "9")
+  plant(tab, 1, 9.0)
+  grow(tab)
   expect not tab.is_visible("Next site")
   tab.click("Dive again")
   tab.click("Leave")
@@ -112,8 +116,7 @@ test "starting over and diving again stay at the site, and the last site has no 
 test "a reload forgets a dive that's under way, and scores nothing for it" {
   set_time_limit(120s)
   tab = open_game()
-  toss(tab, "2", "5.4")
-  wait(7s)
+  plant(tab, 2, 5.4)
   expect tab.texts(css(".tally")) == ["1 of 5 slots filled, for 50 cm"]
   tab.reload()
   expect tab.texts(css(".tally")) == ["0 of 5 slots filled, for 0 cm"]
@@ -137,7 +140,7 @@ test "the browser asks before a reload throws a dive away, but not before the fi
   tab = open_game()
   tab.reload()
   expect tab.browser_messages() == []
-  toss(tab, "2", "5.4")
+  toss(tab, 2, 5.4)
   tab.reload()
   expect tab.browser_messages() == ["Leave site?"]
 }
@@ -145,7 +148,8 @@ test "the browser asks before a reload throws a dive away, but not before the fi
 test "a dive that can go on isn't thrown away unasked while its reef is being looked at" {
   set_time_limit(120s)
   tab = open_game()
-  grow_one(tab, "2", "5.4")
+  plant(tab, 2, 5.4)
+  grow(tab)
   for button in ["Start over", "Dive again", "Next site"] {
     tab.click(button)
     expect tab.is_visible("Leave this dive?")

@@ -8,7 +8,7 @@ import /site/src/rules/visit { Reef }
 import /site/src/testing/looks { tile_at }
 import /site/src/testing/opening { open_game }
 import /site/src/testing/pixels { color_at }
-import /site/src/testing/playing { pick, return_to, toss }
+import /site/src/testing/playing { grow, pick, return_to, toss }
 import /site/src/testing/reefs { colony_of }
 
 // What should be tied to the slot at `x` and `depth`.
@@ -19,8 +19,7 @@ fn expect_colonies(tab: BrowserTab, slots: [Planted]) {
     expect tile_at(tab, slot.x, slot.depth) == (slot.coral, slot.shape)
   }
 
-  tab.click("Grow now")
-  tab.click("Skip to the end")
+  grow(tab)
   wait(500ms)
   for slot in slots {
     expect tile_at(tab, slot.x, slot.depth, size: 2.0) == (slot.coral, slot.shape)
@@ -31,9 +30,9 @@ test "at the lagoon, each colony is drawn as the coral that was tied there, on i
     with test_tabs {
   set_time_limit(180s)
   tab = open_game(is_still: true)
-  toss(tab, "1", "9", angle: "35")
-  toss(tab, "6", "14.8")
-  toss(tab, "4", "3.5", spin: "1")
+  toss(tab, 1, 9.0, angle: 35)
+  toss(tab, 6, 14.8)
+  toss(tab, 4, 3.5, spin: 1)
   wait(16s)
   expect_colonies(tab, [
     Planted { x: 4.4, depth: 3.9, coral: none, shape: none },
@@ -47,9 +46,9 @@ test "at the jetty, the other three corals are drawn as themselves too" with tes
   set_time_limit(180s)
   tab = open_game(is_still: true)
   pick(tab, "Old Jetty")
-  toss(tab, "1", "10")
-  toss(tab, "2", "9")
-  toss(tab, "7", "3.5")
+  toss(tab, 1, 10.0)
+  toss(tab, 2, 9.0)
+  toss(tab, 7, 3.5)
   wait(12s)
   expect_colonies(tab, [
     Planted { x: 3.2, depth: 3.8, coral: :brain, shape: :slab },
@@ -76,8 +75,8 @@ test "a colony rises with each summer, and one in the wrong place turns pale" wi
   set_time_limit(180s)
   tab = open_game(is_still: true)
   pick(tab, "Old Jetty")
-  toss(tab, "7", "3.5")
-  toss(tab, "2", "4.6")
+  toss(tab, 7, 3.5)
+  toss(tab, 2, 4.6)
   wait(12s)
 
   // Nothing has grown yet, so there's only water above the cutting.

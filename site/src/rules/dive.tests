@@ -26,6 +26,25 @@ test "a tile that's dropped by a frame splashes, lands and is tied to the neares
   expect dive.tiles_aboard() == 6 and dive.tiles_tied() == 1 and not dive.is_over()
 }
 
+// The page tests wait for the divers however long they take, so this holds them to a pace.
+test "at any site, a slab that's dropped by a frame is tied within seconds" {
+  (site_number, tile, boat_x, seconds) = each(
+    (0, slab, 5.4, 8),
+    (0, other_slab, 5.4, 10),
+    (0, other_slab, 12.2, 10),
+    (0, other_slab, 14.8, 10),
+    (1, 1, 9.0, 10),
+    (1, 6, 9.0, 10),
+    (2, 6, 3.8, 10),
+    (3, 4, 3.0, 10),
+    (4, 0, 9.0, 10),
+  )
+  var dive = Dive(sites.all[site_number])
+  expect dive.toss(tile, drop_at(boat_x))
+  for _ in 0..60 * seconds { _ = dive.tick() }
+  expect dive.tiles_tied() == 1
+}
+
 test "each tile of every crate flies along the path that was foreseen for its shape" {
   place = sites.all[each(0..sites.all.size)]
   aim = Aim { boat_x: place.mooring, angle: -25, spin: 2 }

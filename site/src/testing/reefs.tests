@@ -19,6 +19,9 @@ pub const first_reef = Reef {
   sand: [],
 }
 
+// What's offered on the return to `first_reef`.
+pub const first_offer = "Move table coral to slot 3. It would grow 50 cm, not 40."
+
 pub fn file_of(reef: Reef, place: Site = lagoon) -> (Text, Text) {
   saved = SavedReef { site_name: place.name, grown_at: 1_000, reef }
   ("reefs/{saved.storage_key()}", json.encode(saved))
