@@ -2,6 +2,7 @@ import test_tabs { css, role, wait }
 import ./testing/opening { open_game }
 import ./testing/pixels { color_at }
 import ./testing/playing { fill_lagoon_perfectly, grow, toss }
+import ./testing/reading { news_line, status_of, statuses, text_of }
 
 with test_tabs
 
@@ -9,11 +10,11 @@ test "a tile that lands by a frame is tied on, and the page says how it will do"
   set_time_limit(120s)
   tab = open_game()
   toss(tab, 2, 5.4)
-  expect tab.texts(css(".crate small"))[1] == "Sinking"
+  expect status_of(tab, 2) == "Sinking"
   wait(9s)
-  expect tab.texts(css(".news"))
-    == ["Staghorn tied on at 3.9 m in full sun: just right. It will grow 50 cm."]
-  expect tab.texts(css(".crate small"))[1] == "Tied"
+  expect text_of(tab, news_line)
+    == "Staghorn tied on at 3.9 m in full sun: just right. It will grow 50 cm."
+  expect status_of(tab, 2) == "Tied"
 
   // The slab is gray, and is drawn in the right-hand slot alone.
   expect color_at(tab, 5.6, 3.97).r > 120 and color_at(tab, 4.4, 3.93).r < 90
@@ -21,13 +22,13 @@ test "a tile that lands by a frame is tied on, and the page says how it will do"
   // A sea fan is 2.1 m too shallow there and a step too bright, so it gains 10 - 6 - 3 a summer.
   toss(tab, 6, 5.4)
   wait(9s)
-  expect tab.texts(css(".news"))
-    == ["Sea fan tied on at 3.9 m in full sun: too shallow and too bright. It will grow 5 cm."]
+  expect text_of(tab, news_line)
+    == "Sea fan tied on at 3.9 m in full sun: too shallow and too bright. It will grow 5 cm."
 
   toss(tab, 1, 5.0)
   wait(9s)
-  expect tab.texts(css(".news")) == ["Table coral landed by a frame with no slot to spare."]
-  expect tab.texts(css(".crate small"))[0] == "Lost"
+  expect text_of(tab, news_line) == "Table coral landed by a frame with no slot to spare."
+  expect status_of(tab, 1) == "Lost"
 }
 
 test "a tile that lands between the frames is lost" {
@@ -35,8 +36,8 @@ test "a tile that lands between the frames is lost" {
   tab = open_game()
   toss(tab, 2, 9.0)
   wait(6s)
-  expect tab.texts(css(".news")) == ["Staghorn landed out of the divers’ reach."]
-  expect tab.texts(css(".crate small"))[1] == "Lost"
+  expect text_of(tab, news_line) == "Staghorn landed out of the divers’ reach."
+  expect status_of(tab, 2) == "Lost"
   expect not tab.is_visible("Grow now")
 }
 
@@ -58,7 +59,7 @@ test "a perfect dive ends with tiles to spare, and earns three stars" {
 
   // The spare tiles stay in the boat.
   tab.press("t")
-  expect tab.texts(css(".crate small")) == ["Tied", "Tied", "Disc", "Tied", "Wing", "Tied", "Tied"]
+  expect statuses(tab) == ["Tied", "Tied", "Disc", "Tied", "Wing", "Tied", "Tied"]
 
   grow(tab, button: "Grow the reef")
   expect tab.texts(css(".total")) == ["250 cm of a possible 250"]
@@ -75,7 +76,7 @@ test "a dive in which every tile is lost still comes to an end" {
   for tile in 1..=7 { toss(tab, tile, 18.0, angle: 50, spin: 1) }
   expect tab.is_visible("The crate is empty. Wait for the divers to finish.")
   wait(12s)
-  expect tab.texts(css(".crate small")).all(status => status == "Lost")
+  expect statuses(tab).all(status => status == "Lost")
   expect tab.is_visible("The crate is empty. Now it’s up to the sea.")
   tab.click("Start over")
   tab.click("Stay")

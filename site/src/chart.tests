@@ -4,6 +4,7 @@ import ./rules/sites
 import ./testing/opening { open_game }
 import ./testing/pixels { color_at }
 import ./testing/playing { begin_visit, pick, plant, toss }
+import ./testing/reading { status_of }
 
 with test_tabs
 
@@ -42,7 +43,7 @@ test "a slot loses its forecast as soon as it's kept for a tile" {
   toss(tab, 2, 5.4)
   expect tab.texts(css(".forecast")) == ["5", "5", "35", "35", "50"]
   wait(3s)
-  expect tab.texts(css(".crate small"))[1] == "Landed"
+  expect status_of(tab, 2) == "Landed"
   expect tab.texts(css(".forecast")) == ["5", "35", "35", "50"]
 }
 

@@ -2,6 +2,7 @@ import test_tabs { BrowserTab, css, role, wait }
 import ./testing/opening { open_game }
 import ./testing/pixels { color_at }
 import ./testing/playing { pick, plant, toss }
+import ./testing/reading { text_of }
 
 with test_tabs
 
@@ -13,18 +14,16 @@ fn plant_two() -> BrowserTab {
   tab
 }
 
-fn total(tab: BrowserTab) -> List<Text> { tab.texts(css(".total strong")) }
-
 test "the reef grows a summer at a time, by what was forecast, and stops after five" {
   set_time_limit(120s)
   tab = plant_two()
   expect tab.texts(css(".tally")) == ["2 of 5 slots filled, for 85 cm"]
   tab.click("Grow now")
-  expect total(tab) == ["0 cm"]
+  expect text_of(tab, ".total strong") == "0 cm"
   wait(8s)
-  expect total(tab) == ["34 cm"] and tab.is_visible("The third summer")
+  expect text_of(tab, ".total strong") == "34 cm" and tab.is_visible("The third summer")
   wait(15s)
-  expect total(tab) == ["85 cm"] and tab.is_visible("Five summers later")
+  expect text_of(tab, ".total strong") == "85 cm" and tab.is_visible("Five summers later")
   expect tab.texts(css(".name"))
     == ["Empty slot", "Staghorn", "Sea fan", "Empty slot", "Empty slot"]
   expect tab.texts(css(".growth")) == ["0 cm", "50 cm", "35 cm", "0 cm", "0 cm"]
@@ -41,7 +40,7 @@ test "the slider stops time at any summer, and the picture follows it" {
   expect color_at(tab, 5.6, 3.25).r > 200
   tab.type("Summer", "0")
   wait(4s)
-  expect color_at(tab, 5.6, 3.25).r < 100 and total(tab) == ["0 cm"]
+  expect color_at(tab, 5.6, 3.25).r < 100 and text_of(tab, ".total strong") == "0 cm"
 }
 
 test "the reef can't be grown with a tile on its way, and no tile is tossed while it grows" {

@@ -1,6 +1,7 @@
 import test_tabs { BrowserTab, css }
 import ./testing/opening { open_game }
 import ./testing/playing { plant }
+import ./testing/reading { boat_and_angle }
 
 with test_tabs
 
@@ -17,19 +18,17 @@ fn point(tab: BrowserTab, x: F64, depth: F64) {
   tab.point_at(chart, across, down)
 }
 
-fn readings(tab: BrowserTab) -> List<Text> { tab.texts(css(".reading"))[..2] }
-
 test "a drag moves the boat as far as the pointer goes, within its lane, until it's let go" {
   tab = open_game()
   point(tab, 12.0, 2.0)
   tab.pointer_down()
   point(tab, 9.5, 3.0)
-  expect readings(tab) == ["6.5 m", "35° right"]
+  expect boat_and_angle(tab) == ["6.5 m", "35° right"]
   point(tab, 0.5, 3.0)
-  expect readings(tab)[0] == "2.0 m"
+  expect boat_and_angle(tab)[0] == "2.0 m"
   tab.pointer_up()
   point(tab, 15.0, 3.0)
-  expect readings(tab)[0] == "2.0 m"
+  expect boat_and_angle(tab)[0] == "2.0 m"
 }
 
 test "dragging the knob points the toss at the pointer" {
@@ -37,9 +36,9 @@ test "dragging the knob points the toss at the pointer" {
   tab.hover(css(".knob"))
   tab.pointer_down()
   point(tab, 7.0, -2.355)
-  expect readings(tab) == ["9.0 m", "60° left"]
+  expect boat_and_angle(tab) == ["9.0 m", "60° left"]
   point(tab, 14.0, 3.0)
-  expect readings(tab) == ["9.0 m", "70° right"]
+  expect boat_and_angle(tab) == ["9.0 m", "70° right"]
 }
 
 test "a second finger doesn't take over a drag, and a canceled drag doesn't block the next" {
@@ -49,12 +48,12 @@ test "a second finger doesn't take over a drag, and a canceled drag doesn't bloc
   tab.finger_down(chart, 3.0 * meter, y, finger: 2)
   tab.finger_move(chart, 6.0 * meter, y, finger: 2)
   tab.finger_move(chart, 11.0 * meter, y)
-  expect readings(tab)[0] == "10.0 m"
+  expect boat_and_angle(tab)[0] == "10.0 m"
 
   tab.cancel_touch()
   tab.finger_down(chart, 5.0 * meter, y)
   tab.finger_move(chart, 7.0 * meter, y)
-  expect readings(tab)[0] == "12.0 m"
+  expect boat_and_angle(tab)[0] == "12.0 m"
 }
 
 test "a drag that the closing scene interrupts doesn't go on afterward" {
@@ -67,7 +66,7 @@ test "a drag that the closing scene interrupts doesn't go on afterward" {
   tab.pointer_up()
   tab.click("Back to the boat")
   point(tab, 15.0, 2.0)
-  expect readings(tab)[0] == "5.4 m"
+  expect boat_and_angle(tab)[0] == "5.4 m"
 }
 
 // Drags the sea sideways, from a point that's given in pixels from the stage's top left corner.
@@ -81,7 +80,7 @@ fn drag_sea(tab: BrowserTab, x: F64, y: F64, meters: F64) {
 test "in a wide window, the sea beside the site can be dragged too" {
   tab = open_game(window: (1920, 700))
   drag_sea(tab, 200.0, 300.0, 2.0)
-  expect readings(tab) == ["11.0 m", "35° right"]
+  expect boat_and_angle(tab) == ["11.0 m", "35° right"]
 }
 
 test "in a window of any shape, a drag from any corner of the picture moves the boat" {
@@ -92,9 +91,9 @@ test "in a window of any shape, a drag from any corner of the picture moves the 
     stage = tab.bounding_box(css(".stage"))
     for y in [4.0, stage.height - 4.0] {
       drag_sea(tab, 4.0, y, 3.0)
-      expect readings(tab)[0] == "12.0 m"
+      expect boat_and_angle(tab)[0] == "12.0 m"
       drag_sea(tab, stage.width - 4.0, y, -3.0)
-      expect readings(tab)[0] == "9.0 m"
+      expect boat_and_angle(tab)[0] == "9.0 m"
     }
   }
 }

@@ -1,9 +1,10 @@
-import test_tabs { BrowserTab, TestColor, css, wait }
+import test_tabs { BrowserTab, TestColor, wait }
 import ./rules/flight { path_of }
 import ./rules/tile { Shape }
 import ./testing/opening { open_game }
 import ./testing/pixels { color_at }
 import ./testing/playing { begin_visit, pick, return_to, take_aim }
+import ./testing/reading { status_of }
 import ./testing/reefs { busy_reef }
 
 with test_tabs
@@ -70,7 +71,7 @@ test "a tile comes to rest on the ring that was shown for it" {
 
   // It has landed between the frames, and a wing is a pale green.
   end = path[path.size - 1].position
-  expect tab.texts(css(".crate small"))[4] == "Lost"
+  expect status_of(tab, 5) == "Lost"
   expect color_at(tab, end.x, end.y) == TestColor { r: 217, g: 255, b: 244, a: 255 }
 }
 
@@ -118,9 +119,9 @@ test "a dive keeps the same time at any frame rate" {
   tab.click("Toss")
   ticks = path_of(sites.lagoon, :slab, Aim { boat_x: 9.0, angle: 0, spin: 0 }).size
   wait(1s * ticks / 60 - 400ms)
-  expect tab.texts(css(".crate small"))[1] == "Sinking"
+  expect status_of(tab, 2) == "Sinking"
   wait(800ms)
-  expect tab.texts(css(".crate small"))[1] == "Lost"
+  expect status_of(tab, 2) == "Lost"
 }
 
 test "a dive waits while its tab is hidden" {
@@ -130,5 +131,5 @@ test "a dive waits while its tab is hidden" {
   wait(1m)
   tab.show()
   wait(500ms)
-  expect tab.texts(css(".crate small"))[0] == "Sinking"
+  expect status_of(tab, 1) == "Sinking"
 }

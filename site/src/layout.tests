@@ -4,6 +4,7 @@ import ./rules/site { Site }
 import ./rules/sites
 import ./testing/opening { open_game, phone }
 import ./testing/playing { choose, grow, pick, plant, return_to, toss }
+import ./testing/reading { news_line, offer_button, text_of }
 import ./testing/reefs { busy_reef, first_offer, first_reef }
 
 with test_tabs
@@ -162,9 +163,8 @@ test "the longest news leaves room for the labels, in any supported window" {
   tab = open_game(has_touch: each(true, false))
   pick(tab, "Sargassum Drift")
   plant(tab, 5, 11.0)
-  expect tab.texts(css(".news")) == [
-    "Scroll coral tied on at 3.6 m in dappled light: too shallow and too dark. It will grow 5 cm.",
-  ]
+  expect text_of(tab, news_line)
+    == "Scroll coral tied on at 3.6 m in dappled light: too shallow and too dark. It will grow 5 cm."
   expect faults_in_any_window(tab, sites.all[2]) == []
 }
 
@@ -265,7 +265,7 @@ test "the longest offer fits across the narrowest panels" {
   tab = open_game(has_touch: each(true, false))
   jetty = sites.all[1]
   return_to(tab, busy_reef(jetty, [none, 5, none, none, none, none, none], 0), place: jetty)
-  expect tab.texts(css(".offer")) == ["Move scroll coral to slot 3. It would grow 50 cm, not 5."]
+  expect tab.texts(offer_button) == ["Move scroll coral to slot 3. It would grow 50 cm, not 5."]
   expect faults_at(tab, jetty, 320, 568) + faults_at(tab, jetty, 568, 320) == []
 }
 

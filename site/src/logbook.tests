@@ -1,53 +1,44 @@
-import test_tabs { BrowserTab, css, wait }
+import test_tabs { css, wait }
 import ./rules/colony { Colony }
 import ./rules/sites
 import ./testing/opening { open_game, phone }
 import ./testing/playing { grow, pick, plant, plant_first_reef, toss, wait_for_divers }
-import ./testing/reading { in_sites, text_of }
+import ./testing/reading { in_sites, news_line, text_of, unplanted }
 import ./testing/reefs { colony_of, file_of, first_reef, store_reef }
 
 with test_tabs
 
-const unplanted = "Not planted yet"
-
-fn listed(tab: BrowserTab) -> List<Text> {
-  tab.click("Sites")
-  shown = tab.texts(css(".site small"))
-  tab.click("Close")
-  shown
-}
-
 test "a score belongs to the site where it was grown, and to no other" {
   set_time_limit(120s)
-  (number, name, tile, boat, score) = each(
-    (0, "Sandy Lagoon", 6, 12.2, "Best: 35 of 250 cm"),
-    (1, "Old Jetty", 2, 9.0, "Best: 50 of 350 cm"),
-    (2, "Sargassum Drift", 7, 3.8, "Best: 30 of 400 cm"),
-    (3, "The Drop-off", 5, 3.0, "Best: 40 of 350 cm"),
-    (4, "Harbor Channel", 1, 9.0, "Best: 5 of 400 cm"),
+  (number, name, tile, boat, card) = each(
+    (0, "Sandy Lagoon", 6, 12.2, "Best: 35 of 250 cm | Visit 1, 35 cm"),
+    (1, "Old Jetty", 2, 9.0, "Best: 50 of 350 cm | Visit 1, 50 cm"),
+    (2, "Sargassum Drift", 7, 3.8, "Best: 30 of 400 cm | Visit 1, 30 cm"),
+    (3, "The Drop-off", 5, 3.0, "Best: 40 of 350 cm | Visit 1, 40 cm"),
+    (4, "Harbor Channel", 1, 9.0, "Best: 5 of 400 cm | Visit 1, 5 cm"),
   )
   tab = open_game()
   pick(tab, name)
   plant(tab, tile, boat)
   grow(tab)
-  expected = List<Text>.filled_by(5, other => if other == number { score } else { unplanted })
-  expect listed(tab) == expected
+  expected = List<Text>.filled_by(5, other => if other == number { card } else { unplanted })
+  expect in_sites(tab) == expected
   tab.reload()
-  expect listed(tab) == expected
+  expect in_sites(tab) == expected
 }
 
 test "a reef counts in full as soon as it starts to grow, and a better one replaces it" {
   set_time_limit(120s)
   tab = open_game()
   plant(tab, 6, 12.2)
-  expect listed(tab)[0] == unplanted
+  expect in_sites(tab)[0] == unplanted
   tab.click("Grow now")
-  expect listed(tab)[0] == "Best: 35 of 250 cm"
+  expect in_sites(tab)[0] == "Best: 35 of 250 cm | Visit 1, 35 cm"
 
   tab.click("Back to the boat")
   plant(tab, 2, 5.4)
   grow(tab)
-  expect listed(tab)[0] == "Best: 85 of 250 cm"
+  expect in_sites(tab)[0] == "Best: 85 of 250 cm | Visit 1, 85 cm"
 }
 
 test "dives in three tabs at once keep the best score at each site" {
@@ -61,7 +52,8 @@ test "dives in three tabs at once keep the best score at each site" {
   for tab in tabs { tab.click("Grow now") }
   wait(500ms)
   for tab in tabs {
-    expect listed(tab)[..3] == ["Best: 50 of 250 cm", "Best: 15 of 350 cm", unplanted]
+    expect in_sites(tab)[..3]
+      == ["Best: 50 of 250 cm | Visit 1, 50 cm", "Best: 15 of 350 cm | Visit 1, 15 cm", unplanted]
   }
 }
 
@@ -71,10 +63,10 @@ test "a saved score that no reef could reach is ignored, and the next reef repla
   impossible = each("251", "-5", "9223372036854775807")
   tab.store(:local, "logbook", `{"best":{"Old Jetty":350,"Sandy Lagoon":` + impossible + "}}")
   tab.reload()
-  expect listed(tab)[..2] == [unplanted, "Best: 350 of 350 cm"]
+  expect in_sites(tab)[..2] == [unplanted, "Best: 350 of 350 cm"]
   plant(tab, 2, 5.4)
   grow(tab)
-  expect listed(tab)[..2] == ["Best: 50 of 250 cm", "Best: 350 of 350 cm"]
+  expect in_sites(tab)[..2] == ["Best: 50 of 250 cm | Visit 1, 50 cm", "Best: 350 of 350 cm"]
 }
 
 test "a damaged score doesn't cost the player those of the other sites" {
@@ -84,7 +76,7 @@ test "a damaged score doesn't cost the player those of the other sites" {
   tab.reload()
   plant(tab, 2, 5.4)
   grow(tab)
-  expect listed(tab)[..2] == ["Best: 50 of 250 cm", "Best: 350 of 350 cm"]
+  expect in_sites(tab)[..2] == ["Best: 50 of 250 cm | Visit 1, 50 cm", "Best: 350 of 350 cm"]
 }
 
 test "whatever is saved for one site, each of the others keeps its score" {
@@ -115,7 +107,7 @@ test "a score outlasts another tab's save at the same moment" {
   grow(tab)
   tab.store(:local, "logbook", `{"best":{"Old Jetty":15}}`)
   tab.reload()
-  expect listed(tab)[..2] == ["Best: 50 of 250 cm", "Best: 15 of 350 cm"]
+  expect in_sites(tab)[..2] == ["Best: 50 of 250 cm | Visit 1, 50 cm", "Best: 15 of 350 cm"]
 }
 
 test "a score outlasts a browser that's killed, and loses its last minute of local storage" {
@@ -125,7 +117,7 @@ test "a score outlasts a browser that's killed, and loses its last minute of loc
   grow(tab)
   for key in tab.stored_keys(:local) { tab.store(:local, key, none, is_heard: false) }
   tab.reload()
-  expect listed(tab)[0] == "Best: 50 of 250 cm"
+  expect in_sites(tab)[0] == "Best: 50 of 250 cm | Visit 1, 50 cm"
 }
 
 test "a site's best is the better of an earlier version's score and a new one" {
@@ -136,7 +128,7 @@ test "a site's best is the better of an earlier version's score and a new one" {
   for (old_total, best) in [(45, 50), (55, 55)] {
     tab.store(:local, "logbook", `{"best":{"Sandy Lagoon":` + "{old_total}" + "}}")
     tab.reload()
-    expect listed(tab)[0] == "Best: {best} of 250 cm"
+    expect in_sites(tab)[0] == "Best: {best} of 250 cm | Visit 1, 50 cm"
   }
 }
 
@@ -146,7 +138,7 @@ test "a record that's damaged is ignored, and the others are read" {
   tab.store_file("scores/90 at Sandy Lagoon", "seaweed".bytes)
   tab.store_file("scores/15 at Old Jetty", `{"site_name":"Old Jetty","total":351}`.bytes)
   tab.reload()
-  expect listed(tab)[..2] == ["Best: 50 of 250 cm", unplanted]
+  expect in_sites(tab)[..2] == ["Best: 50 of 250 cm", unplanted]
 }
 
 test "if a score can't be saved, the player is told, and it's still listed" {
@@ -156,7 +148,7 @@ test "if a score can't be saved, the player is told, and it's still listed" {
   plant(tab, 2, 5.4)
   grow(tab)
   expect tab.is_visible("Your changes couldn't be saved on this device.")
-  expect listed(tab)[0] == "Best: 50 of 250 cm"
+  expect in_sites(tab)[0] == "Best: 50 of 250 cm | Visit 1, 50 cm"
 }
 
 test "a reef is kept as soon as it starts to grow, and outlasts a reload" {
@@ -250,7 +242,7 @@ test "each reef that can't be saved says so, and can be returned to until the pa
   tab.click("Return")
   tab.click("Leave")
   expect text_of(tab, ".visit") == "Visit 2, flood tide"
-  expect text_of(tab, ".news") == "Two colonies were planted out and none stayed."
+  expect text_of(tab, news_line) == "Two colonies were planted out and none stayed."
   tab.reload()
   expect in_sites(tab)[0] == unplanted
 }

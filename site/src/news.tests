@@ -8,6 +8,9 @@ import ./rules/site { Site }
 import ./rules/sites
 import ./testing/opening { open_game, phone }
 import ./testing/playing { pick, take_aim, toss }
+import ./testing/reading {
+  Reading, news_line, news_over, read_news, sentences_in, status_of, text_of,
+}
 import ./testing/reefs { busy_reef, colony_of }
 import ./wording { depth_text, fit_text, news_of, tile_status }
 
@@ -16,31 +19,6 @@ with test_tabs
 const staghorn_tied = "Staghorn tied on at 3.9 m in full sun: just right. It will grow 50 cm."
 const fan_crowded_out = "Sea fan is lost, as its frame had no slot to spare."
 const tabletop_tied = "Table coral tied on at 3.9 m in full sun: too shallow. It will grow 40 cm."
-
-// A sentence, and the time from the first look at it to the last.
-data Reading { sentence: Text, time: Duration = 0s }
-
-fn sentence_on(tab: BrowserTab) -> Text { tab.texts(css(".news[role=status]")).join("") }
-
-// Goes on reading the news for a while, with a look after each frame.
-fn read_news(tab: BrowserTab, edit readings: List<Reading>, time: Duration) {
-  for _ in 0..time.ms() / 250 {
-    wait(250ms)
-    sentence = sentence_on(tab)
-    if readings.last()?.sentence == sentence {
-      readings[readings.size - 1].time += 250ms
-    } else {
-      readings.push(Reading { sentence })
-    }
-  }
-}
-
-// What's read after the sentence that shows at first.
-fn coming_news(tab: BrowserTab, time: Duration) -> List<Reading> {
-  var readings: List<Reading> = [Reading { sentence: sentence_on(tab) }]
-  read_news(tab, edit readings, time)
-  readings[1..]
-}
 
 // The sea fan is still waiting when the diver takes the table coral for the frame's last slot.
 fn crowd_a_frame() -> BrowserTab {
@@ -54,9 +32,8 @@ fn crowd_a_frame() -> BrowserTab {
 test "a tile that waited while the last slot went to another is told of in its turn" {
   set_time_limit(120s)
   tab = crowd_a_frame()
-  readings = coming_news(tab, 16s)
-  expect readings.map(reading => reading.sentence)
-    == [staghorn_tied, fan_crowded_out, tabletop_tied]
+  readings = news_over(tab, 16s)[1..]
+  expect sentences_in(readings) == [staghorn_tied, fan_crowded_out, tabletop_tied]
   expect readings.all(reading => reading.time >= 2s)
   expect tab.texts(css(".tally")) == ["2 of 5 slots filled, for 90 cm"]
 }
@@ -67,9 +44,8 @@ test "the news of a miss can be read before the next piece, which then stays" {
   toss(tab, 2, 5.4)
   wait(1s)
   toss(tab, 6, 9.0)
-  readings = coming_news(tab, 17s)
-  expect readings.map(reading => reading.sentence)
-    == ["Sea fan landed out of the divers’ reach.", staghorn_tied]
+  readings = news_over(tab, 17s)[1..]
+  expect sentences_in(readings) == ["Sea fan landed out of the divers’ reach.", staghorn_tied]
   expect readings[0].time >= 2s and readings[1].time >= 10s
 }
 
@@ -155,7 +131,7 @@ test "at any site, a whole crate that's tossed at once is told of tile by tile, 
   read_news(tab, edit readings, 26s)
   least = least_readings(owed)
   expect owed.size == place.crate.size
-  expect readings[1..].map(reading => reading.sentence) == least.map(reading => reading.sentence)
+  expect sentences_in(readings[1..]) == sentences_in(least)
   for i, reading in least { expect readings[i + 1].time >= reading.time }
 }
 
@@ -246,8 +222,8 @@ test "however tiles are dropped, the news that's gathered is the model's" (
 // The staghorn's news has just come up, and the sea fan's is waiting.
 fn lose_the_fan() -> BrowserTab {
   tab = crowd_a_frame()
-  expect becomes_true(10s, () => tab.texts(css(".crate small"))[2] == "Lost")
-  expect sentence_on(tab) == staghorn_tied
+  expect becomes_true(10s, () => status_of(tab, 3) == "Lost")
+  expect text_of(tab, news_line) == staghorn_tied
   tab
 }
 
@@ -256,7 +232,7 @@ test "a new dive drops the news that hasn't been shown" {
   tab = lose_the_fan()
   tab.click("Start over")
   tab.click("Leave")
-  expect sentence_on(tab) == sites.lagoon.briefing and coming_news(tab, 10s) == []
+  expect sentences_in(news_over(tab, 10s)) == [sites.lagoon.briefing]
 }
 
 test "the reef can be grown while news is waiting, which drops it, and later tiles are told of" {
@@ -268,10 +244,9 @@ test "the reef can be grown while news is waiting, which drops it, and later til
   expect becomes_true(10s, () => tab.is_visible("Grow now") and tab.is_enabled("Grow now"))
   tab.click("Grow now")
   tab.click("Back to the boat")
-  expect sentence_on(tab) == "Sea fan landed out of the divers’ reach."
+  expect text_of(tab, news_line) == "Sea fan landed out of the divers’ reach."
   toss(tab, 1, 9.0)
-  expect coming_news(tab, 12s).map(reading => reading.sentence)
-    == ["Table coral landed out of the divers’ reach."]
+  expect sentences_in(news_over(tab, 12s)[1..]) == ["Table coral landed out of the divers’ reach."]
 }
 
 test "news isn't used up behind a dialog, or in a hidden tab" {
@@ -292,7 +267,6 @@ test "news isn't used up behind a dialog, or in a hidden tab" {
 
   var readings: List<Reading> = [Reading { sentence: staghorn_tied }]
   read_news(tab, edit readings, 7s)
-  expect readings.map(reading => reading.sentence)
-    == [staghorn_tied, fan_crowded_out, tabletop_tied]
+  expect sentences_in(readings) == [staghorn_tied, fan_crowded_out, tabletop_tied]
   expect readings.all(reading => reading.time >= 2s)
 }

@@ -11,12 +11,13 @@ import ./testing/playing {
   fill_lagoon_poorly, grow, plant, plant_first_reef, return_from_sites, return_to, toss,
   wait_for_divers,
 }
-import ./testing/reading { outcome, text_of }
+import ./testing/reading {
+  news_line, news_over, offer_button, outcome, sentences_in, status_of, statuses, text_of,
+}
 import ./testing/reefs { first_offer, first_reef }
 
 with test_tabs
 
-const offer = css(".offer")
 const first_news = "Table coral moved to 6.8 m in full sun: just right. It will grow 50 cm."
 
 fn open_second_visit() -> BrowserTab {
@@ -44,19 +45,19 @@ test "visit 1 offers no move, and visit 2 moves the table coral at once" {
   set_time_limit(180s)
   tab = open_game(window: phone)
   plant_first_reef(tab)
-  expect tab.texts(offer) == [] and text_of(tab, ".no-offer") == ""
+  expect tab.texts(offer_button) == [] and text_of(tab, ".no-offer") == ""
   grow(tab)
   tab.click("Return")
   tab.click("Leave")
   wait(3s)
-  expect tab.texts(offer) == [first_offer] and marked_slots(tab) == [1, 3]
+  expect tab.texts(offer_button) == [first_offer] and marked_slots(tab) == [1, 3]
   expect text_of(tab, ".marked > :last-child") == ", where the move starts | , where the move ends"
-  tab.click(offer)
-  expect text_of(tab, ".news") == first_news
+  tab.click(offer_button)
+  expect text_of(tab, news_line) == first_news
   expect slots_of(tab) == ["40", "40", tabletop, "50", "35"]
   expect tab.count(css(".crate button:enabled")) == 7
   expect text_of(tab, ".tally") == "1 of 5 slots filled, for 50 cm"
-  expect tab.texts(offer) == [] and marked_slots(tab) == []
+  expect tab.texts(offer_button) == [] and marked_slots(tab) == []
   expect text_of(tab, ".no-offer") == "You’ve made your move."
 }
 
@@ -64,8 +65,8 @@ test "a tile that's still sinking can be tied in the emptied slot, and the moved
   set_time_limit(180s)
   tab = open_second_visit()
   toss(tab, 2, 3.6)
-  expect tab.texts(css(".crate small"))[1] == "Sinking"
-  tab.click(offer)
+  expect status_of(tab, 2) == "Sinking"
+  tab.click(offer_button)
   wait_for_divers(tab)
   grow(tab)
   expect outcome(tab) == kept(100, 1, 240)
@@ -73,34 +74,35 @@ test "a tile that's still sinking can be tied in the emptied slot, and the moved
   expect text_of(tab, ".size") == "now 50 cm | now 90 cm"
   tab.reload()
   return_from_sites(tab)
-  expect text_of(tab, ".news")
+  expect text_of(tab, news_line)
     == "Two colonies were planted out and none stayed. The sand has four in all."
 }
 
 test "starting over gives the move again, and going back to the boat doesn't" {
   set_time_limit(120s)
   tab = open_second_visit()
-  tab.click(offer)
+  tab.click(offer_button)
   tab.click("Start over")
-  expect slots_of(tab) == [tabletop, "40", "50", "50", "35"] and tab.texts(offer) == [first_offer]
+  expect slots_of(tab) == [tabletop, "40", "50", "50", "35"]
+    and tab.texts(offer_button) == [first_offer]
   grow(tab)
-  expect outcome(tab) == kept(40, 0, 180) and tab.texts(offer) == []
+  expect outcome(tab) == kept(40, 0, 180) and tab.texts(offer_button) == []
   tab.click("Back to the boat")
-  tab.click(offer)
+  tab.click(offer_button)
   grow(tab)
   expect outcome(tab) == kept(50, 0, 190)
   tab.click("Back to the boat")
-  expect slots_of(tab) == ["40", "40", tabletop, "50", "35"] and tab.texts(offer) == []
+  expect slots_of(tab) == ["40", "40", tabletop, "50", "35"] and tab.texts(offer_button) == []
 }
 
 test "the offer keeps up as the slots are filled" {
   set_time_limit(180s)
   tab = open_second_visit()
   plant(tab, 1, 10.0)
-  expect tab.texts(offer) == ["Move table coral to slot 4. It would grow 50 cm, not 40."]
+  expect tab.texts(offer_button) == ["Move table coral to slot 4. It would grow 50 cm, not 40."]
   expect marked_slots(tab) == [1, 4]
   plant(tab, 7, 8.0, spin: 1)
-  expect tab.texts(offer) == [] and marked_slots(tab) == []
+  expect tab.texts(offer_button) == [] and marked_slots(tab) == []
   expect text_of(tab, ".no-offer") == "No move would add growth."
 }
 
@@ -110,20 +112,20 @@ test "a visit has one move, which is the best, or the leftmost colony's of two t
   fill_lagoon_poorly(tab)
   grow(tab, button: "Grow the reef")
   tab.click("Return")
-  expect tab.count(css(".size-tag")) == 5 and tab.texts(offer) == []
+  expect tab.count(css(".size-tag")) == 5 and tab.texts(offer_button) == []
   grow(tab, button: "Grow the reef")
   tab.click("Return")
   expect slots_of(tab)[1..3] == ["Sea fan stayed, and is 10 cm", "Staghorn stayed, and is 40 cm"]
-  expect tab.texts(offer) == ["Move sea fan to slot 5. It would grow 50 cm, not 5."]
-  tab.click(offer)
-  expect tab.texts(offer) == []
+  expect tab.texts(offer_button) == ["Move sea fan to slot 5. It would grow 50 cm, not 5."]
+  tab.click(offer_button)
+  expect tab.texts(offer_button) == []
   grow(tab)
   expect outcome(tab) == kept(70, 0, 340) and text_of(tab, ".size") == "now 60 cm | now 60 cm"
 
   tab.click("Dive again")
   plant(tab, 6, 15.0)
-  expect tab.texts(offer) == ["Move sea fan to slot 4. It would grow 35 cm, not 5."]
-  tab.click(offer)
+  expect tab.texts(offer_button) == ["Move sea fan to slot 4. It would grow 35 cm, not 5."]
+  tab.click(offer_button)
   grow(tab)
   expect outcome(tab) == kept(105, 1, 375)
 }
@@ -133,10 +135,10 @@ test "the move is still offered once the crate is empty" {
   tab = open_second_visit()
   for tile in 1..=7 { toss(tab, tile, 18.0) }
   expect tab.is_visible("The crate is empty. Wait for the divers to finish.")
-  expect tab.texts(offer) == [first_offer]
+  expect tab.texts(offer_button) == [first_offer]
   expect becomes_true(30s, () => tab.is_visible("Grow the reef"))
-  expect tab.texts(offer) == [first_offer]
-  tab.click(offer)
+  expect tab.texts(offer_button) == [first_offer]
+  tab.click(offer_button)
   grow(tab, button: "Grow the reef")
   expect outcome(tab) == kept(50, 0, 190)
 }
@@ -152,29 +154,17 @@ fn lose_a_fan() -> BrowserTab {
   plant(tab, 2, 3.6)
   wait(3s)
   plant(tab, 6, 4.0)
-  expect text_of(tab, ".news") == fan_lost
+  expect text_of(tab, news_line) == fan_lost
   tab
-}
-
-// Each piece of news that's up in the next 20 seconds.
-fn news_from_now(tab: BrowserTab) -> List<Text> {
-  var pieces: List<Text> = [text_of(tab, ".news")]
-  for _ in 0..20 {
-    wait(1s)
-    piece = text_of(tab, ".news")
-    if pieces.last() != piece { pieces.push(piece) }
-  }
-
-  pieces
 }
 
 test "a lost tile is tied in the slot that a move empties, and each piece of news waits its turn" {
   set_time_limit(180s)
   tab = lose_a_fan()
-  tab.click(offer)
-  expect tab.is_disabled("Grow now") and tab.texts(css(".crate small"))[5] == "Landed"
-  expect news_from_now(tab) == [fan_lost, first_news, fan_tied]
-  expect tab.texts(css(".crate small"))[5] == "Tied"
+  tab.click(offer_button)
+  expect tab.is_disabled("Grow now") and status_of(tab, 6) == "Landed"
+  expect sentences_in(news_over(tab, 20s)) == [fan_lost, first_news, fan_tied]
+  expect status_of(tab, 6) == "Tied"
   expect text_of(tab, ".tally") == "3 of 5 slots filled, for 105 cm"
   grow(tab)
   expect outcome(tab) == kept(105, 1, 245)
@@ -185,10 +175,10 @@ test "of two lost tiles the nearer gets the emptied slot, and the other gets no 
   tab = lose_a_fan()
   plant(tab, 3, 2.0)
   wait(3s)
-  expect text_of(tab, ".news") == fan_lost
-  tab.click(offer)
-  expect news_from_now(tab) == [first_news, fan_tied]
-  expect text_of(tab, ".crate small") == "Disc | Tied | Lost | Slat | Wing | Tied | Slat"
+  expect text_of(tab, news_line) == fan_lost
+  tab.click(offer_button)
+  expect sentences_in(news_over(tab, 20s)) == [first_news, fan_tied]
+  expect statuses(tab) == ["Disc", "Tied", "Lost", "Slat", "Wing", "Tied", "Slat"]
   expect text_of(tab, ".tally") == "3 of 5 slots filled, for 105 cm"
   grow(tab)
   expect text_of(tab, ".name") == "Sea fan | Staghorn | Table coral | Empty slot | Empty slot"
@@ -199,10 +189,10 @@ test "a dive that was over goes on until the tile that's found again has been ti
   tab = lose_a_fan()
   for tile in [1, 3, 4, 5, 7] { toss(tab, tile, 18.0) }
   expect becomes_true(30s, () => tab.is_visible("Grow the reef"))
-  tab.click(offer)
+  tab.click(offer_button)
   expect tab.is_visible("The crate is empty. Wait for the divers to finish.")
   expect becomes_true(30s, () => tab.is_visible("Grow the reef"))
-  expect text_of(tab, ".crate small") == "Lost | Tied | Lost | Lost | Lost | Tied | Lost"
+  expect statuses(tab) == ["Lost", "Tied", "Lost", "Lost", "Lost", "Tied", "Lost"]
   grow(tab, button: "Grow the reef")
   expect outcome(tab) == kept(105, 1, 245)
 }
@@ -222,7 +212,7 @@ test "the arrow points at the slot on offer, and after the move the colony is dr
   plant(tab, 2, 11.6)
   wait(3s)
   expect slots_pointed_at(tab) == [4]
-  tab.click(offer)
+  tab.click(offer_button)
   wait(500ms)
   expect slots_pointed_at(tab) == [] and tile_at(tab, 13.6, 6.8, size: 1.7) == colony
   expect tile_at(tab, 4.4, 3.9, size: 1.7) == (none, none)
@@ -238,7 +228,7 @@ test "a lost tile is drawn in full until it's fetched, and then in the slot that
   path = path_of(lagoon.at_tide(:flood), :slab, Aim { boat_x: 3.0, angle: 0, spin: 0 })
   end = path[path.size - 1].position
   expect tile_at(tab, end.x, end.y).1 == :slab
-  tab.click(offer)
+  tab.click(offer_button)
   wait(500ms)
   expect tile_at(tab, end.x, end.y).1 == :slab
   wait(8s)

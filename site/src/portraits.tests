@@ -5,6 +5,7 @@ import ./rules/tile { Shape }
 import ./testing/looks { coral_seen, shape_seen }
 import ./testing/opening { open_game }
 import ./testing/playing { pick, return_to, toss, wait_for_divers }
+import ./testing/reading { offer_button }
 import ./testing/reefs { first_reef, store_reef }
 
 with test_tabs
@@ -88,7 +89,7 @@ test "after a reload, Sites pictures a colony in the slot that it was moved to" 
   tab = open_game()
   return_to(tab, first_reef)
   toss(tab, 2, 3.6)
-  tab.click(css(".offer"))
+  tab.click(offer_button)
   wait_for_divers(tab)
   tab.click("Grow now")
   wait(500ms)

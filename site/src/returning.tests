@@ -7,7 +7,7 @@ import ./testing/playing {
   choose, fill_lagoon_perfectly, fill_lagoon_poorly, grow, pick, plant, plant_first_reef,
   return_from_sites, return_to,
 }
-import ./testing/reading { in_sites, outcome, text_of }
+import ./testing/reading { in_sites, news_line, outcome, status_of, statuses, text_of }
 import ./testing/reefs { first_reef, store_reef }
 
 with test_tabs
@@ -15,7 +15,7 @@ with test_tabs
 fn expect_second_visit_begins(tab: BrowserTab) {
   expect text_of(tab, ".visit") == "Visit 2, flood tide"
   expect text_of(tab, ".currents li") == "45 cm/s to the right | 5 cm/s to the right"
-  expect text_of(tab, ".news") == "Two colonies were planted out and one stayed."
+  expect text_of(tab, news_line) == "Two colonies were planted out and one stayed."
   expect tab.count(css(".crate button:enabled")) == 7
   expect text_of(tab, ".forecast") == "40 | 50 | 50 | 35"
   expect tab.count(css(".slots li:first-child .forecast")) == 0
@@ -28,7 +28,7 @@ fn play_second_visit(tab: BrowserTab) {
   plant(tab, 2, 3.6)
   plant(tab, 6, 4.0)
   wait(3s)
-  expect text_of(tab, ".news") == "Sea fan landed by a frame with no slot to spare."
+  expect text_of(tab, news_line) == "Sea fan landed by a frame with no slot to spare."
   grow(tab)
   expect outcome(tab) == ("90 cm", 0, "The whole reef is 230 cm. It’s the kept one.")
   expect tab.texts(css(".name"))[..3] == ["Table coral", "Staghorn", "Empty slot"]
@@ -84,7 +84,7 @@ test "a reef is kept, tended on visit 2, outlasts lesser ones and is planted out
   tab.click("Return")
   expect text_of(tab, ".visit") == "Visit 3, ebb tide"
   expect text_of(tab, ".currents li") == "5 cm/s to the right | 35 cm/s to the left"
-  expect text_of(tab, ".news")
+  expect text_of(tab, news_line)
     == "Four colonies were planted out and none stayed. The sand has six in all."
   expect text_of(tab, ".tally") == "0 of 5 slots filled, for 0 cm"
   expect tab.count(css(".forecast")) == 5
@@ -98,16 +98,16 @@ test "if every colony stays, the dive is over at once, and they grow on" {
   expect text_of(tab, ".growth") == "40 cm | 5 cm | 20 cm | 35 cm | 35 cm"
 
   tab.click("Return")
-  expect text_of(tab, ".news") == "No colonies were planted out and five stayed."
+  expect text_of(tab, news_line) == "No colonies were planted out and five stayed."
   tab.press("t")
   expect tab.count(css(".crate button:enabled")) == 0 and not tab.is_visible("Toss")
-  expect not tab.texts(css(".crate small")).has("Sinking") and tab.is_focused("Grow the reef")
+  expect not statuses(tab).has("Sinking") and tab.is_focused("Grow the reef")
   grow(tab, button: "Grow the reef")
   expect outcome(tab) == ("135 cm", 1, "The whole reef is 270 cm. It’s the kept one.")
   expect text_of(tab, ".size") == "now 80 cm | now 10 cm | now 40 cm | now 70 cm | now 70 cm"
 
   tab.click("Return")
-  expect text_of(tab, ".news") == "Three colonies were planted out and two stayed."
+  expect text_of(tab, news_line) == "Three colonies were planted out and two stayed."
   expect [1, 2, 3, 4, 5].map(slot => tab.count(css(".slots li:nth-child({slot}) .forecast")))
     == [1, 0, 0, 1, 1]
   expect text_of(tab, ".size-tag b") == "10 | 40"
@@ -201,7 +201,7 @@ test "a return from a summer part way through still finds all five summers' grow
   expect text_of(tab, ".reef-size") == "The whole reef is 148 cm."
   expect text_of(tab, ".size") == "now 48 cm"
   tab.click("Return")
-  expect text_of(tab, ".news")
+  expect text_of(tab, news_line)
     == "One colony was planted out and none stayed. The sand has three in all."
 }
 
@@ -218,5 +218,5 @@ test "Return works by keyboard and by touch in the smallest windows" {
   expect text_of(tab, ".visit") == "Visit 3, ebb tide"
   expect tab.bounding_box(css("hgroup")).y >= tab.bounding_box(css(".panel")).y
   tab.press("t")
-  expect tab.texts(css(".crate small"))[0] == "Sinking"
+  expect status_of(tab, 1) == "Sinking"
 }

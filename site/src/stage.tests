@@ -8,6 +8,7 @@ import ./testing/looks { tile_at }
 import ./testing/opening { open_game }
 import ./testing/pixels { color_at }
 import ./testing/playing { begin_visit, pick, take_aim, toss }
+import ./testing/reading { status_of }
 
 with test_tabs
 
@@ -131,7 +132,7 @@ test "murky water hides where a tile will land, but it's seen there afterward" {
   wait(9s)
 
   // This is the gray of a slab's side, just below its middle.
-  expect tab.texts(css(".crate small"))[1] == "Lost"
+  expect status_of(tab, 2) == "Lost"
   expect color_at(tab, end.x - 0.06, end.y + 0.04) == TestColor { r: 141, g: 153, b: 166, a: 255 }
 }
 
@@ -175,10 +176,10 @@ test "a tile looks like itself on the sand and in a diver's hands, and leaves no
   // The diver holds the second one over its slot from 6 to 7 s after the toss.
   wait(5.5s)
   expect tile_at(tab, 5.6, 3.9) == (some(Coral.fan), some(Shape.slab))
-  expect tab.texts(css(".crate small"))[5] == "Landed"
+  expect status_of(tab, 6) == "Landed"
   expect tile_at(tab, fetched.x, fetched.y).1 is none
   wait(3s)
-  expect tab.texts(css(".crate small"))[5] == "Tied"
+  expect status_of(tab, 6) == "Tied"
   expect tile_at(tab, fetched.x, fetched.y).1 is none
   expect tile_at(tab, lost.x, lost.y) == (some(Coral.staghorn), some(Shape.slab))
 }

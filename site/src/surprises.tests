@@ -3,7 +3,7 @@ import test_tabs { BoundingBox, BrowserTab, becomes_true, css, wait }
 import ./rules/visit { Reef }
 import ./testing/opening { open_game, phone }
 import ./testing/playing { fill_lagoon_poorly, grow, plant, return_to, toss }
-import ./testing/reading { outcome, text_of }
+import ./testing/reading { offer_button, outcome, status_of, text_of }
 import ./testing/reefs { colony_of, first_reef }
 
 with test_tabs
@@ -31,10 +31,10 @@ test "a click that's meant for Spin sets the spin, even as a landing tile ends t
   toss(tab, 7, 8.0, spin: 1)
   tab.click("Tile 2: Staghorn on a slab")
   spin = middle_of(tab.bounding_box("Spin"))
-  expect tab.count(css(".offer")) == 1 and tab.value("Spin") == "1"
-  expect becomes_true(30s, () => tab.count(css(".offer")) == 0)
+  expect tab.count(offer_button) == 1 and tab.value("Spin") == "1"
+  expect becomes_true(30s, () => tab.count(offer_button) == 0)
   press_at(tab, spin, by_touch: by_touch)
-  expect tab.texts(css(".crate small"))[1] == "Slab" and tab.texts(css(".reading"))[2] == "none"
+  expect status_of(tab, 2) == "Slab" and tab.texts(css(".reading"))[2] == "none"
 }
 
 test "a click that's meant for Skip to the end leaves the report, just after the summers end" {
@@ -105,7 +105,7 @@ test "in any window, the controls stay put while tiles land, news comes and the 
 test "in any window, no click that's meant for a control grows the reef as the dive ends" {
   set_time_limit(240s)
   tab = open_dive_that_will_end()
-  expect becomes_true(30s, () => tab.count(css(".offer")) == 0)
+  expect becomes_true(30s, () => tab.count(offer_button) == 0)
   points = points_on(tab, controls)
   expect becomes_true(30s, () => not tab.is_visible("Toss"))
   wait(400ms)
@@ -146,8 +146,6 @@ test "in any window, no click or key that's meant for the summers starts a visit
   expect text_of(tab, ".visit") == "Visit 3, ebb tide"
 }
 
-const offer = css(".offer")
-
 // The crate is empty, and its last tiles are sinking out of reach.
 fn open_emptied_crate() -> BrowserTab {
   tab = open_game(window: phone)
@@ -159,7 +157,7 @@ fn open_emptied_crate() -> BrowserTab {
 test "Enter makes the move if the offer had the focus when the last tile landed" {
   set_time_limit(180s)
   tab = open_emptied_crate()
-  while not tab.is_focused(offer) { tab.press("tab") }
+  while not tab.is_focused(offer_button) { tab.press("tab") }
   expect not tab.is_visible("Grow the reef")
   expect becomes_true(30s, () => tab.is_visible("Grow the reef"))
   tab.press("enter")
@@ -179,13 +177,13 @@ test "whichever control has the focus as the dive ends, a key that's meant for i
     ("Tile 3: Sea fan on a disc", false),
     ("Mute", false),
     ("Start over", true),
-    (offer, true),
+    (offer_button, true),
   )
   tab = if is_crate_empty { open_emptied_crate() } else { open_filling_frames(390, 844) }
   tab.focus(control)
   expect becomes_true(30s, () => tab.is_visible("Grow the reef"))
   wait(400ms)
-  expect tab.is_focused(if control == offer { offer } else { "Grow the reef" })
+  expect tab.is_focused(if control == offer_button { offer_button } else { "Grow the reef" })
   for key in ["enter", "space"] {
     tab.press(key)
     expect not tab.is_visible("Skip to the end")
@@ -207,10 +205,10 @@ test "with the focus on no control, Enter grows the reef as soon as the last til
 test "the offer keeps the focus through each change, for as long as it's there" {
   set_time_limit(180s)
   tab = open_filling_frames(390, 844)
-  tab.focus(offer)
+  tab.focus(offer_button)
   var offers = Set<Text>()
-  while tab.count(offer) == 1 {
-    expect tab.is_focused(offer)
+  while tab.count(offer_button) == 1 {
+    expect tab.is_focused(offer_button)
     _ = offers.add(text_of(tab, ".offer b"))
     wait(250ms)
   }

@@ -3,11 +3,11 @@ import test_tabs { BrowserTab, css, role, wait }
 import ./rules/sites
 import ./testing/opening { open_game, phone }
 import ./testing/playing { pick, toss }
+import ./testing/reading { boat_and_angle }
 
 with test_tabs
 
 fn forecast_of(slot: Int) -> Text { css(".slots li:nth-child({slot + 1}) .forecast") }
-fn readings(tab: BrowserTab) -> List<Text> { tab.texts(css(".reading"))[..2] }
 
 fn sentences(tab: BrowserTab) -> List<Text> {
   wait(500ms)
@@ -18,7 +18,7 @@ test "a tap on a forecast shows its sentence for the coral in hand, and leaves t
   tab = open_game(window: phone, has_touch: true)
   tab.tap(forecast_of(0))
   expect sentences(tab) == ["Table coral would grow 40 cm here, at 3.9 m: too shallow."]
-  expect readings(tab) == ["9.0 m", "35° right"]
+  expect boat_and_angle(tab) == ["9.0 m", "35° right"]
   tab.tap("Tile 3: Sea fan on a disc")
   expect sentences(tab) == []
   tab.tap(forecast_of(0))
@@ -37,7 +37,7 @@ test "at every site, a finger can open each tooltip, wholly on the screen, witho
   tab = open_game(window: phone, has_touch: true)
   place = sites.all[each(0..sites.all.size)]
   pick(tab, place.name)
-  aim = readings(tab)
+  aim = boat_and_angle(tab)
   expect tab.count(css("[data-tip]")) == place.slot_count()
   for (width, height) in [(320, 568), (390, 844), (568, 320)] {
     tab.resize(width, height)
@@ -49,7 +49,7 @@ test "at every site, a finger can open each tooltip, wholly on the screen, witho
       expect box.x >= 0.0 and box.x + box.width <= F64(width)
       expect box.y >= 0.0 and box.y + box.height <= F64(height)
       expect not tab.overflows_horizontally(role(:tooltip))
-      expect readings(tab) == aim
+      expect boat_and_angle(tab) == aim
     }
   }
 }
@@ -107,10 +107,10 @@ test "a drag from a forecast moves the boat the whole way, and isn't a tap even 
   meter = 19.5
   tab.finger_down(forecast_of(0), 9.0, 9.0)
   tab.finger_move(forecast_of(0), 9.0 + 2.0 * meter, 9.0)
-  expect readings(tab)[0] == "11.0 m"
+  expect boat_and_angle(tab)[0] == "11.0 m"
   tab.finger_move(forecast_of(0), 9.0 + 0.1 * meter, 9.0)
   tab.finger_up()
-  expect readings(tab)[0] == "9.1 m" and sentences(tab) == []
+  expect boat_and_angle(tab)[0] == "9.1 m" and sentences(tab) == []
 
   tab.finger_down(forecast_of(0), 9.0, 9.0)
   tab.cancel_touch()
@@ -123,5 +123,5 @@ test "a mouse can still nudge the boat from a forecast" {
   tab.pointer_down()
   tab.point_at(forecast_of(0), 13.0, 9.0)
   tab.pointer_up()
-  expect readings(tab)[0] == "9.2 m"
+  expect boat_and_angle(tab)[0] == "9.2 m"
 }

@@ -1,16 +1,15 @@
-import test_tabs { BrowserTab, css, role, wait }
+import test_tabs { css, role, wait }
 import ./testing/opening { open_game }
 import ./testing/playing { grow, pick, plant, toss }
+import ./testing/reading { in_sites, news_line, text_of, unplanted }
 
 with test_tabs
-
-fn site_name(tab: BrowserTab) -> List<Text> { tab.texts(css(".panel h2")) }
 
 test "another site has its own crate, slots and lane" {
   set_time_limit(120s)
   tab = open_game()
   pick(tab, "Harbor Channel")
-  expect site_name(tab) == ["Harbor Channel"] and tab.count(css(".crate button")) == 10
+  expect text_of(tab, ".panel h2") == "Harbor Channel" and tab.count(css(".crate button")) == 10
   expect tab.texts(css(".forecast")) == ["5", "5", "30", "5", "5", "50", "20", "20"]
   expect tab.value("Boat") == "10"
   tab.press("d")
@@ -47,11 +46,10 @@ test "the best reef at each site is remembered, and a worse one doesn't replace 
   grow(tab)
   tab.click("Next site")
   tab.click("Leave")
-  expect site_name(tab) == ["Old Jetty"] and tab.is_visible("Toss")
+  expect text_of(tab, ".panel h2") == "Old Jetty" and tab.is_visible("Toss")
 
   tab.reload()
-  tab.click("Sites")
-  expect tab.texts(css(".site small"))[..2] == ["Best: 50 of 250 cm", "Not planted yet"]
+  expect in_sites(tab)[..2] == ["Best: 50 of 250 cm | Visit 1, 50 cm", unplanted]
 }
 
 test "the stars in the list of sites come from the logbook, and a broken one is ignored" {
@@ -72,11 +70,11 @@ test "a new dive starts with the first tile, the first aim and the site's own br
   toss(tab, 3, 17.0, angle: -10, spin: 2)
   pick(tab, "The Drop-off")
   tab.click("Leave")
-  expect site_name(tab) == ["The Drop-off"]
+  expect text_of(tab, ".panel h2") == "The Drop-off"
   expect tab.texts(css(".reading")) == ["4.0 m", "35° right", "none"]
   expect tab.texts(css(".crate [aria-pressed=true]")) == ["Wing"]
   expect tab.texts(css(".preferences h3")) == ["Scroll coral"]
-  expect tab.has_text(css(".news"), "The boat has to stay over the shallows")
+  expect tab.has_text(css(news_line), "The boat has to stay over the shallows")
   expect tab.texts(css(".currents li"))
     == ["30 cm/s to the right", "20 cm/s to the left", "35 cm/s to the right"]
 }
@@ -89,7 +87,8 @@ test "the list of sites leaves a dive alone, unless the player agrees to go else
   expect not tab.is_visible("Leave") and tab.is_disabled("Tile 2: Staghorn on a slab")
   pick(tab, "Old Jetty")
   tab.click("Stay")
-  expect site_name(tab) == ["Sandy Lagoon"] and tab.is_disabled("Tile 2: Staghorn on a slab")
+  expect text_of(tab, ".panel h2") == "Sandy Lagoon"
+    and tab.is_disabled("Tile 2: Staghorn on a slab")
 }
 
 test "starting over and diving again stay at the site, and the last site has no next one" {
@@ -97,19 +96,19 @@ test "starting over and diving again stay at the site, and the last site has no 
   tab = open_game()
   pick(tab, "The Drop-off")
   tab.click("Start over")
-  expect site_name(tab) == ["The Drop-off"]
+  expect text_of(tab, ".panel h2") == "The Drop-off"
   plant(tab, 5, 3.0)
   grow(tab)
   tab.click("Next site")
   tab.click("Leave")
-  expect site_name(tab) == ["Harbor Channel"]
+  expect text_of(tab, ".panel h2") == "Harbor Channel"
 
   plant(tab, 1, 9.0)
   grow(tab)
   expect not tab.is_visible("Next site")
   tab.click("Dive again")
   tab.click("Leave")
-  expect site_name(tab) == ["Harbor Channel"]
+  expect text_of(tab, ".panel h2") == "Harbor Channel"
   expect tab.texts(css(".tally")) == ["0 of 8 slots filled, for 0 cm"]
 }
 
@@ -120,8 +119,7 @@ test "a reload forgets a dive that's under way, and scores nothing for it" {
   expect tab.texts(css(".tally")) == ["1 of 5 slots filled, for 50 cm"]
   tab.reload()
   expect tab.texts(css(".tally")) == ["0 of 5 slots filled, for 0 cm"]
-  tab.click("Sites")
-  expect tab.texts(css(".site small"))[0] == "Not planted yet"
+  expect in_sites(tab)[0] == unplanted
 }
 
 test "the stars in the list of sites go by the size of each site" {

@@ -3,6 +3,7 @@ import test_tabs { BrowserTab, becomes_true, css, wait }
 import /site/src/rules/site { Site }
 import /site/src/rules/sites { lagoon }
 import /site/src/rules/visit { Reef }
+import ./reading { status_of, statuses }
 import ./reefs { busy_reef, store_reef }
 
 pub fn pick(tab: BrowserTab, site_name: Str) {
@@ -28,7 +29,7 @@ pub fn toss(tab: BrowserTab, tile: Int, boat: F64, angle: Int = 0, spin: Int = 0
 // Waits until every tile that has been tossed is tied or lost.
 pub fn wait_for_divers(tab: BrowserTab) {
   expect becomes_true(30s, () => {
-    not tab.texts(css(".crate small")).any(status => status is "Sinking" | "Landed")
+    not statuses(tab).any(status => status is "Sinking" | "Landed")
   })
 }
 
@@ -36,7 +37,7 @@ pub fn wait_for_divers(tab: BrowserTab) {
 pub fn plant(tab: BrowserTab, tile: Int, boat: F64, spin: Int = 0) {
   toss(tab, tile, boat, spin: spin)
   wait_for_divers(tab)
-  expect tab.texts(css(".crate small"))[tile - 1] is "Tied" | "Lost"
+  expect status_of(tab, tile) is "Tied" | "Lost"
 }
 
 // This grows into `first_reef`.
