@@ -2,7 +2,7 @@ import test_tabs { BrowserTab, css, role, wait }
 import ./rules/flight
 import ./rules/sites
 import ./testing/opening { open_game }
-import ./testing/pixels { color_at }
+import ./testing/pixels { color_at, middle_of, pixels_per_meter, point_in_window, sea_canvas }
 import ./testing/playing { begin_visit, pick, plant, toss }
 import ./testing/reading { status_of }
 
@@ -49,11 +49,9 @@ test "a slot loses its forecast as soon as it's kept for a tile" {
 
 test "a slot's label lies over that slot in the picture" {
   tab = open_game()
-  (canvas, label) =
-    (tab.bounding_box(css(".stage canvas")), tab.bounding_boxes(css(".forecast"))[4])
-  scale = min(canvas.width / 20.0, canvas.height / 13.8)
-  expect (label.x + label.width / 2.0).is_near(canvas.x + canvas.width / 2.0 + 4.8 * scale, 1.5)
-  expect (label.y + label.height / 2.0).is_near(canvas.y + canvas.height / 2.0 + 2.5 * scale, 1.5)
+  label = middle_of(tab.bounding_boxes(css(".forecast"))[4])
+  over_slot = point_in_window(tab.bounding_box(sea_canvas), 14.8, 6.5)
+  expect label.0.is_near(over_slot.0, 1.5) and label.1.is_near(over_slot.1, 1.5)
 }
 
 test "the ring on the sand marks where the tile will land" {
@@ -107,22 +105,20 @@ test "at the jetty's ebb the top layer shows 0 with no arrow, and visit 4 is as 
   expect tab.texts(css(".visit")) == ["Visit 4, usual currents"]
 }
 
-// The depth in the picture at which each of these labels is centered.
-fn depths_of(tab: BrowserTab, labels: Str) -> List<F64> {
-  canvas = tab.bounding_box(css(".stage canvas"))
-  scale = min(canvas.width / 20.0, canvas.height / 13.8)
-  tab.bounding_boxes(labels).map(label => {
-    4.0 + (label.y + label.height / 2.0 - canvas.y - canvas.height / 2.0) / scale
-  })
+fn expect_at_depths(tab: BrowserTab, selector: Str, depths: [F64]) {
+  (canvas, labels) = (tab.bounding_box(sea_canvas), tab.bounding_boxes(css(selector)))
+  for i, depth in depths {
+    (_, level) = point_in_window(canvas, 0.0, depth)
+    expect middle_of(labels[i]).1.is_near(level, 0.05 * pixels_per_meter(canvas))
+  }
 }
 
 test "the ruler's marks lie at their depths, and each current's label in the middle of its layer" {
   tab = open_game()
   pick(tab, "Old Jetty")
   expect tab.texts(css(".ruler span")) == ["2 m", "4 m", "6 m", "8 m", "10 m"]
-  (marks, currents) = (depths_of(tab, css(".ruler span")), depths_of(tab, css(".currents li")))
-  for i, depth in [2.0, 4.0, 6.0, 8.0, 10.0] { expect marks[i].is_near(depth, 0.05) }
-  for i, depth in [1.25, 4.0, 6.75] { expect currents[i].is_near(depth, 0.05) }
+  expect_at_depths(tab, ".ruler span", [2.0, 4.0, 6.0, 8.0, 10.0])
+  expect_at_depths(tab, ".currents li", [1.25, 4.0, 6.75])
 }
 
 test "the keyboard can find out a slot's depth, and why a coral would do badly there" {

@@ -1,5 +1,6 @@
 import test_tabs { BrowserTab, css }
 import ./testing/opening { open_game }
+import ./testing/pixels { pixels_per_meter, pixels_to }
 import ./testing/playing { plant }
 import ./testing/reading { boat_and_angle }
 
@@ -7,14 +8,8 @@ with test_tabs
 
 const chart = css(".chart")
 
-// The chart's pixels for a place that's given in meters.
-fn pixels(tab: BrowserTab, x: F64, depth: F64) -> (F64, F64) {
-  scale = tab.bounding_box(chart).width / 20.0
-  (x * scale, (depth + 2.9) * scale)
-}
-
 fn point(tab: BrowserTab, x: F64, depth: F64) {
-  (across, down) = pixels(tab, x, depth)
+  (across, down) = pixels_to(tab.bounding_box(chart), x, depth)
   tab.point_at(chart, across, down)
 }
 
@@ -43,7 +38,7 @@ test "dragging the knob points the toss at the pointer" {
 
 test "a second finger doesn't take over a drag, and a canceled drag doesn't block the next" {
   tab = open_game(has_touch: true)
-  (meter, y) = pixels(tab, 1.0, 2.0)
+  (meter, y) = pixels_to(tab.bounding_box(chart), 1.0, 2.0)
   tab.finger_down(chart, 10.0 * meter, y)
   tab.finger_down(chart, 3.0 * meter, y, finger: 2)
   tab.finger_move(chart, 6.0 * meter, y, finger: 2)
@@ -73,7 +68,7 @@ test "a drag that the closing scene interrupts doesn't go on afterward" {
 fn drag_sea(tab: BrowserTab, x: F64, y: F64, meters: F64) {
   tab.point_at(css(".stage"), x, y)
   tab.pointer_down()
-  tab.point_at(css(".stage"), x + pixels(tab, meters, 0.0).0, y)
+  tab.point_at(css(".stage"), x + meters * pixels_per_meter(tab.bounding_box(chart)), y)
   tab.pointer_up()
 }
 

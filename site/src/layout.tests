@@ -3,6 +3,7 @@ import test_tabs { BoundingBox, BrowserTab, css, wait }
 import ./rules/site { Site }
 import ./rules/sites
 import ./testing/opening { open_game, phone }
+import ./testing/pixels { middle_of }
 import ./testing/playing { choose, grow, pick, plant, return_to, toss }
 import ./testing/reading { news_line, offer_button, text_of }
 import ./testing/reefs { busy_reef, first_offer, first_reef }
@@ -68,8 +69,8 @@ fn is_inside(inner: BoundingBox, outer: BoundingBox) -> Bool {
 }
 
 fn gap_between(a: BoundingBox, b: BoundingBox) -> F64 {
-  across = (a.x + a.width / 2.0) - (b.x + b.width / 2.0)
-  across.hypot((a.y + a.height / 2.0) - (b.y + b.height / 2.0))
+  (from, to) = (middle_of(a), middle_of(b))
+  (to.0 - from.0).hypot(to.1 - from.1)
 }
 
 // The depth that a player would take for each slot's, which is the one that's next to its icon.

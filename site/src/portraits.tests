@@ -4,6 +4,7 @@ import ./rules/sites
 import ./rules/tile { Shape }
 import ./testing/looks { coral_seen, shape_seen }
 import ./testing/opening { open_game }
+import ./testing/pixels { color_at }
 import ./testing/playing { pick, return_to, toss, wait_for_divers }
 import ./testing/reading { offer_button }
 import ./testing/reefs { first_reef, store_reef }
@@ -70,17 +71,14 @@ test "the guide pictures each coral in its own color, and with its own outline" 
   }
 }
 
-// The color of the lagoon's picture in Sites, which is 22.08 m wide, at a place in the sea.
-fn color_in_lagoon(tab: BrowserTab, x: F64, depth: F64) -> TestColor {
-  portrait = css(".site:first-child canvas")
-  scale = tab.bounding_box(portrait).width / 22.08
-  tab.color_at(portrait, (x + 1.04) * scale, (depth + 2.9) * scale)
-}
-
 fn corals_in_lagoon(tab: BrowserTab) -> List<Coral?> {
+  portrait = css(".site:first-child canvas")
   sites.lagoon.empty_nursery().slots.map(slot => {
     foot = position_of(slot.spot)
-    coral_seen(1.7, (right, down) => color_in_lagoon(tab, foot.x + right, foot.y + down))
+    coral_seen(
+      1.7,
+      (right, down) => color_at(tab, foot.x + right, foot.y + down, picture: portrait),
+    )
   })
 }
 

@@ -2,13 +2,12 @@
 import test_tabs { BoundingBox, BrowserTab, becomes_true, css, wait }
 import ./rules/visit { Reef }
 import ./testing/opening { open_game, phone }
+import ./testing/pixels { middle_of }
 import ./testing/playing { fill_lagoon_poorly, grow, plant, return_to, toss }
 import ./testing/reading { offer_button, outcome, status_of, text_of }
 import ./testing/reefs { colony_of, first_reef }
 
 with test_tabs
-
-fn middle_of(box: BoundingBox) -> (F64, F64) { (box.x + box.width / 2.0, box.y + box.height / 2.0) }
 
 // Presses whatever is at this point of the window by now.
 fn press_at(tab: BrowserTab, point: (F64, F64), by_touch: Bool = false) {

@@ -2,6 +2,7 @@
 import test_tabs { BrowserTab, css, role, wait }
 import ./rules/sites
 import ./testing/opening { open_game, phone }
+import ./testing/pixels { pixels_per_meter, sea_canvas }
 import ./testing/playing { pick, toss }
 import ./testing/reading { boat_and_angle }
 
@@ -104,7 +105,7 @@ test "a tapped sentence stays until a tap elsewhere, or until its slot is taken"
 
 test "a drag from a forecast moves the boat the whole way, and isn't a tap even if it comes back" {
   tab = open_game(window: phone, has_touch: true)
-  meter = 19.5
+  meter = pixels_per_meter(tab.bounding_box(sea_canvas))
   tab.finger_down(forecast_of(0), 9.0, 9.0)
   tab.finger_move(forecast_of(0), 9.0 + 2.0 * meter, 9.0)
   expect boat_and_angle(tab)[0] == "11.0 m"

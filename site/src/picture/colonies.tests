@@ -71,6 +71,13 @@ fn strength_of(color: TestColor) -> Int {
   max(color.r, max(color.g, color.b)) - min(color.r, min(color.g, color.b))
 }
 
+// Whether the brain coral in the jetty's first slot is drawn this large. It's 66% as tall.
+fn has_crown_at(tab: BrowserTab, size: F64) -> Bool {
+  crown = 3.8 - 0.04 - 0.66 * size
+  (below, above) = (color_at(tab, 3.2, crown + 0.05), color_at(tab, 3.2, crown - 0.05))
+  below.r > below.b and above.r < above.b
+}
+
 test "a colony rises with each summer, and one in the wrong place turns pale" with test_tabs {
   set_time_limit(180s)
   tab = open_game(is_still: true)
@@ -86,13 +93,11 @@ test "a colony rises with each summer, and one in the wrong place turns pale" wi
   wait(500ms)
   fresh = strength_of(color_at(tab, 4.4, 3.65))
 
-  // The brain coral is just right here, so it's drawn 30 cm larger each summer. It's 66% as tall.
+  // The brain coral is just right here, so it's drawn 30 cm larger each summer.
   for summer in 1..=5 {
     tab.type("Summer", "{summer}")
     wait(500ms)
-    crown = 3.8 - 0.04 - 0.66 * (0.5 + 0.3 * F64(summer))
-    (below, above) = (color_at(tab, 3.2, crown + 0.05), color_at(tab, 3.2, crown - 0.05))
-    expect below.r > below.b and above.r < above.b
+    expect has_crown_at(tab, 0.5 + 0.3 * F64(summer))
   }
 
   // The scroll coral is far too shallow.
@@ -120,11 +125,4 @@ test "a colony that stayed is drawn at its size from the start, and grows on fro
     wait(500ms)
     expect has_crown_at(tab, size)
   }
-}
-
-// Whether the brain coral in the jetty's first slot is drawn this large.
-fn has_crown_at(tab: BrowserTab, size: F64) -> Bool {
-  crown = 3.8 - 0.04 - 0.66 * size
-  (below, above) = (color_at(tab, 3.2, crown + 0.05), color_at(tab, 3.2, crown - 0.05))
-  below.r > below.b and above.r < above.b
 }

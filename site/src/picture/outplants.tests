@@ -3,7 +3,7 @@ import /site/src/rules/coral { Coral }
 import /site/src/rules/sites
 import /site/src/testing/looks { coral_seen }
 import /site/src/testing/opening { open_game }
-import /site/src/testing/pixels { color_at }
+import /site/src/testing/pixels { color_at, pixels_per_meter, point_in_window }
 import /site/src/testing/playing { grow, return_to }
 import /site/src/testing/reefs { busy_reef, first_reef }
 
@@ -40,10 +40,10 @@ test "every site shows the latest thirty on their plinths, with no label over an
   for (width, height) in [(1280, 760), (320, 568), (568, 320)] {
     tab.resize(width, height)
     chart = tab.bounding_box(css(".chart"))
-    meter = chart.width / 20.0
+    meter = pixels_per_meter(chart)
     labels = tab.bounding_boxes(css(".conditions, .shared, .ruler span, .currents li, .news"))
     for foot in feet_at(place) {
-      (x, y) = (chart.x + (foot.x - 0.3) * meter, chart.y + (foot.y + 2.9 - 0.5) * meter)
+      (x, y) = point_in_window(chart, foot.x - 0.3, foot.y - 0.5)
       body = BoundingBox { x, y, width: 0.6 * meter, height: 0.5 * meter }
       expect not labels.any(label => label.overlaps(body))
     }
