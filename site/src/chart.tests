@@ -1,6 +1,7 @@
 import test_tabs { BrowserTab, css, role, wait }
 import ./rules/flight
 import ./rules/sites
+import ./testing/dives { end_of }
 import ./testing/opening { open_game }
 import ./testing/pixels { color_at, middle_of, pixels_per_meter, point_in_window, sea_canvas }
 import ./testing/playing { begin_visit, pick, plant, toss }
@@ -60,7 +61,7 @@ test "the ring on the sand marks where the tile will land" {
   tab.type("Spin", "2")
   wait(500ms)
   path = flight.path_of(sites.lagoon, :disc, flight.Aim { boat_x: 10.0, angle: 35, spin: 2 })
-  end = path[path.size - 1].position
+  end = end_of(path).position
   expect color_at(tab, end.x, end.y).r == 238
 }
 

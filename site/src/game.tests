@@ -1,6 +1,7 @@
 import test_tabs { BrowserTab, TestColor, wait }
 import ./rules/flight { path_of }
 import ./rules/tile { Shape }
+import ./testing/dives { drop_at, end_of }
 import ./testing/opening { open_game }
 import ./testing/pixels { color_at }
 import ./testing/playing { begin_visit, pick, return_to, take_aim }
@@ -10,7 +11,7 @@ import ./testing/reefs { busy_reef }
 with test_tabs
 
 fn has_ring_at_end(tab: BrowserTab, path: [Pose]) -> Bool {
-  end = path[path.size - 1].position
+  end = end_of(path).position
   color_at(tab, end.x, end.y).r == 238
 }
 
@@ -70,7 +71,7 @@ test "a tile comes to rest on the ring that was shown for it" {
   wait(12s)
 
   // It has landed between the frames, and a wing is a pale green.
-  end = path[path.size - 1].position
+  end = end_of(path).position
   expect status_of(tab, 5) == "Lost"
   expect color_at(tab, end.x, end.y) == TestColor { r: 217, g: 255, b: 244, a: 255 }
 }
@@ -88,7 +89,7 @@ test "the dots, the ring and the tile itself all drift with the tide" {
   expect not has_dot_below(tab, usual, 3.0) and not has_ring_at_end(tab, usual)
   tab.click("Toss")
   wait(12s)
-  end = path[path.size - 1].position
+  end = end_of(path).position
   expect color_at(tab, end.x, end.y) == TestColor { r: 217, g: 255, b: 244, a: 255 }
 }
 
@@ -117,7 +118,7 @@ test "a dive keeps the same time at any frame rate" {
   tab.set_frame_rate(each(4, 15))
   take_aim(tab, 2, 9.0)
   tab.click("Toss")
-  ticks = path_of(sites.lagoon, :slab, Aim { boat_x: 9.0, angle: 0, spin: 0 }).size
+  ticks = path_of(sites.lagoon, :slab, drop_at(9.0)).size
   wait(1s * ticks / 60 - 400ms)
   expect status_of(tab, 2) == "Sinking"
   wait(800ms)

@@ -6,6 +6,7 @@ import ./rules/news { News }
 import ./rules/reef { forecast }
 import ./rules/site { Site }
 import ./rules/sites
+import ./testing/dives { SiteNumber, drop_at, other_slab, slab, take_offer }
 import ./testing/opening { open_game, phone }
 import ./testing/playing { pick, take_aim, toss }
 import ./testing/reading {
@@ -123,7 +124,7 @@ test "at any site, a whole crate that's tossed at once is told of tile by tile, 
     take_aim(tab, tile + 1, boat_x)
     tab.click("Toss")
     read_news(tab, edit readings, 750ms)
-    expect dive.toss(tile, Aim { boat_x, angle: 0, spin: 0 })
+    expect dive.toss(tile, drop_at(boat_x))
     for _ in 0..45 { owed.append(tick_model(edit dive, edit lost)) }
   }
 
@@ -135,23 +136,24 @@ test "at any site, a whole crate that's tossed at once is told of tile by tile, 
   for i, reading in least { expect readings[i + 1].time >= reading.time }
 }
 
-// Two slabs land together by a frame that has room for just those two.
-test "a move's news comes before that of the waiting tile whose slot it takes" {
-  stayed = [some(colony_of(1, 40)), none, none, none, some(colony_of(6, 40))]
-  var dive = Dive(sites.lagoon, stayed: stayed), news = News()
-  for tile in [1, 5] {
-    expect dive.toss(tile, Aim { boat_x: 12.4, angle: 0, spin: 0 })
-  }
-
-  while dive.nursery.tiles[5] is :sinking { _ = dive.tick() }
-  for _ in 0..each(0, 1) { _ = dive.tick() }
-  expect dive.make_move(dive.offer() else panic("there's no offer"))
+fn gather_until_settled(edit news: News, edit dive: Dive) {
   loop {
     news.gather(dive)
     if dive.is_settled() { break }
     _ = dive.tick()
   }
+}
 
+// Two slabs land together by a frame that has room for just those two.
+test "a move's news comes before that of the waiting tile whose slot it takes" {
+  stayed = [some(colony_of(1, 40)), none, none, none, some(colony_of(6, 40))]
+  var dive = Dive(sites.lagoon, stayed: stayed), news = News()
+  for tile in [slab, other_slab] { expect dive.toss(tile, drop_at(12.4)) }
+
+  while dive.nursery.tiles[other_slab] is :sinking { _ = dive.tick() }
+  for _ in 0..each(0, 1) { _ = dive.tick() }
+  take_offer(edit dive)
+  gather_until_settled(edit news, edit dive)
   expect news.pieces.map(piece => news_of(piece, dive)) == [
     "Table coral moved to 6.8 m in full sun: just right. It will grow 50 cm.",
     fan_crowded_out,
@@ -163,23 +165,17 @@ test "a move's news comes before that of the waiting tile whose slot it takes" {
 test "a tile that's found again and then crowded out isn't told as lost twice" {
   place = Site { ..sites.lagoon, crate: [1, 5, 5].map(tile => sites.lagoon.crate[tile]) }
   var dive = Dive(place, stayed: [colony_of(1, 40)]), news = News()
-  for tile, boat_x in [5.4, 4.4, 4.0] { expect dive.toss(tile, Aim { boat_x, angle: 0, spin: 0 }) }
+  for tile, boat_x in [5.4, 4.4, 4.0] { expect dive.toss(tile, drop_at(boat_x)) }
 
   while dive.mishap_of(1) is none or dive.mishap_of(2) is none { _ = dive.tick() }
   news.gather(dive)
-  expect dive.make_move(dive.offer() else panic("there's no offer"))
+  take_offer(edit dive)
   expect [1, 2].all(tile => tile_status(dive, tile) == "Landed")
-  loop {
-    news.gather(dive)
-    if dive.is_settled() { break }
-    _ = dive.tick()
-  }
-
+  gather_until_settled(edit news, edit dive)
   expect news.pieces.map(piece => piece.tile()) == [1, 2, none, 0, 1]
   expect [1, 2].map(tile => tile_status(dive, tile)) == ["Tied", "Lost"]
 }
 
-type SiteNumber = Int where 0 <= it < 5
 type Offset = Int where -20 <= it <= 20
 type Pause = Int where 0 <= it <= 2
 data Drop { tile: u8, frame: u8, decimeters_off: Offset, seconds_after: Pause, then_moves: Bool }
@@ -195,8 +191,7 @@ test "however tiles are dropped, the news that's gathered is the model's" (
   var dive = Dive(place, stayed: stayed), news = News(), owed = List<Text>(), lost = List<Int>()
   for drop in drops {
     boat_x = place.frames[Int(drop.frame) % 2].x + F64(drop.decimeters_off) / 10.0
-    aim = Aim { boat_x, angle: 0, spin: 0 }
-    if not dive.toss(Int(drop.tile) % place.crate.size, aim) { continue }
+    if not dive.toss(Int(drop.tile) % place.crate.size, drop_at(boat_x)) { continue }
     for _ in 0..60 * drop.seconds_after {
       owed.append(tick_model(edit dive, edit lost))
       news.gather(dive)

@@ -4,6 +4,7 @@ import ./rules/coral { Coral }
 import ./rules/flight { Aim, path_of }
 import ./rules/sites { lagoon }
 import ./rules/tile { Shape }
+import ./testing/dives { drop_at, end_of }
 import ./testing/looks { tile_at }
 import ./testing/opening { open_game, phone }
 import ./testing/pixels { color_at }
@@ -225,8 +226,8 @@ test "a lost tile is drawn in full until it's fetched, and then in the slot that
   plant(tab, 2, 3.6)
   plant(tab, 6, 3.0)
   wait(2s)
-  path = path_of(lagoon.at_tide(:flood), :slab, Aim { boat_x: 3.0, angle: 0, spin: 0 })
-  end = path[path.size - 1].position
+  path = path_of(lagoon.at_tide(:flood), :slab, drop_at(3.0))
+  end = end_of(path).position
   expect tile_at(tab, end.x, end.y).1 == :slab
   tab.click(offer_button)
   wait(500ms)

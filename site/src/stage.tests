@@ -4,6 +4,7 @@ import ./rules/flight { Aim, path_of }
 import ./rules/sites
 import ./rules/tile { Shape }
 import ./rules/vector { Vector }
+import ./testing/dives { drop_at, end_of }
 import ./testing/looks { tile_at }
 import ./testing/opening { open_game }
 import ./testing/pixels { color_at }
@@ -120,8 +121,8 @@ test "murky water hides where a tile will land, but it's seen there afterward" {
   set_time_limit(120s)
   tab = open_game(is_still: true)
   pick(tab, "Old Jetty")
-  path = path_of(sites.all[1], :slab, Aim { boat_x: 7.0, angle: 0, spin: 0 })
-  end = path[path.size - 1].position
+  path = path_of(sites.all[1], :slab, drop_at(7.0))
+  end = end_of(path).position
   wait(500ms)
   bare_sand = color_at(tab, end.x, end.y)
 
@@ -162,8 +163,8 @@ test "the planter holds the tile that's chosen" {
 
 // Where a slab that's dropped at the lagoon comes to rest.
 fn slab_landing(boat_x: F64) -> Vector {
-  path = path_of(sites.lagoon, :slab, Aim { boat_x, angle: 0, spin: 0 })
-  path[path.size - 1].position
+  path = path_of(sites.lagoon, :slab, drop_at(boat_x))
+  end_of(path).position
 }
 
 test "a tile looks like itself on the sand and in a diver's hands, and leaves no copy behind" {

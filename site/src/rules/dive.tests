@@ -1,23 +1,11 @@
+import /site/src/testing/dives {
+  Percent, SiteNumber, boat_along, drop_at, other_slab, settle, slab,
+}
 import ./flight { Angle, Spin }
 import ./reef { plots_of }
 import ./site { Frame }
 import ./sites { lagoon }
 import ./vector { Vector }
-
-const slab = 1
-const other_slab = 5
-
-fn drop_at(boat_x: F64) -> Aim { Aim { boat_x, angle: 0, spin: 0 } }
-
-fn settle(edit dive: Dive) -> List<Event> {
-  var events = List<Event>()
-  for _ in 0..60 * 60 {
-    if dive.is_settled() { return events }
-    events.append(dive.tick())
-  }
-
-  panic("the dive hasn't settled after a minute")
-}
 
 test "a tile that's dropped by a frame splashes, lands and is tied to the nearest slot" {
   var dive = Dive(lagoon)
@@ -68,7 +56,7 @@ test "a tile that lands out of reach stays where it is" {
 test "two tiles that land together on one spot fill two slots" {
   var dive = Dive(lagoon)
   expect dive.toss(slab, drop_at(5.4)) and dive.toss(other_slab, drop_at(5.4))
-  _ = settle(edit dive)
+  settle(edit dive)
   expect dive.nursery.tile_in(1) == slab and dive.nursery.tile_in(0) == other_slab
 }
 
@@ -95,7 +83,7 @@ test "a diver picks a tile up where it lies, and takes it to the slot" {
   _ = dive.toss(slab, drop_at(5.9))
   while dive.divers[0].held_tile() is none { _ = dive.tick() }
   expect (dive.divers[0].hands - dive.flights[0].pose().position).length() < 0.01
-  _ = settle(edit dive)
+  settle(edit dive)
   expect dive.divers[0].hands == Vector { x: 5.6, y: 3.9 }
 }
 
@@ -103,7 +91,7 @@ test "the dive is over once every slot is filled, even with tiles to spare" {
   var dive = Dive(Site { ..lagoon, frames: [Frame { x: 5.0, slots: 1 }] })
   _ = dive.toss(slab, drop_at(5.0))
   expect not dive.is_over()
-  _ = settle(edit dive)
+  settle(edit dive)
   expect dive.is_over()
 }
 
@@ -129,7 +117,7 @@ test "however tiles rain down, no diver rests while one could be tied" (tosses: 
     for _ in 0..toss.ticks_after { _ = dive.tick() }
   }
 
-  _ = settle(edit dive)
+  settle(edit dive)
   for tile in dive.nursery.tiles {
     :resting(spot) = tile else continue
     for number, slot in dive.nursery.slots {
@@ -139,8 +127,6 @@ test "however tiles rain down, no diver rests while one could be tied" (tosses: 
   }
 }
 
-type SiteNumber = Int where 0 <= it < 5
-type Percent = Int where 0 <= it <= 100
 data Throw { along_lane: Percent, angle: Angle, spin: Spin, ticks_after: u8 }
 
 // Takes one tick, and checks it against what a player would see. `cuttings` has each slot's tile.
@@ -168,7 +154,7 @@ test "at any site, the ties that are announced are those that grow, and a dive e
   place = sites.all[site_number]
   var dive = Dive(place), cuttings = List<Int?>.filled(place.slot_count(), none)
   for tile, throw in throws[..min(throws.size, place.crate.size)] {
-    boat_x = place.lane_from + (place.lane_to - place.lane_from) * F64(throw.along_lane) / 100.0
+    boat_x = boat_along(place, throw.along_lane)
     expect dive.toss(tile, Aim { boat_x, angle: throw.angle, spin: throw.spin })
     expect not dive.is_over()
     for _ in 0..throw.ticks_after { watch_tick(edit dive, edit cuttings) }
@@ -190,7 +176,7 @@ test "a dive isn't over while there's a tile to toss and a slot to fill" {
   var dive = Dive(Site { ..lagoon, frames: [Frame { x: 5.0, slots: 2 }] })
   _ = dive.toss(slab, drop_at(5.4))
   for tile in [0, 2, 3, 4, 6] { _ = dive.toss(tile, drop_at(18.0)) }
-  _ = settle(edit dive)
+  settle(edit dive)
   expect dive.tiles_aboard() == 1 and dive.tiles_tied() == 1 and not dive.is_over()
 }
 
@@ -201,7 +187,7 @@ test "a tile that lands nearest to a colony that stayed is tied in the next slot
   expect dive.slots_filled() == 1 and dive.toss(slab, drop_at(4.4))
   expect settle(edit dive).last() == :tied(slab, 1)
   expect dive.toss(other_slab, drop_at(4.4))
-  _ = settle(edit dive)
+  settle(edit dive)
   expect dive.mishap_of(other_slab) == :frame_full and dive.slots_filled() == 2
   expect plots_of(dive.nursery, lagoon.crate).map(plot => plot.colony)
     == [tabletop, Colony { tile: lagoon.crate[slab], size: 0 }, none, none, none]
@@ -211,6 +197,6 @@ test "colonies that stayed count toward the end of a dive, which may be over at 
   expect Dive(lagoon, stayed: List<Colony?>.filled(5, tabletop)).is_over()
   var dive = Dive(lagoon, stayed: [tabletop, none, tabletop, tabletop, tabletop])
   expect not dive.is_over() and dive.toss(slab, drop_at(5.4))
-  _ = settle(edit dive)
+  settle(edit dive)
   expect dive.is_over() and dive.tiles_aboard() == 6
 }

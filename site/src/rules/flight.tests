@@ -1,4 +1,5 @@
 import math { pi }
+import /site/src/testing/dives { Percent, boat_along, end_of }
 import ./site { Current }
 import ./sites
 import ./tide { Tide }
@@ -12,7 +13,6 @@ fn toss(shape: Shape, angle: Angle, spin: Spin, place: Site = pool()) -> List<Po
   path_of(place, shape, Aim { boat_x: 0.0, angle, spin })
 }
 
-fn end_of(path: [Pose]) -> Pose { path[path.size - 1] }
 fn splash_of(path: [Pose]) -> Pose { path[path.count(pose => pose.position.y < 0.0)] }
 fn drift_of(path: [Pose]) -> F64 { end_of(path).position.x - splash_of(path).position.x }
 
@@ -73,8 +73,6 @@ test "a current carries a tile only while it's in that layer" {
   expect (drift_of(carried) - drift_of(still)).is_near(-0.5 * seconds_below, 0.15)
 }
 
-type Percent = Int where 0 <= it <= 100
-
 test "every toss ends on the seabed within 20 seconds, and never goes through it" (
   shape: Shape,
   along_lane: Percent,
@@ -82,7 +80,7 @@ test "every toss ends on the seabed within 20 seconds, and never goes through it
   spin: Spin,
 ) {
   for place in Tide.all.flat_map(tide => sites.all.map(usual => usual.at_tide(tide))) {
-    boat_x = place.lane_from + (place.lane_to - place.lane_from) * F64(along_lane) / 100.0
+    boat_x = boat_along(place, along_lane)
     path = path_of(place, shape, Aim { boat_x, angle, spin })
     expect path.size < 20 * 60
     expect path.all(pose => pose.position.y <= place.floor_at(pose.position.x))

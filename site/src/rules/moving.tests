@@ -1,6 +1,6 @@
+import /site/src/testing/dives { drop_at, other_slab, settle, slab, take_offer }
 import ./colony { Colony }
 import ./dive { Dive }
-import ./flight { Aim }
 import ./reef { plots_of, total_after }
 import ./site { Frame, Site }
 import ./sites { lagoon }
@@ -8,21 +8,6 @@ import ./sites { lagoon }
 const tabletop = Colony { tile: lagoon.crate[0], size: 40 }
 const staghorn = Colony { tile: lagoon.crate[1], size: 40 }
 const fan = Colony { tile: lagoon.crate[2], size: 10 }
-
-const slab = 1
-const other_slab = 5
-
-fn drop(edit dive: Dive, tile: Int, boat_x: F64) {
-  expect dive.toss(tile, Aim { boat_x, angle: 0, spin: 0 })
-}
-
-fn settle(edit dive: Dive) {
-  while not dive.is_settled() { _ = dive.tick() }
-}
-
-fn take_offer(edit dive: Dive) {
-  expect dive.make_move(dive.offer() else panic("there's no offer"))
-}
 
 fn slots_offered(dive: Dive) -> (Int, Int)? { dive.offer().map(move => (move.from, move.to)) }
 
@@ -41,7 +26,7 @@ test "there's no offer with no colony that stayed, no empty slot or no better on
 
   // This sea fan would do far better on the other frame, but it's a new cutting.
   var dive = Dive(lagoon)
-  drop(edit dive, other_slab, 5.4)
+  expect dive.toss(other_slab, drop_at(5.4))
   settle(edit dive)
   expect dive.tiles_tied() == 1 and dive.offer() is none
 }
@@ -49,7 +34,7 @@ test "there's no offer with no colony that stayed, no empty slot or no better on
 test "a slot that a diver is keeping for a tile isn't offered, and the old offer is refused" {
   var dive = Dive(lagoon, stayed: [tabletop])
   first = dive.offer() else panic("there's no offer")
-  drop(edit dive, slab, 12.4)
+  expect dive.toss(slab, drop_at(12.4))
   while dive.nursery.tiles[slab] is :sinking {
     expect slots_offered(dive) == (0, 2)
     _ = dive.tick()
@@ -70,8 +55,8 @@ test "a move takes the colony as it is to the other slot, and can be made only o
 test "the lost tile that's nearest to the diver gets the emptied slot, and the other stays lost" {
   (near, far) = each((slab, other_slab), (other_slab, slab))
   var dive = Dive(lagoon, stayed: [tabletop, staghorn])
-  drop(edit dive, far, 4.4)
-  drop(edit dive, near, 5.9)
+  expect dive.toss(far, drop_at(4.4))
+  expect dive.toss(near, drop_at(5.9))
   settle(edit dive)
   expect dive.mishap_of(near) == :frame_full
   take_offer(edit dive)
@@ -87,7 +72,7 @@ test "a tile that's waiting for one diver is taken at once by another whose slot
     Frame { x: 14.8, slots: 1 },
   ]
   var dive = Dive(Site { ..lagoon, frames }, stayed: [fan])
-  for tile in [slab, other_slab] { drop(edit dive, tile, 4.5) }
+  for tile in [slab, other_slab] { expect dive.toss(tile, drop_at(4.5)) }
   while dive.nursery.tiles[other_slab] is :sinking { _ = dive.tick() }
   expect dive.nursery.tiles[other_slab] is :resting(_)
   take_offer(edit dive)

@@ -1,3 +1,4 @@
+import /site/src/testing/dives { end_of, settle }
 import ./dive { Dive }
 import ./flight { Aim, path_of }
 import ./nursery { Spot, squared_distance }
@@ -8,7 +9,7 @@ import ./tide { Tide }
 // Whether a tile that's tossed like this would be tied where it grows best.
 fn is_ideal(dive: Dive, tile: Tile, aim: Aim) -> Bool {
   path = path_of(dive.site, tile.shape, aim)
-  spot = spot_at(path[path.size - 1].position)
+  spot = spot_at(end_of(path).position)
   diver = dive.nursery.stations.find_where(station => station.reaches(spot)) else return false
   slot = dive.nursery.nearest_open_slot(diver, spot) else return false
   forecast(tile.coral, dive.nursery.slots[slot]) == 50
@@ -37,7 +38,7 @@ test "every site can be planted perfectly, with two tiles to spare" {
   for number, tile in place.crate {
     aim = ideal_aim(dive, tile) else continue
     _ = dive.toss(number, aim)
-    while not dive.is_settled() { _ = dive.tick() }
+    settle(edit dive)
   }
 
   plots = plots_of(dive.nursery, place.crate)

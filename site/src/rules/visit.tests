@@ -1,3 +1,5 @@
+import /site/src/testing/dives { Percent, SiteNumber, boat_along, settle }
+import /site/src/testing/reefs { colony_of }
 import ./dive { Dive }
 import ./flight { Aim, Spin }
 import ./moving { Move }
@@ -6,16 +8,16 @@ import ./reef { forecast }
 import ./sites { lagoon }
 import ./tide { tide_of }
 
-fn colony(tile: Int, size: Int) -> Colony { Colony { tile: lagoon.crate[tile], size } }
-
 test "a colony of 50 cm or more is planted out after those on the sand, and a smaller one stays" {
-  frames: List<Colony?> = [colony(0, 49), colony(1, 95), none, colony(2, 5), colony(5, 50)]
-  reef = Reef { visit: 7, frames, sand: [colony(3, 60)] }
+  frames: List<Colony?> = [
+    colony_of(1, 49), colony_of(2, 95), none, colony_of(3, 5), colony_of(6, 50),
+  ]
+  reef = Reef { visit: 7, frames, sand: [colony_of(4, 60)] }
   expect reef.size() == 259
   expect reef.next_visit() == Visit {
     number: 8,
-    stayed: [colony(0, 49), none, none, colony(2, 5), none],
-    sand: [colony(3, 60), colony(1, 95), colony(5, 50)],
+    stayed: [colony_of(1, 49), none, none, colony_of(3, 5), none],
+    sand: [colony_of(4, 60), colony_of(2, 95), colony_of(6, 50)],
     planted_out: 2,
   }
 }
@@ -29,8 +31,6 @@ test "a reef with nothing on it can be returned to" {
 // The plain model: one list of every colony there has been, with its slot until it's planted out.
 data Entry { colony: Colony, slot: Int? }
 
-type SiteNumber = Int where 0 <= it < 5
-type Percent = Int where 0 <= it <= 100
 data Throw { tile: u8, along_lane: Percent, spin: Spin, tries_move: Bool, ends_visit: Bool }
 
 // Lists every move that adds growth, and takes the best. Only a colony that stayed has any size.
@@ -58,7 +58,7 @@ test "over any run of visits, the reef has just the colonies of a plain model" (
   slots = place.empty_nursery().slots
   var visit = Visit {}, dive = Dive(place), model = List<Entry>(), has_moved = false
   for throw in throws {
-    boat_x = place.lane_from + (place.lane_to - place.lane_from) * F64(throw.along_lane) / 100.0
+    boat_x = boat_along(place, throw.along_lane)
     _ = dive.toss(Int(throw.tile) % place.crate.size, Aim { boat_x, angle: 0, spin: throw.spin })
     offer = if has_moved { none } else { model_offer(model, slots) }
     expect dive.offer() == offer
@@ -70,12 +70,10 @@ test "over any run of visits, the reef has just the colonies of a plain model" (
       }
     }
 
-    while not dive.is_settled() {
-      for event in dive.tick() {
-        :tied(tile, slot) = event else continue
-        expect not model.any(entry => entry.slot == slot)
-        model.push(Entry { colony: Colony { tile: place.crate[tile], size: 0 }, slot })
-      }
+    for event in settle(edit dive) {
+      :tied(tile, slot) = event else continue
+      expect not model.any(entry => entry.slot == slot)
+      model.push(Entry { colony: Colony { tile: place.crate[tile], size: 0 }, slot })
     }
 
     if not throw.ends_visit { continue }
