@@ -148,16 +148,6 @@ test "Return goes to a reef that another tab kept while the question was open" {
   expect in_sites(tab)[0] == "Best: 140 of 250 cm | Visit 2, 230 cm"
 }
 
-test "a score from before reefs were kept still counts, and offers no return" {
-  tab = open_game()
-  tab.store_file("scores/250 at Sandy Lagoon", `{"site_name":"Sandy Lagoon","total":250}`.bytes)
-  tab.store(:local, "logbook", `{"best":{"Old Jetty":350}}`)
-  tab.reload()
-  expect in_sites(tab)[..2] == ["Best: 250 of 250 cm", "Best: 350 of 350 cm"]
-  tab.click("Sites")
-  expect tab.count(css(".kept")) == 0
-}
-
 test "Return asks before it clears tossed tiles away, and waits for the summers to end" {
   set_time_limit(120s)
   tab = open_game(window: phone)

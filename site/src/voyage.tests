@@ -1,4 +1,4 @@
-import test_tabs { css, role, wait }
+import test_tabs { css, wait }
 import ./testing/opening { open_game }
 import ./testing/playing { grow, pick, plant, toss }
 import ./testing/reading { in_sites, news_line, text_of, unplanted }
@@ -33,35 +33,6 @@ test "starting over asks first, and then no tile from the old dive comes down" {
   wait(7s)
   expect tab.count(css(".crate button:disabled")) == 0
   expect tab.texts(css(".tally")) == ["0 of 5 slots filled, for 0 cm"]
-}
-
-test "the best reef at each site is remembered, and a worse one doesn't replace it" {
-  set_time_limit(120s)
-  tab = open_game()
-  plant(tab, 2, 5.4)
-  grow(tab)
-  tab.click("Dive again")
-  tab.click("Leave")
-  plant(tab, 6, 5.4)
-  grow(tab)
-  tab.click("Next site")
-  tab.click("Leave")
-  expect text_of(tab, ".panel h2") == "Old Jetty" and tab.is_visible("Toss")
-
-  tab.reload()
-  expect in_sites(tab)[..2] == ["Best: 50 of 250 cm | Visit 1, 50 cm", unplanted]
-}
-
-test "the stars in the list of sites come from the logbook, and a broken one is ignored" {
-  tab = open_game()
-  tab.click("Sites")
-  tab.store(:local, "logbook", `{"best":{"Old Jetty":245}}`)
-  wait(250ms)
-  expect tab.count(role(:img, "2 of 3 stars")) == 1 and tab.count(role(:img, "0 of 3 stars")) == 4
-  tab.store(:local, "logbook", "seaweed")
-  tab.reload()
-  tab.click("Sites")
-  expect tab.count(role(:img, "0 of 3 stars")) == 5
 }
 
 test "a new dive starts with the first tile, the first aim and the site's own briefing" {
@@ -120,18 +91,6 @@ test "a reload forgets a dive that's under way, and scores nothing for it" {
   tab.reload()
   expect tab.texts(css(".tally")) == ["0 of 5 slots filled, for 0 cm"]
   expect in_sites(tab)[0] == unplanted
-}
-
-test "the stars in the list of sites go by the size of each site" {
-  tab = open_game()
-  tab.store(
-    :local,
-    "logbook",
-    `{"best":{"Sandy Lagoon":225,"Old Jetty":225,"Sargassum Drift":159,"Harbor Channel":280}}`,
-  )
-  tab.click("Sites")
-  expect [1, 2, 3, 4, 5].map(site => tab.count(css(".site:nth-child({site}) .earned")))
-    == [3, 1, 0, 0, 2]
 }
 
 test "the browser asks before a reload throws a dive away, but not before the first toss" {

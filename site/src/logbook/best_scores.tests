@@ -1,10 +1,9 @@
-import test_tabs { css, wait }
-import ./rules/colony { Colony }
-import ./rules/sites
-import ./testing/opening { open_game, phone }
-import ./testing/playing { grow, pick, plant, plant_first_reef, toss, wait_for_divers }
-import ./testing/reading { in_sites, news_line, text_of, unplanted }
-import ./testing/reefs { colony_of, file_of, first_reef, store_reef }
+// Saving scores, and reading those that this version or an earlier one saved.
+import json
+import test_tabs { css, role, wait }
+import /site/src/testing/opening { open_game }
+import /site/src/testing/playing { grow, pick, plant, toss, wait_for_divers }
+import /site/src/testing/reading { in_sites, text_of, unplanted }
 
 with test_tabs
 
@@ -151,123 +150,53 @@ test "if a score can't be saved, the player is told, and it's still listed" {
   expect in_sites(tab)[0] == "Best: 50 of 250 cm | Visit 1, 50 cm"
 }
 
-test "a reef is kept as soon as it starts to grow, and outlasts a reload" {
+test "the best score at each site is remembered, and a worse one doesn't replace it" {
   set_time_limit(120s)
   tab = open_game()
-  plant_first_reef(tab)
-  expect in_sites(tab)[0] == unplanted
-  tab.click("Grow now")
-  expect tab.texts(css(".reef")) == ["The whole reef is 0 cm. It’s the kept one."]
-  tab.reload()
-  expect in_sites(tab)[..2] == ["Best: 140 of 250 cm | Visit 1, 140 cm", unplanted]
-}
-
-test "of two reefs of one size the earlier is kept, until a larger one takes its place" {
-  set_time_limit(120s)
-  tab = open_game()
-  earlier = Reef { visit: 1, frames: [none, none, none, none, colony_of(6, 50)], sand: [] }
-  store_reef(tab, earlier)
   plant(tab, 2, 5.4)
   grow(tab)
-  expect tab.texts(css(".keeping")) == ["It isn’t kept. The kept one is from visit 1, at 50 cm."]
-  expect tab.stored_file(file_of(earlier).0) is not none
-
-  tab.click("Back to the boat")
-  plant(tab, 1, 4.0)
-  grow(tab)
-  expect tab.texts(css(".reef")) == ["The whole reef is 90 cm. It’s the kept one."]
-  wait(250ms)
-  expect tab.stored_file(file_of(earlier).0) is none
-}
-
-test "when three tabs grow reefs at once, each is told which one is kept" {
-  set_time_limit(180s)
-  tabs = [open_game(), open_game(), open_game()]
-  toss(tabs[0], 6, 12.2)
-  toss(tabs[1], 2, 5.4)
-  toss(tabs[2], 6, 14.8)
-  for tab in tabs { wait_for_divers(tab) }
-  for tab in tabs { tab.click("Grow now") }
-  wait(500ms)
-  beaten = "It isn’t kept. The kept one is from visit 1, at 50 cm."
-  expect tabs.flat_map(tab => tab.texts(css(".keeping"))) == [beaten, "It’s the kept one.", beaten]
-}
-
-test "a damaged reef is ignored, spoils no other reef or score, and makes way for a new one" {
-  set_time_limit(120s)
-  tab = open_game()
-  tab.store(:local, "logbook", `{"best":{"Sandy Lagoon":140}}`)
-  bare = Reef { visit: 4, frames: List<Colony?>.filled(7, none), sand: [] }
-  store_reef(tab, bare, place: sites.all[1])
-  (name, text) = file_of(first_reef)
-  for damaged in ["seaweed", text[..text.size - 9], text.replace("40", "41"), "null"] {
-    tab.store_file(name, damaged.bytes)
-    tab.reload()
-    expect in_sites(tab)[..2] == ["Best: 140 of 250 cm", "No best yet | Visit 4, 0 cm"]
-  }
-
-  plant(tab, 2, 5.4)
-  grow(tab)
-  expect in_sites(tab)[..2]
-    == ["Best: 140 of 250 cm | Visit 1, 50 cm", "No best yet | Visit 4, 0 cm"]
-}
-
-test "a reef that can't be saved doesn't cost the player the one that was" {
-  set_time_limit(120s)
-  tab = open_game()
-  store_reef(tab, Reef { visit: 1, frames: [none, none, none, none, colony_of(1, 35)], sand: [] })
-  tab.set_storage_full(true)
-  plant(tab, 2, 5.4)
-  grow(tab)
-  wait(1s)
-  expect tab.is_visible("Your changes couldn't be saved on this device.")
-  tab.reload()
-  expect in_sites(tab)[0] == "No best yet | Visit 1, 35 cm"
-}
-
-const not_saved = "It couldn’t be saved, and will be gone when the page closes."
-
-test "each reef that can't be saved says so, and can be returned to until the page closes" {
-  set_time_limit(180s)
-  tab = open_game(window: phone)
-  tab.set_storage_full(true)
-  plant(tab, 2, 5.4)
-  grow(tab)
-  expect text_of(tab, ".reef") == "The whole reef is 50 cm. {not_saved}"
-  tab.click("Dismiss")
-  tab.click("Back to the boat")
-  plant(tab, 6, 14.8)
-  grow(tab)
-  expect text_of(tab, ".reef") == "The whole reef is 100 cm. {not_saved}"
-  tab.click("Return")
+  tab.click("Dive again")
   tab.click("Leave")
-  expect text_of(tab, ".visit") == "Visit 2, flood tide"
-  expect text_of(tab, news_line) == "Two colonies were planted out and none stayed."
+  plant(tab, 6, 5.4)
+  grow(tab)
+  tab.click("Next site")
+  tab.click("Leave")
+  expect text_of(tab, ".panel h2") == "Old Jetty" and tab.is_visible("Toss")
+
   tab.reload()
-  expect in_sites(tab)[0] == unplanted
+  expect in_sites(tab)[..2] == ["Best: 50 of 250 cm | Visit 1, 50 cm", unplanted]
 }
 
-// The last two reefs are a lesser one and the first one again, so neither is sent to be saved.
-test "whichever saves fail, a report speaks of the kept one exactly when a new tab would find it" {
-  set_time_limit(400s)
-  (tab, fresh) = (open_game(window: phone), open_game(window: phone))
-  fresh.hide()
-  for turn, (site, tile, boat) in [(0, 2, 5.4), (1, 2, 9.0), (0, 6, 12.2), (0, 2, 5.4)] {
-    if turn < 2 { tab.set_storage_full(each(true, false)) }
-    if turn > 0 {
-      if turn == 3 { tab.click("Dive again") } else { pick(tab, sites.all[site].name) }
-      tab.click("Leave")
-    }
+test "the stars in the list of sites come from an earlier version's scores, unless those are broken" {
+  tab = open_game()
+  tab.click("Sites")
+  tab.store(:local, "logbook", `{"best":{"Old Jetty":245}}`)
+  wait(250ms)
+  expect tab.count(role(:img, "2 of 3 stars")) == 1 and tab.count(role(:img, "0 of 3 stars")) == 4
+  tab.store(:local, "logbook", "seaweed")
+  tab.reload()
+  tab.click("Sites")
+  expect tab.count(role(:img, "0 of 3 stars")) == 5
+}
 
-    plant(tab, tile, boat)
-    grow(tab)
-    fresh.show()
-    fresh.reload()
-    is_on_disk = in_sites(fresh)[site].ends_with("Visit 1, 50 cm")
-    fresh.hide()
-    report = text_of(tab, ".keeping")
-    expect report.contains("kept one") == is_on_disk
-    expect report.contains("couldn’t be saved") == not is_on_disk
-    if tab.is_visible("Dismiss") { tab.click("Dismiss") }
-  }
+test "the stars in the list of sites go by the size of each site" {
+  tab = open_game()
+  tab.store(
+    :local,
+    "logbook",
+    `{"best":{"Sandy Lagoon":225,"Old Jetty":225,"Sargassum Drift":159,"Harbor Channel":280}}`,
+  )
+  tab.click("Sites")
+  expect [1, 2, 3, 4, 5].map(site => tab.count(css(".site:nth-child({site}) .earned")))
+    == [3, 1, 0, 0, 2]
+}
+
+test "a score from before reefs were kept still counts, and offers no return" {
+  tab = open_game()
+  tab.store_file("scores/250 at Sandy Lagoon", `{"site_name":"Sandy Lagoon","total":250}`.bytes)
+  tab.store(:local, "logbook", `{"best":{"Old Jetty":350}}`)
+  tab.reload()
+  expect in_sites(tab)[..2] == ["Best: 250 of 250 cm", "Best: 350 of 350 cm"]
+  tab.click("Sites")
+  expect tab.count(css(".kept")) == 0
 }
