@@ -41,16 +41,6 @@ test "a tile that lands between the frames is lost" {
   expect not tab.is_visible("Grow now")
 }
 
-test "on a phone, the sea and the Toss button are both in view" {
-  tab = open_game()
-  (width, height) = each((360, 640), (844, 390))
-  tab.resize(width, height)
-  expect not tab.overflows_horizontally(css("html"))
-  (sea, button) = (tab.bounding_box(css(".stage")), tab.bounding_box("Toss"))
-  expect sea.height > 240.0 and not sea.overlaps(button)
-  expect button.y + button.height <= F64(height)
-}
-
 test "a perfect dive ends with tiles to spare, and earns three stars" {
   set_time_limit(180s)
   tab = open_game()

@@ -144,27 +144,3 @@ test "at every site, Tab comes to each thing that has a tooltip" {
     expect tips_seen == tab.count(css("[data-tip]")) and tips_seen >= place.slot_count()
   }
 }
-
-fn is_a_label_under_the_news(tab: BrowserTab) -> Bool {
-  news = tab.bounding_box(css(".news"))
-  tab.bounding_boxes(css(".conditions, .forecast")).any(label => label.overlaps(news))
-}
-
-test "in a short window, the news doesn't hide how deep the deepest slots are" {
-  tab = open_game()
-  pick(tab, "Harbor Channel")
-  tab.resize(1024, 500)
-  expect not is_a_label_under_the_news(tab)
-}
-
-test "at every site and any height of window, the news leaves the slots' labels clear" {
-  set_time_limit(180s)
-  tab = open_game()
-  for place in sites.all {
-    pick(tab, place.name)
-    for height in 385..=865 by 40 {
-      tab.resize(1400, height)
-      expect not is_a_label_under_the_news(tab)
-    }
-  }
-}

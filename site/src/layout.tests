@@ -14,6 +14,16 @@ fn overlapping(boxes: [BoundingBox]) -> List<BoundingBox> {
   boxes.filter(box => boxes.count(other => other.overlaps(box)) > 1)
 }
 
+test "on a phone, the sea and the Toss button are both in view" {
+  tab = open_game()
+  (width, height) = each((360, 640), (844, 390))
+  tab.resize(width, height)
+  expect not tab.overflows_horizontally(css("html"))
+  (sea, button) = (tab.bounding_box(css(".stage")), tab.bounding_box("Toss"))
+  expect sea.height > 240.0 and not sea.overlaps(button)
+  expect button.y + button.height <= F64(height)
+}
+
 test "on a phone held sideways, the forecasts are apart and clear of the current's arrow" {
   tab = open_game(has_touch: each(true, false))
   pick(tab, "Harbor Channel")
@@ -57,6 +67,9 @@ fn windows() -> List<(Int, Int)> {
     }
   }
 
+  // In a wide window, it's the height that decides how near the news comes to the deepest labels.
+  sizes.push((1024, 500))
+  for height in 385..=865 by 40 { sizes.push((1400, height)) }
   sizes
 }
 
@@ -239,26 +252,19 @@ test "the report fits across the narrowest panels" {
   }
 }
 
-test "a move is offered in plain view, and can be made by keyboard or by touch" {
+test "a move is offered in plain view, and the labels are clear before and after it" {
   set_time_limit(120s)
-  by_touch = each(true, false)
   (width, height) = each((320, 568), (568, 320), (1280, 760))
-  tab = open_game(window: (width, height), has_touch: by_touch)
+  tab = open_game(window: (width, height), has_touch: each(true, false))
   return_to(tab, first_reef)
   button = tab.bounding_box(first_offer)
   expect is_inside(button, tab.bounding_box(css(".panel")))
   expect not button.overlaps(tab.bounding_box("Toss")) and tab.count(css(".marked")) == 2
   expect faults_at(tab, sites.lagoon, width, height) == []
-  choose(tab, first_offer, by_touch)
-
-  // The move's news has come up by now.
-  wait(2s)
-  expect tab.texts(css(".tally")) == ["1 of 5 slots filled, for 50 cm"]
+  tab.click(first_offer)
+  wait(3s)
+  expect tab.has_text(css(news_line), "Table coral moved")
   expect faults_at(tab, sites.lagoon, width, height) == []
-  if not by_touch {
-    tab.press("tab")
-    expect tab.is_focused("Tile 1: Table coral on a disc")
-  }
 }
 
 test "the longest offer fits across the narrowest panels" {

@@ -9,7 +9,7 @@ import ./testing/looks { tile_at }
 import ./testing/opening { open_game, phone }
 import ./testing/pixels { color_at }
 import ./testing/playing {
-  fill_lagoon_poorly, grow, plant, plant_first_reef, return_from_sites, return_to, toss,
+  choose, fill_lagoon_poorly, grow, plant, plant_first_reef, return_from_sites, return_to, toss,
   wait_for_divers,
 }
 import ./testing/reading {
@@ -60,6 +60,21 @@ test "visit 1 offers no move, and visit 2 moves the table coral at once" {
   expect text_of(tab, ".tally") == "1 of 5 slots filled, for 50 cm"
   expect tab.texts(offer_button) == [] and marked_slots(tab) == []
   expect text_of(tab, ".no-offer") == "You’ve made your move."
+}
+
+test "the move can be made by keyboard or by touch, and the panel stays where it was" {
+  set_time_limit(120s)
+  by_touch = each(true, false)
+  tab = open_game(window: each((320, 568), (568, 320), (1280, 760)), has_touch: by_touch)
+  return_to(tab, first_reef)
+  crate = tab.bounding_box(css(".crate"))
+  choose(tab, first_offer, by_touch)
+  expect text_of(tab, ".tally") == "1 of 5 slots filled, for 50 cm"
+  expect tab.bounding_box(css(".crate")) == crate
+  if not by_touch {
+    tab.press("tab")
+    expect tab.is_focused("Tile 1: Table coral on a disc")
+  }
 }
 
 test "a tile that's still sinking can be tied in the emptied slot, and the moved colony is kept" {
