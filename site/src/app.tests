@@ -1,3 +1,4 @@
+// Playing on the page, from a toss to the end of a dive.
 import test_tabs { css, role, wait }
 import ./testing/opening { open_game }
 import ./testing/pixels { color_at }

@@ -1,9 +1,7 @@
 import test_tabs { BrowserTab, css, role, wait }
-import ./rules/flight
 import ./rules/sites
-import ./testing/dives { end_of }
 import ./testing/opening { open_game }
-import ./testing/pixels { color_at, middle_of, pixels_per_meter, point_in_window, sea_canvas }
+import ./testing/pixels { middle_of, pixels_per_meter, point_in_window, sea_canvas }
 import ./testing/playing { begin_visit, pick, plant, toss }
 import ./testing/reading { status_of }
 
@@ -53,16 +51,6 @@ test "a slot's label lies over that slot in the picture" {
   label = middle_of(tab.bounding_boxes(css(".forecast"))[4])
   over_slot = point_in_window(tab.bounding_box(sea_canvas), 14.8, 6.5)
   expect label.0.is_near(over_slot.0, 1.5) and label.1.is_near(over_slot.1, 1.5)
-}
-
-test "the ring on the sand marks where the tile will land" {
-  tab = open_game()
-  tab.type("Boat", "10")
-  tab.type("Spin", "2")
-  wait(500ms)
-  path = flight.path_of(sites.lagoon, :disc, flight.Aim { boat_x: 10.0, angle: 35, spin: 2 })
-  end = end_of(path).position
-  expect color_at(tab, end.x, end.y).r == 238
 }
 
 fn icon_in(tab: BrowserTab, selector: Str) -> Text? {

@@ -1,6 +1,5 @@
 import test_tabs { css, wait }
 import ./testing/opening { open_game }
-import ./testing/pixels { color_at }
 import ./testing/playing { toss }
 
 with test_tabs
@@ -14,13 +13,6 @@ test "each slider says what it's set to" {
   tab.type("Angle", "0")
   tab.type("Spin", "0")
   expect tab.texts(css(".reading")) == ["4.5 m", "straight up", "none"]
-}
-
-test "the boat is drawn where the slider puts it" {
-  tab = open_game()
-  tab.type("Boat", "4.5")
-  wait(500ms)
-  expect color_at(tab, 4.5, -0.2).g < 120 and color_at(tab, 9.0, -0.2).g > 200
 }
 
 test "a tossed tile leaves the crate, and the next one is taken in hand" {

@@ -1,7 +1,6 @@
 // The line of news, as a player would read it.
 import test_tabs { BrowserTab, becomes_true, css, wait }
 import ./rules/dive { Dive }
-import ./rules/flight { Aim }
 import ./rules/news { News }
 import ./rules/reef { forecast }
 import ./rules/site { Site }

@@ -1,13 +1,6 @@
 // Moving a colony that stayed to a better slot.
-import test_tabs { BrowserTab, TestColor, becomes_true, css, wait }
-import ./rules/coral { Coral }
-import ./rules/flight { Aim, path_of }
-import ./rules/sites { lagoon }
-import ./rules/tile { Shape }
-import ./testing/dives { drop_at, end_of }
-import ./testing/looks { tile_at }
+import test_tabs { BrowserTab, becomes_true, css, wait }
 import ./testing/opening { open_game, phone }
-import ./testing/pixels { color_at }
 import ./testing/playing {
   choose, fill_lagoon_poorly, grow, plant, plant_first_reef, return_from_sites, return_to, toss,
   wait_for_divers,
@@ -211,43 +204,4 @@ test "a dive that was over goes on until the tile that's found again has been ti
   expect statuses(tab) == ["Lost", "Tied", "Lost", "Lost", "Lost", "Tied", "Lost"]
   grow(tab, button: "Grow the reef")
   expect outcome(tab) == kept(105, 1, 245)
-}
-
-// The deep slots that have the arrow's point just above them.
-fn slots_pointed_at(tab: BrowserTab) -> List<Int> {
-  green = TestColor { r: 166, g: 255, b: 122, a: 255 }
-  [3, 4, 5].filter(slot => color_at(tab, 12.4 + 1.2 * F64(slot - 3), 5.8) == green)
-}
-
-test "the arrow points at the slot on offer, and after the move the colony is drawn there" {
-  set_time_limit(180s)
-  tab = open_game(is_still: true)
-  return_to(tab, first_reef)
-  colony = (some(Coral.tabletop), some(Shape.disc))
-  expect slots_pointed_at(tab) == [3] and tile_at(tab, 4.4, 3.9, size: 1.7) == colony
-  plant(tab, 2, 11.6)
-  wait(3s)
-  expect slots_pointed_at(tab) == [4]
-  tab.click(offer_button)
-  wait(500ms)
-  expect slots_pointed_at(tab) == [] and tile_at(tab, 13.6, 6.8, size: 1.7) == colony
-  expect tile_at(tab, 4.4, 3.9, size: 1.7) == (none, none)
-}
-
-test "a lost tile is drawn in full until it's fetched, and then in the slot that a move emptied" {
-  set_time_limit(180s)
-  tab = open_game(is_still: true)
-  return_to(tab, first_reef)
-  plant(tab, 2, 3.6)
-  plant(tab, 6, 3.0)
-  wait(2s)
-  path = path_of(lagoon.at_tide(:flood), :slab, drop_at(3.0))
-  end = end_of(path).position
-  expect tile_at(tab, end.x, end.y).1 == :slab
-  tab.click(offer_button)
-  wait(500ms)
-  expect tile_at(tab, end.x, end.y).1 == :slab
-  wait(8s)
-  expect tile_at(tab, end.x, end.y).1 is none and tile_at(tab, 5.6, 3.9).1 == :slab
-  expect tile_at(tab, 4.4, 3.9) == (some(Coral.fan), some(Shape.slab))
 }

@@ -1,7 +1,5 @@
 // Coming back to a kept reef, visit after visit.
 import test_tabs { BrowserTab, css, wait }
-import ./rules/sites
-import ./rules/visit { Reef }
 import ./testing/opening { open_game, phone }
 import ./testing/playing {
   choose, fill_lagoon_perfectly, fill_lagoon_poorly, grow, pick, plant, plant_first_reef,

@@ -1,11 +1,11 @@
-import test_tabs { BrowserTab, TestColor, wait }
+import test_tabs { BrowserTab, TestColor, css, wait }
 import /site/src/rules/colony { Colony }
 import /site/src/rules/coral { Coral }
 import /site/src/rules/nursery { Slot, Spot }
 import /site/src/rules/sites
 import /site/src/rules/tile { Shape, Tile }
 import /site/src/rules/visit { Reef }
-import /site/src/testing/looks { tile_at }
+import /site/src/testing/looks { is_lighter, tile_at }
 import /site/src/testing/opening { open_game }
 import /site/src/testing/pixels { color_at }
 import /site/src/testing/playing { grow, pick, return_to, toss }
@@ -125,4 +125,19 @@ test "a colony that stayed is drawn at its size from the start, and grows on fro
     wait(500ms)
     expect has_crown_at(tab, size)
   }
+}
+
+test "a colony is drawn large only if it has grown well" with test_tabs {
+  set_time_limit(120s)
+  tab = open_game(is_still: true)
+  toss(tab, 6, 5.4)
+  toss(tab, 3, 14.2)
+  wait(14s)
+  tab.click("Grow now")
+  wait(500ms)
+  (over_poor, over_good) = (color_at(tab, 5.6, 2.7), color_at(tab, 14.8, 5.6))
+  tab.click("Skip to the end")
+  wait(500ms)
+  expect tab.texts(css(".growth")) == ["0 cm", "5 cm", "0 cm", "0 cm", "50 cm"]
+  expect color_at(tab, 5.6, 2.7) == over_poor and is_lighter(color_at(tab, 14.8, 5.6), over_good)
 }

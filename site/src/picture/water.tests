@@ -1,8 +1,9 @@
-import test_tabs { BrowserTab, wait }
+import test_tabs { BrowserTab, TestColor, css, wait }
 import /site/src/rules/sites
+import /site/src/testing/looks { is_lighter, is_water }
 import /site/src/testing/opening { open_game }
 import /site/src/testing/pixels { color_at }
-import /site/src/testing/playing { begin_visit }
+import /site/src/testing/playing { begin_visit, pick }
 
 with test_tabs
 
@@ -55,5 +56,50 @@ test "at ebb, the lagoon's specks drift 5 cm/s to the right near the top, and 35
   for (starts, speed, usual_speed) in [(upper, 0.05, 0.25), (lower, -0.35, -0.15)] {
     expect seen_at(tab, starts, speed * 2.0) == starts.size
     expect seen_at(tab, starts, usual_speed * 2.0) < starts.size
+  }
+}
+
+// Clear water is blue, and murk is green.
+fn is_murk(color: TestColor) -> Bool { color.b < color.g and color.r < 160 }
+
+test "at each site the water turns murky where the dots stop, and the frames show through it" {
+  tab = open_game(is_still: true)
+  (number, sight, x) = each((1, 6.0, 7.9), (2, 4.8, 1.5), (3, 4.2, 12.5), (4, 3.4, 8.3))
+  place = sites.all[number]
+  pick(tab, place.name)
+  wait(500ms)
+  expect color_at(tab, x, sight - 0.1).b > color_at(tab, x, sight + 0.25).b + 60
+  expect [0.3, 0.8, 1.3].all(below => is_murk(color_at(tab, x, sight + below)))
+  expect tab.has_text(css(".legend"), "The dots stop at the murk, {sight.to_fixed(1)} m down.")
+  for frame in place.frames {
+    bar = place.floor_at(frame.x) - 0.68
+    expect color_at(tab, frame.x + 0.3, bar).r > color_at(tab, frame.x + 0.3, bar - 0.2).r + 30
+  }
+}
+
+test "the lagoon is clear to the bottom" {
+  tab = open_game(is_still: true)
+  expect is_water(color_at(tab, 19.5, 8.6)) and not tab.has_text(css(".legend"), "murk")
+}
+
+test "the arrowheads point the way that each layer flows" {
+  tab = open_game(is_still: true)
+
+  // There are tips at x = 10 in both layers, and the arms trail behind them.
+  expect is_lighter(color_at(tab, 9.9, 1.4), color_at(tab, 10.1, 1.4))
+  expect is_lighter(color_at(tab, 10.1, 4.15), color_at(tab, 9.9, 4.15))
+}
+
+test "the arrowheads follow the tide, and a still layer has none" {
+  tab = open_game(is_still: true)
+  begin_visit(tab, 2)
+  expect is_lighter(color_at(tab, 9.9, 4.15), color_at(tab, 10.1, 4.15))
+
+  // At the jetty, the top layer's arrowheads would be 1.25 m deep.
+  for (visit, has_arrow) in [(3, false), (4, true)] {
+    begin_visit(tab, visit, place: sites.all[1])
+    water = color_at(tab, 12.5, 1.0)
+    marks = [(12.4, 1.15), (12.5, 1.25), (12.6, 1.15)].map(((x, depth)) => color_at(tab, x, depth))
+    expect marks.any(mark => is_lighter(mark, water)) == has_arrow
   }
 }

@@ -5,7 +5,7 @@ import ./flight { Aim, Spin }
 import ./moving { Move }
 import ./nursery { Slot }
 import ./reef { forecast }
-import ./sites { lagoon }
+import ./sites
 import ./tide { tide_of }
 
 test "a colony of 50 cm or more is planted out after those on the sand, and a smaller one stays" {

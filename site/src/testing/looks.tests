@@ -1,4 +1,4 @@
-// Helpers that tell from a few pixels which coral, or which shape of tile, has been drawn.
+// Telling from a few pixels what has been drawn.
 import test_tabs { BrowserTab, TestColor }
 import /site/src/rules/coral { Coral }
 import /site/src/rules/tile { Shape }
@@ -70,3 +70,6 @@ fn color_near(tab: BrowserTab, from: Vector, along: Vector, right: F64, down: F6
   point = from + along * right + along.turned() * down
   color_at(tab, point.x, point.y)
 }
+
+pub fn is_water(color: TestColor) -> Bool { color.b > color.r + 70 }
+pub fn is_lighter(color: TestColor, other: TestColor) -> Bool { color.r > other.r + 10 }
