@@ -2,11 +2,11 @@
 import test_tabs { BrowserTab, becomes_true, css, wait }
 import ./testing/opening { open_game, phone }
 import ./testing/playing {
-  choose, fill_lagoon_poorly, grow, plant, plant_first_reef, return_from_sites, return_to, toss,
-  wait_for_divers,
+  choose, fill_lagoon_poorly, grow, pick, plant, plant_first_reef, return_from_sites, return_to,
+  toss, wait_for_divers,
 }
 import ./testing/reading {
-  news_line, news_over, offer_button, outcome, sentences_in, status_of, statuses, text_of,
+  in_sites, news_line, news_over, offer_button, outcome, sentences_in, status_of, statuses, text_of,
 }
 import ./testing/reefs { first_offer, first_reef }
 
@@ -139,6 +139,47 @@ test "a visit has one move, which is the best, or the leftmost colony's of two t
   expect outcome(tab) == kept(105, 1, 375)
 }
 
+test "a move can take the last slot from a sinking tile, and so lower the score" {
+  set_time_limit(180s)
+  tab = open_second_visit()
+  plant(tab, 1, 10.0)
+  plant(tab, 6, 14.8)
+  toss(tab, 7, 8.0, spin: 1)
+  expect status_of(tab, 7) == "Sinking"
+  expect tab.texts(offer_button) == ["Move table coral to slot 4. It would grow 50 cm, not 40."]
+  if each(true, false) {
+    tab.click(offer_button)
+    wait_for_divers(tab)
+    wait(3s)
+    expect text_of(tab, news_line) == "Table coral landed by a frame with no slot to spare."
+    expect text_of(tab, ".tally") == "3 of 5 slots filled, for 150 cm"
+  } else {
+    wait_for_divers(tab)
+    expect text_of(tab, ".tally") == "4 of 5 slots filled, for 190 cm"
+  }
+}
+
+test "at the jetty, a moved colony grows large enough to plant out, and sets no best" {
+  set_time_limit(180s)
+  tab = open_game(window: phone)
+  pick(tab, "Old Jetty")
+  plant(tab, 2, 4.6)
+  grow(tab)
+  expect outcome(tab) == kept(5, 0, 5)
+  tab.click("Return")
+  tab.click("Leave")
+  tab.click("Move scroll coral to slot 3. It would grow 50 cm, not 5.")
+  wait(3s)
+  expect text_of(tab, news_line)
+    == "Scroll coral moved to 7.6 m in full sun: just right. It will grow 50 cm."
+  grow(tab)
+  expect outcome(tab) == kept(50, 0, 55)
+  tab.click("Return")
+  expect text_of(tab, ".visit") == "Visit 3, ebb tide"
+  expect text_of(tab, news_line) == "One colony was planted out and none stayed."
+  expect in_sites(tab)[1] == "Best: 5 of 350 cm | Visit 2, 55 cm"
+}
+
 test "the move is still offered once the crate is empty" {
   set_time_limit(180s)
   tab = open_second_visit()
@@ -204,4 +245,18 @@ test "a dive that was over goes on until the tile that's found again has been ti
   expect statuses(tab) == ["Lost", "Tied", "Lost", "Lost", "Lost", "Tied", "Lost"]
   grow(tab, button: "Grow the reef")
   expect outcome(tab) == kept(105, 1, 245)
+}
+
+test "a tile that's found again waits for a busy diver, and both tiles are tied" {
+  set_time_limit(180s)
+  tab = open_second_visit()
+  toss(tab, 2, 3.6)
+  toss(tab, 6, 4.0)
+  expect becomes_true(30s, () => status_of(tab, 6) == "Lost")
+  expect status_of(tab, 2) == "Landed"
+  tab.click(offer_button)
+  expect status_of(tab, 6) == "Landed"
+  wait_for_divers(tab)
+  expect status_of(tab, 2) == "Tied" and status_of(tab, 6) == "Tied"
+  expect text_of(tab, ".tally") == "3 of 5 slots filled, for 105 cm"
 }

@@ -3,10 +3,10 @@ import test_tabs { BrowserTab, css, wait }
 import ./testing/opening { open_game, phone }
 import ./testing/playing {
   choose, fill_lagoon_perfectly, fill_lagoon_poorly, grow, pick, plant, plant_first_reef,
-  return_from_sites, return_to,
+  return_from_sites, return_to, toss, wait_for_divers,
 }
 import ./testing/reading { in_sites, news_line, outcome, status_of, statuses, text_of }
-import ./testing/reefs { first_reef, store_reef }
+import ./testing/reefs { file_of, first_reef, store_reef }
 
 with test_tabs
 
@@ -144,6 +144,34 @@ test "Return goes to a reef that another tab kept while the question was open" {
   plant(tab, 2, 3.6)
   grow(tab)
   expect in_sites(tab)[0] == "Best: 140 of 250 cm | Visit 2, 230 cm"
+}
+
+test "if the kept reef is removed while the question is open, the dive stays" {
+  set_time_limit(120s)
+  tab = open_game(window: phone)
+  store_reef(tab, first_reef)
+  plant(tab, 2, 5.4)
+  return_from_sites(tab)
+  expect tab.is_visible("Leave this dive?")
+  tab.store_file(file_of(first_reef).0, none)
+  wait(250ms)
+  tab.click("Leave")
+  expect text_of(tab, ".visit") == "Visit 1, usual currents"
+  expect text_of(tab, ".tally") == "1 of 5 slots filled, for 50 cm"
+}
+
+test "a reef with no colonies is kept, and its return has neither an offer nor a note" {
+  set_time_limit(180s)
+  tab = open_game(window: phone)
+  for tile in 1..=7 { toss(tab, tile, 18.0, angle: 50, spin: 1) }
+  wait_for_divers(tab)
+  grow(tab, button: "Grow the reef")
+  expect text_of(tab, ".reef") == "The whole reef is 0 cm. It’s the kept one."
+  expect in_sites(tab)[0] == "Best: 0 of 250 cm | Visit 1, 0 cm"
+  tab.click("Return")
+  expect text_of(tab, ".visit") == "Visit 2, flood tide"
+  expect text_of(tab, news_line) == "No colonies were planted out and none stayed."
+  expect tab.count(css(".offer, .no-offer")) == 0
 }
 
 test "Return asks before it clears tossed tiles away, and waits for the summers to end" {

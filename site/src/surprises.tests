@@ -49,6 +49,26 @@ test "a click that's meant for Skip to the end leaves the report, just after the
   expect text_of(tab, ".total strong") == "135 cm" and tab.value("Summer") == "5"
 }
 
+test "just after the summers end, no button starts a visit, but Back to the boat works" {
+  set_time_limit(120s)
+  tab = open_game(window: phone)
+  plant(tab, 2, 5.4)
+  tab.click("Grow now")
+  expect becomes_true(30s, () => tab.is_visible("Five summers later"))
+  wait(100ms)
+  expect ["Dive again", "Return", "Next site"].all(button => tab.is_disabled(button))
+  tab.click("Back to the boat")
+  expect text_of(tab, ".tally") == "1 of 5 slots filled, for 50 cm" and tab.is_visible("Toss")
+}
+
+test "Skip to the end holds up none of the buttons that take its place" {
+  set_time_limit(120s)
+  tab = open_game(window: phone)
+  return_to(tab, first_reef)
+  grow(tab)
+  expect ["Dive again", "Return", "Next site"].all(button => tab.is_enabled(button))
+}
+
 const windows = [(320, 568), (568, 320), (390, 844), (1280, 760)]
 
 fn holds(box: BoundingBox, point: (F64, F64)) -> Bool {

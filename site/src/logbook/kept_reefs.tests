@@ -52,6 +52,26 @@ test "when three tabs grow reefs at once, each is told which one is kept" {
   expect tabs.flat_map(tab => tab.texts(css(".keeping"))) == [beaten, "It’s the kept one.", beaten]
 }
 
+test "a later visit that was under way replaces another tab's larger reef, but not its best" {
+  set_time_limit(240s)
+  (tab, other) = (open_game(window: phone), open_game(window: phone))
+  plant(tab, 2, 5.4)
+  grow(tab)
+  tab.click("Return")
+  tab.click("Leave")
+  tab.hide()
+  plant_first_reef(other)
+  grow(other)
+  expect text_of(other, ".reef") == "The whole reef is 140 cm. It’s the kept one."
+  tab.show()
+  plant(tab, 2, 3.6)
+  grow(tab)
+  expect text_of(tab, ".reef") == "The whole reef is 100 cm. It’s the kept one."
+  wait(250ms)
+  expect text_of(other, ".keeping") == "It isn’t kept. The kept one is from visit 2, at 100 cm."
+  expect in_sites(other)[0] == "Best: 140 of 250 cm | Visit 2, 100 cm"
+}
+
 test "a damaged reef is ignored, spoils no other reef or score, and makes way for a new one" {
   set_time_limit(120s)
   tab = open_game()
@@ -104,6 +124,24 @@ test "each reef that can't be saved says so, and can be returned to until the pa
   expect text_of(tab, news_line) == "Two colonies were planted out and none stayed."
   tab.reload()
   expect in_sites(tab)[0] == unplanted
+}
+
+test "a reef and a score whose save failed are saved along with the next that works" {
+  set_time_limit(180s)
+  tab = open_game(window: phone)
+  tab.set_storage_full(true)
+  plant(tab, 2, 5.4)
+  grow(tab)
+  expect text_of(tab, ".keeping") == not_saved
+  tab.click("Dismiss")
+  tab.set_storage_full(false)
+  tab.click("Next site")
+  tab.click("Leave")
+  plant(tab, 2, 9.0)
+  grow(tab)
+  tab.reload()
+  expect in_sites(tab)[..2]
+    == ["Best: 50 of 250 cm | Visit 1, 50 cm", "Best: 50 of 350 cm | Visit 1, 50 cm"]
 }
 
 // The last two reefs are a lesser one and the first one again, so neither is sent to be saved.
