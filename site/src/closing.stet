@@ -1,15 +1,12 @@
 // The state of the closing scene, in which five summers pass.
 import ./game
+import ./late_presses
 import ./logbook
 import ./rules/coral { Summer, summers }
 import ./rules/reef { total_after }
 import ./sound
 
 const seconds_per_summer = 3.6
-
-// For this long after the panel changes by itself, a press may be meant for what was there before.
-// It's half a second, and a little more for the frame that draws the change.
-pub const reaction_time = 600ms
 
 // The time since the dive, which is none until the scene begins.
 pub var years: F64? = none
@@ -57,12 +54,5 @@ task pass_time {
   }
 
   @is_playing = false
-  hold_buttons()
-}
-
-// While this runs, the buttons that took the place of "Skip to the end" can't be pressed.
-pub action hold_buttons() {
-  restart if running
-
-  await sleep(reaction_time)
+  late_presses.note_summers_over()
 }

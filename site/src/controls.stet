@@ -1,4 +1,5 @@
 // The sliders that aim a toss, and the button that makes it.
+import page
 import ./game
 import ./rules/flight { Angle, Spin, fastest_spin, widest_angle }
 
@@ -43,6 +44,12 @@ pub view Controls() {
     />
   </div>
   <button class="toss primary large" on.click={game.toss()}>"Toss"</button>
+}
+
+// How far down the window the controls begin, if they're showing. Toss is above the sliders while
+// it's stuck to an edge of the panel.
+pub fn top() -> F64? {
+  [".sliders", ".toss"].filter_map(control => page.rect(control)?.y).min()
 }
 
 view Slider(

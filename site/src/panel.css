@@ -25,27 +25,7 @@ hgroup {
 
 .visit { color: var(--muted-foreground); font-size: 0.85rem; line-height: 1.2 }
 .prompt { padding: 1rem 0; font: 1.15rem / 1.4 var(--font-heading) }
-
-/* These have one height, whatever they say, so that the controls below stay put. */
-.offer, .no-offer {
-  flex: none;
-  height: 2.75rem;
-  padding: 0;
-  font-size: 0.85rem;
-  font-weight: 400;
-  line-height: 1.25;
-  white-space: nowrap;
-}
-.offer { display: block; border: 1.5px solid var(--move) }
-.no-offer {
-  display: grid;
-  place-items: center;
-  border: 1.5px dashed var(--border);
-  border-radius: var(--radius);
-  color: var(--muted-foreground);
-}
-:is(.offer, .no-offer) ~ .prompt { padding: 0 }
-.offer b { display: block; color: var(--move) }
+:global(:is(.offer, .no-offer)) ~ .prompt { padding: 0 }
 
 footer {
   display: flex;
@@ -127,7 +107,6 @@ footer {
 
 @media (orientation: landscape) and (max-width: 48rem) {
   .panel { padding-inline: 0.75rem }
-  .offer, .no-offer { font-size: min(0.85rem, 2.4vw) }
 }
 
 @media (max-height: 30rem) {

@@ -2,12 +2,12 @@
 import ./closing
 import ./controls { Controls }
 import ./crate { Crate, Preferences }
-import ./ending { GrowButton }
 import ./game
+import ./late_presses
 import ./logbook
+import ./offer { Offer }
 import ./report { Report }
 import ./rules/coral { summers }
-import ./rules/moving { Move }
 import ./rules/reef { best_total, total_after }
 import ./rules/sites
 import ./rules/tide { tide_of }
@@ -24,30 +24,12 @@ pub view Panel() {
       <Report/>
       <ClosingButtons/>
     } else {
-      if game.offer is some(move) {
-        <Offer move={move}/>
-      } else if game.visit.stayed.any(colony => colony is not none) {
-        <NoOffer/>
-      }
+      <Offer/>
       <Crate/>
       <NextStep/>
       <Tally/>
     }
   </aside>
-}
-
-view Offer(move: Move) {
-  <button class="offer" on.click={game.make_move(move)}>
-    <b>"Move {move.coral.label.lower_ascii()} to slot {move.to + 1}. "</b>
-    "It would grow {move.growth_there} cm, not {move.growth_here}."
-  </button>
-}
-
-// This keeps the offer's place, so that the controls below don't jump when that goes.
-view NoOffer() {
-  <p class="no-offer">
-    if game.dive.move_made is none { "No move would add growth." } else { "You’ve made your move." }
-  </p>
 }
 
 view NextStep() {
@@ -68,6 +50,19 @@ view NextStep() {
   } else {
     <p class="prompt">"The crate is empty. Wait for the divers to finish."</p>
   }
+}
+
+view GrowButton() {
+  // This is settled once, or the button would take the focus as soon as the move was made.
+  var takes_focus = not offer.has_focus()
+
+  <button
+    class="primary large"
+    autofocus={@takes_focus}
+    on.click={if not late_presses.is_too_soon_to_grow(event) { closing.begin() }}
+  >
+    "Grow the reef"
+  </button>
 }
 
 view Legend() {
@@ -113,7 +108,7 @@ view ClosingButtons() {
     if closing.is_playing {
       <button on.click={closing.stop_at(summers)}>"Skip to the end"</button>
     } else {
-      is_held = closing.hold_buttons.running
+      is_held = late_presses.is_too_soon_for_a_visit
       <button disabled={is_held} on.click={voyage.dive_again()}>"Dive again"</button>
       if logbook.kept_at(game.place) is not none {
         <button disabled={is_held} on.click={voyage.sail_to(:kept_reef(game.site_number))}>

@@ -303,6 +303,9 @@ pub fn Dive.is_over(self) -> Bool {
   @is_settled() and (@tiles_aboard() == 0 or @slots_filled() == @nursery.slots.size)
 }
 
+// Whether tosses brought it to its end. If every slot had a colony, it was over from the start.
+pub fn Dive.is_played_out(self) -> Bool { @is_over() and not @flights.is_empty() }
+
 // The first tile aboard that comes after `tile` in the crate, going round to the start.
 pub fn Dive.next_aboard(self, tile: Int) -> Int? {
   require 0 <= tile < @nursery.tiles.size

@@ -88,7 +88,7 @@ fn points_on(tab: BrowserTab, selector: Str) -> List<(F64, F64)> {
   points.filter(point => holds(panel, point))
 }
 
-const controls = ".crate, .slider input, .sliders + button"
+const every_control = ".crate, .slider input, .sliders + button"
 
 // Three tiles are on their way to the last three slots, for which the sea fan has an offer.
 fn open_filling_frames(width: Int, height: Int) -> BrowserTab {
@@ -110,10 +110,10 @@ fn open_dive_that_will_end() -> BrowserTab {
 test "in any window, the controls stay put while tiles land, news comes and the offer changes" {
   set_time_limit(240s)
   tab = open_dive_that_will_end()
-  boxes = tab.bounding_boxes(css(controls))
+  boxes = tab.bounding_boxes(css(every_control))
   var offers = Set<Text>()
   while tab.is_visible("Toss") {
-    expect tab.bounding_boxes(css(controls)) == boxes
+    expect tab.bounding_boxes(css(every_control)) == boxes
     _ = offers.add(text_of(tab, ".offer b"))
     wait(500ms)
   }
@@ -125,7 +125,7 @@ test "in any window, no click that's meant for a control grows the reef as the d
   set_time_limit(240s)
   tab = open_dive_that_will_end()
   expect becomes_true(30s, () => tab.count(offer_button) == 0)
-  points = points_on(tab, controls)
+  points = points_on(tab, every_control)
   expect becomes_true(30s, () => not tab.is_visible("Toss"))
   wait(400ms)
   for point in points {
