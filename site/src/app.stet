@@ -8,7 +8,7 @@ import ./help { Help }
 import ./keys
 import ./logbook
 import ./panel { Panel }
-import ./rules/reef { total_after }
+import ./rules/growing { total_after }
 import ./rules/sites
 import ./rules/visit { Visit }
 import ./sound

@@ -7,8 +7,8 @@ import ./picture/colonies { drawn_size, progress_of }
 import ./picture/guides { knob_of }
 import ./rules/colony { Colony }
 import ./rules/coral { Coral, Light }
+import ./rules/growing { Plot, best_visit_growth, forecast }
 import ./rules/nursery { Slot }
-import ./rules/reef { Plot, forecast }
 import ./rules/site { frame_height, position_of }
 import ./tapping
 import ./wording { depth_text }
@@ -139,7 +139,7 @@ view Forecast(number: Int, slot: Slot, coral: Coral?) {
     sentence = wording.forecast_text(held, slot)
     <span
       class="forecast"
-      class.ideal={growth == reef.best_total(1)}
+      class.ideal={growth == best_visit_growth}
       style.top="{top}%"
       tabindex="0"
       data-tip={sentence}

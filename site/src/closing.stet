@@ -3,7 +3,7 @@ import ./game
 import ./late_presses
 import ./logbook
 import ./rules/coral { Summer, summers }
-import ./rules/reef { total_after }
+import ./rules/growing { total_after }
 import ./sound
 
 const seconds_per_summer = 3.6

@@ -1,9 +1,9 @@
 // The state of the game, and all that the player can do to it.
 import ./rules/dive { Dive, Event }
 import ./rules/flight { Aim, Pose, fastest_spin, tick_seconds, widest_angle }
+import ./rules/growing
 import ./rules/moving { Move }
 import ./rules/news { News }
-import ./rules/reef
 import ./rules/site { Site }
 import ./rules/sites
 import ./rules/tide { tide_of }
@@ -16,7 +16,7 @@ pub live place = sites.all[@site_number].at_tide(tide_of(@visit.number))
 pub var dive = Dive(@place)
 pub var aim = first_aim(@place)
 pub var news = News()
-pub live plots = reef.plots_of(@dive.nursery, @place.crate)
+pub live plots = growing.plots_of(@dive.nursery, @place.crate)
 pub live offer = @dive.offer()
 
 // The place in the crate of the tile that will be tossed next.

@@ -1,8 +1,8 @@
 // The line of news, as a player would read it.
 import test_tabs { BrowserTab, becomes_true, css, wait }
 import ./rules/dive { Dive }
+import ./rules/growing { forecast }
 import ./rules/news { News }
-import ./rules/reef { forecast }
 import ./rules/site { Site }
 import ./rules/sites
 import ./testing/dives { SiteNumber, drop_at, other_slab, slab, take_offer }

@@ -8,7 +8,7 @@ import ./logbook
 import ./offer { Offer }
 import ./report { Report }
 import ./rules/coral { summers }
-import ./rules/reef { best_total, total_after }
+import ./rules/growing { best_visit_growth, total_after }
 import ./rules/sites
 import ./rules/tide { tide_of }
 import ./voyage
@@ -68,7 +68,7 @@ view GrowButton() {
 view Legend() {
   <ul class="legend">
     <li>
-      <span class="gold" aria-hidden="true">{best_total(1)}</span>
+      <span class="gold" aria-hidden="true">{best_visit_growth}</span>
       "Centimeters that this coral would grow in a slot. Gold is the best."
     </li>
     <li><span class="band"></span> "The bright band marks the depths it likes."</li>

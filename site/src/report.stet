@@ -6,7 +6,7 @@ import ./closing
 import ./game
 import ./logbook
 import ./rules/coral { Summer, summers }
-import ./rules/reef { Plot, best_total, star_percents, stars_for, total_after }
+import ./rules/growing { Plot, best_total, star_percents, stars_for, total_after }
 import ./wording { depth_text, fit_text }
 
 data Line { slot: Int, coral: Text, remark: Text, growth: Int, size: Int? }

@@ -6,7 +6,7 @@ import ./game
 import ./logbook
 import ./portraits { SitePortrait }
 import ./report { Stars }
-import ./rules/reef { best_total, stars_for }
+import ./rules/growing { best_total, stars_for }
 import ./rules/sites
 import ./rules/visit { Visit }
 

@@ -1,10 +1,10 @@
 // The sentences that tell the player what has happened.
 import ./rules/coral { Coral, Summer }
 import ./rules/dive { Dive }
+import ./rules/growing { forecast }
 import ./rules/keeping { Saving }
 import ./rules/news { Fate, Piece }
 import ./rules/nursery { Slot }
-import ./rules/reef { forecast }
 import ./rules/visit { Reef, Visit }
 
 pub fn depth_text(slot: Slot) -> Text { "{(F64(slot.spot.depth) / 100.0).to_fixed(1)} m" }
@@ -83,14 +83,14 @@ fn in_words(count: Int) -> Text { numbers.get(count) else "{count}" }
 
 // What the divers did before a return.
 pub fn opening_text(visit: Visit) -> Text {
-  moved = match visit.planted_out {
-    0 => "No colonies were"
-    1 => "One colony was"
-    else => "{capitalized(in_words(visit.planted_out))} colonies were"
+  planted_out = match visit.planted_out {
+    0 => "No colonies were planted out"
+    1 => "One colony was planted out"
+    else => "{capitalized(in_words(visit.planted_out))} colonies were planted out"
   }
 
   stayed = visit.stayed.count(colony => colony is not none)
-  opening = "{moved} planted out and {in_words(stayed)} stayed."
+  opening = "{planted_out} and {in_words(stayed)} stayed."
   if visit.sand.size == visit.planted_out { return opening }
   "{opening} The sand has {in_words(visit.sand.size)} in all."
 }

@@ -2,7 +2,7 @@
 import browser
 import /site/src/rules/colony { size_of }
 import /site/src/rules/coral { best_growth }
-import /site/src/rules/reef { Plot, best_total }
+import /site/src/rules/growing { Plot, best_visit_growth }
 import /site/src/rules/site { position_of }
 import /site/src/rules/vector { Vector, ease, mix }
 import ./brush { Pen, line, placed }
@@ -15,7 +15,7 @@ const grown_size = 2.0
 // A plot's size, where 1 is one visit's best growth. Corals grow in the middle of a year.
 pub fn progress_of(plot: Plot, years: F64) -> F64 {
   summers_grown = years.floor() + ease(years.floor_mod(1.0), 0.1, 0.9)
-  (F64(size_of(plot.colony)) + F64(plot.growth_after(1)) * summers_grown) / F64(best_total(1))
+  (F64(size_of(plot.colony)) + F64(plot.growth_after(1)) * summers_grown) / F64(best_visit_growth)
 }
 
 // How many meters high a colony is drawn. Past 50 cm that rises slowly, to spare its neighbors.

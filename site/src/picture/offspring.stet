@@ -1,6 +1,6 @@
 // The young corals that settle on the sand round a thriving colony. They don't count in the score.
 import /site/src/rules/coral { Coral }
-import /site/src/rules/reef { Plot }
+import /site/src/rules/growing { Plot }
 import /site/src/rules/site { Site, position_of, spot_at }
 import /site/src/rules/vector { Vector, ease }
 import ./brush { Pen, oval, scatter }

@@ -1,7 +1,7 @@
 // The colonies that have been planted out. They stand in the foreground, each on a white plinth,
 // where they hide nothing and can't be taken for the young corals along the seabed's edge.
 import /site/src/rules/colony { Colony }
-import /site/src/rules/reef { best_total }
+import /site/src/rules/growing { best_visit_growth }
 import /site/src/rules/site { Site }
 import /site/src/rules/vector { Vector }
 import ./brush { Pen, oval, scatter }
@@ -48,7 +48,7 @@ pub fn draw(pen: Pen, place: Site, sand: [Colony], seconds: F64) {
     (colony, foot) = (sand[number], feet[number % most_shown])
     oval(pen, foot.x, foot.y + 0.1, 0.42, 0.14, "#9fb4b8")
     oval(pen, foot.x, foot.y, 0.42, 0.12, "#fffaf0")
-    size = scale * drawn_size(F64(colony.size) / F64(best_total(1)))
+    size = scale * drawn_size(F64(colony.size) / F64(best_visit_growth))
     look = Look { seed: number, maturity: 1.0, sway: (seconds * 0.9 + F64(number)).sin() }
     corals.draw(pen, colony.tile.coral, foot, size, look)
   }

@@ -2,7 +2,7 @@
 import /site/src/rules/colony { Colony }
 import /site/src/rules/dive { Dive }
 import /site/src/rules/flight { Aim, Pose }
-import /site/src/rules/reef { Plot, plots_of }
+import /site/src/rules/growing { Plot, plots_of }
 import /site/src/rules/site { Site, position_of }
 import /site/src/rules/tile { Tile }
 import /site/src/rules/visit { Reef }
@@ -15,13 +15,13 @@ import ./divers
 import ./flights
 import ./frames
 import ./guides
+import ./offspring
 import ./outplants
 import ./seabed
 import ./sky
+import ./tour
 import ./water
 import ./wildlife
-import ./tour
-import ./offspring
 
 pub fn draw_dive(
   pen: Pen,

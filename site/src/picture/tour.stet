@@ -1,7 +1,7 @@
 // How the closing scene is filmed: a slow pass along the frames, while the seasons turn.
 import browser
 import math { tau }
-import /site/src/rules/reef { Plot }
+import /site/src/rules/growing { Plot }
 import /site/src/rules/site { Site, position_of }
 import /site/src/rules/vector { Vector, ease, mix }
 import ./brush { Pen }

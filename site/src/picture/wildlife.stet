@@ -1,7 +1,7 @@
 // The animals that come to the reef. The more it has grown, the more of them there are.
 import browser
 import /site/src/rules/coral { summers }
-import /site/src/rules/reef { Plot, stars_for, total_after }
+import /site/src/rules/growing { Plot, stars_for, total_after }
 import /site/src/rules/site { position_of }
 import /site/src/rules/vector { Vector, ease }
 import ./brush { Pen, dot, line, oval, placed, polygon, scatter }

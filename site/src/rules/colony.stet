@@ -5,7 +5,7 @@ import ./tile { Tile }
 pub data Colony { tile: Tile, size: Int }
 pub Colony is Json
 
-// On a return, a colony that's at least this large is moved from its frame to the sand.
+// On a return, a colony that's at least this large is planted out on the sand.
 pub const planting_out_size = 50
 
 pub fn size_of(colony: Colony?) -> Int {

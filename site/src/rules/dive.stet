@@ -2,11 +2,11 @@
 import ./colony { Colony }
 import ./diver { Diver, Job }
 import ./flight { Aim, Pose, path_of }
+import ./growing { a_move_adds_its_gain, plots_of, total_after }
 import ./moving { Move, adds_growth, best_move, is_preferred }
 import ./nursery {
-  Nursery, Spot, Whereabouts, can_be_tied, is_nearest_tile, only_carried, only_moved,
+  Nursery, Spot, Whereabouts, can_be_tied, is_nearest_tile, only_colony_moved, only_tile_changed,
 }
-import ./reef { a_move_adds_its_gain, plots_of, total_after }
 import ./site { Site, position_of, spot_at }
 
 // How long the planter takes to follow through, and to pick up the next tile.
@@ -84,7 +84,7 @@ pub fn Dive.new(take site: Site, stayed: [Colony?] = []) -> Dive {
 pub fn Dive.toss(edit self, tile: Int, aim: Aim) -> Bool {
   require 0 <= tile < @nursery.tiles.size
   claim result == (old @nursery.tiles[tile] is :aboard)
-  claim identical(@site, old @site) and only_moved(old @nursery, @nursery, tile)
+  claim identical(@site, old @site) and only_tile_changed(old @nursery, @nursery, tile)
   claim follows(old @nursery, @nursery) and @move_made == old @move_made
 
   // The tile sets off along the path of its own shape, and no other flight is disturbed.
@@ -210,7 +210,7 @@ pub fn Dive.make_move(edit self, move: Move) -> Bool {
   claim if result {
     old @move_made is none
       and @move_made == move
-      and only_carried(before, @nursery, move.from, move.to)
+      and only_colony_moved(before, @nursery, move.from, move.to)
   } else {
     identical(self, old self)
   }
@@ -353,9 +353,7 @@ spec fn has_nothing_to_start(nursery: Nursery, diver: Int) -> Bool {
     or not any slot in 0..nursery.slots.size { nursery.is_open(slot, diver) }
 }
 
-// No diver is idle while a tile lies within their reach and their frame has an empty slot. This
-// goes by where each tile came down, so the nursery can't make an exception of one by what it calls
-// it.
+// No diver is idle while a tile lies within their reach and their frame has an empty slot.
 pub proof fn no_diver_idles(dive: Dive, diver: Int, flight: Flight, slot: Int) {
   require 0 <= diver < dive.divers.size and dive.divers[diver].chore is :waiting
   require dive.flights.any(it => identical(it, flight)) and flight.age >= flight.path.size - 1

@@ -2,7 +2,7 @@ import /site/src/testing/dives {
   Percent, SiteNumber, boat_along, drop_at, other_slab, settle, slab,
 }
 import ./flight { Angle, Spin }
-import ./reef { plots_of }
+import ./growing { plots_of }
 import ./site { Frame }
 import ./sites { lagoon }
 import ./vector { Vector }

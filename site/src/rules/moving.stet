@@ -1,7 +1,7 @@
 // Which colony is offered a better slot. All growth is in centimeters, over five summers.
 import ./coral { Coral }
+import ./growing { forecast }
 import ./nursery { Nursery }
-import ./reef { forecast }
 
 // `from` and `to` are slots. The coral would grow `growth_here` in the first, and `growth_there` in
 // the second.

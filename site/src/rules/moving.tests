@@ -1,7 +1,7 @@
 import /site/src/testing/dives { drop_at, other_slab, settle, slab, take_offer }
 import ./colony { Colony }
 import ./dive { Dive }
-import ./reef { plots_of, total_after }
+import ./growing { plots_of, total_after }
 import ./site { Frame, Site }
 import ./sites { lagoon }
 

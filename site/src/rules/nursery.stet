@@ -115,7 +115,7 @@ pub fn Nursery.leave_in_slots(edit self, colonies: [Colony?]) {
 }
 
 // Only `tile` differs between the two nurseries.
-pub spec fn only_moved(before: Nursery, after: Nursery, tile: Int) -> Bool {
+pub spec fn only_tile_changed(before: Nursery, after: Nursery, tile: Int) -> Bool {
   after.stations == before.stations
     and after.slots == before.slots
     and after.tiles.size == before.tiles.size
@@ -129,7 +129,7 @@ pub fn Nursery.toss(edit self, tile: Int) -> Bool {
   require 0 <= tile < @tiles.size
   claim result == (old @tiles[tile] is :aboard)
   claim if result { @tiles[tile] is :sinking } else { identical(self, old self) }
-  claim only_moved(old self, self, tile)
+  claim only_tile_changed(old self, self, tile)
 
   if @tiles[tile] is not :aboard { return false }
   @tiles[tile] = :sinking
@@ -138,7 +138,7 @@ pub fn Nursery.toss(edit self, tile: Int) -> Bool {
 
 pub fn Nursery.land(edit self, tile: Int, spot: Spot) {
   require 0 <= tile < @tiles.size, @tiles[tile] is :sinking
-  claim @tiles[tile] == :resting(spot) and only_moved(old self, self, tile)
+  claim @tiles[tile] == :resting(spot) and only_tile_changed(old self, self, tile)
 
   @tiles[tile] = :resting(spot)
 }
@@ -228,7 +228,7 @@ pub fn Nursery.send(edit self, diver: Int, position: Spot) -> Int? {
       or not before.tiles.any(tile => tile is :resting(spot) and station.reaches(spot))
       or not any slot in 0..before.slots.size { before.is_open(slot, diver) })
   claim if result is some(tile) {
-    only_moved(before, self, tile)
+    only_tile_changed(before, self, tile)
       and 0 <= tile < @tiles.size
       and @tiles[tile] is :fetching(errand)
       and errand.diver == diver
@@ -269,7 +269,7 @@ spec fn is_nearest_slot(nursery: Nursery, errand: Errand) -> Bool {
 pub fn Nursery.tie(edit self, tile: Int) {
   require 0 <= tile < @tiles.size, @tiles[tile] is :fetching(_)
   claim @tiles[tile] is :tied(errand) and old @tiles[tile] == :fetching(errand)
-  claim only_moved(old self, self, tile)
+  claim only_tile_changed(old self, self, tile)
 
   if @tiles[tile] is :fetching(errand) { @tiles[tile] = :tied(errand) }
 }
@@ -282,7 +282,7 @@ pub spec fn can_be_tied(nursery: Nursery, spot: Spot) -> Bool {
 }
 
 // The colony in `from` is in `to` instead, just as it was, and the frames are otherwise the same.
-pub spec fn only_carried(before: Nursery, after: Nursery, from: Int, to: Int) -> Bool {
+pub spec fn only_colony_moved(before: Nursery, after: Nursery, from: Int, to: Int) -> Bool {
   after.stations == before.stations
     and after.slots.size == before.slots.size
     and every number, was in before.slots {
@@ -300,7 +300,7 @@ pub spec fn only_carried(before: Nursery, after: Nursery, from: Int, to: Int) ->
 // Moves a colony that stayed to an open slot.
 pub fn Nursery.move_colony(edit self, from: Int, to: Int) {
   require @slots[from].stayed is not none, @is_open(to, @slots[to].diver)
-  claim only_carried(old self, self, from, to) and @tiles == old @tiles
+  claim only_colony_moved(old self, self, from, to) and @tiles == old @tiles
 
   @slots[to].stayed = @slots[from].stayed.take()
 }

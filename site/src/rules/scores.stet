@@ -1,6 +1,6 @@
 // The reefs that the player has grown, and the best of them at each site.
 import json { Json }
-import ./reef { best_total }
+import ./growing { best_total }
 import ./site { Site }
 
 // A reef's growth in centimeters, and the name of its site.

@@ -1,8 +1,8 @@
 import /site/src/testing/dives { end_of, settle }
 import ./dive { Dive }
 import ./flight { Aim, path_of }
+import ./growing { best_total, forecast, plots_of, total_after }
 import ./nursery { Spot, squared_distance }
-import ./reef { best_total, forecast, plots_of, total_after }
 import ./site { spot_at }
 import ./tide { Tide }
 

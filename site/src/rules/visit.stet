@@ -2,8 +2,8 @@
 import json { Json }
 import ./colony { Colony, planting_out_size, size_of }
 import ./coral { Summer }
+import ./growing { Plot, plots_of, total_after }
 import ./nursery { Nursery }
-import ./reef { Plot, plots_of, total_after }
 import ./tide { VisitNumber }
 import ./tile { Tile }
 
@@ -19,7 +19,7 @@ pub data Reef { visit: VisitNumber, frames: List<Colony?>, sand: List<Colony> }
 pub Reef is Json
 
 // How a visit begins. `stayed` has each slot's colony, and is empty on the first visit. The last
-// `planted_out` of those on the sand have only just been moved there.
+// `planted_out` of those on the sand have only just been put there.
 pub data Visit {
   number: VisitNumber = 1,
   stayed: List<Colony?> = [],

@@ -2,9 +2,9 @@ import /site/src/testing/dives { Percent, SiteNumber, boat_along, settle }
 import /site/src/testing/reefs { colony_of }
 import ./dive { Dive }
 import ./flight { Aim, Spin }
+import ./growing { forecast }
 import ./moving { Move }
 import ./nursery { Slot }
-import ./reef { forecast }
 import ./sites
 import ./tide { tide_of }
 

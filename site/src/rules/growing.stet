@@ -1,7 +1,7 @@
 // What grows on the frames after the dive. All growth is in centimeters.
 import ./colony { Colony }
 import ./coral { Coral, Summer, best_growth, summers }
-import ./nursery { Nursery, Slot, only_carried }
+import ./nursery { Nursery, Slot, only_colony_moved }
 import ./tile { Tile }
 
 // A slot, and the colony that's in it as the summers begin.
@@ -86,7 +86,7 @@ spec fn gain_per_summer(plot: Plot) -> Int {
   colony.tile.coral.growth(plot.slot.spot.depth, plot.slot.light)
 }
 
-// Carrying a colony to an open slot changes the total by just the difference in its forecasts.
+// Moving a colony to an open slot changes the total by just the difference in its forecasts.
 pub proof fn a_move_adds_its_gain(
   before: Nursery,
   after: Nursery,
@@ -98,7 +98,7 @@ pub proof fn a_move_adds_its_gain(
   require crate.size == before.tiles.size and crate.size == after.tiles.size
   require 0 <= from < before.slots.size and before.slots[from].stayed?.tile.coral == coral
   require 0 <= to < before.slots.size and before.is_open(to, before.slots[to].diver)
-  require only_carried(before, after, from, to)
+  require only_colony_moved(before, after, from, to)
   require every tile, was in before.tiles {
     if was is :tied(_) or after.tiles[tile] is :tied(_) { after.tiles[tile] == was }
   }
@@ -113,11 +113,14 @@ pub proof fn a_move_adds_its_gain(
   prove now[to].colony == was[from].colony
 }
 
+// What one perfectly suited coral grows in a visit's five summers.
+pub const best_visit_growth = summers * best_growth
+
 // The growth of a reef that has a perfectly suited coral in every slot.
 pub fn best_total(slots: Size) -> Int {
   claim result == 50 * slots
 
-  slots * summers * best_growth
+  slots * best_visit_growth
 }
 
 // The percentage of the best total that earns each star.
