@@ -6,7 +6,8 @@ import ./closing
 import ./game
 import ./help { Help }
 import ./keys
-import ./logbook
+import ./logbook/best_scores
+import ./logbook/kept_reefs
 import ./panel { Panel }
 import ./rules/growing { total_after }
 import ./rules/sites
@@ -16,18 +17,18 @@ import ./stage { Stage }
 import ./voyage { SitePicker }
 
 // A score is written only when visit 1's reef is grown, and is its total after five summers.
-claim before logbook.record(place, total) {
+claim before best_scores.record(place, total) {
   identical(place, game.place) and game.visit.number == 1 and total == total_after(game.plots, 5)
 }
 
-claim never uses logbook.record except [closing.begin]
+claim never uses best_scores.record except [closing.begin]
 
 // The same goes for a reef, which is the visit's own with its five summers added once.
-claim before logbook.offer(place, grown) {
+claim before kept_reefs.keep_if_best(place, grown) {
   identical(place, game.place) and grown == game.visit.grow(game.plots, 5)
 }
 
-claim never uses logbook.offer except [closing.begin]
+claim never uses kept_reefs.keep_if_best except [closing.begin]
 
 // Tossed tiles are cleared away only if the player agrees, or the dive has been played to its end
 // and its reef is growing.
@@ -41,7 +42,7 @@ claim before game.start(_, _) {
 claim before game.start(number, visit) {
   visit == Visit {}
     or (number == game.site_number and visit == game.visit)
-    or if sites.all.get(number) is some(place) { logbook.kept_at(place)?.next_visit() == visit }
+    or if sites.all.get(number) is some(place) { kept_reefs.at(place)?.next_visit() == visit }
 }
 
 // No tone starts while the page is muted.

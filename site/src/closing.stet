@@ -1,7 +1,8 @@
 // The state of the closing scene, in which five summers pass.
 import ./game
 import ./late_presses
-import ./logbook
+import ./logbook/best_scores
+import ./logbook/kept_reefs
 import ./rules/coral { Summer, summers }
 import ./rules/growing { total_after }
 import ./sound
@@ -23,8 +24,11 @@ tested claim not @is_showing or game.dive.is_settled()
 
 pub fn begin() {
   if not game.dive.is_settled() { return }
-  if game.visit.number == 1 { logbook.record(game.place, total_after(game.plots, summers)) }
-  logbook.offer(game.place, @grown_reef)
+  if game.visit.number == 1 {
+    best_scores.record(game.place, total_after(game.plots, summers))
+  }
+
+  kept_reefs.keep_if_best(game.place, @grown_reef)
   game.drop_waiting_news()
   @years = 0.0
   @is_playing = true

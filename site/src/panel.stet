@@ -4,7 +4,7 @@ import ./controls { Controls }
 import ./crate { Crate, Preferences }
 import ./game
 import ./late_presses
-import ./logbook
+import ./logbook/kept_reefs
 import ./offer { Offer }
 import ./report { Report }
 import ./rules/coral { summers }
@@ -110,7 +110,7 @@ view ClosingButtons() {
     } else {
       is_held = late_presses.is_too_soon_for_a_visit
       <button disabled={is_held} on.click={voyage.dive_again()}>"Dive again"</button>
-      if logbook.kept_at(game.place) is not none {
+      if kept_reefs.at(game.place) is not none {
         <button disabled={is_held} on.click={voyage.sail_to(:kept_reef(game.site_number))}>
           "Return"
         </button>

@@ -4,7 +4,7 @@ import icons { Icon }
 import extra/data_table
 import ./closing
 import ./game
-import ./logbook
+import ./logbook/kept_reefs
 import ./rules/coral { Summer, summers }
 import ./rules/growing { Plot, best_total, star_percents, stars_for, total_after }
 import ./wording { depth_text, fit_text }
@@ -30,7 +30,7 @@ fn lines_for(plots: [Plot], summer: Summer) -> List<Line> {
 pub view Report() {
   live total = total_after(game.plots, closing.summers_done)
   live reef_size = game.visit.grow(game.plots, closing.summers_done).size()
-  live kept = logbook.kept_at(game.place)
+  live kept = kept_reefs.at(game.place)
 
   <section class="score" aria-label="Growth">
     <p class="total">
@@ -42,7 +42,7 @@ pub view Report() {
       <span class="reef-size">"The whole reef is " <strong>"{@reef_size} cm"</strong> ". "</span>
       if @kept is some(reef) {
         <span class="keeping" role="status">
-          {wording.keeping_text(closing.grown_reef, reef, logbook.saving_at(game.place))}
+          {wording.keeping_text(closing.grown_reef, reef, kept_reefs.saving_at(game.place))}
         </span>
       }
     </p>

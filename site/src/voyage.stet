@@ -3,7 +3,8 @@ import router
 import widgets/dialog
 import ./closing
 import ./game
-import ./logbook
+import ./logbook/best_scores
+import ./logbook/kept_reefs
 import ./portraits { SitePortrait }
 import ./report { Stars }
 import ./rules/growing { best_total, stars_for }
@@ -43,7 +44,7 @@ pub action sail_to(destination: Destination) {
     :same_visit => game.start(game.site_number, game.visit)
     :kept_reef(number) => {
       // It's gone only if the site's data has been cleared.
-      kept = logbook.kept_at(sites.all[number]) else return
+      kept = kept_reefs.at(sites.all[number]) else return
       game.start(number, kept.next_visit())
     }
   }
@@ -69,10 +70,10 @@ pub view SitePicker(on.close) {
 
 view SiteCard(number: Int, on.leave) {
   live place = sites.all[number]
-  live kept = logbook.kept_at(@place)
+  live kept = kept_reefs.at(@place)
   is_here = number == game.site_number
   slots = @place.slot_count()
-  best = logbook.best_at(@place)
+  best = best_scores.at(@place)
 
   <div class="site" class.here={is_here}>
     <button

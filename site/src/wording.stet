@@ -1,8 +1,8 @@
 // The sentences that tell the player what has happened.
+import ./logbook/kept_reefs { Saving }
 import ./rules/coral { Coral, Summer }
 import ./rules/dive { Dive }
 import ./rules/growing { forecast }
-import ./rules/keeping { Saving }
 import ./rules/news { Fate, Piece }
 import ./rules/nursery { Slot }
 import ./rules/visit { Reef, Visit }

@@ -7,9 +7,6 @@ import ./visit { Reef }
 pub data SavedReef { site_name: Text, grown_at: Int, reef: Reef }
 pub SavedReef is Json
 
-// How far a reef has got on its way to the disk.
-pub type Saving = under_way | failed | done
-
 // Reefs that rank differently are saved under different keys, so no save can replace a better one.
 pub fn SavedReef.storage_key(self) -> Text {
   "{@reef.size()} on visit {@reef.visit} to {@site_name} at {@grown_at}"
