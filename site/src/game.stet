@@ -57,16 +57,21 @@ tested claim every number, slot in @dive.nursery.slots {
     }
 }
 
-// The news has just the tiles that the crate marks as tied or lost, and any that a move found
-// again.
+// The news tells of a tile's tying exactly when it's tied.
 tested claim every tile, whereabouts in @dive.nursery.tiles {
   @news.tells_of_tying(tile) == (whereabouts is :tied(_))
-    and if whereabouts is :tied(_) or @dive.mishap_of(tile) is not none {
-      @news.tells_of(tile)
-    } else {
-      not @news.tells_of(tile)
-        or (@dive.move_made is not none and whereabouts is :resting(_) | :fetching(_))
-    }
+}
+
+// It leaves out no tile that's tied or lost.
+tested claim every tile, whereabouts in @dive.nursery.tiles {
+  if whereabouts is :tied(_) or @dive.mishap_of(tile) is not none { @news.tells_of(tile) }
+}
+
+// Any other tile that it tells of has been found again by the move, and is waiting to be tied.
+tested claim every tile, whereabouts in @dive.nursery.tiles {
+  if @news.tells_of(tile) and whereabouts is not :tied(_) and @dive.mishap_of(tile) is none {
+    @dive.move_made is not none and whereabouts is :resting(_) | :fetching(_)
+  }
 }
 
 tested claim @news.tells_of_move() == (@dive.move_made is not none)

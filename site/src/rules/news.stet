@@ -65,8 +65,21 @@ pub fn News.gather(edit self, dive: Dive) {
   claim every i in known..@pieces.size { is_true(@pieces[i], dive) }
   claim every i in known + 1..@pieces.size { goes_before(@pieces[i - 1], @pieces[i]) }
 
-  new_move = if @tells_of_move() { none } else { dive.move_made }
-  if new_move is some(move) { @pieces.push(:of_move(move)) }
+  is_by_move = @gather_move(dive)
+  @gather_tied(dive)
+  @gather_lost(dive, is_by_move)
+}
+
+// Returns true if the move has just been made.
+fn News.gather_move(edit self, dive: Dive) -> Bool {
+  if @tells_of_move() { return false }
+  move = dive.move_made else return false
+  @pieces.push(:of_move(move))
+  true
+}
+
+fn News.gather_tied(edit self, dive: Dive) {
+  spec known = old @pieces.size
 
   for tile, whereabouts in dive.nursery.tiles {
     invariant every earlier in 0..tile {
@@ -76,12 +89,16 @@ pub fn News.gather(edit self, dive: Dive) {
     }
 
     invariant every i in known..@pieces.size {
-      if @pieces[i] is :of_tile(earlier, fate) { earlier < tile and fate is :tied(_) }
+      @pieces[i] is :of_tile(earlier, :tied(_)) and earlier < tile
     }
 
     :tied(errand) = whereabouts else continue
     if not @tells_of_tying(tile) { @pieces.push(:of_tile(tile, :tied(errand.slot))) }
   }
+}
+
+fn News.gather_lost(edit self, dive: Dive, is_by_move: Bool) {
+  spec known = old @pieces.size
 
   for tile in 0..dive.nursery.tiles.size {
     invariant every earlier in 0..tile {
@@ -89,21 +106,24 @@ pub fn News.gather(edit self, dive: Dive) {
     }
 
     invariant every i in known..@pieces.size {
-      if @pieces[i] is :of_tile(earlier, fate) { earlier < tile or fate is :tied(_) }
+      @pieces[i] is :of_tile(earlier, _) and earlier < tile
     }
 
     if @tells_of(tile) { continue }
     mishap = dive.mishap_of(tile) else continue
-    has_waited = new_move is not none
-      or dive.flights.any(flight => flight.tile == tile and flight.age > flight.landing_age())
-    fate: Fate = if mishap == :frame_full and has_waited {
-      :crowded_out
-    } else {
-      :landed_lost(mishap)
-    }
-
-    @pieces.push(:of_tile(tile, fate))
+    is_crowded_out = mishap == :frame_full and was_waiting(dive, tile, is_by_move)
+    @pieces.push(:of_tile(tile, if is_crowded_out { :crowded_out } else { :landed_lost(mishap) }))
   }
+}
+
+// Whether a tile that has just been lost was already lying on the sand, with a hope of a slot.
+// `is_by_move` says that it's the move, and not a tick, that has just happened.
+fn was_waiting(dive: Dive, tile: Int, is_by_move: Bool) -> Bool {
+  // A move comes between two ticks, so even a tile that landed in the last one was there before it.
+  if is_by_move { return true }
+
+  // A tile that has no slot as it lands is told of in that very tick, so an older one had a hope.
+  dive.flights.any(flight => flight.tile == tile and flight.age > flight.landing_age())
 }
 
 spec fn is_true(piece: Piece, dive: Dive) -> Bool {
