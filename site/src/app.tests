@@ -2,8 +2,11 @@
 import test_tabs { css, role, wait }
 import ./testing/opening { open_game }
 import ./testing/pixels { color_at }
-import ./testing/playing { fill_lagoon_perfectly, grow, toss }
-import ./testing/reading { news_line, status_of, statuses, text_of }
+import ./testing/playing { fill_lagoon_perfectly, grow, plant, toss, wait_for_divers }
+import ./testing/reading {
+  boat_and_angle, news_line, offer_button, outcome, status_of, statuses, text_of,
+}
+import ./testing/reefs { first_offer }
 
 with test_tabs
 
@@ -40,6 +43,29 @@ test "a tile that lands between the frames is lost" {
   expect text_of(tab, news_line) == "Staghorn landed out of the divers’ reach."
   expect status_of(tab, 2) == "Lost"
   expect not tab.is_visible("Grow now")
+}
+
+test "the first dive in README.md goes just as it says" {
+  set_time_limit(180s)
+  tab = open_game()
+  tab.click("Tile 2: Staghorn on a slab")
+  tab.type("Boat", "5.4")
+  tab.type("Angle", "0")
+  expect boat_and_angle(tab) == ["5.4 m", "straight up"]
+  tab.click("Toss")
+  wait_for_divers(tab)
+  expect text_of(tab, news_line)
+    == "Staghorn tied on at 3.9 m in full sun: just right. It will grow 50 cm."
+  plant(tab, 1, 4.0)
+  plant(tab, 6, 14.8)
+  expect text_of(tab, ".tally") == "3 of 5 slots filled, for 140 cm"
+  tab.click("Grow now")
+  wait(20s)
+  expect outcome(tab) == ("140 cm", 1, "The whole reef is 140 cm. It’s the kept one.")
+  tab.click("Return")
+  tab.click("Leave")
+  expect text_of(tab, news_line) == "Two colonies were planted out and one stayed."
+  expect tab.texts(offer_button) == [first_offer]
 }
 
 test "a perfect dive ends with tiles to spare, and earns three stars" {
